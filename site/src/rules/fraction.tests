@@ -1,0 +1,24 @@
+expect Fraction.of(6, 8).text() == "3/4"
+expect Fraction.of(0, 8) == zero and zero.text() == "0"
+expect Fraction.of(1, 10).plus(Fraction.of(2, 10)) == Fraction.of(3, 10)
+expect Fraction.of(1, 3).minus(Fraction.of(1, 2)).text() == "-1/6"
+expect Fraction.of(2, 3).times(Fraction.of(3, 2)) == one
+expect Fraction.of(1, 6).at_least_once(2).text() == "11/36"
+
+test "a fraction can outgrow a machine word" {
+  tiny = Fraction.of(1, 1_000_000_000)
+  expect tiny.times(tiny).times(tiny).text() == "1/1{"0".repeat(27)}"
+}
+
+test "equal values are equal fractions" (top: i16, bottom: u16, scale: u16) {
+  (divisor, factor) = (Int(bottom) + 1, Int(scale) + 1)
+  expect Fraction.of(top * factor, divisor * factor) == Fraction.of(top, divisor)
+}
+
+test "at least once is the opposite of missing every time" (hits: u8, misses: u8) {
+  tries = each(0..5)
+  chance = Fraction.of(hits, max(Int(hits) + misses, 1))
+  var all_missed = one
+  for _ in 0..tries { all_missed = all_missed.times(one.minus(chance)) }
+  expect chance.at_least_once(tries) == one.minus(all_missed)
+}
