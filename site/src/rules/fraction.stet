@@ -75,6 +75,12 @@ pub fn Fraction.text(self) -> Text {
   "{@numerator.decimal()}/{@denominator.decimal()}"
 }
 
+pub fn sum(parts: [Fraction]) -> Fraction {
+  var total = zero
+  for part in parts { total = total.plus(part) }
+  total
+}
+
 pub fn least_common_multiple(a: Integer, b: Integer) -> Integer {
   proved require a.value() > 0 and b.value() > 0
   claim result.value() > 0

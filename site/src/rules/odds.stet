@@ -17,11 +17,14 @@ pub spec fn Odds.held_by(self, item: Str) -> Int {
 
 pub spec fn Odds.ticket_count(self) -> Int { @total.value() }
 
-pub fn Odds.certain(item: Str) -> Odds {
-  claim result.ticket_count() == 1
-  claim every other: Text {
-    result.held_by(other) == if other == item { 1 } else { 0 }
+pub spec fn Odds.is_certain(self, item: Str) -> Bool {
+  @ticket_count() == 1 and every other: Text {
+    @held_by(other) == if other == item { 1 } else { 0 }
   }
+}
+
+pub fn Odds.certain(item: Str) -> Odds {
+  claim result.is_certain(item)
 
   var tickets = Map<Text, Integer>()
   tickets[item] = Integer.from_int(1)
@@ -39,7 +42,7 @@ pub fn Odds.items(self) -> List<Text> { @tickets.keys() }
 // Picks one of the choices by weight, and then rolls on it.
 pub fn mix(choices: [Choice]) -> Odds {
   require total_weight(choices) > 0
-  claim any unit: Integer { is_mix(result, choices, unit.value()) }
+  claim is_mix(result, choices)
 
   var unit = Integer.from_int(1)
   for choice in choices {
@@ -53,7 +56,11 @@ pub fn mix(choices: [Choice]) -> Odds {
 
 // Each choice gets `unit` tickets for each point of its weight, and passes them on to its items in
 // its own proportions, with none left over. So each item's chance is the weighted average.
-pub spec fn is_mix(odds: Odds, choices: [Choice], unit: Int) -> Bool {
+pub spec fn is_mix(odds: Odds, choices: [Choice]) -> Bool {
+  any unit: Integer { is_dealt(odds, choices, unit.value()) }
+}
+
+spec fn is_dealt(odds: Odds, choices: [Choice], unit: Int) -> Bool {
   odds.ticket_count() == unit * choices.sum(choice => Int(choice.weight))
     and (every choice in choices { unit % choice.odds.ticket_count() == 0 })
     and every item: Text {
@@ -69,7 +76,7 @@ fn total_weight(choices: [Choice]) -> Int { choices.sum(choice => Int(choice.wei
 
 fn deal(choices: [Choice], unit: Integer) -> Odds {
   proved require unit.value() > 0 and choices.sum(choice => Int(choice.weight)) > 0
-  claim is_mix(result, choices, unit.value())
+  claim is_dealt(result, choices, unit.value())
 
   var tickets = Map<Text, Integer>()
   for at, choice in choices {

@@ -1,0 +1,58 @@
+import ./loot { Loot }
+import ./tables { Rolls, Table, Tables, Target, Weight }
+
+// Builds a table from entries such as "3 Coin, 1 @Gear".
+pub fn table_of(entries: Str, rolls: Rolls? = none) -> Table {
+  var table = Table { rolls }
+  for entry in entries.split(',') {
+    (digits, some(name)) = entry.trim().cut(' ') else panic("an entry has a name")
+    target: Target = if name.strip_prefix("@") is some(inner) { :table(inner) } else { :item(name) }
+    table.entries[target] = Weight(digits.to_int() else panic("an entry has a weight"))
+  }
+
+  table
+}
+
+// Builds tables from text such as "Box: 3 Coin, 1 @Gear; Gear: 1 Sword". The first is a chest.
+pub fn tables_of(text: Str, rolls: Rolls = 1) -> Tables {
+  var built = Tables()
+  for part in text.split(';') {
+    (name, some(entries)) = part.trim().cut(':') else panic("a table has entries")
+    table = table_of(entries, rolls: if built.is_empty() { rolls } else { none })
+    built[name] = table
+  }
+
+  built
+}
+
+pub fn loot_of(text: Str, rolls: Rolls = 1) -> Loot { Loot(tables_of(text, rolls: rolls)) }
+
+// There are few names, so that generated tables often share them.
+pub type Few = Int where 0 <= it <= 3
+
+// One step in making up some tables.
+pub type Stroke = item(Few, Few, u8) | link(Few, Few, u8) | chest(Few, Few)
+
+// Makes tables that are always valid, of which "T0" is a chest. Links only go one way, and
+// `is_reversed` says which, so that merging two sketches can make a cycle.
+pub fn sketch(strokes: [Stroke], is_reversed: Bool = false) -> Tables {
+  var made = tables_of("T0: 1 Dust")
+  for stroke in strokes {
+    match stroke {
+      :item(at, item, weight) =>
+        made.get_or_insert("T{at}", table_of("1 Dust")).entries[:item("I{item}")] = weight
+      :chest(at, more) => made.get_or_insert("T{at}", table_of("1 Dust")).rolls = more + 1
+      :link(a, b, weight) if a != b => {
+        (outer, inner) = if (a < b) != (is_reversed and a * b > 0) { (a, b) } else { (b, a) }
+        _ = made.get_or_insert("T{inner}", table_of("1 Dust"))
+        made.get_or_insert("T{outer}", table_of("1 Dust")).entries[:table("T{inner}")] = weight
+      }
+      :link(_, _, _) => {}
+    }
+  }
+
+  made
+}
+
+pub const sketched_items: List<Text> = ["Dust", "I0", "I1", "I2", "I3"]
+pub const sketched_tables: List<Text> = ["T0", "T1", "T2", "T3"]

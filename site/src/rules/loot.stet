@@ -1,0 +1,163 @@
+// Tables that have been checked, with the odds of each one.
+import ./fraction { Fraction }
+import ./odds { Choice, Odds, is_mix, mix }
+import ./tables { Table, Tables, Target }
+
+// Paths are traced and drawn by recursion, so their length has to have a limit.
+pub const max_nesting = 50
+
+pub type Fault =
+  | no_chest
+  | no_weight(table: Text)
+  | missing_table(table: Text, missing: Text)
+  | cycle(path: List<Text>)
+  | too_deep(table: Text)
+
+// `height` is the most tables that a roll on this one can pass through.
+type Solved { odds: Odds, height: Int, choices: ProofOnly<List<Choice>> }
+  claim is_mix(@odds, @choices)
+
+pub type Loot { pub readonly tables: Tables, solved: Map<Text, Solved> }
+  // Each table's odds are the weighted average of what its entries give.
+  claim every name, table in @tables {
+    @solved.get(name) is some(own) and is_solution(own, table, @solved)
+  }
+
+// There's a choice for each entry, with its weight and the odds of its target.
+spec fn is_solution(own: Solved, table: Table, solved: Map<Text, Solved>) -> Bool {
+  own.choices.size == table.entries.size and every at, choice in own.choices {
+    choice.weight == table.entries.value_at(at) and match table.entries.key_at(at) {
+      :item(item) => choice.odds.is_certain(item)
+      :table(name) => solved.get(name) is some(inner)
+        and inner.height < own.height
+        and identical(choice.odds, inner.odds)
+    }
+  }
+}
+
+// However a player goes from table to table, they never come back to where they started.
+pub proof fn no_table_rolls_on_itself(loot: Loot, path: [Text]) {
+  require path.size >= 2
+  require every at in 1..path.size { rolls_on(loot.tables, path[at - 1], path[at]) }
+
+  claim path[0] != path[path.size - 1]
+
+  paths_descend(loot, path, path.size - 1)
+}
+
+pub spec fn rolls_on(tables: Tables, outer: Text, inner: Text) -> Bool {
+  tables.get(outer) is some(table) and table.entries.has(:table(inner))
+}
+
+proof fn paths_descend(loot: Loot, path: [Text], end: Int) {
+  require 1 <= end < path.size
+  require every at in 1..path.size { rolls_on(loot.tables, path[at - 1], path[at]) }
+
+  claim loot.solved.get(path[0]) is some(first)
+    and loot.solved.get(path[end]) is some(last)
+    and last.height < first.height
+
+  prove rolls_on(loot.tables, path[end - 1], path[end])
+
+  if end > 1 { paths_descend(loot, path, end - 1) }
+}
+
+// Works from the innermost tables outward. Any that are never ready are waiting on a cycle.
+pub fn Loot.new(tables: Tables) -> Loot fails Fault {
+  claim if succeeds { identical(result.tables, tables) }
+
+  check_entries(tables)
+  var solved = Map<Text, Solved>()
+  loop {
+    invariant are_solutions(solved, tables)
+
+    before = solved.size
+    for name, table in tables {
+      invariant are_solutions(solved, tables)
+
+      if solved.has(name) { continue }
+      own = solve(table, solved) else continue
+      if own.height > max_nesting { fail Fault.too_deep(name) }
+      solved[name] = own
+    }
+
+    if solved.size == before { break }
+  }
+
+  if not tables.all((name, _) => solved.has(name)) { fail Fault.cycle(find_cycle(tables, solved)) }
+  if tables.all((_, table) => table.rolls is none) { fail Fault.no_chest }
+  Loot { tables, solved }
+}
+
+spec fn are_solutions(solved: Map<Text, Solved>, tables: Tables) -> Bool {
+  every name, own in solved {
+    tables.get(name) is some(table) and is_solution(own, table, solved)
+  }
+}
+
+fn check_entries(tables: Tables) fails Fault {
+  for name, table in tables {
+    if table.total_weight() == 0 { fail Fault.no_weight(name) }
+    for inner in table.inner_tables() {
+      if not tables.has(inner) { fail Fault.missing_table(name, inner) }
+    }
+  }
+}
+
+// Returns none if the table rolls on one that isn't solved yet.
+fn solve(table: Table, solved: Map<Text, Solved>) -> Solved? {
+  claim if result is some(own) { is_solution(own, table, solved) }
+
+  var choices = List<Choice>(), height = 1
+  for at in 0..table.entries.size {
+    odds = match table.entries.key_at(at) {
+      :item(item) => Odds.certain(item)
+      :table(name) => {
+        inner = try solved.get(name)
+        height = max(height, inner.height + 1)
+        inner.odds
+      }
+    }
+
+    choices.push(Choice { weight: table.entries.value_at(at), odds })
+  }
+
+  Solved { odds: mix(choices), height, choices: proof_only(choices) }
+}
+
+// Each unsolved table rolls on an unsolved one, so following them has to come round again.
+fn find_cycle(tables: Tables, solved: Map<Text, Solved>) -> List<Text> {
+  var path = List<Text>(), candidates = tables.keys()
+  loop {
+    name = candidates.first_where(it => not solved.has(it)) else panic("this table could be solved")
+    start = path.find(name)
+    path.push(name)
+    if start is some(at) { return path[at..] }
+    candidates = tables[name].inner_tables()
+  }
+}
+
+pub fn Loot.chests(self) -> List<Text> { @tables.keys().filter(name => @rolls(name) > 0) }
+
+// A chest that isn't in these tables is never opened, so it has no rolls.
+pub fn Loot.rolls(self, chest: Str) -> Size { @tables.get(chest)?.rolls else 0 }
+
+// The items that a roll on the table can give.
+pub fn Loot.items(self, table: Str) -> List<Text> { @solved.get(table)?.odds.items() else [] }
+
+pub fn Loot.chance_per_roll(self, table: Str, item: Str) -> Fraction {
+  @solved.get(table)?.odds.chance(item) else fraction.zero
+}
+
+// The chance that a chest holds at least one of the item.
+pub fn Loot.chance_per_chest(self, chest: Str, item: Str) -> Fraction {
+  @chance_per_roll(chest, item).at_least_once(@rolls(chest))
+}
+
+// The chance of the item, once an entry with this target has been picked.
+pub fn Loot.chance_through(self, target: Target, item: Str) -> Fraction {
+  match target {
+    :item(name) => if name == item { fraction.one } else { fraction.zero }
+    :table(name) => @chance_per_roll(name, item)
+  }
+}

@@ -1,0 +1,34 @@
+// Reward tables as a team writes them. Nothing here says that they make sense: loot.stet does that.
+
+pub const max_weight = 4_000_000_000
+
+// Each roll multiplies the length of a chest's exact chances, so there has to be a limit.
+pub const max_rolls = 20
+
+// An entry with a weight of zero is switched off.
+pub type Weight = u32 where it <= max_weight
+pub type Rolls = Int where 1 <= it <= max_rolls
+
+// An entry either gives an item, or rolls once on another table.
+pub type Target = item(Text) | table(Text)
+
+// A table that has `rolls` is a chest, which players open for that many independent rolls.
+pub data Table { rolls: Rolls? = none, entries: Map<Target, Weight> = Map() }
+
+pub type Tables = Map<Text, Table>
+
+pub fn Target.label(self) -> Text {
+  match self {
+    :item(name) => name
+    :table(name) => "@{name}"
+  }
+}
+
+pub fn Table.total_weight(self) -> Int { @entries.values().sum(weight => Int(weight)) }
+
+pub fn Table.weight_of(self, target: Target) -> Weight { @entries.get(target) else 0 }
+
+// The names of the tables that this one rolls on, including by entries that are switched off.
+pub fn Table.inner_tables(self) -> List<Text> {
+  @entries.filter_map((target, _) => if target is :table(name) { some(name) } else { none })
+}
