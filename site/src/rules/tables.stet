@@ -17,6 +17,12 @@ pub data Table { rolls: Rolls? = none, entries: Map<Target, Weight> = Map() }
 
 pub type Tables = Map<Text, Table>
 
+pub fn Target.name(self) -> Text {
+  match self {
+    :item(name) | :table(name) => name
+  }
+}
+
 pub fn Target.label(self) -> Text {
   match self {
     :item(name) => name
