@@ -1,0 +1,143 @@
+// A review in progress: which edits are accepted, which odds are locked, and the merged tables.
+import ./edits { Edit }
+import ./fraction { Fraction }
+import ./loot { Fault, Loot }
+import ./paths { DropPath }
+
+pub type Verdict = undecided | accepted | rejected
+
+pub data Lock { chest: Text, item: Text, chance: Fraction }
+
+// A lock that a decision would break, with the chance and the rolls that it would have left.
+pub data Breach { lock: Lock, chance: Fraction, rolls: Size, paths: List<DropPath> }
+
+pub type Refusal = invalid(Fault) | locked(List<Breach>)
+
+pub type Review {
+  pub readonly live: Loot,
+  pub readonly proposed: Loot,
+  pub readonly edits: List<Edit>,
+  pub readonly verdicts: List<Verdict>,
+  pub readonly merged: Loot,
+  pub readonly locks: List<Lock>,
+}
+  claim @verdicts.size == @edits.size
+  // The merged tables are the live ones with just the accepted edits made.
+  claim @merged.tables == edits.applied(@live.tables, accepted(@edits, @verdicts))
+  // Every locked chance is exactly what it was when it was locked.
+  claim every lock in @locks { lock.holds_in(@merged) }
+
+fn Lock.holds_in(self, version: Loot) -> Bool { version.chance_per_chest(@chest, @item) == @chance }
+
+fn Lock.is_on(self, chest: Str, item: Str) -> Bool { @chest == chest and @item == item }
+
+fn accepted(all: [Edit], verdicts: [Verdict]) -> List<Edit> {
+  claim every at, one in all {
+    if verdicts.get(at) == :accepted { result.has(one) }
+  }
+
+  claim every one in result {
+    any at, other in all { other == one and verdicts.get(at) == :accepted }
+  }
+
+  var chosen = List<Edit>()
+  for at, one in all {
+    if verdicts.get(at) == :accepted { chosen.push(one) }
+  }
+
+  chosen
+}
+
+pub fn Review.new(live: Loot, proposed: Loot) -> Review {
+  found = edits.between(live.tables, proposed.tables)
+  verdicts = List.filled(found.size, Verdict.undecided)
+  Review { live, proposed, edits: found, verdicts, merged: live, locks: [] }
+}
+
+// Gives one verdict to the edits at these positions, either to all of them or to none.
+pub fn Review.decide(edit self, positions: [Size], verdict: Verdict) fails Refusal {
+  claim if fails { identical(self, old self) }
+  claim @locks == old @locks and identical(@edits, old @edits)
+  claim if succeeds {
+    every at, was in old @verdicts {
+      @verdicts[at] == if positions.has(at) { verdict } else { was }
+    }
+  }
+
+  // Players never find that a locked item has become more or less likely.
+  claim every lock in old @locks {
+    @merged.chance_per_chest(lock.chest, lock.item)
+      == (old @merged).chance_per_chest(lock.chest, lock.item)
+  }
+
+  // A decision goes through if it leaves valid tables that keep every lock.
+  claim if (old self).merge((old self).verdicts_after(positions, verdict)) returns wanted {
+    succeeds == every lock in @locks { lock.holds_in(wanted) }
+  }
+
+  verdicts = @verdicts_after(positions, verdict)
+  merged = @merge(verdicts) catch fault { fail Refusal.invalid(fault) }
+  broken = breaches(@locks, @merged, merged)
+  if not broken.is_empty() { fail Refusal.locked(broken) }
+  (@verdicts, @merged) = (verdicts, merged)
+}
+
+fn Review.verdicts_after(self, positions: [Size], verdict: Verdict) -> List<Verdict> {
+  List.filled_by(@verdicts.size, at => if positions.has(at) { verdict } else { @verdicts[at] })
+}
+
+fn Review.merge(self, verdicts: [Verdict]) -> Loot fails Fault {
+  Loot(edits.applied(@live.tables, accepted(@edits, verdicts)))
+}
+
+fn breaches(locks: [Lock], before: Loot, after: Loot) -> List<Breach> {
+  // A lock only gets in the way of a decision that would really change its odds.
+  claim result.is_empty() == every lock in locks { lock.holds_in(after) }
+
+  var found = List<Breach>()
+  for lock in locks {
+    if lock.holds_in(after) { continue }
+    found.push(Breach {
+      lock,
+      chance: after.chance_per_chest(lock.chest, lock.item),
+      rolls: after.rolls(lock.chest),
+      paths: paths.responsible(before, after, lock.chest, lock.item),
+    })
+  }
+
+  found
+}
+
+pub fn Review.is_locked(self, chest: Str, item: Str) -> Bool {
+  @locks.any(lock => lock.is_on(chest, item))
+}
+
+// Holds an item at the chance that it has in the merged tables now, even if that's zero.
+pub fn Review.lock(edit self, chest: Str, item: Str) {
+  claim @is_locked(chest, item) and identical(@merged, old @merged)
+  claim every lock in old @locks { @locks.has(lock) }
+
+  if @is_locked(chest, item) { return }
+  @locks.push(Lock { chest, item, chance: @merged.chance_per_chest(chest, item) })
+}
+
+pub fn Review.unlock(edit self, chest: Str, item: Str) {
+  claim @locks == (old @locks).filter(lock => not (lock.chest == chest and lock.item == item))
+
+  @locks.retain(lock => not lock.is_on(chest, item))
+}
+
+// The positions of the edits that have this verdict.
+pub fn Review.positions_of(self, verdict: Verdict) -> List<Size> {
+  var found = List<Size>()
+  for at, given in @verdicts {
+    if given == verdict { found.push(at) }
+  }
+
+  found
+}
+
+// The chests of either version.
+pub fn Review.chests(self) -> List<Text> {
+  @live.chests() + @proposed.chests().filter(chest => @live.rolls(chest) == 0)
+}

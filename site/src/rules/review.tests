@@ -1,0 +1,87 @@
+import ./helpers { Few, Stroke, loot_of, sketch, tables_of }
+
+fn review_of(live: Str, proposed: Str) -> Review { Review(loot_of(live), loot_of(proposed)) }
+
+fn refusal_of(take review: Review, positions: [Size], verdict: Verdict) -> Refusal? {
+  review.decide(positions, verdict) catch refusal { return refusal }
+  none
+}
+
+test "only accepted edits are merged" {
+  var review = review_of("Box: 1 Egg, 2 Hat, 3 Coin", "Box: 4 Egg, 5 Hat, 6 Coin")
+  review.decide([0], :rejected)
+  review.decide([1], :accepted)
+  expect review.merged.tables == tables_of("Box: 1 Egg, 5 Hat, 3 Coin")
+  review.decide([1], :undecided)
+  expect review.merged.tables == review.live.tables
+}
+
+test "an edit that would dilute a locked item is refused with the path" {
+  var review =
+    review_of("Box: 1 @Gear, 3 Coin; Gear: 1 Egg", "Box: 1 @Gear, 3 Coin; Gear: 1 Egg, 2 Sword")
+  review.lock("Box", "Egg")
+  some(:locked([breach])) = refusal_of(review, [0], :accepted) else panic("it wasn't refused")
+  expect (breach.lock.chance.text(), breach.chance.text()) == ("1/4", "1/12")
+  expect breach.paths.map(path => path.text()) == ["Box → Gear → Egg"]
+  review.unlock("Box", "Egg")
+  review.lock("Box", "Coin")
+  review.decide([0], :accepted)
+}
+
+test "a change too small for a float to show still breaks a lock" {
+  outer = "Box: 4000000000 Coin, 1 @A; A: 4000000000 Coin, 1 @B"
+  var review = review_of("{outer}; B: 1 Coin, 1 Egg", "{outer}; B: 1 Coin, 2 Egg")
+  review.lock("Box", "Coin")
+  expect review.decide([0], :accepted) fails Refusal.locked(_)
+}
+
+test "edits that cancel out pass a lock together, in both directions" {
+  var review = review_of("Box: 1 Egg, 9 Coin", "Box: 1 Egg, 7 Coin, 2 Sword")
+  review.lock("Box", "Egg")
+  expect review.decide([each(0, 1)], :accepted) fails Refusal.locked(_)
+  review.decide([0, 1], :accepted)
+  expect review.decide([0], each(Verdict.undecided, Verdict.rejected)) fails Refusal.locked(_)
+}
+
+test "a lock at zero keeps an item out" {
+  var review = review_of("Box: 1 Coin", "Box: 1 Coin, 1 Sword")
+  review.lock("Box", "Sword")
+  expect review.decide([0], :accepted) fails Refusal.locked(_)
+}
+
+test "a lock is on the chance per chest, so another roll breaks it" {
+  var review = Review(loot_of("Box: 1 Egg, 1 Coin"), loot_of("Box: 1 Egg, 1 Coin", rolls: 2))
+  review.lock("Box", "Egg")
+  expect review.decide([0], :accepted) fails Refusal.locked(_)
+}
+
+test "part of a proposal can't make a cycle that neither version has" {
+  var review =
+    review_of("Box: 1 @A; A: 1 Hat, 1 @B; B: 1 Egg", "Box: 1 @A; A: 1 Hat; B: 1 Egg, 1 @A")
+  expect review.decide([1], :accepted) fails Refusal.invalid(:cycle(["A", "B", "A"]))
+  review.decide([0], :accepted)
+  review.decide([1], :accepted)
+  expect review.merged.tables == review.proposed.tables
+}
+
+type Move = decide(List<Few>, Verdict) | lock(Few, Few)
+
+test "every breach names a path to its item" (a: List<Stroke>, b: List<Stroke>, moves: List<Move>) {
+  var review = Review(Loot(sketch(a)), Loot(sketch(b, is_reversed: true)))
+  for move in moves {
+    match move {
+      :lock(chest, item) => review.lock("T{chest}", "I{item}")
+      :decide(positions, verdict) => review.decide(
+        positions.map(at => Size(at)),
+        verdict,
+      ) catch refusal {
+        :locked(broken) = refusal else continue
+        for breach in broken {
+          expect not breach.paths.is_empty()
+          expect breach.paths.all(path => path.text().starts_with(breach.lock.chest))
+          expect breach.paths.all(path => path.text().ends_with(breach.lock.item))
+        }
+      }
+    }
+  }
+}
