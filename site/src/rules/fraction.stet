@@ -51,6 +51,18 @@ pub fn Fraction.times(self, other: Fraction) -> Fraction {
   Fraction(@numerator.mul(other.numerator), @denominator.mul(other.denominator))
 }
 
+// Returns none if `other` is zero.
+pub fn Fraction.over(self, other: Fraction) -> Fraction? {
+  claim (result is none) == (other.top() == 0)
+  claim if result is some(quotient) {
+    quotient.equals(@top() * other.bottom(), @bottom() * other.top())
+  }
+
+  if other.is_zero() { return none }
+  (top, bottom) = (@numerator.mul(other.denominator), @denominator.mul(other.numerator))
+  if bottom.negative { Fraction(top.neg(), bottom.neg()) } else { Fraction(top, bottom) }
+}
+
 // The chance that something with this chance happens at least once in so many tries, which is
 // 1 - (1 - chance)^tries. That's in lowest terms already, so it needs no reducing.
 pub fn Fraction.at_least_once(self, tries: Size) -> Fraction {

@@ -3,6 +3,8 @@ expect Fraction.of(0, 8) == zero and zero.text() == "0"
 expect Fraction.of(1, 10).plus(Fraction.of(2, 10)) == Fraction.of(3, 10)
 expect Fraction.of(1, 3).minus(Fraction.of(1, 2)).text() == "-1/6"
 expect Fraction.of(2, 3).times(Fraction.of(3, 2)) == one
+expect Fraction.of(1, 3).over(Fraction.of(-1, 2)) == Fraction.of(-2, 3)
+expect one.over(zero) is none
 expect Fraction.of(1, 6).at_least_once(2).text() == "11/36"
 
 test "a fraction can outgrow a machine word" {

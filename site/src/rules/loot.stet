@@ -63,7 +63,7 @@ proof fn paths_descend(loot: Loot, path: [Text], end: Int) {
 }
 
 // Works from the innermost tables outward. Any that are never ready are waiting on a cycle.
-pub fn Loot.new(tables: Tables) -> Loot fails Fault {
+pub fn Loot.new(tables: Tables, nesting_limit: Int = max_nesting) -> Loot fails Fault {
   claim if succeeds { identical(result.tables, tables) }
 
   check_entries(tables)
@@ -77,7 +77,7 @@ pub fn Loot.new(tables: Tables) -> Loot fails Fault {
 
       if solved.has(name) { continue }
       own = solve(table, solved) else continue
-      if own.height > max_nesting { fail Fault.too_deep(name) }
+      if own.height > nesting_limit { fail Fault.too_deep(name) }
       solved[name] = own
     }
 
@@ -160,4 +160,22 @@ pub fn Loot.chance_through(self, target: Target, item: Str) -> Fraction {
     :item(name) => if name == item { fraction.one } else { fraction.zero }
     :table(name) => @chance_per_roll(name, item)
   }
+}
+
+// The tables that one roll of the chest can pass through, each with the chance that it does.
+pub fn Loot.reach(self, chest: Str) -> Map<Text, Fraction> {
+  var reach = Map<Text, Fraction>()
+  if @rolls(chest) > 0 { reach[chest] = fraction.one }
+  for name in @tables.keys().sorted_by(it => -@solved[it].height) {
+    reached = copy reach.get(name) else continue
+    total = @tables[name].total_weight()
+    for target, weight in @tables[name].entries {
+      if target is :table(inner) and weight > 0 {
+        reach[inner] =
+          reached.times(Fraction.of(weight, total)).plus(reach.get(inner) else fraction.zero)
+      }
+    }
+  }
+
+  reach
 }
