@@ -13,6 +13,16 @@ pub type Fault =
   | cycle(path: List<Text>)
   | too_deep(table: Text)
 
+pub fn Fault.text(self) -> Text {
+  match self {
+    :no_chest => "There's no chest for players to open."
+    :no_weight(table) => "{table} has no entry with any weight."
+    :missing_table(table, missing) => "{table} rolls on {missing}, which doesn't exist."
+    :cycle(path) => "{path[0]} rolls on itself: {path.join(" → ")}."
+    :too_deep(table) => "{table} nests more than {max_nesting} tables deep."
+  }
+}
+
 // `height` is the most tables that a roll on this one can pass through.
 type Solved { odds: Odds, height: Int, choices: ProofOnly<List<Choice>> }
   claim is_mix(@odds, @choices)

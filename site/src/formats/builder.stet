@@ -1,0 +1,93 @@
+// Collects the tables that a format reads, and words what's wrong with them.
+import unicode
+import ../rules/loot { Fault, Loot }
+import ../rules/tables { Rolls, Table, Tables, Target, Weight, max_rolls, max_weight }
+
+// Lines count from 1.
+pub data Problem { message: Text, line: Int? = none }
+
+pub fn Problem.text(self) -> Text {
+  if @line is some(line) { "Line {line}: {@message}" } else { @message }
+}
+
+pub type Builder {
+  // The line that's being read, if the format knows it.
+  pub line: Int? = none,
+  tables: Tables = Map(),
+  // Where each entry was read. A table's own line has no target.
+  lines: Map<(Text, Target?), Int> = Map(),
+}
+
+pub fn Builder.new() -> Builder { Builder {} }
+
+pub fn Builder.problem(self, message: Str) -> Problem { Problem { message, line: @line } }
+
+pub fn Builder.begin_table(edit self, name: Str, is_chest: Bool) fails Problem {
+  @check_name(name)
+  if @tables.has(name) { fail @problem("There's already a table called {name}.") }
+  @tables[name] = Table { rolls: if is_chest { 1 } else { none } }
+  if @line is some(line) { @lines[(name, none)] = line }
+}
+
+// `count` is none if what was written isn't a whole number.
+pub fn Builder.set_rolls(edit self, count: Int?) fails Problem {
+  name = @current_table()
+  if @tables[name].rolls is none {
+    fail @problem("Only a chest has rolls, and {name} is a table.")
+  }
+
+  @tables[name].rolls =
+    Rolls.of(count else 0) else fail @problem("{name} needs from 1 to {max_rolls} rolls.")
+}
+
+// `amount` is none if what was written isn't a whole number.
+pub fn Builder.add_entry(edit self, target: Target, amount: Int?) fails Problem {
+  name = @current_table()
+  @check_name(target.name())
+  weight = Weight.of(amount else -1) else fail @problem(
+    "The weight of {target.name()} has to be a whole number from 0 to {max_weight.with_commas()}."
+  )
+  if @tables[name].entries.has(target) {
+    fail @problem(
+      "{name} lists {target.label()} twice. Give it one entry, with the weights added up."
+    )
+  }
+
+  @tables[name].entries[target] = weight
+  if @line is some(line) { @lines[(name, target)] = line }
+}
+
+pub fn Builder.finish(self) -> Loot fails Problem {
+  Loot(@tables) catch fault {
+    fail Problem { message: fault.text(), line: @line_of(fault) }
+  }
+}
+
+fn Builder.current_table(self) -> Text fails Problem {
+  if @tables.is_empty() {
+    fail @problem("Begin with a line such as “chest Wooden Chest”.")
+  }
+
+  @tables.key_at(@tables.size - 1)
+}
+
+// Every name has to read back the same from every format.
+fn Builder.check_name(self, name: Str) fails Problem {
+  if name.is_empty() { fail @problem("A name is missing.") }
+  if unicode.trim(name) != name or name.bytes.any(byte => byte < ' ') {
+    fail @problem("The name “{name}” has a tab, a line break or a space at one end.")
+  }
+
+  if name.starts_with("@") or " {name} ".contains(" # ") {
+    fail @problem("The name “{name}” can't begin with @, or have a # as a word of its own.")
+  }
+}
+
+fn Builder.line_of(self, fault: Fault) -> Int? {
+  match fault {
+    :no_chest => none
+    :no_weight(table) | :too_deep(table) => @lines.get((table, none))
+    :missing_table(table, missing) => @lines.get((table, Target.table(missing)))
+    :cycle(path) => @lines.get((path[path.size - 2], Target.table(path[0])))
+  }
+}

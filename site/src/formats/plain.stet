@@ -1,0 +1,62 @@
+// The format for people to write:
+//
+//     chest Golden Chest
+//       rolls 3
+//       9 Gold Coins   # An item.
+//       1 @Rare Gear   # A roll on another table.
+import unicode
+import ../rules/loot { Loot }
+import ../rules/tables { Table, Tables, Target }
+import ./builder { Builder, Problem }
+
+pub fn read(text: Str) -> Loot fails Problem {
+  var built = Builder()
+  for index, line in text.lines() {
+    built.line = index + 1
+    read_line(edit built, without_comment(line))
+  }
+
+  built.finish()
+}
+
+// A # is only a comment at the start of a line or as a word, so "Potion #9" is a name.
+fn without_comment(line: Str) -> Text {
+  if unicode.trim(line).starts_with("#") { return "" }
+  spaced = line.replace("\t", " ") + " "
+  unicode.trim(spaced.cut_text(" # ").0)
+}
+
+fn read_line(edit built: Builder, line: Str) fails Problem {
+  (word, after) = line.cut(' ')
+  rest = unicode.trim(after else "")
+  match word {
+    "" => {}
+    "chest" | "table" => built.begin_table(rest, word == "chest")
+    "rolls" => built.set_rolls(rest.to_int())
+    _ if word.bytes.any(byte => byte.is_digit()) => built.add_entry(target_of(rest), word.to_int())
+    else => fail built.problem(
+      "A line begins with “chest”, “table”, “rolls” or a weight, and not “{word}”."
+    )
+  }
+}
+
+fn target_of(label: Str) -> Target {
+  if label.strip_prefix("@") is some(name) { :table(unicode.trim(name)) } else { :item(label) }
+}
+
+pub fn write(all: Tables) -> Text { all.map(write_table).join("\n") }
+
+fn write_table(name: Text, table: Table) -> Text {
+  var text = match table.rolls {
+    none => "table {name}\n"
+    some(1) => "chest {name}\n"
+    some(rolls) => "chest {name}\n  rolls {rolls}\n"
+  }
+
+  width = "{table.entries.values().max() else 0}".size
+  for target, weight in table.entries {
+    text.add("  {"{weight}".pad_start(width)} {target.label()}\n")
+  }
+
+  text
+}

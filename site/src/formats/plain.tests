@@ -1,0 +1,45 @@
+import ../rules/helpers { Stroke, sketch, tables_of }
+
+fn problem_in(text: Str) -> Text {
+  _ = read(text) catch problem { return problem.text() }
+  "none"
+}
+
+test "comments, tabs and Windows line ends are ignored" {
+  text = "\u{feff}#Live\r\nchest Big Box # new\r\n rolls 2\r\n\r\n3\tPotion #9\r\n1 @ Gear #\r\ntable Gear\r\n1 Épée"
+  expect read(text).tables == tables_of("Big Box: 3 Potion #9, 1 @Gear; Gear: 1 Épée", rolls: 2)
+}
+
+test "each mistake is explained, with its line" {
+  (text, message) = each(
+    ("", "There's no chest for players to open."),
+    ("1 Hat", "Line 1: Begin with a line such as “chest Wooden Chest”."),
+    ("chest", "Line 1: A name is missing."),
+    ("chest A\n5", "Line 2: A name is missing."),
+    ("chest A\n0 Hat", "Line 1: A has no entry with any weight."),
+    ("chest A\n1 Hat\ntable A", "Line 3: There's already a table called A."),
+    ("chest A\nrolls 21", "Line 2: A needs from 1 to 20 rolls."),
+    ("table A\nrolls 2", "Line 2: Only a chest has rolls, and A is a table."),
+    ("chest A\n1 Hat\n1 @B", "Line 3: A rolls on B, which doesn't exist."),
+    ("chest A\n1 @A", "Line 2: A rolls on itself: A → A."),
+    ("chest A\n1 @B\ntable B\n1 Hat\n1 @A", "Line 5: A rolls on itself: A → B → A."),
+  )
+
+  expect problem_in(text) == message
+}
+
+expect problem_in("chest A\nHat 5").starts_with("Line 2: A line begins with")
+expect problem_in("chest A\n1 Hat\n2 Hat").starts_with("Line 3: A lists Hat twice.")
+expect problem_in("chest A\n4000000000 Hat") == "none"
+
+test "a weight is a whole number within the limit" {
+  expect problem_in("chest A\n{each("-1", "1.5", "5%", "4000000001")} Hat")
+    == "Line 2: The weight of Hat has to be a whole number from 0 to 4,000,000,000."
+}
+
+expect write(tables_of("A: 10 Hat, 1 @B; B: 1 Egg", rolls: 2))
+  == "chest A\n  rolls 2\n  10 Hat\n   1 @B\n\ntable B\n  1 Egg\n"
+
+test "what's written reads back" (strokes: List<Stroke>) {
+  expect read(write(sketch(strokes))).tables == sketch(strokes)
+}
