@@ -1,0 +1,40 @@
+import json
+import ../rules/helpers { Stroke, sketch, tables_of }
+
+fn tables_in(text: Str) -> Tables? {
+  if read(text) is :valid(found) { found.tables } else { none }
+}
+
+fn problem_in(text: Str) -> Text {
+  if read(text) is :invalid(problem) { problem.text() } else { "none" }
+}
+
+fn chest_with(entry: Str) -> Text {
+  `{"tables": [{"name": "Box", "rolls": 1,` + "\n\"entries\": [{entry}]}]}"
+}
+
+expect tables_in("\u{feff} " + chest_with(`{"item": "Hat", "weight": 2}`))
+  == tables_of("Box: 2 Hat")
+
+expect problem_in(chest_with(`{"table": "Box", "weight": 2}`)) == "Box rolls on itself: Box → Box."
+
+expect problem_in(chest_with(`{"weight": 2}`))
+  == "Each entry of Box needs either “item” or “table”."
+
+expect problem_in(chest_with(`{"item": "Hat", "weight": 2, "count": 3}`)).contains("count")
+expect problem_in(chest_with(`{"item": Hat}`)).starts_with("Line 2: ")
+
+expect problem_in(chest_with(`{"item": "Hat", "weight": 1.5}`))
+  == "tables[0].entries[0].weight must be a whole number."
+
+test "what's written reads back" (strokes: List<Stroke>, written_as: Notation) {
+  expect tables_in(written_as.write(sketch(strokes))) == sketch(strokes)
+}
+
+const awkward_pieces = ["a", "é", " ", "#", "@", "\t", "\n", "\u{a0}", "\"", "chest", "7"]
+
+test "any name that JSON lets in survives an export as text" (picks: List<u8>) {
+  name = picks.map(pick => awkward_pieces[Int(pick) % awkward_pieces.size]).join("")
+  found = tables_in(chest_with(`{"weight": 1, "item": ` + json.quote(name) + "}")) else return
+  expect tables_in(Notation.text.write(found)) == found
+}
