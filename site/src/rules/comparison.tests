@@ -1,0 +1,35 @@
+import ./helpers { loot_of }
+
+fn effects(live: Str, proposed: Str) -> Text {
+  (before, after) = (loot_of(live), loot_of(proposed))
+  shifts = compare(before, after, edits.between(before.tables, after.tables), "Box")
+  shifts.map(shift => "{shift.item} {shift.effect.name}").sorted().join(", ")
+}
+
+test "the neighbors of a new sword are side effects" {
+  found = effects("Box: 1 Coin, 1 @Gear; Gear: 1 Hat", "Box: 1 Coin, 1 @Gear; Gear: 1 Hat, 1 Sword")
+  expect found == "Coin unchanged, Hat side_effect, Sword edited"
+}
+
+test "an item that gains weight and still gets rarer has backfired" {
+  expect effects("Box: 1 Egg, 1 Coin", "Box: 2 Egg, 9 Coin") == "Coin edited, Egg backfired"
+}
+
+test "scaling every weight changes nothing" {
+  expect effects("Box: 1 Egg, 2 Coin", "Box: 10 Egg, 20 Coin") == "Coin unchanged, Egg unchanged"
+}
+
+test "an edit in a table that the chest never reaches doesn't excuse a shift" {
+  found = effects("Box: 1 Egg, 1 Coin; Far: 1 Egg", "Box: 1 Egg, 2 Coin; Far: 2 Egg")
+  expect found == "Coin edited, Egg side_effect"
+}
+
+test "an item that leaks in through an old table is a side effect" {
+  found = effects("Box: 1 Coin; Old: 1 Egg", "Box: 1 Coin, 1 @Old, 1 @New; Old: 1 Egg; New: 1 Cat")
+  expect found == "Cat edited, Coin side_effect, Egg side_effect"
+}
+
+test "an item that only a partial merge could drop is listed" {
+  found = effects("Box: 1 Coin, 1 @Gear; Gear: 1 Coin", "Box: 1 Coin; Gear: 1 Coin, 1 Sword")
+  expect found == "Coin unchanged, Sword unchanged"
+}
