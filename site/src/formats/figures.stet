@@ -1,0 +1,77 @@
+// Writes exact fractions as people read them. Rounding never turns a rare thing into an impossible
+// one, or a likely thing into a certain one.
+import big { Integer }
+import ../rules/fraction { Fraction }
+
+const max_places = 8
+
+pub table Style | label: Str {
+  percent       | "Percent"
+  one_in        | "1 in N"
+  exact         | "Fraction"
+}
+
+pub fn Style.chance(self, chance: Fraction) -> Text {
+  match self {
+    :percent => percent(chance)
+    :one_in => one_in(chance)
+    :exact => chance.text()
+  }
+}
+
+pub fn percent(chance: Fraction) -> Text { "{hundredths(chance)}%" }
+
+// A difference of two chances, in percentage points.
+pub fn points(amount: Fraction) -> Text { "{sign_of(amount)}{hundredths(amount)} pts" }
+
+// How much likelier or rarer something has become, compared with what it was.
+pub fn change(before: Fraction, after: Fraction) -> Text {
+  if before == after { return "same" }
+  if after.is_zero() { return "gone" }
+  relative = after.minus(before).over(before) else return "new"
+  "{sign_of(relative)}{hundredths(relative)}%"
+}
+
+fn one_in(chance: Fraction) -> Text {
+  if chance == fraction.one { return "always" }
+  tries = fraction.one.over(chance) else return "never"
+  whole = rounded(tries, 0)
+  if whole.size > 2 { return "1 in {whole.to_int()?.with_commas() else whole}" }
+  digits = rounded(tries, 2)
+  if digits == "100" { "1 in <1.01" } else { "1 in {with_point(digits, 2)}" }
+}
+
+fn sign_of(amount: Fraction) -> Str {
+  match amount.sign() {
+    1 => "+"
+    -1 => "−"
+    else => ""
+  }
+}
+
+// The size of a value times 100, with two places, or as many more as three digits take.
+fn hundredths(value: Fraction) -> Text {
+  if value.is_zero() { return "0" }
+  if value.numerator.abs() == value.denominator { return "100" }
+  for places in 2..=max_places {
+    digits = rounded(value, places + 2)
+    if digits == "10000" and value.numerator.abs().compare(value.denominator) < 0 {
+      return ">99.99"
+    }
+
+    if digits.size >= 3 { return with_point(digits, places) }
+  }
+
+  "<{with_point("1", max_places - 2)}"
+}
+
+// The digits of a value's size, times 10 to the power `places`.
+fn rounded(value: Fraction, places: Size) -> Text {
+  scaled = value.numerator.abs().mul(Integer.from_int(10).pow(places))
+  (scaled.div_rounded(value.denominator, :half_up) else panic("a denominator isn't zero")).decimal()
+}
+
+fn with_point(digits: Str, places: Size) -> Text {
+  padded = digits.pad_start(places + 1, fill: '0')
+  "{padded[..padded.size - places]}.{padded[padded.size - places..]}"
+}

@@ -1,0 +1,20 @@
+test "a chance is written in each style" {
+  (top, bottom, expected) = each(
+    (0, 1, "0% | never | 0"),
+    (1, 1, "100% | always | 1"),
+    (2, 3, "66.67% | 1 in 1.50 | 2/3"),
+    (1, 800, "0.125% | 1 in 800 | 1/800"),
+    (2, 300_001, "0.000667% | 1 in 150,001 | 2/300001"),
+    (1, 4_000_000_000, "<0.000001% | 1 in 4,000,000,000 | 1/4000000000"),
+    (99_999, 100_000, ">99.99% | 1 in <1.01 | 99999/100000"),
+  )
+
+  expect Style.all.map(style => style.chance(Fraction.of(top, bottom))).join(" | ") == expected
+}
+
+expect points(Fraction.of(-1, 40)) == "−2.50 pts"
+expect change(Fraction.of(1, 4), Fraction.of(1, 5)) == "−20.00%"
+expect change(Fraction.of(1, 5), Fraction.of(1, 2)) == "+150.00%"
+expect change(fraction.zero, fraction.one) == "new"
+expect change(fraction.one, fraction.zero) == "gone"
+expect change(fraction.zero, fraction.zero) == "same"

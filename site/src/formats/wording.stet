@@ -1,0 +1,42 @@
+// Sentences about edits and their effects.
+import ../rules/comparison { Shift }
+import ../rules/edits { Edit }
+import ../rules/tables { Table }
+
+// People count edits from 1.
+pub fn edit_numbers(positions: [Size]) -> Text {
+  numbers = listed(positions.map(at => "{at + 1}"))
+  if positions.size == 1 { "edit {numbers}" } else { "edits {numbers}" }
+}
+
+pub fn edit_title(one: Edit) -> Text {
+  match one.change {
+    :entry(target, some(from), some(to)) =>
+      "{if to > from { "Raise" } else { "Lower" }} {target.label()} from {from} to {to}"
+    :entry(target, none, some(to)) => "Add {target.label()} at weight {to}"
+    :entry(target, _, none) => "Remove {target.label()}"
+    :rolls(some(from), some(to)) => "Change the rolls from {from} to {to}"
+    :rolls(none, some(to)) => "Make it a chest with {to.with_noun("roll", "rolls")}"
+    :rolls(_, none) => "Stop it being a chest"
+    :add_table(table) => "Add this {kind_of(table)}: {table.entries.map((target, weight) => "{weight} {target.label()}").join(", ")}"
+    :remove_table(table) => "Remove this {kind_of(table)}"
+  }
+}
+
+fn kind_of(table: Table) -> Text {
+  if table.rolls is some(rolls) { "chest with {rolls.with_noun("roll", "rolls")}" } else { "table" }
+}
+
+pub fn headline(shifts: [Shift]) -> Text {
+  match shifts.count(shift => shift.effect == :side_effect) {
+    0 if shifts.all(shift => shift.effect == :unchanged) => "No odds changed"
+    0 => "Only edited items changed"
+    count => "{count.with_noun("item", "items")} changed without being edited"
+  }
+}
+
+// Such as "a, b and c".
+fn listed(names: [Text]) -> Text {
+  if names.size < 2 { return names.join("") }
+  "{names[..names.size - 1].join(", ")} and {names[names.size - 1]}"
+}
