@@ -35,6 +35,16 @@ pub fn headline(shifts: [Shift]) -> Text {
   }
 }
 
+// Follows a chest's name. A version that doesn't have the chest gives it no rolls.
+pub fn rolls(live: Size, proposed: Size) -> Text {
+  match (live, proposed) {
+    (0, _) => "is a new chest, with {proposed.with_noun("roll", "rolls")}"
+    (_, 0) => "is no longer a chest in the proposal"
+    _ if live == proposed => "has {live.with_noun("roll", "rolls")}"
+    else => "goes from {live.with_noun("roll", "rolls")} to {proposed}"
+  }
+}
+
 // Such as "a, b and c".
 fn listed(names: [Text]) -> Text {
   if names.size < 2 { return names.join("") }

@@ -1,0 +1,29 @@
+import icons { Icon }
+import ../formats/wording
+import ../looking
+import ../session
+
+pub view ChestPicker() {
+  <div class="chests" role="group" aria-label="Chests">
+    for chest in looking.chests {
+      count = looking.shifts_by_chest[chest].count(shift => shift.effect == :side_effect)
+      is_chosen = chest == looking.chest
+      <button class="plain chest" aria-pressed={is_chosen} on.click={looking.choose_chest(chest)}>
+        <Icon name={if is_chosen { icons.package_open } else { icons.package }}/>
+        <strong>{chest}</strong>
+        <small class.found={count > 0}>{count.with_noun("side effect", "side effects")}</small>
+      </button>
+    }
+  </div>
+}
+
+pub view ChestSummary() {
+  <section class="panel summary">
+    <hgroup>
+      <h2>{wording.headline(looking.shifts)}</h2>
+      <p>
+        "{looking.chest} {wording.rolls(session.current.live.rolls(looking.chest), session.current.proposed.rolls(looking.chest))}."
+      </p>
+    </hgroup>
+  </section>
+}

@@ -1,0 +1,89 @@
+// Each item's chance in the chosen chest, in each version.
+import fields
+import extra/data_table { FilterOption, column }
+import ../formats/figures { Style }
+import ../looking
+import ../rules/comparison { Effect, Shift }
+import ../rules/fraction { Fraction }
+import ./parts { EffectBadge }
+
+// The floats are only what the table sorts by. Each cell is drawn from the exact fractions.
+data Row { position: Size, item: Text, effect: Effect, live: F64, proposed: F64, change: F64 }
+
+pub Row is fields.Fields
+
+fn row_for(position: Size, shift: Shift) -> Row {
+  Row {
+    position,
+    item: shift.item,
+    effect: shift.effect,
+    live: shift.live.to_float(),
+    proposed: shift.proposed.to_float(),
+    // This is in the order of the relative changes, from -1 for an item that goes to 1 for a new
+    // one.
+    change: shift.amount().over(shift.live.plus(shift.proposed))?.to_float() else 0.0,
+  }
+}
+
+pub view OddsTable() {
+  live rows = List.filled_by(looking.shifts.size, at => row_for(at, looking.shifts[at]))
+  live columns = [
+    column("item", "Item"),
+    column("effect", "Effect", options: Effect.all.map(it => FilterOption {
+      value: it.name,
+      label: it.label,
+    })),
+    column("live", "Live", searchable: false),
+    column("proposed", "Proposed", searchable: false),
+    column("change", "Change", searchable: false),
+  ]
+  live table = data_table.table(@rows, row => row.item, @columns, default_sort: "effect,change")
+
+  <section class="panel" aria-label="Chances per chest">
+    <div class="row">
+      <data_table.Search table={@table} label="Find an item"/>
+      <data_table.Filter table={@table} field="effect"/>
+      <StylePicker/>
+    </div>
+    <data_table.Table table={@table} label="Chance of at least one per chest">
+      view cell(row, field) { <Cell row={row} field={field}/> }
+    </data_table.Table>
+    <data_table.Footer table={@table}/>
+  </section>
+}
+
+view StylePicker() {
+  <div class="segmented end" role="group" aria-label="Show chances as">
+    for style in Style.all {
+      <button aria-pressed={style == looking.style} on.click={looking.choose_style(style)}>
+        {style.label}
+      </button>
+    }
+  </div>
+}
+
+view Cell(row: Row, field: Str) {
+  shift = looking.shifts.get(row.position) else return
+
+  match field {
+    "item" => <span class="item-name">{shift.item}</span>
+    "effect" => <EffectBadge effect={shift.effect}/>
+    "live" => <Chance class="live" chance={shift.live}/>
+    "proposed" => <Chance class="proposed" chance={shift.proposed}/>
+    else => <Change shift={shift} size={row.change}/>
+  }
+}
+
+view Chance(chance: Fraction, ...span) {
+  <span class="chance" class.muted={chance.is_zero()} ...>{looking.style.chance(chance)}</span>
+}
+
+// The bar's length is a square root, so that a small change still shows.
+view Change(shift: Shift, size: F64) {
+  <span class="change effect-{shift.effect.name}">
+    <span class="change-text">{figures.change(shift.live, shift.proposed)}</span>
+    <span class="gauge" aria-hidden="true">
+      <span class.falls={size < 0.0} style.width="{size.abs().sqrt() * 50.0}%"></span>
+    </span>
+  </span>
+}
