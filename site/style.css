@@ -5,6 +5,8 @@
 :root {
   --panel-radius: 0.75rem;
   --gutter: clamp(0.75rem, 2vw, 1.5rem);
+  --accepted: #17824f;
+  --rejected: #cf3050;
   --side-effect-ink: light-dark(#8f4e00, #ffc266);
 }
 
@@ -44,3 +46,9 @@ main { max-width: 100rem; margin: 0 auto; padding: var(--gutter) }
 }
 
 .odds { display: flex; flex-direction: column; gap: 1rem; min-width: 0 }
+
+.review { display: grid; gap: 1rem; align-items: start }
+
+@media screen and (min-width: 70rem) {
+  .review { grid-template-columns: minmax(0, 1fr) clamp(21rem, 28vw, 26rem) }
+}

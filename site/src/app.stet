@@ -1,6 +1,9 @@
 import icons { Icon }
+import ./session
 import ./views/chests
+import ./views/edit_list
 import ./views/odds_table
+import ./views/refusal
 
 view Page() {
   <div class="app">
@@ -13,6 +16,8 @@ view Page() {
         <chests.ChestSummary/>
         <odds_table.OddsTable/>
       </div>
+      <edit_list.EditList/>
     </main>
+    if session.refused is some(refused) { <refusal.RefusalDialog refused={refused}/> }
   </div>
 }

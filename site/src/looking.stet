@@ -18,6 +18,7 @@ pub live shifts_by_chest =
   Map.of(@chests, name => (name, comparison.compare(@live_loot, @proposed_loot, @all_edits, name)))
 
 pub live shifts = @shifts_by_chest[@chest]
+pub live victims = comparison.victims(@shifts_by_chest.values().flat_map(it => it))
 
 pub fn choose_chest(name: Str) { @chosen_chest = name }
 pub fn choose_style(chosen: Style) { @style = chosen }

@@ -1,8 +1,25 @@
 // The review that's in progress, and the ways to change it.
 import ./formats/plain
-import ./rules/review { Review }
+import ./rules/review { Refusal, Review, Verdict }
 import ./sample
+
+// A decision that didn't go through.
+pub data Refused { positions: List<Size>, verdict: Verdict, refusal: Refusal }
 
 const sample_review = Review(plain.read(sample.live_text), plain.read(sample.proposed_text))
 
 pub var current = sample_review
+pub var refused: Refused? = none
+
+// Returns false if the decision is refused.
+pub fn decide(positions: [Size], verdict: Verdict) -> ignorable Bool {
+  @current.decide(positions, verdict) catch refusal {
+    @refused = Refused { positions, verdict, refusal }
+    return false
+  }
+
+  @refused = none
+  true
+}
+
+pub fn dismiss_refusal() { @refused = none }

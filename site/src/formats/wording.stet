@@ -1,6 +1,7 @@
 // Sentences about edits and their effects.
 import ../rules/comparison { Shift }
 import ../rules/edits { Edit }
+import ../rules/review { Verdict }
 import ../rules/tables { Table }
 
 // People count edits from 1.
@@ -43,6 +44,23 @@ pub fn rolls(live: Size, proposed: Size) -> Text {
     _ if live == proposed => "has {live.with_noun("roll", "rolls")}"
     else => "goes from {live.with_noun("roll", "rolls")} to {proposed}"
   }
+}
+
+pub table verb(verdict: Verdict) -> Str {
+  :accepted  => "accept"
+  :rejected  => "reject"
+  :undecided => "take back"
+}
+
+pub fn tally(verdicts: [Verdict]) -> Text {
+  [Verdict.accepted, :rejected, :undecided]
+    .map(kind => "{verdicts.count(it => it == kind)} {kind.name}")
+    .join(", ")
+}
+
+// Such as "a, b and 7 more".
+pub fn some_of(names: [Text]) -> Text {
+  if names.size <= 3 { listed(names) } else { "{names[..2].join(", ")} and {names.size - 2} more" }
 }
 
 // Such as "a, b and c".

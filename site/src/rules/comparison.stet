@@ -65,3 +65,17 @@ fn listed_items(live: Loot, proposed: Loot, chest: Str) -> List<Text> {
 fn targets_in(version: Loot, table: Str) -> List<Target> {
   version.tables.get(table)?.entries.keys() else []
 }
+
+// For each edit, the items that it has a share in moving without their being edited.
+pub fn victims(shifts: [Shift]) -> Map<Size, List<Text>> {
+  var found = Map<Size, List<Text>>()
+  for shift in shifts {
+    if shift.effect != :side_effect { continue }
+    for share in shift.shares {
+      edit items = found.get_or_insert(share.position, [])
+      if not items.has(shift.item) { items.push(shift.item) }
+    }
+  }
+
+  found
+}

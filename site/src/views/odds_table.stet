@@ -5,10 +5,21 @@ import ../formats/figures { Style }
 import ../looking
 import ../rules/comparison { Effect, Shift }
 import ../rules/fraction { Fraction }
-import ./parts { EffectBadge }
+import ../session
+import ./parts { EditNumber, EffectBadge }
+
+const max_causes_shown = 5
 
 // The floats are only what the table sorts by. Each cell is drawn from the exact fractions.
-data Row { position: Size, item: Text, effect: Effect, live: F64, proposed: F64, change: F64 }
+data Row {
+  position: Size,
+  item: Text,
+  effect: Effect,
+  live: F64,
+  proposed: F64,
+  change: F64,
+  merged: F64,
+}
 
 pub Row is fields.Fields
 
@@ -22,7 +33,12 @@ fn row_for(position: Size, shift: Shift) -> Row {
     // This is in the order of the relative changes, from -1 for an item that goes to 1 for a new
     // one.
     change: shift.amount().over(shift.live.plus(shift.proposed))?.to_float() else 0.0,
+    merged: merged_chance(shift.item).to_float(),
   }
+}
+
+fn merged_chance(item: Str) -> Fraction {
+  session.current.merged.chance_per_chest(looking.chest, item)
 }
 
 pub view OddsTable() {
@@ -36,6 +52,8 @@ pub view OddsTable() {
     column("live", "Live", searchable: false),
     column("proposed", "Proposed", searchable: false),
     column("change", "Change", searchable: false),
+    column("causes", "Caused by", has_data: false),
+    column("merged", "Merged", searchable: false),
   ]
   live table = data_table.table(@rows, row => row.item, @columns, default_sort: "effect,change")
 
@@ -70,12 +88,26 @@ view Cell(row: Row, field: Str) {
     "effect" => <EffectBadge effect={shift.effect}/>
     "live" => <Chance class="live" chance={shift.live}/>
     "proposed" => <Chance class="proposed" chance={shift.proposed}/>
+    "merged" => <Chance class="merged" chance={merged_chance(shift.item)}/>
+    "causes" => <Causes shift={shift}/>
     else => <Change shift={shift} size={row.change}/>
   }
 }
 
 view Chance(chance: Fraction, ...span) {
   <span class="chance" class.muted={chance.is_zero()} ...>{looking.style.chance(chance)}</span>
+}
+
+view Causes(shift: Shift) {
+  live shown = min(shift.shares.size, max_causes_shown)
+
+  <span class="causes">
+    for share in shift.shares[..@shown] key share.position {
+      <EditNumber position={share.position}/>
+    }
+    if shift.shares.size > @shown { <small class="muted">"+{shift.shares.size - @shown}"</small> }
+    if @shown > 0 and shift.effect == :unchanged { <small class="muted">"cancel out"</small> }
+  </span>
 }
 
 // The bar's length is a square root, so that a small change still shows.

@@ -7,3 +7,18 @@
   color: var(--ink);
   background: color-mix(in srgb, var(--tone) 20%, transparent);
 }
+
+.edit-number {
+  display: inline-grid;
+  place-items: center;
+  min-width: 1.4rem;
+  height: 1.4rem;
+  padding: 0 0.25rem;
+  font-size: 0.75rem;
+  font-weight: 700;
+  border-radius: 0.4rem;
+  background: light-dark(#e8e5f2, #37324d);
+}
+
+.edit-number.accepted { color: white; background: var(--accepted) }
+.edit-number.rejected { color: var(--muted-foreground); background: none; outline: 1px dashed; outline-offset: -1px; text-decoration: line-through }

@@ -1,0 +1,93 @@
+// The proposal's edits, each with its verdict.
+import icons { Icon }
+import ../formats/wording
+import ../looking
+import ../rules/edits { Edit }
+import ../rules/review { Verdict }
+import ../session
+import ./parts { EditNumber }
+
+pub view EditList() {
+  var ticked = Set<Size>()
+  live total = session.current.edits.size
+  live undecided = session.current.positions_of(:undecided)
+
+  fn decide_ticked(verdict: Verdict) {
+    if session.decide(@ticked.keys().sorted(), verdict) { @ticked.clear() }
+  }
+
+  <aside class="panel edits" aria-label="Edits">
+    <header>
+      <h2>{@total.with_noun("edit", "edits")}</h2>
+      <small class="tally muted">{wording.tally(session.current.verdicts)}</small>
+    </header>
+    if @total == 0 {
+      <p class="muted">"The two versions have the same tables."</p>
+    }
+    <ol>
+      for position, one in session.current.edits key position {
+        <EditCard position={position} one={one}>
+          <input
+            type="checkbox"
+            aria-label="Tick edit {position + 1}"
+            checked={@ticked.has(position)}
+            on.change={if checked { @ticked.add(position) } else { @ticked.swap_remove(position) }}
+          />
+        </EditCard>
+      }
+    </ol>
+    <footer class="row">
+      if @ticked.is_empty() {
+        <button
+          class="primary"
+          disabled={@undecided.is_empty()}
+          on.click={session.decide(@undecided, :accepted)}
+        >
+          "Accept the rest"
+        </button>
+        <small class="muted">"Or tick several to decide together."</small>
+      } else {
+        <button class="primary" on.click={decide_ticked(:accepted)}>
+          "Accept {@ticked.size} ticked"
+        </button>
+        <button on.click={decide_ticked(:rejected)}>"Reject {@ticked.size} ticked"</button>
+      }
+    </footer>
+  </aside>
+}
+
+view EditCard(position: Size, one: Edit, children: view()) {
+  live verdict = session.current.verdicts.get(position) else :undecided
+  live victims = looking.victims.get(position) else []
+
+  <li class="edit {@verdict.name}">
+    <EditNumber position={position}/>
+    <div class="what">
+      <small class="muted">{one.table}</small>
+      <span class="edit-title">{wording.edit_title(one)}</span>
+      if not @victims.is_empty() {
+        <small class="victims">"Also moves {wording.some_of(@victims)}"</small>
+      }
+    </div>
+    <div class="choices">
+      <VerdictButton position={position} gives={:accepted} has={@verdict}/>
+      <VerdictButton position={position} gives={:rejected} has={@verdict}/>
+      children()
+    </div>
+  </li>
+}
+
+// A second press takes the verdict back.
+view VerdictButton(position: Size, gives: Verdict, has: Verdict) {
+  live verb = if gives == :accepted { "Accept" } else { "Reject" }
+
+  <button
+    class="icon small gives-{gives.name}"
+    aria-label="{@verb} edit {position + 1}"
+    title={if has == gives { "Take back" } else { @verb }}
+    aria-pressed={has == gives}
+    on.click={session.decide([position], if has == gives { :undecided } else { gives })}
+  >
+    <Icon name={if gives == :accepted { icons.check } else { icons.x }}/>
+  </button>
+}
