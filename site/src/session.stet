@@ -23,3 +23,11 @@ pub fn decide(positions: [Size], verdict: Verdict) -> ignorable Bool {
 }
 
 pub fn dismiss_refusal() { @refused = none }
+
+pub fn toggle_lock(chest: Str, item: Str) {
+  if @current.is_locked(chest, item) {
+    @current.unlock(chest, item)
+  } else {
+    @current.lock(chest, item)
+  }
+}

@@ -5,6 +5,7 @@ import ../looking
 import ../rules/edits { Edit }
 import ../rules/review { Verdict }
 import ../session
+import ./locks { LockList }
 import ./parts { EditNumber }
 
 pub view EditList() {
@@ -36,6 +37,7 @@ pub view EditList() {
         </EditCard>
       }
     </ol>
+    <LockList/>
     <footer class="row">
       if @ticked.is_empty() {
         <button

@@ -6,6 +6,7 @@ import ../looking
 import ../rules/comparison { Effect, Shift }
 import ../rules/fraction { Fraction }
 import ../session
+import ./locks { LockButton }
 import ./parts { EditNumber, EffectBadge }
 
 const max_causes_shown = 5
@@ -54,6 +55,7 @@ pub view OddsTable() {
     column("change", "Change", searchable: false),
     column("causes", "Caused by", has_data: false),
     column("merged", "Merged", searchable: false),
+    column("lock", "Lock", has_data: false),
   ]
   live table = data_table.table(@rows, row => row.item, @columns, default_sort: "effect,change")
 
@@ -89,6 +91,7 @@ view Cell(row: Row, field: Str) {
     "live" => <Chance class="live" chance={shift.live}/>
     "proposed" => <Chance class="proposed" chance={shift.proposed}/>
     "merged" => <Chance class="merged" chance={merged_chance(shift.item)}/>
+    "lock" => <LockButton chest={looking.chest} item={shift.item}/>
     "causes" => <Causes shift={shift}/>
     else => <Change shift={shift} size={row.change}/>
   }

@@ -1,8 +1,11 @@
 // Explains why a decision was refused.
 import icons { Icon }
 import widgets/dialog
+import ../formats/figures { change, percent }
 import ../formats/wording
+import ../rules/review { Breach }
 import ../session { Refused }
+import ./path_list { PathList }
 
 pub view RefusalDialog(refused: Refused) {
   <dialog.Dialog class="refusal" aria-label="Refused" on.close={session.dismiss_refusal()}>
@@ -10,12 +13,29 @@ pub view RefusalDialog(refused: Refused) {
       <Icon name={icons.shield_alert}/>
       "You can't {wording.verb(refused.verdict)} {wording.edit_numbers(refused.positions)}"
     </h2>
-    if refused.refusal is :invalid(fault) {
-      <p>"The merged tables wouldn't work:"</p>
-      <p class="alert danger">{fault.text()}</p>
+    match refused.refusal {
+      :invalid(fault) => <p>"The merged tables wouldn't work. " <strong>{fault.text()}</strong></p>
+      :locked(breaches) => for at, breach in breaches key at { <BreachReport breach={breach}/> }
     }
     <footer class="row">
       <button autofocus on.click={session.dismiss_refusal()}>"Close"</button>
     </footer>
   </dialog.Dialog>
+}
+
+view BreachReport(breach: Breach) {
+  lock = breach.lock
+  rolls = session.current.merged.rolls(lock.chest)
+
+  <div class="breach">
+    <p>
+      <strong>{lock.item}</strong>
+      " is locked at {percent(lock.chance)} in {lock.chest}, and would go to "
+      "{percent(breach.chance)} ({change(lock.chance, breach.chance)})."
+    </p>
+    if breach.rolls != rolls {
+      <p>"The chest would have {breach.rolls.with_noun("roll", "rolls")} in place of {rolls}."</p>
+    }
+    <PathList found={breach.paths}/>
+  </div>
 }

@@ -1,0 +1,47 @@
+import test_tabs { css, open_tab }
+import ./steps { rows }
+
+with test_tabs
+
+test "an edit that would move a locked item is refused with the path, until it's unlocked" {
+  tab = open_tab("/")
+  tab.click("Lock Dragon Egg")
+  expect tab.texts(css(".locks span")) == ["Dragon Egg at 1.12% in Golden Chest"]
+  tab.click("Accept edit 3")
+  tab.click("Accept edit 4")
+  expect tab.is_visible("You can't accept edit 4")
+  expect tab.texts(css(".breach p"))
+    == ["Dragon Egg is locked at 1.12% in Golden Chest, and would go to 0.897% (−19.94%)."]
+  expect tab.texts(css(".stop")) == ["Golden Chest", "Relics", "Companions", "Dragon Egg"]
+  expect tab.texts(css(".pick")) == ["25/100", "6/20 → 6/25", "1/20"]
+  expect tab.texts(css(".path-chance")) == ["3/800 → 3/1000 per roll"]
+  tab.press("escape")
+  expect tab.is_visible("1 accepted, 0 rejected, 7 undecided")
+  tab.click("Unlock Dragon Egg in Golden Chest")
+  tab.click("Accept edit 4")
+  expect rows(tab, ["merged"]).has("Dragon Egg | 0.897%")
+}
+
+test "a lock holds the merged chance, so it also stops an edit being taken back" {
+  tab = open_tab("/")
+  tab.click("Accept edit 3")
+  tab.click("Lock Frost Axe")
+  expect tab.texts(css(".locks span")) == ["Frost Axe at 15.88% in Golden Chest"]
+  tab.click("Accept edit 3")
+  expect tab.is_visible("You can't take back edit 3")
+}
+
+test "a lock in a chest that isn't showing stops a change of its rolls" {
+  tab = open_tab("/")
+  tab.click(css(".chest strong", text: "Boss Hoard"))
+  tab.click("Lock Lich Crown")
+  tab.click(css(".chest strong", text: "Golden Chest"))
+  tab.click("Accept the rest")
+  expect tab.texts(css(".breach p")) == [
+    "Lich Crown is locked at 36.00% in Boss Hoard, and would go to 48.80% (+35.56%).",
+    "The chest would have 3 rolls in place of 2.",
+  ]
+
+  tab.click("Close")
+  expect tab.is_visible("0 accepted, 0 rejected, 8 undecided")
+}
