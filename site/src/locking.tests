@@ -45,3 +45,16 @@ test "a lock in a chest that isn't showing stops a change of its rolls" {
   tab.click("Close")
   expect tab.is_visible("0 accepted, 0 rejected, 8 undecided")
 }
+
+test "a refusal offers the edit that makes up for it" {
+  tab = open_tab("/")
+  tab.click("Lock Dragon Egg")
+  tab.click("Accept edit 7")
+  expect tab.texts(css(".way-out li span")) == ["6", "Companions: Lower Wolf Pup from 14 to 10"]
+  tab.click("Accept edits 6 and 7 together")
+  expect tab.is_visible("2 accepted, 0 rejected, 6 undecided")
+  expect rows(tab, ["merged"]).has("Dragon Egg | 1.12%")
+  expect rows(tab, ["merged"]).has("Ember Fox | 4.43%")
+  tab.click("Accept edit 4")
+  expect tab.is_visible("You can't accept edit 4") and tab.count(css(".way-out")) == 0
+}

@@ -1,10 +1,16 @@
 // The review that's in progress, and the ways to change it.
 import ./formats/plain
+import ./rules/companions
 import ./rules/review { Refusal, Review, Verdict }
 import ./sample
 
-// A decision that didn't go through.
-pub data Refused { positions: List<Size>, verdict: Verdict, refusal: Refusal }
+// A decision that didn't go through, and any other edits with which it would.
+pub data Refused {
+  positions: List<Size>,
+  verdict: Verdict,
+  refusal: Refusal,
+  companions: List<Size>?,
+}
 
 const sample_review = Review(plain.read(sample.live_text), plain.read(sample.proposed_text))
 
@@ -14,7 +20,8 @@ pub var refused: Refused? = none
 // Returns false if the decision is refused.
 pub fn decide(positions: [Size], verdict: Verdict) -> ignorable Bool {
   @current.decide(positions, verdict) catch refusal {
-    @refused = Refused { positions, verdict, refusal }
+    found = companions.find(@current, positions, verdict)
+    @refused = Refused { positions, verdict, refusal, companions: found }
     return false
   }
 

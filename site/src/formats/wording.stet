@@ -24,6 +24,8 @@ pub fn edit_title(one: Edit) -> Text {
   }
 }
 
+pub fn edit_in_table(one: Edit) -> Text { "{one.table}: {edit_title(one)}" }
+
 fn kind_of(table: Table) -> Text {
   if table.rolls is some(rolls) { "chest with {rolls.with_noun("roll", "rolls")}" } else { "table" }
 }
@@ -47,9 +49,9 @@ pub fn rolls(live: Size, proposed: Size) -> Text {
 }
 
 pub table verb(verdict: Verdict) -> Str {
-  :accepted  => "accept"
-  :rejected  => "reject"
-  :undecided => "take back"
+  :accepted  => "Accept"
+  :rejected  => "Reject"
+  :undecided => "Take back"
 }
 
 pub fn tally(verdicts: [Verdict]) -> Text {

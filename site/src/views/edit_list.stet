@@ -81,14 +81,14 @@ view EditCard(position: Size, one: Edit, children: view()) {
 
 // A second press takes the verdict back.
 view VerdictButton(position: Size, gives: Verdict, has: Verdict) {
-  live verb = if gives == :accepted { "Accept" } else { "Reject" }
+  live next: Verdict = if has == gives { :undecided } else { gives }
 
   <button
     class="icon small gives-{gives.name}"
-    aria-label="{@verb} edit {position + 1}"
-    title={if has == gives { "Take back" } else { @verb }}
+    aria-label="{wording.verb(gives)} edit {position + 1}"
+    title={wording.verb(@next)}
     aria-pressed={has == gives}
-    on.click={session.decide([position], if has == gives { :undecided } else { gives })}
+    on.click={session.decide([position], @next)}
   >
     <Icon name={if gives == :accepted { icons.check } else { icons.x }}/>
   </button>

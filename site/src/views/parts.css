@@ -22,3 +22,6 @@
 
 .edit-number.accepted { color: white; background: var(--accepted) }
 .edit-number.rejected { color: var(--muted-foreground); background: none; outline: 1px dashed; outline-offset: -1px; text-decoration: line-through }
+
+.edit-line { display: flex; flex-wrap: wrap; align-items: center; gap: 0.25rem 0.6rem; margin: 0 }
+.edit-line .words { flex: 1 1 10rem; overflow-wrap: anywhere }

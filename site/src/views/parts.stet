@@ -12,10 +12,18 @@ pub view EditNumber(position: Size) {
   one = session.current.edits.get(position) else return
   verdict = session.current.verdicts[position]
 
-  <span
-    class="edit-number {verdict.name}"
-    title="{one.table}: {wording.edit_title(one)} ({verdict.name})"
-  >
+  <span class="edit-number {verdict.name}" title="{wording.edit_in_table(one)} ({verdict.name})">
     "{position + 1}"
   </span>
+}
+
+// An edit as one item of a list.
+pub view EditLine(position: Size, children: view()) {
+  one = session.current.edits.get(position) else return
+
+  <li class="edit-line">
+    <EditNumber position={position}/>
+    <span class="words">{wording.edit_in_table(one)}</span>
+    children()
+  </li>
 }

@@ -3,3 +3,12 @@ h2 { display: flex; align-items: center; gap: 0.5rem }
 h2 :global(svg) { flex: none; width: 1.5rem; height: 1.5rem; color: var(--rejected) }
 .breach { display: grid; gap: 0.5rem }
 footer { justify-content: end }
+footer button { height: auto; white-space: normal }
+
+.way-out {
+  padding: 0.75rem;
+  border-radius: 0.5rem;
+  background: color-mix(in srgb, var(--accepted) 12%, transparent);
+}
+
+.way-out ul { display: grid; gap: 0.4rem; margin: 0.5rem 0 0; padding: 0 }

@@ -5,22 +5,39 @@ import ../formats/figures { change, percent }
 import ../formats/wording
 import ../rules/review { Breach }
 import ../session { Refused }
+import ./parts { EditLine }
 import ./path_list { PathList }
 
 pub view RefusalDialog(refused: Refused) {
   <dialog.Dialog class="refusal" aria-label="Refused" on.close={session.dismiss_refusal()}>
     <h2>
       <Icon name={icons.shield_alert}/>
-      "You can't {wording.verb(refused.verdict)} {wording.edit_numbers(refused.positions)}"
+      "You can't {wording.verb(refused.verdict).lower_ascii()} {wording.edit_numbers(refused.positions)}"
     </h2>
     match refused.refusal {
       :invalid(fault) => <p>"The merged tables wouldn't work. " <strong>{fault.text()}</strong></p>
       :locked(breaches) => for at, breach in breaches key at { <BreachReport breach={breach}/> }
     }
+    if refused.companions is some(others) { <WayOut others={others}/> }
     <footer class="row">
       <button autofocus on.click={session.dismiss_refusal()}>"Close"</button>
+      if refused.companions is some(others) {
+        all = (refused.positions + others).sorted()
+        <button class="primary" on.click={session.decide(all, refused.verdict)}>
+          "{wording.verb(refused.verdict)} {wording.edit_numbers(all)} together"
+        </button>
+      }
     </footer>
   </dialog.Dialog>
+}
+
+view WayOut(others: List<Size>) {
+  <div class="way-out">
+    <strong>"It goes through together with {wording.edit_numbers(others)}."</strong>
+    <ul>
+      for position in others { <EditLine position={position}/> }
+    </ul>
+  </div>
 }
 
 view BreachReport(breach: Breach) {
