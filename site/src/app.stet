@@ -1,7 +1,9 @@
 import icons { Icon }
+import ./looking
 import ./session
 import ./views/chests
 import ./views/edit_list
+import ./views/item_sheet
 import ./views/odds_table
 import ./views/refusal
 
@@ -18,6 +20,7 @@ view Page() {
       </div>
       <edit_list.EditList/>
     </main>
+    if looking.opened is some(shift) { <item_sheet.ItemSheet shift={shift}/> }
     if session.refused is some(refused) { <refusal.RefusalDialog refused={refused}/> }
   </div>
 }

@@ -4,6 +4,7 @@ import ./rules/comparison
 import ./session
 
 var chosen_chest = ""
+var opened_item: Text? = none
 pub var style = Style.percent
 
 // These are separate from the review, so that a verdict doesn't have the chests compared again.
@@ -18,7 +19,9 @@ pub live shifts_by_chest =
   Map.of(@chests, name => (name, comparison.compare(@live_loot, @proposed_loot, @all_edits, name)))
 
 pub live shifts = @shifts_by_chest[@chest]
+pub live opened = @shifts.first_where(shift => shift.item == @opened_item)
 pub live victims = comparison.victims(@shifts_by_chest.values().flat_map(it => it))
 
 pub fn choose_chest(name: Str) { @chosen_chest = name }
+pub fn open_item(item: Text?) { @opened_item = item }
 pub fn choose_style(chosen: Style) { @style = chosen }

@@ -7,7 +7,7 @@ import ../rules/comparison { Effect, Shift }
 import ../rules/fraction { Fraction }
 import ../session
 import ./locks { LockButton }
-import ./parts { EditNumber, EffectBadge }
+import ./parts { EditNumber, EffectBadge, Gauge }
 
 const max_causes_shown = 5
 
@@ -86,7 +86,9 @@ view Cell(row: Row, field: Str) {
   shift = looking.shifts.get(row.position) else return
 
   match field {
-    "item" => <span class="item-name">{shift.item}</span>
+    "item" => <button class="link item-name" on.click={looking.open_item(shift.item)}>
+      {shift.item}
+    </button>
     "effect" => <EffectBadge effect={shift.effect}/>
     "live" => <Chance class="live" chance={shift.live}/>
     "proposed" => <Chance class="proposed" chance={shift.proposed}/>
@@ -117,8 +119,6 @@ view Causes(shift: Shift) {
 view Change(shift: Shift, size: F64) {
   <span class="change effect-{shift.effect.name}">
     <span class="change-text">{figures.change(shift.live, shift.proposed)}</span>
-    <span class="gauge" aria-hidden="true">
-      <span class.falls={size < 0.0} style.width="{size.abs().sqrt() * 50.0}%"></span>
-    </span>
+    <Gauge size={size.abs().sqrt() * F64(shift.amount().sign())}/>
   </span>
 }

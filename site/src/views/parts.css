@@ -25,3 +25,14 @@
 
 .edit-line { display: flex; flex-wrap: wrap; align-items: center; gap: 0.25rem 0.6rem; margin: 0 }
 .edit-line .words { flex: 1 1 10rem; overflow-wrap: anywhere }
+
+.gauge {
+  position: relative;
+  flex: none;
+  width: var(--gauge-width, 4rem);
+  height: 1rem;
+  background: linear-gradient(var(--muted-foreground) 0 0) center / 1px 100% no-repeat;
+}
+
+.gauge span { position: absolute; inset: 3px auto 3px 50%; background: var(--tone); border-radius: 0 3px 3px 0 }
+.gauge .falls { inset: 3px 50% 3px auto; border-radius: 3px 0 0 3px }

@@ -27,3 +27,10 @@ pub view EditLine(position: Size, children: view()) {
     children()
   </li>
 }
+
+// A bar that goes left or right of a center line, for a size from -1 to 1.
+pub view Gauge(size: F64) {
+  <span class="gauge" aria-hidden="true">
+    <span class.falls={size < 0.0} style.width="{(size.abs() * 50.0).round()}%"></span>
+  </span>
+}

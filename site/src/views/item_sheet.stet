@@ -1,0 +1,83 @@
+// All that's known about one item in the chosen chest.
+import icons { Icon }
+import widgets/dialog
+import ../formats/figures { Style }
+import ../looking
+import ../rules/comparison { Shift }
+import ../rules/fraction { Fraction }
+import ../rules/loot { Loot }
+import ../rules/paths
+import ../session
+import ./locks { LockButton }
+import ./parts { EditLine, EffectBadge, Gauge }
+import ./path_list { PathList }
+
+pub view ItemSheet(shift: Shift) {
+  live found = paths.all(session.current.live, session.current.proposed, looking.chest, shift.item)
+
+  <dialog.Sheet
+    side={:right}
+    class="item-sheet"
+    aria-label={shift.item}
+    on.close={looking.open_item(none)}
+  >
+    <header>
+      <h2>{shift.item}" " <small class="muted">"in {looking.chest}"</small></h2>
+      <button class="icon ghost" aria-label="Close" on.click={looking.open_item(none)}>
+        <Icon name={icons.x}/>
+      </button>
+    </header>
+    <p><EffectBadge effect={shift.effect}/>" {shift.effect.meaning}"</p>
+    <div class="versions">
+      <VersionCard label="Live" version={session.current.live} item={shift.item}/>
+      <VersionCard label="Proposed" version={session.current.proposed} item={shift.item}/>
+      <VersionCard label="Merged" version={session.current.merged} item={shift.item}>
+        <LockButton chest={looking.chest} item={shift.item}/>
+      </VersionCard>
+    </div>
+    if not shift.shares.is_empty() { <Shares shift={shift}/> }
+    <h3>"How it drops, from live to proposed"</h3>
+    if @found.is_empty() {
+      <p class="muted">"It can't drop from this chest in either version."</p>
+    }
+    <PathList found={@found}/>
+  </dialog.Sheet>
+}
+
+view VersionCard(label: Str, version: Loot, item: Str, children: view()) {
+  live chance = version.chance_per_chest(looking.chest, item)
+
+  <div class="version">
+    <div class="label">{label} children()</div>
+    <p class="headline">{figures.percent(@chance)}</p>
+    <p>{Style.one_in.chance(@chance)}</p>
+    <p class="exact">"{@chance.text()} per chest"</p>
+    if version.rolls(looking.chest) > 1 {
+      <p class="exact">"{version.chance_per_roll(looking.chest, item).text()} per roll"</p>
+    }
+  </div>
+}
+
+view Shares(shift: Shift) {
+  live amounts = shift.shares.map(share => share.amount) + [shift.amount()]
+  live largest = @amounts.map(amount => amount.to_float().abs()).max() else 0.0
+
+  <h3>"Each edit's share of the shift"</h3>
+  <ul class="shares effect-{shift.effect.name}">
+    for share in shift.shares key share.position {
+      <EditLine position={share.position}>
+        <Amount amount={share.amount} largest={@largest}/>
+      </EditLine>
+    }
+    <li class="total">
+      <span>"Together"</span><Amount amount={shift.amount()} largest={@largest}/>
+    </li>
+  </ul>
+}
+
+view Amount(amount: Fraction, largest: F64) {
+  <span class="amount" title="Exactly {amount.text()}">
+    {figures.points(amount)}
+    <Gauge size={if largest > 0.0 { amount.to_float() / largest } else { 0.0 }}/>
+  </span>
+}
