@@ -1,4 +1,4 @@
-import test_tabs { css, open_tab }
+import test_tabs { BrowserTab, css, open_tab }
 
 with test_tabs
 
@@ -30,4 +30,37 @@ test "an item that drops in two ways has both paths, and can be locked from its 
   tab.click(css("dialog .lock"))
   tab.press("escape")
   expect tab.texts(css(".locks span")) == ["Dragon Egg at 3.76% in Boss Hoard"]
+}
+
+// Each band of one half of the diagram, with its edges as percentages of the whole.
+fn bands_in(tab: BrowserTab, strip: Str) -> List<Text> {
+  whole = tab.bounding_box(css(strip))
+  var found = tab.texts(css("{strip} .band"))
+  for at, box in tab.bounding_boxes(css("{strip} .band")) {
+    left = (box.x - whole.x) / whole.width * 100.0
+    found[at] += " {left.to_fixed(0)}-{(left + box.width / whole.width * 100.0).to_fixed(0)}"
+  }
+
+  found
+}
+
+test "the diagram draws each entry as wide as its chance per roll" {
+  tab = open_tab("/")
+  tab.resize(1600, 900)
+  tab.set_reduced_motion(true)
+  expect bands_in(tab, ".strip:not(.lower)").has("Frost Axe 68-75")
+  proposed_armory: List<Text> = [
+    "Armory 40-75", "Iron Shield 40-54", "Elven Bow 54-62", "Frost Axe 62-68", "Flame Sword 68-75",
+  ]
+  expect bands_in(tab, ".strip.lower")[3..8] == proposed_armory
+  tab.hover(css(".lower .band span", text: "Frost Axe"))
+  expect tab.texts(css(".readout")) == ["Frost Axe by this path: 7.00% → 5.60% per roll"]
+  expect tab.attribute(css("path.pointed"), "d")
+    == "M680.0 0 C680.0 50 624.0 50 624.0 100 H680.0 C680.0 50 750.0 50 750.0 0 Z"
+
+  tab.click("Draw merged")
+  expect bands_in(tab, ".strip.lower") == bands_in(tab, ".strip:not(.lower)")
+  tab.click("Accept edit 3")
+  expect bands_in(tab, ".strip.lower")[3..8] == proposed_armory
+  expect tab.texts(css(".lower .effect-side_effect")) == ["Iron Shield", "Elven Bow", "Frost Axe"]
 }

@@ -152,6 +152,11 @@ pub fn Loot.chests(self) -> List<Text> { @tables.keys().filter(name => @rolls(na
 // A chest that isn't in these tables is never opened, so it has no rolls.
 pub fn Loot.rolls(self, chest: Str) -> Size { @tables.get(chest)?.rolls else 0 }
 
+// Where every path's chance starts: at one, or at zero if there's no such chest to open.
+pub fn Loot.chance_opened(self, chest: Str) -> Fraction {
+  if @rolls(chest) > 0 { fraction.one } else { fraction.zero }
+}
+
 // The items that a roll on the table can give.
 pub fn Loot.items(self, table: Str) -> List<Text> { @solved.get(table)?.odds.items() else [] }
 

@@ -30,14 +30,15 @@ pub fn responsible(before: Loot, after: Loot, chest: Str, item: Str) -> List<Dro
 }
 
 fn Search.paths_from(self, chest: Str) -> List<DropPath> {
-  start = DropPath { steps: [], before: opened(@before, chest), after: opened(@after, chest) }
+  start = DropPath {
+    steps: [],
+    before: @before.chance_opened(chest),
+    after: @after.chance_opened(chest),
+  }
+
   var found = List<DropPath>()
   @extend(start, chest, edit found)
   found
-}
-
-fn opened(version: Loot, chest: Str) -> Fraction {
-  if version.rolls(chest) > 0 { fraction.one } else { fraction.zero }
 }
 
 // A branch is only followed if something is at stake in it, so none is a dead end.

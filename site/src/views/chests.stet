@@ -2,6 +2,7 @@ import icons { Icon }
 import ../formats/wording
 import ../looking
 import ../session
+import ./roll_diagram { RollDiagram }
 
 pub view ChestPicker() {
   <div class="chests" role="group" aria-label="Chests">
@@ -23,7 +24,9 @@ pub view ChestSummary() {
       <h2>{wording.headline(looking.shifts)}</h2>
       <p>
         "{looking.chest} {wording.rolls(session.current.live.rolls(looking.chest), session.current.proposed.rolls(looking.chest))}."
+        " Below is a single roll, where each entry is as wide as its chance."
       </p>
     </hgroup>
+    <RollDiagram key={looking.chest}/>
   </section>
 }
