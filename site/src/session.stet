@@ -12,9 +12,13 @@ pub data Refused {
   companions: List<Size>?,
 }
 
-const sample_review = Review(plain.read(sample.live_text), plain.read(sample.proposed_text))
+fn sample_review() -> Review {
+  Review(plain.read(sample.live_text), plain.read(sample.proposed_text)) catch _ {
+    panic("the sample is valid")
+  }
+}
 
-pub var current = sample_review
+pub var current = sample_review()
 pub var refused: Refused? = none
 
 // Returns false if the decision is refused.

@@ -27,7 +27,9 @@ pub type Review {
   // Every locked chance is exactly what it was when it was locked.
   claim every lock in @locks { lock.holds_in(@merged) }
 
-fn Lock.holds_in(self, version: Loot) -> Bool { version.chance_per_chest(@chest, @item) == @chance }
+pub fn Lock.holds_in(self, version: Loot) -> Bool {
+  version.chance_per_chest(@chest, @item) == @chance
+}
 
 fn Lock.is_on(self, chest: Str, item: Str) -> Bool { @chest == chest and @item == item }
 

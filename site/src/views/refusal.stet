@@ -22,7 +22,7 @@ pub view RefusalDialog(refused: Refused) {
     <footer class="row">
       <button autofocus on.click={session.dismiss_refusal()}>"Close"</button>
       if refused.companions is some(others) {
-        all = (refused.positions + others).sorted()
+        all = (copy refused.positions + copy others).sorted()
         <button class="primary" on.click={session.decide(all, refused.verdict)}>
           "{wording.verb(refused.verdict)} {wording.edit_numbers(all)} together"
         </button>

@@ -79,6 +79,7 @@ view Strip(all: List<Band>, effects: Map<Text, Effect>, is_lower: Bool, edit poi
       inset = band.depth * table_row_pixels
       tall = if band.content is :open_table(_) { table_row_pixels } else { @height - inset }
       <div
+        role="presentation"
         class="band effect-{effect_of(band, effects).name}"
         class.other={band.content is not :item(_)}
         class.pointed={@pointed == at}

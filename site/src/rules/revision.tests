@@ -1,0 +1,36 @@
+import ./helpers { loot_of }
+
+const live_tables = "Box: 1 Egg, 1 @Gear; Gear: 1 Hat, 1 Boot"
+
+// The sword is accepted, the change to the boot is rejected, and the egg and the hat are locked.
+fn under_way() -> Review {
+  var made =
+    Review(loot_of(live_tables), loot_of("Box: 1 Egg, 1 @Gear; Gear: 1 Hat, 2 Boot, 1 Sword"))
+  made.decide([0], :rejected)
+  made.decide([1], :accepted)
+  made.lock("Box", "Egg")
+  made.lock("Box", "Hat")
+  made
+}
+
+test "verdicts follow their edits to new positions" {
+  revised = revise(
+    under_way(),
+    loot_of(live_tables),
+    loot_of("Box: 5 Egg, 1 @Gear; Gear: 1 Hat, 2 Boot, 1 Sword"),
+  )
+  expect revised.review.verdicts == [:undecided, :rejected, :accepted]
+  expect revised.review.locks == under_way().locks
+  expect revised.lost_verdicts == 0 and revised.lost_locks.is_empty()
+}
+
+test "an edit that has changed loses its verdict, and the lock that relied on it" {
+  revised = revise(
+    under_way(),
+    loot_of(live_tables),
+    loot_of("Box: 1 Egg, 1 @Gear; Gear: 1 Hat, 2 Boot, 9 Sword"),
+  )
+  expect revised.review.verdicts == [:rejected, :undecided]
+  expect revised.review.locks.map(lock => lock.item) == ["Egg"]
+  expect revised.lost_verdicts == 1 and revised.lost_locks.map(lock => lock.item) == ["Hat"]
+}
