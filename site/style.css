@@ -29,6 +29,7 @@ body { background: light-dark(#f5f3f9, #110f19) }
   background: #211a3d;
 }
 
+.top-bar [role="tablist"] { border: 0; box-shadow: none }
 .top-bar h1 { display: flex; align-items: center; gap: 0.6rem; margin: 0; font-size: 1.15rem }
 .top-bar h1 svg { width: 1.5rem; height: 1.5rem; color: #f8b13f }
 
@@ -52,3 +53,9 @@ main { max-width: 100rem; margin: 0 auto; padding: var(--gutter) }
 @media screen and (min-width: 70rem) {
   .review { grid-template-columns: minmax(0, 1fr) clamp(21rem, 28vw, 26rem) }
 }
+
+.screen-header { display: flex; flex-flow: row wrap; align-items: center; gap: 0.5rem }
+.screen-header hgroup { flex: 1 1 20rem }
+.screen-header h2 { font-size: 1.5rem }
+.pair { display: grid; grid-template-columns: repeat(auto-fit, minmax(min(26rem, 100%), 1fr)); gap: 1rem; align-items: start }
+.stale { margin-bottom: 1rem }

@@ -3,6 +3,12 @@ import ./formats/figures { Style }
 import ./rules/comparison
 import ./session
 
+pub table Screen | label: Str {
+  paste          | "Paste"
+  review         | "Review"
+}
+
+pub var screen = Screen.review
 var chosen_chest = ""
 var opened_item: Text? = none
 pub var style = Style.percent
@@ -22,6 +28,7 @@ pub live shifts = @shifts_by_chest[@chest]
 pub live opened = @shifts.first_where(shift => shift.item == @opened_item)
 pub live victims = comparison.victims(@shifts_by_chest.values().flat_map(it => it))
 
+pub fn go_to(next: Screen) { @screen = next }
 pub fn choose_chest(name: Str) { @chosen_chest = name }
 pub fn open_item(item: Text?) { @opened_item = item }
 pub fn choose_style(chosen: Style) { @style = chosen }

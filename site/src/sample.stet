@@ -1,3 +1,7 @@
 // The tables that the page opens with.
-pub const live_text: Str = embed "sample/live.txt"
-pub const proposed_text: Str = embed "sample/proposed.txt"
+import ./formats/notation { Sources }
+
+const live_text: Str = embed "sample/live.txt"
+const proposed_text: Str = embed "sample/proposed.txt"
+
+pub const sources = Sources { live: live_text, proposed: proposed_text }

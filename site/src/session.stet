@@ -1,4 +1,5 @@
 // The review that's in progress, and the ways to change it.
+import ./formats/notation { Sources }
 import ./formats/plain
 import ./rules/companions
 import ./rules/review { Refusal, Review, Verdict }
@@ -13,24 +14,23 @@ pub data Refused {
 }
 
 fn sample_review() -> Review {
-  Review(plain.read(sample.live_text), plain.read(sample.proposed_text)) catch _ {
+  Review(plain.read(sample.sources.live), plain.read(sample.sources.proposed)) catch _ {
     panic("the sample is valid")
   }
 }
 
+pub var sources = sample.sources
 pub var current = sample_review()
 pub var refused: Refused? = none
 
-// Returns false if the decision is refused.
-pub fn decide(positions: [Size], verdict: Verdict) -> ignorable Bool {
+pub fn decide(positions: [Size], verdict: Verdict) {
   @current.decide(positions, verdict) catch refusal {
     found = companions.find(@current, positions, verdict)
     @refused = Refused { positions, verdict, refusal, companions: found }
-    return false
+    return
   }
 
   @refused = none
-  true
 }
 
 pub fn dismiss_refusal() { @refused = none }
@@ -42,3 +42,5 @@ pub fn toggle_lock(chest: Str, item: Str) {
     @current.lock(chest, item)
   }
 }
+
+pub fn replace(pasted: Sources, revised: Review) { (@sources, @current) = (pasted, revised) }

@@ -10,3 +10,10 @@ pub fn rows(tab: BrowserTab, cells: [Str]) -> List<Text> {
 
   found
 }
+
+pub fn compare(tab: BrowserTab, live_text: Str, proposed_text: Str) {
+  tab.click("Paste")
+  tab.type("Live tables", live_text)
+  tab.type("Proposed tables", proposed_text)
+  tab.click("Compare")
+}

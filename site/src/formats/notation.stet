@@ -10,6 +10,9 @@ pub table Notation | label: Str | extension: Str {
   json             | "JSON"     | "json"
 }
 
+// The two versions as they were pasted.
+pub data Sources { live: Text, proposed: Text }
+
 pub type Reading = valid(Loot) | invalid(Problem)
 
 const byte_order_mark = "\u{feff}"

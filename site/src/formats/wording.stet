@@ -2,6 +2,7 @@
 import ../rules/comparison { Shift }
 import ../rules/edits { Edit }
 import ../rules/review { Verdict }
+import ../rules/revision { Revision }
 import ../rules/tables { Table }
 
 // People count edits from 1.
@@ -58,6 +59,16 @@ pub fn tally(verdicts: [Verdict]) -> Text {
   [Verdict.accepted, :rejected, :undecided]
     .map(kind => "{verdicts.count(it => it == kind)} {kind.name}")
     .join(", ")
+}
+
+// Returns none if nothing would be lost.
+pub fn losses(revised: Revision) -> Text? {
+  var lost = revised.lost_locks.map(lock => "the lock on {lock.item} in {lock.chest}")
+  if revised.lost_verdicts > 0 {
+    lost.insert(0, revised.lost_verdicts.with_noun("verdict", "verdicts"))
+  }
+
+  if lost.is_empty() { none } else { "This would lose {listed(lost)}." }
 }
 
 // Such as "a, b and 7 more".

@@ -10,23 +10,29 @@ import ./parts { EditNumber }
 
 pub view EditList() {
   var ticked = Set<Size>()
-  live total = session.current.edits.size
+  live all = session.current.edits
+  live verdicts = session.current.verdicts
   live undecided = session.current.positions_of(:undecided)
 
-  fn decide_ticked(verdict: Verdict) {
-    if session.decide(@ticked.keys().sorted(), verdict) { @ticked.clear() }
+  // Ticks are for one decision, and last through its refusal.
+  task clear_ticks {
+    restart on @verdicts, @all
+
+    @ticked.clear()
   }
+
+  fn decide_ticked(verdict: Verdict) { session.decide(@ticked.keys().sorted(), verdict) }
 
   <aside class="panel edits" aria-label="Edits">
     <header>
-      <h2>{@total.with_noun("edit", "edits")}</h2>
-      <small class="tally muted">{wording.tally(session.current.verdicts)}</small>
+      <h2>{@all.size.with_noun("edit", "edits")}</h2>
+      <small class="tally muted">{wording.tally(@verdicts)}</small>
     </header>
-    if @total == 0 {
+    if @all.is_empty() {
       <p class="muted">"The two versions have the same tables."</p>
     }
     <ol>
-      for position, one in session.current.edits key position {
+      for position, one in @all key position {
         <EditCard position={position} one={one}>
           <input
             type="checkbox"

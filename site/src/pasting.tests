@@ -1,0 +1,71 @@
+import test_tabs { css, open_tab, wait }
+import ./steps { compare, rows }
+import ./views/format_guide
+
+with test_tabs
+
+const box = "chest Box\n1 Egg\n3 Coin\n"
+
+test "pasted tables replace the sample" {
+  tab = open_tab("/")
+  tab.click("Tick edit 8")
+  compare(tab, box, "{box}1 Sword")
+  expect tab.is_visible("2 items changed without being edited")
+    and tab.is_visible("Accept the rest")
+  expect rows(tab, ["live", "proposed"])
+    == ["Egg | 25.00% | 20.00%", "Coin | 75.00% | 60.00%", "Sword | 0% | 20.00%"]
+}
+
+test "the guide's two examples are the same tables" {
+  tab = open_tab("/")
+  compare(tab, format_guide.text_example, format_guide.json_example)
+  expect tab.is_visible("No odds changed")
+    and tab.is_visible("The two versions have the same tables.")
+}
+
+test "tables that roll on themselves are rejected, and the review is left alone" {
+  tab = open_tab("/")
+  tab.click("Paste")
+  tab.type("Proposed tables", "chest Box\n1 @Bag\ntable Bag\n1 @Box")
+  expect tab.texts(css(".reading"))
+    == ["3 chests and 4 tables, with no loops", "Line 4: Box rolls on itself: Box → Bag → Box."]
+  expect tab.is_disabled("Compare")
+  tab.click("Review")
+  expect tab.is_visible(css(".stale")) and tab.is_visible("8 edits")
+  tab.click("Paste")
+  expect tab.value("Proposed tables").starts_with("chest Box")
+  tab.click("Revert")
+  tab.click("Review")
+  expect not tab.is_visible(css(".stale"))
+}
+
+test "a revised proposal keeps the decisions, and asks before it loses any" {
+  tab = open_tab("/")
+  compare(tab, box, "{box}1 Sword")
+  tab.click("Accept edit 1")
+  tab.click("Lock Egg")
+  compare(tab, box, "{box}1 Hat\n1 Sword")
+  expect tab.texts(css(".accepted .edit-title")) == ["Add Sword at weight 1"]
+  compare(tab, box, "{box}2 Sword")
+  expect tab.is_visible("This would lose 1 verdict and the lock on Egg in Box.")
+  tab.click("Cancel")
+  tab.click("Review")
+  expect tab.texts(css(".locks span")) == ["Egg at 20.00% in Box"]
+  compare(tab, box, "{box}2 Sword")
+  tab.click("Replace")
+  expect tab.is_visible("0 accepted, 0 rejected, 1 undecided") and tab.count(css(".locks")) == 0
+}
+
+test "a dropped file fills its side, unless it isn't text" {
+  tab = open_tab("/")
+  tab.click("Paste")
+  tab.add_file("live.txt", "text/plain", box.bytes)
+  tab.add_file("chest.png", "image/png", [0x89, 0xff])
+  for name in ["live.txt", "chest.png"] {
+    tab.drop_files("Live tables", [name])
+    wait(100ms)
+  }
+
+  expect tab.value("Live tables") == box
+  expect tab.is_visible("That file couldn't be read as UTF-8 text.")
+}
