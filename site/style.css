@@ -32,6 +32,7 @@ body { background: light-dark(#f5f3f9, #110f19) }
 .top-bar [role="tablist"] { border: 0; box-shadow: none }
 .top-bar h1 { display: flex; align-items: center; gap: 0.6rem; margin: 0; font-size: 1.15rem }
 .top-bar h1 svg { width: 1.5rem; height: 1.5rem; color: #f8b13f }
+.history { display: flex; margin-left: auto }
 
 main { max-width: 100rem; margin: 0 auto; padding: var(--gutter) }
 
@@ -58,4 +59,4 @@ main { max-width: 100rem; margin: 0 auto; padding: var(--gutter) }
 .screen-header hgroup { flex: 1 1 20rem }
 .screen-header h2 { font-size: 1.5rem }
 .pair { display: grid; grid-template-columns: repeat(auto-fit, minmax(min(26rem, 100%), 1fr)); gap: 1rem; align-items: start }
-.stale { margin-bottom: 1rem }
+main > .alert { margin-bottom: 1rem }

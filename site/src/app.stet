@@ -1,14 +1,33 @@
 import icons { Icon }
 import widgets/dialog
+import widgets/shortcuts { Command }
 import widgets/tabs
 import widgets/toasts
 import ./drafts
 import ./looking { Screen }
+import ./session
 import ./views/paste_screen { PasteScreen }
 import ./views/review_screen { ReviewScreen }
 
+type Shortcut = undo | redo
+
+const commands = [
+  Command { id: Shortcut.undo, label: "Undo", keys: "mod+z" },
+  Command { id: Shortcut.redo, label: "Redo", keys: "mod+shift+z" },
+]
+
 view Page() {
-  <div class="app">
+  var listener = shortcuts.Listener()
+
+  fn press(key: KeyEvent) {
+    shortcut = @listener.press(key, commands) else return
+    match shortcut {
+      :undo => session.step_back()
+      :redo => session.step_forward()
+    }
+  }
+
+  <div on.keydown={press(event)}>
     <header class="top-bar dark">
       <h1><Icon name={icons.dices}/>"Loot Table Odds Review"</h1>
       <tabs.Tabs
@@ -20,8 +39,33 @@ view Page() {
       >
         view label(screen) { {screen.label} }
       </tabs.Tabs>
+      <div class="history">
+        <button
+          class="icon ghost"
+          aria-label="Undo"
+          title="Undo"
+          disabled={not session.can_undo}
+          on.click={session.step_back()}
+        >
+          <Icon name={icons.undo_2}/>
+        </button>
+        <button
+          class="icon ghost"
+          aria-label="Redo"
+          title="Redo"
+          disabled={not session.can_redo}
+          on.click={session.step_forward()}
+        >
+          <Icon name={icons.redo_2}/>
+        </button>
+      </div>
     </header>
     <main>
+      if session.is_save_damaged {
+        <p class="alert danger damaged">
+          "The review saved in this browser couldn't be read, so this is the sample."
+        </p>
+      }
       if drafts.is_changed and looking.screen != :paste {
         <p class="alert warning stale">
           "The text under Paste isn't what's being reviewed. Press Compare there to use it."
@@ -29,7 +73,7 @@ view Page() {
       }
       <tabs.Panel id="screens">
         match looking.screen {
-          :paste => <PasteScreen/>
+          :paste => <PasteScreen key={session.sources}/>
           :review => <ReviewScreen/>
         }
       </tabs.Panel>

@@ -1,4 +1,6 @@
 // What's been typed or pasted, which only replaces the tables under review when it's compared.
+import json { Json }
+import storage
 import widgets/dialog
 import ./formats/notation { Sources }
 import ./formats/wording
@@ -6,7 +8,11 @@ import ./looking
 import ./rules/revision
 import ./session
 
-pub var typed = session.sources
+// `sources` is none while nothing's been changed, so that the fields follow the review.
+data Draft is Json { sources: Sources? = none }
+
+live draft = storage.slot("draft", Draft {}, area: :tab)
+pub live typed = @draft.value.sources else session.sources
 pub live is_changed = @typed != session.sources
 
 live live_text = @typed.live
@@ -15,7 +21,9 @@ pub live live_reading = notation.read(@live_text)
 pub live proposed_reading = notation.read(@proposed_text)
 pub live can_compare = @live_reading is :valid(_) and @proposed_reading is :valid(_)
 
-pub fn set(sources: Sources) { @typed = sources }
+pub fn set(sources: Sources) {
+  @draft.set(if sources == session.sources { Draft {} } else { Draft { sources } })
+}
 
 pub action compare() {
   skip if running
@@ -23,18 +31,26 @@ pub action compare() {
   :valid(before) = copy @live_reading else return
   :valid(after) = copy @proposed_reading else return
   sources = copy @typed
-  revised = revision.revise(session.current, before, after)
-  if wording.losses(revised) is some(losses) {
-    if not await dialog.confirm(
-      "Replace the tables under review?",
-      detail: losses,
-      accept: "Replace",
-      is_destructive: true,
-    ) {
-      return
-    }
+  loop {
+    seen = copy session.snapshot
+    revised = revision.revise(session.current, before, after)
+    if wording.losses(revised) is some(losses) and not await agrees_to(losses) { return }
+
+    // Another tab may have decided more while the question was open.
+    if session.snapshot != seen { continue }
+    session.replace(sources, revised.review)
+    break
   }
 
-  session.replace(sources, revised.review)
+  set(sources)
   looking.go_to(:review)
+}
+
+fn agrees_to(losses: Str) -> Bool {
+  await dialog.confirm(
+    "Replace the tables under review?",
+    detail: losses,
+    accept: "Replace",
+    is_destructive: true,
+  )
 }

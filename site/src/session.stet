@@ -1,6 +1,9 @@
-// The review that's in progress, and the ways to change it.
+// The review that's in progress, and the ways to change it. Each change is saved, and can be
+// undone.
+import storage
+import extra/undo { History }
 import ./formats/notation { Sources }
-import ./formats/plain
+import ./formats/saved { Saved }
 import ./rules/companions
 import ./rules/review { Refusal, Review, Verdict }
 import ./sample
@@ -13,34 +16,93 @@ pub data Refused {
   companions: List<Size>?,
 }
 
-fn sample_review() -> Review {
-  Review(plain.read(sample.sources.live), plain.read(sample.sources.proposed)) catch _ {
-    panic("the sample is valid")
-  }
-}
+data Work { sources: Sources, review: Review }
 
-pub var sources = sample.sources
-pub var current = sample_review()
+live slot = storage.slot(
+  "review",
+  Saved(sample.sources, sample_work().review),
+  area: :unsent,
+  on.outside_change: follow_other_tab(),
+)
+
+var work = opened(@slot.value)
+var history = History<Saved>.new(max_steps: 200)
 pub var refused: Refused? = none
 
+pub live sources = @work.sources
+pub live current = @work.review
+pub live snapshot = Saved(@sources, @current)
+pub live can_undo = @history.can_undo()
+pub live can_redo = @history.can_redo()
+
+pub live is_save_damaged =
+  @slot.is_unreadable or (@slot.value != @snapshot and not @slot.has_failed)
+
 pub fn decide(positions: [Size], verdict: Verdict) {
-  @current.decide(positions, verdict) catch refusal {
+  before = copy @snapshot
+  @work.review.decide(positions, verdict) catch refusal {
     found = companions.find(@current, positions, verdict)
     @refused = Refused { positions, verdict, refusal, companions: found }
     return
   }
 
-  @refused = none
+  record(before)
 }
 
 pub fn dismiss_refusal() { @refused = none }
 
 pub fn toggle_lock(chest: Str, item: Str) {
+  before = copy @snapshot
   if @current.is_locked(chest, item) {
-    @current.unlock(chest, item)
+    @work.review.unlock(chest, item)
   } else {
-    @current.lock(chest, item)
+    @work.review.lock(chest, item)
   }
+
+  record(before)
 }
 
-pub fn replace(pasted: Sources, revised: Review) { (@sources, @current) = (pasted, revised) }
+pub fn replace(pasted: Sources, revised: Review) {
+  before = copy @snapshot
+  @work = Work { sources: pasted, review: revised }
+  record(before)
+}
+
+pub fn step_back() {
+  var wanted = copy @snapshot
+  if @history.undo(edit wanted) { return_to(wanted) }
+}
+
+pub fn step_forward() {
+  var wanted = copy @snapshot
+  if @history.redo(edit wanted) { return_to(wanted) }
+}
+
+fn record(before: Saved) {
+  @refused = none
+  if before == @snapshot { return }
+  @history.record(before)
+  @slot.set(@snapshot)
+}
+
+fn return_to(wanted: Saved) {
+  (@work, @refused) = (opened(wanted), none)
+  @slot.set(wanted)
+}
+
+// The history goes, since an undo would erase the other tab's work.
+fn follow_other_tab() {
+  (@work, @refused) = (opened(@slot.value), none)
+  @history.clear()
+}
+
+fn opened(kept: Saved) -> Work {
+  Work { sources: kept.sources, review: kept.restore() else return sample_work() }
+}
+
+fn sample_work() -> Work {
+  Work {
+    sources: sample.sources,
+    review: saved.begin(sample.sources) else panic("the sample is valid"),
+  }
+}

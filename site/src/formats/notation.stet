@@ -1,4 +1,5 @@
 // Chooses between the formats.
+import json { Json }
 import ../rules/loot { Loot }
 import ../rules/tables { Tables }
 import ./builder { Problem }
@@ -11,7 +12,7 @@ pub table Notation | label: Str | extension: Str {
 }
 
 // The two versions as they were pasted.
-pub data Sources { live: Text, proposed: Text }
+pub data Sources is Json { live: Text, proposed: Text }
 
 pub type Reading = valid(Loot) | invalid(Problem)
 

@@ -1,10 +1,12 @@
 // A review in progress: which edits are accepted, which odds are locked, and the merged tables.
+import json { Json }
 import ./edits { Edit }
 import ./fraction { Fraction }
 import ./loot { Fault, Loot }
 import ./paths { DropPath }
 
 pub type Verdict = undecided | accepted | rejected
+pub Verdict is Json
 
 pub data Lock { chest: Text, item: Text, chance: Fraction }
 
@@ -131,8 +133,12 @@ pub fn Review.unlock(edit self, chest: Str, item: Str) {
 
 // The positions of the edits that have this verdict.
 pub fn Review.positions_of(self, verdict: Verdict) -> List<Size> {
+  positions_in(@verdicts, verdict)
+}
+
+pub fn positions_in(verdicts: [Verdict], verdict: Verdict) -> List<Size> {
   var found = List<Size>()
-  for at, given in @verdicts {
+  for at, given in verdicts {
     if given == verdict { found.push(at) }
   }
 

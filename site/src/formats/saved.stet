@@ -1,0 +1,32 @@
+// A review as it's kept in the browser and in the history: what was pasted, and what was decided.
+import json { Json }
+import ../rules/review { Review, Verdict }
+import ./notation { Sources }
+
+pub data SavedLock is Json { chest: Text, item: Text, chance: Text }
+pub data Saved is Json { sources: Sources, verdicts: List<Verdict>, locks: List<SavedLock> }
+
+pub fn Saved.new(sources: Sources, current: Review) -> Saved {
+  locks =
+    current.locks.map(it => SavedLock { chest: it.chest, item: it.item, chance: it.chance.text() })
+  Saved { sources, verdicts: current.verdicts, locks }
+}
+
+// Returns none unless both versions are valid.
+pub fn begin(sources: Sources) -> Review? {
+  :valid(live) = notation.read(sources.live) else return none
+  :valid(proposed) = notation.read(sources.proposed) else return none
+  Review(live, proposed)
+}
+
+// Makes the decisions again, so saved text can't get past any rule. Returns none if that doesn't
+// give just what was saved.
+pub fn Saved.restore(self) -> Review? {
+  var restored = try begin(@sources)
+  for verdict in [Verdict.accepted, :rejected] {
+    restored.decide(review.positions_in(@verdicts, verdict), verdict) catch _ { return none }
+  }
+
+  for lock in @locks { restored.lock(lock.chest, lock.item) }
+  if Saved(@sources, restored) == self { restored } else { none }
+}

@@ -1,0 +1,80 @@
+import test_tabs { css, open_tab, wait }
+import ./steps { compare }
+
+with test_tabs
+
+test "the tables, verdicts, locks and unfinished text survive a reload" {
+  tab = open_tab("/")
+  compare(tab, "chest Box\n1 Egg", "chest Box\n1 Egg\n3 Hat\n5 Coin")
+  tab.click("Accept edit 1")
+  tab.click("Reject edit 2")
+  tab.click("Lock Egg")
+  tab.click("Paste")
+  tab.type("Live tables", "chest Half")
+  tab.reload()
+  expect tab.is_visible("1 accepted, 1 rejected, 0 undecided")
+  expect tab.texts(css(".locks span")) == ["Egg at 25.00% in Box"]
+  expect not tab.is_visible(css(".damaged"))
+  tab.click("Paste")
+  expect tab.value("Live tables") == "chest Half"
+}
+
+test "undo and redo go a step at a time, and a refusal isn't a step" {
+  tab = open_tab("/")
+  tab.click("Accept edit 3")
+  tab.click("Lock Dragon Egg")
+  tab.click("Accept edit 4")
+  tab.click("Close")
+  tab.click("Undo")
+  expect tab.count(css(".locks")) == 0 and tab.is_visible("1 accepted, 0 rejected, 7 undecided")
+  tab.press("control+z")
+  expect tab.is_visible("0 accepted, 0 rejected, 8 undecided") and tab.is_disabled("Undo")
+  tab.click("Redo")
+  expect tab.is_visible("1 accepted, 0 rejected, 7 undecided")
+}
+
+test "undo brings back tables that were replaced" {
+  tab = open_tab("/")
+  compare(tab, "chest Box\n1 Egg", "chest Box\n2 Egg")
+  tab.click("Paste")
+  tab.click("Undo")
+  expect tab.value("Live tables").starts_with("chest Golden Chest") and tab.is_disabled("Revert")
+}
+
+test "a lock that's set in one tab holds in another" {
+  (first, second) = (open_tab("/"), open_tab("/"))
+  second.click("Accept edit 3")
+  first.click("Lock Dragon Egg")
+  second.click("Accept edit 4")
+  expect second.is_visible("You can't accept edit 4")
+  second.click("Close")
+  expect second.is_disabled("Undo") and first.is_visible("1 accepted, 0 rejected, 7 undecided")
+}
+
+test "replacing the tables asks again if another tab has locked something meanwhile" {
+  (first, second) = (open_tab("/"), open_tab("/"))
+  first.click("Accept edit 3")
+  compare(first, "chest Box\n1 Egg", "chest Box\n2 Egg")
+  second.click("Lock Dragon Egg")
+  first.click("Replace")
+  wait(1s)
+  expect first.is_visible("This would lose 1 verdict and the lock on Dragon Egg in Golden Chest.")
+}
+
+test "saved verdicts that break a saved lock aren't believed" {
+  tab = open_tab("/")
+  tab.click("Lock Dragon Egg")
+  text = tab.stored(:unsent, "review") else panic("nothing was saved")
+  tab.store(:unsent, "review", each(text.replace("undecided", "accepted"), "nonsense"))
+  tab.reload()
+  expect tab.is_visible(css(".damaged")) and tab.is_visible("0 accepted, 0 rejected, 8 undecided")
+}
+
+test "the review goes on when storage is full" {
+  tab = open_tab("/")
+  tab.set_storage_full(true)
+  compare(tab, "chest Box\n1 Egg", "chest Box\n1 Egg\n3 Hat")
+  tab.click("Accept edit 1")
+  expect tab.is_visible("1 accepted, 0 rejected, 0 undecided")
+    and not tab.is_visible(css(".damaged"))
+}
