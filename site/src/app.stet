@@ -6,6 +6,7 @@ import widgets/toasts
 import ./drafts
 import ./looking { Screen }
 import ./session
+import ./views/export_screen { ExportScreen }
 import ./views/paste_screen { PasteScreen }
 import ./views/review_screen { ReviewScreen }
 
@@ -75,6 +76,7 @@ view Page() {
         match looking.screen {
           :paste => <PasteScreen key={session.sources}/>
           :review => <ReviewScreen/>
+          :merged => <ExportScreen/>
         }
       </tabs.Panel>
     </main>

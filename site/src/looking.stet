@@ -6,6 +6,7 @@ import ./session
 pub table Screen | label: Str {
   paste          | "Paste"
   review         | "Review"
+  merged         | "Export"
 }
 
 pub var screen = Screen.review

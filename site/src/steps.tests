@@ -11,9 +11,14 @@ pub fn rows(tab: BrowserTab, cells: [Str]) -> List<Text> {
   found
 }
 
+pub fn paste_over(tab: BrowserTab, field: Str, text: Str) {
+  tab.type(field, "")
+  tab.paste(field, text)
+}
+
 pub fn compare(tab: BrowserTab, live_text: Str, proposed_text: Str) {
   tab.click("Paste")
-  tab.type("Live tables", live_text)
-  tab.type("Proposed tables", proposed_text)
+  paste_over(tab, "Live tables", live_text)
+  paste_over(tab, "Proposed tables", proposed_text)
   tab.click("Compare")
 }

@@ -1,4 +1,4 @@
-// Sets a chest's live and proposed odds side by side.
+// Sets a chest's odds in two versions side by side.
 import ./blame { Blame, Share }
 import ./edits { Edit }
 import ./fraction { Fraction }
@@ -13,31 +13,36 @@ pub table Effect | label: Str    | meaning: Str {
   unchanged      | "Unchanged"   | "Its chance is exactly the same in both versions."
 }
 
-// `live` and `proposed` are chances per chest, and the shares add up to their difference.
+// `before` and `after` are chances per chest, and the shares add up to their difference.
 pub data Shift {
   item: Text,
-  live: Fraction,
-  proposed: Fraction,
+  before: Fraction,
+  after: Fraction,
   effect: Effect,
   shares: List<Share>,
 }
 
-pub fn Shift.amount(self) -> Fraction { @proposed.minus(@live) }
+pub fn Shift.amount(self) -> Fraction { @after.minus(@before) }
 
 // Covers every item that any mix of the two versions could put in the chest, so that a partial
 // merge can't hold one that isn't listed.
-pub fn compare(live: Loot, proposed: Loot, all: [Edit], chest: Str) -> List<Shift> {
-  traced = Blame(live, proposed, all, chest)
-  reached = Set.of(live.reach(chest).keys() + proposed.reach(chest).keys())
+pub fn compare(before: Loot, after: Loot, all: [Edit], chest: Str) -> List<Shift> {
+  traced = Blame(before, after, all, chest)
+  reached = Set.of(before.reach(chest).keys() + after.reach(chest).keys())
   nearby = all.filter(one => reached.has(one.table))
-  listed_items(live, proposed, chest).map(item => {
-    (was, now) = (live.chance_per_chest(chest, item), proposed.chance_per_chest(chest, item))
+  listed_items(before, after, chest).map(item => {
+    (was, now) = (before.chance_per_chest(chest, item), after.chance_per_chest(chest, item))
     shares = traced.shares(item)
     own_shares = shares.filter(share => all[share.position].names(item))
     intended = fraction.sum(own_shares.map(share => share.amount))
     effect = effect_of(now.minus(was), intended, nearby.any(one => one.names(item)))
-    Shift { item, live: was, proposed: now, effect, shares }
+    Shift { item, before: was, after: now, effect, shares }
   })
+}
+
+// The same, for versions whose edits haven't been found yet.
+pub fn between(before: Loot, after: Loot, chest: Str) -> List<Shift> {
+  compare(before, after, edits.between(before.tables, after.tables), chest)
 }
 
 fn effect_of(actual: Fraction, intended: Fraction, is_edited: Bool) -> Effect {
@@ -46,10 +51,10 @@ fn effect_of(actual: Fraction, intended: Fraction, is_edited: Bool) -> Effect {
   if intended.sign() == -actual.sign() { :backfired } else { :edited }
 }
 
-fn listed_items(live: Loot, proposed: Loot, chest: Str) -> List<Text> {
+fn listed_items(before: Loot, after: Loot, chest: Str) -> List<Text> {
   var items = List<Text>(), seen = Set<Target>(), waiting: List<Text> = [chest]
   while waiting.pop() is some(name) {
-    for target in targets_in(live, name) + targets_in(proposed, name) {
+    for target in targets_in(before, name) + targets_in(after, name) {
       if seen.has(target) { continue }
       seen.add(target)
       match target {

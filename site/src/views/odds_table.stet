@@ -29,11 +29,11 @@ fn row_for(position: Size, shift: Shift) -> Row {
     position,
     item: shift.item,
     effect: shift.effect,
-    live: shift.live.to_float(),
-    proposed: shift.proposed.to_float(),
+    live: shift.before.to_float(),
+    proposed: shift.after.to_float(),
     // This is in the order of the relative changes, from -1 for an item that goes to 1 for a new
     // one.
-    change: shift.amount().over(shift.live.plus(shift.proposed))?.to_float() else 0.0,
+    change: shift.amount().over(shift.before.plus(shift.after))?.to_float() else 0.0,
     merged: merged_chance(shift.item).to_float(),
   }
 }
@@ -90,8 +90,8 @@ view Cell(row: Row, field: Str) {
       {shift.item}
     </button>
     "effect" => <EffectBadge effect={shift.effect}/>
-    "live" => <Chance class="live" chance={shift.live}/>
-    "proposed" => <Chance class="proposed" chance={shift.proposed}/>
+    "live" => <Chance class="live" chance={shift.before}/>
+    "proposed" => <Chance class="proposed" chance={shift.after}/>
     "merged" => <Chance class="merged" chance={merged_chance(shift.item)}/>
     "lock" => <LockButton chest={looking.chest} item={shift.item}/>
     "causes" => <Causes shift={shift}/>
@@ -118,7 +118,7 @@ view Causes(shift: Shift) {
 // The bar's length is a square root, so that a small change still shows.
 view Change(shift: Shift, size: F64) {
   <span class="change effect-{shift.effect.name}">
-    <span class="change-text">{figures.change(shift.live, shift.proposed)}</span>
+    <span class="change-text">{figures.change(shift.before, shift.after)}</span>
     <Gauge size={size.abs().sqrt() * F64(shift.amount().sign())}/>
   </span>
 }

@@ -3,8 +3,6 @@ import ../formats/figures { percent }
 import ../looking
 import ../rules/bands { Band, Span }
 import ../rules/comparison { Effect }
-import ../rules/edits
-import ../rules/loot { Loot }
 import ../session
 import ./parts { EffectBadge }
 
@@ -16,7 +14,12 @@ pub view RollDiagram() {
   var pointed: Size? = none
   live lower = if @shows_merged { session.current.merged } else { session.current.proposed }
   live all = bands.lay_out(session.current.live, @lower, looking.chest)
-  live shifts = if @shows_merged { shifts_to(@lower) } else { looking.shifts }
+  live shifts = if @shows_merged {
+    comparison.between(session.current.live, @lower, looking.chest)
+  } else {
+    looking.shifts
+  }
+
   live effects = Map.of(@shifts, shift => (shift.item, shift.effect))
 
   <figure on.pointerleave={@pointed = none}>
@@ -94,11 +97,6 @@ view Strip(all: List<Band>, effects: Map<Text, Effect>, is_lower: Bool, edit poi
       </div>
     }
   </div>
-}
-
-fn shifts_to(version: Loot) -> List<comparison.Shift> {
-  before = session.current.live
-  comparison.compare(before, version, edits.between(before.tables, version.tables), looking.chest)
 }
 
 fn effect_of(band: Band, effects: Map<Text, Effect>) -> Effect {

@@ -1,0 +1,48 @@
+import test_tabs { open_tab }
+import ./steps { compare, paste_over }
+
+with test_tabs
+
+test "the export has the accepted edits and no others, and the summary says what they do" {
+  tab = open_tab("/")
+  compare(tab, "chest Box\n1 Egg\n3 Coin", "chest Box\n2 Egg\n7 Coin\n1 Sword")
+  tab.click("Reject edit 1")
+  tab.click("Accept edit 3")
+  tab.click("Lock Egg")
+  tab.click("Export")
+  tab.click("Download tables")
+  tab.click("Download summary")
+  [merged, summary] = tab.downloads() else panic("there should be two downloads")
+  expect (merged.name, merged.text())
+    == ("merged-tables.txt", "chest Box\n  1 Egg\n  3 Coin\n  1 Sword\n")
+  expect summary.text().lines().filter(line => not line.is_empty()) == [
+    "# Loot table review",
+    "## Accepted",
+    "- Box: Add Sword at weight 1",
+    "## Rejected",
+    "- Box: Raise Egg from 1 to 2",
+    "## Undecided, and so left out",
+    "- Box: Raise Coin from 3 to 7",
+    "## Locked odds",
+    "- Egg in Box: 1/5 (20.00%)",
+    "## Chances per Box, from live to merged",
+    "- Egg: 25.00% → 20.00% (−20.00%, side effect)",
+    "- Coin: 75.00% → 60.00% (−20.00%, side effect)",
+    "- Sword: 0% → 20.00% (new, edited)",
+  ]
+}
+
+test "JSON with every edit accepted reads back as the proposal" {
+  tab = open_tab("/")
+  tab.click("Accept the rest")
+  tab.click("Export")
+  tab.click("JSON")
+  tab.click("Download tables")
+  exported = tab.downloads()[0]
+  expect exported.name == "merged-tables.json" and exported.text().starts_with("\{")
+  tab.click("Paste")
+  paste_over(tab, "Live tables", exported.text())
+  tab.click("Compare")
+  tab.click("Replace")
+  expect tab.is_visible("The two versions have the same tables.")
+}

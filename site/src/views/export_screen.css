@@ -1,0 +1,1 @@
+.pair { --code-max-height: 24rem }

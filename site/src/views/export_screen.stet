@@ -1,0 +1,54 @@
+// The merged tables to take away, beside what they change in the live ones.
+import browser
+import icons { Icon }
+import extra/code_view
+import extra/diff_view
+import ../formats/notation { Notation }
+import ../formats/report
+import ../formats/wording
+import ../session
+
+pub view ExportScreen() {
+  var chosen = Notation.used_in(session.sources.live)
+  live file_name = "merged-tables.{@chosen.extension}"
+  live merged = @chosen.write(session.current.merged.tables)
+  live summary = report.write(session.current)
+
+  <div class="stack">
+    <header class="screen-header">
+      <hgroup>
+        <h2>"Export the merged tables"</h2>
+        <p>
+          "These are the live tables with only the accepted edits: {wording.tally(session.current.verdicts)}."
+        </p>
+      </hgroup>
+      <div class="segmented" role="group" aria-label="Format">
+        for option in Notation.all {
+          <button aria-pressed={option == @chosen} on.click={@chosen = option}>
+            {option.label}
+          </button>
+        }
+      </div>
+      <button on.click={Files.download(File([@summary], "review.md"))}>"Download summary"</button>
+      <button class="primary" on.click={Files.download(File([@merged], @file_name))}>
+        <Icon name={icons.download}/>"Download tables"
+      </button>
+    </header>
+    <div class="pair">
+      <code_view.Code text={@merged} title={@file_name}/>
+      <code_view.Code text={@summary} title="review.md" line_numbers={false} wrap={true}/>
+    </div>
+    <section class="panel">
+      <h3>"From live to merged"</h3>
+      if session.current.verdicts.has(:accepted) {
+        <diff_view.Diff
+          path={@file_name}
+          before={@chosen.write(session.current.live.tables)}
+          after={@merged}
+        />
+      } else {
+        <p class="muted">"No edit has been accepted yet, so these are still the live tables."</p>
+      }
+    </section>
+  </div>
+}
