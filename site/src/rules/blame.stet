@@ -37,6 +37,7 @@ pub fn Blame.new(before: Loot, after: Loot, all: [Edit], chest: Str) -> Blame {
     if one.change is :entry(target, from, to) {
       reached = reach.get(one.table) else continue
       growth = Fraction.of(Int(to else 0) - (from else 0), after.tables[one.table].total_weight())
+      if growth.is_zero() { continue }
       levers.push(Lever { position, table: one.table, target, strength: reached.times(growth) })
     } else if one.table == chest {
       rolls_edit = position
@@ -57,25 +58,63 @@ fn with_new_tables(before: Loot, all: [Edit]) -> Loot {
 
 // Each edit's share of the shift in the item's chance per chest, leaving out those of zero.
 pub fn Blame.shares(self, item: Str) -> List<Share> {
-  (was, now) = (@before.chance_per_roll(@chest, item), @after.chance_per_roll(@chest, item))
-  rolls_after = @after.rolls(@chest)
-  scale = per_chest_scale(was, now, min(@rolls_before, rolls_after))
-  var found = List<Share>()
-  for lever in @levers {
-    through = @before.chance_through(lever.target, item)
-    average = @before.chance_per_roll(lever.table, item)
-    if through == average { continue }
-    amount = lever.strength.times(through.minus(average)).times(scale)
-    found.push(Share { position: lever.position, amount })
-  }
-
-  // The entries answer for the rolls that both versions have, and this edit for the others.
+  (was, now) = @chances_per_roll(item)
+  scale = per_chest_scale(was, now, @shared_rolls())
+  var found = @levers_on(item)
+    .map(lever => Share { position: lever.position, amount: @pull(lever, item).times(scale) })
   if @rolls_edit is some(position) {
-    shift = now.at_least_once(rolls_after).minus(was.at_least_once(@rolls_before))
-    found.push(Share { position, amount: shift.minus(now.minus(was).times(scale)) })
+    (from, to) = @chances_by_rolls(item)
+    if from != to { found.push(Share { position, amount: to.minus(from) }) }
   }
 
-  found.filter(share => not share.amount.is_zero()).sorted_by(share => share.position)
+  found.sorted_by(share => share.position)
+}
+
+// The edits that have a share. This is far quicker than working out how large those are.
+pub fn Blame.causes(self, item: Str) -> List<Size> {
+  var found = @levers_on(item).map(lever => lever.position)
+  if @rolls_edit is some(position) {
+    (from, to) = @chances_by_rolls(item)
+    if from != to { found.push(position) }
+  }
+
+  found.sorted()
+}
+
+// Which way the edits of the item's own entries push it, as -1, 0 or 1.
+pub fn Blame.intended_direction(self, item: Str) -> Int {
+  own = @levers_on(item).filter(lever => lever.target == :item(item))
+  fraction.sum(own.map(lever => @pull(lever, item))).sign()
+}
+
+fn Blame.levers_on(self, item: Str) -> List<Lever> {
+  is_certain = @chances_per_roll(item) == (fraction.one, fraction.one)
+  if @shared_rolls() == 0 or is_certain { return [] }
+  @levers.filter(
+    lever => @before.chance_through(lever.target, item)
+      != @before.chance_per_roll(lever.table, item)
+  )
+}
+
+// A share of the shift in one roll, by the formula at the top of this file.
+fn Blame.pull(self, lever: Lever, item: Str) -> Fraction {
+  through = @before.chance_through(lever.target, item)
+  lever.strength.times(through.minus(@before.chance_per_roll(lever.table, item)))
+}
+
+fn Blame.chances_per_roll(self, item: Str) -> (Fraction, Fraction) {
+  (@before.chance_per_roll(@chest, item), @after.chance_per_roll(@chest, item))
+}
+
+// The entries answer for the rolls that both versions have, and `rolls_edit` for the others.
+fn Blame.shared_rolls(self) -> Size { min(@rolls_before, @after.rolls(@chest)) }
+
+// The chance per chest with the old and the new rolls, in the tables of the version that has more.
+fn Blame.chances_by_rolls(self, item: Str) -> (Fraction, Fraction) {
+  (was, now) = @chances_per_roll(item)
+  rolls_after = @after.rolls(@chest)
+  chance = if rolls_after > @rolls_before { now } else { was }
+  (chance.at_least_once(@rolls_before), chance.at_least_once(rolls_after))
 }
 
 // How far the chance per chest moves for each unit that the chance per roll does. If edits cancel

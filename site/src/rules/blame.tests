@@ -47,6 +47,8 @@ test "the shares add up to the whole shift" (a: List<Stroke>, b: List<Stroke>, i
     for item in sketched_items {
       shift = after.chance_per_chest(chest, item).minus(before.chance_per_chest(chest, item))
       expect fraction.sum(traced.shares(item).map(share => share.amount)) == shift
+      expect traced.shares(item).all(share => not share.amount.is_zero())
+      expect traced.causes(item) == traced.shares(item).map(share => share.position)
     }
   }
 }

@@ -1,5 +1,5 @@
 // Sets a chest's odds in two versions side by side.
-import ./blame { Blame, Share }
+import ./blame { Blame }
 import ./edits { Edit }
 import ./fraction { Fraction }
 import ./loot { Loot }
@@ -13,14 +13,8 @@ pub table Effect | label: Str    | meaning: Str {
   unchanged      | "Unchanged"   | "Its chance is exactly the same in both versions."
 }
 
-// `before` and `after` are chances per chest, and the shares add up to their difference.
-pub data Shift {
-  item: Text,
-  before: Fraction,
-  after: Fraction,
-  effect: Effect,
-  shares: List<Share>,
-}
+// `before` and `after` are chances per chest, and `causes` are the positions of edits.
+pub data Shift { item: Text, before: Fraction, after: Fraction, effect: Effect, causes: List<Size> }
 
 pub fn Shift.amount(self) -> Fraction { @after.minus(@before) }
 
@@ -32,23 +26,23 @@ pub fn compare(before: Loot, after: Loot, all: [Edit], chest: Str) -> List<Shift
   nearby = all.filter(one => reached.has(one.table))
   listed_items(before, after, chest).map(item => {
     (was, now) = (before.chance_per_chest(chest, item), after.chance_per_chest(chest, item))
-    shares = traced.shares(item)
-    own_shares = shares.filter(share => all[share.position].names(item))
-    intended = fraction.sum(own_shares.map(share => share.amount))
-    effect = effect_of(now.minus(was), intended, nearby.any(one => one.names(item)))
-    Shift { item, before: was, after: now, effect, shares }
+    effect: Effect = if was == now {
+      :unchanged
+    } else if not nearby.any(one => one.names(item)) {
+      :side_effect
+    } else if traced.intended_direction(item) == -now.compare(was) {
+      :backfired
+    } else {
+      :edited
+    }
+
+    Shift { item, before: was, after: now, effect, causes: traced.causes(item) }
   })
 }
 
 // The same, for versions whose edits haven't been found yet.
 pub fn between(before: Loot, after: Loot, chest: Str) -> List<Shift> {
   compare(before, after, edits.between(before.tables, after.tables), chest)
-}
-
-fn effect_of(actual: Fraction, intended: Fraction, is_edited: Bool) -> Effect {
-  if actual.is_zero() { return :unchanged }
-  if not is_edited { return :side_effect }
-  if intended.sign() == -actual.sign() { :backfired } else { :edited }
 }
 
 fn listed_items(before: Loot, after: Loot, chest: Str) -> List<Text> {
@@ -76,8 +70,8 @@ pub fn victims(shifts: [Shift]) -> Map<Size, List<Text>> {
   var found = Map<Size, List<Text>>()
   for shift in shifts {
     if shift.effect != :side_effect { continue }
-    for share in shift.shares {
-      edit items = found.get_or_insert(share.position, [])
+    for position in shift.causes {
+      edit items = found.get_or_insert(position, [])
       if not items.has(shift.item) { items.push(shift.item) }
     }
   }

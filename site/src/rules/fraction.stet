@@ -74,6 +74,11 @@ pub fn Fraction.at_least_once(self, tries: Size) -> Fraction {
   Fraction { numerator: outcomes.sub(misses), denominator: outcomes }
 }
 
+// Returns -1, 0 or 1, as this is less than, equal to or more than `other`.
+pub fn Fraction.compare(self, other: Fraction) -> Int {
+  @numerator.mul(other.denominator).compare(other.numerator.mul(@denominator))
+}
+
 pub fn Fraction.is_zero(self) -> Bool { @numerator.is_zero() }
 pub fn Fraction.sign(self) -> Int { @numerator.sign() }
 

@@ -3,6 +3,7 @@ import icons { Icon }
 import widgets/dialog
 import ../formats/figures { Style }
 import ../looking
+import ../rules/blame { Blame }
 import ../rules/comparison { Shift }
 import ../rules/fraction { Fraction }
 import ../rules/loot { Loot }
@@ -35,7 +36,7 @@ pub view ItemSheet(shift: Shift) {
         <LockButton chest={looking.chest} item={shift.item}/>
       </VersionCard>
     </div>
-    if not shift.shares.is_empty() { <Shares shift={shift}/> }
+    if not shift.causes.is_empty() { <Shares shift={shift}/> }
     <h3>"How it drops, from live to proposed"</h3>
     if @found.is_empty() {
       <p class="muted">"It can't drop from this chest in either version."</p>
@@ -59,12 +60,15 @@ view VersionCard(label: Str, version: Loot, item: Str, children: view()) {
 }
 
 view Shares(shift: Shift) {
-  live amounts = shift.shares.map(share => share.amount) + [shift.amount()]
+  live traced =
+    Blame(session.current.live, session.current.proposed, session.current.edits, looking.chest)
+  live shares = @traced.shares(shift.item)
+  live amounts = @shares.map(share => share.amount) + [shift.amount()]
   live largest = @amounts.map(amount => amount.to_float().abs()).max() else 0.0
 
   <h3>"Each edit's share of the shift"</h3>
   <ul class="shares effect-{shift.effect.name}">
-    for share in shift.shares key share.position {
+    for share in @shares key share.position {
       <EditLine position={share.position}>
         <Amount amount={share.amount} largest={@largest}/>
       </EditLine>

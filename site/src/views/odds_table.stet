@@ -25,17 +25,22 @@ data Row {
 pub Row is fields.Fields
 
 fn row_for(position: Size, shift: Shift) -> Row {
+  (was, now) = (shift.before.to_float(), shift.after.to_float())
   Row {
     position,
     item: shift.item,
     effect: shift.effect,
-    live: shift.before.to_float(),
-    proposed: shift.after.to_float(),
-    // This is in the order of the relative changes, from -1 for an item that goes to 1 for a new
-    // one.
-    change: shift.amount().over(shift.before.plus(shift.after))?.to_float() else 0.0,
+    live: was,
+    proposed: now,
+    change: change_key(was, now),
     merged: merged_chance(shift.item).to_float(),
   }
+}
+
+// This sorts as the relative change does, from -1 for an item that's gone to 1 for a new one. It's
+// rounded so that equal changes tie.
+fn change_key(was: F64, now: F64) -> F64 {
+  if was == now { 0.0 } else { ((now - was) / (now + was) * 1e9).round() / 1e9 }
 }
 
 fn merged_chance(item: Str) -> Fraction {
@@ -104,13 +109,13 @@ view Chance(chance: Fraction, ...span) {
 }
 
 view Causes(shift: Shift) {
-  live shown = min(shift.shares.size, max_causes_shown)
+  live shown = min(shift.causes.size, max_causes_shown)
 
   <span class="causes">
-    for share in shift.shares[..@shown] key share.position {
-      <EditNumber position={share.position}/>
+    for position in shift.causes[..@shown] {
+      <EditNumber position={position}/>
     }
-    if shift.shares.size > @shown { <small class="muted">"+{shift.shares.size - @shown}"</small> }
+    if shift.causes.size > @shown { <small class="muted">"+{shift.causes.size - @shown}"</small> }
     if @shown > 0 and shift.effect == :unchanged { <small class="muted">"cancel out"</small> }
   </span>
 }
@@ -119,6 +124,6 @@ view Causes(shift: Shift) {
 view Change(shift: Shift, size: F64) {
   <span class="change effect-{shift.effect.name}">
     <span class="change-text">{figures.change(shift.before, shift.after)}</span>
-    <Gauge size={size.abs().sqrt() * F64(shift.amount().sign())}/>
+    <Gauge size={size.abs().sqrt() * F64(shift.after.compare(shift.before))}/>
   </span>
 }
