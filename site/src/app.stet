@@ -3,6 +3,7 @@ import widgets/dialog
 import widgets/shortcuts { Command }
 import widgets/tabs
 import widgets/toasts
+import widgets/tooltips
 import ./drafts
 import ./looking { Screen }
 import ./session
@@ -44,7 +45,7 @@ view Page() {
         <button
           class="icon ghost"
           aria-label="Undo"
-          title="Undo"
+          data-tip="Undo"
           disabled={not session.can_undo}
           on.click={session.step_back()}
         >
@@ -53,7 +54,7 @@ view Page() {
         <button
           class="icon ghost"
           aria-label="Redo"
-          title="Redo"
+          data-tip="Redo"
           disabled={not session.can_redo}
           on.click={session.step_forward()}
         >
@@ -81,6 +82,7 @@ view Page() {
       </tabs.Panel>
     </main>
     <dialog.ConfirmDialog/>
+    <tooltips.Tooltips/>
     <toasts.ToastList/>
   </div>
 }

@@ -32,3 +32,13 @@ test "another chest's chances can be read as exact fractions" {
   tab.click("1 in N")
   expect rows(tab, ["live"]) == ["Frost Axe | 1 in 33.33"]
 }
+
+test "every screen fits a phone" {
+  tab = open_tab("/")
+  tab.resize(390, 800)
+  tab.click("Accept edit 3")
+  for screen in ["Paste", "Review", "Export"] {
+    tab.click(screen)
+    expect not tab.overflows_horizontally(css("html"))
+  }
+}

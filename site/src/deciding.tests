@@ -53,3 +53,12 @@ test "an entry for a new table is refused without that table" {
   tab.click("Accept 2 ticked")
   expect tab.is_visible("2 accepted, 0 rejected, 6 undecided") and not tab.is_checked("Tick edit 1")
 }
+
+test "pointing at an edit marks the items that it moves" {
+  tab = open_tab("/")
+  tab.hover(css(".edit-title", text: "Add Flame Sword at weight 5"))
+  expect tab.texts(css("tr:has(.pointed) .item-name")).sorted()
+    == ["Elven Bow", "Flame Sword", "Frost Axe", "Iron Shield"]
+  tab.hover(css("h1"))
+  expect tab.count(css("tr .pointed")) == 0
+}

@@ -12,6 +12,7 @@ pub table Screen | label: Str {
 pub var screen = Screen.review
 var chosen_chest = ""
 var opened_item: Text? = none
+pub var pointed_edit: Size? = none
 pub var style = Style.percent
 
 // These are separate from the review, so that a verdict doesn't have the chests compared again.
@@ -29,7 +30,8 @@ pub live shifts = @shifts_by_chest[@chest]
 pub live opened = @shifts.first_where(shift => shift.item == @opened_item)
 pub live victims = comparison.victims(@shifts_by_chest.values().flat_map(it => it))
 
-pub fn go_to(next: Screen) { @screen = next }
+pub fn go_to(next: Screen) { (@screen, @pointed_edit) = (next, none) }
+pub fn point_at_edit(position: Size?) { @pointed_edit = position }
 pub fn choose_chest(name: Str) { @chosen_chest = name }
 pub fn open_item(item: Text?) { @opened_item = item }
 pub fn choose_style(chosen: Style) { @style = chosen }

@@ -5,7 +5,8 @@ import test_tabs { BrowserTab, css }
 pub fn rows(tab: BrowserTab, cells: [Str]) -> List<Text> {
   var found = tab.texts(css("tbody .item-name"))
   for cell in cells {
-    for at, text in tab.texts(css("tbody .{cell}")) { found[at] += " | {text}" }
+    // A stacked fraction reads as three words.
+    for at, text in tab.texts(css("tbody .{cell}")) { found[at] += " | {text.replace(" / ", "/")}" }
   }
 
   found

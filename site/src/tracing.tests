@@ -14,7 +14,7 @@ test "an item's sheet has its exact chances, each edit's share and its paths" {
 
   // These are 10/110 of 3/100, and 15/110 of 5/25 of 4/20.
   expect tab.texts(css(".amount")) == ["−0.273 pts", "−0.545 pts", "−0.818 pts"]
-  expect tab.attribute(css(".total .amount"), "title") == "Exactly -9/1100"
+  expect tab.attribute(css(".total .amount"), "data-tip") == "Exactly -9/1100"
   expect tab.count(css(".shares .falls")) == 3
   expect tab.texts(css(".pick")) == ["15/100 → 15/110", "4/20 → 4/25"]
   tab.click("Close")

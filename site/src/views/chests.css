@@ -1,13 +1,13 @@
 .chests { display: flex; gap: 0.75rem; overflow-x: auto; padding: 3px; margin: -3px }
 
 .chest {
-  flex: 1 0 11rem;
+  flex: 1 0 9.5rem;
   max-width: 22rem;
   display: grid;
   grid-template-columns: auto 1fr;
-  gap: 0 0.75rem;
+  gap: 0 0.5rem;
   align-items: center;
-  padding: 0.6rem 1rem;
+  padding: 0.6rem;
   text-align: start;
   overflow-wrap: anywhere;
   background: var(--card);

@@ -1,5 +1,6 @@
 .edits { padding: 0; gap: 0 }
 header, footer, p { padding: 0.85rem 1rem }
+header { display: flex; flex-flow: row wrap; align-items: baseline; justify-content: space-between }
 footer { border-top: 1px solid var(--border) }
 ol { margin: 0; padding: 0; list-style: none; overflow-y: auto }
 
@@ -13,6 +14,7 @@ ol { margin: 0; padding: 0; list-style: none; overflow-y: auto }
   border-top: 1px solid var(--border);
 }
 
+.edit:hover { box-shadow: inset 3px 0 var(--gold) }
 .edit.accepted { background: color-mix(in srgb, var(--accepted) 9%, transparent) }
 .edit.rejected .edit-title { color: var(--muted-foreground); text-decoration: line-through }
 
@@ -25,6 +27,6 @@ ol { margin: 0; padding: 0; list-style: none; overflow-y: auto }
 .gives-accepted[aria-pressed="true"] { color: white; background: var(--accepted) }
 .gives-rejected[aria-pressed="true"] { color: white; background: var(--rejected) }
 
-@media screen and (min-width: 70rem) {
+@media screen and (min-width: 74rem) {
   .edits { position: sticky; top: var(--gutter); max-height: calc(100dvh - 3.5rem - 2 * var(--gutter)) }
 }

@@ -53,7 +53,7 @@ pub view EditList() {
         >
           "Accept the rest"
         </button>
-        <small class="muted">"Or tick several to decide together."</small>
+        <small class="muted">"Or tick several at once."</small>
       } else {
         <button class="primary" on.click={decide_ticked(:accepted)}>
           "Accept {@ticked.size} ticked"
@@ -68,7 +68,11 @@ view EditCard(position: Size, one: Edit, children: view()) {
   live verdict = session.current.verdicts.get(position) else :undecided
   live victims = looking.victims.get(position) else []
 
-  <li class="edit {@verdict.name}">
+  <li
+    class="edit {@verdict.name}"
+    on.pointerenter={looking.point_at_edit(position)}
+    on.pointerleave={looking.point_at_edit(none)}
+  >
     <EditNumber position={position}/>
     <div class="what">
       <small class="muted">{one.table}</small>
@@ -92,7 +96,7 @@ view VerdictButton(position: Size, gives: Verdict, has: Verdict) {
   <button
     class="icon small gives-{gives.name}"
     aria-label="{wording.verb(gives)} edit {position + 1}"
-    title={wording.verb(@next)}
+    data-tip={wording.verb(@next)}
     aria-pressed={has == gives}
     on.click={session.decide([position], @next)}
   >

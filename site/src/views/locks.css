@@ -1,5 +1,5 @@
 .lock { position: relative; z-index: 1; color: var(--muted-foreground) }
-.lock[aria-pressed="true"] { color: #ffd489; background: light-dark(#211a3d, #4a3d82) }
+.lock[aria-pressed="true"] { color: #ffd489; background: light-dark(var(--night), #4a3d82) }
 
 .locks {
   flex: none;
@@ -9,8 +9,8 @@
   overflow-y: auto;
   list-style: none;
   font-size: 0.82rem;
-  color: #f4f0ff;
-  background: light-dark(#211a3d, #2e2557);
+  color: var(--on-night);
+  background: light-dark(var(--night), #2e2557);
 }
 
 li { display: flex; align-items: center; gap: 0.5rem; margin: 0; padding: 0.15rem 0 }

@@ -9,7 +9,7 @@ pub view LockButton(chest: Str, item: Str) {
     class="icon small ghost lock"
     aria-label="Lock {item}"
     aria-pressed={@is_locked}
-    title={if @is_locked { "Unlock" } else { "Lock the merged chance" }}
+    data-tip={if @is_locked { "Unlock" } else { "Lock the merged chance" }}
     on.click={session.toggle_lock(chest, item)}
   >
     <Icon name={if @is_locked { icons.lock } else { icons.lock_open }}/>

@@ -9,7 +9,7 @@ import ../session
 import ./locks { LockButton }
 import ./parts { EditNumber, EffectBadge, Gauge }
 
-const max_causes_shown = 5
+const max_causes_shown = 4
 
 // The floats are only what the table sorts by. Each cell is drawn from the exact fractions.
 data Row {
@@ -64,13 +64,14 @@ pub view OddsTable() {
   ]
   live table = data_table.table(@rows, row => row.item, @columns, default_sort: "effect,change")
 
-  <section class="panel" aria-label="Chances per chest">
+  <section class="panel">
     <div class="row">
+      <h3>"Chance of at least one per chest"</h3>
       <data_table.Search table={@table} label="Find an item"/>
       <data_table.Filter table={@table} field="effect"/>
       <StylePicker/>
     </div>
-    <data_table.Table table={@table} label="Chance of at least one per chest">
+    <data_table.Table table={@table} label="Chances per chest" class="pin-first">
       view cell(row, field) { <Cell row={row} field={field}/> }
     </data_table.Table>
     <data_table.Footer table={@table}/>
@@ -78,7 +79,7 @@ pub view OddsTable() {
 }
 
 view StylePicker() {
-  <div class="segmented end" role="group" aria-label="Show chances as">
+  <div class="segmented" role="group" aria-label="Show chances as">
     for style in Style.all {
       <button aria-pressed={style == looking.style} on.click={looking.choose_style(style)}>
         {style.label}
@@ -104,14 +105,24 @@ view Cell(row: Row, field: Str) {
   }
 }
 
+// A fraction is stacked, which halves its width.
 view Chance(chance: Fraction, ...span) {
-  <span class="chance" class.muted={chance.is_zero()} ...>{looking.style.chance(chance)}</span>
+  <span class="chance" class.muted={chance.is_zero()} ...>
+    text = looking.style.chance(chance)
+    if text.cut('/') is (top, some(bottom)) {
+      <span class="part">{top}</span>
+      <span class="sr-only">"/"</span>
+      <span class="part under">{bottom}</span>
+    } else {
+      {text}
+    }
+  </span>
 }
 
 view Causes(shift: Shift) {
   live shown = min(shift.causes.size, max_causes_shown)
 
-  <span class="causes">
+  <span class="causes" class.pointed={looking.pointed_edit is some(at) and shift.causes.has(at)}>
     for position in shift.causes[..@shown] {
       <EditNumber position={position}/>
     }

@@ -4,7 +4,7 @@ import ../rules/comparison { Effect }
 import ../session
 
 pub view EffectBadge(effect: Effect) {
-  <span class="effect-badge effect-{effect.name}" title={effect.meaning}>{effect.label}</span>
+  <span class="effect-badge effect-{effect.name}" data-tip={effect.meaning}>{effect.label}</span>
 }
 
 // An edit's number, in the color of its verdict.
@@ -12,7 +12,7 @@ pub view EditNumber(position: Size) {
   one = session.current.edits.get(position) else return
   verdict = session.current.verdicts[position]
 
-  <span class="edit-number {verdict.name}" title="{wording.edit_in_table(one)} ({verdict.name})">
+  <span class="edit-number {verdict.name}" data-tip="{wording.edit_in_table(one)} ({verdict.name})">
     "{position + 1}"
   </span>
 }

@@ -24,4 +24,4 @@ li { margin: 0; padding: 0.6rem 0.75rem; border-radius: 0.5rem; background: var(
   clip-path: polygon(0 0, calc(100% - 0.5rem) 0, 100% 50%, calc(100% - 0.5rem) 100%, 0 100%);
 }
 
-.pick.changed { font-weight: 700; color: #211a3d; background: #f8b13f }
+.pick.changed { font-weight: 700; color: var(--night); background: var(--gold) }

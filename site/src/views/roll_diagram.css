@@ -23,7 +23,7 @@ figcaption { margin-top: 0.5rem; color: inherit }
 }
 
 .other { --tone: light-dark(#453b70, #3f3668) }
-.band.other { color: #f4f0ff; cursor: default }
+.band.other { color: var(--on-night); cursor: default }
 .band.pointed { filter: brightness(1.12) }
 .band span { max-width: calc(100cqw - 4px); max-height: 100cqh; overflow: hidden; text-overflow: ellipsis }
 
