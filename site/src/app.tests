@@ -42,3 +42,8 @@ test "every screen fits a phone" {
     expect not tab.overflows_horizontally(css("html"))
   }
 }
+
+test "random use doesn't break the page" {
+  set_time_limit(5m)
+  open_tab("/").run_random_steps(80)
+}

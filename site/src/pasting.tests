@@ -69,3 +69,16 @@ test "a dropped file fills its side, unless it isn't text" {
   expect tab.value("Live tables") == box
   expect tab.is_visible("That file couldn't be read as UTF-8 text.")
 }
+
+test "a chest that only one version has can be reviewed" {
+  tab = open_tab("/")
+  compare(tab, box, "chest Bag\nrolls 2\n1 Egg\n1 Hat")
+  expect tab.has_text(css(".summary p"), "Box is no longer a chest in the proposal.")
+  expect rows(tab, ["live", "change-text"]) == ["Egg | 25.00% | gone", "Coin | 75.00% | gone"]
+  tab.click("Accept edit 2")
+  expect tab.is_visible("There's no chest for players to open.")
+  tab.click("Close")
+  tab.click("Accept edit 1")
+  tab.click(css(".chest strong", text: "Bag"))
+  expect rows(tab, ["live", "merged"]) == ["Egg | 0% | 75.00%", "Hat | 0% | 75.00%"]
+}

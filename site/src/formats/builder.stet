@@ -14,6 +14,7 @@ pub type Builder {
   // The line that's being read, if the format knows it.
   pub line: Int? = none,
   tables: Tables = Map(),
+  has_read_rolls: Bool = false,
   // Where each entry was read. A table's own line has no target.
   lines: Map<(Text, Target?), Int> = Map(),
 }
@@ -25,6 +26,7 @@ pub fn Builder.problem(self, message: Str) -> Problem { Problem { message, line:
 pub fn Builder.begin_table(edit self, name: Str, is_chest: Bool) fails Problem {
   @check_name(name)
   if @tables.has(name) { fail @problem("There's already a table called {name}.") }
+  @has_read_rolls = false
   @tables[name] = Table { rolls: if is_chest { 1 } else { none } }
   if @line is some(line) { @lines[(name, none)] = line }
 }
@@ -36,6 +38,8 @@ pub fn Builder.set_rolls(edit self, count: Int?) fails Problem {
     fail @problem("Only a chest has rolls, and {name} is a table.")
   }
 
+  if @has_read_rolls { fail @problem("{name} gives its rolls twice.") }
+  @has_read_rolls = true
   @tables[name].rolls =
     Rolls.of(count else 0) else fail @problem("{name} needs from 1 to {max_rolls} rolls.")
 }

@@ -19,6 +19,7 @@ test "each mistake is explained, with its line" {
     ("chest A\n0 Hat", "Line 1: A has no entry with any weight."),
     ("chest A\n1 Hat\ntable A", "Line 3: There's already a table called A."),
     ("chest A\nrolls 21", "Line 2: A needs from 1 to 20 rolls."),
+    ("chest A\nrolls 2\nrolls 3", "Line 3: A gives its rolls twice."),
     ("table A\nrolls 2", "Line 2: Only a chest has rolls, and A is a table."),
     ("chest A\n1 Hat\n1 @B", "Line 3: A rolls on B, which doesn't exist."),
     ("chest A\n1 @A", "Line 2: A rolls on itself: A → A."),

@@ -13,6 +13,11 @@ test "a chest with several rolls gives the chance of at least one" {
   expect loot.chance_per_chest("Box", "Egg").text() == "37/64"
 }
 
+test "an entry that rolls on a chest rolls on it once" {
+  loot = loot_of("Box: 1 Egg, 3 Coin; Crate: 1 @Box, 1 Hat", rolls: 3)
+  expect loot.chance_per_roll("Crate", "Egg").text() == "1/8"
+}
+
 expect loot_of("Box: 1 @Gear; Gear: 1 Hat").chance_per_chest("Gear", "Hat") == fraction.zero
 
 expect loot_of("Box: 1 Coin, 1 @Box") fails Fault.cycle(["Box", "Box"])

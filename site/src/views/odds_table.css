@@ -32,6 +32,7 @@ section :global(tr:has(.pointed)) { --row-background: color-mix(in srgb, var(--g
 .change { display: inline-flex; align-items: center; gap: 0.5rem }
 .change-text { color: var(--ink); font-weight: 600 }
 
-@media (max-width: 86rem) {
+@media (48rem < width <= 86rem) {
+  section :global(:is(td, th):not(:first-child)) { padding-inline: 0.35rem }
   .change :global(.gauge) { display: none }
 }
