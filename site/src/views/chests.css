@@ -1,8 +1,14 @@
-.chests { display: flex; gap: 0.75rem; overflow-x: auto; padding: 3px; margin: -3px }
+.chests {
+  display: grid;
+  grid-template-columns: repeat(auto-fit, minmax(9.25rem, 1fr));
+  gap: 0.6rem;
+  max-height: 11rem;
+  margin: -3px;
+  padding: 3px;
+  overflow-y: auto;
+}
 
 .chest {
-  flex: 1 0 9.5rem;
-  max-width: 22rem;
   display: grid;
   grid-template-columns: auto 1fr;
   gap: 0 0.5rem;
