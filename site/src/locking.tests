@@ -42,6 +42,7 @@ test "a lock in a chest that isn't showing stops a change of its rolls" {
     "The chest would have 3 rolls in place of 2.",
   ]
 
+  expect tab.texts(css(".breach .words")) == ["Boss Hoard: Change the rolls from 2 to 3"]
   tab.click("Close")
   expect tab.is_visible("0 accepted, 0 rejected, 8 undecided")
 }

@@ -38,7 +38,6 @@ fn tables_in(refusal: Refusal) -> List<Text> {
     :invalid(:no_weight(table)) | :invalid(:too_deep(table)) => [table]
     :invalid(:missing_table(table, missing)) => [table, missing]
     :invalid(:cycle(path)) => path
-    :locked(breaches) =>
-      breaches.flat_map(breach => breach.paths).flat_map(path => path.steps).map(step => step.table)
+    :locked(breaches) => breaches.flat_map(breach => breach.tables_crossed())
   }
 }

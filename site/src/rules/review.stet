@@ -13,6 +13,10 @@ pub data Lock { chest: Text, item: Text, chance: Fraction }
 // A lock that a decision would break, with the chance and the rolls that it would have left.
 pub data Breach { lock: Lock, chance: Fraction, rolls: Size, paths: List<DropPath> }
 
+pub fn Breach.tables_crossed(self) -> List<Text> {
+  @paths.flat_map(path => path.steps.map(step => step.table))
+}
+
 pub type Refusal = invalid(Fault) | locked(List<Breach>)
 
 pub type Review {

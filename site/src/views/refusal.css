@@ -11,4 +11,5 @@ footer button { height: auto; white-space: normal }
   background: color-mix(in srgb, var(--accepted) 12%, transparent);
 }
 
-.way-out ul { display: grid; gap: 0.4rem; margin: 0.5rem 0 0; padding: 0 }
+ul { display: grid; gap: 0.4rem; margin: 0; padding: 0 }
+.way-out ul { margin-top: 0.5rem }

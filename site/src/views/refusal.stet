@@ -16,7 +16,9 @@ pub view RefusalDialog(refused: Refused) {
     </h2>
     match refused.refusal {
       :invalid(fault) => <p>"The merged tables wouldn't work. " <strong>{fault.text()}</strong></p>
-      :locked(breaches) => for at, breach in breaches key at { <BreachReport breach={breach}/> }
+      :locked(breaches) => for at, breach in breaches key at {
+        <BreachReport breach={breach} positions={refused.positions}/>
+      }
     }
     if refused.companions is some(others) { <WayOut others={others}/> }
     <footer class="row">
@@ -40,8 +42,9 @@ view WayOut(others: List<Size>) {
   </div>
 }
 
-view BreachReport(breach: Breach) {
+view BreachReport(breach: Breach, positions: List<Size>) {
   lock = breach.lock
+  crossed = breach.tables_crossed()
   rolls = session.current.merged.rolls(lock.chest)
 
   <div class="breach">
@@ -54,5 +57,12 @@ view BreachReport(breach: Breach) {
       <p>"The chest would have {breach.rolls.with_noun("roll", "rolls")} in place of {rolls}."</p>
     }
     <PathList found={breach.paths}/>
+    <ul aria-label="Refused edits to these tables">
+      for position in positions {
+        if session.current.edits.get(position) is some(one) and crossed.has(one.table) {
+          <EditLine position={position}/>
+        }
+      }
+    </ul>
   </div>
 }
