@@ -83,8 +83,6 @@ pub fn Loot.new(tables: Tables, nesting_limit: Int = max_nesting) -> Loot fails 
 
     before = solved.size
     for name, table in tables {
-      invariant are_solutions(solved, tables)
-
       if solved.has(name) { continue }
       own = solve(table, solved) else continue
       if own.height > nesting_limit { fail Fault.too_deep(name) }

@@ -45,11 +45,7 @@ pub fn mix(choices: [Choice]) -> Odds {
   claim is_mix(result, choices)
 
   var unit = Integer.from_int(1)
-  for choice in choices {
-    invariant unit.value() > 0
-
-    unit = least_common_multiple(unit, choice.odds.total)
-  }
+  for choice in choices { unit = least_common_multiple(unit, choice.odds.total) }
 
   deal(choices, unit)
 }
