@@ -47,3 +47,12 @@ test "random use doesn't break the page" {
   set_time_limit(5m)
   open_tab("/").run_random_steps(80)
 }
+
+test "a change's bar points the way that the chance went" {
+  tab = open_tab("/")
+  tab.resize(1600, 900)
+  expect tab.texts(css("tr:has(.falls) .item-name")).sorted() == [
+    "Dragon Egg", "Elven Bow", "Frost Axe", "Iron Shield", "Phoenix Feather", "Snow Owl",
+    "Wolf Pup",
+  ]
+}

@@ -62,3 +62,10 @@ test "pointing at an edit marks the items that it moves" {
   tab.hover(css("h1"))
   expect tab.count(css("tr .pointed")) == 0
 }
+
+test "ticked edits can be rejected together, apart from one that's unticked again" {
+  tab = open_tab("/")
+  for number in [2, 3, 4, 3] { tab.click("Tick edit {number}") }
+  tab.click("Reject 2 ticked")
+  expect tab.texts(css(".edit.rejected .edit-number")) == ["2", "4"]
+}

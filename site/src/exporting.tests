@@ -10,6 +10,9 @@ test "the export has the accepted edits and no others, and the summary says what
   tab.click("Accept edit 3")
   tab.click("Lock Egg")
   tab.click("Export")
+
+  // The diff has one line added, and none removed.
+  expect tab.is_visible("+1") and tab.is_visible("−0")
   tab.click("Download tables")
   tab.click("Download summary")
   [merged, summary] = tab.downloads() else panic("there should be two downloads")

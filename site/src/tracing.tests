@@ -10,6 +10,9 @@ test "an item's sheet has its exact chances, each edit's share and its paths" {
   expect tab.texts(css(".version .headline")) == ["3.00%", "2.18%", "2.40%"]
   expect tab.texts(css(".version .exact"))
     == ["3/100 per chest", "6/275 per chest", "3/125 per chest"]
+  expect tab.is_visible("1 in 33.33")
+    and tab.is_visible("1 in 45.83")
+    and tab.is_visible("1 in 41.67")
   expect tab.texts(css(".shares .edit-number")) == ["1", "3"]
 
   // These are 10/110 of 3/100, and 15/110 of 5/25 of 4/20.
