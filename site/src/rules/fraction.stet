@@ -1,9 +1,34 @@
 // Exact fractions of any size. Nothing is rounded until it's shown.
 import big { Integer }
 
+part proofs/fraction
+
 // A fraction is kept in lowest terms, so `==` compares values.
 pub type Fraction { pub readonly numerator: Integer, pub readonly denominator: Integer }
   claim @denominator.value() > 0
+  claim are_coprime(@numerator.value(), @denominator.value())
+
+// Two fractions are `==` exactly when they're the same number.
+pub proof fn equality_is_by_value(a: Fraction, b: Fraction) {
+  claim (a == b) == a.equals(b.top(), b.bottom())
+
+  if a.equals(b.top(), b.bottom()) {
+    lowest_terms_are_least(a.top(), a.bottom(), b.top(), b.bottom())
+    lowest_terms_are_least(b.top(), b.bottom(), a.top(), a.bottom())
+  }
+
+  a.numerator.equals_by_value(b.numerator)
+  a.denominator.equals_by_value(b.denominator)
+}
+
+// If multiples of two numbers add up to one, then nothing larger divides them both.
+spec fn are_coprime(a: Int, b: Int) -> Bool {
+  any times: Multiples { times.sum_of(a, b) == 1 }
+}
+
+spec data Multiples { first: Int, second: Int }
+
+spec fn Multiples.sum_of(self, a: Int, b: Int) -> Int { @first * a + @second * b }
 
 pub const zero = Fraction.of(0, 1)
 pub const one = Fraction.of(1, 1)
@@ -21,7 +46,9 @@ pub fn Fraction.new(top: Integer, bottom: Integer) -> Fraction {
   claim result.equals(top.value(), bottom.value())
 
   factor = common_factor(top, bottom)
-  Fraction { numerator: divide_exactly(top, factor), denominator: divide_exactly(bottom, factor) }
+  (numerator, denominator) = (divide_exactly(top, factor), divide_exactly(bottom, factor))
+  proof reduced_is_coprime(top.value(), bottom.value(), numerator.value(), denominator.value())
+  Fraction { numerator, denominator }
 }
 
 pub fn Fraction.of(top: Int, bottom: Int) -> Fraction {
@@ -71,11 +98,14 @@ pub fn Fraction.at_least_once(self, tries: Size) -> Fraction {
 
   outcomes = @denominator.pow(tries)
   misses = @denominator.sub(@numerator).pow(tries)
+  proof at_least_once_is_coprime(@top(), @bottom(), tries)
   Fraction { numerator: outcomes.sub(misses), denominator: outcomes }
 }
 
 // Returns -1, 0 or 1, as this is less than, equal to or more than `other`.
 pub fn Fraction.compare(self, other: Fraction) -> Int {
+  claim result == (@top() * other.bottom() - other.top() * @bottom()).clamp(-1, 1)
+
   @numerator.mul(other.denominator).compare(other.numerator.mul(@denominator))
 }
 
@@ -105,7 +135,7 @@ pub fn least_common_multiple(a: Integer, b: Integer) -> Integer {
   a.mul(divide_exactly(b, common_factor(a, b)))
 }
 
-// The library's gcd isn't proved, so each division that relies on it checks that nothing is left.
+// It's checked on every call that nothing is left.
 pub fn divide_exactly(whole: Integer, divisor: Integer) -> Integer {
   claim result.value() * divisor.value() == whole.value()
 
@@ -114,8 +144,16 @@ pub fn divide_exactly(whole: Integer, divisor: Integer) -> Integer {
   division.quotient
 }
 
+// This is Euclid's algorithm. The library has a gcd too, but that one isn't proved.
 fn common_factor(a: Integer, b: Integer) -> Integer {
-  claim result.value() >= 0
+  claim result.value() == gcd(a.magnitude.value(), b.magnitude.value())
 
-  a.magnitude.gcd(b.magnitude).to_integer()
+  var larger = copy a.magnitude, smaller = copy b.magnitude
+  while larger.div_rem(smaller) is some(division) {
+    invariant gcd(larger.value(), smaller.value()) == gcd(a.magnitude.value(), b.magnitude.value())
+
+    (larger, smaller) = (smaller, division.remainder)
+  }
+
+  larger.to_integer()
 }

@@ -1,0 +1,120 @@
+// Why fractions stay in lowest terms, and why a number has only one such form.
+part of fraction
+
+spec fn gcd(a: Int, b: Int) -> Int {
+  claim a < 0 or result >= 0
+  decreases max(b, 0)
+
+  if b <= 0 or a < 0 { a } else { gcd(b, a % b) }
+}
+
+// Bézout's identity, by the extended form of Euclid's algorithm.
+spec fn multiples_for_gcd(a: Int, b: Int) -> Multiples {
+  claim result.sum_of(a, b) == gcd(a, b)
+  decreases max(b, 0)
+
+  if b <= 0 or a < 0 { return Multiples { first: 1, second: 0 } }
+  inner = multiples_for_gcd(b, a % b)
+  Multiples { first: inner.second, second: inner.first - a / b * inner.second }
+}
+
+proof fn coprime_by(a: Int, b: Int, first: Int, second: Int) {
+  require first * a + second * b == 1
+
+  claim are_coprime(a, b) and are_coprime(b, a)
+
+  prove Multiples { first, second }.sum_of(a, b) == 1
+  prove Multiples { first: second, second: first }.sum_of(b, a) == 1
+}
+
+proof fn reduced_is_coprime(top: Int, bottom: Int, new_top: Int, new_bottom: Int) {
+  require bottom > 0
+  require new_top * gcd(max(top, -top), bottom) == top
+  require new_bottom * gcd(max(top, -top), bottom) == bottom
+
+  claim are_coprime(new_top, new_bottom)
+
+  factor = gcd(max(top, -top), bottom)
+  times = multiples_for_gcd(max(top, -top), bottom)
+  first = if top < 0 { -times.first } else { times.first }
+  prove first * top + times.second * bottom == factor
+  prove (first * new_top + times.second * new_bottom) * factor == factor
+  coprime_by(new_top, new_bottom, first, times.second)
+}
+
+proof fn complement_is_coprime(a: Int, b: Int) {
+  require are_coprime(a, b)
+
+  claim are_coprime(b - a, b)
+
+  prove every times: Multiples {
+    if times.sum_of(a, b) == 1 { are_coprime(b - a, b) }
+  } by {
+    coprime_by(b - a, b, -times.first, times.first + times.second)
+  }
+}
+
+proof fn product_is_coprime(a: Int, b: Int, other: Int) {
+  require are_coprime(a, other) and are_coprime(b, other)
+
+  claim are_coprime(a * b, other) and are_coprime(other, a * b)
+
+  prove every x: Multiples {
+    if x.sum_of(a, other) == 1 { are_coprime(a * b, other) and are_coprime(other, a * b) }
+  } by {
+    prove every y: Multiples {
+      if y.sum_of(b, other) == 1 { are_coprime(a * b, other) and are_coprime(other, a * b) }
+    } by {
+      prove x.first * a * y.sum_of(b, other) == x.first * a
+      coprime_by(a * b, other, x.first * y.first, x.second + x.first * a * y.second)
+    }
+  }
+}
+
+proof fn power_is_coprime(a: Int, other: Int, exponent: Int) {
+  require are_coprime(a, other) and exponent >= 0
+
+  claim are_coprime(big.power(a, exponent), other) and are_coprime(other, big.power(a, exponent))
+
+  if exponent == 0 {
+    coprime_by(1, other, 1, 0)
+  } else {
+    power_is_coprime(a, other, exponent - 1)
+    product_is_coprime(a, big.power(a, exponent - 1), other)
+  }
+}
+
+proof fn at_least_once_is_coprime(top: Int, bottom: Int, tries: Int) {
+  require are_coprime(top, bottom) and tries >= 0
+
+  claim are_coprime(
+    big.power(bottom, tries) - big.power(bottom - top, tries),
+    big.power(bottom, tries),
+  )
+
+  complement_is_coprime(top, bottom)
+  power_is_coprime(bottom - top, bottom, tries)
+  power_is_coprime(bottom, big.power(bottom - top, tries), tries)
+  complement_is_coprime(big.power(bottom - top, tries), big.power(bottom, tries))
+}
+
+// Any other way to write the same number has a bottom that's a multiple of this one.
+proof fn lowest_terms_are_least(top: Int, bottom: Int, other_top: Int, other_bottom: Int) {
+  require are_coprime(top, bottom) and bottom > 0 and other_bottom > 0
+  require top * other_bottom == other_top * bottom
+
+  claim bottom <= other_bottom
+
+  prove every times: Multiples {
+    if times.sum_of(top, bottom) == 1 { bottom <= other_bottom }
+  } by {
+    prove times.sum_of(top, bottom) * other_bottom == other_bottom
+    multiple_is_no_less(bottom, times.first * other_top + times.second * other_bottom, other_bottom)
+  }
+}
+
+proof fn multiple_is_no_less(n: Int, factor: Int, multiple: Int) {
+  require n > 0 and multiple > 0 and n * factor == multiple
+
+  claim n <= multiple
+}
