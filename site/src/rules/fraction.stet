@@ -21,6 +21,25 @@ pub proof fn equality_is_by_value(a: Fraction, b: Fraction) {
   a.denominator.equals_by_value(b.denominator)
 }
 
+// The same, for fractions that are known by other tops and bottoms.
+pub proof fn compares_as(
+  a: Fraction,
+  a_top: Int,
+  a_bottom: Int,
+  b: Fraction,
+  b_top: Int,
+  b_bottom: Int,
+) {
+  require a.equals(a_top, a_bottom) and a_bottom > 0
+  require b.equals(b_top, b_bottom) and b_bottom > 0
+
+  claim (a == b) == (a_top * b_bottom == b_top * a_bottom)
+
+  equality_is_by_value(a, b)
+  prove (a.top() * b.bottom() - b.top() * a.bottom()) * (a_bottom * b_bottom)
+    == (a_top * b_bottom - b_top * a_bottom) * (a.bottom() * b.bottom())
+}
+
 // If multiples of two numbers add up to one, then nothing larger divides them both.
 spec fn are_coprime(a: Int, b: Int) -> Bool {
   any times: Multiples { times.sum_of(a, b) == 1 }

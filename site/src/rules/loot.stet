@@ -1,7 +1,10 @@
 // Tables that have been checked, with the odds of each one.
+import big
 import ./fraction { Fraction }
 import ./odds { Choice, Odds, is_mix, mix }
-import ./tables { Table, Tables, Target }
+import ./tables { Table, Tables, Target, rolls_in, total_in, weight_in }
+
+part proofs/loot
 
 // Paths are traced and drawn by recursion, so their length has to have a limit.
 pub const max_nesting = 50
@@ -32,6 +35,7 @@ pub type Loot { pub readonly tables: Tables, solved: Map<Text, Solved> }
   claim every name, table in @tables {
     @solved.get(name) is some(own) and is_solution(own, table, @solved)
   }
+  claim every name, _ in @solved { @tables.has(name) }
 
 // There's a choice for each entry, with its weight and the odds of its target.
 spec fn is_solution(own: Solved, table: Table, solved: Map<Text, Solved>) -> Bool {
@@ -43,6 +47,83 @@ spec fn is_solution(own: Solved, table: Table, solved: Map<Text, Solved>) -> Boo
         and identical(choice.odds, inner.odds)
     }
   }
+}
+
+// Once a target is picked, the chance of an item is `held` out of `tickets`. A table that doesn't
+// exist gives nothing.
+pub spec fn Loot.held(self, target: Target, item: Str) -> Int {
+  claim result >= 0
+
+  match target {
+    :item(name) => if name == item { 1 } else { 0 }
+    :table(name) => if @solved.get(name) is some(own) { own.odds.held_by(item) } else { 0 }
+  }
+}
+
+pub spec fn Loot.tickets(self, target: Target) -> Int {
+  claim result > 0
+
+  if target is :table(name) and @solved.get(name) is some(own) {
+    own.odds.ticket_count()
+  } else {
+    1
+  }
+}
+
+// How many of a table's tickets the item holds by way of one entry.
+pub spec fn Loot.held_through(self, name: Text, target: Target, item: Str) -> Int {
+  @tickets(:table(name)) / max(total_in(@tables, name), 1) / @tickets(target)
+    * weight_in(@tables, name, target) * @held(target, item)
+}
+
+// An item's chance in a table is the sum, over its entries, of the chance that the entry is picked
+// times the chance that it gives the item.
+pub proof fn chances_are_weighted_averages(loot: Loot, name: Text, item: Str) {
+  require loot.tables.has(name)
+
+  claim total_in(loot.tables, name) > 0
+  claim loot.held(:table(name), item)
+    == loot.tables[name].entries.keys().sum(target => loot.held_through(name, target, item))
+  claim every target: Target {
+    loot.held_through(name, target, item) * total_in(loot.tables, name) * loot.tickets(target)
+      == loot.tickets(:table(name)) * weight_in(loot.tables, name, target) * loot.held(target, item)
+  }
+
+  unit_is_known(loot, name)
+  held_is_a_sum(loot, name, item)
+  prove every target: Target {
+    loot.held_through(name, target, item) * total_in(loot.tables, name) * loot.tickets(target)
+      == loot.tickets(:table(name)) * weight_in(loot.tables, name, target) * loot.held(target, item)
+  } by {
+    entry_gets_its_part(loot, name, target, item)
+  }
+}
+
+// Says that `chance` is 1 - (1 - p)^n, for the chest's n rolls and the item's chance p in each.
+pub spec fn Loot.is_chance_per_chest(self, chest: Str, item: Str, chance: Fraction) -> Bool {
+  opaque
+
+  (tickets, rolls) = (@tickets(:table(chest)), rolls_in(@tables, chest))
+  outcomes = big.power(tickets, rolls)
+  chance.equals(outcomes - big.power(tickets - @held(:table(chest), item), rolls), outcomes)
+}
+
+pub proof fn chance_per_chest_is_unique(
+  loot: Loot,
+  chest: Str,
+  item: Str,
+  a: Fraction,
+  b: Fraction,
+) {
+  require loot.is_chance_per_chest(chest, item, a)
+
+  about loot.is_chance_per_chest(chest, item, a), loot.is_chance_per_chest(chest, item, b)
+  claim loot.is_chance_per_chest(chest, item, b) == (a == b)
+
+  (tickets, rolls) = (loot.tickets(:table(chest)), rolls_in(loot.tables, chest))
+  outcomes = big.power(tickets, rolls)
+  hits = outcomes - big.power(tickets - loot.held(:table(chest), item), rolls)
+  fraction.compares_as(a, hits, outcomes, b, b.top(), b.bottom())
 }
 
 // However a player goes from table to table, they never come back to where they started.
@@ -148,7 +229,11 @@ fn find_cycle(tables: Tables, solved: Map<Text, Solved>) -> List<Text> {
 pub fn Loot.chests(self) -> List<Text> { @tables.keys().filter(name => @rolls(name) > 0) }
 
 // A chest that isn't in these tables is never opened, so it has no rolls.
-pub fn Loot.rolls(self, chest: Str) -> Size { @tables.get(chest)?.rolls else 0 }
+pub fn Loot.rolls(self, chest: Str) -> Size {
+  claim result == rolls_in(@tables, chest)
+
+  @tables.get(chest)?.rolls else 0
+}
 
 // Where every path's chance starts: at one, or at zero if there's no such chest to open.
 pub fn Loot.chance_opened(self, chest: Str) -> Fraction {
@@ -156,19 +241,41 @@ pub fn Loot.chance_opened(self, chest: Str) -> Fraction {
 }
 
 // The items that a roll on the table can give.
-pub fn Loot.items(self, table: Str) -> List<Text> { @solved.get(table)?.odds.items() else [] }
+pub fn Loot.items(self, table: Str) -> List<Text> {
+  claim every item: Text { result.has(item) or @held(:table(table), item) == 0 }
+
+  // Their chances add up to one.
+  claim if @tables.has(table) {
+    result.sum(item => @held(:table(table), item)) == @tickets(:table(table))
+  }
+
+  @solved.get(table)?.odds.items() else []
+}
 
 pub fn Loot.chance_per_roll(self, table: Str, item: Str) -> Fraction {
+  claim result.equals(@held(:table(table), item), @tickets(:table(table)))
+
   @solved.get(table)?.odds.chance(item) else fraction.zero
 }
 
 // The chance that a chest holds at least one of the item.
 pub fn Loot.chance_per_chest(self, chest: Str, item: Str) -> Fraction {
-  @chance_per_roll(chest, item).at_least_once(@rolls(chest))
+  claim @is_chance_per_chest(chest, item, result)
+
+  per_roll = @chance_per_roll(chest, item)
+  proof at_least_once_in_tickets(
+    per_roll,
+    @held(:table(chest), item),
+    @tickets(:table(chest)),
+    rolls_in(@tables, chest),
+  )
+  per_roll.at_least_once(@rolls(chest))
 }
 
 // The chance of the item, once an entry with this target has been picked.
 pub fn Loot.chance_through(self, target: Target, item: Str) -> Fraction {
+  claim result.equals(@held(target, item), @tickets(target))
+
   match target {
     :item(name) => if name == item { fraction.one } else { fraction.zero }
     :table(name) => @chance_per_roll(name, item)

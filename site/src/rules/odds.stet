@@ -37,7 +37,12 @@ pub fn Odds.chance(self, item: Str) -> Fraction {
   Fraction(@tickets.get(item) else Integer.from_int(0), @total)
 }
 
-pub fn Odds.items(self) -> List<Text> { @tickets.keys() }
+pub fn Odds.items(self) -> List<Text> {
+  claim result.sum(item => @held_by(item)) == @ticket_count()
+
+  prove @tickets.keys().map(item => @held_by(item)) == @tickets.values().map(held => held.value())
+  @tickets.keys()
+}
 
 // Picks one of the choices by weight, and then rolls on it.
 pub fn mix(choices: [Choice]) -> Odds {
@@ -56,7 +61,7 @@ pub spec fn is_mix(odds: Odds, choices: [Choice]) -> Bool {
   any unit: Integer { is_dealt(odds, choices, unit.value()) }
 }
 
-spec fn is_dealt(odds: Odds, choices: [Choice], unit: Int) -> Bool {
+pub spec fn is_dealt(odds: Odds, choices: [Choice], unit: Int) -> Bool {
   odds.ticket_count() == unit * choices.sum(choice => Int(choice.weight))
     and (every choice in choices { unit % choice.odds.ticket_count() == 0 })
     and every item: Text {
@@ -64,7 +69,7 @@ spec fn is_dealt(odds: Odds, choices: [Choice], unit: Int) -> Bool {
     }
 }
 
-spec fn dealt(choice: Choice, unit: Int, item: Str) -> Int {
+pub spec fn dealt(choice: Choice, unit: Int, item: Str) -> Int {
   unit / choice.odds.ticket_count() * choice.weight * choice.odds.held_by(item)
 }
 

@@ -31,9 +31,15 @@ pub type Review {
   // The merged tables are the live ones with just the accepted edits made.
   claim @merged.tables == edits.applied(@live.tables, accepted(@edits, @verdicts))
   // Every locked chance is exactly what it was when it was locked.
-  claim every lock in @locks { lock.holds_in(@merged) }
+  claim every lock in @locks { lock.holds_in(@merged) and lock.is_kept_in(@merged) }
+
+pub spec fn Lock.is_kept_in(self, version: Loot) -> Bool {
+  version.is_chance_per_chest(@chest, @item, @chance)
+}
 
 pub fn Lock.holds_in(self, version: Loot) -> Bool {
+  claim result == @is_kept_in(version)
+
   version.chance_per_chest(@chest, @item) == @chance
 }
 
@@ -80,7 +86,7 @@ pub fn Review.decide(edit self, positions: [Size], verdict: Verdict) fails Refus
 
   // A decision goes through if it leaves valid tables that keep every lock.
   claim if (old self).merge((old self).verdicts_after(positions, verdict)) returns wanted {
-    succeeds == every lock in @locks { lock.holds_in(wanted) }
+    succeeds == every lock in @locks { lock.is_kept_in(wanted) }
   }
 
   verdicts = @verdicts_after(positions, verdict)
@@ -101,6 +107,7 @@ fn Review.merge(self, verdicts: [Verdict]) -> Loot fails Fault {
 fn breaches(locks: [Lock], before: Loot, after: Loot) -> List<Breach> {
   // A lock only gets in the way of a decision that would really change its odds.
   claim result.is_empty() == every lock in locks { lock.holds_in(after) }
+  claim result.is_empty() == every lock in locks { lock.is_kept_in(after) }
 
   var found = List<Breach>()
   for lock in locks {

@@ -38,3 +38,25 @@ pub fn Table.weight_of(self, target: Target) -> Weight { @entries.get(target) el
 pub fn Table.inner_tables(self) -> List<Text> {
   @entries.filter_map((target, _) => if target is :table(name) { some(name) } else { none })
 }
+
+// Claims read the tables through the functions below, which the code doesn't share.
+
+pub spec fn entry_in(tables: Tables, name: Str, target: Target) -> Weight? {
+  if tables.get(name) is some(table) { table.entries.get(target) } else { none }
+}
+
+pub spec fn weight_in(tables: Tables, name: Str, target: Target) -> Int {
+  entry_in(tables, name, target) else 0
+}
+
+pub spec fn total_in(tables: Tables, name: Str) -> Int {
+  if tables.get(name) is some(table) {
+    table.entries.values().sum(weight => Int(weight))
+  } else {
+    0
+  }
+}
+
+pub spec fn rolls_in(tables: Tables, name: Str) -> Int {
+  if tables.get(name) is some(table) { table.rolls else 0 } else { 0 }
+}
