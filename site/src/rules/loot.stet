@@ -26,9 +26,41 @@ pub fn Fault.text(self) -> Text {
   }
 }
 
+// What each fault says about the tables.
+pub spec fn Fault.is_true_of(self, tables: Tables, nesting_limit: Int) -> Bool {
+  match self {
+    :no_chest => every name, _ in tables { rolls_in(tables, name) == 0 }
+    :no_weight(table) => tables.has(table) and total_in(tables, table) == 0
+    :missing_table(table, missing) => rolls_on(tables, table, missing) and not tables.has(missing)
+    :cycle(path) => path.size >= 2 and path[0] == path[path.size - 1] and is_chain(tables, path)
+    :too_deep(table) => tables.has(table) and nests_deeper(tables, table, nesting_limit)
+  }
+}
+
+pub spec fn is_sound(tables: Tables, nesting_limit: Int) -> Bool {
+  every fault: Fault { not fault.is_true_of(tables, nesting_limit) }
+}
+
+pub spec fn rolls_on(tables: Tables, outer: Text, inner: Text) -> Bool {
+  tables.get(outer) is some(table) and table.entries.has(:table(inner))
+}
+
+spec fn is_chain(tables: Tables, path: [Text]) -> Bool {
+  every at in 1..path.size { rolls_on(tables, path[at - 1], path[at]) }
+}
+
+// Whether a chain that starts at this table can have more than `limit` tables in it.
+spec fn nests_deeper(tables: Tables, name: Text, limit: Int) -> Bool {
+  decreases max(limit, 0)
+
+  limit <= 0 or any inner: Text {
+    rolls_on(tables, name, inner) and nests_deeper(tables, inner, limit - 1)
+  }
+}
+
 // `height` is the most tables that a roll on this one can pass through.
 type Solved { odds: Odds, height: Int, choices: ProofOnly<List<Choice>> }
-  claim is_mix(@odds, @choices)
+  claim is_mix(@odds, @choices) and @height >= 1
 
 pub type Loot { pub readonly tables: Tables, solved: Map<Text, Solved> }
   // Each table's odds are the weighted average of what its entries give.
@@ -136,36 +168,32 @@ pub proof fn no_table_rolls_on_itself(loot: Loot, path: [Text]) {
   paths_descend(loot, path, path.size - 1)
 }
 
-pub spec fn rolls_on(tables: Tables, outer: Text, inner: Text) -> Bool {
-  tables.get(outer) is some(table) and table.entries.has(:table(inner))
-}
-
-proof fn paths_descend(loot: Loot, path: [Text], end: Int) {
-  require 1 <= end < path.size
-  require every at in 1..path.size { rolls_on(loot.tables, path[at - 1], path[at]) }
-
-  claim loot.solved.get(path[0]) is some(first)
-    and loot.solved.get(path[end]) is some(last)
-    and last.height < first.height
-
-  prove rolls_on(loot.tables, path[end - 1], path[end])
-
-  if end > 1 { paths_descend(loot, path, end - 1) }
-}
-
 // Works from the innermost tables outward. Any that are never ready are waiting on a cycle.
 pub fn Loot.new(tables: Tables, nesting_limit: Int = max_nesting) -> Loot fails Fault {
   claim if succeeds { identical(result.tables, tables) }
 
+  // Tables are let in exactly when they're sound, and the fault that's reported is a real one.
+  claim succeeds == is_sound(tables, nesting_limit)
+  claim if fails fault { fault.is_true_of(tables, nesting_limit) }
+
   check_entries(tables)
   var solved = Map<Text, Solved>()
   loop {
-    invariant are_solutions(solved, tables)
+    invariant are_solutions(solved, tables) and are_heights(solved, tables, nesting_limit)
 
     before = solved.size
     for name, table in tables {
+      invariant are_solutions(solved, tables) and are_heights(solved, tables, nesting_limit)
+      invariant solved.size >= before
+      invariant if solved.size == before {
+        every done, other in tables {
+          _rest.has(done) or solved.has(done) or is_waiting(other, solved)
+        }
+      }
+
       if solved.has(name) { continue }
       own = solve(table, solved) else continue
+      prove nests_deeper(tables, name, own.height - 1)
       if own.height > nesting_limit { fail Fault.too_deep(name) }
       solved[name] = own
     }
@@ -175,7 +203,9 @@ pub fn Loot.new(tables: Tables, nesting_limit: Int = max_nesting) -> Loot fails 
 
   if not tables.all((name, _) => solved.has(name)) { fail Fault.cycle(find_cycle(tables, solved)) }
   if tables.all((_, table) => table.rolls is none) { fail Fault.no_chest }
-  Loot { tables, solved }
+  checked = Loot { tables, solved }
+  proof solved_is_sound(checked, nesting_limit)
+  checked
 }
 
 spec fn are_solutions(solved: Map<Text, Solved>, tables: Tables) -> Bool {
@@ -184,7 +214,33 @@ spec fn are_solutions(solved: Map<Text, Solved>, tables: Tables) -> Bool {
   }
 }
 
+spec fn are_heights(solved: Map<Text, Solved>, tables: Tables, limit: Int) -> Bool {
+  every name, own in solved {
+    own.height <= limit and nests_deeper(tables, name, own.height - 1)
+  }
+}
+
+spec fn is_waiting(table: Table, solved: Map<Text, Solved>) -> Bool {
+  any inner: Text { table.entries.has(:table(inner)) and not solved.has(inner) }
+}
+
+spec fn has_every_inner(tables: Tables) -> Bool {
+  every _, table in tables {
+    every inner: Text {
+      if table.entries.has(:table(inner)) { tables.has(inner) }
+    }
+  }
+}
+
 fn check_entries(tables: Tables) fails Fault {
+  claim if fails fault {
+    fault is not :too_deep(_) and fault.is_true_of(tables, max_nesting)
+  }
+
+  claim if succeeds {
+    has_every_inner(tables) and every name, _ in tables { total_in(tables, name) > 0 }
+  }
+
   for name, table in tables {
     if table.total_weight() == 0 { fail Fault.no_weight(name) }
     for inner in table.inner_tables() {
@@ -195,10 +251,15 @@ fn check_entries(tables: Tables) fails Fault {
 
 // Returns none if the table rolls on one that isn't solved yet.
 fn solve(table: Table, solved: Map<Text, Solved>) -> Solved? {
-  claim if result is some(own) { is_solution(own, table, solved) }
+  claim (result is none) == is_waiting(table, solved)
+  claim if result is some(own) {
+    is_solution(own, table, solved) and is_one_above(own.height, table, solved)
+  }
 
   var choices = List<Choice>(), height = 1
   for at in 0..table.entries.size {
+    invariant height >= 1 and is_one_above(height, table, solved)
+
     odds = match table.entries.key_at(at) {
       :item(item) => Odds.certain(item)
       :table(name) => {
@@ -214,10 +275,23 @@ fn solve(table: Table, solved: Map<Text, Solved>) -> Solved? {
   Solved { odds: mix(choices), height, choices: proof_only(choices) }
 }
 
+spec fn is_one_above(height: Int, table: Table, solved: Map<Text, Solved>) -> Bool {
+  height == 1 or any name, inner in solved {
+    table.entries.has(:table(name)) and height == inner.height + 1
+  }
+}
+
 // Each unsolved table rolls on an unsolved one, so following them has to come round again.
 fn find_cycle(tables: Tables, solved: Map<Text, Solved>) -> List<Text> {
+  claim result.size >= 2 and result[0] == result[result.size - 1] and is_chain(tables, result)
+
   var path = List<Text>(), candidates = tables.keys()
   loop {
+    invariant is_chain(tables, path)
+    invariant if path.last() is some(last) {
+      every next in candidates { rolls_on(tables, last, next) }
+    }
+
     name = candidates.first_where(it => not solved.has(it)) else panic("this table could be solved")
     start = path.find(name)
     path.push(name)

@@ -75,3 +75,12 @@ test "chances match a walk of every path, and add up to one" (strokes: List<Stro
       == fraction.one
   }
 }
+
+test "sound tables are let in, whatever their order" (strokes: List<Stroke>) {
+  made = sketch(strokes)
+  (forward, backward) =
+    (Loot(made), Loot(Map.of(made.keys().reversed(), name => (name, made[name]))))
+  for item in sketched_items {
+    expect backward.chance_per_chest("T0", item) == forward.chance_per_chest("T0", item)
+  }
+}

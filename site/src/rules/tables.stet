@@ -36,6 +36,8 @@ pub fn Table.weight_of(self, target: Target) -> Weight { @entries.get(target) el
 
 // The names of the tables that this one rolls on, including by entries that are switched off.
 pub fn Table.inner_tables(self) -> List<Text> {
+  claim every name: Text { result.has(name) == @entries.has(:table(name)) }
+
   @entries.filter_map((target, _) => if target is :table(name) { some(name) } else { none })
 }
 

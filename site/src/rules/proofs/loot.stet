@@ -1,4 +1,4 @@
-// The steps from how each table was solved to what loot.stet says of its chances.
+// The steps from how each table was solved to what loot.stet says of its chances and its faults.
 part of loot
 
 // The tickets that a table deals for each point of weight.
@@ -68,4 +68,47 @@ proof fn at_least_once_in_tickets(chance: Fraction, held: Int, tickets: Int, rol
     == big.power(tickets - held, rolls) * big.power(chance.bottom(), rolls)
 
   if rolls > 0 { at_least_once_in_tickets(chance, held, tickets, rolls - 1) }
+}
+
+proof fn paths_descend(loot: Loot, path: [Text], end: Int) {
+  require 1 <= end < path.size
+  require every at in 1..path.size { rolls_on(loot.tables, path[at - 1], path[at]) }
+
+  claim loot.solved.get(path[0]) is some(first)
+    and loot.solved.get(path[end]) is some(last)
+    and last.height < first.height
+
+  prove rolls_on(loot.tables, path[end - 1], path[end])
+
+  if end > 1 { paths_descend(loot, path, end - 1) }
+}
+
+proof fn height_is_enough(loot: Loot, name: Text, limit: Int) {
+  require loot.solved.get(name) is some(own) and own.height <= limit
+  decreases limit
+
+  claim not nests_deeper(loot.tables, name, limit)
+
+  prove every inner: Text {
+    if rolls_on(loot.tables, name, inner) { not nests_deeper(loot.tables, inner, limit - 1) }
+  } by {
+    height_is_enough(loot, inner, limit - 1)
+  }
+}
+
+proof fn solved_is_sound(loot: Loot, limit: Int) {
+  require every _, own in loot.solved { own.height <= limit }
+  require any _, table in loot.tables { table.rolls is not none }
+
+  claim is_sound(loot.tables, limit)
+
+  prove every fault: Fault { not fault.is_true_of(loot.tables, limit) } by {
+    match fault {
+      :no_weight(table) if loot.tables.has(table) => unit_is_known(loot, table)
+      :cycle(path) if path.size >= 2 and is_chain(loot.tables, path) =>
+        no_table_rolls_on_itself(loot, path)
+      :too_deep(table) if loot.tables.has(table) => height_is_enough(loot, table, limit)
+      else => {}
+    }
+  }
 }
