@@ -170,6 +170,7 @@ fn common_factor(a: Integer, b: Integer) -> Integer {
   var larger = copy a.magnitude, smaller = copy b.magnitude
   while larger.div_rem(smaller) is some(division) {
     invariant gcd(larger.value(), smaller.value()) == gcd(a.magnitude.value(), b.magnitude.value())
+    decreases smaller.value()
 
     (larger, smaller) = (smaller, division.remainder)
   }

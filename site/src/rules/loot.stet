@@ -175,16 +175,21 @@ pub fn Loot.new(tables: Tables, nesting_limit: Int = max_nesting) -> Loot fails 
   // Tables are let in exactly when they're sound, and the fault that's reported is a real one.
   claim succeeds == is_sound(tables, nesting_limit)
   claim if fails fault { fault.is_true_of(tables, nesting_limit) }
+  claim terminates
 
   check_entries(tables)
   var solved = Map<Text, Solved>()
   loop {
     invariant are_solutions(solved, tables) and are_heights(solved, tables, nesting_limit)
+    decreases tables.keys().count(name => not solved.has(name))
 
     before = solved.size
+    spec unsolved = tables.keys().count(name => not solved.has(name))
     for name, table in tables {
       invariant are_solutions(solved, tables) and are_heights(solved, tables, nesting_limit)
       invariant solved.size >= before
+      invariant tables.keys().count(other => not solved.has(other)) + solved.size
+        <= unsolved + before
       invariant if solved.size == before {
         every done, other in tables {
           _rest.has(done) or solved.has(done) or is_waiting(other, solved)
@@ -251,6 +256,7 @@ fn check_entries(tables: Tables) fails Fault {
 
 // Returns none if the table rolls on one that isn't solved yet.
 fn solve(table: Table, solved: Map<Text, Solved>) -> Solved? {
+  proved require table.entries.values().sum(weight => Int(weight)) > 0
   claim (result is none) == is_waiting(table, solved)
   claim if result is some(own) {
     is_solution(own, table, solved) and is_one_above(own.height, table, solved)
@@ -283,11 +289,17 @@ spec fn is_one_above(height: Int, table: Table, solved: Map<Text, Solved>) -> Bo
 
 // Each unsolved table rolls on an unsolved one, so following them has to come round again.
 fn find_cycle(tables: Tables, solved: Map<Text, Solved>) -> List<Text> {
+  proved require has_every_inner(tables) and any name, _ in tables { not solved.has(name) }
+  proved require every name, table in tables { solved.has(name) or is_waiting(table, solved) }
   claim result.size >= 2 and result[0] == result[result.size - 1] and is_chain(tables, result)
+  claim never panics
 
   var path = List<Text>(), candidates = tables.keys()
   loop {
     invariant is_chain(tables, path)
+    invariant every next in candidates { tables.has(next) }
+    invariant any next in candidates { not solved.has(next) }
+    decreases tables.keys().count(other => not path.has(other))
     invariant if path.last() is some(last) {
       every next in candidates { rolls_on(tables, last, next) }
     }

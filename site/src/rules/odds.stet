@@ -47,6 +47,7 @@ pub fn Odds.items(self) -> List<Text> {
 // Picks one of the choices by weight, and then rolls on it.
 pub fn mix(choices: [Choice]) -> Odds {
   require total_weight(choices) > 0
+  proved require choices.sum(choice => Int(choice.weight)) > 0
   claim is_mix(result, choices)
 
   var unit = Integer.from_int(1)
