@@ -1,5 +1,5 @@
 // The differences between two versions, as edits that can be made one at a time.
-import ./tables { Rolls, Table, Tables, Target, Weight }
+import ./tables { Aspect, Rolls, Table, Tables, Target, Weight, setting_in }
 
 // A weight of none means that there's no such entry, and rolls of none that it isn't a chest.
 pub type Change =
@@ -10,18 +10,103 @@ pub type Change =
 
 pub data Edit { table: Text, change: Change }
 
+// Adding or removing a table covers all that's in it.
+pub spec fn Change.covers(self, aspect: Aspect) -> Bool {
+  match self {
+    :entry(target, _, _) => aspect == :entry(target)
+    :rolls(_, _) => aspect == :rolls
+    :add_table(_) | :remove_table(_) => true
+  }
+}
+
+// What a change says that an aspect was, and what it becomes.
+pub spec fn Change.settings(self, aspect: Aspect) -> (Int?, Int?) {
+  match self {
+    :entry(_, from, to) => (from.map(it => Int(it)), to.map(it => Int(it)))
+    :rolls(from, to) => (from.map(it => Int(it)), to.map(it => Int(it)))
+    :add_table(table) => (none, table.setting(aspect))
+    :remove_table(table) => (table.setting(aspect), none)
+  }
+}
+
+// The aspect that a change is mainly about.
+pub spec fn Change.subject(self) -> Aspect {
+  match self {
+    :entry(target, _, _) => :entry(target)
+    :rolls(_, _) => :rolls
+    :add_table(_) | :remove_table(_) => :presence
+  }
+}
+
+pub spec fn Edit.covers(self, name: Text, aspect: Aspect) -> Bool {
+  @table == name and @change.covers(aspect)
+}
+
+// The edit is a real difference, and it has the old and the new values right.
+pub spec fn Edit.is_between(self, before: Tables, after: Tables) -> Bool {
+  subject = @change.subject()
+  setting_in(before, @table, subject) != setting_in(after, @table, subject)
+    and (subject == :presence or (before.has(@table) and after.has(@table)))
+    and every aspect: Aspect {
+      if @change.covers(aspect) {
+        @change.settings(aspect)
+          == (setting_in(before, @table, aspect), setting_in(after, @table, aspect))
+      }
+    }
+}
+
+// Each edit is a real difference, none is listed twice, and no difference is left out.
+pub spec fn are_between(all: [Edit], before: Tables, after: Tables) -> Bool {
+  (every one in all { one.is_between(before, after) })
+    and are_distinct(all)
+    and every name: Text { cover_table(all, name, before, after) }
+}
+
+spec fn are_distinct(all: [Edit]) -> Bool {
+  every later in 0..all.size {
+    every at in 0..later {
+      all[at].table != all[later].table or all[at].change.subject() != all[later].change.subject()
+    }
+  }
+}
+
+spec fn cover_table(all: [Edit], name: Text, before: Tables, after: Tables) -> Bool {
+  every aspect: Aspect {
+    setting_in(before, name, aspect) == setting_in(after, name, aspect)
+      or any one in all { one.covers(name, aspect) }
+  }
+}
+
 // No two of the edits touch the same thing, so any of them can be made without the others.
 pub fn between(before: Tables, after: Tables) -> List<Edit> {
+  claim are_between(result, before, after)
+
   var found = List<Edit>()
   for name, table in after {
+    invariant every one in found {
+      one.is_between(before, after) and after.has(one.table) and not _rest.has(one.table)
+    }
+
+    invariant are_distinct(found)
+    invariant every done, _ in after { _rest.has(done) or cover_table(found, done, before, after) }
+
     if before.get(name) is some(was) {
-      for change in changes(was, table) { found.push(Edit { table: name, change }) }
+      found.append(changes(was, table).map(change => Edit { table: name, change }))
     } else {
       found.push(Edit { table: name, change: :add_table(table) })
     }
   }
 
   for name, table in before {
+    invariant every one in found {
+      one.is_between(before, after) and (after.has(one.table) or not _rest.has(one.table))
+    }
+
+    invariant are_distinct(found)
+    invariant every done: Text {
+      (_rest.has(done) and not after.has(done)) or cover_table(found, done, before, after)
+    }
+
     if not after.has(name) {
       found.push(Edit { table: name, change: :remove_table(table) })
     }
@@ -30,28 +115,95 @@ pub fn between(before: Tables, after: Tables) -> List<Edit> {
   found
 }
 
+spec fn Change.is_within(self, before: Table, after: Table) -> Bool {
+  (was, now) = (before.setting(@subject()), after.setting(@subject()))
+  was != now and @settings(@subject()) == (was, now)
+}
+
+spec fn lists(found: [Change], aspect: Aspect) -> Bool {
+  any change in found { change.subject() == aspect }
+}
+
 fn changes(before: Table, after: Table) -> List<Change> {
+  claim every change in result { change.is_within(before, after) }
+  claim result.all_distinct(change => change.subject())
+  claim every aspect: Aspect {
+    before.setting(aspect) == after.setting(aspect) or lists(result, aspect)
+  }
+
   var found = List<Change>()
   if before.rolls != after.rolls { found.push(:rolls(before.rolls, after.rolls)) }
   for target, weight in after.entries {
+    invariant found.all_distinct(change => change.subject())
+    invariant before.rolls == after.rolls or lists(found, :rolls)
+    invariant every done: Target {
+      lists(found, :entry(done))
+        == (after.entries.has(done)
+          and not _rest.has(done)
+          and before.entries.get(done) != after.entries.get(done))
+    }
+
     was = before.entries.get(target)
     if was != weight { found.push(:entry(target, was, weight)) }
   }
 
   for target, weight in before.entries {
+    invariant found.all_distinct(change => change.subject())
+    invariant before.rolls == after.rolls or lists(found, :rolls)
+    invariant every done: Target {
+      lists(found, :entry(done))
+        == ((after.entries.has(done) or not _rest.has(done))
+          and before.entries.get(done) != after.entries.get(done))
+    }
+
     if not after.entries.has(target) { found.push(:entry(target, weight, none)) }
   }
 
   found
 }
 
+// What the chosen edits cover is as one of them says, and all the rest is as it was.
+pub spec fn are_applied(edited: Tables, start: Tables, chosen: [Edit]) -> Bool {
+  every name: Text {
+    every aspect: Aspect {
+      now = setting_in(edited, name, aspect)
+      if any one in chosen { one.covers(name, aspect) } {
+        any one in chosen {
+          one.covers(name, aspect) and now == one.change.settings(aspect).1
+        }
+      } else {
+        now == setting_in(start, name, aspect)
+      }
+    }
+  }
+}
+
 pub fn applied(start: Tables, chosen: [Edit]) -> Tables {
+  claim are_applied(result, start, chosen)
+
   var edited = copy start
-  for one in chosen { apply(edit edited, one) }
+  for at, one in chosen {
+    invariant are_applied(edited, start, chosen[..at])
+
+    apply(edit edited, one)
+  }
+
   edited
 }
 
 fn apply(edit edited: Tables, one: Edit) {
+  // An edit changes only what it names.
+  claim every name: Text {
+    every aspect: Aspect {
+      setting_in(edited, name, aspect)
+        == if one.covers(name, aspect) {
+          one.change.settings(aspect).1
+        } else {
+          setting_in(old edited, name, aspect)
+        }
+    }
+  }
+
   match one.change {
     :entry(target, _, some(weight)) => edited[one.table].entries[target] = weight
     :entry(target, _, none) => edited[one.table].entries.retain((other, _) => other != target)

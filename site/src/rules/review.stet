@@ -4,6 +4,7 @@ import ./edits { Edit }
 import ./fraction { Fraction }
 import ./loot { Fault, Loot }
 import ./paths { DropPath }
+import ./tables { Aspect, Tables, setting_in, settings_are_everything }
 
 pub type Verdict = undecided | accepted | rejected
 pub Verdict is Json
@@ -27,11 +28,54 @@ pub type Review {
   pub readonly merged: Loot,
   pub readonly locks: List<Lock>,
 }
+  claim edits.are_between(@edits, @live.tables, @proposed.tables)
   claim @verdicts.size == @edits.size
   // The merged tables are the live ones with just the accepted edits made.
-  claim @merged.tables == edits.applied(@live.tables, accepted(@edits, @verdicts))
+  claim is_merge(@merged.tables, @live.tables, @proposed.tables, @edits, @verdicts)
   // Every locked chance is exactly what it was when it was locked.
   claim every lock in @locks { lock.holds_in(@merged) and lock.is_kept_in(@merged) }
+
+// Whatever an accepted edit covers is as it's proposed, and all the rest is as it's live.
+spec fn is_merge(
+  merged: Tables,
+  live: Tables,
+  proposed: Tables,
+  all: [Edit],
+  verdicts: [Verdict],
+) -> Bool {
+  every name: Text {
+    every aspect: Aspect {
+      is_accepted = any at, one in all {
+        verdicts.get(at) == :accepted and one.covers(name, aspect)
+      }
+
+      setting_in(merged, name, aspect)
+        == if is_accepted {
+          setting_in(proposed, name, aspect)
+        } else {
+          setting_in(live, name, aspect)
+        }
+    }
+  }
+}
+
+pub proof fn accepting_all_gives_the_proposal(review: Review) {
+  require every verdict in review.verdicts { verdict == :accepted }
+
+  claim review.merged.tables == review.proposed.tables
+
+  settings_are_everything(review.merged.tables, review.proposed.tables)
+}
+
+// An edit that wasn't accepted never reaches the players, not even by way of another edit.
+pub proof fn nothing_else_is_merged(review: Review, position: Size, aspect: Aspect) {
+  require position < review.edits.size and review.verdicts[position] != :accepted
+  require review.edits[position].change.covers(aspect)
+
+  spec name = review.edits[position].table
+  claim setting_in(review.merged.tables, name, aspect)
+    == setting_in(review.live.tables, name, aspect)
+}
 
 pub spec fn Lock.is_kept_in(self, version: Loot) -> Bool {
   version.is_chance_per_chest(@chest, @item, @chance)
@@ -63,6 +107,9 @@ fn accepted(all: [Edit], verdicts: [Verdict]) -> List<Edit> {
 }
 
 pub fn Review.new(live: Loot, proposed: Loot) -> Review {
+  claim identical(result.live, live) and identical(result.proposed, proposed)
+  claim result.locks.is_empty() and every verdict in result.verdicts { verdict == :undecided }
+
   found = edits.between(live.tables, proposed.tables)
   verdicts = List.filled(found.size, Verdict.undecided)
   Review { live, proposed, edits: found, verdicts, merged: live, locks: [] }
@@ -72,6 +119,7 @@ pub fn Review.new(live: Loot, proposed: Loot) -> Review {
 pub fn Review.decide(edit self, positions: [Size], verdict: Verdict) fails Refusal {
   claim if fails { identical(self, old self) }
   claim @locks == old @locks and identical(@edits, old @edits)
+  claim identical(@live, old @live) and identical(@proposed, old @proposed)
   claim if succeeds {
     every at, was in old @verdicts {
       @verdicts[at] == if positions.has(at) { verdict } else { was }
@@ -82,6 +130,12 @@ pub fn Review.decide(edit self, positions: [Size], verdict: Verdict) fails Refus
   claim every lock in old @locks {
     @merged.chance_per_chest(lock.chest, lock.item)
       == (old @merged).chance_per_chest(lock.chest, lock.item)
+  }
+
+  // Its tables are only called invalid if they're unsound, and then the fault is a real one.
+  claim if (old self).tables_with((old self).verdicts_after(positions, verdict)) returns wanted {
+    (fails :invalid(_)) == (not loot.is_sound(wanted, loot.max_nesting))
+      and if fails :invalid(fault) { fault.is_true_of(wanted, loot.max_nesting) }
   }
 
   // A decision goes through if it leaves valid tables that keep every lock.
@@ -97,11 +151,20 @@ pub fn Review.decide(edit self, positions: [Size], verdict: Verdict) fails Refus
 }
 
 fn Review.verdicts_after(self, positions: [Size], verdict: Verdict) -> List<Verdict> {
+  claim result.size == @verdicts.size
+  claim every at, was in @verdicts {
+    result[at] == if positions.has(at) { verdict } else { was }
+  }
+
   List.filled_by(@verdicts.size, at => if positions.has(at) { verdict } else { @verdicts[at] })
 }
 
-fn Review.merge(self, verdicts: [Verdict]) -> Loot fails Fault {
-  Loot(edits.applied(@live.tables, accepted(@edits, verdicts)))
+fn Review.merge(self, verdicts: [Verdict]) -> Loot fails Fault { Loot(@tables_with(verdicts)) }
+
+fn Review.tables_with(self, verdicts: [Verdict]) -> Tables {
+  claim is_merge(result, @live.tables, @proposed.tables, @edits, verdicts)
+
+  edits.applied(@live.tables, accepted(@edits, verdicts))
 }
 
 fn breaches(locks: [Lock], before: Loot, after: Loot) -> List<Breach> {

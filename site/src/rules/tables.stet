@@ -62,3 +62,36 @@ pub spec fn total_in(tables: Tables, name: Str) -> Int {
 pub spec fn rolls_in(tables: Tables, name: Str) -> Int {
   if tables.get(name) is some(table) { table.rolls else 0 } else { 0 }
 }
+
+// The things about a table that can differ between two versions.
+pub type Aspect = presence | rolls | entry(Target)
+
+// This is none if there's no such table or entry, or for the rolls of a table that isn't a chest.
+pub spec fn setting_in(tables: Tables, name: Text, aspect: Aspect) -> Int? {
+  if tables.get(name) is some(table) { table.setting(aspect) } else { none }
+}
+
+pub spec fn Table.setting(self, aspect: Aspect) -> Int? {
+  match aspect {
+    :presence => 1
+    :rolls => Int(try @rolls)
+    :entry(target) => Int(try @entries.get(target))
+  }
+}
+
+// The settings leave nothing out but the order.
+pub proof fn settings_are_everything(a: Tables, b: Tables) {
+  require every name: Text {
+    every aspect: Aspect { setting_in(a, name, aspect) == setting_in(b, name, aspect) }
+  }
+
+  claim a == b
+
+  prove every name: Text { a.get(name) == b.get(name) } by {
+    prove setting_in(a, name, :presence) == setting_in(b, name, :presence)
+    prove setting_in(a, name, :rolls) == setting_in(b, name, :rolls)
+    prove every target: Target { entry_in(a, name, target) == entry_in(b, name, target) } by {
+      prove setting_in(a, name, :entry(target)) == setting_in(b, name, :entry(target))
+    }
+  }
+}
