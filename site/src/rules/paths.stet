@@ -1,7 +1,9 @@
 // The paths from a chest to an item, with their chances in two versions of the tables.
 import ./fraction { Fraction }
 import ./loot { Loot }
-import ./tables { Target }
+import ./tables { Tables, Target, entry_in, rolls_in, total_in, weight_in }
+
+part proofs/paths
 
 // Tables that share tables can have millions of paths, so a search stops at this many.
 pub const max_paths = 8
@@ -15,60 +17,154 @@ pub data Step { table: Text, target: Target, before: Pick?, after: Pick? }
 // `before` and `after` are the chances that one roll of the chest takes this path.
 pub data DropPath { steps: List<Step>, before: Fraction, after: Fraction }
 
-type Search { before: read Loot, after: read Loot, item: Str, is_for_changes: Bool }
+// The path goes from the chest to the item, a player can take it in one version or both, and all
+// its figures are the tables' own.
+pub spec fn DropPath.is_real(self, before: Tables, after: Tables, chest: Str, item: Str) -> Bool {
+  @leads_to(before, after, chest, :item(item))
+    and (can_be_taken(before, chest, @steps) or can_be_taken(after, chest, @steps))
+}
+
+spec fn DropPath.leads_to(self, before: Tables, after: Tables, chest: Str, end: Target) -> Bool {
+  end == stop_after(chest, @steps, @steps.size)
+    and (every at, step in @steps {
+      stop_after(chest, @steps, at) == :table(step.table) and step.is_as_in(before, after)
+    })
+    and is_chance_of(@before, before, chest, @steps)
+    and is_chance_of(@after, after, chest, @steps)
+}
+
+// Where a player is after so many of the steps.
+spec fn stop_after(chest: Str, steps: [Step], count: Int) -> Target {
+  if steps.get(count - 1) is some(step) { step.target } else { :table(chest) }
+}
+
+spec fn Step.is_as_in(self, before: Tables, after: Tables) -> Bool {
+  is_pick(@before, before, @table, @target) and is_pick(@after, after, @table, @target)
+}
+
+spec fn is_pick(picked: Pick?, tables: Tables, name: Str, target: Target) -> Bool {
+  shown = picked else return entry_in(tables, name, target) is none
+  entry_in(tables, name, target) is some(weight)
+    and shown.weight == weight
+    and shown.total == total_in(tables, name)
+}
+
+spec fn can_be_taken(tables: Tables, chest: Str, steps: [Step]) -> Bool {
+  rolls_in(tables, chest) > 0
+    and every step in steps { weight_in(tables, step.table, step.target) > 0 }
+}
+
+spec fn is_chance_of(chance: Fraction, tables: Tables, chest: Str, steps: [Step]) -> Bool {
+  if not can_be_taken(tables, chest, steps) { return chance.top() == 0 }
+  (weights, totals) = products_along(tables, steps)
+  chance.equals(weights, totals)
+}
+
+// The product of the steps' weights, and that of their tables' totals.
+spec fn products_along(tables: Tables, steps: [Step]) -> (Int, Int) {
+  last = steps.last() else return (1, 1)
+  (weights, totals) = products_along(tables, steps[..steps.size - 1])
+  (weights * weight_in(tables, last.table, last.target), totals * total_in(tables, last.table))
+}
+
+type Search { before: read Loot, after: read Loot, chest: Str, item: Str, is_for_changes: Bool }
 
 // The paths that give the item in either version.
 pub fn all(before: Loot, after: Loot, chest: Str, item: Str) -> List<DropPath> {
-  Search { before, after, item, is_for_changes: false }.paths_from(chest)
+  claim every path in result { path.is_real(before.tables, after.tables, chest, item) }
+
+  Search { before, after, chest, item, is_for_changes: false }.run()
 }
 
 // The paths that account for a change in the item's chance. If the chest's rolls have changed,
 // that's all of them.
 pub fn responsible(before: Loot, after: Loot, chest: Str, item: Str) -> List<DropPath> {
+  claim every path in result { path.is_real(before.tables, after.tables, chest, item) }
+  claim if rolls_in(before.tables, chest) == rolls_in(after.tables, chest) {
+    every path in result { path.before != path.after }
+  }
+
   is_for_changes = before.rolls(chest) == after.rolls(chest)
-  Search { before, after, item, is_for_changes }.paths_from(chest)
+  Search { before, after, chest, item, is_for_changes }.run()
 }
 
-fn Search.paths_from(self, chest: Str) -> List<DropPath> {
+spec fn Search.wants(self, path: DropPath) -> Bool {
+  opaque
+
+  path.is_real(@before.tables, @after.tables, @chest, @item)
+    and (not @is_for_changes or path.before != path.after)
+}
+
+fn Search.run(self) -> List<DropPath> {
+  claim every path in result { @wants(path) }
+
   start = DropPath {
     steps: [],
-    before: @before.chance_opened(chest),
-    after: @after.chance_opened(chest),
+    before: @before.chance_opened(@chest),
+    after: @after.chance_opened(@chest),
   }
 
   var found = List<DropPath>()
-  @extend(start, chest, edit found)
+  @extend(start, @chest, edit found)
   found
 }
 
 // A branch is only followed if something is at stake in it, so none is a dead end.
 fn Search.extend(self, path: DropPath, table: Str, edit found: List<DropPath>) {
-  var branches = List<(Target, DropPath, F64)>()
-  for step in @steps_in(table) {
-    longer = path.followed_by(step)
-    stake = @stake(longer, step.target)
-    if not stake.is_zero() { branches.push((step.target, longer, stake.to_float().abs())) }
-  }
+  proved require path.leads_to(@before.tables, @after.tables, @chest, :table(table))
+  proved require every other in found { @wants(other) }
+  claim every other in found { @wants(other) }
 
-  branches.sort_with((a, b) => a.2 > b.2)
-  for (target, longer, _) in branches {
+  for (target, longer, _) in @branches(path, table) {
+    invariant every other in found { @wants(other) }
+
     if found.size == max_paths { return }
     match target {
-      :item(_) => found.push(longer)
+      :item(_) => {
+        proof end_is_wanted(self, longer, target)
+        found.push(longer)
+      }
       :table(inner) => @extend(longer, inner, edit found)
     }
   }
 }
 
+// The ways to go on from a path, starting with the one that has the most at stake.
+fn Search.branches(self, path: DropPath, table: Str) -> List<(Target, DropPath, F64)> {
+  proved require path.leads_to(@before.tables, @after.tables, @chest, :table(table))
+  claim every branch in result { @is_branch(branch.1, branch.0) }
+
+  var branches = List<(Target, DropPath, F64)>()
+  for step in @steps_in(table) {
+    invariant every branch in branches { @is_branch(branch.1, branch.0) }
+
+    longer = path.followed_by(step)
+    proof step_leads_on(self, path, step, longer)
+    stake = @stake(longer, step.target)
+    if not stake.is_zero() { branches.push((step.target, longer, stake.to_float().abs())) }
+  }
+
+  branches.sort_with((a, b) => a.2 > b.2)
+  branches
+}
+
 // How much of the item's chance, or of the change in it, lies beyond the end of a path.
 fn Search.stake(self, path: DropPath, end: Target) -> Fraction {
+  claim (result.top() != 0) == @is_at_stake(path, end)
+
   before = path.before.times(@before.chance_through(end, @item))
   after = path.after.times(@after.chance_through(end, @item))
-  if @is_for_changes { after.minus(before) } else { after.plus(before) }
+  stake = if @is_for_changes { after.minus(before) } else { after.plus(before) }
+  proof stake_in_tickets(self, path, end, before, after, stake)
+  stake
 }
 
 // The entries, in either version of a table, that could lead to the item.
 fn Search.steps_in(self, table: Str) -> List<Step> {
+  claim every step in result {
+    step.table == table and step.is_as_in(@before.tables, @after.tables)
+  }
+
   inner = Set.of(inner_tables(@before, table) + inner_tables(@after, table))
   var targets: List<Target> = [:item(@item)]
   for name in inner { targets.push(:table(name)) }
@@ -85,11 +181,15 @@ fn inner_tables(version: Loot, name: Str) -> List<Text> {
 }
 
 fn pick(version: Loot, name: Str, target: Target) -> Pick? {
+  claim is_pick(result, version.tables, name, target)
+
   table = try version.tables.get(name)
   Pick { weight: try table.entries.get(target), total: table.total_weight() }
 }
 
 fn DropPath.followed_by(self, step: Step) -> DropPath {
+  claim result.follows(self, step)
+
   DropPath {
     steps: @steps + [step],
     before: @before.times(chance_of(step.before)),
@@ -98,6 +198,8 @@ fn DropPath.followed_by(self, step: Step) -> DropPath {
 }
 
 fn chance_of(picked: Pick?) -> Fraction {
+  claim result.equals(picked?.weight else 0, picked?.total else 1)
+
   picked.map(it => Fraction.of(it.weight, it.total)) else fraction.zero
 }
 

@@ -4,7 +4,7 @@ import ./edits { Edit }
 import ./fraction { Fraction }
 import ./loot { Fault, Loot }
 import ./paths { DropPath }
-import ./tables { Aspect, Tables, setting_in, settings_are_everything }
+import ./tables { Aspect, Tables, rolls_in, setting_in, settings_are_everything }
 
 pub type Verdict = undecided | accepted | rejected
 pub Verdict is Json
@@ -16,6 +16,18 @@ pub data Breach { lock: Lock, chance: Fraction, rolls: Size, paths: List<DropPat
 
 pub fn Breach.tables_crossed(self) -> List<Text> {
   @paths.flat_map(path => path.steps.map(step => step.table))
+}
+
+// The lock is really broken, and the breach has the new chance, the new rolls and real paths.
+spec fn Breach.is_true_of(self, before: Loot, after: Loot) -> Bool {
+  opaque
+
+  not @lock.is_kept_in(after)
+    and after.is_chance_per_chest(@lock.chest, @lock.item, @chance)
+    and @rolls == rolls_in(after.tables, @lock.chest)
+    and every path in @paths {
+      path.is_real(before.tables, after.tables, @lock.chest, @lock.item)
+    }
 }
 
 pub type Refusal = invalid(Fault) | locked(List<Breach>)
@@ -143,6 +155,11 @@ pub fn Review.decide(edit self, positions: [Size], verdict: Verdict) fails Refus
     succeeds == every lock in @locks { lock.is_kept_in(wanted) }
   }
 
+  // A refusal over locks reports just those that would break, and is right about each.
+  claim if (old self).merge((old self).verdicts_after(positions, verdict)) returns wanted {
+    if fails :locked(broken) { are_breaches(broken, @locks, @merged, wanted) }
+  }
+
   verdicts = @verdicts_after(positions, verdict)
   merged = @merge(verdicts) catch fault { fail Refusal.invalid(fault) }
   broken = breaches(@locks, @merged, merged)
@@ -167,10 +184,16 @@ fn Review.tables_with(self, verdicts: [Verdict]) -> Tables {
   edits.applied(@live.tables, accepted(@edits, verdicts))
 }
 
+spec fn are_breaches(broken: [Breach], locks: [Lock], before: Loot, after: Loot) -> Bool {
+  broken.map(breach => breach.lock) == locks.filter(lock => not lock.is_kept_in(after))
+    and every breach in broken { breach.is_true_of(before, after) }
+}
+
 fn breaches(locks: [Lock], before: Loot, after: Loot) -> List<Breach> {
   // A lock only gets in the way of a decision that would really change its odds.
   claim result.is_empty() == every lock in locks { lock.holds_in(after) }
   claim result.is_empty() == every lock in locks { lock.is_kept_in(after) }
+  claim are_breaches(result, locks, before, after)
 
   var found = List<Breach>()
   for lock in locks {
