@@ -2,6 +2,7 @@
 import big
 import ./fraction { Fraction }
 import ./odds { Choice, Odds, is_mix, mix }
+import ./proofs/versions
 import ./tables { Table, Tables, Target, rolls_in, total_in, weight_in }
 
 part proofs/loot
@@ -100,6 +101,10 @@ pub spec fn Loot.tickets(self, target: Target) -> Int {
   } else {
     1
   }
+}
+
+pub spec fn Loot.can_drop(self, chest: Str, item: Str) -> Bool {
+  rolls_in(@tables, chest) > 0 and @held(:table(chest), item) > 0
 }
 
 // How many of a table's tickets the item holds by way of one entry.
@@ -349,8 +354,9 @@ pub fn Loot.chance_per_chest(self, chest: Str, item: Str) -> Fraction {
   claim @is_chance_per_chest(chest, item, result)
 
   per_roll = @chance_per_roll(chest, item)
-  proof at_least_once_in_tickets(
-    per_roll,
+  proof versions.misses_are_alike(
+    per_roll.top(),
+    per_roll.bottom(),
     @held(:table(chest), item),
     @tickets(:table(chest)),
     rolls_in(@tables, chest),

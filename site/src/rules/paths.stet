@@ -1,6 +1,7 @@
 // The paths from a chest to an item, with their chances in two versions of the tables.
 import ./fraction { Fraction }
 import ./loot { Loot }
+import ./proofs/versions
 import ./tables { Tables, Target, entry_in, rolls_in, total_in, weight_in }
 
 part proofs/paths
@@ -72,6 +73,7 @@ type Search { before: read Loot, after: read Loot, chest: Str, item: Str, is_for
 // The paths that give the item in either version.
 pub fn all(before: Loot, after: Loot, chest: Str, item: Str) -> List<DropPath> {
   claim every path in result { path.is_real(before.tables, after.tables, chest, item) }
+  claim if before.can_drop(chest, item) or after.can_drop(chest, item) { not result.is_empty() }
 
   Search { before, after, chest, item, is_for_changes: false }.run()
 }
@@ -84,6 +86,14 @@ pub fn responsible(before: Loot, after: Loot, chest: Str, item: Str) -> List<Dro
     every path in result { path.before != path.after }
   }
 
+  // If the chance per chest has changed, there's at least one.
+  claim every chance: Fraction {
+    if before.is_chance_per_chest(chest, item, chance) and result.is_empty() {
+      after.is_chance_per_chest(chest, item, chance)
+    }
+  }
+
+  proof versions.same_odds_are_same_chances(before, after, chest, item)
   is_for_changes = before.rolls(chest) == after.rolls(chest)
   Search { before, after, chest, item, is_for_changes }.run()
 }
@@ -97,6 +107,7 @@ spec fn Search.wants(self, path: DropPath) -> Bool {
 
 fn Search.run(self) -> List<DropPath> {
   claim every path in result { @wants(path) }
+  claim if @has_something_to_find() { not result.is_empty() }
 
   start = DropPath {
     steps: [],
@@ -105,6 +116,7 @@ fn Search.run(self) -> List<DropPath> {
   }
 
   var found = List<DropPath>()
+  proof start_is_at_stake(self, start)
   @extend(start, @chest, edit found)
   found
 }
@@ -114,8 +126,10 @@ fn Search.extend(self, path: DropPath, table: Str, edit found: List<DropPath>) {
   proved require path.leads_to(@before.tables, @after.tables, @chest, :table(table))
   proved require every other in found { @wants(other) }
   claim every other in found { @wants(other) }
+  claim if not (old found).is_empty() or @is_at_stake(path, :table(table)) { not found.is_empty() }
 
-  for (target, longer, _) in @branches(path, table) {
+  for at, (target, longer, _) in @branches(path, table) {
+    invariant if at > 0 or not (old found).is_empty() { not found.is_empty() }
     invariant every other in found { @wants(other) }
 
     if found.size == max_paths { return }
@@ -133,17 +147,25 @@ fn Search.extend(self, path: DropPath, table: Str, edit found: List<DropPath>) {
 fn Search.branches(self, path: DropPath, table: Str) -> List<(Target, DropPath, F64)> {
   proved require path.leads_to(@before.tables, @after.tables, @chest, :table(table))
   claim every branch in result { @is_branch(branch.1, branch.0) }
+  claim if @is_at_stake(path, :table(table)) { not result.is_empty() }
 
   var branches = List<(Target, DropPath, F64)>()
-  for step in @steps_in(table) {
+  steps = @steps_in(table)
+  for at, step in steps {
+    invariant if branches.is_empty() {
+      every done in steps[..at] { @is_idle(path, table, done.target) }
+    }
+
     invariant every branch in branches { @is_branch(branch.1, branch.0) }
 
     longer = path.followed_by(step)
     proof step_leads_on(self, path, step, longer)
+    proof step_has_its_stake(self, path, step, longer)
     stake = @stake(longer, step.target)
     if not stake.is_zero() { branches.push((step.target, longer, stake.to_float().abs())) }
   }
 
+  proof stake_is_in_some_step(self, path, table, steps)
   branches.sort_with((a, b) => a.2 > b.2)
   branches
 }
@@ -155,7 +177,7 @@ fn Search.stake(self, path: DropPath, end: Target) -> Fraction {
   before = path.before.times(@before.chance_through(end, @item))
   after = path.after.times(@after.chance_through(end, @item))
   stake = if @is_for_changes { after.minus(before) } else { after.plus(before) }
-  proof stake_in_tickets(self, path, end, before, after, stake)
+  proof stake_is_right(self, path, end, before, after, stake)
   stake
 }
 
@@ -165,10 +187,9 @@ fn Search.steps_in(self, table: Str) -> List<Step> {
     step.table == table and step.is_as_in(@before.tables, @after.tables)
   }
 
-  inner = Set.of(inner_tables(@before, table) + inner_tables(@after, table))
-  var targets: List<Target> = [:item(@item)]
-  for name in inner { targets.push(:table(name)) }
-  targets.map(target => Step {
+  claim @has_all_steps(result, table)
+
+  @targets_in(table).map(target => Step {
     table,
     target,
     before: pick(@before, table, target),
@@ -176,7 +197,28 @@ fn Search.steps_in(self, table: Str) -> List<Step> {
   })
 }
 
+fn Search.targets_in(self, table: Str) -> List<Target> {
+  claim every target: Target {
+    if @could_lead_on(table, target) { result.has(target) }
+  }
+
+  inner = Set.of(inner_tables(@before, table) + inner_tables(@after, table))
+  var targets: List<Target> = [:item(@item)]
+  for name in inner {
+    invariant targets.has(:item(@item))
+    invariant every done in inner { _rest.has(done) or targets.has(:table(done)) }
+
+    targets.push(:table(name))
+  }
+
+  targets
+}
+
 fn inner_tables(version: Loot, name: Str) -> List<Text> {
+  claim every inner: Text {
+    result.has(inner) == (entry_in(version.tables, name, :table(inner)) is not none)
+  }
+
   version.tables.get(name)?.inner_tables() else []
 }
 

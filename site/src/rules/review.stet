@@ -18,13 +18,15 @@ pub fn Breach.tables_crossed(self) -> List<Text> {
   @paths.flat_map(path => path.steps.map(step => step.table))
 }
 
-// The lock is really broken, and the breach has the new chance, the new rolls and real paths.
+// The lock is really broken, and the breach has the new chance, the new rolls and a real path or
+// more.
 spec fn Breach.is_true_of(self, before: Loot, after: Loot) -> Bool {
   opaque
 
   not @lock.is_kept_in(after)
     and after.is_chance_per_chest(@lock.chest, @lock.item, @chance)
     and @rolls == rolls_in(after.tables, @lock.chest)
+    and not @paths.is_empty()
     and every path in @paths {
       path.is_real(before.tables, after.tables, @lock.chest, @lock.item)
     }
@@ -190,6 +192,8 @@ spec fn are_breaches(broken: [Breach], locks: [Lock], before: Loot, after: Loot)
 }
 
 fn breaches(locks: [Lock], before: Loot, after: Loot) -> List<Breach> {
+  proved require every lock in locks { lock.is_kept_in(before) }
+
   // A lock only gets in the way of a decision that would really change its odds.
   claim result.is_empty() == every lock in locks { lock.holds_in(after) }
   claim result.is_empty() == every lock in locks { lock.is_kept_in(after) }

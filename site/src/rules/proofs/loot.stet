@@ -61,15 +61,6 @@ proof fn entry_gets_its_part(loot: Loot, name: Text, target: Target, item: Str) 
   }
 }
 
-proof fn at_least_once_in_tickets(chance: Fraction, held: Int, tickets: Int, rolls: Int) {
-  require chance.equals(held, tickets) and rolls >= 0
-
-  claim big.power(chance.bottom() - chance.top(), rolls) * big.power(tickets, rolls)
-    == big.power(tickets - held, rolls) * big.power(chance.bottom(), rolls)
-
-  if rolls > 0 { at_least_once_in_tickets(chance, held, tickets, rolls - 1) }
-}
-
 proof fn paths_descend(loot: Loot, path: [Text], end: Int) {
   require 1 <= end < path.size
   require every at in 1..path.size { rolls_on(loot.tables, path[at - 1], path[at]) }

@@ -1,4 +1,4 @@
-// Why the search only finds real paths.
+// Why the search only finds real paths, and finds one whenever something is at stake.
 part of paths
 
 // A search for changes subtracts the old chance from the new one, and any other adds them.
@@ -6,15 +6,18 @@ spec fn Search.sign(self) -> Int {
   if @is_for_changes { -1 } else { 1 }
 }
 
-// Says that `stake` isn't zero, with its fractions multiplied out.
 spec fn Search.is_at_stake(self, path: DropPath, end: Target) -> Bool {
   opaque
 
+  @stake_in_tickets(path, end) != 0
+}
+
+// This is `stake`, with its fractions multiplied out.
+spec fn Search.stake_in_tickets(self, path: DropPath, end: Target) -> Int {
   path.after.top() * @after.held(end, @item) * (path.before.bottom() * @before.tickets(end))
-      + @sign() * path.before.top() * @before.held(end, @item) * (
-        path.after.bottom() * @after.tickets(end)
-      )
-    != 0
+    + @sign() * path.before.top() * @before.held(end, @item) * (
+      path.after.bottom() * @after.tickets(end)
+    )
 }
 
 spec fn Search.is_branch(self, path: DropPath, end: Target) -> Bool {
@@ -31,7 +34,7 @@ spec fn is_scaled(chance: Fraction, earlier: Fraction, picked: Pick?) -> Bool {
   chance.equals(earlier.top() * (picked?.weight else 0), earlier.bottom() * (picked?.total else 1))
 }
 
-proof fn stake_in_tickets(
+proof fn stake_is_right(
   search: Search,
   path: DropPath,
   end: Target,
@@ -120,4 +123,139 @@ proof fn end_is_wanted(search: Search, path: DropPath, end: Target) {
   require end is :item(_) and search.is_branch(path, end)
 
   claim search.wants(path)
+}
+
+spec fn Search.has_something_to_find(self) -> Bool {
+  if @is_for_changes {
+    rolls_in(@before.tables, @chest) == rolls_in(@after.tables, @chest)
+      and not versions.have_same_odds(@before, @after, @chest, @item)
+  } else {
+    @before.can_drop(@chest, @item) or @after.can_drop(@chest, @item)
+  }
+}
+
+proof fn start_is_at_stake(search: Search, start: DropPath) {
+  require start.steps.is_empty()
+  require is_chance_of(start.before, search.before.tables, search.chest, start.steps)
+  require is_chance_of(start.after, search.after.tables, search.chest, start.steps)
+
+  claim if search.has_something_to_find() { search.is_at_stake(start, :table(search.chest)) }
+
+  (before, after, chest) = (search.before, search.after, Target.table(search.chest))
+  was = if rolls_in(before.tables, search.chest) > 0 { before.held(chest, search.item) } else { 0 }
+  now = if rolls_in(after.tables, search.chest) > 0 { after.held(chest, search.item) } else { 0 }
+  stake = now * before.tickets(chest) + search.sign() * was * after.tickets(chest)
+  prove if search.has_something_to_find() { stake != 0 }
+  prove start.before.top() * before.held(chest, search.item) == start.before.bottom() * was
+  prove start.after.top() * after.held(chest, search.item) == start.after.bottom() * now
+  are_zero_together(
+    search.stake_in_tickets(start, chest),
+    1,
+    stake,
+    start.before.bottom() * start.after.bottom(),
+  )
+}
+
+// What a ticket of a table is worth in each version, after a path that leads to it.
+spec fn Search.scales(self, path: DropPath, table: Text) -> versions.Scales {
+  versions.Scales {
+    a: -@sign() * path.before.top() * path.after.bottom() * @after.tickets(:table(table)),
+    b: path.after.top() * path.before.bottom() * @before.tickets(:table(table)),
+  }
+}
+
+// The entry has none of what's at stake in its table.
+spec fn Search.is_idle(self, path: DropPath, table: Text, target: Target) -> Bool {
+  opaque
+
+  @scales(path, table).a * @before.held_through(table, target, @item)
+    == @scales(path, table).b * @after.held_through(table, target, @item)
+}
+
+spec fn Search.could_lead_on(self, table: Str, target: Target) -> Bool {
+  if target is :item(name) { return name == @item }
+  entry_in(@before.tables, table, target) is not none
+    or entry_in(@after.tables, table, target) is not none
+}
+
+spec fn Search.has_all_steps(self, steps: [Step], table: Str) -> Bool {
+  every target: Target {
+    if @could_lead_on(table, target) {
+      any step in steps { step.target == target }
+    }
+  }
+}
+
+proof fn stake_is_in_some_step(search: Search, path: DropPath, table: Text, steps: [Step]) {
+  require search.has_all_steps(steps, table)
+
+  claim if every step in steps { search.is_idle(path, table, step.target) } {
+    not search.is_at_stake(path, :table(table))
+  } by {
+    scales = search.scales(path, table)
+    prove every target: Target {
+      scales.a * search.before.held_through(table, target, search.item)
+        == scales.b * search.after.held_through(table, target, search.item)
+    } by {
+      if any step in steps { step.target == target } {
+        prove search.is_idle(path, table, target)
+      } else {
+        prove search.before.held_through(table, target, search.item) == 0
+        prove search.after.held_through(table, target, search.item) == 0
+      }
+    }
+
+    versions.table_cancels_out(search.before, search.after, table, search.item, scales)
+  }
+}
+
+proof fn step_has_its_stake(search: Search, path: DropPath, step: Step, longer: DropPath) {
+  require step.is_as_in(search.before.tables, search.after.tables) and longer.follows(path, step)
+
+  claim search.is_at_stake(longer, step.target) or search.is_idle(path, step.table, step.target)
+
+  (before, after, item) = (search.before, search.after, search.item)
+  (table, target) = (step.table, step.target)
+  step_in_tickets(before, step, step.before, item, path.before, longer.before)
+  step_in_tickets(after, step, step.after, item, path.after, longer.after)
+  if not search.is_at_stake(longer, target) {
+    was = -search.sign() * longer.before.top() * before.held(target, item)
+    was_bottom = longer.before.bottom() * before.tickets(target)
+    now = longer.after.top() * after.held(target, item)
+    now_bottom = longer.after.bottom() * after.tickets(target)
+    old_part = -search.sign() * path.before.top() * before.held_through(table, target, item)
+    old_bottom = path.before.bottom() * before.tickets(:table(table))
+    new_part = path.after.top() * after.held_through(table, target, item)
+    new_bottom = path.after.bottom() * after.tickets(:table(table))
+    versions.ratios_chain(old_part, old_bottom, was, was_bottom, now, now_bottom)
+    versions.ratios_chain(old_part, old_bottom, now, now_bottom, new_part, new_bottom)
+  }
+}
+
+// The chance of taking a step and then getting the item is that entry's part of the table's.
+proof fn step_in_tickets(
+  version: Loot,
+  step: Step,
+  picked: Pick?,
+  item: Str,
+  earlier: Fraction,
+  chance: Fraction,
+) {
+  require is_pick(picked, version.tables, step.table, step.target)
+    and is_scaled(chance, earlier, picked)
+
+  spec through = version.held_through(step.table, step.target, item)
+  spec left = chance.top() * version.held(step.target, item)
+    * (earlier.bottom() * version.tickets(:table(step.table)))
+  spec right = earlier.top() * through * (chance.bottom() * version.tickets(step.target))
+  claim left == right
+
+  if picked is some(shown) {
+    loot.chances_are_weighted_averages(version, step.table, item)
+    prove through * shown.total * version.tickets(step.target)
+      == version.tickets(:table(step.table)) * shown.weight * version.held(step.target, item)
+    are_zero_together(left - right, shown.total, 0, 1)
+  } else {
+    prove through == 0 and chance.top() == 0
+  }
 }
