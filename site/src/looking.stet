@@ -1,6 +1,7 @@
 // What the reviewer is looking at. None of this changes the review.
 import ./formats/figures { Style }
 import ./rules/comparison
+import ./rules/diff { Diff }
 import ./session
 
 pub table Screen | label: Str {
@@ -18,13 +19,12 @@ pub var style = Style.percent
 // These are separate from the review, so that a verdict doesn't have the chests compared again.
 live live_loot = session.current.live
 live proposed_loot = session.current.proposed
-live all_edits = session.current.edits
+pub live compared = Diff(@live_loot, @proposed_loot)
 
 pub live chests = session.current.chests()
 pub live chest = if @chests.has(@chosen_chest) { @chosen_chest } else { @chests[0] }
 
-pub live shifts_by_chest =
-  Map.of(@chests, name => (name, comparison.compare(@live_loot, @proposed_loot, @all_edits, name)))
+pub live shifts_by_chest = Map.of(@chests, name => (name, comparison.compare(@compared, name)))
 
 pub live shifts = @shifts_by_chest[@chest]
 pub live opened = @shifts.first_where(shift => shift.item == @opened_item)

@@ -1,5 +1,6 @@
 // A summary of a review in Markdown, to go with the merged tables.
 import ../rules/comparison
+import ../rules/diff { Diff }
 import ../rules/review { Review, Verdict }
 import ./figures { change, percent }
 import ./wording
@@ -13,8 +14,9 @@ pub fn write(current: Review) -> Text {
     lock => "{lock.item} in {lock.chest}: {lock.chance.text()} ({percent(lock.chance)})"
   )
   text.add(section("Locked odds", locks))
+  exported = Diff(current.live, current.merged)
   for chest in current.chests() {
-    text.add(section("Chances per {chest}, from live to merged", shift_lines(current, chest)))
+    text.add(section("Chances per {chest}, from live to merged", shift_lines(exported, chest)))
   }
 
   text
@@ -24,8 +26,8 @@ fn edit_lines(current: Review, verdict: Verdict) -> List<Text> {
   current.positions_of(verdict).map(at => wording.edit_in_table(current.edits[at]))
 }
 
-fn shift_lines(current: Review, chest: Str) -> List<Text> {
-  shifts = comparison.between(current.live, current.merged, chest)
+fn shift_lines(exported: Diff, chest: Str) -> List<Text> {
+  shifts = comparison.compare(exported, chest)
   shifts.filter(shift => shift.effect != :unchanged).map(shift => {
     (was, now) = (shift.before, shift.after)
     "{shift.item}: {percent(was)} → {percent(now)} ({change(was, now)}, {shift.effect.label.lower_ascii()})"

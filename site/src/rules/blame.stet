@@ -8,7 +8,7 @@
 // where the reach, which is the chance of getting to the table, and the total weight are those
 // after the edits, and the item's two chances are those before them. These shares add up to the
 // whole shift exactly, and don't depend on any order of the edits.
-import ./edits { Edit }
+import ./diff { Diff }
 import ./fraction { Fraction }
 import ./loot { Loot }
 import ./tables { Target }
@@ -30,10 +30,11 @@ pub type Blame {
   rolls_edit: Size?,
 }
 
-pub fn Blame.new(before: Loot, after: Loot, all: [Edit], chest: Str) -> Blame {
+pub fn Blame.new(diff: Diff, chest: Str) -> Blame {
+  after = diff.after
   reach = after.reach(chest)
   var levers = List<Lever>(), rolls_edit: Size? = none
-  for position, one in all {
+  for position, one in diff.edits {
     if one.change is :entry(target, from, to) {
       reached = reach.get(one.table) else continue
       growth = Fraction.of(Int(to else 0) - (from else 0), after.tables[one.table].total_weight())
@@ -44,16 +45,8 @@ pub fn Blame.new(before: Loot, after: Loot, all: [Edit], chest: Str) -> Blame {
     }
   }
 
-  extended = with_new_tables(before, all)
-  Blame { chest, rolls_before: before.rolls(chest), before: extended, after, levers, rolls_edit }
-}
-
-// A chain of new tables can lead into a chain of old ones, so these may nest twice as deep.
-fn with_new_tables(before: Loot, all: [Edit]) -> Loot {
-  additions = all.filter(one => one.change is :add_table(_))
-  Loot(edits.applied(before.tables, additions), nesting_limit: 2 * loot.max_nesting) catch _ {
-    panic("no old table rolls on a new one, so these are valid")
-  }
+  rolls_before = diff.before.rolls(chest)
+  Blame { chest, rolls_before, before: diff.full_before, after, levers, rolls_edit }
 }
 
 // Each edit's share of the shift in the item's chance per chest, leaving out those of zero.

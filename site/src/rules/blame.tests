@@ -1,7 +1,7 @@
 import ./helpers { Stroke, loot_of, sketch, sketched_items, sketched_tables, table_of, tables_of }
 
 fn shares_of(before: Loot, after: Loot, item: Str, chest: Str = "Box") -> List<Text> {
-  found = Blame(before, after, edits.between(before.tables, after.tables), chest).shares(item)
+  found = Blame(Diff(before, after), chest).shares(item)
   found.map(share => "{share.position}: {share.amount.text()}")
 }
 
@@ -43,7 +43,7 @@ test "the shares add up to the whole shift" (a: List<Stroke>, b: List<Stroke>, i
   before = Loot(sketch(a))
   after = Loot(if is_related { sketch(a + b) } else { sketch(b, is_reversed: true) })
   for chest in sketched_tables {
-    traced = Blame(before, after, edits.between(before.tables, after.tables), chest)
+    traced = Blame(Diff(before, after), chest)
     for item in sketched_items {
       shift = after.chance_per_chest(chest, item).minus(before.chance_per_chest(chest, item))
       expect fraction.sum(traced.shares(item).map(share => share.amount)) == shift

@@ -1,6 +1,6 @@
 // Sets a chest's odds in two versions side by side.
 import ./blame { Blame }
-import ./edits { Edit }
+import ./diff { Diff }
 import ./fraction { Fraction }
 import ./loot { Loot }
 import ./tables { Target }
@@ -20,10 +20,12 @@ pub fn Shift.amount(self) -> Fraction { @after.minus(@before) }
 
 // Covers every item that any mix of the two versions could put in the chest, so that a partial
 // merge can't hold one that isn't listed.
-pub fn compare(before: Loot, after: Loot, all: [Edit], chest: Str) -> List<Shift> {
-  traced = Blame(before, after, all, chest)
+pub fn compare(diff: Diff, chest: Str) -> List<Shift> {
+  before = diff.before
+  after = diff.after
+  traced = Blame(diff, chest)
   reached = Set.of(before.reach(chest).keys() + after.reach(chest).keys())
-  nearby = all.filter(one => reached.has(one.table))
+  nearby = diff.edits.filter(one => reached.has(one.table))
   listed_items(before, after, chest).map(item => {
     (was, now) = (before.chance_per_chest(chest, item), after.chance_per_chest(chest, item))
     effect: Effect = if was == now {
@@ -38,11 +40,6 @@ pub fn compare(before: Loot, after: Loot, all: [Edit], chest: Str) -> List<Shift
 
     Shift { item, before: was, after: now, effect, causes: traced.causes(item) }
   })
-}
-
-// The same, for versions whose edits haven't been found yet.
-pub fn between(before: Loot, after: Loot, chest: Str) -> List<Shift> {
-  compare(before, after, edits.between(before.tables, after.tables), chest)
 }
 
 fn listed_items(before: Loot, after: Loot, chest: Str) -> List<Text> {

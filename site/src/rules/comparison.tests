@@ -2,7 +2,7 @@ import ./helpers { loot_of }
 
 fn effects(live: Str, proposed: Str) -> Text {
   (before, after) = (loot_of(live), loot_of(proposed))
-  shifts = compare(before, after, edits.between(before.tables, after.tables), "Box")
+  shifts = compare(Diff(before, after), "Box")
   shifts.map(shift => "{shift.item} {shift.effect.name}").sorted().join(", ")
 }
 

@@ -60,8 +60,7 @@ view VersionCard(label: Str, version: Loot, item: Str, children: view()) {
 }
 
 view Shares(shift: Shift) {
-  live traced =
-    Blame(session.current.live, session.current.proposed, session.current.edits, looking.chest)
+  live traced = Blame(looking.compared, looking.chest)
   live shares = @traced.shares(shift.item)
   live amounts = @shares.map(share => share.amount) + [shift.amount()]
   live largest = @amounts.map(amount => amount.to_float().abs()).max() else 0.0

@@ -3,6 +3,7 @@ import ../formats/figures { percent }
 import ../looking
 import ../rules/bands { Band, Span }
 import ../rules/comparison { Effect }
+import ../rules/diff { Diff }
 import ../session
 import ./parts { EffectBadge }
 
@@ -15,7 +16,7 @@ pub view RollDiagram() {
   live lower = if @shows_merged { session.current.merged } else { session.current.proposed }
   live all = bands.lay_out(session.current.live, @lower, looking.chest)
   live shifts = if @shows_merged {
-    comparison.between(session.current.live, @lower, looking.chest)
+    comparison.compare(Diff(session.current.live, @lower), looking.chest)
   } else {
     looking.shifts
   }
