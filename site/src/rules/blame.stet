@@ -83,10 +83,7 @@ pub fn Blame.intended_direction(self, item: Str) -> Int {
 fn Blame.levers_on(self, item: Str) -> List<Lever> {
   is_certain = @chances_per_roll(item) == (fraction.one, fraction.one)
   if @shared_rolls() == 0 or is_certain { return [] }
-  @levers.filter(
-    lever => @before.chance_through(lever.target, item)
-      != @before.chance_per_roll(lever.table, item)
-  )
+  @levers.filter(lever => not @before.is_average(lever.table, lever.target, item))
 }
 
 // A share of the shift in one roll, by the formula at the top of this file.

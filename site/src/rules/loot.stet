@@ -374,6 +374,22 @@ pub fn Loot.chance_through(self, target: Target, item: Str) -> Fraction {
   }
 }
 
+// Whether the target gives the item exactly as often as the whole table does. If so, no weight
+// for it there could change the item's chance.
+pub fn Loot.is_average(self, table: Str, target: Target, item: Str) -> Bool {
+  claim result == @gives_the_average(table, target, item)
+
+  whole = @solved[table].odds
+  match target {
+    :item(name) => whole.gives_as_often(Odds.certain(name), item)
+    :table(name) => whole.gives_as_often(@solved[name].odds, item)
+  }
+}
+
+pub spec fn Loot.gives_the_average(self, table: Str, target: Target, item: Str) -> Bool {
+  @held(target, item) * @tickets(:table(table)) == @held(:table(table), item) * @tickets(target)
+}
+
 // The tables that one roll of the chest can pass through, each with the chance that it does.
 pub fn Loot.reach(self, chest: Str) -> Map<Text, Fraction> {
   var reach = Map<Text, Fraction>()

@@ -37,6 +37,15 @@ pub fn Odds.chance(self, item: Str) -> Fraction {
   Fraction(@tickets.get(item) else Integer.from_int(0), @total)
 }
 
+// This is far quicker than comparing two fractions, since nothing has to be reduced.
+pub fn Odds.gives_as_often(self, other: Odds, item: Str) -> Bool {
+  claim result == (@held_by(item) * other.ticket_count() == other.held_by(item) * @ticket_count())
+
+  held = @tickets.get(item) else return other.tickets.get(item)?.is_zero() else true
+  other_held = other.tickets.get(item) else return held.is_zero()
+  held.mul(other.total).compare(other_held.mul(@total)) == 0
+}
+
 pub fn Odds.items(self) -> List<Text> {
   claim result.sum(item => @held_by(item)) == @ticket_count()
 
