@@ -35,7 +35,8 @@ The review is saved in the browser, and verdicts, locks and comparisons can be u
 - **A lock** holds one item in one chest at its *merged* chance when it was locked, even if that's zero. So it also refuses taking back an accepted edit.
 - **Edits can be decided together,** all or nothing, since two that cancel out would each be refused alone. A refusal offers such a group if a short search finds one.
 - **An edit is also refused** if the merged tables would have a loop, a missing table, a table with no weight, or no chest.
-- **Edits that interact** share a shift by the formula in [blame.stet](site/src/rules/blame.stet), which doesn't depend on their order. So a share isn't always what that edit would do alone.
+- **The edits named for an item** include each one that would change its chance if it alone were accepted, or if it alone were left out. Precisely, an entry's edit is named if the chest can reach its table, by entries of either version, and in either version that entry gives the item more or less often than its table does. A change to the chest's rolls is named if it matters in either version. The entry for a new or removed table is named in place of that table.
+- **Edits that interact** share a shift by the formula in [blame.stet](site/src/rules/blame.stet), which doesn't depend on their order. So a share isn't always what that edit would do alone, and a named edit may have none. If one edit adds a sword to a table and another makes that table likelier, the first has the whole share, and the second is listed under *Its chance also depends on*.
 - **Pasting again** keeps the verdicts on edits that are the same, and the locks whose chances are. It asks before it loses any.
 - **Limits:** weights are whole numbers up to 4,000,000,000, where 0 switches an entry off. A chest has up to 20 rolls, and tables nest up to 50 deep. At most 8 paths are listed for an item.
 - Names are compared exactly, so a renamed table is one removed and one added. An export leaves out comments, and puts new entries and tables last.

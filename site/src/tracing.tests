@@ -1,4 +1,5 @@
 import test_tabs { BrowserTab, css, open_tab }
+import ./steps { compare, rows }
 
 with test_tabs
 
@@ -19,9 +20,26 @@ test "an item's sheet has its exact chances, each edit's share and its paths" {
   expect tab.texts(css(".amount")) == ["−0.273 pts", "−0.545 pts", "−0.818 pts"]
   expect tab.attribute(css(".total .amount"), "data-tip") == "Exactly -9/1100"
   expect tab.count(css(".shares .falls")) == 3
+  expect tab.count(css(".other-causes")) == 0
   expect tab.texts(css(".pick")) == ["15/100 → 15/110", "4/20 → 4/25"]
   tab.click("Close")
   expect tab.count(css(".version")) == 0
+}
+
+test "an edit with no share is still named if the chance depends on it" {
+  tab = open_tab("/")
+  compare(
+    tab,
+    "chest B\n1 Coin\n1 @Gear\ntable Gear\n1 Hat",
+    "chest B\n1 Coin\n9 @Gear\ntable Gear\n1 Hat\n1 Sword",
+  )
+  expect rows(tab, ["proposed", "causes"]).sorted()
+    == ["Coin | 10.00% | 1", "Hat | 45.00% | 1 2", "Sword | 45.00% | 1 2"]
+  tab.click("Accept edit 2")
+  tab.click("Sword")
+  expect tab.texts(css(".version .headline")) == ["0%", "45.00%", "25.00%"]
+  expect tab.texts(css(".shares .edit-number")) == ["2"]
+  expect tab.texts(css(".other-causes .words")) == ["B: Raise @Gear from 1 to 9"]
 }
 
 test "an item that drops in two ways has both paths, and can be locked from its sheet" {

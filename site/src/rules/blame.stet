@@ -63,17 +63,6 @@ pub fn Blame.shares(self, item: Str) -> List<Share> {
   found.sorted_by(share => share.position)
 }
 
-// The edits that have a share. This is far quicker than working out how large those are.
-pub fn Blame.causes(self, item: Str) -> List<Size> {
-  var found = @levers_on(item).map(lever => lever.position)
-  if @rolls_edit is some(position) {
-    (from, to) = @chances_by_rolls(item)
-    if from != to { found.push(position) }
-  }
-
-  found.sorted()
-}
-
 // Which way the edits of the item's own entries push it, as -1, 0 or 1.
 pub fn Blame.intended_direction(self, item: Str) -> Int {
   own = @levers_on(item).filter(lever => lever.target == :item(item))

@@ -1,3 +1,4 @@
+import ./causes { Causes }
 import ./helpers { Stroke, loot_of, sketch, sketched_items, sketched_tables, table_of, tables_of }
 
 fn shares_of(before: Loot, after: Loot, item: Str, chest: Str = "Box") -> List<Text> {
@@ -42,13 +43,15 @@ test "a new table can roll on one that used to nest to the limit" {
 test "the shares add up to the whole shift" (a: List<Stroke>, b: List<Stroke>, is_related: Bool) {
   before = Loot(sketch(a))
   after = Loot(if is_related { sketch(a + b) } else { sketch(b, is_reversed: true) })
+  compared = Diff(before, after)
   for chest in sketched_tables {
-    traced = Blame(Diff(before, after), chest)
+    traced = Blame(compared, chest)
     for item in sketched_items {
       shift = after.chance_per_chest(chest, item).minus(before.chance_per_chest(chest, item))
       expect fraction.sum(traced.shares(item).map(share => share.amount)) == shift
       expect traced.shares(item).all(share => not share.amount.is_zero())
-      expect traced.causes(item) == traced.shares(item).map(share => share.position)
+      named = Causes(compared, chest).behind(item)
+      expect traced.shares(item).all(share => named.has(share.position))
     }
   }
 }

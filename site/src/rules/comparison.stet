@@ -1,5 +1,6 @@
 // Sets a chest's odds in two versions side by side.
 import ./blame { Blame }
+import ./causes { Causes }
 import ./diff { Diff }
 import ./fraction { Fraction }
 import ./loot { Loot }
@@ -24,6 +25,7 @@ pub fn compare(diff: Diff, chest: Str) -> List<Shift> {
   before = diff.before
   after = diff.after
   traced = Blame(diff, chest)
+  named = Causes(diff, chest)
   reached = Set.of(before.reach(chest).keys() + after.reach(chest).keys())
   nearby = diff.edits.filter(one => reached.has(one.table))
   listed_items(before, after, chest).map(item => {
@@ -38,7 +40,7 @@ pub fn compare(diff: Diff, chest: Str) -> List<Shift> {
       :edited
     }
 
-    Shift { item, before: was, after: now, effect, causes: traced.causes(item) }
+    Shift { item, before: was, after: now, effect, causes: named.behind(item) }
   })
 }
 
@@ -62,7 +64,7 @@ fn targets_in(version: Loot, table: Str) -> List<Target> {
   version.tables.get(table)?.entries.keys() else []
 }
 
-// For each edit, the items that it has a share in moving without their being edited.
+// For each edit, the items that it can move, and that have changed without their being edited.
 pub fn victims(shifts: [Shift]) -> Map<Size, List<Text>> {
   var found = Map<Size, List<Text>>()
   for shift in shifts {

@@ -6,8 +6,10 @@ pub type Diff {
   pub readonly before: Loot,
   pub readonly after: Loot,
   pub readonly edits: List<Edit>,
-  // This also has the tables that the edits add, so that an entry for one has chances to give.
+  // These also have the tables that only the other version has, so that an entry for one has
+  // chances to give.
   pub readonly full_before: Loot,
+  pub readonly full_after: Loot,
 }
   claim edits.are_between(@edits, @before.tables, @after.tables)
 
@@ -15,7 +17,13 @@ pub fn Diff.new(before: Loot, after: Loot) -> Diff {
   claim identical(result.before, before) and identical(result.after, after)
 
   found = edits.between(before.tables, after.tables)
-  Diff { before, after, edits: found, full_before: filled_out(before, after) }
+  Diff {
+    before,
+    after,
+    edits: found,
+    full_before: filled_out(before, after),
+    full_after: filled_out(after, before),
+  }
 }
 
 // Adds the tables that only the other version has. A chain of those can lead into a chain of this

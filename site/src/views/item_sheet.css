@@ -11,6 +11,6 @@ h3 { padding-top: 0.5rem }
 .headline { font-size: 1.6rem; font-weight: 700; line-height: 1.2 }
 .exact { max-height: 5rem; overflow-y: auto; font-size: 0.75rem; color: var(--muted-foreground) }
 
-.shares { display: grid; gap: 0.5rem; padding: 0; list-style: none }
+.shares, .other-causes { display: grid; gap: 0.5rem; padding: 0; list-style: none }
 .amount { display: inline-flex; align-items: center; gap: 0.5rem; margin-left: auto; font-variant-numeric: tabular-nums; --gauge-width: 7rem }
 .total { display: flex; margin: 0; padding-top: 0.5rem; font-weight: 700; border-top: 1px solid var(--border) }

@@ -62,6 +62,7 @@ view VersionCard(label: Str, version: Loot, item: Str, children: view()) {
 view Shares(shift: Shift) {
   live traced = Blame(looking.compared, looking.chest)
   live shares = @traced.shares(shift.item)
+  live others = shift.causes.filter(at => not @shares.any(share => share.position == at))
   live amounts = @shares.map(share => share.amount) + [shift.amount()]
   live largest = @amounts.map(amount => amount.to_float().abs()).max() else 0.0
 
@@ -76,6 +77,15 @@ view Shares(shift: Shift) {
       <span>"Together"</span><Amount amount={shift.amount()} largest={@largest}/>
     </li>
   </ul>
+  if not @others.is_empty() {
+    <h3>"Its chance also depends on"</h3>
+    <p class="muted">
+      "These have no share of their own. What they do depends on which other edits are accepted."
+    </p>
+    <ul class="other-causes">
+      for position in @others { <EditLine position={position}/> }
+    </ul>
+  }
 }
 
 view Amount(amount: Fraction, largest: F64) {
