@@ -4,6 +4,7 @@ import ./causes { Causes }
 import ./diff { Diff }
 import ./fraction { Fraction }
 import ./loot { Loot }
+import ./proofs/versions
 import ./tables { Target }
 
 // These are in the order in which they deserve a reviewer's attention.
@@ -19,9 +20,20 @@ pub data Shift { item: Text, before: Fraction, after: Fraction, effect: Effect, 
 
 pub fn Shift.amount(self) -> Fraction { @after.minus(@before) }
 
+// The row has the right chances, it's called unchanged only if it is, and no cause is left out.
+spec fn Shift.is_true_of(self, diff: Diff, chest: Str) -> Bool {
+  diff.before.is_chance_per_chest(chest, @item, @before)
+    and diff.after.is_chance_per_chest(chest, @item, @after)
+    and (@effect == :unchanged) == (@before == @after)
+    and (@effect == :unchanged or not @causes.is_empty())
+    and causes.are_all_causes(@causes, diff, chest, @item)
+}
+
 // Covers every item that any mix of the two versions could put in the chest, so that a partial
 // merge can't hold one that isn't listed.
 pub fn compare(diff: Diff, chest: Str) -> List<Shift> {
+  claim every shift in result { shift.is_true_of(diff, chest) }
+
   before = diff.before
   after = diff.after
   traced = Blame(diff, chest)
@@ -40,6 +52,7 @@ pub fn compare(diff: Diff, chest: Str) -> List<Shift> {
       :edited
     }
 
+    proof versions.same_odds_are_same_chances(before, after, chest, item)
     Shift { item, before: was, after: now, effect, causes: named.behind(item) }
   })
 }

@@ -163,6 +163,18 @@ pub proof fn chance_per_chest_is_unique(
   fraction.compares_as(a, hits, outcomes, b, b.top(), b.bottom())
 }
 
+pub spec fn Loot.height(self, name: Text) -> Int {
+  claim result >= 0
+
+  if @solved.get(name) is some(own) { own.height } else { 0 }
+}
+
+pub proof fn inner_tables_are_lower(loot: Loot, outer: Text, inner: Text) {
+  require rolls_on(loot.tables, outer, inner)
+
+  claim loot.tables.has(inner) and loot.height(inner) < loot.height(outer)
+}
+
 // However a player goes from table to table, they never come back to where they started.
 pub proof fn no_table_rolls_on_itself(loot: Loot, path: [Text]) {
   require path.size >= 2

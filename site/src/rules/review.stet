@@ -50,7 +50,7 @@ pub type Review {
   claim every lock in @locks { lock.holds_in(@merged) and lock.is_kept_in(@merged) }
 
 // Whatever an accepted edit covers is as it's proposed, and all the rest is as it's live.
-spec fn is_merge(
+pub spec fn is_merge(
   merged: Tables,
   live: Tables,
   proposed: Tables,
@@ -82,13 +82,24 @@ pub proof fn accepting_all_gives_the_proposal(review: Review) {
 }
 
 // An edit that wasn't accepted never reaches the players, not even by way of another edit.
-pub proof fn nothing_else_is_merged(review: Review, position: Size, aspect: Aspect) {
-  require position < review.edits.size and review.verdicts[position] != :accepted
-  require review.edits[position].change.covers(aspect)
+pub proof fn each_edit_follows_its_verdict(
+  merged: Tables,
+  live: Tables,
+  proposed: Tables,
+  all: [Edit],
+  verdicts: [Verdict],
+  position: Size,
+) {
+  require edits.are_between(all, live, proposed) and is_merge(merged, live, proposed, all, verdicts)
+  require position < all.size
 
-  spec name = review.edits[position].table
-  claim setting_in(review.merged.tables, name, aspect)
-    == setting_in(review.live.tables, name, aspect)
+  spec one = all[position]
+  spec source = if verdicts.get(position) == :accepted { proposed } else { live }
+  claim every aspect: Aspect {
+    if one.change.covers(aspect) {
+      setting_in(merged, one.table, aspect) == setting_in(source, one.table, aspect)
+    }
+  }
 }
 
 pub spec fn Lock.is_kept_in(self, version: Loot) -> Bool {

@@ -2,16 +2,18 @@
 import big
 import ../fraction { Fraction }
 import ../loot { Loot, chances_are_weighted_averages }
-import ../tables { Target, rolls_in }
+import ../tables { Target, rolls_in, total_in, weight_in }
 
 // Picking the target gives the item with the same chance in both versions.
 pub spec fn gives_alike(a: Loot, b: Loot, target: Target, item: Str) -> Bool {
   a.held(target, item) * b.tickets(target) == b.held(target, item) * a.tickets(target)
 }
 
+// The next lemma shows that the item then has the same chance per chest.
 pub spec fn have_same_odds(a: Loot, b: Loot, chest: Str, item: Str) -> Bool {
-  (rolls_in(a.tables, chest) == rolls_in(b.tables, chest)
-      and gives_alike(a, b, :table(chest), item))
+  (a_rolls, b_rolls) = (rolls_in(a.tables, chest), rolls_in(b.tables, chest))
+  is_certain = a.held(:table(chest), item) == a.tickets(:table(chest)) and min(a_rolls, b_rolls) > 0
+  (gives_alike(a, b, :table(chest), item) and (a_rolls == b_rolls or is_certain))
     or not (a.can_drop(chest, item) or b.can_drop(chest, item))
 }
 
@@ -24,14 +26,16 @@ pub proof fn same_odds_are_same_chances(a: Loot, b: Loot, chest: Str, item: Str)
     (a_held, a_tickets) = (a.held(:table(chest), item), a.tickets(:table(chest)))
     (b_held, b_tickets) = (b.held(:table(chest), item), b.tickets(:table(chest)))
     rolls = rolls_in(a.tables, chest)
-    if a.can_drop(chest, item) or b.can_drop(chest, item) {
+    if not (a.can_drop(chest, item) or b.can_drop(chest, item)) {
+      prove chance.top() == 0
+    } else if rolls != rolls_in(b.tables, chest) {
+      prove b_held == b_tickets and chance.top() == chance.bottom()
+    } else {
       misses_are_alike(a_held, a_tickets, b_held, b_tickets, rolls)
       (a_all, b_all) = (big.power(a_tickets, rolls), big.power(b_tickets, rolls))
       a_hits = a_all - big.power(a_tickets - a_held, rolls)
       b_hits = b_all - big.power(b_tickets - b_held, rolls)
       ratios_chain(chance.top(), chance.bottom(), a_hits, a_all, b_hits, b_all)
-    } else {
-      prove chance.top() == 0
     }
   }
 }
@@ -108,4 +112,173 @@ proof fn scaled_sums_agree(
   } else {
     sum_scaled(ys, g_scale, g, _ => 0)
   }
+}
+
+// In the tables that `edited` can get to from these, it only reweighs entries that give the item as
+// often as their whole table does.
+pub spec fn only_averages_differ(base: Loot, edited: Loot, names: Set<Text>, item: Str) -> Bool {
+  every name in names {
+    every target: Target {
+      weight = weight_in(edited.tables, name, target)
+      if edited.tables.has(name) {
+        base.tables.has(name)
+          and (weight == weight_in(base.tables, name, target)
+            or base.gives_the_average(name, target, item))
+          and if target is :table(inner) and weight > 0 { names.has(inner) }
+      }
+    }
+  }
+}
+
+pub proof fn averages_change_nothing(
+  base: Loot,
+  edited: Loot,
+  names: Set<Text>,
+  name: Text,
+  item: Str,
+) {
+  require only_averages_differ(base, edited, names, item)
+  require names.has(name) and edited.tables.has(name)
+  decreases edited.height(name)
+
+  claim gives_alike(base, edited, :table(name), item)
+
+  prove weight_in(edited.tables, name, :item(item)) >= 0 and base.tables.has(name)
+  prove every inner: Text {
+    if weight_in(edited.tables, name, :table(inner)) > 0 {
+      gives_alike(base, edited, :table(inner), item)
+    }
+  } by {
+    loot.inner_tables_are_lower(edited, name, inner)
+    averages_change_nothing(base, edited, names, inner, item)
+  }
+
+  table_keeps_its_average(base, edited, name, item)
+}
+
+// Each entry pulls as hard in one version as in the other, and in the base the pulls cancel out.
+proof fn table_keeps_its_average(base: Loot, edited: Loot, name: Text, item: Str) {
+  require base.tables.has(name) and edited.tables.has(name)
+  require every target: Target { is_harmless(base, edited, name, target, item) }
+
+  claim gives_alike(base, edited, :table(name), item)
+
+  (base_tickets, edited_tickets) = (base.tickets(:table(name)), edited.tickets(:table(name)))
+  prove every target: Target {
+    edited_tickets * pull(base, base, name, target, item)
+      == base_tickets * pull(edited, base, name, target, item)
+  } by {
+    pulls_agree(base, edited, name, target, item)
+  }
+
+  pulls_add_up(base, base, name, item)
+  pulls_add_up(edited, base, name, item)
+  scaled_sums_agree(
+    targets_in(base, name),
+    targets_in(edited, name),
+    target => pull(base, base, name, target, item),
+    target => pull(edited, base, name, target, item),
+    edited_tickets,
+    base_tickets,
+  )
+  prove total_in(edited.tables, name) * excess(edited, base, name, :table(name), item) == 0
+}
+
+spec fn is_harmless(base: Loot, edited: Loot, name: Text, target: Target, item: Str) -> Bool {
+  weight = weight_in(edited.tables, name, target)
+  (weight == weight_in(base.tables, name, target) or base.gives_the_average(name, target, item))
+    and (weight == 0 or gives_alike(base, edited, target, item))
+}
+
+// How much more often the target gives the item than the base's table does, multiplied out.
+spec fn excess(version: Loot, base: Loot, name: Text, target: Target, item: Str) -> Int {
+  version.held(target, item) * base.tickets(:table(name))
+    - base.held(:table(name), item) * version.tickets(target)
+}
+
+// An entry's excess times its weight, in a form that can be added up.
+spec fn pull(version: Loot, base: Loot, name: Text, target: Target, item: Str) -> Int {
+  base.tickets(:table(name)) * total_in(version.tables, name)
+      * version.held_through(name, target, item)
+    - base.held(:table(name), item) * version.tickets(:table(name))
+      * weight_in(version.tables, name, target)
+}
+
+proof fn pulls_add_up(version: Loot, base: Loot, name: Text, item: Str) {
+  require version.tables.has(name)
+
+  claim total_in(version.tables, name) > 0
+  claim every target: Target {
+    targets_in(version, name).has(target) or pull(version, base, name, target, item) == 0
+  }
+
+  claim targets_in(version, name).sum(target => pull(version, base, name, target, item))
+    == total_in(version.tables, name) * excess(version, base, name, :table(name), item)
+
+  chances_are_weighted_averages(version, name, item)
+  targets = targets_in(version, name)
+  prove targets.map(target => weight_in(version.tables, name, target))
+    == version.tables[name].entries.values().map(weight => Int(weight))
+  prove targets.sum(target => weight_in(version.tables, name, target))
+    == total_in(version.tables, name)
+  sum_is_linear(
+    targets,
+    target => pull(version, base, name, target, item),
+    target => version.held_through(name, target, item),
+    target => weight_in(version.tables, name, target),
+    base.tickets(:table(name)) * total_in(version.tables, name),
+    base.held(:table(name), item) * version.tickets(:table(name)),
+  )
+}
+
+proof fn sum_is_linear(
+  xs: [Target],
+  whole: fn(Target) -> Int,
+  f: fn(Target) -> Int,
+  g: fn(Target) -> Int,
+  f_scale: Int,
+  g_scale: Int,
+) {
+  require every x in xs { whole(x) == f_scale * f(x) - g_scale * g(x) }
+
+  claim xs.sum(whole) == f_scale * xs.sum(f) - g_scale * xs.sum(g)
+
+  if xs.size > 0 {
+    sum_is_linear(xs[..xs.size - 1], whole, f, g, f_scale, g_scale)
+  }
+}
+
+proof fn pull_is_weighted_excess(version: Loot, base: Loot, name: Text, target: Target, item: Str) {
+  require version.tables.has(name)
+
+  claim pull(version, base, name, target, item) * version.tickets(target)
+    == weight_in(version.tables, name, target) * excess(version, base, name, target, item)
+      * version.tickets(:table(name))
+
+  chances_are_weighted_averages(version, name, item)
+}
+
+proof fn pulls_agree(base: Loot, edited: Loot, name: Text, target: Target, item: Str) {
+  require base.tables.has(name) and edited.tables.has(name)
+  require is_harmless(base, edited, name, target, item)
+
+  spec was = pull(base, base, name, target, item)
+  spec now = pull(edited, base, name, target, item)
+  claim edited.tickets(:table(name)) * was == base.tickets(:table(name)) * now
+
+  pull_is_weighted_excess(base, base, name, target, item)
+  pull_is_weighted_excess(edited, base, name, target, item)
+  old_excess = weight_in(base.tables, name, target) * excess(base, base, name, target, item)
+  new_excess = weight_in(edited.tables, name, target) * excess(edited, base, name, target, item)
+  (old_tickets, new_tickets) = (base.tickets(target), edited.tickets(target))
+  prove old_excess * new_tickets == new_excess * old_tickets
+  ratios_chain(was, base.tickets(:table(name)), old_excess, old_tickets, new_excess, new_tickets)
+  ratios_chain(
+    was,
+    base.tickets(:table(name)),
+    new_excess,
+    new_tickets,
+    now,
+    edited.tickets(:table(name)),
+  )
 }
