@@ -5,7 +5,9 @@ import ./diff { Diff }
 import ./fraction { Fraction }
 import ./loot { Loot }
 import ./proofs/versions
-import ./tables { Target }
+import ./tables { Target, entry_in }
+
+part proofs/comparison
 
 // These are in the order in which they deserve a reviewer's attention.
 pub table Effect | label: Str    | meaning: Str {
@@ -29,10 +31,35 @@ spec fn Shift.is_true_of(self, diff: Diff, chest: Str) -> Bool {
     and causes.are_all_causes(@causes, diff, chest, @item)
 }
 
+spec fn could_drop(before: Loot, after: Loot, chest: Str, item: Str) -> Bool {
+  any mixed: Loot {
+    is_mix_of(mixed, before, after) and mixed.can_drop(chest, item)
+  }
+}
+
+// Each entry comes from one version or the other.
+spec fn is_mix_of(mixed: Loot, before: Loot, after: Loot) -> Bool {
+  every name: Text {
+    every target: Target {
+      entry_in(mixed.tables, name, target) is none or is_in_either(before, after, name, target)
+    }
+  }
+}
+
+spec fn is_in_either(before: Loot, after: Loot, name: Text, target: Target) -> Bool {
+  entry_in(before.tables, name, target) is not none
+    or entry_in(after.tables, name, target) is not none
+}
+
 // Covers every item that any mix of the two versions could put in the chest, so that a partial
 // merge can't hold one that isn't listed.
 pub fn compare(diff: Diff, chest: Str) -> List<Shift> {
   claim every shift in result { shift.is_true_of(diff, chest) }
+  claim every item: Text {
+    if could_drop(diff.before, diff.after, chest, item) {
+      any shift in result { shift.item == item }
+    }
+  }
 
   before = diff.before
   after = diff.after
@@ -58,9 +85,27 @@ pub fn compare(diff: Diff, chest: Str) -> List<Shift> {
 }
 
 fn listed_items(before: Loot, after: Loot, chest: Str) -> List<Text> {
+  claim every item: Text {
+    if could_drop(before, after, chest, item) { result.has(item) }
+  }
+
   var items = List<Text>(), seen = Set<Target>(), waiting: List<Text> = [chest]
   while waiting.pop() is some(name) {
-    for target in targets_in(before, name) + targets_in(after, name) {
+    invariant every item: Text {
+      if seen.has(:item(item)) { items.has(item) }
+    }
+
+    invariant is_explored(seen, waiting, before, after, chest)
+
+    targets = targets_in(before, name) + targets_in(after, name)
+    for at, target in targets {
+      invariant every item: Text {
+        if seen.has(:item(item)) { items.has(item) }
+      }
+
+      invariant is_explored(seen, waiting + [name], before, after, chest)
+      invariant every done in targets[..at] { seen.has(done) }
+
       if seen.has(target) { continue }
       seen.add(target)
       match target {
@@ -70,10 +115,15 @@ fn listed_items(before: Loot, after: Loot, chest: Str) -> List<Text> {
     }
   }
 
+  proof explored_has_every_drop(seen, before, after, chest)
   items
 }
 
 fn targets_in(version: Loot, table: Str) -> List<Target> {
+  claim every target: Target {
+    result.has(target) == (entry_in(version.tables, table, target) is not none)
+  }
+
   version.tables.get(table)?.entries.keys() else []
 }
 

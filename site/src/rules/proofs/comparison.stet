@@ -1,0 +1,56 @@
+// Why a comparison lists every item that could drop.
+part of comparison
+
+// The targets of the chest, and of each table that's been seen, have been seen too, unless that
+// table is still waiting.
+spec fn is_explored(
+  seen: Set<Target>,
+  waiting: [Text],
+  before: Loot,
+  after: Loot,
+  chest: Str,
+) -> Bool {
+  every name: Text {
+    if (name == chest or seen.has(:table(name))) and not waiting.has(name) {
+      every target: Target {
+        if is_in_either(before, after, name, target) { seen.has(target) }
+      }
+    }
+  }
+}
+
+proof fn explored_has_every_drop(seen: Set<Target>, before: Loot, after: Loot, chest: Text) {
+  require is_explored(seen, [], before, after, chest)
+
+  claim every item: Text {
+    if could_drop(before, after, chest, item) { seen.has(:item(item)) }
+  } by {
+    prove every mixed: Loot {
+      if is_mix_of(mixed, before, after) and not seen.has(:item(item)) {
+        mixed.held(:table(chest), item) == 0
+      }
+    } by {
+      unseen_never_drops(seen, mixed, chest, chest, item)
+    }
+  }
+}
+
+proof fn unseen_never_drops(seen: Set<Target>, mixed: Loot, chest: Text, name: Text, item: Text) {
+  require is_explored(seen, [], mixed, mixed, chest) and not seen.has(:item(item))
+  require name == chest or seen.has(:table(name))
+  decreases mixed.height(name)
+
+  claim mixed.held(:table(name), item) == 0
+
+  if mixed.tables.get(name) is some(table) {
+    prove every target in table.entries.keys() { mixed.held_through(name, target, item) == 0 } by {
+      prove is_in_either(mixed, mixed, name, target)
+      if target is :table(inner) {
+        loot.inner_tables_are_lower(mixed, name, inner)
+        unseen_never_drops(seen, mixed, chest, inner, item)
+      }
+    }
+
+    loot.chances_are_weighted_averages(mixed, name, item)
+  }
+}
