@@ -6,10 +6,18 @@ import widgets/toasts
 import widgets/tooltips
 import ./drafts
 import ./looking { Screen }
+import ./rules/revision
 import ./session
 import ./views/export_screen { ExportScreen }
 import ./views/paste_screen { PasteScreen }
 import ./views/review_screen { ReviewScreen }
+
+// The review is only replaced by a revision, and one that loses a lock needs the reviewer's yes.
+claim before session.replace(_, next) {
+  any revision.revise(_, _, _) returned made {
+    identical(made.review, next) and (made.lost_locks.is_empty() or dialog.confirm returned true)
+  }
+}
 
 type Shortcut = undo | redo
 

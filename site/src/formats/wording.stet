@@ -63,6 +63,8 @@ pub fn tally(verdicts: [Verdict]) -> Text {
 
 // Returns none if nothing would be lost.
 pub fn losses(revised: Revision) -> Text? {
+  claim (result is none) == (revised.lost_locks.is_empty() and revised.lost_verdicts <= 0)
+
   var lost = revised.lost_locks.map(lock => "the lock on {lock.item} in {lock.chest}")
   if revised.lost_verdicts > 0 {
     lost.insert(0, revised.lost_verdicts.with_noun("verdict", "verdicts"))

@@ -48,6 +48,13 @@ pub type Review {
   claim is_merge(@merged.tables, @live.tables, @proposed.tables, @edits, @verdicts)
   // Every locked chance is exactly what it was when it was locked.
   claim every lock in @locks { lock.holds_in(@merged) and lock.is_kept_in(@merged) }
+  claim every method except [unlock] {
+    every lock in old @locks { @locks.has(lock) }
+  }
+  claim every method except [decide] { @verdicts == old @verdicts }
+  claim every method {
+    identical((@live, @proposed, @edits), (old @live, old @proposed, old @edits))
+  }
 
 // Whatever an accepted edit covers is as it's proposed, and all the rest is as it's live.
 pub spec fn is_merge(
