@@ -38,3 +38,11 @@ test "any name that JSON lets in survives an export as text" (picks: List<u8>) {
   found = tables_in(chest_with(`{"weight": 1, "item": ` + json.quote(name) + "}")) else return
   expect tables_in(Notation.text.write(found)) == found
 }
+
+test "any name for a table that JSON lets in survives an export as text" (picks: List<u8>) {
+  name = json.quote(picks.map(pick => awkward_pieces[Int(pick) % awkward_pieces.size]).join(""))
+  text = `{"tables": [{"name": "Box", "rolls": 1, "entries": [{"weight": 1, "table": NAME}]},`
+    + `{"name": NAME, "entries": [{"weight": 1, "item": "Hat"}]}]}`
+  found = tables_in(text.replace("NAME", name)) else return
+  expect tables_in(Notation.text.write(found)) == found
+}

@@ -1,4 +1,5 @@
 import ./causes { Causes }
+import ./edits { Edit }
 import ./helpers { Stroke, loot_of, sketch, sketched_items, sketched_tables, table_of, tables_of }
 
 fn shares_of(before: Loot, after: Loot, item: Str, chest: Str = "Box") -> List<Text> {
@@ -18,6 +19,14 @@ test "a new sword takes from its neighbors, and from nothing else" {
 test "edits that cancel out each have a share" {
   (before, after) = (loot_of("Box: 1 Egg, 9 Coin"), loot_of("Box: 1 Egg, 7 Coin, 2 Sword"))
   expect shares_of(before, after, "Egg") == ["0: 1/50", "1: -1/50"]
+}
+
+test "edits that cancel out over several rolls have the slope's share" {
+  before = loot_of("Box: 1 Egg, 9 Coin", rolls: 3)
+  after = loot_of("Box: 1 Egg, 7 Coin, 2 Sword", rolls: 3)
+
+  // That's 1/50 for one roll, times 3 × (9/10)².
+  expect shares_of(before, after, "Egg") == ["0: 243/5000", "1: -243/5000"]
 }
 
 test "an extra roll has a share of its own" {
@@ -54,4 +63,35 @@ test "the shares add up to the whole shift" (a: List<Stroke>, b: List<Stroke>, i
       expect traced.shares(item).all(share => named.has(share.position))
     }
   }
+}
+
+// Makes the edits a table at a time, from the outside in. That needs no formula, and each table's
+// edits should have all that their turn changes, and each should push the way that it would alone.
+test "each share belongs to the right edit" (a: List<Stroke>, b: List<Stroke>) {
+  every_table: List<Stroke> = [:link(0, 1, 1), :link(1, 2, 1), :link(2, 3, 1)]
+  start = every_table + a.filter(stroke => stroke is not :chest(_, _))
+  end = start + b.filter(stroke => stroke is not :chest(_, _))
+  compared = Diff(Loot(sketch(start)), Loot(sketch(end)))
+  for item in sketched_items {
+    shares = Map.of(Blame(compared, "T0").shares(item), share => (share.position, share.amount))
+    var current = copy compared.before
+    for table in sketched_tables {
+      var together = fraction.zero
+      for at, one in compared.edits {
+        if one.table != table { continue }
+        share = shares.get(at) else fraction.zero
+        expect share.sign() == shift_by([one], current, item).sign()
+        together = together.plus(share)
+      }
+
+      turn = compared.edits.filter(one => one.table == table)
+      expect together == shift_by(turn, current, item)
+      current = Loot(edits.applied(current.tables, turn))
+    }
+  }
+}
+
+fn shift_by(chosen: [Edit], version: Loot, item: Str) -> Fraction {
+  edited = Loot(edits.applied(version.tables, chosen))
+  edited.chance_per_chest("T0", item).minus(version.chance_per_chest("T0", item))
 }

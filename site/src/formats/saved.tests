@@ -1,0 +1,34 @@
+import ../rules/helpers { Few, Stroke, sketch }
+import ./notation { Notation }
+
+type Move = decide(List<Few>, Verdict) | lock(Few, Few) | unlock(Few, Few)
+
+// Undo and reload make all the decisions at once, and then the locks, whatever order they came in.
+test "any review comes back from storage as it was" (
+  a: List<Stroke>,
+  b: List<Stroke>,
+  moves: List<Move>,
+  written_as: Notation,
+) {
+  sources = Sources {
+    live: written_as.write(sketch(a)),
+    proposed: written_as.write(sketch(b, is_reversed: true)),
+  }
+
+  var current = begin(sources) else panic("sketches are valid")
+  for move in moves {
+    match move {
+      :decide(positions, verdict) => current.decide(
+        positions.map(at => Size(at)),
+        verdict,
+      ) catch _ {}
+      :lock(chest, item) => current.lock("T{chest}", "I{item}")
+      :unlock(chest, item) => current.unlock("T{chest}", "I{item}")
+    }
+  }
+
+  restored = json.decode<Saved>(json.encode(Saved(sources, current))).restore()
+    else panic("it wasn't restored")
+  expect (restored.verdicts, restored.locks) == (current.verdicts, current.locks)
+  expect written_as.write(restored.merged.tables) == written_as.write(current.merged.tables)
+}
