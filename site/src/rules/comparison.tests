@@ -33,3 +33,15 @@ test "an item that only a partial merge could drop is listed" {
   found = effects("Box: 1 Coin, 1 @Gear; Gear: 1 Coin", "Box: 1 Coin; Gear: 1 Coin, 1 Sword")
   expect found == "Coin unchanged, Sword unchanged"
 }
+
+test "an item is edited if its table is removed, but not if that's only cut off" {
+  live = "Box: 1 Coin, 1 @Gear, 1 @Pets; Gear: 1 Hat; Pets: 1 Cat"
+  expect effects(live, "Box: 1 Coin; Gear: 1 Hat")
+    == "Cat edited, Coin side_effect, Hat side_effect"
+}
+
+test "another roll has side effects, and an edit's victims leave out what's edited" {
+  compared = Diff(loot_of("Box: 1 Egg, 1 Coin"), loot_of("Box: 1 Egg, 2 Coin", rolls: 2))
+  found = victims(compare(compared, "Box"))
+  expect found.map((position, items) => "{position}: {items.join(", ")}") == ["0: Egg", "1: Egg"]
+}

@@ -34,3 +34,10 @@ test "an edit that has changed loses its verdict, and the lock that relied on it
   expect revised.review.locks.map(lock => lock.item) == ["Egg"]
   expect revised.lost_verdicts == 1 and revised.lost_locks.map(lock => lock.item) == ["Hat"]
 }
+
+test "a lock at zero is reported as lost if its chest has gone" {
+  var earlier = Review(loot_of("Box: 1 Coin"), loot_of("Box: 1 Coin, 1 Sword"))
+  earlier.lock("Box", "Sword")
+  revised = revise(earlier, loot_of("Crate: 1 Coin"), loot_of("Crate: 1 Coin, 1 Sword"))
+  expect revised.review.locks.is_empty() and revised.lost_locks == earlier.locks
+}
