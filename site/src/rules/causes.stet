@@ -56,8 +56,6 @@ pub fn Causes.behind(self, item: Str) -> List<Size> {
 
   var found = List<Size>()
   for position, one in @diff.edits {
-    invariant @has_all_that_move(found, position, item)
-
     if @moves(@diff.full_before, one, item) or @moves(@diff.full_after, one, item) {
       found.push(position)
     }

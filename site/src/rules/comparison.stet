@@ -91,10 +91,6 @@ fn listed_items(before: Loot, after: Loot, chest: Str) -> List<Text> {
 
   var items = List<Text>(), seen = Set<Target>(), waiting: List<Text> = [chest]
   while waiting.pop() is some(name) {
-    invariant every item: Text {
-      if seen.has(:item(item)) { items.has(item) }
-    }
-
     invariant is_explored(seen, waiting, before, after, chest)
 
     targets = targets_in(before, name) + targets_in(after, name)

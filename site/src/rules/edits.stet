@@ -87,7 +87,6 @@ pub fn between(before: Tables, after: Tables) -> List<Edit> {
       one.is_between(before, after) and after.has(one.table) and not _rest.has(one.table)
     }
 
-    invariant are_distinct(found)
     invariant every done, _ in after { _rest.has(done) or cover_table(found, done, before, after) }
 
     if before.get(name) is some(was) {
@@ -182,12 +181,7 @@ pub fn applied(start: Tables, chosen: [Edit]) -> Tables {
   claim are_applied(result, start, chosen)
 
   var edited = copy start
-  for at, one in chosen {
-    invariant are_applied(edited, start, chosen[..at])
-
-    apply(edit edited, one)
-  }
-
+  for one in chosen { apply(edit edited, one) }
   edited
 }
 

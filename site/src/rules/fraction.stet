@@ -36,8 +36,6 @@ pub proof fn compares_as(
   claim (a == b) == (a_top * b_bottom == b_top * a_bottom)
 
   equality_is_by_value(a, b)
-  prove (a.top() * b.bottom() - b.top() * a.bottom()) * (a_bottom * b_bottom)
-    == (a_top * b_bottom - b_top * a_bottom) * (a.bottom() * b.bottom())
 }
 
 // If multiples of two numbers add up to one, then nothing larger divides them both.
@@ -169,6 +167,7 @@ fn common_factor(a: Integer, b: Integer) -> Integer {
 
   var larger = copy a.magnitude, smaller = copy b.magnitude
   while larger.div_rem(smaller) is some(division) {
+    // Each pair has the same common factors as the one before it.
     invariant gcd(larger.value(), smaller.value()) == gcd(a.magnitude.value(), b.magnitude.value())
     decreases smaller.value()
 

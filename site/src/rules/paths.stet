@@ -130,7 +130,6 @@ fn Search.extend(self, path: DropPath, table: Str, edit found: List<DropPath>) {
 
   for at, (target, longer, _) in @branches(path, table) {
     invariant if at > 0 or not (old found).is_empty() { not found.is_empty() }
-    invariant every other in found { @wants(other) }
 
     if found.size == max_paths { return }
     match target {
@@ -155,8 +154,6 @@ fn Search.branches(self, path: DropPath, table: Str) -> List<(Target, DropPath, 
     invariant if branches.is_empty() {
       every done in steps[..at] { @is_idle(path, table, done.target) }
     }
-
-    invariant every branch in branches { @is_branch(branch.1, branch.0) }
 
     longer = path.followed_by(step)
     proof step_leads_on(self, path, step, longer)

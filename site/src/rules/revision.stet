@@ -26,16 +26,12 @@ pub fn revise(earlier: Review, live: Loot, proposed: Loot) -> Revision {
 
   var next = Review(live, proposed), lost_verdicts = 0
   for verdict in [Verdict.accepted, :rejected] {
-    invariant has_only_verdicts_of(next, earlier)
-
     // If they no longer make valid tables, they're all left undecided.
     next.decide(new_positions(earlier, verdict, next.edits), verdict) catch _ {}
     lost_verdicts += earlier.positions_of(verdict).size - next.positions_of(verdict).size
   }
 
   for lock in earlier.locks {
-    invariant has_only_verdicts_of(next, earlier)
-
     if next.chests().has(lock.chest) and lock.holds_in(next.merged) {
       next.lock(lock.chest, lock.item)
     }

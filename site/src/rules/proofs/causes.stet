@@ -141,7 +141,6 @@ proof fn idle_swaps_keep_the_odds(causes: Causes, is_old: Bool, merged: Loot, it
   if is_opened(causes.diff, causes.chest) {
     idle_swaps_keep_one_roll(causes, is_old, merged, item)
     idle_swaps_keep_one_roll(causes, is_old, side.start, item)
-    odds_agree_by_way_of(side.full, side.start, merged, causes.chest, item)
   }
 }
 
@@ -165,26 +164,6 @@ proof fn rolls_are_idle(causes: Causes, is_old: Bool, merged: Loot, item: Str) {
   if rolls != setting_in(side.start.tables, causes.chest, :rolls) {
     prove rolls == setting_in(side.other.tables, causes.chest, :rolls)
     prove not causes.can_rolls_matter(side.full, item)
-  }
-}
-
-proof fn odds_agree_by_way_of(full: Loot, a: Loot, b: Loot, chest: Text, item: Str) {
-  require if a.tables.has(chest) { versions.gives_alike(full, a, :table(chest), item) }
-  require if b.tables.has(chest) { versions.gives_alike(full, b, :table(chest), item) }
-  require are_rolls_idle(full, a, b, chest, item)
-
-  claim have_same_odds(a, b, chest, item)
-
-  start = Target.table(chest)
-  if a.tables.has(chest) and b.tables.has(chest) {
-    versions.ratios_chain(
-      a.held(start, item),
-      a.tickets(start),
-      full.held(start, item),
-      full.tickets(start),
-      b.held(start, item),
-      b.tickets(start),
-    )
   }
 }
 

@@ -34,11 +34,8 @@ proof fn reduced_is_coprime(top: Int, bottom: Int, new_top: Int, new_bottom: Int
 
   claim are_coprime(new_top, new_bottom)
 
-  factor = gcd(max(top, -top), bottom)
   times = multiples_for_gcd(max(top, -top), bottom)
   first = if top < 0 { -times.first } else { times.first }
-  prove first * top + times.second * bottom == factor
-  prove (first * new_top + times.second * new_bottom) * factor == factor
   coprime_by(new_top, new_bottom, first, times.second)
 }
 
@@ -65,7 +62,6 @@ proof fn product_is_coprime(a: Int, b: Int, other: Int) {
     prove every y: Multiples {
       if y.sum_of(b, other) == 1 { are_coprime(a * b, other) and are_coprime(other, a * b) }
     } by {
-      prove x.first * a * y.sum_of(b, other) == x.first * a
       coprime_by(a * b, other, x.first * y.first, x.second + x.first * a * y.second)
     }
   }
@@ -93,8 +89,12 @@ proof fn at_least_once_is_coprime(top: Int, bottom: Int, tries: Int) {
   )
 
   complement_is_coprime(top, bottom)
+
+  // The chance of a miss stays in lowest terms as its top and then its bottom are raised.
   power_is_coprime(bottom - top, bottom, tries)
   power_is_coprime(bottom, big.power(bottom - top, tries), tries)
+
+  // So does one minus that.
   complement_is_coprime(big.power(bottom - top, tries), big.power(bottom, tries))
 }
 
@@ -108,7 +108,6 @@ proof fn lowest_terms_are_least(top: Int, bottom: Int, other_top: Int, other_bot
   prove every times: Multiples {
     if times.sum_of(top, bottom) == 1 { bottom <= other_bottom }
   } by {
-    prove times.sum_of(top, bottom) * other_bottom == other_bottom
     multiple_is_no_less(bottom, times.first * other_top + times.second * other_bottom, other_bottom)
   }
 }

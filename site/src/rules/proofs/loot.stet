@@ -16,7 +16,6 @@ proof fn unit_is_known(loot: Loot, name: Text) {
   own = loot.solved[name]
   prove own.choices.map(choice => Int(choice.weight))
     == loot.tables[name].entries.values().map(weight => Int(weight))
-  prove own.choices.sum(choice => Int(choice.weight)) == total_in(loot.tables, name)
 }
 
 proof fn held_is_a_sum(loot: Loot, name: Text, item: Str) {
@@ -55,9 +54,7 @@ proof fn entry_gets_its_part(loot: Loot, name: Text, target: Target, item: Str) 
 
   unit_is_known(loot, name)
   if loot.tables[name].entries.position(target) is some(at) {
-    choice_is_the_entry(loot, name, at, item)
     prove unit_of(loot, name) % loot.tickets(target) == 0
-    prove unit_of(loot, name) / loot.tickets(target) * loot.tickets(target) == unit_of(loot, name)
   }
 }
 

@@ -55,8 +55,6 @@ proof fn stake_is_right(
 
   claim search.is_at_stake(path, end) == (stake.top() != 0)
 
-  in_tickets = now_top * was_bottom + search.sign() * was_top * now_bottom
-  prove search.is_at_stake(path, end) == (in_tickets != 0)
   sums_are_zero_together(was, was_top, was_bottom, now, now_top, now_bottom, search.sign())
   are_zero_together(stake.top(), was.bottom() * now.bottom(), sum, stake.bottom())
 }
@@ -90,8 +88,6 @@ proof fn step_leads_on(search: Search, path: DropPath, step: Step, longer: DropP
   require step.is_as_in(search.before.tables, search.after.tables) and longer.follows(path, step)
 
   claim longer.leads_to(search.before.tables, search.after.tables, search.chest, step.target)
-
-  prove longer.steps[..longer.steps.size - 1] == path.steps
 
   chance_goes_on(
     search.before.tables, search.chest, longer.steps, step.before, path.before, longer.before,
@@ -255,7 +251,5 @@ proof fn step_in_tickets(
     prove through * shown.total * version.tickets(step.target)
       == version.tickets(:table(step.table)) * shown.weight * version.held(step.target, item)
     are_zero_together(left - right, shown.total, 0, 1)
-  } else {
-    prove through == 0 and chance.top() == 0
   }
 }

@@ -143,7 +143,6 @@ pub proof fn averages_change_nothing(
 
   claim gives_alike(base, edited, :table(name), item)
 
-  prove weight_in(edited.tables, name, :item(item)) >= 0 and base.tables.has(name)
   prove every inner: Text {
     if weight_in(edited.tables, name, :table(inner)) > 0 {
       gives_alike(base, edited, :table(inner), item)
