@@ -35,26 +35,31 @@ The review is saved in the browser, and verdicts, locks and comparisons can be u
 - **A lock** holds one item in one chest at its *merged* chance when it was locked, even if that's zero. So it also refuses taking back an accepted edit.
 - **Edits can be decided together,** all or nothing, since two that cancel out would each be refused alone. A refusal offers such a group if a short search finds one.
 - **An edit is also refused** if the merged tables would have a loop, a missing table, a table with no weight, or no chest.
-- **The edits named for an item** include each one that would change its chance if it alone were accepted, or if it alone were left out. Precisely, an entry's edit is named if the chest can reach its table, by entries of either version, and in either version that entry gives the item more or less often than its table does. A change to the chest's rolls is named if it matters in either version. The entry for a new or removed table is named in place of that table.
+- **The edits named for an item** have to settle its chance: with none of them accepted it keeps its live chance, and with all of them it has its proposed one, whatever else is accepted. So an edit is named if accepting it alone, or leaving out it alone, would change that chance. One that only matters when just some of the named ones are accepted isn't named. For a new or removed table inside the chest, the entry that rolls on it is named.
 - **Edits that interact** share a shift by the formula in [blame.stet](site/src/rules/blame.stet), which doesn't depend on their order. So a share isn't always what that edit would do alone, and a named edit may have none. If one edit adds a sword to a table and another makes that table likelier, the first has the whole share, and the second is listed under *Its chance also depends on*.
-- **Pasting again** keeps the verdicts on edits that are the same, and the locks whose chances are. It asks before it loses any.
+- **Pasting again** keeps the verdicts on edits that are the same, and the locks whose chances are. If the accepted edits no longer make valid tables, they all become undecided. It asks before it loses anything.
 - **Limits:** weights are whole numbers up to 4,000,000,000, where 0 switches an entry off. A chest has up to 20 rolls, and tables nest up to 50 deep. At most 8 paths are listed for an item.
 - Names are compared exactly, so a renamed table is one removed and one added. An export leaves out comments, and puts new entries and tables last.
 
 ## The rules, and how they're kept
 
-The rules are in site/src/rules, reading and writing in site/src/formats, and the views in site/src/views. A proof covers the calls that return. It isn't proved that nothing panics or runs forever.
+The rules and their claims are in site/src/rules, with the longer proofs in its folder proofs. Reading and writing are in site/src/formats, and the views in site/src/views.
 
 | Rule | Proved | Only tested |
 |-|-|-|
-| Chances are exact | Adding, subtracting, multiplying and dividing fractions is exact, and so is 1 − (1 − p)ⁿ. Each table's odds are the weighted average of what its entries give. | Looking up a chest's odds and rolls, keeping fractions in lowest terms, and rounding for display. |
-| One roll's chances add up to one | They do for every table, and none is negative. | That the page lists them all. |
-| No table rolls on itself | In tables that are let in, whether pasted or merged, no chain of rolls comes back to its start. | That sound tables are let in, and that the loop is named correctly. |
-| Locked odds don't change | No verdict changes a locked chance, and a refusal changes nothing. A verdict that leaves valid tables and keeps every lock goes through. Pasting again keeps each lock or lists it as lost. | The paths named in a refusal, the question before a lock is lost, and undo and reload. |
-| Only accepted edits are exported | The merged tables come from applying the accepted edits, and no others, to the live ones. | Finding the edits, applying each one, and reading and writing the formats. |
-| Every shift is traced | Nothing. | The edits' shares add up exactly to each shift, on generated tables. |
+| Chances are exact | Adding, subtracting, multiplying, dividing and comparing fractions is exact. They stay in lowest terms, so two are equal exactly when they're the same number. Each table's odds are the weighted average of what its entries give, and the chance per chest is 1 − (1 − p)ⁿ, for that chest's own odds and rolls. | Rounding for display. |
+| One roll's chances add up to one | They do for every table, and none is negative. A chest's comparison has a row for every item that either version, or any merge, can drop. | That the page draws every row, and that the diagram fills its width. |
+| No table rolls on itself | Tables, whether pasted or merged, are let in exactly when they have a chest, and no loop, missing table, table without weight, or nesting past the limit. The fault that's reported is real, so a reported loop is a chain of rolls that comes back to its start. The check always ends. | That the limit is 50, and a fault's wording and line number. |
+| Locked odds don't change | No verdict changes a locked chance, and a refusal changes nothing. A verdict goes through exactly when it leaves valid tables and keeps every lock. Within a review, only unlocking removes a lock. Pasting again keeps each lock or lists it as lost, and only loses one after a yes in a dialog. | What that dialog says, and that it asks again if another tab has changed the review meanwhile. Undo, reload and other tabs. |
+| A refusal gives the path responsible | It lists just the locks that would break, each with the chance that it would have and at least one path. Each path goes from the chest to the item, can be taken before or after the verdict, and has the right weights and chances. The search for them only returns paths whose chance changes, unless the chest's rolls do. | That no such path is left out, up to the limit of 8, and their order. The edits that a refusal lists or offers. |
+| Only accepted edits are exported | The edits are exactly the differences between the versions, each listed once with its old and new values. An edit changes only what it names. In the merged tables, what an accepted edit names is as proposed, and all the rest is as it's live, so accepting them all gives the proposal, apart from order. Pasting again never gives an edit a verdict that it didn't have. | Reading and writing the formats, the order of an export, and its summary. That pasting again keeps verdicts, and counts and asks about those that it loses. |
+| Every shift is traced | Each row has the item's true chances, and is called unchanged exactly when they're equal. Every shift names at least one edit, and the named edits settle the chance, as described above. | That no edit is named needlessly, against every merge of generated tables. That the shares add up exactly, and belong to the right edits. Whether a shift is called edited, a side effect or backfired. |
 
-The arithmetic uses the library's greatest common divisor, which isn't proved, so each division by it is checked on every call. What the page shows is only tested, by page tests that read back its figures and its diagram.
+Where the proofs stop:
+- A proof covers the calls that return. It isn't proved that the page never panics, or that anything but the check of tables ends.
+- Each division by a common factor, and each that shares out a table's odds, is checked on every call to leave nothing over. So is the validity of the tables that tracing builds from the two versions.
+- The proofs start from the tables that were read, and end at the values that the views are given. Page tests check that the page passes those along and shows them, by reading back its figures and its diagram.
+- The claim about the dialog relies on Stet's experimental model of a page.
 
 A made-up game of 10 chests, 650 items and 40 edits took about 1.5 seconds to compare, and 0.2 seconds for a verdict. The page doesn't respond while it works.
 
