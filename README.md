@@ -35,7 +35,7 @@ The review is saved in the browser, and verdicts, locks and comparisons can be u
 - **A lock** holds one item in one chest at its *merged* chance when it was locked, even if that's zero. So it also refuses taking back an accepted edit.
 - **Edits can be decided together,** all or nothing, since two that cancel out would each be refused alone. A refusal offers such a group if a short search finds one.
 - **An edit is also refused** if the merged tables would have a loop, a missing table, a table with no weight, or no chest.
-- **The edits named for an item** have to settle its chance: with none of them accepted it keeps its live chance, and with all of them it has its proposed one, whatever else is accepted. So an edit is named if accepting it alone, or leaving out it alone, would change that chance. One that only matters when just some of the named ones are accepted isn't named. For a new or removed table inside the chest, the entry that rolls on it is named.
+- **The edits named for an item** have to settle its chance: with none of them accepted it keeps its live chance, and with all of them it has its proposed one, whatever else is accepted. So an edit is named if accepting it alone, or leaving out it alone, would change that chance. One that only matters when just some of the named ones are accepted may not be named itself. For a new or removed table inside the chest, the entry that rolls on it is named.
 - **Edits that interact** share a shift by the formula in [blame.stet](site/src/rules/blame.stet), which doesn't depend on their order. So a share isn't always what that edit would do alone, and a named edit may have none. If one edit adds a sword to a table and another makes that table likelier, the first has the whole share, and the second is listed under *Its chance also depends on*.
 - **Pasting again** keeps the verdicts on edits that are the same, and the locks whose chances are. If the accepted edits no longer make valid tables, they all become undecided. It asks before it loses anything.
 - **Limits:** weights are whole numbers up to 4,000,000,000, where 0 switches an entry off. A chest has up to 20 rolls, and tables nest up to 50 deep. At most 8 paths are listed for an item.
