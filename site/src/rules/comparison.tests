@@ -45,3 +45,24 @@ test "another roll has side effects, and an edit's victims leave out what's edit
   found = victims(compare(compared, "Box"))
   expect found.map((position, items) => "{position}: {items.join(", ")}") == ["0: Egg", "1: Egg"]
 }
+
+test "an item that had a table to itself can backfire" {
+  found = effects("Box: 1 Coin, 1 @Gear; Gear: 1 Egg", "Box: 1 Coin, 1 @Gear; Gear: 2 Egg, 9 Sword")
+  expect found == "Coin unchanged, Egg backfired, Sword edited"
+}
+
+test "an item that's moved to a likelier new table hasn't backfired" {
+  found = effects("Box: 9 Coin, 1 Egg", "Box: 9 Coin, 5 @Pets; Pets: 1 Egg")
+  expect found == "Coin side_effect, Egg edited"
+}
+
+test "an entry that's switched off doesn't excuse a shift" {
+  found =
+    effects("Box: 1 Egg, 1 @Gear; Gear: 1 Axe", "Box: 1 Egg, 1 @Gear, 8 Axe; Gear: 1 Axe, 0 Egg")
+  expect found == "Axe edited, Egg side_effect"
+}
+
+test "the neighbors of a new sword are side effects even if their table is renamed" {
+  found = effects("Box: 1 @Gear; Gear: 1 Egg, 1 Hat", "Box: 1 @Kit; Kit: 1 Egg, 1 Hat, 8 Sword")
+  expect found == "Egg side_effect, Hat side_effect, Sword edited"
+}
