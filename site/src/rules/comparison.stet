@@ -5,7 +5,7 @@ import ./diff { Diff }
 import ./fraction { Fraction }
 import ./loot { Loot }
 import ./proofs/versions
-import ./tables { Target, entry_in }
+import ./tables { Target, entry_in, weight_in }
 
 part proofs/comparison
 
@@ -29,6 +29,22 @@ spec fn Shift.is_true_of(self, diff: Diff, chest: Str) -> Bool {
     and (@effect == :unchanged) == (@before == @after)
     and (@effect == :unchanged or not @causes.is_empty())
     and causes.are_all_causes(@causes, diff, chest, @item)
+}
+
+// A shift is never passed off as intended unless someone moved the item's own weight that way, and
+// is only said to have backfired if they moved it the other.
+spec fn Shift.is_fairly_labeled(self, diff: Diff) -> Bool {
+  went = @after.compare(@before)
+  (if @effect == :edited { is_reweighed(diff, @item, went) })
+    and if @effect == :backfired { is_reweighed(diff, @item, -went) }
+}
+
+spec fn is_reweighed(diff: Diff, item: Str, direction: Int) -> Bool {
+  any name: Text {
+    was = weight_in(diff.before.tables, name, :item(item))
+    now = weight_in(diff.after.tables, name, :item(item))
+    if direction > 0 { now > was } else { now < was }
+  }
 }
 
 spec fn could_drop(before: Loot, after: Loot, chest: Str, item: Str) -> Bool {
@@ -55,6 +71,7 @@ spec fn is_in_either(before: Loot, after: Loot, name: Text, target: Target) -> B
 // merge can't hold one that isn't listed.
 pub fn compare(diff: Diff, chest: Str) -> List<Shift> {
   claim every shift in result { shift.is_true_of(diff, chest) }
+  claim every shift in result { shift.is_fairly_labeled(diff) }
   claim every item: Text {
     if could_drop(diff.before, diff.after, chest, item) {
       any shift in result { shift.item == item }

@@ -1,4 +1,5 @@
-import ./helpers { loot_of }
+import ./helpers { Stroke, loot_of, sketch }
+import ./tables { Tables }
 
 fn effects(live: Str, proposed: Str) -> Text {
   (before, after) = (loot_of(live), loot_of(proposed))
@@ -65,4 +66,55 @@ test "an entry that's switched off doesn't excuse a shift" {
 test "the neighbors of a new sword are side effects even if their table is renamed" {
   found = effects("Box: 1 @Gear; Gear: 1 Egg, 1 Hat", "Box: 1 @Kit; Kit: 1 Egg, 1 Hat, 8 Sword")
   expect found == "Egg side_effect, Hat side_effect, Sword edited"
+}
+
+// Whether the item's weight moves this way in a table that the chest reaches in either version.
+fn is_pushed(compared: Diff, item: Str, direction: Int) -> Bool {
+  (compared.before.reach("T0").keys() + compared.after.reach("T0").keys()).any(name => {
+    was = compared.before.tables.get(name)?.weight_of(:item(item)) else 0
+    now = compared.after.tables.get(name)?.weight_of(:item(item)) else 0
+    (Int(now) - was) * direction > 0
+  })
+}
+
+test "each label is true of the item's weights" (
+  a: List<Stroke>,
+  b: List<Stroke>,
+  is_related: Bool,
+) {
+  compared = Diff(Loot(sketch(a)), Loot(sketch(if is_related { a + b } else { b })))
+  for shift in compare(compared, "T0") {
+    went = shift.amount().sign()
+    is_helped = is_pushed(compared, shift.item, went)
+    is_hindered = is_pushed(compared, shift.item, -went)
+    expect match (is_helped, is_hindered) {
+      (false, false) => shift.effect == if went == 0 { Effect.unchanged } else { :side_effect }
+      (false, true) => shift.effect == :backfired
+      (true, false) => shift.effect == :edited
+      // Renaming its table looks like this too, and the next test covers that.
+      (true, true) => shift.effect is :edited | :side_effect
+    }
+  }
+}
+
+fn renamed(all: Tables, from: Text) -> Tables {
+  Map.of_pairs(all.map((name, table) => {
+    var changed = copy table
+    if changed.entries.swap_remove(:table(from)) is some(weight) {
+      changed.entries[:table("Renamed")] = weight
+    }
+
+    (if name == from { "Renamed" } else { name }, changed)
+  }))
+}
+
+test "renaming a table hides no side effect" (a: List<Stroke>, b: List<Stroke>) {
+  every_table: List<Stroke> = [:link(0, 1, 1), :link(1, 2, 1), :link(2, 3, 1)]
+  (before, after) = (Loot(sketch(a + every_table)), sketch(a + b + every_table))
+  plain = compare(Diff(before, Loot(after)), "T0").filter(shift => shift.effect == :side_effect)
+  for at in 1..=3 {
+    shifts = compare(Diff(before, Loot(renamed(after, "T{at}"))), "T0")
+    found = shifts.filter(shift => shift.effect == :side_effect)
+    expect found.map(shift => shift.item).sorted() == plain.map(shift => shift.item).sorted()
+  }
 }
