@@ -14,7 +14,7 @@ It's written in Stet, whose pages are experimental, and has only been tried in C
 It opens on a sample.
 
 1. **Paste** the live and the proposed tables, as text or JSON, and press Compare.
-2. **Review** each chest. A *side effect* is an item whose chance changed though no edit in that chest's tables names it, and an item has *backfired* if it was edited one way and went the other. Click an item for its exact fractions, its paths and each edit's share of its shift. Lock the odds that matter, and accept or reject each edit.
+2. **Review** each chest. A *side effect* is an item whose chance changed though its own weights in that chest's tables didn't, and an item has *backfired* if it was only edited one way and went the other. Click an item for its exact fractions, its paths and each edit's share of its shift. Lock the odds that matter, and accept or reject each edit.
 3. **Export** the live tables with the accepted edits, and a summary of the review.
 
 ```
@@ -39,7 +39,7 @@ The review is saved in the browser, and verdicts, locks and comparisons can be u
 - **Edits that interact** share a shift by the formula in [blame.stet](site/src/rules/blame.stet), which doesn't depend on their order. So a share isn't always what that edit would do alone, and a named edit may have none. If one edit adds a sword to a table and another makes that table likelier, the first has the whole share, and the second is listed under *Its chance also depends on*.
 - **Pasting again** keeps the verdicts on edits that are the same, and the locks whose chances are. If the accepted edits no longer make valid tables, they all become undecided. It asks before it loses anything.
 - **Limits:** weights are whole numbers up to 4,000,000,000, where 0 switches an entry off. A chest has up to 20 rolls, and tables nest up to 50 deep. At most 8 paths are listed for an item.
-- Names are compared exactly, so a renamed table is one removed and one added. An export leaves out comments, and puts new entries and tables last.
+- Names are compared exactly, so a renamed table is one removed and one added. An item that only goes from removed tables to new ones, at the same weights, doesn't count as edited. An export leaves out comments, and puts new entries and tables last.
 
 ## The rules, and how they're kept
 
@@ -53,7 +53,7 @@ The rules and their claims are in site/src/rules, with the longer proofs in its 
 | Locked odds don't change | No verdict changes a locked chance, and a refusal changes nothing. A verdict goes through exactly when it leaves valid tables and keeps every lock. Within a review, only unlocking removes a lock. Pasting again keeps each lock or lists it as lost, and only loses one after a yes in a dialog. | What that dialog says, and that it asks again if another tab has changed the review meanwhile. Undo, reload and other tabs. |
 | A refusal gives the path responsible | It lists just the locks that would break, each with the chance that it would have and at least one path. Each path goes from the chest to the item, can be taken before or after the verdict, and has the right weights and chances. The search for them only returns paths whose chance changes, unless the chest's rolls do. | That no such path is left out, up to the limit of 8, and their order. The edits that a refusal lists or offers. |
 | Only accepted edits are exported | The edits are exactly the differences between the versions, each listed once with its old and new values. An edit changes only what it names. In the merged tables, what an accepted edit names is as proposed, and all the rest is as it's live, so accepting them all gives the proposal, apart from order. Pasting again never gives an edit a verdict that it didn't have. | Reading and writing the formats, the order of an export, and its summary. That pasting again keeps verdicts, and counts and asks about those that it loses. |
-| Every shift is traced | Each row has the item's true chances, and is called unchanged exactly when they're equal. Every shift names at least one edit, and the named edits settle the chance, as described above. | That no edit is named needlessly, against every merge of generated tables. That the shares add up exactly, and belong to the right edits. Whether a shift is called edited, a side effect or backfired. |
+| Every shift is traced | Each row has the item's true chances, and is called unchanged exactly when they're equal. Every shift names at least one edit, and the named edits settle the chance, as described above. A shift is only called edited if one of the item's own weights moved that way, or backfired if one moved the other. | That no edit is named needlessly, against every merge of generated tables. That the shares add up exactly, and belong to the right edits. That those weights are in the chest's own tables, and that no edited item is called a side effect. |
 
 Where the proofs stop:
 - A proof covers the calls that return. It isn't proved that the page never panics, or that anything but the check of tables ends.

@@ -63,12 +63,6 @@ pub fn Blame.shares(self, item: Str) -> List<Share> {
   found.sorted_by(share => share.position)
 }
 
-// Which way the edits of the item's own entries push it, as -1, 0 or 1.
-pub fn Blame.intended_direction(self, item: Str) -> Int {
-  own = @levers_on(item).filter(lever => lever.target == :item(item))
-  fraction.sum(own.map(lever => @pull(lever, item))).sign()
-}
-
 fn Blame.levers_on(self, item: Str) -> List<Lever> {
   is_certain = @chances_per_roll(item) == (fraction.one, fraction.one)
   if @shared_rolls() == 0 or is_certain { return [] }

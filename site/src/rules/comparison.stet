@@ -1,11 +1,11 @@
 // Sets a chest's odds in two versions side by side.
-import ./blame { Blame }
 import ./causes { Causes }
 import ./diff { Diff }
+import ./edits { Edit }
 import ./fraction { Fraction }
 import ./loot { Loot }
 import ./proofs/versions
-import ./tables { Target, entry_in, weight_in }
+import ./tables { Target, Weight, entry_in, weight_in }
 
 part proofs/comparison
 
@@ -33,10 +33,12 @@ spec fn Shift.is_true_of(self, diff: Diff, chest: Str) -> Bool {
 
 // A shift is never passed off as intended unless someone moved the item's own weight that way, and
 // is only said to have backfired if they moved it the other.
-spec fn Shift.is_fairly_labeled(self, diff: Diff) -> Bool {
-  went = @after.compare(@before)
-  (if @effect == :edited { is_reweighed(diff, @item, went) })
-    and if @effect == :backfired { is_reweighed(diff, @item, -went) }
+spec fn Effect.is_fair(self, diff: Diff, item: Str, was: Fraction, now: Fraction) -> Bool {
+  opaque
+
+  went = now.top() * was.bottom() - was.top() * now.bottom()
+  (if self == :edited { is_reweighed(diff, item, went) })
+    and if self == :backfired { is_reweighed(diff, item, -went) }
 }
 
 spec fn is_reweighed(diff: Diff, item: Str, direction: Int) -> Bool {
@@ -71,7 +73,10 @@ spec fn is_in_either(before: Loot, after: Loot, name: Text, target: Target) -> B
 // merge can't hold one that isn't listed.
 pub fn compare(diff: Diff, chest: Str) -> List<Shift> {
   claim every shift in result { shift.is_true_of(diff, chest) }
-  claim every shift in result { shift.is_fairly_labeled(diff) }
+  claim every shift in result {
+    shift.effect.is_fair(diff, shift.item, shift.before, shift.after)
+  }
+
   claim every item: Text {
     if could_drop(diff.before, diff.after, chest, item) {
       any shift in result { shift.item == item }
@@ -80,25 +85,65 @@ pub fn compare(diff: Diff, chest: Str) -> List<Shift> {
 
   before = diff.before
   after = diff.after
-  traced = Blame(diff, chest)
   named = Causes(diff, chest)
   reached = Set.of(before.reach(chest).keys() + after.reach(chest).keys())
   nearby = diff.edits.filter(one => reached.has(one.table))
   listed_items(before, after, chest).map(item => {
     (was, now) = (before.chance_per_chest(chest, item), after.chance_per_chest(chest, item))
-    effect: Effect = if was == now {
-      :unchanged
-    } else if not nearby.any(one => one.names(item)) {
-      :side_effect
-    } else if traced.intended_direction(item) == -now.compare(was) {
-      :backfired
-    } else {
-      :edited
-    }
-
+    effect = effect_of(diff, nearby, item, was, now)
     proof versions.same_odds_are_same_chances(before, after, chest, item)
     Shift { item, before: was, after: now, effect, causes: named.behind(item) }
   })
+}
+
+fn effect_of(diff: Diff, nearby: [Edit], item: Str, was: Fraction, now: Fraction) -> Effect {
+  proved require every one in nearby { one.is_between(diff.before.tables, diff.after.tables) }
+  claim (result == :unchanged) == (was == now)
+  claim result.is_fair(diff, item, was, now)
+
+  if was == now { return :unchanged }
+  went = now.compare(was)
+  is_helped = is_pushed(diff, nearby, item, went)
+  is_hindered = is_pushed(diff, nearby, item, -went)
+  match (is_helped, is_hindered) {
+    (false, false) => :side_effect
+    (false, true) => :backfired
+    (true, true) if is_only_carried_over(nearby, :item(item)) => :side_effect
+    (true, _) => :edited
+  }
+}
+
+// Whether an edit moves one of the item's own weights up, or down if `direction` is negative.
+fn is_pushed(diff: Diff, nearby: [Edit], item: Str, direction: Int) -> Bool {
+  proved require every one in nearby { one.is_between(diff.before.tables, diff.after.tables) }
+  claim if result { is_reweighed(diff, item, direction) }
+
+  for one in nearby {
+    (from, to) = one.weights_of(:item(item))
+    if from == to { continue }
+    prove one.change.covers(:entry(:item(item)))
+    prove from == weight_in(diff.before.tables, one.table, :item(item))
+    prove to == weight_in(diff.after.tables, one.table, :item(item))
+    if (to > from) == (direction > 0) { return true }
+  }
+
+  false
+}
+
+// Renaming a table removes it and adds another, which is no edit of an item that keeps its weight.
+fn is_only_carried_over(nearby: [Edit], target: Target) -> Bool {
+  var removed = List<Weight>(), added = List<Weight>()
+  for one in nearby {
+    (from, to) = one.weights_of(target)
+    if from == to { continue }
+    match one.change {
+      :remove_table(_) => removed.push(from)
+      :add_table(_) => added.push(to)
+      else => return false
+    }
+  }
+
+  removed.sorted() == added.sorted()
 }
 
 fn listed_items(before: Loot, after: Loot, chest: Str) -> List<Text> {

@@ -69,7 +69,7 @@ test "the neighbors of a new sword are side effects even if their table is renam
 }
 
 // Whether the item's weight moves this way in a table that the chest reaches in either version.
-fn is_pushed(compared: Diff, item: Str, direction: Int) -> Bool {
+fn weight_moves(compared: Diff, item: Str, direction: Int) -> Bool {
   (compared.before.reach("T0").keys() + compared.after.reach("T0").keys()).any(name => {
     was = compared.before.tables.get(name)?.weight_of(:item(item)) else 0
     now = compared.after.tables.get(name)?.weight_of(:item(item)) else 0
@@ -85,8 +85,8 @@ test "each label is true of the item's weights" (
   compared = Diff(Loot(sketch(a)), Loot(sketch(if is_related { a + b } else { b })))
   for shift in compare(compared, "T0") {
     went = shift.amount().sign()
-    is_helped = is_pushed(compared, shift.item, went)
-    is_hindered = is_pushed(compared, shift.item, -went)
+    is_helped = weight_moves(compared, shift.item, went)
+    is_hindered = weight_moves(compared, shift.item, -went)
     expect match (is_helped, is_hindered) {
       (false, false) => shift.effect == if went == 0 { Effect.unchanged } else { :side_effect }
       (false, true) => shift.effect == :backfired

@@ -207,12 +207,12 @@ fn apply(edit edited: Tables, one: Edit) {
   }
 }
 
-// Whether the edit adds, removes or reweighs an entry for this item.
-pub fn Edit.names(self, item: Str) -> Bool {
-  wanted = Target.item(item)
+// The target's weight in the edit's table, before and after. Both are 0 if the edit isn't about it.
+pub fn Edit.weights_of(self, target: Target) -> (Weight, Weight) {
   match @change {
-    :entry(target, _, _) => target == wanted
-    :rolls(_, _) => false
-    :add_table(table) | :remove_table(table) => table.entries.has(wanted)
+    :entry(edited, from, to) if edited == target => (from else 0, to else 0)
+    :entry(_, _, _) | :rolls(_, _) => (0, 0)
+    :add_table(table) => (0, table.weight_of(target))
+    :remove_table(table) => (table.weight_of(target), 0)
   }
 }
