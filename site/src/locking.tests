@@ -59,3 +59,10 @@ test "a refusal offers the edit that makes up for it" {
   tab.click("Accept edit 4")
   expect tab.is_visible("You can't accept edit 4") and tab.count(css(".way-out")) == 0
 }
+
+test "a long refusal opens at its heading" {
+  tab = open_tab("/")
+  for item in ["Dragon Egg", "Snow Owl", "Frost Axe", "Elven Bow"] { tab.click("Lock {item}") }
+  tab.click("Accept the rest")
+  expect tab.bounding_box(css(".refusal h2")).y >= 0.0
+}
