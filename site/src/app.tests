@@ -1,5 +1,5 @@
 import test_tabs { css, open_tab }
-import ./steps { rows }
+import ./steps { compare, rows }
 
 with test_tabs
 
@@ -55,4 +55,18 @@ test "a change's bar points the way that the chance went" {
     "Dragon Egg", "Elven Bow", "Frost Axe", "Iron Shield", "Phoenix Feather", "Snow Owl",
     "Wolf Pup",
   ]
+}
+
+test "every dialog opens at its heading, even if it doesn't fit the window" {
+  set_time_limit(2m)
+  tab = open_tab("/")
+  for item in ["Dragon Egg", "Snow Owl", "Frost Axe"] { tab.click("Lock {item}") }
+  tab.resize(320, 220)
+  match each("refusal", "sheet", "question") {
+    "refusal" => tab.press_in("Accept the rest", "enter")
+    "sheet" => tab.press_in("Dragon Egg", "enter")
+    else => compare(tab, "chest Box\n1 Egg", "chest Box\n2 Egg")
+  }
+
+  expect 0.0 <= tab.bounding_box(css("dialog[open] h2")).y < 110.0
 }
