@@ -1,5 +1,5 @@
 .refusal { width: min(42rem, 100vw - 1.5rem); max-width: none; overflow-wrap: anywhere }
-h2 { display: flex; align-items: center; gap: 0.5rem }
+h2 { display: flex; align-items: center; gap: 0.5rem; outline: none }
 h2 :global(svg) { flex: none; width: 1.5rem; height: 1.5rem; color: var(--rejected) }
 .breach { display: grid; gap: 0.5rem }
 footer { justify-content: end }

@@ -10,7 +10,8 @@ import ./path_list { PathList }
 
 pub view RefusalDialog(refused: Refused) {
   <dialog.Dialog class="refusal" aria-label="Refused" on.close={session.dismiss_refusal()}>
-    <h2>
+    // A dialog opens scrolled to whatever has the focus.
+    <h2 tabindex="-1" autofocus>
       <Icon name={icons.shield_alert}/>
       "You can't {wording.verb(refused.verdict).lower_ascii()} {wording.edit_numbers(refused.positions)}"
     </h2>
@@ -22,7 +23,7 @@ pub view RefusalDialog(refused: Refused) {
     }
     if refused.companions is some(others) { <WayOut others={others}/> }
     <footer class="row">
-      <button autofocus on.click={session.dismiss_refusal()}>"Close"</button>
+      <button on.click={session.dismiss_refusal()}>"Close"</button>
       if refused.companions is some(others) {
         all = (copy refused.positions + copy others).sorted()
         <button class="primary" on.click={session.decide(all, refused.verdict)}>
