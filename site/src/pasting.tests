@@ -82,3 +82,15 @@ test "a chest that only one version has can be reviewed" {
   tab.click(css(".chest strong", text: "Bag"))
   expect rows(tab, ["live", "merged"]) == ["Egg | 0% | 75.00%", "Hat | 0% | 75.00%"]
 }
+
+test "Clear both asks before it wipes text that hasn't been compared" {
+  tab = open_tab("/")
+  tab.click("Paste")
+  tab.click("Clear both")
+  expect tab.value("Proposed tables") == ""
+  tab.type("Proposed tables", box)
+  tab.click("Clear both")
+  expect tab.value("Proposed tables") == box
+  tab.click("Discard")
+  expect tab.value("Proposed tables") == ""
+}
