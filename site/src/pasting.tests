@@ -94,3 +94,24 @@ test "Clear both asks before it wipes text that hasn't been compared" {
   tab.click("Discard")
   expect tab.value("Proposed tables") == ""
 }
+
+test "no button or file replaces uncompared text without a yes" {
+  set_time_limit(2m)
+  field = each("Live tables", "Proposed tables")
+  tab = open_tab("/")
+  tab.click("Paste")
+  tab.type(field, "chest Half")
+  for button in tab.texts(css(".screen-header button:enabled")) {
+    tab.click(button)
+    expect tab.value(field) == "chest Half"
+    tab.click("Cancel")
+  }
+
+  tab.add_file("box.txt", "text/plain", box.bytes)
+  for (answer, left) in [("Cancel", "chest Half"), ("Discard", box)] {
+    tab.drop_files(field, ["box.txt"])
+    wait(100ms)
+    tab.click(answer)
+    expect tab.value(field) == left
+  }
+}
