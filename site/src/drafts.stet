@@ -6,6 +6,7 @@ import ./formats/notation { Sources }
 import ./formats/wording
 import ./looking
 import ./rules/revision
+import ./sample
 import ./session
 
 // `sources` is none while nothing's been changed, so that the fields follow the review.
@@ -23,6 +24,17 @@ pub live can_compare = @live_reading is :valid(_) and @proposed_reading is :vali
 
 pub fn set(sources: Sources) {
   @draft.set(if sources == session.sources { Draft {} } else { Draft { sources } })
+}
+
+// Asks first, unless the page has these texts elsewhere.
+pub fn may_discard(texts: List<Text>) -> Bool {
+  texts.all(text => text.is_blank() or session.sources.has(text) or sample.sources.has(text))
+    or await dialog.confirm(
+      "Discard the text that hasn't been compared?",
+      detail: "This can't be undone.",
+      accept: "Discard",
+      is_destructive: true,
+    )
 }
 
 pub action compare() {

@@ -35,6 +35,7 @@ test "tables that roll on themselves are rejected, and the review is left alone"
   tab.click("Paste")
   expect tab.value("Proposed tables").starts_with("chest Box")
   tab.click("Revert")
+  tab.click("Discard")
   tab.click("Review")
   expect not tab.is_visible(css(".stale"))
 }

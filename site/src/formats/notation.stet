@@ -14,6 +14,8 @@ pub table Notation | label: Str | extension: Str {
 // The two versions as they were pasted.
 pub data Sources is Json { live: Text, proposed: Text }
 
+pub fn Sources.has(self, text: Str) -> Bool { text == @live or text == @proposed }
+
 pub type Reading = valid(Loot) | invalid(Problem)
 
 const byte_order_mark = "\u{feff}"

@@ -19,17 +19,23 @@ pub view PasteScreen() {
     drafts.set(@typed)
   }
 
+  action replace_both(next: Sources) {
+    skip if running
+
+    if await drafts.may_discard([@typed.live, @typed.proposed]) { @typed = next }
+  }
+
   <div class="stack">
     <header class="screen-header">
       <hgroup>
         <h2>"Paste both versions"</h2>
         <p>"They can be text or JSON, and they never leave this browser."</p>
       </hgroup>
-      <button class="ghost" on.click={@typed = Sources { live: "", proposed: "" }}>
+      <button class="ghost" on.click={replace_both(Sources { live: "", proposed: "" })}>
         "Clear both"
       </button>
-      <button class="ghost" on.click={@typed = sample.sources}>"Use the sample"</button>
-      <button class="ghost" disabled={not drafts.is_changed} on.click={@typed = session.sources}>
+      <button class="ghost" on.click={replace_both(sample.sources)}>"Use the sample"</button>
+      <button class="ghost" disabled={not drafts.is_changed} on.click={replace_both(session.sources)}>
         "Revert"
       </button>
       <button class="primary" disabled={not drafts.can_compare} on.click={drafts.compare()}>
@@ -54,7 +60,7 @@ view Source(label: Str, edit text: Text, reading: Reading) {
 
     file = files.first() else return
     if await Files.read_text(file) is some(contents) {
-      @text = contents
+      if await drafts.may_discard([@text]) { @text = contents }
     } else {
       toasts.show("That file couldn't be read as UTF-8 text.", kind: :error)
     }
