@@ -78,3 +78,13 @@ test "the review goes on when storage is full" {
   expect tab.is_visible("1 accepted, 0 rejected, 0 undecided")
     and not tab.is_visible(css(".damaged"))
 }
+
+// A closed tab can't be questioned, but the browser asks the same before a reload.
+test "the browser asks before it leaves text that only this tab has" {
+  tab = open_tab("/")
+  tab.click("Paste")
+  tab.type("Live tables", "chest Half")
+  tab.click("Review")
+  tab.reload()
+  expect tab.browser_messages() == ["Leave site?"]
+}
