@@ -1,4 +1,4 @@
-import test_tabs { css, open_tab, wait }
+import test_tabs { BrowserTab, css, open_tab, wait }
 import ./steps { compare }
 
 with test_tabs
@@ -87,4 +87,29 @@ test "the browser asks before it leaves text that only this tab has" {
   tab.click("Review")
   tab.reload()
   expect tab.browser_messages() == ["Leave site?"]
+}
+
+fn work_in(tab: BrowserTab) -> List<Text> {
+  tab.click("Review")
+  decisions = tab.texts(css(".tally, .locks span"))
+  tab.click("Paste")
+  decisions + [tab.value("Live tables"), tab.value("Proposed tables")]
+}
+
+test "the browser asks before leaving exactly when a new tab wouldn't have the work" {
+  set_time_limit(3m)
+  tab = open_tab("/")
+  tab.set_storage_full(each(false, true))
+  match each("decide", "type", "compare") {
+    "decide" => tab.click("Lock Dragon Egg")
+    "type" => {
+      tab.click("Paste")
+      tab.type("Proposed tables", "chest")
+    }
+    else => compare(tab, "chest Box\n1 Egg", "chest Box\n2 Egg")
+  }
+
+  is_kept = work_in(tab) == work_in(open_tab("/"))
+  tab.reload()
+  expect tab.browser_messages().is_empty() == is_kept
 }
