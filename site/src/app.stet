@@ -1,4 +1,5 @@
 import icons { Icon }
+import router
 import widgets/dialog
 import widgets/shortcuts { Command }
 import widgets/tabs
@@ -17,6 +18,12 @@ claim before session.replace(_, next) {
   any revision.revise(_, _, _) returned made {
     identical(made.review, next) and (made.lost_locks.is_empty() or dialog.confirm returned true)
   }
+}
+
+task guard_unsaved_work {
+  run while drafts.has_only_copy or session.has_save_failed
+
+  await router.ask_before_leaving("Leave, and lose the work that only this tab has?")
 }
 
 type Shortcut = undo | redo

@@ -15,6 +15,7 @@ data Draft is Json { sources: Sources? = none }
 live draft = storage.slot("draft", Draft {}, area: :tab)
 pub live typed = @draft.value.sources else session.sources
 pub live is_changed = @typed != session.sources
+pub live has_only_copy = is_only_copy(@typed.live) or is_only_copy(@typed.proposed)
 
 live live_text = @typed.live
 live proposed_text = @typed.proposed
@@ -26,9 +27,13 @@ pub fn set(sources: Sources) {
   @draft.set(if sources == session.sources { Draft {} } else { Draft { sources } })
 }
 
-// Asks first, unless the page has these texts elsewhere.
+// Whether the text would be gone for good if its field lost it.
+fn is_only_copy(text: Str) -> Bool {
+  not (text.is_blank() or session.sources.has(text) or sample.sources.has(text))
+}
+
 pub fn may_discard(texts: List<Text>) -> Bool {
-  texts.all(text => text.is_blank() or session.sources.has(text) or sample.sources.has(text))
+  not texts.any(text => is_only_copy(text))
     or await dialog.confirm(
       "Discard the text that hasn't been compared?",
       detail: "This can't be undone.",

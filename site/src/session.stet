@@ -35,6 +35,7 @@ pub live snapshot = Saved(@sources, @current)
 pub live can_undo = @history.can_undo()
 pub live can_redo = @history.can_redo()
 
+pub live has_save_failed = @slot.has_failed
 pub live is_save_damaged =
   @slot.is_unreadable or (@slot.value != @snapshot and not @slot.has_failed)
 
