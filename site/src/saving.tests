@@ -113,3 +113,12 @@ test "the browser asks before leaving exactly when a new tab wouldn't have the w
   tab.reload()
   expect tab.browser_messages().is_empty() == is_kept
 }
+
+test "an undo on the Paste screen doesn't remove a lock out of sight" {
+  tab = open_tab("/")
+  tab.click("Lock Dragon Egg")
+  tab.click("Paste")
+  tab.click("Clear both")
+  tab.press("control+z")
+  expect tab.is_visible("Lock Dragon Egg")
+}
