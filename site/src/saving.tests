@@ -1,4 +1,5 @@
 import test_tabs { BrowserTab, css, open_tab, wait }
+import ./looking { Screen }
 import ./steps { compare }
 
 with test_tabs
@@ -121,4 +122,18 @@ test "an undo on the Paste screen doesn't remove a lock out of sight" {
   tab.click("Clear both")
   tab.press("control+z")
   expect tab.is_visible("Lock Dragon Egg")
+}
+
+test "an undo or a redo always changes what's showing" {
+  set_time_limit(2m)
+  tab = open_tab("/")
+  for step in ["Lock Dragon Egg", "Reject edit 2"] { tab.click(step) }
+  for screen in Screen.all {
+    for button in ["Undo", "Undo", "Redo", "Redo"] {
+      tab.click(screen.label)
+      shown = tab.texts(css("main"))
+      tab.click(button)
+      expect tab.texts(css("main")) != shown
+    }
+  }
 }
