@@ -33,15 +33,24 @@ const commands = [
   Command { id: Shortcut.redo, label: "Redo", keys: "mod+shift+z" },
 ]
 
+fn step(shortcut: Shortcut) {
+  (was, typed) = (copy session.snapshot, copy drafts.typed)
+  match shortcut {
+    :undo => session.step_back()
+    :redo => session.step_forward()
+  }
+
+  // The Paste screen has no verdicts or locks, so one could go there without anyone seeing.
+  if looking.screen == :paste and drafts.typed == typed and session.snapshot != was {
+    looking.go_to(:review)
+  }
+}
+
 view Page() {
   var listener = shortcuts.Listener()
 
   fn press(key: KeyEvent) {
-    shortcut = @listener.press(key, commands) else return
-    match shortcut {
-      :undo => session.step_back()
-      :redo => session.step_forward()
-    }
+    if @listener.press(key, commands) is some(shortcut) { step(shortcut) }
   }
 
   <div on.keydown={press(event)}>
@@ -62,7 +71,7 @@ view Page() {
           aria-label="Undo"
           data-tip="Undo"
           disabled={not session.can_undo}
-          on.click={session.step_back()}
+          on.click={step(:undo)}
         >
           <Icon name={icons.undo_2}/>
         </button>
@@ -71,7 +80,7 @@ view Page() {
           aria-label="Redo"
           data-tip="Redo"
           disabled={not session.can_redo}
-          on.click={session.step_forward()}
+          on.click={step(:redo)}
         >
           <Icon name={icons.redo_2}/>
         </button>
