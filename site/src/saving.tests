@@ -137,3 +137,15 @@ test "an undo or a redo always changes what's showing" {
     }
   }
 }
+
+test "a review that can't be restored isn't lost at the next save" {
+  tab = open_tab("/")
+  compare(tab, "chest Box\n1 Egg", "chest Box\n1 Egg\n3 Hat")
+  tab.click("Lock Egg")
+  text = tab.stored(:unsent, "review") else panic("nothing was saved")
+  damaged = text.replace("undecided", "accepted")
+  tab.store(:unsent, "review", damaged)
+  tab.reload()
+  tab.click("Reject edit 2")
+  expect tab.stored(:unsent, "review.unread") == damaged and not tab.is_visible(css(".damaged"))
+}
