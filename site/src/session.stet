@@ -21,6 +21,7 @@ data Work { sources: Sources, review: Review }
 live slot = storage.slot(
   "review",
   Saved(sample.sources, sample_work().review),
+  from_text: saved.from_text,
   area: :unsent,
   on.outside_change: follow_other_tab(),
 )
@@ -36,8 +37,7 @@ pub live can_undo = @history.can_undo()
 pub live can_redo = @history.can_redo()
 
 pub live has_save_failed = @slot.has_failed
-pub live is_save_damaged =
-  @slot.is_unreadable or (@slot.value != @snapshot and not @slot.has_failed)
+pub live is_save_damaged = @slot.is_unreadable
 
 pub fn decide(positions: [Size], verdict: Verdict) {
   before = copy @snapshot
@@ -98,7 +98,7 @@ fn follow_other_tab() {
 }
 
 fn opened(kept: Saved) -> Work {
-  Work { sources: kept.sources, review: kept.restore() else return sample_work() }
+  Work { sources: kept.sources, review: kept.restore() else panic("only a review that can be restored is kept") }
 }
 
 fn sample_work() -> Work {

@@ -30,3 +30,9 @@ pub fn Saved.restore(self) -> Review? {
   for lock in @locks { restored.lock(lock.chest, lock.item) }
   if Saved(@sources, restored) == self { restored } else { none }
 }
+
+// A review that can't be restored counts as unreadable, so that storage keeps a copy of it.
+pub fn from_text(text: Str) -> Saved? {
+  found = try json.try_decode<Saved>(text)
+  if found.restore() is none { none } else { found }
+}
