@@ -27,3 +27,35 @@ test "a table's chance in the diagram can be read without a mouse" {
   tab.press("enter")
   expect tab.texts(css(".readout")) == ["Supplies by this path: 40.00% → 40.00% per roll"]
 }
+
+// An item's sheet spells out its badge, and the list of edits spells out each number.
+const unreachable_tip = "[data-tip]:not(button, [tabindex='0'], .effect-badge, .edit-number)"
+
+test "every tooltip can be reached with the keyboard" {
+  tab = open_tab("/")
+  for step in ["Accept edit 3", "Paste", "Export", "Review", "Frost Axe"] {
+    tab.click(step)
+    expect tab.count(css(unreachable_tip)) == 0
+  }
+}
+
+test "the keys give every reading of the diagram that the pointer does, in both directions" {
+  set_time_limit(2m)
+  tab = open_tab("/")
+  tab.click(css(".chest strong", text: "Wooden Chest"))
+  var readings = List<List<Text>>()
+  for at in 1..=tab.count(css(".lower .band")) {
+    tab.hover(css(".lower .band:nth-of-type({at})"))
+    readings.push(tab.texts(css(".readout")))
+  }
+
+  expect readings.size == 11
+  for (button, expected) in [("Next entry", readings), ("Previous entry", readings.reversed())] {
+    tab.hover(css(".side-label"))
+    tab.hover(css("h1"))
+    for reading in expected {
+      tab.press_in(button, "enter")
+      expect tab.texts(css(".readout")) == reading
+    }
+  }
+}
