@@ -72,6 +72,8 @@ view EditCard(position: Size, one: Edit, children: view()) {
     class="edit {@verdict.name}"
     on.pointerenter={looking.point_at_edit(position)}
     on.pointerleave={looking.point_at_edit(none)}
+    on.focusin={looking.point_at_edit(position)}
+    on.focusout={looking.point_at_edit(none)}
   >
     <EditNumber position={position}/>
     <div class="what">

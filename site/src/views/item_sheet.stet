@@ -89,7 +89,7 @@ view Shares(shift: Shift) {
 }
 
 view Amount(amount: Fraction, largest: F64) {
-  <span class="amount" data-tip="Exactly {amount.text()}">
+  <span class="amount" tabindex="0" data-tip="Exactly {amount.text()}">
     {figures.points(amount)}
     <Gauge size={if largest > 0.0 { amount.to_float() / largest } else { 0.0 }}/>
   </span>

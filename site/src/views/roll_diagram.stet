@@ -1,4 +1,5 @@
 // One roll of the chosen chest, with the live tables above and the other version mirrored below.
+import icons { Icon }
 import ../formats/figures { percent }
 import ../looking
 import ../rules/bands { Band, Span }
@@ -22,6 +23,9 @@ pub view RollDiagram() {
   }
 
   live effects = Map.of(@shifts, shift => (shift.item, shift.effect))
+
+  fn point_at_next() { @pointed = ((@pointed else @all.size - 1) + 1) % @all.size }
+  fn point_at_previous() { @pointed = ((@pointed else 0) + @all.size - 1) % @all.size }
 
   <figure on.pointerleave={@pointed = none}>
     <div class="side-label">"Live"</div>
@@ -58,6 +62,14 @@ pub view RollDiagram() {
           "Merged"
         </button>
       </div>
+      if not @all.is_empty() {
+        <button class="icon small ghost" aria-label="Previous entry" data-tip="Read the previous entry" on.click={point_at_previous()}>
+          <Icon name={icons.chevron_left}/>
+        </button>
+        <button class="icon small ghost" aria-label="Next entry" data-tip="Read the next entry" on.click={point_at_next()}>
+          <Icon name={icons.chevron_right}/>
+        </button>
+      }
       if @pointed is some(at) and @all.get(at) is some(band) {
         <span class="readout end">
           <strong>{band.content.label()}</strong>
@@ -72,7 +84,7 @@ pub view RollDiagram() {
   </figure>
 }
 
-// The table below has the same items for keyboards and screen readers.
+// The table below has the same items for screen readers.
 view Strip(all: List<Band>, effects: Map<Text, Effect>, is_lower: Bool, edit pointed: Size?) {
   live height = (all.map(band => band.depth).max() else 0) * table_row_pixels + item_row_pixels
 
