@@ -5,36 +5,56 @@ import ../rules/review { Review, Verdict }
 import ./figures { change, percent }
 import ./wording
 
+const marks = ascii_set("\\`*_[]<>~&")
+const word_bytes = ascii_set_where(byte => byte is 'a'..='z' | 'A'..='Z' | '0'..='9')
+
 pub fn write(current: Review) -> Text {
   var text = "# Loot table review\n"
   text.add(section("Accepted", edit_lines(current, :accepted)))
   text.add(section("Rejected", edit_lines(current, :rejected)))
   text.add(section("Undecided, and so left out", edit_lines(current, :undecided)))
   locks = current.locks.map(
-    lock => "{lock.item} in {lock.chest}: {lock.chance.text()} ({percent(lock.chance)})"
+    lock => "{escaped(lock.item)} in {escaped(lock.chest)}: {lock.chance.text()} ({percent(lock.chance)})"
   )
   text.add(section("Locked odds", locks))
   exported = Diff(current.live, current.merged)
   for chest in current.chests() {
-    text.add(section("Chances per {chest}, from live to merged", shift_lines(exported, chest)))
+    text.add(
+      section("Chances per {escaped(chest)}, from live to merged", shift_lines(exported, chest))
+    )
   }
 
   text
 }
 
 fn edit_lines(current: Review, verdict: Verdict) -> List<Text> {
-  current.positions_of(verdict).map(at => wording.edit_in_table(current.edits[at]))
+  current.positions_of(verdict).map(at => escaped(wording.edit_in_table(current.edits[at])))
 }
 
 fn shift_lines(exported: Diff, chest: Str) -> List<Text> {
   shifts = comparison.compare(exported, chest)
   shifts.filter(shift => shift.effect != :unchanged).map(shift => {
     (was, now) = (shift.before, shift.after)
-    "{shift.item}: {percent(was)} → {percent(now)} ({change(was, now)}, {shift.effect.label.lower_ascii()})"
+    "{escaped(shift.item)}: {percent(was)} → {percent(now)} ({change(was, now)}, {shift.effect.label.lower_ascii()})"
   })
 }
 
 fn section(title: Str, lines: [Text]) -> Text {
   if lines.is_empty() { return "" }
   "\n## {title}\n\n{lines.map(line => "- {line}\n").join("")}"
+}
+
+// Markdown leaves an underscore inside a word alone, so a name such as fire_axe stays readable.
+fn escaped(text: Str) -> Text {
+  var written = "", start = 0
+  for at, byte in text.bytes {
+    is_in_word =
+      0 < at < text.size - 1 and word_bytes.has(text[at - 1]) and word_bytes.has(text[at + 1])
+    if marks.has(byte) and not (byte == '_' and is_in_word) {
+      written.add("{text[start..at]}\\")
+      start = at
+    }
+  }
+
+  written + text[start..]
 }
