@@ -18,3 +18,10 @@ expect change(Fraction.of(1, 5), Fraction.of(1, 2)) == "+150.00%"
 expect change(fraction.zero, fraction.one) == "new"
 expect change(fraction.one, fraction.zero) == "gone"
 expect change(fraction.zero, fraction.zero) == "same"
+
+// These are as long as the chances of 20 rolls through 50 tables of the largest weights.
+test "the changes of a chest at the limits are written at once" {
+  before = Fraction.of(1, 3_999_999_979).at_least_once(1000)
+  after = Fraction.of(2, 3_999_999_959).at_least_once(1000)
+  for _ in 0..150 { expect change(before, after) == "+>99.99%" }
+}
