@@ -1,5 +1,8 @@
 // Writes exact fractions as people read them. Rounding never turns a rare thing into an impossible
 // one, or a likely thing into a certain one.
+//
+// A chance can have 10,000 digits. Reducing such a fraction takes far longer than rounding it, so
+// nothing here makes a new one.
 import big { Integer }
 import ../rules/fraction { Fraction }
 
@@ -12,6 +15,8 @@ pub table Style | label: Str {
 }
 
 pub fn Style.chance(self, chance: Fraction) -> Text {
+  claim never uses Fraction.new
+
   match self {
     :percent => percent(chance)
     :one_in => one_in(chance)
@@ -26,6 +31,8 @@ pub fn points(amount: Fraction) -> Text { "{sign_of(amount)}{hundredths(amount)}
 
 // How much likelier or rarer something has become, compared with what it was.
 pub fn change(before: Fraction, after: Fraction) -> Text {
+  claim never uses Fraction.new
+
   if before == after { return "same" }
   if after.is_zero() { return "gone" }
   relative = after.minus(before).over(before) else return "new"
