@@ -24,10 +24,12 @@ pub fn Style.chance(self, chance: Fraction) -> Text {
   }
 }
 
-pub fn percent(chance: Fraction) -> Text { "{hundredths(chance)}%" }
+pub fn percent(chance: Fraction) -> Text { "{hundredths(chance.numerator, chance.denominator)}%" }
 
 // A difference of two chances, in percentage points.
-pub fn points(amount: Fraction) -> Text { "{sign_of(amount)}{hundredths(amount)} pts" }
+pub fn points(amount: Fraction) -> Text {
+  "{signed_hundredths(amount.numerator, amount.denominator)} pts"
+}
 
 // How much likelier or rarer something has become, compared with what it was.
 pub fn change(before: Fraction, after: Fraction) -> Text {
@@ -35,47 +37,47 @@ pub fn change(before: Fraction, after: Fraction) -> Text {
 
   if before == after { return "same" }
   if after.is_zero() { return "gone" }
-  relative = after.minus(before).over(before) else return "new"
-  "{sign_of(relative)}{hundredths(relative)}%"
+  if before.is_zero() { return "new" }
+  (was, now) = (before.numerator.mul(after.denominator), after.numerator.mul(before.denominator))
+  "{signed_hundredths(now.sub(was), was)}%"
 }
 
 fn one_in(chance: Fraction) -> Text {
   if chance == fraction.one { return "always" }
-  tries = fraction.one.over(chance) else return "never"
-  whole = rounded(tries, 0)
+  if chance.is_zero() { return "never" }
+  whole = rounded(chance.denominator, chance.numerator, 0)
   if whole.size > 2 { return "1 in {whole.to_int()?.with_commas() else whole}" }
-  digits = rounded(tries, 2)
+  digits = rounded(chance.denominator, chance.numerator, 2)
   if digits == "100" { "1 in <1.01" } else { "1 in {with_point(digits, 2)}" }
 }
 
-fn sign_of(amount: Fraction) -> Str {
-  match amount.sign() {
+fn signed_hundredths(top: Integer, bottom: Integer) -> Text {
+  sign = match top.sign() {
     1 => "+"
     -1 => "−"
     else => ""
   }
+
+  "{sign}{hundredths(top.abs(), bottom)}"
 }
 
-// The size of a value times 100, with two places, or as many more as three digits take.
-fn hundredths(value: Fraction) -> Text {
-  if value.is_zero() { return "0" }
-  if value.numerator.abs() == value.denominator { return "100" }
+// `top / bottom` times 100, with two places, or as many more as three digits take.
+fn hundredths(top: Integer, bottom: Integer) -> Text {
+  if top.is_zero() { return "0" }
+  if top == bottom { return "100" }
   for places in 2..=max_places {
-    digits = rounded(value, places + 2)
-    if digits == "10000" and value.numerator.abs().compare(value.denominator) < 0 {
-      return ">99.99"
-    }
-
+    digits = rounded(top, bottom, places + 2)
+    if digits == "10000" and top.compare(bottom) < 0 { return ">99.99" }
     if digits.size >= 3 { return with_point(digits, places) }
   }
 
   "<{with_point("1", max_places - 2)}"
 }
 
-// The digits of a value's size, times 10 to the power `places`.
-fn rounded(value: Fraction, places: Size) -> Text {
-  scaled = value.numerator.abs().mul(Integer.from_int(10).pow(places))
-  (scaled.div_rounded(value.denominator, :half_up) else panic("a denominator isn't zero")).decimal()
+// The digits of `top / bottom`, times 10 to the power `places`.
+fn rounded(top: Integer, bottom: Integer, places: Size) -> Text {
+  scaled = top.mul(Integer.from_int(10).pow(places))
+  (scaled.div_rounded(bottom, :half_up) else panic("a denominator isn't zero")).decimal()
 }
 
 fn with_point(digits: Str, places: Size) -> Text {

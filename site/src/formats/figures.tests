@@ -25,3 +25,11 @@ test "the changes of a chest at the limits are written at once" {
   after = Fraction.of(2, 3_999_999_959).at_least_once(1000)
   for _ in 0..150 { expect change(before, after) == "+>99.99%" }
 }
+
+test "a change is the difference over the old chance" (a: u8, b: u8, c: u8, d: u8) {
+  (before, after) =
+    (Fraction.of(Int(a) + 1, Int(a) + b + 1), Fraction.of(Int(c) + 1, Int(c) + d + 1))
+  if before == after { return }
+  relative = after.minus(before).over(before) else panic("it isn't zero")
+  expect change(before, after) == points(relative).replace(" pts", "%")
+}
