@@ -85,3 +85,14 @@ test "the diagram draws each entry as wide as its chance per roll" {
   expect bands_in(tab, ".strip.lower")[3..8] == proposed_armory
   expect tab.texts(css(".lower .effect-side_effect")) == ["Iron Shield", "Elven Bow", "Frost Axe"]
 }
+
+test "a sheet whose item has gone doesn't come back by itself" {
+  set_time_limit(2m)
+  (first, second) = (open_tab("/"), open_tab("/"))
+  first.click("Dragon Egg")
+  expect first.count(css(".version")) == 3
+  tables = "chest Box\n1 Hat\nchest Nest\n1 Dragon Egg"
+  compare(second, tables, tables)
+  first.click(css(".chest strong", text: "Nest"))
+  expect first.count(css(".version")) == 0
+}
