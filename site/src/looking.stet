@@ -30,6 +30,9 @@ pub live shifts = @shifts_by_chest[@chest]
 pub live opened = @shifts.first_where(shift => shift.item == @opened_item)
 pub live victims = comparison.victims(@shifts_by_chest.values().flat_map(it => it))
 
+// No item is left waiting for a sheet that isn't showing.
+tested claim @opened_item is none or @opened is not none
+
 pub fn go_to(next: Screen) { (@screen, @pointed_edit) = (next, none) }
 pub fn point_at_edit(position: Size?) { @pointed_edit = position }
 pub fn choose_chest(name: Str) { @chosen_chest = name }
