@@ -33,6 +33,12 @@ pub live victims = comparison.victims(@shifts_by_chest.values().flat_map(it => i
 // No item is left waiting for a sheet that isn't showing.
 tested claim @opened_item is none or @opened is not none
 
+task close_missing_item {
+  run while @opened is none
+
+  @opened_item = none
+}
+
 pub fn go_to(next: Screen) { (@screen, @pointed_edit) = (next, none) }
 pub fn point_at_edit(position: Size?) { @pointed_edit = position }
 pub fn choose_chest(name: Str) { @chosen_chest = name }
