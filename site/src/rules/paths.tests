@@ -42,3 +42,11 @@ test "the paths add up to the chance, and to its change" (a: List<Stroke>, b: Li
     }
   }
 }
+
+test "paths that cancel out don't crowd out the one that's responsible" {
+  eggs = "1 @W, 1 @X, 1 @Y, 1 @Z"
+  pools = "A: {eggs}; B: {eggs}; W: 1 Egg; X: 1 Egg; Y: 1 Egg; Z: 1 Egg"
+  before = loot_of("Box: 5 @A, 5 @B, 1 @Gear; Gear: 1 Egg; {pools}")
+  after = loot_of("Box: 8 @A, 2 @B, 1 @Gear; Gear: 1 Egg, 1 Sword; {pools}")
+  expect described(responsible(before, after, "Box", "Egg")).has("Box → Gear → Egg: 1/11 to 1/22")
+}
