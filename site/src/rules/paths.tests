@@ -50,3 +50,32 @@ test "paths that cancel out don't crowd out the one that's responsible" {
   after = loot_of("Box: 8 @A, 2 @B, 1 @Gear; Gear: 1 Egg, 1 Sword; {pools}")
   expect described(responsible(before, after, "Box", "Egg")).has("Box → Gear → Egg: 1/11 to 1/22")
 }
+
+// An entry of the chest, with how many paths it has to the egg, and its weight in each version.
+type Pool { paths: PathCount, before: u8, after: u8 }
+type Pools = List<Pool> where it.size <= 8
+type PathCount = Int where 1 <= it <= 10
+
+fn with_pools(pools: [Pool], weight_of: fn(Pool) -> u8) -> Loot {
+  var made = tables_of("Box: 1 Coin")
+  for at, pool in pools {
+    made["Box"].entries[:table("P{at}")] = weight_of(pool)
+    made["P{at}"] = table_of(List.filled_by(pool.paths, nest => "1 @N{nest}").join(", "))
+  }
+
+  for nest in 0..10 { made["N{nest}"] = table_of("1 Egg") }
+  Loot(made)
+}
+
+test "each entry that moves the item gets a path, however many the others have" (pools: Pools) {
+  (before, after) = (with_pools(pools, it => it.before), with_pools(pools, it => it.after))
+  found = responsible(before, after, "Box", "Egg")
+  var changed_paths = 0
+  for at, pool in pools {
+    has_moved = before.reach("Box").get("P{at}") != after.reach("Box").get("P{at}")
+    expect found.any(path => path.steps[1].table == "P{at}") == has_moved
+    if has_moved { changed_paths += pool.paths }
+  }
+
+  expect found.size == min(changed_paths, 8)
+}
