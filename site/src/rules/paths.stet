@@ -117,27 +117,33 @@ fn Search.run(self) -> List<DropPath> {
 
   var found = List<DropPath>()
   proof start_is_at_stake(self, start)
-  @extend(start, @chest, edit found)
+  @extend(start, @chest, max_paths, edit found)
   found
 }
 
-// A branch is only followed if something is at stake in it, so none is a dead end.
-fn Search.extend(self, path: DropPath, table: Str, edit found: List<DropPath>) {
+// A branch is only followed if something is at stake in it, so none is a dead end. It stops once
+// `found` has `limit` paths.
+fn Search.extend(self, path: DropPath, table: Str, limit: Int, edit found: List<DropPath>) {
+  proved require limit > 0
   proved require path.leads_to(@before.tables, @after.tables, @chest, :table(table))
   proved require every other in found { @wants(other) }
   claim every other in found { @wants(other) }
   claim if not (old found).is_empty() or @is_at_stake(path, :table(table)) { not found.is_empty() }
 
-  for at, (target, longer, _) in @branches(path, table) {
+  branches = @branches(path, table)
+  for at, (target, longer, _) in branches {
     invariant if at > 0 or not (old found).is_empty() { not found.is_empty() }
 
-    if found.size == max_paths { return }
+    if found.size >= limit { return }
+
+    // This leaves a place for each later branch, which may be the one that nothing cancels out.
+    own_limit = max(found.size + 1, limit - (branches.size - at - 1))
     match target {
       :item(_) => {
         proof end_is_wanted(self, longer, target)
         found.push(longer)
       }
-      :table(inner) => @extend(longer, inner, edit found)
+      :table(inner) => @extend(longer, inner, own_limit, edit found)
     }
   }
 }
