@@ -232,6 +232,8 @@ fn breaches(locks: [Lock], before: Loot, after: Loot) -> List<Breach> {
 }
 
 pub fn Review.is_locked(self, chest: Str, item: Str) -> Bool {
+  claim result == any lock in @locks { lock.chest == chest and lock.item == item }
+
   @locks.any(lock => lock.is_on(chest, item))
 }
 
@@ -239,6 +241,9 @@ pub fn Review.is_locked(self, chest: Str, item: Str) -> Bool {
 pub fn Review.lock(edit self, chest: Str, item: Str) {
   claim @is_locked(chest, item) and identical(@merged, old @merged)
   claim every lock in old @locks { @locks.has(lock) }
+  claim every lock in @locks {
+    (old @locks).has(lock) or (lock.chest == chest and lock.item == item)
+  }
 
   if @is_locked(chest, item) { return }
   @locks.push(Lock { chest, item, chance: @merged.chance_per_chest(chest, item) })
