@@ -27,7 +27,19 @@ table Armory
   1 Frost Axe
 ```
 
-The review is saved in the browser, and verdicts, locks and comparisons can be undone.
+The review is saved in the browser, and verdicts, locks and comparisons can be undone. Text that hasn't been compared is kept for its own tab alone. The page asks before a button or a file replaces it, and the browser asks before leaving it, or a review that couldn't be saved. A saved review that can't be read gives way to the sample, and stays in the browser's storage as review.unread.
+
+## Questions for the owner
+
+The brief doesn't settle these, and each can mislead someone or lose work.
+
+1. **Should a chest inside a chest use its own rolls?** It's rolled once, so taking it from 3 rolls to 9 shows "No odds changed" for the outer chest, and gets past that chest's locks. If the game opens it in full, the outer chest's odds here are wrong.
+2. **Should a lock also hold how many of an item players get?** It holds the chance of at least one, so a chest that only gives gold can go from 1 roll to 20 with its gold locked.
+3. **Should an export keep comments?** It drops them, and its diff doesn't show that, since both sides are written afresh. The alternative is to patch the pasted text.
+4. **Should names that look alike be refused?** "Dragon Egg" with two spaces is another item that's drawn the same, and `1 Sword #new` is an item called "Sword #new", since a comment needs a space after its #. Either gets past a lock at zero.
+5. **Should each tab have its own review?** They share one. Comparing in a second tab replaces the first tab's tables, unasked if no verdict or lock is lost, and only the second can undo it.
+6. **Should a refusal list more than 8 paths?** Each branch gets a place while there's room. But if several edits are refused together, paths that cancel out can still fill the list, and leave out the edit to blame.
+7. **Should the limits be lower?** With 20 rolls through 50 tables of the largest weights, a refusal freezes the page for about 15 seconds, and the deepest item's sheet for 45.
 
 ## Where the brief was silent
 
@@ -50,8 +62,8 @@ The rules and their claims are in site/src/rules, with the longer proofs in its 
 | Chances are exact | Adding, subtracting, multiplying, dividing and comparing fractions is exact. They stay in lowest terms, so two are equal exactly when they're the same number. Each table's odds are the weighted average of what its entries give, and the chance per chest is 1 − (1 − p)ⁿ, for that chest's own odds and rolls. | Rounding for display. |
 | One roll's chances add up to one | They do for every table, and none is negative. A chest's comparison has a row for every item that either version, or any merge, can drop. | That the page draws every row, and that the diagram fills its width. |
 | No table rolls on itself | Tables, whether pasted or merged, are let in exactly when they have a chest, and no loop, missing table, table without weight, or nesting past the limit. The fault that's reported is real, so a reported loop is a chain of rolls that comes back to its start. The check always ends. | That the limit is 50, and a fault's wording and line number. |
-| Locked odds don't change | No verdict changes a locked chance, and a refusal changes nothing. A verdict goes through exactly when it leaves valid tables and keeps every lock. Within a review, only unlocking removes a lock. Pasting again keeps each lock or lists it as lost, and only loses one after a yes in a dialog. | What that dialog says, and that it asks again if another tab has changed the review meanwhile. Undo, reload and other tabs. |
-| A refusal gives the path responsible | It lists just the locks that would break, each with the chance that it would have and at least one path. Each path goes from the chest to the item, can be taken before or after the verdict, and has the right weights and chances. The search for them only returns paths whose chance changes, unless the chest's rolls do. | That no such path is left out, up to the limit of 8, and their order. The edits that a refusal lists or offers. |
+| Locked odds don't change | No verdict changes a locked chance, and a refusal changes nothing. A verdict goes through exactly when it leaves valid tables and keeps every lock. Locking adds just the lock that was asked for. Within a review, only unlocking removes a lock. Pasting again keeps each lock or lists it as lost, and only loses one after a yes in a dialog. | What that dialog says, and that it asks again if another tab has changed the review meanwhile. Undo, reload and other tabs. |
+| A refusal gives the path responsible | It lists just the locks that would break, each with the chance that it would have and at least one path. Each path goes from the chest to the item, can be taken before or after the verdict, and has the right weights and chances. The search for them only returns paths whose chance changes, unless the chest's rolls do. | That a list of fewer than 8 adds up to the whole change, though it leaves out a branch whose changes cancel. Which paths a full list has, and their order. The edits that a refusal lists or offers. |
 | Only accepted edits are exported | The edits are exactly the differences between the versions, each listed once with its old and new values. An edit changes only what it names. In the merged tables, what an accepted edit names is as proposed, and all the rest is as it's live, so accepting them all gives the proposal, apart from order. Pasting again never gives an edit a verdict that it didn't have. | Reading and writing the formats, the order of an export, and its summary. That pasting again keeps verdicts, and counts and asks about those that it loses. |
 | Every shift is traced | Each row has the item's true chances, and is called unchanged exactly when they're equal. Every shift names at least one edit, and the named edits settle the chance, as described above. A shift is only called edited if one of the item's own weights moved that way, or backfired if one moved the other. | That no edit is named needlessly, against every merge of generated tables. That the shares add up exactly, and belong to the right edits. That those weights are in the chest's own tables, and that no edited item is called a side effect. |
 
@@ -59,9 +71,9 @@ Where the proofs stop:
 - A proof covers the calls that return. It isn't proved that the page never panics, or that anything but the check of tables ends.
 - Each division by a common factor, and each that shares out a table's odds, is checked on every call to leave nothing over. So is the validity of the tables that tracing builds from the two versions.
 - The proofs start from the tables that were read, and end at the values that the views are given. Page tests check that the page passes those along and shows them, by reading back its figures and its diagram.
-- The claim about the dialog relies on Stet's experimental model of a page.
+- The claim about the dialog relies on Stet's experimental model of a page. It doesn't say that the review that's revised is the current one, or that the yes was the latest answer.
 
-A made-up game of 10 chests, 650 items and 40 edits took about 1.5 seconds to compare, and 0.2 seconds for a verdict. The page doesn't respond while it works.
+A made-up game of 10 chests, 650 items and 40 edits took about 1.5 seconds to compare, 0.2 for a verdict and 1 to export. The page doesn't respond while it works.
 
 ## Stet's parts
 
