@@ -98,7 +98,10 @@ fn follow_other_tab() {
 }
 
 fn opened(kept: Saved) -> Work {
-  Work { sources: kept.sources, review: kept.restore() else panic("only a review that can be restored is kept") }
+  Work {
+    sources: kept.sources,
+    review: kept.restore() else panic("only a review that can be restored is kept"),
+  }
 }
 
 fn sample_work() -> Work {

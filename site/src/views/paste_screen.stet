@@ -35,7 +35,11 @@ pub view PasteScreen() {
         "Clear both"
       </button>
       <button class="ghost" on.click={replace_both(sample.sources)}>"Use the sample"</button>
-      <button class="ghost" disabled={not drafts.is_changed} on.click={replace_both(session.sources)}>
+      <button
+        class="ghost"
+        disabled={not drafts.is_changed}
+        on.click={replace_both(session.sources)}
+      >
         "Revert"
       </button>
       <button class="primary" disabled={not drafts.can_compare} on.click={drafts.compare()}>

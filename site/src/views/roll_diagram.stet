@@ -63,10 +63,20 @@ pub view RollDiagram() {
         </button>
       </div>
       if not @all.is_empty() {
-        <button class="icon small ghost" aria-label="Previous entry" data-tip="Read the previous entry" on.click={point_at_previous()}>
+        <button
+          class="icon small ghost"
+          aria-label="Previous entry"
+          data-tip="Read the previous entry"
+          on.click={point_at_previous()}
+        >
           <Icon name={icons.chevron_left}/>
         </button>
-        <button class="icon small ghost" aria-label="Next entry" data-tip="Read the next entry" on.click={point_at_next()}>
+        <button
+          class="icon small ghost"
+          aria-label="Next entry"
+          data-tip="Read the next entry"
+          on.click={point_at_next()}
+        >
           <Icon name={icons.chevron_right}/>
         </button>
       }
