@@ -40,6 +40,7 @@ The brief doesn't settle these, and each can mislead someone or lose work.
 5. **Should each tab have its own review?** They share one. Comparing in a second tab replaces the first tab's tables, unasked if no verdict or lock is lost, and only the second can undo it.
 6. **Should a refusal list more than 8 paths?** Each branch gets a place while there's room. But if several edits are refused together, paths that cancel out can still fill the list, and leave out the edit to blame.
 7. **Should the limits be lower?** With 20 rolls through 50 tables of the largest weights, a refusal freezes the page for about 15 seconds, and the deepest item's sheet for 45.
+8. **Should every edit that could ever move an item be named for it?** Only enough to settle its chance are, as described below. So in the sample, the edit that adds Winter Festival marks no row, not even Candy Cane. Locks don't rely on these names.
 
 ## Where the brief was silent
 
