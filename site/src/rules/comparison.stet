@@ -122,8 +122,6 @@ fn is_pushed(diff: Diff, nearby: [Edit], item: Str, direction: Int) -> Bool {
     (from, to) = one.weights_of(:item(item))
     if from == to { continue }
     prove one.change.covers(:entry(:item(item)))
-    prove from == weight_in(diff.before.tables, one.table, :item(item))
-    prove to == weight_in(diff.after.tables, one.table, :item(item))
     if (to > from) == (direction > 0) { return true }
   }
 

@@ -148,6 +148,7 @@ pub proof fn averages_change_nothing(
       gives_alike(base, edited, :table(inner), item)
     }
   } by {
+    // This is why the induction ends.
     loot.inner_tables_are_lower(edited, name, inner)
     averages_change_nothing(base, edited, names, inner, item)
   }
