@@ -29,29 +29,17 @@ table Armory
 
 The review is saved in the browser, and verdicts, locks and comparisons can be undone. Text that hasn't been compared is kept for its own tab alone. The page asks before a button or a file replaces it, and the browser asks before leaving it, or a review that couldn't be saved. A saved review that can't be read gives way to the sample, and stays in the browser's storage as review.unread.
 
-## Questions for the owner
-
-The brief doesn't settle these, and each can mislead someone or lose work.
-
-1. **Should a chest inside a chest use its own rolls?** It's rolled once, so taking it from 3 rolls to 9 shows "No odds changed" for the outer chest, and gets past that chest's locks. If the game opens it in full, the outer chest's odds here are wrong.
-2. **Should a lock also hold how many of an item players get?** It holds the chance of at least one, so a chest that only gives gold can go from 1 roll to 20 with its gold locked.
-3. **Should an export keep comments?** It drops them, and its diff doesn't show that, since both sides are written afresh. The alternative is to patch the pasted text.
-4. **Should names that look alike be refused?** "Dragon Egg" with two spaces is another item that's drawn the same, and `1 Sword #new` is an item called "Sword #new", since a comment needs a space after its #. Either gets past a lock at zero.
-5. **Should each tab have its own review?** They share one. Comparing in a second tab replaces the first tab's tables, unasked if no verdict or lock is lost, and only the second can undo it.
-6. **Should a refusal list more than 8 paths?** Each branch gets a place while there's room. But if several edits are refused together, paths that cancel out can still fill the list, and leave out the edit to blame.
-7. **Should the limits be lower?** With 20 rolls through 50 tables of the largest weights, a refusal freezes the page for about 15 seconds, and the deepest item's sheet for 45.
-8. **Should every edit that could ever move an item be named for it?** Only enough to settle its chance are, as described below. So in the sample, the edit that adds Winter Festival marks no row, not even Candy Cane. Locks don't rely on these names.
-
 ## Where the brief was silent
 
 - **The chance per chest** is that of getting at least one, over the chest's independent rolls. An entry always rolls once on its table, even if that's a chest with several rolls.
-- **A lock** holds one item in one chest at its *merged* chance when it was locked, even if that's zero. So it also refuses taking back an accepted edit.
+- **A lock** holds one item in one chest at its *merged* chance when it was locked, even if that's zero. So it also refuses taking back an accepted edit. It holds the chance of at least one, and not how many players get, so a chest that only gives gold can go from 1 roll to 20 with its gold locked.
 - **Edits can be decided together,** all or nothing, since two that cancel out would each be refused alone. A refusal offers such a group if a short search finds one.
 - **An edit is also refused** if the merged tables would have a loop, a missing table, a table with no weight, or no chest.
-- **The edits named for an item** have to settle its chance: with none of them accepted it keeps its live chance, and with all of them it has its proposed one, whatever else is accepted. So an edit is named if accepting it alone, or leaving out it alone, would change that chance. One that only matters when just some of the named ones are accepted may not be named itself. For a new or removed table inside the chest, the entry that rolls on it is named.
+- **The edits named for an item** need only settle its chance: with none of them accepted it keeps its live chance, and with all of them it has its proposed one, whatever else is accepted. So an edit is named if accepting it alone, or leaving out it alone, would change that chance. One that only matters when just some of the named ones are accepted may not be named itself. For a new or removed table inside the chest, the entry that rolls on it is named. So in the sample, the edit that adds Winter Festival marks no row. Locks don't rely on these names.
 - **Edits that interact** share a shift by the formula in [blame.stet](site/src/rules/blame.stet), which doesn't depend on their order. So a share isn't always what that edit would do alone, and a named edit may have none. If one edit adds a sword to a table and another makes that table likelier, the first has the whole share, and the second is listed under *Its chance also depends on*.
 - **Pasting again** keeps the verdicts on edits that are the same, and the locks whose chances are. If the accepted edits no longer make valid tables, they all become undecided. It asks before it loses anything.
-- **Limits:** weights are whole numbers up to 4,000,000,000, where 0 switches an entry off. A chest has up to 20 rolls, and tables nest up to 50 deep. At most 8 paths are listed for an item.
+- **Tabs share one review.** Comparing in a second tab replaces the first tab's tables, unasked if no verdict or lock is lost, and only the second can undo it.
+- **Limits:** weights are whole numbers up to 4,000,000,000, where 0 switches an entry off. A chest has up to 20 rolls, and tables nest up to 50 deep. At most 8 paths are listed for an item. With 20 rolls through 50 tables of the largest weights, a refusal freezes the page for about 15 seconds, and the deepest item's sheet for 45.
 - Names are compared exactly, so a renamed table is one removed and one added. An item that only goes from removed tables to new ones, at the same weights, doesn't count as edited. An export leaves out comments, and puts new entries and tables last.
 
 ## The rules, and how they're kept
