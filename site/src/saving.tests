@@ -149,3 +149,15 @@ test "a review that can't be restored isn't lost at the next save" {
   tab.click("Reject edit 2")
   expect tab.stored(:unsent, "review.unread") == damaged and not tab.is_visible(css(".damaged"))
 }
+
+test "a saved review with a mistyped name is unreadable, and is kept" {
+  tab = open_tab("/")
+  compare(tab, "chest Box\n1 Egg", "chest Box\n1 Egg\n1 Sword")
+  text = tab.stored(:unsent, "review") else panic("nothing was saved")
+  mistyped = text.replace("Sword", "Sword #new")
+  tab.store(:unsent, "review", mistyped)
+  tab.reload()
+  expect tab.is_visible(css(".damaged")) and tab.is_visible("8 edits")
+  tab.click("Reject edit 2")
+  expect tab.stored(:unsent, "review.unread") == mistyped
+}

@@ -46,3 +46,22 @@ test "any name for a table that JSON lets in survives an export as text" (picks:
   found = tables_in(text.replace("NAME", name)) else return
   expect tables_in(Notation.text.write(found)) == found
 }
+
+test "a mistyped name is refused in both formats, with what's wrong" {
+  (name, fault) = each(
+    (
+      "Sword #new",
+      "has a word that begins with # and no digit. A comment needs a space after its #.",
+    ),
+    ("Dragon  Egg", "has two spaces in a row."),
+    ("Dragon\u{a0}Egg", "has a space that isn't the plain one (U+00A0)."),
+    ("Dragon Egg\u{200b}", "has a space that isn't the plain one (U+200B)."),
+  )
+
+  expect problem_in("chest Box\n1 Egg\n1 {name}") == "Line 3: The name “{name}” {fault}"
+  expect problem_in(chest_with(`{"weight": 1, "item": ` + json.quote(name) + "}"))
+    == "The name “{name}” {fault}"
+}
+
+expect tables_in("chest Box\n1 Potion #9\n1 C# Manual\n1   Sword   # new\n#new")
+  == tables_of("Box: 1 Potion #9, 1 C# Manual, 1 Sword")

@@ -32,3 +32,12 @@ test "any review comes back from storage as it was" (
   expect (restored.verdicts, restored.locks) == (current.verdicts, current.locks)
   expect written_as.write(restored.merged.tables) == written_as.write(current.merged.tables)
 }
+
+// A lock at zero outlasts its item, so its name needn't be in the tables.
+test "a review is only read if its locks' names would be let in" {
+  (item, is_read) = each(("Dragon Egg", true), ("Dragon  Egg", false))
+  sources = Sources { live: "chest Box\n1 Coin", proposed: "chest Box\n2 Coin" }
+  var current = begin(sources) else panic("these are valid")
+  current.lock("Box", item)
+  expect (from_text(json.encode(Saved(sources, current))) is not none) == is_read
+}
