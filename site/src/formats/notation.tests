@@ -1,5 +1,5 @@
 import json
-import ../rules/helpers { Stroke, sketch, tables_of }
+import ../rules/helpers { Stroke, sketch, table_of, tables_of }
 
 fn tables_in(text: Str) -> Tables? {
   if read(text) is :valid(found) { found.tables } else { none }
@@ -65,3 +65,44 @@ test "a mistyped name is refused in both formats, with what's wrong" {
 
 expect tables_in("chest Box\n1 Potion #9\n1 C# Manual\n1   Sword   # new\n#new")
   == tables_of("Box: 1 Potion #9, 1 C# Manual, 1 Sword")
+
+// Unicode's spaces, apart from the plain one and the controls of ASCII, and then those with no
+// width.
+const odd_spaces = "\u{85}\u{a0}\u{1680}\u{2000}\u{2001}\u{2002}\u{2003}\u{2004}\u{2005}\u{2006}"
+  + "\u{2007}\u{2008}\u{2009}\u{200a}\u{2028}\u{2029}\u{202f}\u{205f}\u{3000}"
+  + "\u{180e}\u{200b}\u{2060}\u{feff}"
+
+// Whether each format lets the name in, for an item and for a table.
+fn answers_to(name: Str) -> List<Bool> {
+  var with_item = tables_of("Box: 1 Hat"), with_table = tables_of("Box: 1 Hat")
+  with_item["Box"].entries[:item(name)] = 1
+  with_table[name] = table_of("1 Hat")
+  Notation.all.flat_map(it => [with_item, with_table].map(all => tables_in(it.write(all)) == all))
+}
+
+test "no space but the plain one is let into any name" {
+  for space in odd_spaces.chars { expect not answers_to("Dragon{space}Egg").has(true) }
+}
+
+// What comes between two words of a name, and whether that could pass for something else.
+table Gap     | text: Str  | is_misleading: Bool {
+  nothing     | ""         | false
+  space       | " "        | false
+  number      | " #9"      | false
+  wide_number | " #９"     | false
+  sharp       | "# "       | false
+  joiner      | "\u{200d}" | false
+  two_spaces  | "  "       | true
+  no_break    | " \u{a0}"  | true
+  no_width    | "\u{200b}" | true
+  tag         | " #"       | true
+  two_marks   | " ##9"     | true
+  comment     | " # "      | true
+}
+
+test "a name is refused exactly when it has a misleading space or #" (gaps: List<Gap>) {
+  name = "A{gaps.map(gap => "{gap.text}é").join("")}"
+  expect answers_to(name) == List.filled(4, not gaps.any(gap => gap.is_misleading))
+}
+
+expect not answers_to("#new").has(true) and not answers_to("#1 Fan").has(false)
