@@ -27,7 +27,11 @@ table Armory
   1 Frost Axe
 ```
 
-The review is saved in the browser, and verdicts, locks and comparisons can be undone. Text that hasn't been compared is kept for its own tab alone. The page asks before a button or a file replaces it, and the browser asks before leaving it, or a review that couldn't be saved. A saved review that can't be read gives way to the sample, and stays in the browser's storage as review.unread.
+A comment runs to the end of its line. It begins at a # that starts the line, or at one that has a space before and after it. So `1 Sword # new` gives Sword, and Potion #9 and C# Manual are names.
+
+In both formats, a name is refused if it has two spaces in a row, any space but the plain one (no-break and zero-width too), or a word that begins with # and no digit, as in `1 Sword #new`. In text, the spaces around a name aren't part of it, and a tab counts as a plain space. Other look-alikes remain different names, and so get past a lock: a different case, a letter from another alphabet, or the invisible joiners that emoji and Persian need.
+
+The review is saved in the browser, and verdicts, locks and comparisons can be undone. Text that hasn't been compared is kept for its own tab alone. The page asks before a button or a file replaces it, and the browser asks before leaving it, or a review that couldn't be saved. A saved review that can't be read, such as one with a refused name, gives way to the sample, and stays in the browser's storage as review.unread.
 
 ## Where the brief was silent
 

@@ -75,16 +75,38 @@ fn Builder.current_table(self) -> Text fails Problem {
   @tables.key_at(@tables.size - 1)
 }
 
-// Every name has to read back the same from every format.
 fn Builder.check_name(self, name: Str) fails Problem {
   if name.is_empty() { fail @problem("A name is missing.") }
-  if unicode.trim(name) != name or name.bytes.any(byte => byte < ' ') {
-    fail @problem("The name “{name}” has a tab, a line break or a space at one end.")
+  if flaw_in(name) is some(flaw) { fail @problem("The name “{name}” {flaw}") }
+}
+
+// Every name has to read back the same from every format. A slip with a space or a # mustn't make
+// another name either, since that would get past a lock.
+pub fn flaw_in(name: Str) -> Text? {
+  for char in name.chars {
+    if is_odd_space(char) {
+      return "has a space that isn't the plain one (U+{Int(char).hex(4).upper_ascii()})."
+    }
   }
 
-  if name.starts_with("@") or " {name} ".contains(" # ") {
-    fail @problem("The name “{name}” can't begin with @, or have a # as a word of its own.")
+  if unicode.trim(name) != name or name.bytes.any(byte => byte < ' ') {
+    return "has a tab, a line break or a space at one end."
   }
+
+  if name.starts_with("@") { return "can't begin with @." }
+  for word in name.split(' ') {
+    rest = word.strip_prefix("#") else continue
+    if unicode.split_prefix_where(rest, unicode.is_digit).0.is_empty() {
+      return "has a word that begins with # and no digit. A comment needs a space after its #."
+    }
+  }
+
+  if name.contains("  ") { "has two spaces in a row." } else { none }
+}
+
+// Unicode doesn't count the spaces that have no width as white space.
+fn is_odd_space(char: Char) -> Bool {
+  (char > ' ' and char.is_space()) or char is '\u{180e}' | '\u{200b}' | '\u{2060}' | '\u{feff}'
 }
 
 fn Builder.line_of(self, fault: Fault) -> Int? {

@@ -1,6 +1,7 @@
 // A review as it's kept in the browser and in the history: what was pasted, and what was decided.
 import json { Json }
 import ../rules/review { Review, Verdict }
+import ./builder
 import ./notation { Sources }
 
 pub data SavedLock is Json { chest: Text, item: Text, chance: Text }
@@ -27,7 +28,12 @@ pub fn Saved.restore(self) -> Review? {
     restored.decide(review.positions_in(@verdicts, verdict), verdict) catch _ { return none }
   }
 
-  for lock in @locks { restored.lock(lock.chest, lock.item) }
+  for lock in @locks {
+    // A lock at zero outlasts its item, so reading the tables may not have checked this name.
+    if builder.flaw_in(lock.item) is not none { return none }
+    restored.lock(lock.chest, lock.item)
+  }
+
   if Saved(@sources, restored) == self { restored } else { none }
 }
 
