@@ -1,4 +1,4 @@
-import test_tabs { open_tab }
+import test_tabs { BrowserTab, css, open_tab }
 import ./steps { compare, paste_over }
 
 with test_tabs
@@ -48,4 +48,28 @@ test "JSON with every edit accepted reads back as the proposal" {
   tab.click("Compare")
   tab.click("Replace")
   expect tab.is_visible("The two versions have the same tables.")
+}
+
+fn download(tab: BrowserTab) -> Text {
+  tab.click("Export")
+  tab.click("Download tables")
+  (tab.downloads().last() else panic("nothing was downloaded")).text()
+}
+
+const season = "# Season 4\nchest Box\n    1 Egg   # published odds\n    3 Coin  # filler"
+
+test "an export keeps the live text, and changes just the accepted number" {
+  set_time_limit(2m)
+  tab = open_tab("/")
+  compare(tab, season, "chest Box\n1 Egg\n10 Coin # more")
+  expect download(tab) == season
+  tab.click("Review")
+  tab.click("Reject edit 1")
+  expect download(tab) == season
+  tab.click("Review")
+  tab.click("Accept edit 1")
+  expect download(tab)
+    == "# Season 4\nchest Box\n    1 Egg   # published odds\n    10 Coin  # filler"
+  expect tab.is_visible("+1") and tab.is_visible("−1")
+  expect tab.has_text(css(".panel"), "3 Coin # filler")
 }
