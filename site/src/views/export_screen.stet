@@ -3,6 +3,7 @@ import browser
 import icons { Icon }
 import extra/code_view
 import extra/diff_view
+import ../formats/exported { Exported }
 import ../formats/notation { Notation }
 import ../formats/report
 import ../formats/wording
@@ -11,7 +12,7 @@ import ../session
 pub view ExportScreen() {
   var chosen = Notation.used_in(session.sources.live)
   live file_name = "merged-tables.{@chosen.extension}"
-  live merged = @chosen.write(session.current.merged.tables)
+  live merged = Exported(session.sources, session.current, @chosen)
   live summary = report.write(session.current)
 
   <div class="stack">
@@ -30,22 +31,18 @@ pub view ExportScreen() {
         }
       </div>
       <button on.click={Files.download(File([@summary], "review.md"))}>"Download summary"</button>
-      <button class="primary" on.click={Files.download(File([@merged], @file_name))}>
+      <button class="primary" on.click={Files.download(File([@merged.text], @file_name))}>
         <Icon name={icons.download}/>"Download tables"
       </button>
     </header>
     <div class="pair">
-      <code_view.Code text={@merged} title={@file_name}/>
+      <code_view.Code text={@merged.text} title={@file_name}/>
       <code_view.Code text={@summary} title="review.md" line_numbers={false} wrap={true}/>
     </div>
     <section class="panel">
       <h3>"From live to merged"</h3>
       if session.current.verdicts.has(:accepted) {
-        <diff_view.Diff
-          path={@file_name}
-          before={@chosen.write(session.current.live.tables)}
-          after={@merged}
-        />
+        <diff_view.Diff path={@file_name} before={@merged.before} after={@merged.text}/>
       } else {
         <p class="muted">"No edit has been accepted yet, so these are still the live tables."</p>
       }
