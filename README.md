@@ -33,6 +33,17 @@ In both formats, a name is refused if it has two spaces in a row, any space but 
 
 The review is saved in the browser, and verdicts, locks and comparisons can be undone. Text that hasn't been compared is kept for its own tab alone. The page asks before a button or a file replaces it, and the browser asks before leaving it, or a review that couldn't be saved. A saved review that can't be read, such as one with a refused name, gives way to the sample, and stays in the browser's storage as review.unread.
 
+## What an export changes
+
+When the live tables and the export are both text, the export is the live text as pasted, with only the accepted edits made.
+
+- A changed weight or count of rolls changes only that number, and a change between chest and table changes that word. Those lines keep their live comments. A rolls line is only added for more than one roll, and only dropped from a chest that becomes a table.
+- A removed entry loses its line, and a removed table its heading, rolls and entry lines. A line that goes takes its end-of-line comment with it. Blank lines and comment lines always stay.
+- A new rolls line follows its heading, a new entry follows its table's last live entry, and a new table goes last, after a blank line. New lines are copied from the proposal, with their indents and end-of-line comments, and get the live text's line ends. The proposal's comment lines aren't copied. If it's JSON, new lines are written afresh.
+- The diff is against the live text as pasted. It doesn't count a missing line end at the very end of either.
+
+Any other export is written afresh, with new entries and tables last, and its diff is against the live tables written the same way.
+
 ## Where the brief was silent
 
 - **The chance per chest** is that of getting at least one, over the chest's independent rolls. An entry always rolls once on its table, even if that's a chest with several rolls.
@@ -44,7 +55,7 @@ The review is saved in the browser, and verdicts, locks and comparisons can be u
 - **Pasting again** keeps the verdicts on edits that are the same, and the locks whose chances are. If the accepted edits no longer make valid tables, they all become undecided. It asks before it loses anything.
 - **Tabs share one review.** Comparing in a second tab replaces the first tab's tables, unasked if no verdict or lock is lost, and only the second can undo it.
 - **Limits:** weights are whole numbers up to 4,000,000,000, where 0 switches an entry off. A chest has up to 20 rolls, and tables nest up to 50 deep. At most 8 paths are listed for an item. With 20 rolls through 50 tables of the largest weights, a refusal freezes the page for about 15 seconds, and the deepest item's sheet for 45.
-- Names are compared exactly, so a renamed table is one removed and one added. An item that only goes from removed tables to new ones, at the same weights, doesn't count as edited. An export leaves out comments, and puts new entries and tables last.
+- Names are compared exactly, so a renamed table is one removed and one added. An item that only goes from removed tables to new ones, at the same weights, doesn't count as edited.
 
 ## The rules, and how they're kept
 
@@ -57,7 +68,7 @@ The rules and their claims are in site/src/rules, with the longer proofs in its 
 | No table rolls on itself | Tables, whether pasted or merged, are let in exactly when they have a chest, and no loop, missing table, table without weight, or nesting past the limit. The fault that's reported is real, so a reported loop is a chain of rolls that comes back to its start. The check always ends. | That the limit is 50, and a fault's wording and line number. |
 | Locked odds don't change | No verdict changes a locked chance, and a refusal changes nothing. A verdict goes through exactly when it leaves valid tables and keeps every lock. Locking adds just the lock that was asked for. Within a review, only unlocking removes a lock. Pasting again keeps each lock or lists it as lost, and only loses one after a yes in a dialog. | What that dialog says, and that it asks again if another tab has changed the review meanwhile. Undo, reload and other tabs. |
 | A refusal gives the path responsible | It lists just the locks that would break, each with the chance that it would have and at least one path. Each path goes from the chest to the item, can be taken before or after the verdict, and has the right weights and chances. The search for them only returns paths whose chance changes, unless the chest's rolls do. | That a list of fewer than 8 adds up to the whole change, though it leaves out a branch whose changes cancel. Which paths a full list has, and their order. The edits that a refusal lists or offers. |
-| Only accepted edits are exported | The edits are exactly the differences between the versions, each listed once with its old and new values. An edit changes only what it names. In the merged tables, what an accepted edit names is as proposed, and all the rest is as it's live, so accepting them all gives the proposal, apart from order. Pasting again never gives an edit a verdict that it didn't have. | Reading and writing the formats, the order of an export, and its summary. That pasting again keeps verdicts, and counts and asks about those that it loses. |
+| Only accepted edits are exported | The edits are exactly the differences between the versions, each listed once with its old and new values. An edit changes only what it names. In the merged tables, what an accepted edit names is as proposed, and all the rest is as it's live, so accepting them all gives the proposal, apart from order. Pasting again never gives an edit a verdict that it didn't have. | Reading and writing the formats, and the summary. That an export reads back as the merged tables, and that a text export changes just the lines that it should, against a model. That pasting again keeps verdicts, and counts and asks about those that it loses. |
 | Every shift is traced | Each row has the item's true chances, and is called unchanged exactly when they're equal. Every shift names at least one edit, and the named edits settle the chance, as described above. A shift is only called edited if one of the item's own weights moved that way, or backfired if one moved the other. | That no edit is named needlessly, against every merge of generated tables. That the shares add up exactly, and belong to the right edits. That those weights are in the chest's own tables, and that no edited item is called a side effect. |
 
 Where the proofs stop:

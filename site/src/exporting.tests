@@ -16,8 +16,7 @@ test "the export has the accepted edits and no others, and the summary says what
   tab.click("Download tables")
   tab.click("Download summary")
   [merged, summary] = tab.downloads() else panic("there should be two downloads")
-  expect (merged.name, merged.text())
-    == ("merged-tables.txt", "chest Box\n  1 Egg\n  3 Coin\n  1 Sword\n")
+  expect (merged.name, merged.text()) == ("merged-tables.txt", "chest Box\n1 Egg\n3 Coin\n1 Sword")
   expect summary.text().lines().filter(line => not line.is_empty()) == [
     "# Loot table review",
     "## Accepted",
@@ -71,5 +70,5 @@ test "an export keeps the live text, and changes just the accepted number" {
   expect download(tab)
     == "# Season 4\nchest Box\n    1 Egg   # published odds\n    10 Coin  # filler"
   expect tab.is_visible("+1") and tab.is_visible("−1")
-  expect tab.has_text(css(".panel"), "3 Coin # filler")
+  expect tab.has_text(css(".panel"), "3 Coin  # filler")
 }

@@ -1,7 +1,7 @@
 // Collects the tables that a format reads, and words what's wrong with them.
 import unicode
 import ../rules/loot { Fault, Loot }
-import ../rules/tables { Rolls, Table, Tables, Target, Weight, max_rolls, max_weight }
+import ../rules/tables { Aspect, Rolls, Table, Tables, Target, Weight, max_rolls, max_weight }
 
 // Lines count from 1.
 pub data Problem { message: Text, line: Int? = none }
@@ -10,13 +10,15 @@ pub fn Problem.text(self) -> Text {
   if @line is some(line) { "Line {line}: {@message}" } else { @message }
 }
 
+// The line that gave each part of each table, counting from 0. A table's heading gives its presence.
+pub type Places = Map<(Text, Aspect), Size>
+
 pub type Builder {
   // The line that's being read, if the format knows it.
   pub line: Int? = none,
   tables: Tables = Map(),
   has_read_rolls: Bool = false,
-  // Where each entry was read. A table's own line has no target.
-  lines: Map<(Text, Target?), Int> = Map(),
+  pub readonly places: Places = Map(),
 }
 
 pub fn Builder.new() -> Builder { Builder {} }
@@ -28,7 +30,7 @@ pub fn Builder.begin_table(edit self, name: Str, is_chest: Bool) fails Problem {
   if @tables.has(name) { fail @problem("There's already a table called {name}.") }
   @has_read_rolls = false
   @tables[name] = Table { rolls: if is_chest { 1 } else { none } }
-  if @line is some(line) { @lines[(name, none)] = line }
+  @note_place(name, :presence)
 }
 
 // `count` is none if what was written isn't a whole number.
@@ -42,6 +44,7 @@ pub fn Builder.set_rolls(edit self, count: Int?) fails Problem {
   @has_read_rolls = true
   @tables[name].rolls =
     Rolls.of(count else 0) else fail @problem("{name} needs from 1 to {max_rolls} rolls.")
+  @note_place(name, :rolls)
 }
 
 // `amount` is none if what was written isn't a whole number.
@@ -58,13 +61,17 @@ pub fn Builder.add_entry(edit self, target: Target, amount: Int?) fails Problem 
   }
 
   @tables[name].entries[target] = weight
-  if @line is some(line) { @lines[(name, target)] = line }
+  @note_place(name, :entry(target))
 }
 
 pub fn Builder.finish(self) -> Loot fails Problem {
   Loot(@tables) catch fault {
     fail Problem { message: fault.text(), line: @line_of(fault) }
   }
+}
+
+fn Builder.note_place(edit self, table: Str, aspect: Aspect) {
+  if @line is some(line) { @places[(table, aspect)] = Size(line - 1) }
 }
 
 fn Builder.current_table(self) -> Text fails Problem {
@@ -110,10 +117,12 @@ fn is_odd_space(char: Char) -> Bool {
 }
 
 fn Builder.line_of(self, fault: Fault) -> Int? {
-  match fault {
-    :no_chest => none
-    :no_weight(table) | :too_deep(table) => @lines.get((table, none))
-    :missing_table(table, missing) => @lines.get((table, Target.table(missing)))
-    :cycle(path) => @lines.get((path[path.size - 2], Target.table(path[0])))
+  place: (Text, Aspect) = match fault {
+    :no_chest => return none
+    :no_weight(table) | :too_deep(table) => (table, :presence)
+    :missing_table(table, missing) => (table, :entry(:table(missing)))
+    :cycle(path) => (path[path.size - 2], :entry(:table(path[0])))
   }
+
+  @places.get(place).map(at => Int(at) + 1)
 }

@@ -1,5 +1,5 @@
 import random
-import ../rules/helpers { Stroke, sketch }
+import ../rules/helpers { Stroke, sketch, tables_of }
 import ../rules/tables { Aspect, Table, Tables }
 import ./plain
 import ./saved
@@ -104,6 +104,12 @@ test "a text export changes just the lines that the accepted edits call for" (
   expect found.before == sources.live
   expect found.text
     == mark + expected_lines(live, proposed, current.merged.tables).join(ending) + ending
+
+  // The lines are the same if the last live one has no end.
+  cut_short = Sources { ..sources, live: sources.live[..sources.live.size - ending.size] }
+  if not cut_short.live.ends_with("\n") {
+    expect Exported(cut_short, current, :text).text.lines() == found.text.lines()
+  }
 }
 
 test "any export reads back as the merged tables, in their order" (
@@ -126,3 +132,33 @@ test "any export reads back as the merged tables, in their order" (
     expect plain.write(found.tables) == plain.write(current.merged.tables)
   }
 }
+
+fn with_all_accepted(live: Str, proposed: Str) -> Text {
+  sources = Sources { live, proposed }
+  Exported(sources, reviewed(sources, []), :text).text
+}
+
+test "new lines come from the proposal, and comment lines outlast their table" {
+  live =
+    "chest Box  # shop\n  3 Coin\n  1 @Old  # ends in May\n\n# Retired soon\ntable Old\n  1 Hat"
+  proposed = "chest Box\n  rolls 2  # event\n  1 @New  # June\n  3 Coin\ntable New\n 1 Egg  # rare"
+  expect with_all_accepted(live, proposed).lines() == [
+    "chest Box  # shop", "  rolls 2  # event", "  3 Coin", "  1 @New  # June", "", "# Retired soon",
+    "", "table New", " 1 Egg  # rare",
+  ]
+}
+
+test "a chest and a table can change places" {
+  expect with_all_accepted(
+    "chest table # a\nrolls 3 # b\n1 Hat\ntable chest # c\n+07 Egg 7 # 7\n",
+    "table table\n1 Hat\nchest chest # d\nrolls 1\n8 Egg 7",
+  ) == "table table # a\n1 Hat\nchest chest # c\n8 Egg 7 # 7\n"
+}
+
+test "new lines from JSON are written as in any other export" {
+  proposed = Notation.json.write(tables_of("Box: 10 Coin, 1 @New; New: 1 Egg, 20 Hat", rolls: 2))
+  expect with_all_accepted("chest Box # shop\n10 Coin", proposed)
+    == "chest Box # shop\n  rolls 2\n10 Coin\n   1 @New\n\ntable New\n   1 Egg\n  20 Hat"
+}
+
+expect with_all_accepted("chest Box\n1 Egg\n\n1 Hat", "chest Box\n1 Egg") == "chest Box\n1 Egg\n\n"

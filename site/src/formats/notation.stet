@@ -18,7 +18,7 @@ pub fn Sources.has(self, text: Str) -> Bool { text == @live or text == @proposed
 
 pub type Reading = valid(Loot) | invalid(Problem)
 
-const byte_order_mark = "\u{feff}"
+pub const byte_order_mark = "\u{feff}"
 
 pub fn Notation.used_in(text: Str) -> Notation {
   if without_mark(text).trim().starts_with("\{") { :json } else { :text }
@@ -38,4 +38,4 @@ pub fn Notation.write(self, all: Tables) -> Text {
   }
 }
 
-fn without_mark(text: Str) -> Str { text.strip_prefix(byte_order_mark) else text }
+pub fn without_mark(text: Str) -> Str { text.strip_prefix(byte_order_mark) else text }

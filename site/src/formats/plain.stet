@@ -7,16 +7,22 @@
 import unicode
 import ../rules/loot { Loot }
 import ../rules/tables { Table, Tables, Target }
-import ./builder { Builder, Problem }
+import ./builder { Builder, Places, Problem }
 
-pub fn read(text: Str) -> Loot fails Problem {
+pub fn read(text: Str) -> Loot fails Problem { read_lines(text).finish() }
+
+pub fn places(valid_text: Str) -> Places {
+  read_lines(valid_text).places catch _ { panic("this text has been read before") }
+}
+
+fn read_lines(text: Str) -> Builder fails Problem {
   var built = Builder()
   for index, line in text.lines() {
     built.line = index + 1
     read_line(edit built, without_comment(line))
   }
 
-  built.finish()
+  built
 }
 
 // A # is only a comment at the start of a line or as a word, so "Potion #9" is a name.

@@ -5,6 +5,7 @@ import extra/code_view
 import extra/diff_view
 import ../formats/exported { Exported }
 import ../formats/notation { Notation }
+import ../formats/patch { ended }
 import ../formats/report
 import ../formats/wording
 import ../session
@@ -42,7 +43,8 @@ pub view ExportScreen() {
     <section class="panel">
       <h3>"From live to merged"</h3>
       if session.current.verdicts.has(:accepted) {
-        <diff_view.Diff path={@file_name} before={@merged.before} after={@merged.text}/>
+        // A last line isn't changed by having another put after it.
+        <diff_view.Diff path={@file_name} before={ended(@merged.before)} after={ended(@merged.text)}/>
       } else {
         <p class="muted">"No edit has been accepted yet, so these are still the live tables."</p>
       }
