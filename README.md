@@ -42,7 +42,7 @@ When the live tables and the export are both text, the export is the live text a
 - A new rolls line follows its heading, a new entry follows its table's last live entry, and a new table goes last, after a blank line. New lines are copied from the proposal, with their indents and end-of-line comments, and get the live text's line ends. The proposal's comment lines aren't copied. If it's JSON, new lines are written afresh.
 - The diff is against the live text as pasted. It doesn't count a missing line end at the very end of either.
 
-Any other export is written afresh, with new entries and tables last, and its diff is against the live tables written the same way.
+Any other export is written afresh, with new entries and tables last, and its diff is against the live tables written the same way. The screen says that it leaves out comments if either version has any.
 
 ## Where the brief was silent
 

@@ -71,4 +71,7 @@ test "an export keeps the live text, and changes just the accepted number" {
     == "# Season 4\nchest Box\n    1 Egg   # published odds\n    10 Coin  # filler"
   expect tab.is_visible("+1") and tab.is_visible("−1")
   expect tab.has_text(css(".panel"), "3 Coin  # filler")
+  expect tab.count(css(".alert")) == 0
+  tab.click("JSON")
+  expect tab.texts(css(".alert")) == ["This export leaves out the comments in the pasted text."]
 }

@@ -162,3 +162,21 @@ test "new lines from JSON are written as in any other export" {
 }
 
 expect with_all_accepted("chest Box\n1 Egg\n\n1 Hat", "chest Box\n1 Egg") == "chest Box\n1 Egg\n\n"
+
+test "an export that's written afresh says so if either version has a comment" {
+  (bare, noted) = ("chest Box\n1 Potion #9", each("#new\nchest Box\n1 Egg", "chest Box\t#\n1 Egg"))
+  as_json = Notation.json.write(tables_of("Box: 1 Potion #9"))
+  cases: List<(Str, Str, Notation, Bool)> = [
+    (noted, bare, :json, true),
+    (bare, noted, :json, true),
+    (as_json, noted, :text, true),
+    (noted, noted, :text, false),
+    (noted, as_json, :text, false),
+    (bare, as_json, :json, false),
+  ]
+
+  for (live, proposed, chosen, expected) in cases {
+    sources = Sources { live, proposed }
+    expect Exported(sources, reviewed(sources, []), chosen).leaves_out_comments == expected
+  }
+}

@@ -19,17 +19,21 @@ fn read_lines(text: Str) -> Builder fails Problem {
   var built = Builder()
   for index, line in text.lines() {
     built.line = index + 1
-    read_line(edit built, without_comment(line))
+    read_line(edit built, cut_comment(line).0)
   }
 
   built
 }
 
-// A # is only a comment at the start of a line or as a word, so "Potion #9" is a name.
-fn without_comment(line: Str) -> Text {
-  if unicode.trim(line).starts_with("#") { return "" }
+pub fn has_comments(text: Str) -> Bool { text.lines().any(line => cut_comment(line).1) }
+
+// Returns the line without any comment, and whether it had one. A # is only a comment at the start
+// of a line or as a word, so "Potion #9" is a name.
+fn cut_comment(line: Str) -> (Text, Bool) {
+  if unicode.trim(line).starts_with("#") { return ("", true) }
   spaced = line.replace("\t", " ") + " "
-  unicode.trim(spaced.cut_text(" # ").0)
+  (before, comment) = spaced.cut_text(" # ")
+  (unicode.trim(before), comment is not none)
 }
 
 fn read_line(edit built: Builder, line: Str) fails Problem {

@@ -1,1 +1,2 @@
 .pair { --code-max-height: 24rem }
+.alert { margin: 0 }

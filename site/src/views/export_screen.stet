@@ -36,6 +36,9 @@ pub view ExportScreen() {
         <Icon name={icons.download}/>"Download tables"
       </button>
     </header>
+    if @merged.leaves_out_comments {
+      <p class="alert warning">"This export leaves out the comments in the pasted text."</p>
+    }
     <div class="pair">
       <code_view.Code text={@merged.text} title={@file_name}/>
       <code_view.Code text={@summary} title="review.md" line_numbers={false} wrap={true}/>
