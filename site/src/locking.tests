@@ -1,5 +1,5 @@
 import test_tabs { css, open_tab }
-import ./steps { rows }
+import ./steps { compare, rows }
 
 with test_tabs
 
@@ -65,4 +65,40 @@ test "a long refusal opens at its heading" {
   for item in ["Dragon Egg", "Snow Owl", "Frost Axe", "Elven Bow"] { tab.click("Lock {item}") }
   tab.click("Accept the rest")
   expect tab.bounding_box(css(".refusal h2")).y >= 0.0
+}
+
+// So many pools, each of which gives an egg half the time.
+fn pools(count: Int) -> Text {
+  List.filled_by(count, at => "table P{at + 1}\n1 Egg\n1 Coin\n").join("")
+}
+
+fn box_of(weights: [Int]) -> Text {
+  "chest Box\n" + List.filled_by(weights.size, at => "{weights[at]} @P{at + 1}\n").join("")
+}
+
+test "eight paths that cancel out don't hide the edit that's responsible" {
+  set_time_limit(2m)
+  tab = open_tab("/")
+  rest = "1 @Gear\n{pools(8)}table Gear\n1 Egg\n"
+  compare(tab, box_of([5; 8]) + rest, box_of([8, 2, 8, 2, 8, 2, 8, 2]) + rest + "1 Sword")
+  tab.click("Lock Egg")
+  tab.click("Accept the rest")
+  expect tab.texts(css(".breach .paths li:last-child .stop")) == ["Box", "Gear", "Egg"]
+  expect tab.texts(css(".path-chance")).sorted()
+    == ["1/41 → 1/82 per roll"]
+      + List<Text>.filled(4, "5/82 → 1/41 per roll")
+      + List<Text>.filled(4, "5/82 → 4/41 per roll")
+  expect tab.texts(css(".breach .edit-number")).last() == "9"
+  expect tab.texts(css(".breach .words")).last() == "Gear: Add Sword at weight 1"
+  expect tab.count(css(".rest")) == 0
+}
+
+test "a last line gives what the listed paths leave of the change" {
+  set_time_limit(2m)
+  tab = open_tab("/")
+  compare(tab, box_of([1; 10]) + pools(10), box_of([1; 10]) + "10 Sword\n" + pools(10))
+  tab.click("Lock Egg")
+  tab.click("Accept edit 1")
+  expect tab.texts(css(".path-chance")) == List<Text>.filled(8, "1/20 → 1/40 per roll")
+  expect tab.texts(css(".rest")) == ["All other paths: −1/20 per roll"]
 }
