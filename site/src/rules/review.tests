@@ -1,4 +1,6 @@
-import ./helpers { Few, Stroke, loot_of, sketch, tables_of }
+import random
+import ./helpers { Few, Stroke, loot_of, sketch, table_of, tables_of }
+import ./tables { Target }
 
 fn review_of(live: Str, proposed: Str) -> Review { Review(loot_of(live), loot_of(proposed)) }
 
@@ -83,5 +85,68 @@ test "every breach names a path to its item" (a: List<Stroke>, b: List<Stroke>, 
         }
       }
     }
+  }
+}
+
+// Six tables with up to 32 paths to the egg, and weights so small that changes often cancel out.
+// `revision` redraws some of the weights, and may change the rolls or turn the links around.
+fn thicket(seed: u32, revision: u32? = none) -> Loot {
+  var dice = random.new(seed), revising = random.new(revision else 0), made = Tables()
+  is_reversed = revision is not none and revising.below(6) == 0
+  for at in 0..6 {
+    var table = table_of("1 Coin")
+    inner = [1, 2, 3, 4, 5].filter(it => if is_reversed and at > 0 { it < at } else { it > at })
+    for target in [Target.item("Egg")] + inner.map(it => Target.table("T{it}")) {
+      table.entries[target] = u16(dice.below(3))
+      if revision is not none and revising.below(4) == 0 {
+        table.entries[target] = u16(revising.below(3))
+      }
+    }
+
+    made["T{at}"] = table
+  }
+
+  made["T0"].rolls = if revision is not none and revising.below(4) == 0 { 2 } else { 1 }
+  Loot(made)
+}
+
+// A slow model: every path from the table to the egg, by the names along it, with its chance.
+fn every_path(version: Loot, name: Str) -> Map<List<Text>, Fraction> {
+  var found = Map<List<Text>, Fraction>()
+  table = version.tables[name]
+  for target, weight in table.entries {
+    picked = Fraction.of(weight, table.total_weight())
+    if target == :item("Egg") { found[[name]] = picked }
+    :table(inner) = target else continue
+    for names, chance in every_path(version, inner) {
+      found[[Text(name)] + names] = picked.times(chance)
+    }
+  }
+
+  found
+}
+
+test "each edited table that moves the item has a changed path listed, if it has one" (
+  seed: u32,
+  revision: u32,
+) {
+  (before, after) = (thicket(seed), thicket(seed, revision: revision))
+  var review = Review(before, after)
+  review.lock("T0", "Egg")
+  some(:locked([breach])) =
+    refusal_of(review, review.positions_of(:undecided), :accepted) else return
+  (was, now) = (every_path(before, "T0"), every_path(after, "T0"))
+  changed = (was.keys() + now.keys()).filter(
+    names => (was.get(names) else fraction.zero) != (now.get(names) else fraction.zero)
+  )
+  listed = breach.paths.map(path => path.steps.map(step => step.table))
+  expect Set.of(listed).size == listed.size
+  for one in review.edits {
+    if before.chance_per_roll(one.table, "Egg") == after.chance_per_roll(one.table, "Egg") {
+      continue
+    }
+
+    through = changed.filter(names => names.has(one.table))
+    expect through.is_empty() or listed.any(names => through.has(names))
   }
 }
