@@ -6,7 +6,7 @@ import ./tables { Tables, Target, entry_in, rolls_in, total_in, weight_in }
 
 part proofs/paths
 
-// Tables that share tables can have millions of paths, so a search stops at this many.
+// Tables that share tables can have millions of paths, so a search for them all stops at this many.
 pub const max_paths = 8
 
 // An entry's weight, out of its table's total.
@@ -79,8 +79,15 @@ pub fn all(before: Loot, after: Loot, chest: Str, item: Str) -> List<DropPath> {
 }
 
 // The paths that account for a change in the item's chance. If the chest's rolls have changed,
-// that's all of them.
-pub fn responsible(before: Loot, after: Loot, chest: Str, item: Str) -> List<DropPath> {
+// that's all of them. However long that makes the list, it has a changed path through each table in
+// `through` that has one.
+pub fn responsible(
+  before: Loot,
+  after: Loot,
+  chest: Str,
+  item: Str,
+  through: [Text] = [],
+) -> List<DropPath> {
   claim every path in result { path.is_real(before.tables, after.tables, chest, item) }
   claim if rolls_in(before.tables, chest) == rolls_in(after.tables, chest) {
     every path in result { path.before != path.after }
@@ -95,7 +102,10 @@ pub fn responsible(before: Loot, after: Loot, chest: Str, item: Str) -> List<Dro
 
   proof versions.same_odds_are_same_chances(before, after, chest, item)
   is_for_changes = before.rolls(chest) == after.rolls(chest)
-  Search { before, after, chest, item, is_for_changes }.run()
+  search = Search { before, after, chest, item, is_for_changes }
+  var found = search.run()
+  search.add_changes_through(through, edit found)
+  found
 }
 
 spec fn Search.wants(self, path: DropPath) -> Bool {
@@ -109,16 +119,15 @@ fn Search.run(self) -> List<DropPath> {
   claim every path in result { @wants(path) }
   claim if @has_something_to_find() { not result.is_empty() }
 
-  start = DropPath {
-    steps: [],
-    before: @before.chance_opened(@chest),
-    after: @after.chance_opened(@chest),
-  }
-
+  start = @start()
   var found = List<DropPath>()
   proof start_is_at_stake(self, start)
   @extend(start, @chest, max_paths, edit found)
   found
+}
+
+fn Search.start(self) -> DropPath {
+  DropPath { steps: [], before: @before.chance_opened(@chest), after: @after.chance_opened(@chest) }
 }
 
 // A branch is only followed if something is at stake in it, so none is a dead end. It stops once
@@ -184,6 +193,65 @@ fn Search.stake(self, path: DropPath, end: Target) -> Fraction {
   stake
 }
 
+// Up to two paths to each place, whose chances don't change in the same proportion. If a way on
+// from there leaves both of those unchanged, it does that for every path, so no third is needed.
+type Samples = Map<Target, List<DropPath>>
+
+spec fn Search.are_samples(self, samples: Samples) -> Bool {
+  every end, kept in samples {
+    every path in kept { path.leads_to(@before.tables, @after.tables, @chest, end) }
+  }
+}
+
+// Unlike `extend`, this also looks in the branches whose changes cancel out.
+fn Search.add_changes_through(self, tables: [Text], edit found: List<DropPath>) {
+  proved require every path in found { @wants(path) }
+  claim every path in found { @wants(path) }
+  claim found.size >= (old found).size
+
+  var ways_in = Samples()
+  for table in tables {
+    if found.any(path => path.is_changed() and path.crosses(table)) { continue }
+    if ways_in.is_empty() { _ = @explore(@start(), :table(@chest), false, edit ways_in) }
+    for way_in in ways_in.get(:table(table)) else [] {
+      var ways_on = Samples()
+      path = @explore(way_in, :table(table), true, edit ways_on) else continue
+      found.push(path)
+      break
+    }
+  }
+}
+
+// Samples the places from the end of a path onward. If it `stops_at_change`, it returns the first
+// changed path to the item.
+fn Search.explore(
+  self,
+  path: DropPath,
+  end: Target,
+  stops_at_change: Bool,
+  edit samples: Samples,
+) -> DropPath? {
+  proved require path.leads_to(@before.tables, @after.tables, @chest, end) and @are_samples(samples)
+  claim @are_samples(samples)
+  claim if result is some(changed) { @wants(changed) }
+
+  if path.before.is_zero() and path.after.is_zero() { return none }
+  if stops_at_change and end == :item(@item) and path.is_changed() { return path }
+  edit kept = samples.get_or_insert(end, [])
+  if kept.size == 2 or kept.any(other => other.changes_like(path)) { return none }
+  kept.push(path)
+  :table(table) = end else return none
+  for step in @steps_in(table) {
+    longer = path.followed_by(step)
+    proof step_leads_on(self, path, step, longer)
+    if @explore(longer, step.target, stops_at_change, edit samples) is some(changed) {
+      return changed
+    }
+  }
+
+  none
+}
+
 // The entries, in either version of a table, that could lead to the item.
 fn Search.steps_in(self, table: Str) -> List<Step> {
   claim every step in result {
@@ -240,6 +308,13 @@ fn DropPath.followed_by(self, step: Step) -> DropPath {
     before: @before.times(chance_of(step.before)),
     after: @after.times(chance_of(step.after)),
   }
+}
+
+fn DropPath.is_changed(self) -> Bool { @before != @after }
+fn DropPath.crosses(self, table: Str) -> Bool { @steps.any(step => step.table == table) }
+
+fn DropPath.changes_like(self, other: DropPath) -> Bool {
+  @before.times(other.after) == @after.times(other.before)
 }
 
 fn chance_of(picked: Pick?) -> Fraction {

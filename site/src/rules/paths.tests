@@ -17,13 +17,26 @@ test "every path is responsible when the rolls change" {
   expect described(responsible(before, after, "Box", "Egg")) == ["Box → Egg: 1/2 to 1/2"]
 }
 
-test "a search of a trillion paths stops at the limit" {
+fn trillion_paths() -> Tables {
   var made = tables_of("Box: 1 @A0, 1 @B0; A40: 1 Egg; B40: 1 Egg")
   for at in 0..40 {
     for side in ["A", "B"] { made["{side}{at}"] = table_of("1 @A{at + 1}, 1 @B{at + 1}") }
   }
 
+  made
+}
+
+test "a search of a trillion paths stops at the limit" {
+  made = trillion_paths()
   expect all(Loot(made), Loot(made), "Box", "Egg").size == 8
+}
+
+test "a search through a table ends, though none of its paths has changed" {
+  var before = trillion_paths(), after = trillion_paths()
+  before["Box"] = table_of("1 @A0, 1 Egg, 2 Hat", rolls: 1)
+  after["Box"] = table_of("1 @A0, 2 Egg, 1 Hat", rolls: 1)
+  expect described(responsible(Loot(before), Loot(after), "Box", "Egg", through: before.keys()))
+    == ["Box → Egg: 1/4 to 1/2"]
 }
 
 test "the paths add up to the chance, and to its change" (a: List<Stroke>, b: List<Stroke>) {

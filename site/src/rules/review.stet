@@ -12,11 +12,21 @@ pub Verdict is Json
 pub data Lock { chest: Text, item: Text, chance: Fraction }
 
 // A lock that a decision would break, with the chance and the rolls that it would have left.
-pub data Breach { lock: Lock, chance: Fraction, rolls: Size, paths: List<DropPath> }
+pub data Breach {
+  lock: Lock,
+  chance: Fraction,
+  rolls: Size,
+  // The tables with a refused edit, where one roll would give the item a different chance.
+  shifted: List<Text>,
+  paths: List<DropPath>,
+}
 
 pub fn Breach.tables_crossed(self) -> List<Text> {
   @paths.flat_map(path => path.steps.map(step => step.table))
 }
+
+// The refused edits to these tables are the ones to show.
+pub fn Breach.tables_to_blame(self) -> List<Text> { @tables_crossed() + @shifted }
 
 // The lock is really broken, and the breach has the new chance, the new rolls and a real path or
 // more.
@@ -182,7 +192,8 @@ pub fn Review.decide(edit self, positions: [Size], verdict: Verdict) fails Refus
 
   verdicts = @verdicts_after(positions, verdict)
   merged = @merge(verdicts) catch fault { fail Refusal.invalid(fault) }
-  broken = breaches(@locks, @merged, merged)
+  edited = positions.filter_map(at => @edits.get(at)?.table)
+  broken = breaches(@locks, @merged, merged, Set.of(edited).keys())
   if not broken.is_empty() { fail Refusal.locked(broken) }
   (@verdicts, @merged) = (verdicts, merged)
 }
@@ -209,7 +220,7 @@ spec fn are_breaches(broken: [Breach], locks: [Lock], before: Loot, after: Loot)
     and every breach in broken { breach.is_true_of(before, after) }
 }
 
-fn breaches(locks: [Lock], before: Loot, after: Loot) -> List<Breach> {
+fn breaches(locks: [Lock], before: Loot, after: Loot, edited: [Text]) -> List<Breach> {
   proved require every lock in locks { lock.is_kept_in(before) }
 
   // A lock only gets in the way of a decision that would really change its odds.
@@ -220,11 +231,15 @@ fn breaches(locks: [Lock], before: Loot, after: Loot) -> List<Breach> {
   var found = List<Breach>()
   for lock in locks {
     if lock.holds_in(after) { continue }
+    shifted = edited.filter(
+      table => before.chance_per_roll(table, lock.item) != after.chance_per_roll(table, lock.item)
+    )
     found.push(Breach {
       lock,
       chance: after.chance_per_chest(lock.chest, lock.item),
       rolls: after.rolls(lock.chest),
-      paths: paths.responsible(before, after, lock.chest, lock.item),
+      shifted,
+      paths: paths.responsible(before, after, lock.chest, lock.item, through: shifted),
     })
   }
 

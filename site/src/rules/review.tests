@@ -146,7 +146,24 @@ test "each edited table that moves the item has a changed path listed, if it has
       continue
     }
 
+    expect breach.tables_to_blame().has(one.table)
     through = changed.filter(names => names.has(one.table))
     expect through.is_empty() or listed.any(names => through.has(names))
   }
+}
+
+// Gear is picked half as often and gives eggs twice as often, so its paths cancel out.
+test "an edited table whose paths cancel out gets one that has changed, if any has" {
+  (gear, expected) =
+    each(("1 Egg, 3 @Pets", "Box → Egg; Box → Gear → Egg"), ("2 Egg, 2 @Pets", "Box → Egg"))
+
+  var review = review_of(
+    "Box: 2 @Gear, 1 Egg, 5 Coin; Gear: 1 Egg, 1 @Pets, 6 Hat; Pets: 1 Egg",
+    "Box: 1 @Gear, 2 Egg, 5 Coin; Gear: {gear}, 4 Hat; Pets: 1 Egg",
+  )
+  review.lock("Box", "Egg")
+  some(:locked([breach])) =
+    refusal_of(review, review.positions_of(:undecided), :accepted) else panic("it wasn't refused")
+  expect breach.paths.map(path => path.text()).join("; ") == expected
+  expect breach.tables_to_blame().has("Gear")
 }

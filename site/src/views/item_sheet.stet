@@ -7,7 +7,7 @@ import ../rules/blame { Blame }
 import ../rules/comparison { Shift }
 import ../rules/fraction { Fraction }
 import ../rules/loot { Loot }
-import ../rules/paths
+import ../rules/paths { max_paths }
 import ../session
 import ./locks { LockButton }
 import ./parts { EditLine, EffectBadge, Gauge }
@@ -42,6 +42,9 @@ pub view ItemSheet(shift: Shift) {
       <p class="muted">"It can't drop from this chest in either version."</p>
     }
     <PathList found={@found}/>
+    if @found.size == max_paths {
+      <small class="muted">"At most {max_paths} paths are listed, so there may be more."</small>
+    }
   </dialog.Sheet>
 }
 

@@ -1,5 +1,5 @@
 // Draws paths from a chest to an item, with each table's pick on the arrow that leaves it.
-import ../rules/paths { DropPath, Pick, Step, max_paths }
+import ../rules/paths { DropPath, Pick, Step }
 
 pub view PathList(found: List<DropPath>) {
   <ul class="paths">
@@ -17,9 +17,6 @@ pub view PathList(found: List<DropPath>) {
       </li>
     }
   </ul>
-  if found.size == max_paths {
-    <small class="muted">"At most {max_paths} paths are listed, so there may be more."</small>
-  }
 }
 
 view Hop(step: Step) {

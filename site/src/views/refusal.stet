@@ -45,7 +45,7 @@ view WayOut(others: List<Size>) {
 
 view BreachReport(breach: Breach, positions: List<Size>) {
   lock = breach.lock
-  crossed = breach.tables_crossed()
+  blamed = breach.tables_to_blame()
   rolls = session.current.merged.rolls(lock.chest)
 
   <div class="breach">
@@ -60,7 +60,7 @@ view BreachReport(breach: Breach, positions: List<Size>) {
     <PathList found={breach.paths}/>
     <ul aria-label="Refused edits to these tables">
       for position in positions {
-        if session.current.edits.get(position) is some(one) and crossed.has(one.table) {
+        if session.current.edits.get(position) is some(one) and blamed.has(one.table) {
           <EditLine position={position}/>
         }
       }
