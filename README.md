@@ -48,7 +48,7 @@ Any other export is written afresh, with new entries and tables last, and its di
 
 - **The chance per chest** is that of getting at least one, over the chest's independent rolls. An entry always rolls once on its table, even if that's a chest with several rolls.
 - **A lock** holds one item in one chest at its *merged* chance when it was locked, even if that's zero. So it also refuses taking back an accepted edit. It holds the chance of at least one, and not how many players get, so a chest that only gives gold can go from 1 roll to 20 with its gold locked.
-- **A refusal** lists up to 8 paths for each lock, and the refused edits to the tables on them. Also, if a table has a refused edit, and one roll on it would give the item a different chance, it lists that table's refused edits, and a changed path through it if there is one. The list may pass 8 for this.
+- **A refusal** lists up to 8 paths for each lock, and the refused edits to the tables on them. Also, if a table has a refused edit, and one roll on it would give the item a different chance, it lists that table's refused edits, and a changed path through it if there is one. The list may pass 8 for this. Whenever the listed paths don't add up to the whole change per roll, a last line gives the rest as an exact fraction.
 - **Edits can be decided together,** all or nothing, since two that cancel out would each be refused alone. A refusal offers such a group if a short search finds one.
 - **An edit is also refused** if the merged tables would have a loop, a missing table, a table with no weight, or no chest.
 - **The edits named for an item** need only settle its chance: with none of them accepted it keeps its live chance, and with all of them it has its proposed one, whatever else is accepted. So an edit is named if accepting it alone, or leaving out it alone, would change that chance. One that only matters when just some of the named ones are accepted may not be named itself. For a new or removed table inside the chest, the entry that rolls on it is named. So in the sample, the edit that adds Winter Festival marks no row. Locks don't rely on these names.

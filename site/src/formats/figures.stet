@@ -31,6 +31,11 @@ pub fn points(amount: Fraction) -> Text {
   "{signed_hundredths(amount.numerator, amount.denominator)} pts"
 }
 
+// A difference of two chances, as an exact fraction.
+pub fn signed(amount: Fraction) -> Text {
+  if amount.sign() > 0 { "+{amount.text()}" } else { amount.text().replace("-", "−") }
+}
+
 // How much likelier or rarer something has become, compared with what it was.
 pub fn change(before: Fraction, after: Fraction) -> Text {
   claim never uses Fraction.new

@@ -13,6 +13,7 @@ test "a chance is written in each style" {
 }
 
 expect points(Fraction.of(-1, 40)) == "−2.50 pts"
+expect (signed(Fraction.of(-1, 40)), signed(Fraction.of(3, 40))) == ("−1/40", "+3/40")
 expect change(Fraction.of(1, 4), Fraction.of(1, 5)) == "−20.00%"
 expect change(Fraction.of(1, 5), Fraction.of(1, 2)) == "+150.00%"
 expect change(fraction.zero, fraction.one) == "new"

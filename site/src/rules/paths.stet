@@ -108,6 +108,52 @@ pub fn responsible(
   found
 }
 
+// What the listed paths leave of the change in the item's chance per roll.
+pub fn rest(before: Loot, after: Loot, chest: Str, item: Str, listed: [DropPath]) -> Fraction {
+  claim is_rest(result, listed, before, after, chest, item)
+
+  was = before.chance_opened(chest).times(before.chance_per_roll(chest, item))
+  now = after.chance_opened(chest).times(after.chance_per_roll(chest, item))
+  var left = now.minus(was)
+  for at, path in listed {
+    invariant is_rest(left, listed[..at], before, after, chest, item)
+
+    left = left.minus(path.after.minus(path.before))
+  }
+
+  left
+}
+
+// The rest and the listed paths' changes add up exactly to the whole change per roll.
+pub spec fn is_rest(
+  left: Fraction,
+  listed: [DropPath],
+  before: Loot,
+  after: Loot,
+  chest: Str,
+  item: Str,
+) -> Bool {
+  whole = difference(per_roll(after, chest, item), per_roll(before, chest, item))
+  (top, bottom) = less_changes(whole, listed)
+  bottom > 0 and left.equals(top, bottom)
+}
+
+// These fractions are a top and a bottom. A version that doesn't have the chest gives nothing.
+spec fn per_roll(version: Loot, chest: Str, item: Str) -> (Int, Int) {
+  held = if rolls_in(version.tables, chest) > 0 { version.held(:table(chest), item) } else { 0 }
+  (held, version.tickets(:table(chest)))
+}
+
+spec fn less_changes(whole: (Int, Int), listed: [DropPath]) -> (Int, Int) {
+  last = listed.last() else return whole
+  (was, now) = ((last.before.top(), last.before.bottom()), (last.after.top(), last.after.bottom()))
+  difference(less_changes(whole, listed[..listed.size - 1]), difference(now, was))
+}
+
+spec fn difference(a: (Int, Int), b: (Int, Int)) -> (Int, Int) {
+  (a.0 * b.1 - b.0 * a.1, a.1 * b.1)
+}
+
 spec fn Search.wants(self, path: DropPath) -> Bool {
   opaque
 

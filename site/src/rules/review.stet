@@ -19,6 +19,8 @@ pub data Breach {
   // The tables with a refused edit, where one roll would give the item a different chance.
   shifted: List<Text>,
   paths: List<DropPath>,
+  // What those paths leave of the change per roll.
+  rest: Fraction,
 }
 
 pub fn Breach.tables_crossed(self) -> List<Text> {
@@ -29,7 +31,7 @@ pub fn Breach.tables_crossed(self) -> List<Text> {
 pub fn Breach.tables_to_blame(self) -> List<Text> { @tables_crossed() + @shifted }
 
 // The lock is really broken, and the breach has the new chance, the new rolls and a real path or
-// more.
+// more, which add up with its rest to the change per roll.
 spec fn Breach.is_true_of(self, before: Loot, after: Loot) -> Bool {
   opaque
 
@@ -37,6 +39,7 @@ spec fn Breach.is_true_of(self, before: Loot, after: Loot) -> Bool {
     and after.is_chance_per_chest(@lock.chest, @lock.item, @chance)
     and @rolls == rolls_in(after.tables, @lock.chest)
     and not @paths.is_empty()
+    and paths.is_rest(@rest, @paths, before, after, @lock.chest, @lock.item)
     and every path in @paths {
       path.is_real(before.tables, after.tables, @lock.chest, @lock.item)
     }
@@ -234,12 +237,14 @@ fn breaches(locks: [Lock], before: Loot, after: Loot, edited: [Text]) -> List<Br
     shifted = edited.filter(
       table => before.chance_per_roll(table, lock.item) != after.chance_per_roll(table, lock.item)
     )
+    listed = paths.responsible(before, after, lock.chest, lock.item, through: shifted)
     found.push(Breach {
       lock,
       chance: after.chance_per_chest(lock.chest, lock.item),
       rolls: after.rolls(lock.chest),
       shifted,
-      paths: paths.responsible(before, after, lock.chest, lock.item, through: shifted),
+      paths: listed,
+      rest: paths.rest(before, after, lock.chest, lock.item, listed),
     })
   }
 

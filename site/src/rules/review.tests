@@ -126,7 +126,7 @@ fn every_path(version: Loot, name: Str) -> Map<List<Text>, Fraction> {
   found
 }
 
-test "each edited table that moves the item has a changed path listed, if it has one" (
+test "a refusal adds up, and has a changed path through each edited table that moves the item" (
   seed: u32,
   revision: u32,
 ) {
@@ -141,6 +141,8 @@ test "each edited table that moves the item has a changed path listed, if it has
   )
   listed = breach.paths.map(path => path.steps.map(step => step.table))
   expect Set.of(listed).size == listed.size
+  expect fraction.sum(breach.paths.map(path => path.after.minus(path.before)) + [breach.rest])
+    == fraction.sum(now.values()).minus(fraction.sum(was.values()))
   for one in review.edits {
     if before.chance_per_roll(one.table, "Egg") == after.chance_per_roll(one.table, "Egg") {
       continue
@@ -166,4 +168,11 @@ test "an edited table whose paths cancel out gets one that has changed, if any h
     refusal_of(review, review.positions_of(:undecided), :accepted) else panic("it wasn't refused")
   expect breach.paths.map(path => path.text()).join("; ") == expected
   expect breach.tables_to_blame().has("Gear")
+}
+
+test "a chest that's no longer opened loses all of its chance per roll" {
+  var review = review_of("Box: 1 Egg, 3 Hat; Bag: 1 Hat", "Bag: 1 Hat; Box: 1 Egg, 3 Hat")
+  review.lock("Box", "Egg")
+  some(:locked([breach])) = refusal_of(review, [0, 1], :accepted) else panic("it wasn't refused")
+  expect breach.paths.map(path => path.after) == [fraction.zero] and breach.rest.is_zero()
 }

@@ -2,6 +2,7 @@
 h2 { display: flex; align-items: center; gap: 0.5rem; outline: none }
 h2 :global(svg) { flex: none; width: 1.5rem; height: 1.5rem; color: var(--rejected) }
 .breach { display: grid; gap: 0.5rem }
+.rest { padding: 0.6rem 0.75rem; border: 1px dashed var(--border); border-radius: 0.5rem }
 footer { justify-content: end }
 footer button { height: auto; white-space: normal }
 

@@ -1,8 +1,9 @@
 // Explains why a decision was refused.
 import icons { Icon }
 import widgets/dialog
-import ../formats/figures { change, percent }
+import ../formats/figures { change, percent, signed }
 import ../formats/wording
+import ../rules/paths { max_paths }
 import ../rules/review { Breach }
 import ../session { Refused }
 import ./parts { EditLine }
@@ -58,6 +59,11 @@ view BreachReport(breach: Breach, positions: List<Size>) {
       <p>"The chest would have {breach.rolls.with_noun("roll", "rolls")} in place of {rolls}."</p>
     }
     <PathList found={breach.paths}/>
+    if not breach.rest.is_zero() {
+      <small class="rest">"All other paths: {signed(breach.rest)} per roll"</small>
+    } else if breach.paths.size >= max_paths {
+      <small class="muted">"Any other paths add up to no change per roll."</small>
+    }
     <ul aria-label="Refused edits to these tables">
       for position in positions {
         if session.current.edits.get(position) is some(one) and blamed.has(one.table) {
