@@ -1,4 +1,7 @@
 import test_tabs { css, open_tab }
+import ./formats/plain
+import ./rules/helpers { Stroke, sketch }
+import ./rules/tables { Tables }
 import ./steps { compare, rows }
 
 with test_tabs
@@ -21,4 +24,26 @@ test "a chest inside a chest is rolled once, and the page says so" {
   expect tab.count(css(".summary .alert")) == 0
   tab.click("Accept edit 1")
   expect tab.is_visible("1 accepted, 0 rejected, 0 undecided")
+}
+
+// A slow model, which follows every entry that isn't switched off.
+fn can_reach(all: Tables, outer: Str, inner: Str) -> Bool {
+  all[outer].entries.any((target, weight) => {
+    target is :table(name) and weight > 0 and (name == inner or can_reach(all, name, inner))
+  })
+}
+
+test "the page names just the chests of several rolls that either version can reach" {
+  set_time_limit(2m)
+  reached: List<Stroke> = [:link(0, 1, 1), :link(1, 2, 1), :chest(1, 0), :chest(2, 1), :chest(0, 2)]
+  switched_off: List<Stroke> = [:link(0, 3, 0), :chest(3, 1)]
+  (a, b) =
+    each((reached, switched_off), (switched_off, reached), (reached, reached + [:chest(1, 1)]))
+  versions = [sketch(a), sketch(b)]
+  tab = open_tab("/")
+  compare(tab, plain.write(versions[0]), plain.write(versions[1]))
+  for name in ["T0", "T1", "T2", "T3"] {
+    expect tab.texts(css(".summary .alert")).join("").contains(name)
+      == versions.any(all => can_reach(all, "T0", name) and (all[name].rolls else 0) > 1)
+  }
 }
