@@ -46,7 +46,8 @@ Any other export is written afresh, with new entries and tables last, and its di
 
 ## Where the brief was silent
 
-- **The chance per chest** is that of getting at least one, over the chest's independent rolls. An entry always rolls once on its table, even if that's a chest with several rolls.
+- **The chance per chest** is that of getting at least one, over the chest's independent rolls.
+- **A chest inside a chest** is rolled once, like any other table, so a change to its rolls passes the outer chest's locks. When the chest on show can reach another that has several rolls, in the live tables or in the proposed ones, the page names it and says so. An entry that's switched off reaches nothing.
 - **A lock** holds one item in one chest at its *merged* chance when it was locked, even if that's zero. So it also refuses taking back an accepted edit. It holds the chance of at least one, and not how many players get, so a chest that only gives gold can go from 1 roll to 20 with its gold locked.
 - **A refusal** lists up to 8 paths for each lock, and the refused edits to the tables on them. Also, if a table has a refused edit, and one roll on it would give the item a different chance, it lists that table's refused edits, and a changed path through it if there is one. The list may pass 8 for this. Whenever the listed paths don't add up to the whole change per roll, a last line gives the rest as an exact fraction.
 - **Edits can be decided together,** all or nothing, since two that cancel out would each be refused alone. A refusal offers such a group if a short search finds one.

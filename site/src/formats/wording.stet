@@ -49,6 +49,14 @@ pub fn rolls(live: Size, proposed: Size) -> Text {
   }
 }
 
+pub fn rolled_once(chests: [Text]) -> Text {
+  if chests.size == 1 {
+    "{chests[0]} is rolled once here, though it has several rolls when it's opened by itself."
+  } else {
+    "{listed(chests)} are each rolled once here, though they have several rolls when they're opened by themselves."
+  }
+}
+
 pub table verb(verdict: Verdict) -> Str {
   :accepted  => "Accept"
   :rejected  => "Reject"

@@ -23,3 +23,5 @@ test "each kind of edit has a title" {
   expect titles("A: 1 Hat; B: 1 Hat", "B: 1 Hat; A: 1 Hat")
     == ["Make it a chest with 2 rolls", "Stop it being a chest"]
 }
+
+expect rolled_once(["A", "B", "C", "D"]).starts_with("A, B, C and D are each rolled once here, ")

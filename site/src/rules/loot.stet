@@ -419,3 +419,8 @@ pub fn Loot.reach(self, chest: Str) -> Map<Text, Fraction> {
 
   reach
 }
+
+// The other chests that a roll of this one can reach, and that have several rolls of their own.
+pub fn Loot.chests_rolled_once(self, chest: Str) -> List<Text> {
+  @reach(chest).keys().filter(name => name != chest and @rolls(name) > 1)
+}

@@ -29,3 +29,4 @@
 .chest small.found { color: var(--side-effect-ink) }
 
 .summary h2 { font-size: 1.5rem }
+.summary .alert { margin: 0; overflow-wrap: anywhere }

@@ -27,6 +27,9 @@ pub view ChestSummary() {
         " Below is a single roll, where each entry is as wide as its chance."
       </p>
     </hgroup>
+    if not looking.chests_rolled_once.is_empty() {
+      <p class="alert warning">{wording.rolled_once(looking.chests_rolled_once)}</p>
+    }
     <RollDiagram key={looking.chest}/>
   </section>
 }
