@@ -27,7 +27,10 @@ pub live chest = if @chests.has(@chosen_chest) { @chosen_chest } else { @chests[
 pub live shifts_by_chest = Map.of(@chests, name => (name, comparison.compare(@compared, name)))
 
 pub live shifts = @shifts_by_chest[@chest]
-pub live chests_rolled_once = Set.of(@live_loot.chests_rolled_once(@chest) + @proposed_loot.chests_rolled_once(@chest)).keys()
+
+pub live chests_rolled_once =
+  Set.of(@live_loot.chests_rolled_once(@chest) + @proposed_loot.chests_rolled_once(@chest)).keys()
+
 pub live opened = @shifts.first_where(shift => shift.item == @opened_item)
 pub live victims = comparison.victims(@shifts_by_chest.values().flat_map(it => it))
 

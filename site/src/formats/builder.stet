@@ -10,7 +10,8 @@ pub fn Problem.text(self) -> Text {
   if @line is some(line) { "Line {line}: {@message}" } else { @message }
 }
 
-// The line that gave each part of each table, counting from 0. A table's heading gives its presence.
+// The line that gave each part of each table, counting from 0. A table's heading gives its
+// presence.
 pub type Places = Map<(Text, Aspect), Size>
 
 pub type Builder {

@@ -47,7 +47,11 @@ pub view ExportScreen() {
       <h3>"From live to merged"</h3>
       if session.current.verdicts.has(:accepted) {
         // A last line isn't changed by having another put after it.
-        <diff_view.Diff path={@file_name} before={ended(@merged.before)} after={ended(@merged.text)}/>
+        <diff_view.Diff
+          path={@file_name}
+          before={ended(@merged.before)}
+          after={ended(@merged.text)}
+        />
       } else {
         <p class="muted">"No edit has been accepted yet, so these are still the live tables."</p>
       }
