@@ -69,7 +69,7 @@ The rules and their claims are in site/src/rules, with the longer proofs in its 
 | One roll's chances add up to one | They do for every table, and none is negative. A chest's comparison has a row for every item that either version, or any merge, can drop. | That the page draws every row, and that the diagram fills its width. |
 | No table rolls on itself | Tables, whether pasted or merged, are let in exactly when they have a chest, and no loop, missing table, table without weight, or nesting past the limit. The fault that's reported is real, so a reported loop is a chain of rolls that comes back to its start. The check always ends. | That the limit is 50, and a fault's wording and line number. |
 | Locked odds don't change | No verdict changes a locked chance, and a refusal changes nothing. A verdict goes through exactly when it leaves valid tables and keeps every lock. Locking adds just the lock that was asked for. Within a review, only unlocking removes a lock. Pasting again keeps each lock or lists it as lost, and only loses one after a yes in a dialog. | What that dialog says, and that it asks again if another tab has changed the review meanwhile. Undo, reload and other tabs. |
-| A refusal gives the path responsible | It lists just the locks that would break, each with the chance that it would have and at least one path. Each path goes from the chest to the item, can be taken before or after the verdict, and has the right weights and chances. The search for them only returns paths whose chance changes, unless the chest's rolls do. | That a list of fewer than 8 adds up to the whole change, though it leaves out a branch whose changes cancel. Which paths a full list has, and their order. The edits that a refusal lists or offers. |
+| A refusal gives the path responsible | It lists just the locks that would break, each with the chance that it would have and at least one path. Each path goes from the chest to the item, can be taken before or after the verdict, and has the right weights and chances. The search for them only returns paths whose chance changes, unless the chest's rolls do. The paths and the rest that's given for the last line add up exactly to the change per roll. | That each edited table that moves the item gets a changed path if it has one, against a list of every path. That no path is listed twice. Which other paths are listed, and their order. The edits that a refusal lists or offers. |
 | Only accepted edits are exported | The edits are exactly the differences between the versions, each listed once with its old and new values. An edit changes only what it names. In the merged tables, what an accepted edit names is as proposed, and all the rest is as it's live, so accepting them all gives the proposal, apart from order. Pasting again never gives an edit a verdict that it didn't have. | Reading and writing the formats, and the summary. That an export reads back as the merged tables, and that a text export changes just the lines that it should, against a model. That pasting again keeps verdicts, and counts and asks about those that it loses. |
 | Every shift is traced | Each row has the item's true chances, and is called unchanged exactly when they're equal. Every shift names at least one edit, and the named edits settle the chance, as described above. A shift is only called edited if one of the item's own weights moved that way, or backfired if one moved the other. | That no edit is named needlessly, against every merge of generated tables. That the shares add up exactly, and belong to the right edits. That those weights are in the chest's own tables, and that no edited item is called a side effect. |
 

@@ -58,6 +58,50 @@ pub spec fn Fraction.equals(self, top: Int, bottom: Int) -> Bool {
 pub spec fn Fraction.top(self) -> Int { @numerator.value() }
 pub spec fn Fraction.bottom(self) -> Int { @denominator.value() }
 
+// Claims do their own sums on these, which are never reduced.
+pub spec data Ratio { top: Int, bottom: Int }
+
+pub spec fn Fraction.ratio(self) -> Ratio { Ratio { top: @top(), bottom: @bottom() } }
+
+pub spec fn Ratio.is_value_of(self, exact: Fraction) -> Bool {
+  opaque
+
+  @bottom > 0 and exact.equals(@top, @bottom)
+}
+
+pub spec fn Ratio.plus(self, other: Ratio) -> Ratio {
+  Ratio { top: @top * other.bottom + other.top * @bottom, bottom: @bottom * other.bottom }
+}
+
+pub spec fn Ratio.minus(self, other: Ratio) -> Ratio {
+  Ratio { top: @top * other.bottom - other.top * @bottom, bottom: @bottom * other.bottom }
+}
+
+// Reducing along the way doesn't change a sum or a difference.
+pub proof fn sums_agree(a: Fraction, a_ratio: Ratio, b: Fraction, b_ratio: Ratio, total: Fraction) {
+  require a_ratio.is_value_of(a) and b_ratio.is_value_of(b)
+  require a.ratio().plus(b.ratio()).is_value_of(total)
+
+  claim a_ratio.plus(b_ratio).is_value_of(total)
+
+  equal_ratios_agree(total, a.ratio().plus(b.ratio()), a_ratio.plus(b_ratio))
+}
+
+pub proof fn differences_agree(
+  a: Fraction,
+  a_ratio: Ratio,
+  b: Fraction,
+  b_ratio: Ratio,
+  left: Fraction,
+) {
+  require a_ratio.is_value_of(a) and b_ratio.is_value_of(b)
+  require a.ratio().minus(b.ratio()).is_value_of(left)
+
+  claim a_ratio.minus(b_ratio).is_value_of(left)
+
+  equal_ratios_agree(left, a.ratio().minus(b.ratio()), a_ratio.minus(b_ratio))
+}
+
 pub fn Fraction.new(top: Integer, bottom: Integer) -> Fraction {
   proved require bottom.value() > 0
   claim result.equals(top.value(), bottom.value())

@@ -1,5 +1,5 @@
 // The paths from a chest to an item, with their chances in two versions of the tables.
-import ./fraction { Fraction }
+import ./fraction { Fraction, Ratio }
 import ./loot { Loot }
 import ./proofs/versions
 import ./tables { Tables, Target, entry_in, rolls_in, total_in, weight_in }
@@ -112,16 +112,39 @@ pub fn responsible(
 pub fn rest(before: Loot, after: Loot, chest: Str, item: Str, listed: [DropPath]) -> Fraction {
   claim is_rest(result, listed, before, after, chest, item)
 
-  was = before.chance_opened(chest).times(before.chance_per_roll(chest, item))
-  now = after.chance_opened(chest).times(after.chance_per_roll(chest, item))
-  var left = now.minus(was)
-  for at, path in listed {
-    invariant is_rest(left, listed[..at], before, after, chest, item)
-
-    left = left.minus(path.after.minus(path.before))
-  }
-
+  (was, now) = (chance_in(before, chest, item), chance_in(after, chest, item))
+  (whole, explained) = (now.minus(was), total_change(listed))
+  left = whole.minus(explained)
+  spec old_ratio = per_roll(before, chest, item)
+  spec new_ratio = per_roll(after, chest, item)
+  proof fraction.differences_agree(now, new_ratio, was, old_ratio, whole)
+  proof fraction.differences_agree(
+    whole,
+    new_ratio.minus(old_ratio),
+    explained,
+    change_along(listed),
+    left,
+  )
   left
+}
+
+fn chance_in(version: Loot, chest: Str, item: Str) -> Fraction {
+  claim per_roll(version, chest, item).is_value_of(result)
+
+  if version.rolls(chest) > 0 { version.chance_per_roll(chest, item) } else { fraction.zero }
+}
+
+// Going by halves keeps most of the sums short, and so quick to reduce.
+fn total_change(listed: [DropPath]) -> Fraction {
+  claim change_along(listed).is_value_of(result)
+
+  if listed.size == 0 { return fraction.zero }
+  if listed.size == 1 { return listed[0].after.minus(listed[0].before) }
+  (front, back) = (listed[..listed.size / 2], listed[listed.size / 2..])
+  (first, second) = (total_change(front), total_change(back))
+  total = first.plus(second)
+  proof fraction.sums_agree(first, change_along(front), second, change_along(back), total)
+  total
 }
 
 // The rest and the listed paths' changes add up exactly to the whole change per roll.
@@ -133,25 +156,23 @@ pub spec fn is_rest(
   chest: Str,
   item: Str,
 ) -> Bool {
-  whole = difference(per_roll(after, chest, item), per_roll(before, chest, item))
-  (top, bottom) = less_changes(whole, listed)
-  bottom > 0 and left.equals(top, bottom)
+  whole = per_roll(after, chest, item).minus(per_roll(before, chest, item))
+  whole.minus(change_along(listed)).is_value_of(left)
 }
 
-// These fractions are a top and a bottom. A version that doesn't have the chest gives nothing.
-spec fn per_roll(version: Loot, chest: Str, item: Str) -> (Int, Int) {
+// A version that doesn't have the chest gives nothing.
+spec fn per_roll(version: Loot, chest: Str, item: Str) -> Ratio {
   held = if rolls_in(version.tables, chest) > 0 { version.held(:table(chest), item) } else { 0 }
-  (held, version.tickets(:table(chest)))
+  Ratio { top: held, bottom: version.tickets(:table(chest)) }
 }
 
-spec fn less_changes(whole: (Int, Int), listed: [DropPath]) -> (Int, Int) {
-  last = listed.last() else return whole
-  (was, now) = ((last.before.top(), last.before.bottom()), (last.after.top(), last.after.bottom()))
-  difference(less_changes(whole, listed[..listed.size - 1]), difference(now, was))
-}
+spec fn change_along(listed: [DropPath]) -> Ratio {
+  if listed.size == 0 { return Ratio { top: 0, bottom: 1 } }
+  if listed.size == 1 {
+    return listed[0].after.ratio().minus(listed[0].before.ratio())
+  }
 
-spec fn difference(a: (Int, Int), b: (Int, Int)) -> (Int, Int) {
-  (a.0 * b.1 - b.0 * a.1, a.1 * b.1)
+  change_along(listed[..listed.size / 2]).plus(change_along(listed[listed.size / 2..]))
 }
 
 spec fn Search.wants(self, path: DropPath) -> Bool {
