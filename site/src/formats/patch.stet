@@ -87,21 +87,15 @@ fn Line.set_first(edit self, characters: AsciiSet, word: Str) {
 
 // Each new table begins with a blank line, which the first can do without if there's one already.
 fn joined(lines: [Line], new_tables: [Text], ending: Str) -> Text {
-  var text = ""
-  for line in lines {
-    text.add(line.text)
-    add_lines(edit text, line.added, ending)
-  }
-
+  text = lines.map(line => followed_by(line.text, line.added, ending)).join("")
   ends_blank = text.lines().last() is some(last) and unicode.trim(last).is_empty()
   first = if ends_blank and not new_tables.is_empty() { 1 } else { 0 }
-  add_lines(edit text, new_tables[first..], ending)
-  text
+  followed_by(text, new_tables[first..], ending)
 }
 
 // If the last line had no end, the new last line has none either.
-fn add_lines(edit text: Text, added: [Text], ending: Str) {
-  if added.is_empty() { return }
+fn followed_by(text: Str, added: [Text], ending: Str) -> Text {
+  if added.is_empty() { return text }
   is_ended = text.is_empty() or text.ends_with("\n")
-  text.add(if is_ended { added.join(ending) + ending } else { ending + added.join(ending) })
+  if is_ended { text + added.join(ending) + ending } else { text + ending + added.join(ending) }
 }
