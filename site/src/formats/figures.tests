@@ -34,3 +34,19 @@ test "a change is the difference over the old chance" (a: u8, b: u8, c: u8, d: u
   relative = after.minus(before).over(before) else panic("it isn't zero")
   expect change(before, after) == points(relative).replace(" pts", "%")
 }
+
+test "a change is a signed figure, or else says in words which way it went" (
+  chance: u16,
+  places: u8,
+  is_near_whole: Bool,
+) {
+  tiny = Fraction.of(Int(chance) + 1, 100_000 * 10.pow(places % 12))
+  part = if is_near_whole { fraction.one.minus(tiny) } else { tiny }
+  (amount, sign, verb) = each((part, "+", "rises"), (fraction.zero.minus(part), "−", "falls"))
+  before = Fraction.of(1, 2)
+  for text in [points(amount), change(before, before.plus(before.times(amount)))] {
+    is_figure = text.starts_with(sign) and text[sign.size].is_digit()
+    expect is_figure
+      or text.starts_with("{verb} by {if is_near_whole { "more" } else { "less" }} than ")
+  }
+}
