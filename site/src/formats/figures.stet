@@ -27,9 +27,7 @@ pub fn Style.chance(self, chance: Fraction) -> Text {
 pub fn percent(chance: Fraction) -> Text { "{hundredths(chance.numerator, chance.denominator)}%" }
 
 // A difference of two chances, in percentage points.
-pub fn points(amount: Fraction) -> Text {
-  "{signed_hundredths(amount.numerator, amount.denominator)} pts"
-}
+pub fn points(amount: Fraction) -> Text { "{movement(amount.numerator, amount.denominator)} pts" }
 
 // A difference of two chances, as an exact fraction.
 pub fn signed(amount: Fraction) -> Text {
@@ -44,7 +42,7 @@ pub fn change(before: Fraction, after: Fraction) -> Text {
   if after.is_zero() { return "gone" }
   if before.is_zero() { return "new" }
   (was, now) = (before.numerator.mul(after.denominator), after.numerator.mul(before.denominator))
-  "{signed_hundredths(now.sub(was), was)}%"
+  "{movement(now.sub(was), was)}%"
 }
 
 fn one_in(chance: Fraction) -> Text {
@@ -56,14 +54,14 @@ fn one_in(chance: Fraction) -> Text {
   if digits == "100" { "1 in <1.01" } else { "1 in {with_point(digits, 2)}" }
 }
 
-fn signed_hundredths(top: Integer, bottom: Integer) -> Text {
-  sign = match top.sign() {
-    1 => "+"
-    -1 => "−"
-    else => ""
-  }
-
-  "{sign}{hundredths(top.abs(), bottom)}"
+// A rise or a fall, in hundredths. A sign before "<" or ">" is hard to read, so those get words.
+fn movement(top: Integer, bottom: Integer) -> Text {
+  if top.is_zero() { return "0" }
+  (sign, verb) = if top.sign() > 0 { ("+", "rises") } else { ("−", "falls") }
+  size = hundredths(top.abs(), bottom)
+  if size.strip_prefix("<") is some(bound) { return "{verb} by less than {bound}" }
+  if size.strip_prefix(">") is some(bound) { return "{verb} by more than {bound}" }
+  "{sign}{size}"
 }
 
 // `top / bottom` times 100, with two places, or as many more as three digits take.

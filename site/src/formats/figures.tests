@@ -24,7 +24,7 @@ expect change(fraction.zero, fraction.zero) == "same"
 test "the changes of a chest at the limits are written at once" {
   before = Fraction.of(1, 3_999_999_979).at_least_once(1000)
   after = Fraction.of(2, 3_999_999_959).at_least_once(1000)
-  for _ in 0..150 { expect change(before, after) == "+>99.99%" }
+  for _ in 0..150 { expect change(before, after) == "rises by more than 99.99%" }
 }
 
 test "a change is the difference over the old chance" (a: u8, b: u8, c: u8, d: u8) {

@@ -30,7 +30,7 @@ section :global(tr:has(.pointed)) { --row-background: color-mix(in srgb, var(--g
 .causes { display: inline-flex; align-items: center; gap: 0.2rem }
 
 .change { display: inline-flex; align-items: center; gap: 0.5rem }
-.change-text { color: var(--ink); font-weight: 600 }
+.change-text { width: max-content; max-width: 7rem; color: var(--ink); font-weight: 600; white-space: normal }
 
 @media (48rem < width <= 86rem) {
   section :global(:is(td, th):not(:first-child)) { padding-inline: 0.35rem }
