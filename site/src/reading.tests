@@ -1,4 +1,5 @@
 import test_tabs { BrowserTab, css, open_tab }
+import ./rules/fraction { Fraction }
 import ./steps { compare, rows }
 
 with test_tabs
@@ -20,4 +21,38 @@ test "a fall that's too small for a figure is put in words" {
   tab.click("Egg")
   expect tab.texts(css(".amount")) == List<Text>.filled(2, "falls by less than 0.000001 pts")
   expect not tab.screen().contains("−<")
+}
+
+// A digit of an exact fraction takes at least 6 by 14 pixels.
+fn has_room_for_every_digit(tab: BrowserTab) -> Bool {
+  (texts, boxes) = (tab.texts(css(".exact")), tab.bounding_boxes(css(".exact")))
+  var has_room = not boxes.is_empty()
+  for at, box in boxes {
+    if box.width * box.height < F64(texts[at].size * 6 * 14) { has_room = false }
+  }
+
+  has_room
+}
+
+test "a sheet shows the whole of a long fraction" {
+  set_time_limit(2m)
+  tab = open_tiny_fall()
+  tab.click("Egg")
+  whole = Fraction.of(1, 4_000_000_977).at_least_once(20)
+  expect tab.texts(css(".exact"))[0] == "{whole.text()} per chest"
+  for width in [1280, 390] {
+    tab.resize(width, 800)
+    expect has_room_for_every_digit(tab)
+  }
+}
+
+test "on a phone, each item takes about three lines" {
+  tab = open_tab("/")
+  tab.resize(390, 800)
+  heights = tab.bounding_boxes(css("tbody tr")).map(box => box.height)
+  expect heights.size == 12 and heights.all(height => height < 105.0)
+  expect rows(tab, ["effect-badge", "live", "proposed", "change-text", "causes", "merged"])[0]
+    == "Phoenix Feather | Backfired | 17.60% | 16.33% | −7.24% | 4 5 | 17.60%"
+  tab.click("Lock Phoenix Feather")
+  expect tab.count(css(".locks li")) == 1
 }
