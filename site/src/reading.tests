@@ -53,6 +53,24 @@ test "on a phone, each item takes about three lines" {
   expect heights.size == 12 and heights.all(height => height < 105.0)
   expect rows(tab, ["effect-badge", "live", "proposed", "change-text", "causes", "merged"])[0]
     == "Phoenix Feather | Backfired | 17.60% | 16.33% | −7.24% | 4 5 | 17.60%"
+  var edge = tab.bounding_box(css("tbody tr:first-child")).x
+  for chance in tab.bounding_boxes(css("tbody tr:first-child .chance")) {
+    expect chance.x > edge
+    edge = chance.x + chance.width
+  }
+
   tab.click("Lock Phoenix Feather")
   expect tab.count(css(".locks li")) == 1
+}
+
+test "a fraction that would fill the sheet says how long it is, and opens in full" {
+  set_time_limit(2m)
+  tab = open_tab("/")
+  text = "chest Box\nrolls 20\n1 @Nest\n3999999999 Coin\ntable Nest\n1 Egg\n3999999999 Coin"
+  compare(tab, text, text)
+  tab.click("Egg")
+  whole = Fraction.of(1, 4_000_000_000).times(Fraction.of(1, 4_000_000_000)).at_least_once(20)
+  expect tab.texts(css("summary")) == List<Text>.filled(3, "All 752 digits per chest")
+  tab.click(css(".version:first-child summary"))
+  expect tab.texts(css(".exact"))[0] == whole.text() and has_room_for_every_digit(tab)
 }

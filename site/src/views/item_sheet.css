@@ -9,7 +9,8 @@ h3 { padding-top: 0.5rem }
 .version p { margin: 0 }
 .label { display: flex; align-items: center; justify-content: space-between; height: 1.9rem; color: var(--muted-foreground) }
 .headline { font-size: 1.6rem; font-weight: 700; line-height: 1.2 }
-.exact { max-height: 5rem; overflow-y: auto; font-size: 0.75rem; color: var(--muted-foreground) }
+.exact { font-size: 0.75rem; color: var(--muted-foreground) }
+details { margin: 0; padding: 0; border: 0; font-size: 0.75rem }
 
 .shares, .other-causes { display: grid; gap: 0.5rem; padding: 0; list-style: none }
 .amount { display: inline-flex; align-items: center; gap: 0.5rem; margin-left: auto; font-variant-numeric: tabular-nums; --gauge-width: 7rem }

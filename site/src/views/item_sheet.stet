@@ -13,6 +13,9 @@ import ./locks { LockButton }
 import ./parts { EditLine, EffectBadge, Gauge }
 import ./path_list { PathList }
 
+// A longer fraction is folded away until it's asked for, since it would bury the rest of the sheet.
+const max_open_fraction = 500
+
 pub view ItemSheet(shift: Shift) {
   live found = paths.all(session.current.live, session.current.proposed, looking.chest, shift.item)
 
@@ -55,11 +58,22 @@ view VersionCard(label: Str, version: Loot, item: Str, children: view()) {
     <div class="label">{label} children()</div>
     <p class="headline">{figures.percent(@chance)}</p>
     <p>{Style.one_in.chance(@chance)}</p>
-    <p class="exact">"{@chance.text()} per chest"</p>
+    <Exact text={@chance.text()} unit="chest"/>
     if version.rolls(looking.chest) > 1 {
-      <p class="exact">"{version.chance_per_roll(looking.chest, item).text()} per roll"</p>
+      <Exact text={version.chance_per_roll(looking.chest, item).text()} unit="roll"/>
     }
   </div>
+}
+
+view Exact(text: Str, unit: Str) {
+  if text.size <= max_open_fraction {
+    <p class="exact">"{text} per {unit}"</p>
+  } else {
+    <details>
+      <summary>"All {(text.size - 1).with_commas()} digits per {unit}"</summary>
+      <p class="exact">{text}</p>
+    </details>
+  }
 }
 
 view Shares(shift: Shift) {
