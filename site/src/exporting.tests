@@ -1,4 +1,4 @@
-import test_tabs { BrowserTab, css, open_tab }
+import test_tabs { BrowserTab, css, open_tab, wait }
 import ./steps { compare, paste_over }
 
 with test_tabs
@@ -74,4 +74,18 @@ test "an export keeps the live text, and changes just the accepted number" {
   expect tab.count(css(".alert")) == 0
   tab.click("JSON")
   expect tab.texts(css(".alert")) == ["This export leaves out the comments in the pasted text."]
+}
+
+test "a file keeps its Windows line ends" {
+  set_time_limit(2m)
+  tab = open_tab("/")
+  tab.click("Paste")
+  tab.add_file("live.txt", "text/plain", "\u{feff}chest Box # shop\r\n1 Egg\r\n".bytes)
+  tab.drop_files("Live tables", ["live.txt"])
+  wait(100ms)
+  paste_over(tab, "Proposed tables", "chest Box\n1 Egg\n2 Hat # new")
+  tab.click("Compare")
+  tab.click("Accept edit 1")
+  expect download(tab) == "\u{feff}chest Box # shop\r\n1 Egg\r\n2 Hat # new\r\n"
+  expect tab.is_visible("+1") and tab.is_visible("−0")
 }
