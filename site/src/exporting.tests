@@ -76,7 +76,7 @@ test "an export keeps the live text, and changes just the accepted number" {
   expect tab.texts(css(".alert")) == ["This export leaves out the comments in the pasted text."]
 }
 
-test "a file keeps its Windows line ends" {
+test "a file keeps its byte order mark and its Windows line ends" {
   set_time_limit(2m)
   tab = open_tab("/")
   tab.click("Paste")

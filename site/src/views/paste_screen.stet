@@ -63,7 +63,10 @@ view Source(label: Str, edit text: Text, reading: Reading) {
     restart if running
 
     file = files.first() else return
-    if await Files.read_text(file) is some(contents) {
+
+    // Reading it as text would drop a byte order mark, which an export has to keep.
+    bytes = await Files.read_bytes(file)
+    if copy bytes?.utf8() is some(contents) {
       if await drafts.may_discard([@text]) { @text = contents }
     } else {
       toasts.show("That file couldn't be read as UTF-8 text.", kind: :error)
