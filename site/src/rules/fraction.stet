@@ -83,8 +83,6 @@ pub proof fn sums_agree(a: Fraction, a_ratio: Ratio, b: Fraction, b_ratio: Ratio
   require a.ratio().plus(b.ratio()).is_value_of(total)
 
   claim a_ratio.plus(b_ratio).is_value_of(total)
-
-  equal_ratios_agree(total, a.ratio().plus(b.ratio()), a_ratio.plus(b_ratio))
 }
 
 pub proof fn differences_agree(
@@ -98,8 +96,6 @@ pub proof fn differences_agree(
   require a.ratio().minus(b.ratio()).is_value_of(left)
 
   claim a_ratio.minus(b_ratio).is_value_of(left)
-
-  equal_ratios_agree(left, a.ratio().minus(b.ratio()), a_ratio.minus(b_ratio))
 }
 
 pub fn Fraction.new(top: Integer, bottom: Integer) -> Fraction {

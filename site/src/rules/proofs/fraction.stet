@@ -117,10 +117,3 @@ proof fn multiple_is_no_less(n: Int, factor: Int, multiple: Int) {
 
   claim n <= multiple
 }
-
-proof fn equal_ratios_agree(exact: Fraction, known: Ratio, other: Ratio) {
-  require known.is_value_of(exact) and other.bottom > 0
-  require known.top * other.bottom == other.top * known.bottom
-
-  claim other.is_value_of(exact)
-}
