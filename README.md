@@ -37,7 +37,7 @@ The review is saved in the browser, and verdicts, locks and comparisons can be u
 
 When the live tables and the export are both text, the export is the live text as pasted, with only the accepted edits made.
 
-- A changed weight or count of rolls changes only that number, and a change between chest and table changes that word. Those lines keep their live comments. A rolls line is only added for more than one roll, and only dropped from a chest that becomes a table.
+- A changed weight or count of rolls changes only that number, and a change between chest and table changes that word. Those lines keep their live comments. A live table only gains a rolls line for more than one roll, and only loses one when it stops being a chest.
 - A removed entry loses its line, and a removed table its heading, rolls and entry lines. A line that goes takes its end-of-line comment with it. Blank lines and comment lines always stay.
 - A new rolls line follows its heading, a new entry follows its table's last live entry, and a new table goes last, after a blank line. New lines are copied from the proposal, with their indents and end-of-line comments, and get the live text's line ends. The proposal's comment lines aren't copied. If it's JSON, new lines are written afresh.
 - The diff is against the live text as pasted. It doesn't count a missing line end at the very end of either.
@@ -49,13 +49,13 @@ Any other export is written afresh, with new entries and tables last, and its di
 - **The chance per chest** is that of getting at least one, over the chest's independent rolls.
 - **A chest inside a chest** is rolled once, like any other table, so a change to its rolls passes the outer chest's locks. When the chest on show can reach another that has several rolls, in the live tables or in the proposed ones, the page names it and says so. An entry that's switched off reaches nothing.
 - **A lock** holds one item in one chest at its *merged* chance when it was locked, even if that's zero. So it also refuses taking back an accepted edit. It holds the chance of at least one, and not how many players get, so a chest that only gives gold can go from 1 roll to 20 with its gold locked.
-- **A refusal** lists up to 8 paths for each lock, and the refused edits to the tables on them. Also, if a table has a refused edit, and one roll on it would give the item a different chance, it lists that table's refused edits, and a changed path through it if there is one. The list may pass 8 for this. Whenever the listed paths don't add up to the whole change per roll, a last line gives the rest as an exact fraction.
+- **A refusal** lists up to 8 paths for each lock, and the refused edits to the tables on them. Also, if a table has a refused edit, and one roll on it would give the item a different chance, it lists a changed path through that table if there is one, and the table's refused edits either way. The list may pass 8 for this. Whenever the listed paths don't add up to the whole change per roll, a last line gives the rest as an exact fraction.
 - **Edits can be decided together,** all or nothing, since two that cancel out would each be refused alone. A refusal offers such a group if a short search finds one.
 - **An edit is also refused** if the merged tables would have a loop, a missing table, a table with no weight, or no chest.
 - **The edits named for an item** need only settle its chance: with none of them accepted it keeps its live chance, and with all of them it has its proposed one, whatever else is accepted. So an edit is named if accepting it alone, or leaving out it alone, would change that chance. One that only matters when just some of the named ones are accepted may not be named itself. For a new or removed table inside the chest, the entry that rolls on it is named. So in the sample, the edit that adds Winter Festival marks no row. Locks don't rely on these names.
 - **Edits that interact** share a shift by the formula in [blame.stet](site/src/rules/blame.stet), which doesn't depend on their order. So a share isn't always what that edit would do alone, and a named edit may have none. If one edit adds a sword to a table and another makes that table likelier, the first has the whole share, and the second is listed under *Its chance also depends on*.
 - **Pasting again** keeps the verdicts on edits that are the same, and the locks whose chances are. If the accepted edits no longer make valid tables, they all become undecided. It asks before it loses anything.
-- **Figures.** A change that's too small for a figure is put in words. An item's sheet has each fraction whole, and folds away one of 500 digits or more until it's clicked. The table ends a long one with an ellipsis.
+- **Figures.** A change that's too small for a figure, or just short of 100%, is put in words. An item's sheet has each fraction whole, and folds away one of 500 digits or more until it's clicked. The table ends a long one with an ellipsis.
 - **Tabs share one review.** Comparing in a second tab replaces the first tab's tables, unasked if no verdict or lock is lost, and only the second can undo it.
 - **Limits:** weights are whole numbers up to 4,000,000,000, where 0 switches an entry off. A chest has up to 20 rolls, and tables nest up to 50 deep. An item's sheet lists at most 8 paths. With 20 rolls through 50 tables of the largest weights, a refusal freezes the page for about 15 seconds, and the deepest item's sheet for 45.
 - Names are compared exactly, so a renamed table is one removed and one added. An item that only goes from removed tables to new ones, at the same weights, doesn't count as edited.
