@@ -14,18 +14,22 @@ It's written in Stet, whose pages are experimental, and has only been tried in C
 It opens on a sample.
 
 1. **Paste** the live and the proposed tables, as text or JSON, and press Compare.
-2. **Review** each chest. A *side effect* is an item whose chance changed though its own weights in that chest's tables didn't, and an item has *backfired* if it was only edited one way and went the other. Click an item for its exact fractions, its paths and each edit's share of its shift. Lock the odds that matter, and accept or reject each edit.
+2. **Review** each chest. A *side effect* is an item whose chance changed though its own weights in that chest's tables didn't, and an item has *backfired* if it was only edited one way and went the other. It's *count changed* if its chance stays while its average count per chest moves. Click an item for its exact fractions, its paths and each edit's share of its shift. Lock the chances and averages that matter, and accept or reject each edit.
 3. **Export** the live tables with the accepted edits, and a summary of the review.
 
 ```
 chest Golden Chest  # Players open a chest.
   rolls 3           # It's rolled once unless it says so.
+  always 1 @Armory  # So many more rolls on a table,
+  always 2 Key      # or so many of an item.
   9 Gold Pouch      # A whole weight, and an item.
   1 @Armory         # One roll on another table.
 
 table Armory
   1 Frost Axe
 ```
+
+Only a chest has always lines, anywhere among its lines, and it still needs weighted entries. It has one at most for each item or table, which may be a weighted entry too. A count is at least 1, and a chest's rolls and counts come to 20 at most. Always lines count for loops, missing tables and depth, even in a chest that's inside another. A chest's own rolls are one *kind of roll*, and each always line is another.
 
 A comment runs to the end of its line. It begins at a # that starts the line, or at one that has a space before and after it. So `1 Sword # new` gives Sword, and Potion #9 and C# Manual are names.
 
@@ -37,27 +41,27 @@ The review is saved in the browser, and verdicts, locks and comparisons can be u
 
 When the live tables and the export are both text, the export is the live text as pasted, with only the accepted edits made.
 
-- A changed weight or count of rolls changes only that number, and a change between chest and table changes that word. Those lines keep their live comments. A live table only gains a rolls line for more than one roll, and only loses one when it stops being a chest.
-- A removed entry loses its line, and a removed table its heading, rolls and entry lines. A line that goes takes its end-of-line comment with it. Blank lines and comment lines always stay.
-- A new rolls line follows its heading, a new entry follows its table's last live entry, and a new table goes last, after a blank line. New lines are copied from the proposal, with their indents and end-of-line comments, and get the live text's line ends. The proposal's comment lines aren't copied. If it's JSON, new lines are written afresh.
+- A changed weight, count of rolls or always count changes only that number, and a change between chest and table changes that word. Those lines keep their live comments. A live table only gains a rolls line for more than one roll, and only loses one when it stops being a chest.
+- A removed entry or always line loses its line, and a removed table its heading, rolls, always and entry lines. A line that goes takes its end-of-line comment with it. Blank lines and comment lines always stay.
+- A new rolls line follows its heading, a new entry follows its table's last live entry, and a new table goes last, after a blank line. A new always line follows its chest's last live always line, or else its rolls line, even a new one, or else its heading. New lines are copied from the proposal, with their indents and end-of-line comments, and get the live text's line ends. The proposal's comment lines aren't copied. If it's JSON, new lines are written afresh.
 - The diff is against the live text as pasted. It doesn't count a missing line end at the very end of either.
 
-Any other export is written afresh, with new entries and tables last, and its diff is against the live tables written the same way. The screen says that it leaves out comments if either version has any.
+Any other export is written afresh, with new entries, always lines and tables last, and its diff is against the live tables written the same way. The screen says that it leaves out comments if either version has any.
 
 ## Where the brief was silent
 
-- **The chance per chest** is that of getting at least one, over the chest's independent rolls.
-- **A chest inside a chest** is rolled once, like any other table, so a change to its rolls passes the outer chest's locks. When the chest on show can reach another that has several rolls, in the live tables or in the proposed ones, the page names it and says so. An entry that's switched off reaches nothing.
-- **A lock** holds one item in one chest at its *merged* chance when it was locked, even if that's zero. So it also refuses taking back an accepted edit. It holds the chance of at least one, and not how many players get, so a chest that only gives gold can go from 1 roll to 20 with its gold locked.
-- **A refusal** lists up to 8 paths for each lock, and the refused edits to the tables on them. Also, if a table has a refused edit, and one roll on it would give the item a different chance, it lists a changed path through that table if there is one, and the table's refused edits either way. The list may pass 8 for this. Whenever the listed paths don't add up to the whole change per roll, a last line gives the rest as an exact fraction.
+- **The chance per chest** is that of getting at least one, from all of the chest's independent rolls together. An item's own always line counts as one of its weights, in that chest alone.
+- **A chest inside a chest** is rolled once, like any other table, and without its always lines, so a change to those or to its rolls passes the outer chest's locks. When the chest on show can reach another that has several rolls or an always line, in the live, the proposed or the merged tables, the page names it and says so. An entry that's switched off reaches nothing.
+- **A lock** holds one item in one chest at its *merged* chance, or its merged average, when it was locked, even if that's zero. So it also refuses taking back an accepted edit. The two are set and removed separately, and an average from the item's sheet. A lock on the chance doesn't hold how many players get, so a chest that only gives gold can go from 1 roll to 20 unless its gold's average is locked.
+- **A refusal** goes through each kind of roll that can give the locked item, before or after, and whose count or chance per roll would change. For each it gives both counts, up to 8 paths, and the refused edits to the tables on them. Also, if a table has a refused edit, and one roll on it would give the item a different chance, it lists a changed path through that table if there is one, and the table's refused edits either way. The list may pass 8 for this. Whenever the listed paths don't add up to the whole change per roll, a last line gives the rest as an exact fraction. An always line's edit is only listed under that line. The edits to a table that some of the listed kinds reach are only listed under those.
 - **Edits can be decided together,** all or nothing, since two that cancel out would each be refused alone. A refusal offers such a group if a short search finds one.
-- **An edit is also refused** if the merged tables would have a loop, a missing table, a table with no weight, or no chest.
-- **The edits named for an item** need only settle its chance: with none of them accepted it keeps its live chance, and with all of them it has its proposed one, whatever else is accepted. So an edit is named if accepting it alone, or leaving out it alone, would change that chance. One that only matters when just some of the named ones are accepted may not be named itself. For a new or removed table inside the chest, the entry that rolls on it is named. So in the sample, the edit that adds Winter Festival marks no row. Locks don't rely on these names.
+- **An edit is also refused** if the merged tables would have a loop, a missing table, a table with no weight, no chest, an always line outside a chest, or more than 20 rolls and counts in one.
+- **The edits named for an item** need only settle its chance: with none of them accepted it keeps its live chance, and with all of them it has its proposed one, whatever else is accepted. So an edit is named if accepting it alone, or leaving out it alone, would change that chance. One that only matters when just some of the named ones are accepted may not be named itself. For a new or removed table inside the chest, the entry that rolls on it is named. So in the sample, the edit that adds Winter Festival marks no row. If an item's chance is the same in both versions, the named edits settle its average too. Locks don't rely on these names.
 - **Edits that interact** share a shift by the formula in [blame.stet](site/src/rules/blame.stet), which doesn't depend on their order. So a share isn't always what that edit would do alone, and a named edit may have none. If one edit adds a sword to a table and another makes that table likelier, the first has the whole share, and the second is listed under *Its chance also depends on*.
-- **Pasting again** keeps the verdicts on edits that are the same, and the locks whose chances are. If the accepted edits no longer make valid tables, they all become undecided. It asks before it loses anything.
+- **Pasting again** keeps the verdicts on edits that are the same, and the locks whose chances or averages are. If the accepted edits no longer make valid tables, they all become undecided. It asks before it loses anything.
 - **Figures.** A change that's too small for a figure, or just short of 100%, is put in words. An item's sheet has each fraction whole, and folds away one of 500 digits or more until it's clicked. The table ends a long one with an ellipsis.
 - **Tabs share one review.** Comparing in a second tab replaces the first tab's tables, unasked if no verdict or lock is lost, and only the second can undo it.
-- **Limits:** weights are whole numbers up to 4,000,000,000, where 0 switches an entry off. A chest has up to 20 rolls, and tables nest up to 50 deep. An item's sheet lists at most 8 paths. With 20 rolls through 50 tables of the largest weights, a refusal freezes the page for about 15 seconds, and the deepest item's sheet for 45.
+- **Limits:** weights are whole numbers up to 4,000,000,000, where 0 switches an entry off. Tables nest up to 50 deep. An item's sheet lists at most 8 paths, or one for each kind of roll that gives the item if that's more. With 20 rolls through 50 tables of the largest weights, a refusal freezes the page for about 15 seconds, and the deepest item's sheet for 45.
 - Names are compared exactly, so a renamed table is one removed and one added. An item that only goes from removed tables to new ones, at the same weights, doesn't count as edited.
 
 ## The rules, and how they're kept
