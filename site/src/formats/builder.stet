@@ -65,6 +65,23 @@ pub fn Builder.add_entry(edit self, target: Target, amount: Int?) fails Problem 
   @note_place(name, :entry(target))
 }
 
+// `amount` is none if what was written isn't a whole number.
+pub fn Builder.add_always(edit self, target: Target, amount: Int?) fails Problem {
+  name = @current_table()
+  count = Rolls.of(amount else 0) else fail @problem(
+    "An always line needs a whole count of at least 1, and a chest's rolls and counts come to {max_rolls} at most."
+  )
+  @check_name(target.name())
+  if @tables[name].always.has(target) {
+    fail @problem(
+      "{name} has two always lines for {target.label()}. Give it one, with the counts added up."
+    )
+  }
+
+  @tables[name].always[target] = count
+  @note_place(name, :always(target))
+}
+
 pub fn Builder.finish(self) -> Loot fails Problem {
   Loot(@tables) catch fault {
     fail Problem { message: fault.text(), line: @line_of(fault) }
@@ -118,12 +135,23 @@ fn is_odd_space(char: Char) -> Bool {
 }
 
 fn Builder.line_of(self, fault: Fault) -> Int? {
-  place: (Text, Aspect) = match fault {
+  place = match fault {
     :no_chest => return none
-    :no_weight(table) | :too_deep(table) => (table, :presence)
-    :missing_table(table, missing) => (table, :entry(:table(missing)))
-    :cycle(path) => (path[path.size - 2], :entry(:table(path[0])))
+    :no_weight(table) | :too_deep(table) => @places.get((table, :presence))
+    :missing_table(table, missing) => @place_of_link(table, missing)
+    :cycle(path) => @place_of_link(path[path.size - 2], path[0])
+    :stray_always(table, target) => @places.get((table, :always(target)))
+    :too_many_rolls(table, _) => @last_place_of_count(table)
   }
 
-  @places.get(place).map(at => Int(at) + 1)
+  place.map(at => Int(at) + 1)
+}
+
+fn Builder.place_of_link(self, outer: Str, inner: Str) -> Size? {
+  @places.get((outer, :entry(:table(inner)))) else try @places.get((outer, :always(:table(inner))))
+}
+
+fn Builder.last_place_of_count(self, chest: Str) -> Size? {
+  aspects = [Aspect.rolls] + @tables[chest].always.keys().map(target => Aspect.always(target))
+  aspects.filter_map(aspect => @places.get((chest, aspect))).max()
 }

@@ -19,6 +19,7 @@ fn Typed.text(self, all: Tables) -> Text? {
   words = match aspect {
     :presence => "{if table.rolls is none { "table" } else { "chest" }}{@gap}{@table}"
     :rolls => "rolls{@gap}{try table.rolls}"
+    :always(target) => "always{@gap}{try table.always.get(target)}{@gap}{target.label()}"
     :entry(target) => "{try table.entries.get(target)}{@gap}{target.label()}"
   }
 

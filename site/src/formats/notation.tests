@@ -27,6 +27,35 @@ expect problem_in(chest_with(`{"item": Hat}`)).starts_with("Line 2: ")
 expect problem_in(chest_with(`{"item": "Hat", "weight": 1.5}`))
   == "tables[0].entries[0].weight must be a whole number."
 
+fn chest_always(lines: Str) -> Text {
+  chest_with(`{"item": "Hat", "weight": 2}`)
+    .replace(`"entries"`, `"always": [` + lines + `], "entries"`)
+}
+
+test "JSON has a list of always lines, which is left out when it's empty" {
+  all = tables_of("Box: always 2 Key, 2 Hat")
+  expect tables_in(chest_always(`{"item": "Key", "count": 2}`)) == all
+  expect tables_in(Notation.json.write(all)) == all
+  expect tables_in(chest_always("")) == tables_of("Box: 2 Hat")
+  expect not Notation.json.write(tables_of("Box: 2 Hat")).contains("always")
+}
+
+test "JSON's always lines keep the same rules" {
+  key = `{"item": "Key", "count": 1}`
+  (text, start) = each(
+    (chest_always(`{"table": "Box", "count": 1}`), "Box rolls on itself"),
+    (chest_always(key).replace(`"rolls": 1,`, ""), "Only a chest has always lines"),
+    (chest_always(`{"item": "Key", "count": 0}`), "An always line needs a whole count"),
+    (chest_always("{key}, {key}"), "Box has two always lines for Key"),
+    (chest_always(`{"item": "Key", "count": 20}`), "The rolls and always counts of Box come to 21"),
+    (chest_always(`{"count": 1}`), "Each always line of Box needs either"),
+    (chest_always(`{"item": "Key", "count": 1, "weight": 1}`), "The field “weight”"),
+    (chest_always(`{"item": "A  Key", "count": 1}`), "The name “A  Key”"),
+  )
+
+  expect problem_in(text).starts_with(start)
+}
+
 test "what's written reads back" (strokes: List<Stroke>, written_as: Notation) {
   expect tables_in(written_as.write(sketch(strokes))) == sketch(strokes)
 }

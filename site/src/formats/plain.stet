@@ -2,6 +2,7 @@
 //
 //     chest Golden Chest
 //       rolls 3
+//       always 2 Key   # Besides the rolls.
 //       9 Gold Coins   # An item.
 //       1 @Rare Gear   # A roll on another table.
 import unicode
@@ -37,17 +38,25 @@ fn cut_comment(line: Str) -> (Text, Bool) {
 }
 
 fn read_line(edit built: Builder, line: Str) fails Problem {
-  (word, after) = line.cut(' ')
-  rest = unicode.trim(after else "")
+  (word, rest) = cut_word(line)
   match word {
     "" => {}
     "chest" | "table" => built.begin_table(rest, word == "chest")
     "rolls" => built.set_rolls(rest.to_int())
+    "always" => {
+      (count, label) = cut_word(rest)
+      built.add_always(target_of(label), count.to_int())
+    }
     _ if word.bytes.any(byte => byte.is_digit()) => built.add_entry(target_of(rest), word.to_int())
     else => fail built.problem(
-      "A line begins with “chest”, “table”, “rolls” or a weight, and not “{word}”."
+      "A line begins with “chest”, “table”, “rolls”, “always” or a weight, and not “{word}”."
     )
   }
+}
+
+fn cut_word(line: Str) -> (Str, Str) {
+  (word, after) = line.cut(' ')
+  (word, unicode.trim(after else ""))
 }
 
 fn target_of(label: Str) -> Target {
@@ -63,6 +72,7 @@ fn write_table(name: Text, table: Table) -> Text {
     some(rolls) => "chest {name}\n  rolls {rolls}\n"
   }
 
+  for target, count in table.always { text.add("  always {count} {target.label()}\n") }
   width = "{table.entries.values().max() else 0}".size
   for target, weight in table.entries {
     text.add("  {"{weight}".pad_start(width)} {target.label()}\n")

@@ -29,6 +29,44 @@ test "each mistake is explained, with its line" {
   expect problem_in(text) == message
 }
 
+test "an always line can come anywhere in its chest, and its target can be an entry too" {
+  text = "chest A\nalways\t2  Key 7 # a\n1 Key 7\nrolls 17\nalways 1 @ B\ntable B\n1 Egg"
+  expect read(text).tables
+    == tables_of("A: always 2 Key 7, always 1 @B, 1 Key 7; B: 1 Egg", rolls: 17)
+}
+
+test "each mistake in an always line is explained, with its line" {
+  too_many = "The rolls and always counts of Box come to 21, and the most is 20."
+  (lines, message) = each(
+    ("always 1 @Box\n1 Coin", "Line 2: Box rolls on itself: Box → Box."),
+    (
+      "always 1 @Rare\n1 Coin\ntable Rare\n1 @Box",
+      "Line 5: Box rolls on itself: Box → Rare → Box.",
+    ),
+    ("1 Coin\nalways 1 @Rare", "Line 3: Box rolls on Rare, which doesn't exist."),
+    (
+      "1 Coin\ntable A\n1 Hat\nalways 1 Key",
+      "Line 5: Only a chest has always lines, and A is a table.",
+    ),
+    (
+      "always 1 Key\nalways 2 Key\n1 Coin",
+      "Line 3: Box has two always lines for Key. Give it one, with the counts added up.",
+    ),
+    ("always 1 Key", "Line 1: Box has no entry with any weight."),
+    ("always 1\n1 Coin", "Line 2: A name is missing."),
+    ("rolls 18\nalways 3 Key\n1 Coin", "Line 3: {too_many}"),
+    ("always 3 Key\n1 Coin\nrolls 18", "Line 4: {too_many}"),
+    ("always 20 Key\n1 Coin", "Line 2: {too_many}"),
+  )
+
+  expect problem_in("chest Box\n{lines}") == message
+}
+
+test "a count is a whole number within the limit" {
+  expect problem_in("chest A\n1 Hat\nalways {each("0", "-1", "1.5", "21", "")} Key")
+    == "Line 3: An always line needs a whole count of at least 1, and a chest's rolls and counts come to 20 at most."
+}
+
 expect problem_in("chest A\nHat 5").starts_with("Line 2: A line begins with")
 expect problem_in("chest A\n1 Hat\n2 Hat").starts_with("Line 3: A lists Hat twice.")
 expect problem_in("chest A\n4000000000 Hat") == "none"

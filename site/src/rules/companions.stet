@@ -36,6 +36,7 @@ fn tables_in(refusal: Refusal) -> List<Text> {
   match refusal {
     :invalid(:no_chest) => []
     :invalid(:no_weight(table)) | :invalid(:too_deep(table)) => [table]
+    :invalid(:stray_always(table, _)) | :invalid(:too_many_rolls(table, _)) => [table]
     :invalid(:missing_table(table, missing)) => [table, missing]
     :invalid(:cycle(path)) => path
     :locked(breaches) => breaches.flat_map(breach => breach.tables_crossed())

@@ -1,13 +1,19 @@
 import ./loot { Loot }
 import ./tables { Rolls, Table, Tables, Target, Weight }
 
-// Builds a table from entries such as "3 Coin, 1 @Gear".
+// Builds a table from lines such as "always 2 Key, 3 Coin, 1 @Gear".
 pub fn table_of(entries: Str, rolls: Rolls? = none) -> Table {
   var table = Table { rolls }
   for entry in entries.split(',') {
-    (digits, some(name)) = entry.trim().cut(' ') else panic("an entry has a name")
+    always = entry.trim().strip_prefix("always ")
+    (digits, some(name)) = (always else entry.trim()).cut(' ') else panic("an entry has a name")
     target: Target = if name.strip_prefix("@") is some(inner) { :table(inner) } else { :item(name) }
-    table.entries[target] = Weight(digits.to_int() else panic("an entry has a weight"))
+    number = digits.to_int() else panic("an entry has a number")
+    if always is none {
+      table.entries[target] = Weight(number)
+    } else {
+      table.always[target] = Rolls(number)
+    }
   }
 
   table

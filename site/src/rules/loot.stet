@@ -3,7 +3,9 @@ import big
 import ./fraction { Fraction }
 import ./odds { Choice, Odds, is_mix, mix }
 import ./proofs/versions
-import ./tables { Table, Tables, Target, rolls_in, total_in, weight_in }
+import ./tables {
+  Table, Tables, Target, always_in, max_rolls, rolls_in, total_in, total_rolls_in, weight_in,
+}
 
 part proofs/loot
 
@@ -16,6 +18,8 @@ pub type Fault =
   | missing_table(table: Text, missing: Text)
   | cycle(path: List<Text>)
   | too_deep(table: Text)
+  | stray_always(table: Text, target: Target)
+  | too_many_rolls(table: Text, total: Int)
 
 pub fn Fault.text(self) -> Text {
   match self {
@@ -24,6 +28,9 @@ pub fn Fault.text(self) -> Text {
     :missing_table(table, missing) => "{table} rolls on {missing}, which doesn't exist."
     :cycle(path) => "{path[0]} rolls on itself: {path.join(" → ")}."
     :too_deep(table) => "{table} nests more than {max_nesting} tables deep."
+    :stray_always(table, _) => "Only a chest has always lines, and {table} is a table."
+    :too_many_rolls(table, total) =>
+      "The rolls and always counts of {table} come to {total}, and the most is {max_rolls}."
   }
 }
 
@@ -35,6 +42,9 @@ pub spec fn Fault.is_true_of(self, tables: Tables, nesting_limit: Int) -> Bool {
     :missing_table(table, missing) => rolls_on(tables, table, missing) and not tables.has(missing)
     :cycle(path) => path.size >= 2 and path[0] == path[path.size - 1] and is_chain(tables, path)
     :too_deep(table) => tables.has(table) and nests_deeper(tables, table, nesting_limit)
+    :stray_always(table, target) =>
+      rolls_in(tables, table) == 0 and always_in(tables, table, target) > 0
+    :too_many_rolls(table, total) => total == total_rolls_in(tables, table) and total > 20
   }
 }
 
@@ -43,7 +53,7 @@ pub spec fn is_sound(tables: Tables, nesting_limit: Int) -> Bool {
 }
 
 pub spec fn rolls_on(tables: Tables, outer: Text, inner: Text) -> Bool {
-  tables.get(outer) is some(table) and table.entries.has(:table(inner))
+  tables.get(outer) is some(table) and table.needs(inner)
 }
 
 spec fn is_chain(tables: Tables, path: [Text]) -> Bool {
@@ -59,7 +69,7 @@ spec fn nests_deeper(tables: Tables, name: Text, limit: Int) -> Bool {
   }
 }
 
-// `height` is the most tables that a roll on this one can pass through.
+// `height` is the most tables in a chain of entries and always lines that starts at this one.
 type Solved { odds: Odds, height: Int, choices: ProofOnly<List<Choice>> }
   claim is_mix(@odds, @choices) and @height >= 1
 
@@ -69,9 +79,18 @@ pub type Loot { pub readonly tables: Tables, solved: Map<Text, Solved> }
     @solved.get(name) is some(own) and is_solution(own, table, @solved)
   }
   claim every name, _ in @solved { @tables.has(name) }
+  claim every _, table in @tables { table.rolls is not none or table.always.is_empty() }
+
+spec fn is_solution(own: Solved, table: Table, solved: Map<Text, Solved>) -> Bool {
+  has_choices(own, table, solved) and every name: Text {
+    if table.always.has(:table(name)) {
+      solved.get(name) is some(inner) and inner.height < own.height
+    }
+  }
+}
 
 // There's a choice for each entry, with its weight and the odds of its target.
-spec fn is_solution(own: Solved, table: Table, solved: Map<Text, Solved>) -> Bool {
+spec fn has_choices(own: Solved, table: Table, solved: Map<Text, Solved>) -> Bool {
   own.choices.size == table.entries.size and every at, choice in own.choices {
     choice.weight == table.entries.value_at(at) and match table.entries.key_at(at) {
       :item(item) => choice.odds.is_certain(item)
@@ -195,6 +214,7 @@ pub fn Loot.new(tables: Tables, nesting_limit: Int = max_nesting) -> Loot fails 
   claim terminates
 
   check_entries(tables)
+  check_always_lines(tables)
   var solved = Map<Text, Solved>()
   loop {
     invariant are_solutions(solved, tables) and are_heights(solved, tables, nesting_limit)
@@ -243,13 +263,13 @@ spec fn are_heights(solved: Map<Text, Solved>, tables: Tables, limit: Int) -> Bo
 }
 
 spec fn is_waiting(table: Table, solved: Map<Text, Solved>) -> Bool {
-  any inner: Text { table.entries.has(:table(inner)) and not solved.has(inner) }
+  any inner: Text { table.needs(inner) and not solved.has(inner) }
 }
 
 spec fn has_every_inner(tables: Tables) -> Bool {
   every _, table in tables {
     every inner: Text {
-      if table.entries.has(:table(inner)) { tables.has(inner) }
+      if table.needs(inner) { tables.has(inner) }
     }
   }
 }
@@ -265,9 +285,29 @@ fn check_entries(tables: Tables) fails Fault {
 
   for name, table in tables {
     if table.total_weight() == 0 { fail Fault.no_weight(name) }
-    for inner in table.inner_tables() {
+    for inner in table.needed_tables() {
       if not tables.has(inner) { fail Fault.missing_table(name, inner) }
     }
+  }
+}
+
+fn check_always_lines(tables: Tables) fails Fault {
+  claim if fails fault {
+    fault is not :too_deep(_) and fault.is_true_of(tables, max_nesting)
+  }
+
+  claim if succeeds {
+    every name, table in tables {
+      (table.rolls is not none or table.always.is_empty()) and total_rolls_in(tables, name) <= 20
+    }
+  }
+
+  for name, table in tables {
+    if table.rolls is none and not table.always.is_empty() {
+      fail Fault.stray_always(name, table.always.key_at(0))
+    }
+
+    if table.total_rolls() > max_rolls { fail Fault.too_many_rolls(name, table.total_rolls()) }
   }
 }
 
@@ -279,7 +319,7 @@ fn solve(table: Table, solved: Map<Text, Solved>) -> Solved? {
     is_solution(own, table, solved) and is_one_above(own.height, table, solved)
   }
 
-  var choices = List<Choice>(), height = 1
+  var choices = List<Choice>(), height = try height_by_always_lines(table, solved)
   for at in 0..table.entries.size {
     invariant height >= 1 and is_one_above(height, table, solved)
 
@@ -298,10 +338,27 @@ fn solve(table: Table, solved: Map<Text, Solved>) -> Solved? {
   Solved { odds: mix(choices), height, choices: proof_only(choices) }
 }
 
-spec fn is_one_above(height: Int, table: Table, solved: Map<Text, Solved>) -> Bool {
-  height == 1 or any name, inner in solved {
-    table.entries.has(:table(name)) and height == inner.height + 1
+fn height_by_always_lines(table: Table, solved: Map<Text, Solved>) -> Int? {
+  claim if result is some(height) {
+    height >= 1 and is_one_above(height, table, solved) and every name: Text {
+      if table.always.has(:table(name)) {
+        solved.get(name) is some(inner) and inner.height < height
+      }
+    }
+  } else {
+    is_waiting(table, solved)
   }
+
+  var height = 1
+  for target, _ in table.always {
+    if target is :table(name) { height = max(height, (try solved.get(name)).height + 1) }
+  }
+
+  height
+}
+
+spec fn is_one_above(height: Int, table: Table, solved: Map<Text, Solved>) -> Bool {
+  height == 1 or any name, inner in solved { table.needs(name) and height == inner.height + 1 }
 }
 
 // Each unsolved table rolls on an unsolved one, so following them has to come round again.
@@ -325,7 +382,7 @@ fn find_cycle(tables: Tables, solved: Map<Text, Solved>) -> List<Text> {
     start = path.find(name)
     path.push(name)
     if start is some(at) { return path[at..] }
-    candidates = tables[name].inner_tables()
+    candidates = tables[name].needed_tables()
   }
 }
 

@@ -47,6 +47,13 @@ test "tables can nest up to the limit, and stay exact" {
   expect Loot(chain(51)) fails Fault.too_deep("T1")
 }
 
+test "always lines count for depth, even in a chest that's inside another" {
+  var made = chain(50)
+  made["T50"] = table_of("always 1 @Last, 1 Egg", rolls: 1)
+  made["Last"] = table_of("1 Hat")
+  expect Loot(made) fails Fault.too_deep("T1")
+}
+
 // The slow, plain model, which follows every path.
 fn walked_chance(made: Tables, name: Str, item: Str) -> Fraction {
   var sum = fraction.zero

@@ -2,7 +2,8 @@
 
 pub const max_weight = 4_000_000_000
 
-// Each roll multiplies the length of a chest's exact chances, so there has to be a limit.
+// Each roll multiplies the length of a chest's exact chances, so there has to be a limit. It's on
+// the chest's rolls and always counts together.
 pub const max_rolls = 20
 
 // An entry with a weight of zero is switched off.
@@ -13,7 +14,12 @@ pub type Rolls = Int where 1 <= it <= max_rolls
 pub type Target = item(Text) | table(Text)
 
 // A table that has `rolls` is a chest, which players open for that many independent rolls.
-pub data Table { rolls: Rolls? = none, entries: Map<Target, Weight> = Map() }
+// Besides those, they get each target in `always` so many times.
+pub data Table {
+  rolls: Rolls? = none,
+  always: Map<Target, Rolls> = Map(),
+  entries: Map<Target, Weight> = Map(),
+}
 
 pub type Tables = Map<Text, Table>
 
@@ -32,6 +38,10 @@ pub fn Target.label(self) -> Text {
 
 pub fn Table.total_weight(self) -> Int { @entries.values().sum(weight => Int(weight)) }
 
+pub fn Table.total_rolls(self) -> Int {
+  (@rolls else 0) + @always.values().sum(count => Int(count))
+}
+
 pub fn Table.weight_of(self, target: Target) -> Weight { @entries.get(target) else 0 }
 
 // The names of the tables that this one rolls on, including by entries that are switched off.
@@ -41,7 +51,19 @@ pub fn Table.inner_tables(self) -> List<Text> {
   @entries.filter_map((target, _) => if target is :table(name) { some(name) } else { none })
 }
 
+// The same, along with those that its always lines roll on.
+pub fn Table.needed_tables(self) -> List<Text> {
+  claim every name: Text { result.has(name) == @needs(name) }
+
+  @inner_tables()
+    + @always.filter_map((target, _) => if target is :table(name) { some(name) } else { none })
+}
+
 // Claims read the tables through the functions below, which the code doesn't share.
+
+pub spec fn Table.needs(self, name: Text) -> Bool {
+  @entries.has(:table(name)) or @always.has(:table(name))
+}
 
 pub spec fn entry_in(tables: Tables, name: Str, target: Target) -> Weight? {
   if tables.get(name) is some(table) { table.entries.get(target) } else { none }
@@ -63,10 +85,20 @@ pub spec fn rolls_in(tables: Tables, name: Str) -> Int {
   if tables.get(name) is some(table) { table.rolls else 0 } else { 0 }
 }
 
-// The things about a table that can differ between two versions.
-pub type Aspect = presence | rolls | entry(Target)
+pub spec fn always_in(tables: Tables, name: Str, target: Target) -> Int {
+  if tables.get(name) is some(table) { table.always.get(target) else 0 } else { 0 }
+}
 
-// This is none if there's no such table or entry, or for the rolls of a table that isn't a chest.
+// A chest's rolls plus its always counts.
+pub spec fn total_rolls_in(tables: Tables, name: Str) -> Int {
+  table = tables.get(name) else return 0
+  rolls_in(tables, name) + table.always.values().sum(count => Int(count))
+}
+
+// The things about a table that can differ between two versions.
+pub type Aspect = presence | rolls | always(Target) | entry(Target)
+
+// This is none if there's no such table or line, or for the rolls of a table that isn't a chest.
 pub spec fn setting_in(tables: Tables, name: Text, aspect: Aspect) -> Int? {
   if tables.get(name) is some(table) { table.setting(aspect) } else { none }
 }
@@ -75,6 +107,7 @@ pub spec fn Table.setting(self, aspect: Aspect) -> Int? {
   match aspect {
     :presence => 1
     :rolls => Int(try @rolls)
+    :always(target) => Int(try @always.get(target))
     :entry(target) => Int(try @entries.get(target))
   }
 }
@@ -90,6 +123,10 @@ pub proof fn settings_are_everything(a: Tables, b: Tables) {
   prove every name: Text { a.get(name) == b.get(name) } by {
     prove setting_in(a, name, :presence) == setting_in(b, name, :presence)
     prove setting_in(a, name, :rolls) == setting_in(b, name, :rolls)
+    prove every target: Target { always_in(a, name, target) == always_in(b, name, target) } by {
+      prove setting_in(a, name, :always(target)) == setting_in(b, name, :always(target))
+    }
+
     prove every target: Target { entry_in(a, name, target) == entry_in(b, name, target) } by {
       prove setting_in(a, name, :entry(target)) == setting_in(b, name, :entry(target))
     }

@@ -3,6 +3,8 @@ import extra/code_view
 pub const text_example = """
   chest Golden Chest  # Players open a chest.
     rolls 3           # It's rolled once unless it says so.
+    always 1 @Armory  # So many more rolls on a table,
+    always 2 Key      # or so many of an item.
     9 Gold Pouch      # A whole weight, and an item.
     1 @Armory         # One roll on another table.
 
@@ -12,7 +14,9 @@ pub const text_example = """
 
 pub const json_example = """
   \{"tables": [
-    \{"name": "Golden Chest", "rolls": 3, "entries": [
+    \{"name": "Golden Chest", "rolls": 3, "always": [
+      \{"table": "Armory", "count": 1},
+      \{"item": "Key", "count": 2}], "entries": [
       \{"item": "Gold Pouch", "weight": 9},
       \{"table": "Armory", "weight": 1}]},
     \{"name": "Armory", "entries": [
