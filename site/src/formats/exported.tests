@@ -26,11 +26,19 @@ fn Typed.text(self, all: Tables) -> Text? {
   "{@indent}{words}{@tail}"
 }
 
-// A line of rolls can come anywhere in its table, and may be there for just one roll.
+// A line of rolls can come anywhere in its table, and may be there for just one roll. The always
+// lines can come anywhere too, though they keep their order.
 fn typed(all: Tables, seed: u32) -> List<Typed> {
   var dice = random.new(seed), lines = List<Typed>()
   for name, table in all {
     var aspects = table.entries.keys().map(target => Aspect.entry(target))
+    var earliest = 0
+    for target, _ in table.always {
+      at = earliest + dice.below(aspects.size + 1 - earliest)
+      aspects.insert(at, :always(target))
+      earliest = at + 1
+    }
+
     if table.rolls is some(rolls) and rolls + dice.below(2) > 1 {
       aspects.insert(dice.below(aspects.size + 1), :rolls)
     }
@@ -61,6 +69,12 @@ fn expected_lines(live: [Typed], proposed: [Typed], merged: Tables) -> List<Text
       lines.append(texts(added.filter(it => it.aspect == :rolls), merged))
     }
 
+    last_always = own.last_where(it => it is some(:always(_)))
+    if line.aspect
+        == (last_always else some(if own.has(Aspect.rolls) { Aspect.rolls } else { :presence })) {
+      lines.append(texts(added.filter(it => it.aspect is some(:always(_))), merged))
+    }
+
     if at == live.find_last_where(it => it.table == line.table and it.aspect is some(:entry(_))) {
       lines.append(texts(added.filter(it => it.aspect is some(:entry(_))), merged))
     }
@@ -69,7 +83,8 @@ fn expected_lines(live: [Typed], proposed: [Typed], merged: Tables) -> List<Text
   for name in merged.keys().filter(name => live.all(it => it.table != name)) {
     if not (lines.last()?.is_blank() else false) { lines.push("") }
     own = proposed.filter(it => it.table == name and it.aspect is not none)
-    lines.append(texts(own.sorted_by(it => it.aspect is some(:entry(_))), merged))
+    in_order = own.sorted_by(it => (it.aspect is some(:entry(_)), it.aspect is some(:always(_))))
+    lines.append(texts(in_order, merged))
   }
 
   lines
@@ -147,6 +162,33 @@ test "new lines come from the proposal, and comment lines outlast their table" {
     "chest Box  # shop", "  rolls 2  # event", "  3 Coin", "  1 @New  # June", "", "# Retired soon",
     "", "table New", " 1 Egg  # rare",
   ]
+}
+
+test "a recount changes only its number, and a new always line follows the last live one" {
+  live = "chest Box\n  rolls 2\n  always 1 Key  # promised\n  1 Coin\ntable Rare\n  1 Egg"
+  proposed = "chest Box\nalways 1 @Rare # June\nalways 3 Key\nrolls 2\n1 Coin\ntable Rare\n1 Egg"
+  expect with_all_accepted(live, proposed).split('\n').list() == [
+    "chest Box", "  rolls 2", "  always 3 Key  # promised", "always 1 @Rare # June", "  1 Coin",
+    "table Rare", "  1 Egg",
+  ]
+
+  sources = Sources { live, proposed }
+  for chosen in Notation.all {
+    again = Sources { live: Exported(sources, reviewed(sources, []), chosen).text, proposed }
+    expect reviewed(again, []).edits.is_empty()
+  }
+}
+
+test "a first always line follows the rolls line, or else the heading" {
+  (live, rolls, expected) = each(
+    ("1 Coin\nrolls 2\n# end", 2, "1 Coin\nrolls 2\nalways 1 Key\n# end"),
+    ("1 Coin", 2, "rolls 2\nalways 1 Key\n1 Coin"),
+    ("1 Coin", 1, "always 1 Key\n1 Coin"),
+    ("1 Coin\nalways 1 Gem # old\n# end", 1, "1 Coin\nalways 1 Key\n# end"),
+  )
+
+  expect with_all_accepted("chest Box\n{live}", "chest Box\n1 Coin\nalways 1 Key\nrolls {rolls}")
+    == "chest Box\n{expected}"
 }
 
 test "a chest and a table can change places" {

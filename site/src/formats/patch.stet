@@ -15,7 +15,8 @@ const numerals = ascii_set("+-0123456789")
 // Both texts are valid, and new lines are copied from the proposed one.
 pub fn write(live: Str, proposed: Str, accepted: [Edit]) -> Text {
   (places, new_places) = (plain.places(live), plain.places(proposed))
-  last_entries = last_entries_in(places)
+  last_entries = last_places(places, aspect => aspect is :entry(_))
+  last_always = last_places(places, aspect => aspect is :always(_))
   new_lines = proposed.lines()
   var lines = lines_of(notation.without_mark(live)), new_tables = List<Text>()
   for one in accepted {
@@ -26,6 +27,13 @@ pub fn write(live: Str, proposed: Str, accepted: [Edit]) -> Text {
       :entry(target, _, some(weight)) =>
         lines[places[(name, :entry(target))]].set_first(numerals, "{weight}")
       :entry(target, _, none) => lines[places[(name, :entry(target))]].text = ""
+      :always(target, none, _) => {
+        at = last_always.get(name) else places.get((name, :rolls)) else places[(name, :presence)]
+        lines[at].added.push(new_lines[new_places[(name, :always(target))]])
+      }
+      :always(target, _, some(count)) =>
+        lines[places[(name, :always(target))]].set_first(numerals, "{count}")
+      :always(target, _, none) => lines[places[(name, :always(target))]].text = ""
       :rolls(_, rolls) => {
         heading = places[(name, :presence)]
         lines[heading].set_first(letters, if rolls is none { "table" } else { "chest" })
@@ -64,18 +72,22 @@ fn lines_of(text: Str) -> List<Line> {
   lines
 }
 
-fn last_entries_in(places: Places) -> Map<Text, Size> {
+// Each table's last line of some sort.
+fn last_places(places: Places, is_wanted: fn(Aspect) -> Bool) -> Map<Text, Size> {
   var found = Map<Text, Size>()
   for place, at in places {
-    if place is (name, :entry(_)) { found[name] = at }
+    (name, aspect) = place
+    if is_wanted(aspect) { found[name] = at }
   }
 
   found
 }
 
-// A table's heading, its line of rolls if it has one, and its entries.
+// A table's heading, its line of rolls if it has one, its always lines and its entries.
 fn places_of(places: Places, name: Str, table: Table) -> List<Size> {
-  aspects = [Aspect.presence, :rolls] + table.entries.keys().map(target => Aspect.entry(target))
+  aspects = [Aspect.presence, :rolls]
+    + table.always.keys().map(target => Aspect.always(target))
+    + table.entries.keys().map(target => Aspect.entry(target))
   aspects.filter_map(aspect => places.get((name, aspect)))
 }
 

@@ -20,7 +20,11 @@ pub fn edit_title(one: Edit) -> Text {
     :rolls(some(from), some(to)) => "Change the rolls from {from} to {to}"
     :rolls(none, some(to)) => "Make it a chest with {to.with_noun("roll", "rolls")}"
     :rolls(_, none) => "Stop it being a chest"
-    :add_table(table) => "Add this {kind_of(table)}: {table.entries.map((target, weight) => "{weight} {target.label()}").join(", ")}"
+    :always(target, some(from), some(to)) =>
+      "{if to > from { "Raise" } else { "Lower" }} always {target.label()} from {from} to {to}"
+    :always(target, none, some(to)) => "Add always {to} {target.label()}"
+    :always(target, _, none) => "Remove always {target.label()}"
+    :add_table(table) => "Add this {kind_of(table)}: {lines_of(table).join(", ")}"
     :remove_table(table) => "Remove this {kind_of(table)}"
   }
 }
@@ -29,6 +33,11 @@ pub fn edit_in_table(one: Edit) -> Text { "{one.table}: {edit_title(one)}" }
 
 fn kind_of(table: Table) -> Text {
   if table.rolls is some(rolls) { "chest with {rolls.with_noun("roll", "rolls")}" } else { "table" }
+}
+
+fn lines_of(table: Table) -> List<Text> {
+  table.always.map((target, count) => "always {count} {target.label()}")
+    + table.entries.map((target, weight) => "{weight} {target.label()}")
 }
 
 pub fn headline(shifts: [Shift]) -> Text {

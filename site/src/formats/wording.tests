@@ -24,4 +24,17 @@ test "each kind of edit has a title" {
     == ["Make it a chest with 2 rolls", "Stop it being a chest"]
 }
 
+test "an always line's edits have titles, and a new chest's title has its always lines" {
+  before = "Box: always 1 Key, always 3 Gem, always 1 Hat, 1 Coin"
+  expect titles(before, "Box: always 2 Key, always 2 Gem, always 1 @Rare, 1 Coin")[1..] == [
+    "Raise always Key from 1 to 2",
+    "Lower always Gem from 3 to 2",
+    "Add always 1 @Rare",
+    "Remove always Hat",
+  ]
+
+  expect titles(before, "Bag: always 1 Key, 1 Coin")[0]
+    == "Add this chest with 2 rolls: always 1 Key, 1 Coin"
+}
+
 expect rolled_once(["A", "B", "C", "D"]).starts_with("A, B, C and D are each rolled once here, ")

@@ -40,7 +40,7 @@ pub fn Blame.new(diff: Diff, chest: Str) -> Blame {
       growth = Fraction.of(Int(to else 0) - (from else 0), after.tables[one.table].total_weight())
       if growth.is_zero() { continue }
       levers.push(Lever { position, table: one.table, target, strength: reached.times(growth) })
-    } else if one.table == chest {
+    } else if one.table == chest and one.change is not :always(_, _, _) {
       rolls_edit = position
     }
   }

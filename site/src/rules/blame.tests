@@ -69,8 +69,8 @@ test "the shares add up to the whole shift" (a: List<Stroke>, b: List<Stroke>, i
 // edits should have all that their turn changes, and each should push the way that it would alone.
 test "each share belongs to the right edit" (a: List<Stroke>, b: List<Stroke>) {
   every_table: List<Stroke> = [:link(0, 1, 1), :link(1, 2, 1), :link(2, 3, 1)]
-  start = every_table + a.filter(stroke => stroke is not :chest(_, _))
-  end = start + b.filter(stroke => stroke is not :chest(_, _))
+  start = every_table + a.filter(stroke => stroke is :item(_, _, _) | :link(_, _, _))
+  end = start + b.filter(stroke => stroke is :item(_, _, _) | :link(_, _, _))
   compared = Diff(Loot(sketch(start)), Loot(sketch(end)))
   for item in sketched_items {
     shares = Map.of(Blame(compared, "T0").shares(item), share => (share.position, share.amount))

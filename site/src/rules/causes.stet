@@ -75,7 +75,7 @@ fn Causes.moves(self, version: Loot, one: Edit, item: Str) -> Bool {
       and @reached.has(one.table)
       and not version.is_average(one.table, target, item)
   } else {
-    one.table == @chest and @do_rolls_matter(version, item)
+    one.table == @chest and one.change is not :always(_, _, _) and @do_rolls_matter(version, item)
   }
 }
 

@@ -104,6 +104,10 @@ fn renamed(all: Tables, from: Text) -> Tables {
       changed.entries[:table("Renamed")] = weight
     }
 
+    if changed.always.swap_remove(:table(from)) is some(count) {
+      changed.always[:table("Renamed")] = count
+    }
+
     (if name == from { "Renamed" } else { name }, changed)
   }))
 }

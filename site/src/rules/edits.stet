@@ -1,10 +1,12 @@
 // The differences between two versions, as edits that can be made one at a time.
 import ./tables { Aspect, Rolls, Table, Tables, Target, Weight, setting_in }
 
-// A weight of none means that there's no such entry, and rolls of none that it isn't a chest.
+// A weight or a count of none means that there's no such line, and rolls of none that it isn't a
+// chest.
 pub type Change =
   | entry(target: Target, from: Weight?, to: Weight?)
   | rolls(from: Rolls?, to: Rolls?)
+  | always(target: Target, from: Rolls?, to: Rolls?)
   | add_table(Table)
   | remove_table(Table)
 
@@ -15,6 +17,7 @@ pub spec fn Change.covers(self, aspect: Aspect) -> Bool {
   match self {
     :entry(target, _, _) => aspect == :entry(target)
     :rolls(_, _) => aspect == :rolls
+    :always(target, _, _) => aspect == :always(target)
     :add_table(_) | :remove_table(_) => true
   }
 }
@@ -23,7 +26,7 @@ pub spec fn Change.covers(self, aspect: Aspect) -> Bool {
 pub spec fn Change.settings(self, aspect: Aspect) -> (Int?, Int?) {
   match self {
     :entry(_, from, to) => (from.map(it => Int(it)), to.map(it => Int(it)))
-    :rolls(from, to) => (from.map(it => Int(it)), to.map(it => Int(it)))
+    :rolls(from, to) | :always(_, from, to) => (from.map(it => Int(it)), to.map(it => Int(it)))
     :add_table(table) => (none, table.setting(aspect))
     :remove_table(table) => (table.setting(aspect), none)
   }
@@ -34,6 +37,7 @@ pub spec fn Change.subject(self) -> Aspect {
   match self {
     :entry(target, _, _) => :entry(target)
     :rolls(_, _) => :rolls
+    :always(target, _, _) => :always(target)
     :add_table(_) | :remove_table(_) => :presence
   }
 }
@@ -132,33 +136,26 @@ fn changes(before: Table, after: Table) -> List<Change> {
 
   var found = List<Change>()
   if before.rolls != after.rolls { found.push(:rolls(before.rolls, after.rolls)) }
-  for target, weight in after.entries {
-    invariant found.all_distinct(change => change.subject())
-    invariant before.rolls == after.rolls or lists(found, :rolls)
-    invariant every done: Target {
-      lists(found, :entry(done))
-        == (after.entries.has(done)
-          and not _rest.has(done)
-          and before.entries.get(done) != after.entries.get(done))
-    }
-
-    was = before.entries.get(target)
-    if was != weight { found.push(:entry(target, was, weight)) }
+  for target in differing(before.always, after.always) {
+    found.push(:always(target, before.always.get(target), after.always.get(target)))
   }
 
-  for target, weight in before.entries {
-    invariant found.all_distinct(change => change.subject())
-    invariant before.rolls == after.rolls or lists(found, :rolls)
-    invariant every done: Target {
-      lists(found, :entry(done))
-        == ((after.entries.has(done) or not _rest.has(done))
-          and before.entries.get(done) != after.entries.get(done))
-    }
-
-    if not after.entries.has(target) { found.push(:entry(target, weight, none)) }
+  for target in differing(before.entries, after.entries) {
+    found.push(:entry(target, before.entries.get(target), after.entries.get(target)))
   }
 
   found
+}
+
+// The targets whose lines are new or changed, and then those whose lines have gone.
+fn differing<N: Equal + Copy>(before: Map<Target, N>, after: Map<Target, N>) -> List<Target> {
+  claim result.all_distinct(target => target)
+  claim every target: Target {
+    result.has(target) == (before.get(target) != after.get(target))
+  }
+
+  after.keys().filter(target => before.get(target) != after.get(target))
+    + before.keys().filter(target => not after.has(target))
 }
 
 // What the chosen edits cover is as one of them says, and all the rest is as it was.
@@ -202,6 +199,8 @@ fn apply(edit edited: Tables, one: Edit) {
     :entry(target, _, some(weight)) => edited[one.table].entries[target] = weight
     :entry(target, _, none) => edited[one.table].entries.retain((other, _) => other != target)
     :rolls(_, rolls) => edited[one.table].rolls = rolls
+    :always(target, _, some(count)) => edited[one.table].always[target] = count
+    :always(target, _, none) => edited[one.table].always.retain((other, _) => other != target)
     :add_table(table) => edited[one.table] = table
     :remove_table(_) => edited.retain((name, _) => name != one.table)
   }
@@ -211,7 +210,7 @@ fn apply(edit edited: Tables, one: Edit) {
 pub fn Edit.weights_of(self, target: Target) -> (Weight, Weight) {
   match @change {
     :entry(edited, from, to) if edited == target => (from else 0, to else 0)
-    :entry(_, _, _) | :rolls(_, _) => (0, 0)
+    :entry(_, _, _) | :rolls(_, _) | :always(_, _, _) => (0, 0)
     :add_table(table) => (0, table.weight_of(target))
     :remove_table(table) => (table.weight_of(target), 0)
   }

@@ -13,6 +13,14 @@ test "each difference is an edit of its own" {
   ]
 }
 
+test "each always line is an edit of its own, unless its whole chest is new or removed" {
+  before = tables_of("Box: always 1 Key, always 1 Gem, always 1 Hat, 1 Key")
+  after = tables_of("Box: always 2 Key, always 1 Egg, always 1 Hat, 1 Key")
+  expect between(before, after).map(one => one.change)
+    == [:always(:item("Key"), 1, 2), :always(:item("Egg"), none, 1), :always(:item("Gem"), 1, none)]
+  expect between(before, tables_of("Bag: always 1 Key, 1 Hat")).size == 2
+}
+
 expect between(tables_of("Box: 1 Hat, 2 Coin"), tables_of("Box: 2 Coin, 1 Hat")).is_empty()
 
 test "all the edits together give the proposal" (a: List<Stroke>, b: List<Stroke>) {

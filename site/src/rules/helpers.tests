@@ -37,7 +37,11 @@ pub fn loot_of(text: Str, rolls: Rolls = 1) -> Loot { Loot(tables_of(text, rolls
 pub type Few = Int where 0 <= it <= 3
 
 // One step in making up some tables.
-pub type Stroke = item(Few, Few, u8) | link(Few, Few, u8) | chest(Few, Few)
+pub type Stroke =
+  | item(Few, Few, u8)
+  | link(Few, Few, u8)
+  | chest(Few, Few)
+  | always(at: Few, name: Few, is_table: Bool, is_double: Bool)
 
 // Makes tables that are always valid, of which "T0" is a chest. Links only go one way, and
 // `is_reversed` says which, so that merging two sketches can make a cycle.
@@ -49,15 +53,28 @@ pub fn sketch(strokes: [Stroke], is_reversed: Bool = false) -> Tables {
         made.get_or_insert("T{at}", table_of("1 Dust")).entries[:item("I{item}")] = weight
       :chest(at, more) => made.get_or_insert("T{at}", table_of("1 Dust")).rolls = more + 1
       :link(a, b, weight) if a != b => {
-        (outer, inner) = if (a < b) != (is_reversed and a * b > 0) { (a, b) } else { (b, a) }
+        (outer, inner) = in_order(a, b, is_reversed)
         _ = made.get_or_insert("T{inner}", table_of("1 Dust"))
         made.get_or_insert("T{outer}", table_of("1 Dust")).entries[:table("T{inner}")] = weight
       }
       :link(_, _, _) => {}
+      :always(a, b, is_table, is_double) => {
+        is_link = is_table and a != b
+        (outer, inner) = if is_link { in_order(a, b, is_reversed) } else { (a, b) }
+        if is_link { _ = made.get_or_insert("T{inner}", table_of("1 Dust")) }
+        target: Target = if is_link { :table("T{inner}") } else { :item("I{inner}") }
+        edit chest = made.get_or_insert("T{outer}", table_of("1 Dust"))
+        chest.rolls = chest.rolls else 1
+        chest.always[target] = if is_double { 2 } else { 1 }
+      }
     }
   }
 
   made
+}
+
+fn in_order(a: Few, b: Few, is_reversed: Bool) -> (Few, Few) {
+  if (a < b) != (is_reversed and a * b > 0) { (a, b) } else { (b, a) }
 }
 
 pub const sketched_items: List<Text> = ["Dust", "I0", "I1", "I2", "I3"]

@@ -66,6 +66,23 @@ test "part of a proposal can't make a cycle that neither version has" {
   expect review.merged.tables == review.proposed.tables
 }
 
+test "an always line is refused until the rolls leave room for it" {
+  var review =
+    Review(loot_of("Box: 1 Coin", rolls: 18), loot_of("Box: always 5 Key, 1 Coin", rolls: 2))
+  expect review.decide([1], :accepted) fails Refusal.invalid(:too_many_rolls("Box", 23))
+  review.decide([0], :accepted)
+  review.decide([1], :accepted)
+  expect review.decide([0], :undecided) fails Refusal.invalid(:too_many_rolls("Box", 23))
+}
+
+test "a merge can't leave an always line outside a chest, or without its table" {
+  var review =
+    review_of("Box: 1 Hat; Bag: 1 Hat", "Bag: always 1 @New, 1 Hat; Box: 1 Hat; New: 1 Egg")
+  expect review.decide([1, 3], :accepted) fails Refusal.invalid(:stray_always("Bag", :table("New")))
+  expect review.decide([0, 1], :accepted) fails Refusal.invalid(:missing_table("Bag", "New"))
+  review.decide([0, 1, 3], :accepted)
+}
+
 type Move = decide(List<Few>, Verdict) | lock(Few, Few)
 
 test "every breach names a path to its item" (a: List<Stroke>, b: List<Stroke>, moves: List<Move>) {

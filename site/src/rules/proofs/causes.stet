@@ -24,7 +24,7 @@ spec fn Causes.can_move(self, version: Loot, one: Edit, item: Str) -> Bool {
       and @reached.has(one.table)
       and not version.gives_the_average(one.table, target, item)
   } else {
-    one.table == @chest and @can_rolls_matter(version, item)
+    one.table == @chest and one.change is not :always(_, _, _) and @can_rolls_matter(version, item)
   }
 }
 
