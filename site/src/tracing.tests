@@ -96,3 +96,21 @@ test "a sheet whose item has gone doesn't come back by itself" {
   first.click(css(".chest strong", text: "Nest"))
   expect first.count(css(".version")) == 0
 }
+
+test "a sheet says which kind of roll each path belongs to" {
+  set_time_limit(2m)
+  tab = open_tab("/")
+  pack = "chest Pack\nrolls 3\nalways 1 @Rare\n9 Coin\n1 @Rare\n"
+  rare = "table Rare\n9 Hat\n1 Egg"
+  compare(tab, pack + rare, "{pack}always 2 Egg\n{rare}")
+  tab.click("Egg")
+  expect tab.texts(css(".kind")) == [
+    "The chest's own rolls: 3, before and after",
+    "Guaranteed rolls on Rare: 1, before and after",
+    "Guaranteed Egg: 0 → 2",
+  ]
+
+  expect tab.texts(css(".pick")) == ["1/10", "1/10", "always 1", "1/10", "always 0 → 2"]
+  expect tab.texts(css(".stop")) == ["Pack", "Rare", "Egg", "Pack", "Rare", "Egg", "Pack", "Egg"]
+  expect tab.texts(css(".path-chance")) == ["1/100 per roll", "1/10 per roll", "0 → 1 per roll"]
+}

@@ -3,7 +3,7 @@ import ../rules/comparison { Shift }
 import ../rules/edits { Edit }
 import ../rules/review { Verdict }
 import ../rules/revision { Revision }
-import ../rules/tables { Table }
+import ../rules/tables { Roll, Table }
 
 // People count edits from 1.
 pub fn edit_numbers(positions: [Size]) -> Text {
@@ -56,6 +56,18 @@ pub fn rolls(live: Size, proposed: Size) -> Text {
     _ if live == proposed => "has {live.with_noun("roll", "rolls")}"
     else => "goes from {live.with_noun("roll", "rolls")} to {proposed}"
   }
+}
+
+pub fn roll_name(roll: Roll) -> Text {
+  match roll.always {
+    none => "The chest's own rolls"
+    some(:table(name)) => "Guaranteed rolls on {name}"
+    some(:item(name)) => "Guaranteed {name}"
+  }
+}
+
+pub fn count_change(before: Size, after: Size) -> Text {
+  if before == after { "{before}" } else { "{before} → {after}" }
 }
 
 pub fn rolled_once(chests: [Text]) -> Text {

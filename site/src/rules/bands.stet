@@ -2,7 +2,7 @@
 // band as wide as its chance, inside the band of its table.
 import ./fraction { Fraction }
 import ./loot { Loot }
-import ./tables { Target }
+import ./tables { Roll, Target }
 
 // Past these a band couldn't be seen, so tables stay closed and rare entries share one band.
 const max_depth_drawn = 4
@@ -29,8 +29,8 @@ pub fn lay_out(before: Loot, after: Loot, chest: Str) -> List<Band> {
   whole = Band {
     content: :open_table(chest),
     depth: -1,
-    before: Span { left: 0.0, chance: before.chance_opened(chest) },
-    after: Span { left: 0.0, chance: after.chance_opened(chest) },
+    before: Span { left: 0.0, chance: before.chance_made(Roll { chest }) },
+    after: Span { left: 0.0, chance: after.chance_made(Roll { chest }) },
   }
 
   bands_inside(before, after, whole)

@@ -4,7 +4,8 @@ import ./fraction { Fraction }
 import ./odds { Choice, Odds, is_mix, mix }
 import ./proofs/versions
 import ./tables {
-  Table, Tables, Target, always_in, max_rolls, rolls_in, total_in, total_rolls_in, weight_in,
+  Roll, Table, Tables, Target, always_in, count_in, max_rolls, rolls_in, total_in, total_rolls_in,
+  weight_in,
 }
 
 part proofs/loot
@@ -120,6 +121,10 @@ pub spec fn Loot.tickets(self, target: Target) -> Int {
   } else {
     1
   }
+}
+
+pub spec fn Loot.can_give(self, roll: Roll, item: Str) -> Bool {
+  count_in(@tables, roll) > 0 and @held(roll.source(), item) > 0
 }
 
 pub spec fn Loot.can_drop(self, chest: Str, item: Str) -> Bool {
@@ -395,9 +400,39 @@ pub fn Loot.rolls(self, chest: Str) -> Size {
   @tables.get(chest)?.rolls else 0
 }
 
-// Where every path's chance starts: at one, or at zero if there's no such chest to open.
-pub fn Loot.chance_opened(self, chest: Str) -> Fraction {
-  if @rolls(chest) > 0 { fraction.one } else { fraction.zero }
+// How many of these rolls a player gets.
+pub fn Loot.count(self, roll: Roll) -> Size {
+  claim result == count_in(@tables, roll)
+
+  target = roll.always else return @rolls(roll.chest)
+  @tables.get(roll.chest)?.always.get(target) else 0
+}
+
+// The chest's own rolls, even if it has none here, and then its always lines.
+pub fn Loot.kinds_of_roll(self, chest: Str) -> List<Roll> {
+  claim every roll in result { roll.chest == chest }
+  claim every roll: Roll {
+    if roll.chest == chest and count_in(@tables, roll) > 0 { result.has(roll) }
+  }
+
+  targets = @tables.get(chest)?.always.keys() else []
+  [Roll { chest }] + targets.map(target => Roll { chest, always: target })
+}
+
+pub fn kinds_in_either(a: Loot, b: Loot, chest: Str) -> List<Roll> {
+  claim every roll in result { roll.chest == chest }
+  claim every roll: Roll {
+    if roll.chest == chest and count_in(a.tables, roll) + count_in(b.tables, roll) > 0 {
+      result.has(roll)
+    }
+  }
+
+  Set.of(a.kinds_of_roll(chest) + b.kinds_of_roll(chest)).keys()
+}
+
+// Where every path's chance starts: at one, or at zero if there's no such roll to make.
+pub fn Loot.chance_made(self, roll: Roll) -> Fraction {
+  if @count(roll) > 0 { fraction.one } else { fraction.zero }
 }
 
 // The items that a roll on the table can give.
@@ -440,6 +475,15 @@ pub fn Loot.chance_through(self, target: Target, item: Str) -> Fraction {
   match target {
     :item(name) => if name == item { fraction.one } else { fraction.zero }
     :table(name) => @chance_per_roll(name, item)
+  }
+}
+
+pub fn Loot.gives(self, roll: Roll, item: Str) -> Bool {
+  claim result == @can_give(roll, item)
+
+  @count(roll) > 0 and match roll.source() {
+    :item(name) => name == item
+    :table(name) => @solved[name].odds.gives(item)
   }
 }
 

@@ -37,6 +37,12 @@ pub fn Odds.chance(self, item: Str) -> Fraction {
   Fraction(@tickets.get(item) else Integer.from_int(0), @total)
 }
 
+pub fn Odds.gives(self, item: Str) -> Bool {
+  claim result == (@held_by(item) > 0)
+
+  @tickets.get(item) is some(held) and not held.is_zero()
+}
+
 // This is far quicker than comparing two fractions, since nothing has to be reduced.
 pub fn Odds.gives_as_often(self, other: Odds, item: Str) -> Bool {
   claim result == (@held_by(item) * other.ticket_count() == other.held_by(item) * @ticket_count())

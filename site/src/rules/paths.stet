@@ -2,7 +2,7 @@
 import ./fraction { Fraction, Ratio }
 import ./loot { Loot }
 import ./proofs/versions
-import ./tables { Tables, Target, entry_in, rolls_in, total_in, weight_in }
+import ./tables { Roll, Tables, Target, count_in, entry_in, total_in, weight_in }
 
 part proofs/paths
 
@@ -15,28 +15,33 @@ pub data Pick { weight: Int, total: Int } where total > 0
 // One entry on a path. A pick is none in a version that doesn't have the entry.
 pub data Step { table: Text, target: Target, before: Pick?, after: Pick? }
 
-// `before` and `after` are the chances that one roll of the chest takes this path.
-pub data DropPath { steps: List<Step>, before: Fraction, after: Fraction }
+// `before` and `after` are the chances that one such roll takes this path. It has no steps if it's
+// an always line for the item itself.
+pub data DropPath { roll: Roll, steps: List<Step>, before: Fraction, after: Fraction }
 
-// The path goes from the chest to the item, a player can take it in one version or both, and all
+// Some paths of one kind of roll, with how many of those rolls there are in each version.
+pub data RollPaths { roll: Roll, before: Size, after: Size, paths: List<DropPath> }
+
+// The path goes from the roll to the item, a player can take it in one version or both, and all
 // its figures are the tables' own.
-pub spec fn DropPath.is_real(self, before: Tables, after: Tables, chest: Str, item: Str) -> Bool {
-  @leads_to(before, after, chest, :item(item))
-    and (can_be_taken(before, chest, @steps) or can_be_taken(after, chest, @steps))
+pub spec fn DropPath.is_real(self, before: Tables, after: Tables, roll: Roll, item: Str) -> Bool {
+  @leads_to(before, after, roll, :item(item))
+    and (can_be_taken(before, roll, @steps) or can_be_taken(after, roll, @steps))
 }
 
-spec fn DropPath.leads_to(self, before: Tables, after: Tables, chest: Str, end: Target) -> Bool {
-  end == stop_after(chest, @steps, @steps.size)
+spec fn DropPath.leads_to(self, before: Tables, after: Tables, roll: Roll, end: Target) -> Bool {
+  @roll == roll
+    and end == stop_after(roll, @steps, @steps.size)
     and (every at, step in @steps {
-      stop_after(chest, @steps, at) == :table(step.table) and step.is_as_in(before, after)
+      stop_after(roll, @steps, at) == :table(step.table) and step.is_as_in(before, after)
     })
-    and is_chance_of(@before, before, chest, @steps)
-    and is_chance_of(@after, after, chest, @steps)
+    and is_chance_of(@before, before, roll, @steps)
+    and is_chance_of(@after, after, roll, @steps)
 }
 
 // Where a player is after so many of the steps.
-spec fn stop_after(chest: Str, steps: [Step], count: Int) -> Target {
-  if steps.get(count - 1) is some(step) { step.target } else { :table(chest) }
+spec fn stop_after(roll: Roll, steps: [Step], count: Int) -> Target {
+  if steps.get(count - 1) is some(step) { step.target } else { roll.source() }
 }
 
 spec fn Step.is_as_in(self, before: Tables, after: Tables) -> Bool {
@@ -50,13 +55,13 @@ spec fn is_pick(picked: Pick?, tables: Tables, name: Str, target: Target) -> Boo
     and shown.total == total_in(tables, name)
 }
 
-spec fn can_be_taken(tables: Tables, chest: Str, steps: [Step]) -> Bool {
-  rolls_in(tables, chest) > 0
+spec fn can_be_taken(tables: Tables, roll: Roll, steps: [Step]) -> Bool {
+  count_in(tables, roll) > 0
     and every step in steps { weight_in(tables, step.table, step.target) > 0 }
 }
 
-spec fn is_chance_of(chance: Fraction, tables: Tables, chest: Str, steps: [Step]) -> Bool {
-  if not can_be_taken(tables, chest, steps) { return chance.top() == 0 }
+spec fn is_chance_of(chance: Fraction, tables: Tables, roll: Roll, steps: [Step]) -> Bool {
+  if not can_be_taken(tables, roll, steps) { return chance.top() == 0 }
   (weights, totals) = products_along(tables, steps)
   chance.equals(weights, totals)
 }
@@ -68,55 +73,71 @@ spec fn products_along(tables: Tables, steps: [Step]) -> (Int, Int) {
   (weights * weight_in(tables, last.table, last.target), totals * total_in(tables, last.table))
 }
 
-type Search { before: read Loot, after: read Loot, chest: Str, item: Str, is_for_changes: Bool }
+type Search { before: read Loot, after: read Loot, roll: Roll, item: Str, is_for_changes: Bool }
 
-// The paths that give the item in either version.
-pub fn all(before: Loot, after: Loot, chest: Str, item: Str) -> List<DropPath> {
-  claim every path in result { path.is_real(before.tables, after.tables, chest, item) }
-  claim if before.can_drop(chest, item) or after.can_drop(chest, item) { not result.is_empty() }
+// The paths by which one kind of roll gives the item in either version.
+pub fn all(
+  before: Loot,
+  after: Loot,
+  roll: Roll,
+  item: Str,
+  limit: Int = max_paths,
+) -> List<DropPath> {
+  require limit > 0
+  claim every path in result { path.is_real(before.tables, after.tables, roll, item) }
+  claim if before.can_give(roll, item) or after.can_give(roll, item) { not result.is_empty() }
 
-  Search { before, after, chest, item, is_for_changes: false }.run()
+  Search { before, after, roll, item, is_for_changes: false }.run(limit)
 }
 
-// The paths that account for a change in the item's chance. If the chest's rolls have changed,
+// The paths of each kind of roll that gives the item. They share the limit, but each gets a path.
+pub fn by_roll(before: Loot, after: Loot, chest: Str, item: Str) -> List<RollPaths> {
+  rolls = loot.kinds_in_either(before, after, chest)
+    .filter(roll => before.gives(roll, item) or after.gives(roll, item))
+  var found = List<RollPaths>(), room = max_paths
+  for at, roll in rolls {
+    paths = all(before, after, roll, item, limit: max(1, room - (rolls.size - at - 1)))
+    room -= paths.size
+    found.push(RollPaths { roll, before: before.count(roll), after: after.count(roll), paths })
+  }
+
+  found
+}
+
+// The paths that account for a change in what one kind of roll gives. If its count has changed,
 // that's all of them. However long that makes the list, it has a changed path through each table in
 // `through` that has one.
 pub fn responsible(
   before: Loot,
   after: Loot,
-  chest: Str,
+  roll: Roll,
   item: Str,
   through: [Text] = [],
 ) -> List<DropPath> {
-  claim every path in result { path.is_real(before.tables, after.tables, chest, item) }
-  claim if rolls_in(before.tables, chest) == rolls_in(after.tables, chest) {
+  claim every path in result { path.is_real(before.tables, after.tables, roll, item) }
+  claim if count_in(before.tables, roll) == count_in(after.tables, roll) {
     every path in result { path.before != path.after }
   }
 
-  // If the chance per chest has changed, there's at least one.
-  claim every chance: Fraction {
-    if before.is_chance_per_chest(chest, item, chance) and result.is_empty() {
-      after.is_chance_per_chest(chest, item, chance)
-    }
-  }
+  // If it gives the item any differently, there's at least one.
+  claim if result.is_empty() { versions.roll_alike(before, after, roll, item) }
 
-  proof versions.same_odds_are_same_chances(before, after, chest, item)
-  is_for_changes = before.rolls(chest) == after.rolls(chest)
-  search = Search { before, after, chest, item, is_for_changes }
-  var found = search.run()
+  is_for_changes = before.count(roll) == after.count(roll)
+  search = Search { before, after, roll, item, is_for_changes }
+  var found = search.run(max_paths)
   search.add_changes_through(through, edit found)
   found
 }
 
 // What the listed paths leave of the change in the item's chance per roll.
-pub fn rest(before: Loot, after: Loot, chest: Str, item: Str, listed: [DropPath]) -> Fraction {
-  claim is_rest(result, listed, before, after, chest, item)
+pub fn rest(before: Loot, after: Loot, roll: Roll, item: Str, listed: [DropPath]) -> Fraction {
+  claim is_rest(result, listed, before, after, roll, item)
 
-  (was, now) = (chance_in(before, chest, item), chance_in(after, chest, item))
+  (was, now) = (chance_in(before, roll, item), chance_in(after, roll, item))
   (whole, explained) = (now.minus(was), total_change(listed))
   left = whole.minus(explained)
-  spec old_ratio = per_roll(before, chest, item)
-  spec new_ratio = per_roll(after, chest, item)
+  spec old_ratio = per_roll(before, roll, item)
+  spec new_ratio = per_roll(after, roll, item)
   proof fraction.differences_agree(now, new_ratio, was, old_ratio, whole)
   proof fraction.differences_agree(
     whole,
@@ -128,10 +149,10 @@ pub fn rest(before: Loot, after: Loot, chest: Str, item: Str, listed: [DropPath]
   left
 }
 
-fn chance_in(version: Loot, chest: Str, item: Str) -> Fraction {
-  claim per_roll(version, chest, item).is_value_of(result)
+fn chance_in(version: Loot, roll: Roll, item: Str) -> Fraction {
+  claim per_roll(version, roll, item).is_value_of(result)
 
-  if version.rolls(chest) > 0 { version.chance_per_roll(chest, item) } else { fraction.zero }
+  if version.count(roll) > 0 { version.chance_through(roll.source(), item) } else { fraction.zero }
 }
 
 // Going by halves keeps most of the sums short, and so quick to reduce.
@@ -153,17 +174,17 @@ pub spec fn is_rest(
   listed: [DropPath],
   before: Loot,
   after: Loot,
-  chest: Str,
+  roll: Roll,
   item: Str,
 ) -> Bool {
-  whole = per_roll(after, chest, item).minus(per_roll(before, chest, item))
+  whole = per_roll(after, roll, item).minus(per_roll(before, roll, item))
   whole.minus(change_along(listed)).is_value_of(left)
 }
 
-// A version that doesn't have the chest gives nothing.
-spec fn per_roll(version: Loot, chest: Str, item: Str) -> Ratio {
-  held = if rolls_in(version.tables, chest) > 0 { version.held(:table(chest), item) } else { 0 }
-  Ratio { top: held, bottom: version.tickets(:table(chest)) }
+// A version that doesn't have the roll gives nothing.
+spec fn per_roll(version: Loot, roll: Roll, item: Str) -> Ratio {
+  held = if count_in(version.tables, roll) > 0 { version.held(roll.source(), item) } else { 0 }
+  Ratio { top: held, bottom: version.tickets(roll.source()) }
 }
 
 spec fn change_along(listed: [DropPath]) -> Ratio {
@@ -178,30 +199,43 @@ spec fn change_along(listed: [DropPath]) -> Ratio {
 spec fn Search.wants(self, path: DropPath) -> Bool {
   opaque
 
-  path.is_real(@before.tables, @after.tables, @chest, @item)
+  path.is_real(@before.tables, @after.tables, @roll, @item)
     and (not @is_for_changes or path.before != path.after)
 }
 
-fn Search.run(self) -> List<DropPath> {
+fn Search.run(self, limit: Int) -> List<DropPath> {
+  proved require limit > 0
   claim every path in result { @wants(path) }
   claim if @has_something_to_find() { not result.is_empty() }
 
   start = @start()
   var found = List<DropPath>()
   proof start_is_at_stake(self, start)
-  @extend(start, @chest, max_paths, edit found)
+  match @roll.source() {
+    :item(_) => if not @stake(start, @roll.source()).is_zero() {
+      proof end_is_wanted(self, start, @roll.source())
+      found.push(start)
+    }
+    :table(name) => @extend(start, name, limit, edit found)
+  }
+
   found
 }
 
 fn Search.start(self) -> DropPath {
-  DropPath { steps: [], before: @before.chance_opened(@chest), after: @after.chance_opened(@chest) }
+  DropPath {
+    roll: @roll,
+    steps: [],
+    before: @before.chance_made(@roll),
+    after: @after.chance_made(@roll),
+  }
 }
 
 // A branch is only followed if something is at stake in it, so none is a dead end. It stops once
 // `found` has `limit` paths.
 fn Search.extend(self, path: DropPath, table: Str, limit: Int, edit found: List<DropPath>) {
   proved require limit > 0
-  proved require path.leads_to(@before.tables, @after.tables, @chest, :table(table))
+  proved require path.leads_to(@before.tables, @after.tables, @roll, :table(table))
   proved require every other in found { @wants(other) }
   claim every other in found { @wants(other) }
   claim if not (old found).is_empty() or @is_at_stake(path, :table(table)) { not found.is_empty() }
@@ -226,7 +260,7 @@ fn Search.extend(self, path: DropPath, table: Str, limit: Int, edit found: List<
 
 // The ways to go on from a path, starting with the one that has the most at stake.
 fn Search.branches(self, path: DropPath, table: Str) -> List<(Target, DropPath, F64)> {
-  proved require path.leads_to(@before.tables, @after.tables, @chest, :table(table))
+  proved require path.leads_to(@before.tables, @after.tables, @roll, :table(table))
   claim every branch in result { @is_branch(branch.1, branch.0) }
   claim if @is_at_stake(path, :table(table)) { not result.is_empty() }
 
@@ -266,7 +300,7 @@ type Samples = Map<Target, List<DropPath>>
 
 spec fn Search.are_samples(self, samples: Samples) -> Bool {
   every end, kept in samples {
-    every path in kept { path.leads_to(@before.tables, @after.tables, @chest, end) }
+    every path in kept { path.leads_to(@before.tables, @after.tables, @roll, end) }
   }
 }
 
@@ -279,7 +313,7 @@ fn Search.add_changes_through(self, tables: [Text], edit found: List<DropPath>) 
   var ways_in = Samples()
   for table in tables {
     if found.any(path => path.is_changed() and path.crosses(table)) { continue }
-    if ways_in.is_empty() { _ = @explore(@start(), :table(@chest), false, edit ways_in) }
+    if ways_in.is_empty() { _ = @explore(@start(), @roll.source(), false, edit ways_in) }
     for way_in in ways_in.get(:table(table)) else [] {
       var ways_on = Samples()
       path = @explore(way_in, :table(table), true, edit ways_on) else continue
@@ -298,7 +332,7 @@ fn Search.explore(
   stops_at_change: Bool,
   edit samples: Samples,
 ) -> DropPath? {
-  proved require path.leads_to(@before.tables, @after.tables, @chest, end) and @are_samples(samples)
+  proved require path.leads_to(@before.tables, @after.tables, @roll, end) and @are_samples(samples)
   claim @are_samples(samples)
   claim if result is some(changed) { @wants(changed) }
 
@@ -371,6 +405,7 @@ fn DropPath.followed_by(self, step: Step) -> DropPath {
   claim result.follows(self, step)
 
   DropPath {
+    roll: @roll,
     steps: @steps + [step],
     before: @before.times(chance_of(step.before)),
     after: @after.times(chance_of(step.after)),
@@ -392,5 +427,7 @@ fn chance_of(picked: Pick?) -> Fraction {
 
 // Such as "Golden Chest → Rare Gear → Flame Sword".
 pub fn DropPath.text(self) -> Text {
-  ([@steps[0].table] + @steps.map(step => step.target.name())).join(" → ")
+  stops =
+    (if @roll.always is some(target) { [target] } else { [] }) + @steps.map(step => step.target)
+  ([@roll.chest] + stops.map(stop => stop.name())).join(" → ")
 }

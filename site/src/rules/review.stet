@@ -4,7 +4,7 @@ import ./edits { Edit }
 import ./fraction { Fraction }
 import ./loot { Fault, Loot }
 import ./paths { DropPath }
-import ./tables { Aspect, Tables, rolls_in, setting_in, settings_are_everything }
+import ./tables { Aspect, Roll, Tables, rolls_in, setting_in, settings_are_everything }
 
 pub type Verdict = undecided | accepted | rejected
 pub Verdict is Json
@@ -39,9 +39,9 @@ spec fn Breach.is_true_of(self, before: Loot, after: Loot) -> Bool {
     and after.is_chance_per_chest(@lock.chest, @lock.item, @chance)
     and @rolls == rolls_in(after.tables, @lock.chest)
     and not @paths.is_empty()
-    and paths.is_rest(@rest, @paths, before, after, @lock.chest, @lock.item)
+    and paths.is_rest(@rest, @paths, before, after, Roll { chest: @lock.chest }, @lock.item)
     and every path in @paths {
-      path.is_real(before.tables, after.tables, @lock.chest, @lock.item)
+      path.is_real(before.tables, after.tables, Roll { chest: @lock.chest }, @lock.item)
     }
 }
 
@@ -237,14 +237,15 @@ fn breaches(locks: [Lock], before: Loot, after: Loot, edited: [Text]) -> List<Br
     shifted = edited.filter(
       table => before.chance_per_roll(table, lock.item) != after.chance_per_roll(table, lock.item)
     )
-    listed = paths.responsible(before, after, lock.chest, lock.item, through: shifted)
+    listed =
+      paths.responsible(before, after, Roll { chest: lock.chest }, lock.item, through: shifted)
     found.push(Breach {
       lock,
       chance: after.chance_per_chest(lock.chest, lock.item),
       rolls: after.rolls(lock.chest),
       shifted,
       paths: listed,
-      rest: paths.rest(before, after, lock.chest, lock.item, listed),
+      rest: paths.rest(before, after, Roll { chest: lock.chest }, lock.item, listed),
     })
   }
 

@@ -23,6 +23,12 @@ pub data Table {
 
 pub type Tables = Map<Text, Table>
 
+// One kind of roll in a chest: that of an always line, or else the chest's own.
+pub data Roll { chest: Text, always: Target? = none }
+
+// What the roll is made on.
+pub fn Roll.source(self) -> Target { @always else :table(@chest) }
+
 pub fn Target.name(self) -> Text {
   match self {
     :item(name) | :table(name) => name
@@ -87,6 +93,11 @@ pub spec fn rolls_in(tables: Tables, name: Str) -> Int {
 
 pub spec fn always_in(tables: Tables, name: Str, target: Target) -> Int {
   if tables.get(name) is some(table) { table.always.get(target) else 0 } else { 0 }
+}
+
+pub spec fn count_in(tables: Tables, roll: Roll) -> Int {
+  target = roll.always else return rolls_in(tables, roll.chest)
+  always_in(tables, roll.chest, target)
 }
 
 // A chest's rolls plus its always counts.

@@ -17,7 +17,9 @@ import ./path_list { PathList }
 const max_open_fraction = 500
 
 pub view ItemSheet(shift: Shift) {
-  live found = paths.all(session.current.live, session.current.proposed, looking.chest, shift.item)
+  live found =
+    paths.by_roll(session.current.live, session.current.proposed, looking.chest, shift.item)
+  live listed = @found.sum(kind => kind.paths.size)
 
   <dialog.Sheet
     side={:right}
@@ -44,9 +46,9 @@ pub view ItemSheet(shift: Shift) {
     if @found.is_empty() {
       <p class="muted">"It can't drop from this chest in either version."</p>
     }
-    <PathList found={@found}/>
-    if @found.size == max_paths {
-      <small class="muted">"At most {max_paths} paths are listed, so there may be more."</small>
+    for at, kind in @found key at { <PathList found={kind}/> }
+    if @listed >= max_paths {
+      <small class="muted">"At most {@listed} paths are listed, so there may be more."</small>
     }
   </dialog.Sheet>
 }

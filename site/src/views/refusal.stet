@@ -3,7 +3,7 @@ import icons { Icon }
 import widgets/dialog
 import ../formats/figures { change, percent, signed }
 import ../formats/wording
-import ../rules/paths { max_paths }
+import ../rules/paths { RollPaths, max_paths }
 import ../rules/review { Breach }
 import ../session { Refused }
 import ./parts { EditLine }
@@ -58,7 +58,14 @@ view BreachReport(breach: Breach, positions: List<Size>) {
     if breach.rolls != rolls {
       <p>"The chest would have {breach.rolls.with_noun("roll", "rolls")} in place of {rolls}."</p>
     }
-    <PathList found={breach.paths}/>
+    <PathList
+      found={RollPaths {
+        roll: breach.paths[0].roll,
+        before: rolls,
+        after: breach.rolls,
+        paths: breach.paths,
+      }}
+    />
     if not breach.rest.is_zero() {
       <small class="rest">"All other paths: {signed(breach.rest)} per roll"</small>
     } else if breach.paths.size >= max_paths {

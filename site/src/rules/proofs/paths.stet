@@ -21,11 +21,12 @@ spec fn Search.stake_in_tickets(self, path: DropPath, end: Target) -> Int {
 }
 
 spec fn Search.is_branch(self, path: DropPath, end: Target) -> Bool {
-  path.leads_to(@before.tables, @after.tables, @chest, end) and @is_at_stake(path, end)
+  path.leads_to(@before.tables, @after.tables, @roll, end) and @is_at_stake(path, end)
 }
 
 spec fn DropPath.follows(self, shorter: DropPath, step: Step) -> Bool {
-  @steps == shorter.steps + [step]
+  @roll == shorter.roll
+    and @steps == shorter.steps + [step]
     and is_scaled(@before, shorter.before, step.before)
     and is_scaled(@after, shorter.after, step.after)
 }
@@ -84,35 +85,35 @@ proof fn are_zero_together(a: Int, a_scale: Int, b: Int, b_scale: Int) {
 }
 
 proof fn step_leads_on(search: Search, path: DropPath, step: Step, longer: DropPath) {
-  require path.leads_to(search.before.tables, search.after.tables, search.chest, :table(step.table))
+  require path.leads_to(search.before.tables, search.after.tables, search.roll, :table(step.table))
   require step.is_as_in(search.before.tables, search.after.tables) and longer.follows(path, step)
 
-  claim longer.leads_to(search.before.tables, search.after.tables, search.chest, step.target)
+  claim longer.leads_to(search.before.tables, search.after.tables, search.roll, step.target)
 
   chance_goes_on(
-    search.before.tables, search.chest, longer.steps, step.before, path.before, longer.before,
+    search.before.tables, search.roll, longer.steps, step.before, path.before, longer.before,
   )
   chance_goes_on(
-    search.after.tables, search.chest, longer.steps, step.after, path.after, longer.after,
+    search.after.tables, search.roll, longer.steps, step.after, path.after, longer.after,
   )
 }
 
 proof fn chance_goes_on(
   tables: Tables,
-  chest: Str,
+  roll: Roll,
   steps: [Step],
   picked: Pick?,
   earlier: Fraction,
   chance: Fraction,
 ) {
   require steps.last() is some(last) and is_pick(picked, tables, last.table, last.target)
-  require is_chance_of(earlier, tables, chest, steps[..steps.size - 1])
+  require is_chance_of(earlier, tables, roll, steps[..steps.size - 1])
     and is_scaled(chance, earlier, picked)
 
-  claim is_chance_of(chance, tables, chest, steps)
+  claim is_chance_of(chance, tables, roll, steps)
 
-  prove can_be_taken(tables, chest, steps)
-    == (can_be_taken(tables, chest, steps[..steps.size - 1]) and (picked?.weight else 0) > 0)
+  prove can_be_taken(tables, roll, steps)
+    == (can_be_taken(tables, roll, steps[..steps.size - 1]) and (picked?.weight else 0) > 0)
 }
 
 proof fn end_is_wanted(search: Search, path: DropPath, end: Target) {
@@ -123,29 +124,29 @@ proof fn end_is_wanted(search: Search, path: DropPath, end: Target) {
 
 spec fn Search.has_something_to_find(self) -> Bool {
   if @is_for_changes {
-    rolls_in(@before.tables, @chest) == rolls_in(@after.tables, @chest)
-      and not versions.have_same_odds(@before, @after, @chest, @item)
+    count_in(@before.tables, @roll) == count_in(@after.tables, @roll)
+      and not versions.roll_alike(@before, @after, @roll, @item)
   } else {
-    @before.can_drop(@chest, @item) or @after.can_drop(@chest, @item)
+    @before.can_give(@roll, @item) or @after.can_give(@roll, @item)
   }
 }
 
 proof fn start_is_at_stake(search: Search, start: DropPath) {
   require start.steps.is_empty()
-  require is_chance_of(start.before, search.before.tables, search.chest, start.steps)
-  require is_chance_of(start.after, search.after.tables, search.chest, start.steps)
+  require is_chance_of(start.before, search.before.tables, search.roll, start.steps)
+  require is_chance_of(start.after, search.after.tables, search.roll, start.steps)
 
-  claim if search.has_something_to_find() { search.is_at_stake(start, :table(search.chest)) }
+  claim if search.has_something_to_find() { search.is_at_stake(start, search.roll.source()) }
 
-  (before, after, chest) = (search.before, search.after, Target.table(search.chest))
-  was = if rolls_in(before.tables, search.chest) > 0 { before.held(chest, search.item) } else { 0 }
-  now = if rolls_in(after.tables, search.chest) > 0 { after.held(chest, search.item) } else { 0 }
-  stake = now * before.tickets(chest) + search.sign() * was * after.tickets(chest)
+  (before, after, source) = (search.before, search.after, search.roll.source())
+  was = if count_in(before.tables, search.roll) > 0 { before.held(source, search.item) } else { 0 }
+  now = if count_in(after.tables, search.roll) > 0 { after.held(source, search.item) } else { 0 }
+  stake = now * before.tickets(source) + search.sign() * was * after.tickets(source)
   prove if search.has_something_to_find() { stake != 0 }
-  prove start.before.top() * before.held(chest, search.item) == start.before.bottom() * was
-  prove start.after.top() * after.held(chest, search.item) == start.after.bottom() * now
+  prove start.before.top() * before.held(source, search.item) == start.before.bottom() * was
+  prove start.after.top() * after.held(source, search.item) == start.after.bottom() * now
   are_zero_together(
-    search.stake_in_tickets(start, chest),
+    search.stake_in_tickets(start, source),
     1,
     stake,
     start.before.bottom() * start.after.bottom(),

@@ -2,11 +2,17 @@
 import big
 import ../fraction { Fraction }
 import ../loot { Loot, chances_are_weighted_averages }
-import ../tables { Target, rolls_in, total_in, weight_in }
+import ../tables { Roll, Target, count_in, rolls_in, total_in, weight_in }
 
 // Picking the target gives the item with the same chance in both versions.
 pub spec fn gives_alike(a: Loot, b: Loot, target: Target, item: Str) -> Bool {
   a.held(target, item) * b.tickets(target) == b.held(target, item) * a.tickets(target)
+}
+
+// The roll has the same count and the same chance in both versions, or gives the item in neither.
+pub spec fn roll_alike(a: Loot, b: Loot, roll: Roll, item: Str) -> Bool {
+  (gives_alike(a, b, roll.source(), item) and count_in(a.tables, roll) == count_in(b.tables, roll))
+    or not (a.can_give(roll, item) or b.can_give(roll, item))
 }
 
 // The next lemma shows that the item then has the same chance per chest.
