@@ -1,5 +1,5 @@
 import test_tabs { css, open_tab }
-import ./steps { compare, rows }
+import ./steps { compare, pack, rows }
 
 with test_tabs
 
@@ -101,4 +101,22 @@ test "a last line gives what the listed paths leave of the change" {
   tab.click("Accept edit 1")
   expect tab.texts(css(".path-chance")) == List<Text>.filled(8, "1/20 → 1/40 per roll")
   expect tab.texts(css(".rest")) == ["All other paths: −1/20 per roll"]
+}
+
+test "a refusal goes through each kind of roll that would change, and no other" {
+  set_time_limit(2m)
+  tab = open_tab("/")
+  compare(tab, pack, "{pack}10 Sword")
+  tab.click("Lock Egg")
+  tab.click("Accept edit 1")
+  own = "The chest's own rolls: 3, before and after"
+  expect tab.texts(css(".kind")) == [own, "Guaranteed rolls on Rare: 1, before and after"]
+  expect tab.texts(css(".stop")) == ["Pack", "Rare", "Egg", "Pack", "Rare", "Egg"]
+  expect tab.texts(css(".path-chance")) == ["1/100 → 1/200 per roll", "1/10 → 1/20 per roll"]
+  expect tab.texts(css(".roll .words")) == List<Text>.filled(2, "Rare: Add Sword at weight 10")
+  tab.click("Close")
+  compare(tab, pack, pack.replace("9 Coin", "19 Coin"))
+  tab.click("Accept edit 1")
+  expect tab.texts(css(".kind")) == [own]
+  expect tab.texts(css(".path-chance")) == ["1/100 → 1/200 per roll"]
 }

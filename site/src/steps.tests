@@ -12,6 +12,9 @@ pub fn rows(tab: BrowserTab, cells: [Str]) -> List<Text> {
   found
 }
 
+// Three rolls of its own, and one that's guaranteed to be rare.
+pub const pack = "chest Pack\nrolls 3\nalways 1 @Rare\n9 Coin\n1 @Rare\ntable Rare\n9 Hat\n1 Egg\n"
+
 pub fn paste_over(tab: BrowserTab, field: Str, text: Str) {
   tab.type(field, "")
   tab.paste(field, text)

@@ -1,5 +1,5 @@
 import test_tabs { BrowserTab, css, open_tab }
-import ./steps { compare, rows }
+import ./steps { compare, pack, rows }
 
 with test_tabs
 
@@ -100,9 +100,7 @@ test "a sheet whose item has gone doesn't come back by itself" {
 test "a sheet says which kind of roll each path belongs to" {
   set_time_limit(2m)
   tab = open_tab("/")
-  pack = "chest Pack\nrolls 3\nalways 1 @Rare\n9 Coin\n1 @Rare\n"
-  rare = "table Rare\n9 Hat\n1 Egg"
-  compare(tab, pack + rare, "{pack}always 2 Egg\n{rare}")
+  compare(tab, pack, pack.replace("9 Coin", "9 Coin\nalways 2 Egg"))
   tab.click("Egg")
   expect tab.texts(css(".kind")) == [
     "The chest's own rolls: 3, before and after",

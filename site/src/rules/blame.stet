@@ -11,7 +11,7 @@
 import ./diff { Diff }
 import ./fraction { Fraction }
 import ./loot { Loot }
-import ./tables { Target }
+import ./tables { Roll, Target }
 
 // `position` is the edit's place in the list of edits.
 pub data Share { position: Size, amount: Fraction }
@@ -32,7 +32,7 @@ pub type Blame {
 
 pub fn Blame.new(diff: Diff, chest: Str) -> Blame {
   after = diff.after
-  reach = after.reach(chest)
+  reach = after.reach(Roll { chest })
   var levers = List<Lever>(), rolls_edit: Size? = none
   for position, one in diff.edits {
     if one.change is :entry(target, from, to) {

@@ -5,7 +5,7 @@ import ./edits { Edit }
 import ./fraction { Fraction }
 import ./loot { Loot }
 import ./proofs/versions
-import ./tables { Target, Weight, entry_in, weight_in }
+import ./tables { Roll, Target, Weight, entry_in, weight_in }
 
 part proofs/comparison
 
@@ -86,7 +86,7 @@ pub fn compare(diff: Diff, chest: Str) -> List<Shift> {
   before = diff.before
   after = diff.after
   named = Causes(diff, chest)
-  reached = Set.of(before.reach(chest).keys() + after.reach(chest).keys())
+  reached = Set.of(before.reached_by([Roll { chest }]) + after.reached_by([Roll { chest }]))
   nearby = diff.edits.filter(one => reached.has(one.table))
   listed_items(before, after, chest).map(item => {
     (was, now) = (before.chance_per_chest(chest, item), after.chance_per_chest(chest, item))

@@ -70,7 +70,8 @@ test "the neighbors of a new sword are side effects even if their table is renam
 
 // Whether the item's weight moves this way in a table that the chest reaches in either version.
 fn weight_moves(compared: Diff, item: Str, direction: Int) -> Bool {
-  (compared.before.reach("T0").keys() + compared.after.reach("T0").keys()).any(name => {
+  own = Roll { chest: "T0" }
+  (compared.before.reach(own).keys() + compared.after.reach(own).keys()).any(name => {
     was = compared.before.tables.get(name)?.weight_of(:item(item)) else 0
     now = compared.after.tables.get(name)?.weight_of(:item(item)) else 0
     (Int(now) - was) * direction > 0

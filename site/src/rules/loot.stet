@@ -503,10 +503,10 @@ pub spec fn Loot.gives_the_average(self, table: Str, target: Target, item: Str) 
   @held(target, item) * @tickets(:table(table)) == @held(:table(table), item) * @tickets(target)
 }
 
-// The tables that one roll of the chest can pass through, each with the chance that it does.
-pub fn Loot.reach(self, chest: Str) -> Map<Text, Fraction> {
+// The tables that one such roll can pass through, each with the chance that it does.
+pub fn Loot.reach(self, roll: Roll) -> Map<Text, Fraction> {
   var reach = Map<Text, Fraction>()
-  if @rolls(chest) > 0 { reach[chest] = fraction.one }
+  if @count(roll) > 0 and roll.source() is :table(name) { reach[name] = fraction.one }
   for name in @tables.keys().sorted_by(it => -@solved[it].height) {
     reached = copy reach.get(name) else continue
     total = @tables[name].total_weight()
@@ -521,7 +521,24 @@ pub fn Loot.reach(self, chest: Str) -> Map<Text, Fraction> {
   reach
 }
 
+// The tables that any of the rolls can pass through. This is far quicker than finding the chances.
+pub fn Loot.reached_by(self, rolls: [Roll]) -> List<Text> {
+  var reached = Set<Text>()
+  for roll in rolls {
+    if @count(roll) > 0 and roll.source() is :table(name) { reached.add(name) }
+  }
+
+  for name in @tables.keys().sorted_by(it => -@solved[it].height) {
+    if not reached.has(name) { continue }
+    for target, weight in @tables[name].entries {
+      if target is :table(inner) and weight > 0 { reached.add(inner) }
+    }
+  }
+
+  reached.keys()
+}
+
 // The other chests that a roll of this one can reach, and that have several rolls of their own.
 pub fn Loot.chests_rolled_once(self, chest: Str) -> List<Text> {
-  @reach(chest).keys().filter(name => name != chest and @rolls(name) > 1)
+  @reached_by([Roll { chest }]).filter(name => name != chest and @rolls(name) > 1)
 }

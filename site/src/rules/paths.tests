@@ -108,7 +108,7 @@ test "each entry that moves the item gets a path, however many the others have" 
   found = responsible(before, after, box, "Egg")
   var changed_paths = 0
   for at, pool in pools {
-    has_moved = before.reach("Box").get("P{at}") != after.reach("Box").get("P{at}")
+    has_moved = before.reach(box).get("P{at}") != after.reach(box).get("P{at}")
     expect found.any(path => path.steps[1].table == "P{at}") == has_moved
     if has_moved { changed_paths += pool.paths }
   }

@@ -1,48 +1,32 @@
 // A review in progress: which edits are accepted, which odds are locked, and the merged tables.
 import json { Json }
+import ./changed_rolls { ChangedRoll }
 import ./edits { Edit }
 import ./fraction { Fraction }
 import ./loot { Fault, Loot }
-import ./paths { DropPath }
-import ./tables { Aspect, Roll, Tables, rolls_in, setting_in, settings_are_everything }
+import ./tables { Aspect, Tables, setting_in, settings_are_everything }
 
 pub type Verdict = undecided | accepted | rejected
 pub Verdict is Json
 
 pub data Lock { chest: Text, item: Text, chance: Fraction }
 
-// A lock that a decision would break, with the chance and the rolls that it would have left.
-pub data Breach {
-  lock: Lock,
-  chance: Fraction,
-  rolls: Size,
-  // The tables with a refused edit, where one roll would give the item a different chance.
-  shifted: List<Text>,
-  paths: List<DropPath>,
-  // What those paths leave of the change per roll.
-  rest: Fraction,
-}
+// A lock that a decision would break, with the chance that it would have left.
+pub data Breach { lock: Lock, chance: Fraction, rolls: List<ChangedRoll> }
 
 pub fn Breach.tables_crossed(self) -> List<Text> {
-  @paths.flat_map(path => path.steps.map(step => step.table))
+  [@lock.chest] + @rolls.flat_map(roll => roll.tables_crossed())
 }
 
-// The refused edits to these tables are the ones to show.
-pub fn Breach.tables_to_blame(self) -> List<Text> { @tables_crossed() + @shifted }
-
-// The lock is really broken, and the breach has the new chance, the new rolls and a real path or
-// more, which add up with its rest to the change per roll.
+// The lock is really broken, and the breach has the new chance and the rolls responsible, of which
+// there's at least one.
 spec fn Breach.is_true_of(self, before: Loot, after: Loot) -> Bool {
   opaque
 
   not @lock.is_kept_in(after)
     and after.is_chance_per_chest(@lock.chest, @lock.item, @chance)
-    and @rolls == rolls_in(after.tables, @lock.chest)
-    and not @paths.is_empty()
-    and paths.is_rest(@rest, @paths, before, after, Roll { chest: @lock.chest }, @lock.item)
-    and every path in @paths {
-      path.is_real(before.tables, after.tables, Roll { chest: @lock.chest }, @lock.item)
-    }
+    and not @rolls.is_empty()
+    and changed_rolls.are_changed_rolls(@rolls, before, after, @lock.chest, @lock.item)
 }
 
 pub type Refusal = invalid(Fault) | locked(List<Breach>)
@@ -234,18 +218,10 @@ fn breaches(locks: [Lock], before: Loot, after: Loot, edited: [Text]) -> List<Br
   var found = List<Breach>()
   for lock in locks {
     if lock.holds_in(after) { continue }
-    shifted = edited.filter(
-      table => before.chance_per_roll(table, lock.item) != after.chance_per_roll(table, lock.item)
-    )
-    listed =
-      paths.responsible(before, after, Roll { chest: lock.chest }, lock.item, through: shifted)
     found.push(Breach {
       lock,
       chance: after.chance_per_chest(lock.chest, lock.item),
-      rolls: after.rolls(lock.chest),
-      shifted,
-      paths: listed,
-      rest: paths.rest(before, after, Roll { chest: lock.chest }, lock.item, listed),
+      rolls: changed_rolls.find(before, after, lock.chest, lock.item, edited),
     })
   }
 

@@ -1,5 +1,6 @@
 import random
 import ./helpers { Few, Stroke, loot_of, sketch, table_of, tables_of }
+import ./paths { DropPath }
 import ./tables { Target }
 
 fn review_of(live: Str, proposed: Str) -> Review { Review(loot_of(live), loot_of(proposed)) }
@@ -8,6 +9,8 @@ fn refusal_of(take review: Review, positions: [Size], verdict: Verdict) -> Refus
   review.decide(positions, verdict) catch refusal { return refusal }
   none
 }
+
+fn Breach.paths(self) -> List<DropPath> { @rolls.flat_map(roll => roll.listed.paths) }
 
 test "only accepted edits are merged" {
   var review = review_of("Box: 1 Egg, 2 Hat, 3 Coin", "Box: 4 Egg, 5 Hat, 6 Coin")
@@ -24,7 +27,7 @@ test "an edit that would dilute a locked item is refused with the path" {
   review.lock("Box", "Egg")
   some(:locked([breach])) = refusal_of(review, [0], :accepted) else panic("it wasn't refused")
   expect (breach.lock.chance.text(), breach.chance.text()) == ("1/4", "1/12")
-  expect breach.paths.map(path => path.text()) == ["Box → Gear → Egg"]
+  expect breach.paths().map(path => path.text()) == ["Box → Gear → Egg"]
   review.unlock("Box", "Egg")
   review.lock("Box", "Coin")
   review.decide([0], :accepted)
@@ -96,9 +99,9 @@ test "every breach names a path to its item" (a: List<Stroke>, b: List<Stroke>, 
       ) catch refusal {
         :locked(broken) = refusal else continue
         for breach in broken {
-          expect not breach.paths.is_empty()
-          expect breach.paths.all(path => path.text().starts_with(breach.lock.chest))
-          expect breach.paths.all(path => path.text().ends_with(breach.lock.item))
+          expect not breach.paths().is_empty()
+          expect breach.paths().all(path => path.text().starts_with(breach.lock.chest))
+          expect breach.paths().all(path => path.text().ends_with(breach.lock.item))
         }
       }
     }
@@ -152,20 +155,21 @@ test "a refusal adds up, and has a changed path through each edited table that m
   review.lock("T0", "Egg")
   some(:locked([breach])) =
     refusal_of(review, review.positions_of(:undecided), :accepted) else return
+  [own] = breach.rolls else panic("there's one kind of roll")
   (was, now) = (every_path(before, "T0"), every_path(after, "T0"))
   changed = (was.keys() + now.keys()).filter(
     names => (was.get(names) else fraction.zero) != (now.get(names) else fraction.zero)
   )
-  listed = breach.paths.map(path => path.steps.map(step => step.table))
+  listed = breach.paths().map(path => path.steps.map(step => step.table))
   expect Set.of(listed).size == listed.size
-  expect fraction.sum(breach.paths.map(path => path.after.minus(path.before)) + [breach.rest])
+  expect fraction.sum(breach.paths().map(path => path.after.minus(path.before)) + [own.rest])
     == fraction.sum(now.values()).minus(fraction.sum(was.values()))
   for one in review.edits {
     if before.chance_per_roll(one.table, "Egg") == after.chance_per_roll(one.table, "Egg") {
       continue
     }
 
-    expect breach.tables_to_blame().has(one.table)
+    expect own.blames(one)
     through = changed.filter(names => names.has(one.table))
     expect through.is_empty() or listed.any(names => through.has(names))
   }
@@ -183,13 +187,14 @@ test "an edited table whose paths cancel out gets one that has changed, if any h
   review.lock("Box", "Egg")
   some(:locked([breach])) =
     refusal_of(review, review.positions_of(:undecided), :accepted) else panic("it wasn't refused")
-  expect breach.paths.map(path => path.text()).join("; ") == expected
-  expect breach.tables_to_blame().has("Gear")
+  expect breach.paths().map(path => path.text()).join("; ") == expected
+  expect review.edits.all(one => one.table != "Gear" or breach.rolls[0].blames(one))
 }
 
 test "a chest that's no longer opened loses all of its chance per roll" {
   var review = review_of("Box: 1 Egg, 3 Hat; Bag: 1 Hat", "Bag: 1 Hat; Box: 1 Egg, 3 Hat")
   review.lock("Box", "Egg")
   some(:locked([breach])) = refusal_of(review, [0, 1], :accepted) else panic("it wasn't refused")
-  expect breach.paths.map(path => path.after) == [fraction.zero] and breach.rest.is_zero()
+  expect breach.paths().map(path => path.after) == [fraction.zero]
+    and breach.rolls[0].rest.is_zero()
 }

@@ -3,7 +3,8 @@ import icons { Icon }
 import widgets/dialog
 import ../formats/figures { change, percent, signed }
 import ../formats/wording
-import ../rules/paths { RollPaths, max_paths }
+import ../rules/changed_rolls { ChangedRoll }
+import ../rules/paths { max_paths }
 import ../rules/review { Breach }
 import ../session { Refused }
 import ./parts { EditLine }
@@ -46,8 +47,6 @@ view WayOut(others: List<Size>) {
 
 view BreachReport(breach: Breach, positions: List<Size>) {
   lock = breach.lock
-  blamed = breach.tables_to_blame()
-  rolls = session.current.merged.rolls(lock.chest)
 
   <div class="breach">
     <p>
@@ -55,28 +54,31 @@ view BreachReport(breach: Breach, positions: List<Size>) {
       " is locked at {percent(lock.chance)} in {lock.chest}, and would go to "
       "{percent(breach.chance)} ({change(lock.chance, breach.chance)})."
     </p>
-    if breach.rolls != rolls {
-      <p>"The chest would have {breach.rolls.with_noun("roll", "rolls")} in place of {rolls}."</p>
-    }
-    <PathList
-      found={RollPaths {
-        roll: breach.paths[0].roll,
-        before: rolls,
-        after: breach.rolls,
-        paths: breach.paths,
-      }}
-    />
-    if not breach.rest.is_zero() {
-      <small class="rest">"All other paths: {signed(breach.rest)} per roll"</small>
-    } else if breach.paths.size >= max_paths {
+    for at, changed in breach.rolls key at { <RollReport changed={changed} positions={positions}/> }
+  </div>
+}
+
+view RollReport(changed: ChangedRoll, positions: List<Size>) {
+  listed = changed.listed
+
+  <section class="roll">
+    <PathList found={listed}/>
+    if not changed.rest.is_zero() {
+      <small class="rest">"All other paths: {signed(changed.rest)} per roll"</small>
+    } else if listed.paths.size >= max_paths {
       <small class="muted">"Any other paths add up to no change per roll."</small>
     }
-    <ul aria-label="Refused edits to these tables">
+    if listed.roll.always is none and listed.after != listed.before {
+      <p>
+        "The chest would have {listed.after.with_noun("roll", "rolls")} in place of {listed.before}."
+      </p>
+    }
+    <ul aria-label="Refused edits behind these rolls">
       for position in positions {
-        if session.current.edits.get(position) is some(one) and blamed.has(one.table) {
+        if session.current.edits.get(position) is some(one) and changed.blames(one) {
           <EditLine position={position}/>
         }
       }
     </ul>
-  </div>
+  </section>
 }
