@@ -102,10 +102,21 @@ pub fn Fraction.new(top: Integer, bottom: Integer) -> Fraction {
   proved require bottom.value() > 0
   claim result.equals(top.value(), bottom.value())
 
-  factor = common_factor(top, bottom)
-  (numerator, denominator) = (divide_exactly(top, factor), divide_exactly(bottom, factor))
-  proof reduced_is_coprime(top.value(), bottom.value(), numerator.value(), denominator.value())
+  (numerator, denominator) = cancelled(top, bottom)
   Fraction { numerator, denominator }
+}
+
+fn cancelled(top: Integer, bottom: Integer) -> (Integer, Integer) {
+  proved require bottom.value() > 0
+  claim Ratio { top: result.0.value(), bottom: result.1.value() }.is_reduced_from(
+    top.value(),
+    bottom.value(),
+  )
+
+  factor = common_factor(top, bottom)
+  (new_top, new_bottom) = (divide_exactly(top, factor), divide_exactly(bottom, factor))
+  proof reduced_is_coprime(top.value(), bottom.value(), new_top.value(), new_bottom.value())
+  (new_top, new_bottom)
 }
 
 pub fn Fraction.of(top: Int, bottom: Int) -> Fraction {
@@ -129,10 +140,19 @@ pub fn Fraction.minus(self, other: Fraction) -> Fraction {
   Fraction(top, @denominator.mul(other.denominator))
 }
 
+// Cancelling before multiplying is quick if either fraction is short, however long the other is.
 pub fn Fraction.times(self, other: Fraction) -> Fraction {
   claim result.equals(@top() * other.top(), @bottom() * other.bottom())
 
-  Fraction(@numerator.mul(other.numerator), @denominator.mul(other.denominator))
+  (top, other_bottom) = cancelled(@numerator, other.denominator)
+  (other_top, bottom) = cancelled(other.numerator, @denominator)
+  proof cancelled_product_is_coprime(
+    self,
+    other,
+    Ratio { top: top.value(), bottom: other_bottom.value() },
+    Ratio { top: other_top.value(), bottom: bottom.value() },
+  )
+  Fraction { numerator: top.mul(other_top), denominator: bottom.mul(other_bottom) }
 }
 
 // Returns none if `other` is zero.

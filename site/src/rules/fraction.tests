@@ -17,6 +17,11 @@ test "equal values are equal fractions" (top: i16, bottom: u16, scale: u16) {
   expect Fraction.of(top * factor, divisor * factor) == Fraction.of(top, divisor)
 }
 
+test "a product is in lowest terms" (a: i16, b: u8, c: i16, d: u8) {
+  expect Fraction.of(a, Int(b) + 1).times(Fraction.of(c, Int(d) + 1))
+    == Fraction.of(Int(a) * c, (Int(b) + 1) * (Int(d) + 1))
+}
+
 test "at least once is the opposite of missing every time" (hits: u8, misses: u8) {
   tries = each(0..5)
   chance = Fraction.of(hits, max(Int(hits) + misses, 1))

@@ -67,6 +67,38 @@ proof fn product_is_coprime(a: Int, b: Int, other: Int) {
   }
 }
 
+spec fn Ratio.is_reduced_from(self, top: Int, bottom: Int) -> Bool {
+  factor = gcd(max(top, -top), bottom)
+  @bottom > 0 and are_coprime(@top, @bottom) and @top * factor == top and @bottom * factor == bottom
+}
+
+proof fn factors_are_coprime(a: Int, a_factor: Int, b: Int, b_factor: Int) {
+  require are_coprime(a * a_factor, b * b_factor)
+
+  claim are_coprime(a, b)
+
+  prove every times: Multiples {
+    if times.sum_of(a * a_factor, b * b_factor) == 1 { are_coprime(a, b) }
+  } by {
+    coprime_by(a, b, times.first * a_factor, times.second * b_factor)
+  }
+}
+
+// Once each top is cancelled with the other's bottom, no top has a factor of either bottom.
+proof fn cancelled_product_is_coprime(a: Fraction, b: Fraction, left: Ratio, right: Ratio) {
+  require left.is_reduced_from(a.top(), b.bottom()) and right.is_reduced_from(b.top(), a.bottom())
+
+  claim are_coprime(left.top * right.top, right.bottom * left.bottom)
+
+  left_factor = gcd(max(a.top(), -a.top()), b.bottom())
+  right_factor = gcd(max(b.top(), -b.top()), a.bottom())
+  factors_are_coprime(left.top, left_factor, right.bottom, right_factor)
+  factors_are_coprime(right.top, right_factor, left.bottom, left_factor)
+  product_is_coprime(left.top, right.top, right.bottom)
+  product_is_coprime(left.top, right.top, left.bottom)
+  product_is_coprime(right.bottom, left.bottom, left.top * right.top)
+}
+
 proof fn power_is_coprime(a: Int, other: Int, exponent: Int) {
   require are_coprime(a, other) and exponent >= 0
 
