@@ -5,7 +5,7 @@ import ./edits { Edit }
 import ./fraction { Fraction }
 import ./loot { Loot }
 import ./proofs/versions
-import ./tables { Roll, Target, Weight, entry_in, weight_in }
+import ./tables { Roll, Target, Weight, always_in, entry_in, weight_in }
 
 part proofs/comparison
 
@@ -51,22 +51,28 @@ spec fn is_reweighed(diff: Diff, item: Str, direction: Int) -> Bool {
 
 spec fn could_drop(before: Loot, after: Loot, chest: Str, item: Str) -> Bool {
   any mixed: Loot {
-    is_mix_of(mixed, before, after) and mixed.can_drop(chest, item)
+    is_mix_of(mixed, before, after, chest)
+      and any roll: Roll { roll.chest == chest and mixed.can_give(roll, item) }
   }
 }
 
-// Each entry comes from one version or the other.
-spec fn is_mix_of(mixed: Loot, before: Loot, after: Loot) -> Bool {
+// Each line comes from one version or the other.
+spec fn is_mix_of(mixed: Loot, before: Loot, after: Loot, chest: Str) -> Bool {
   every name: Text {
     every target: Target {
-      entry_in(mixed.tables, name, target) is none or is_in_either(before, after, name, target)
+      if has_line(mixed, chest, name, target) { is_in_either(before, after, chest, name, target) }
     }
   }
 }
 
-spec fn is_in_either(before: Loot, after: Loot, name: Text, target: Target) -> Bool {
-  entry_in(before.tables, name, target) is not none
-    or entry_in(after.tables, name, target) is not none
+spec fn is_in_either(before: Loot, after: Loot, chest: Str, name: Text, target: Target) -> Bool {
+  has_line(before, chest, name, target) or has_line(after, chest, name, target)
+}
+
+// An entry of any table, or an always line of the chest.
+spec fn has_line(version: Loot, chest: Str, name: Text, target: Target) -> Bool {
+  entry_in(version.tables, name, target) is not none
+    or (name == chest and always_in(version.tables, name, target) > 0)
 }
 
 // Covers every item that any mix of the two versions could put in the chest, so that a partial
@@ -153,7 +159,7 @@ fn listed_items(before: Loot, after: Loot, chest: Str) -> List<Text> {
   while waiting.pop() is some(name) {
     invariant is_explored(seen, waiting, before, after, chest)
 
-    targets = targets_in(before, name) + targets_in(after, name)
+    targets = targets_in(before, name, chest) + targets_in(after, name, chest)
     for at, target in targets {
       invariant every item: Text {
         if seen.has(:item(item)) { items.has(item) }
@@ -175,12 +181,12 @@ fn listed_items(before: Loot, after: Loot, chest: Str) -> List<Text> {
   items
 }
 
-fn targets_in(version: Loot, table: Str) -> List<Target> {
-  claim every target: Target {
-    result.has(target) == (entry_in(version.tables, table, target) is not none)
-  }
+// A chest inside this one is rolled without its always lines.
+fn targets_in(version: Loot, name: Str, chest: Str) -> List<Target> {
+  claim every target: Target { result.has(target) == has_line(version, chest, name, target) }
 
-  version.tables.get(table)?.entries.keys() else []
+  table = version.tables.get(name) else return []
+  if name == chest { table.always.keys() + table.entries.keys() } else { table.entries.keys() }
 }
 
 // For each edit, the items that it can move, and that have changed without their being edited.

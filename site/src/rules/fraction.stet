@@ -179,6 +179,37 @@ pub fn Fraction.at_least_once(self, tries: Size) -> Fraction {
   Fraction { numerator: outcomes.sub(misses), denominator: outcomes }
 }
 
+// The chance that this happens, or that something independent does at least once in so many tries.
+pub fn Fraction.or_at_least_once(self, chance: Fraction, tries: Size) -> Fraction {
+  spec outcomes = @bottom() * big.power(chance.bottom(), tries)
+  spec misses = (@bottom() - @top()) * big.power(chance.bottom() - chance.top(), tries)
+  claim result.equals(outcomes - misses, outcomes)
+
+  if @is_zero() { return chance.at_least_once(tries) }
+  if chance.is_zero() { return self }
+
+  // Taking one try at a time means never reducing two long numbers.
+  var missed = @complement()
+  for done in 0..tries {
+    invariant missed.equals(
+      (@bottom() - @top()) * big.power(chance.bottom() - chance.top(), done),
+      @bottom() * big.power(chance.bottom(), done),
+    )
+
+    missed = missed.times(chance.complement())
+  }
+
+  missed.complement()
+}
+
+// One minus this, which is in lowest terms already.
+pub fn Fraction.complement(self) -> Fraction {
+  claim result.top() == @bottom() - @top() and result.bottom() == @bottom()
+
+  proof complement_is_coprime(@top(), @bottom())
+  Fraction { numerator: @denominator.sub(@numerator), denominator: @denominator }
+}
+
 // Returns -1, 0 or 1, as this is less than, equal to or more than `other`.
 pub fn Fraction.compare(self, other: Fraction) -> Int {
   claim result == (@top() * other.bottom() - other.top() * @bottom()).clamp(-1, 1)

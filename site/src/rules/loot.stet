@@ -4,8 +4,8 @@ import ./fraction { Fraction }
 import ./odds { Choice, Odds, is_mix, mix }
 import ./proofs/versions
 import ./tables {
-  Roll, Table, Tables, Target, always_in, count_in, max_rolls, rolls_in, total_in, total_rolls_in,
-  weight_in,
+  Roll, Table, Tables, Target, always_in, count_in, kinds_in, max_rolls, rolls_in, total_in,
+  total_rolls_in, weight_in,
 }
 
 part proofs/loot
@@ -410,6 +410,7 @@ pub fn Loot.count(self, roll: Roll) -> Size {
 
 // The chest's own rolls, even if it has none here, and then its always lines.
 pub fn Loot.kinds_of_roll(self, chest: Str) -> List<Roll> {
+  claim result == kinds_in(@tables, chest)
   claim every roll in result { roll.chest == chest }
   claim every roll: Roll {
     if roll.chest == chest and count_in(@tables, roll) > 0 { result.has(roll) }

@@ -100,6 +100,11 @@ pub spec fn count_in(tables: Tables, roll: Roll) -> Int {
   always_in(tables, roll.chest, target)
 }
 
+pub spec fn kinds_in(tables: Tables, chest: Text) -> [Roll] {
+  table = tables.get(chest) else return [Roll { chest }]
+  [Roll { chest }] + table.always.keys().map(target => Roll { chest, always: target })
+}
+
 // A chest's rolls plus its always counts.
 pub spec fn total_rolls_in(tables: Tables, name: Str) -> Int {
   table = tables.get(name) else return 0

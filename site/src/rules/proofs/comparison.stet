@@ -13,7 +13,7 @@ spec fn is_explored(
   every name: Text {
     if (name == chest or seen.has(:table(name))) and not waiting.has(name) {
       every target: Target {
-        if is_in_either(before, after, name, target) { seen.has(target) }
+        if is_in_either(before, after, chest, name, target) { seen.has(target) }
       }
     }
   }
@@ -26,11 +26,21 @@ proof fn explored_has_every_drop(seen: Set<Target>, before: Loot, after: Loot, c
     if could_drop(before, after, chest, item) { seen.has(:item(item)) }
   } by {
     prove every mixed: Loot {
-      if is_mix_of(mixed, before, after) and not seen.has(:item(item)) {
-        mixed.held(:table(chest), item) == 0
+      every roll: Roll {
+        if is_mix_of(mixed, before, after, chest)
+            and roll.chest == chest
+            and not seen.has(:item(item)) {
+          not mixed.can_give(roll, item)
+        }
       }
     } by {
-      unseen_never_drops(seen, mixed, chest, chest, item)
+      if roll.always is some(target) and mixed.can_give(roll, item) {
+        prove is_in_either(before, after, chest, chest, target)
+      }
+
+      if roll.source() is :table(name) and mixed.can_give(roll, item) {
+        unseen_never_drops(seen, mixed, chest, name, item)
+      }
     }
   }
 }
@@ -44,7 +54,7 @@ proof fn unseen_never_drops(seen: Set<Target>, mixed: Loot, chest: Text, name: T
 
   if mixed.tables.get(name) is some(table) {
     prove every target in table.entries.keys() { mixed.held_through(name, target, item) == 0 } by {
-      prove is_in_either(mixed, mixed, name, target)
+      prove is_in_either(mixed, mixed, chest, name, target)
       if target is :table(inner) {
         loot.inner_tables_are_lower(mixed, name, inner)
         unseen_never_drops(seen, mixed, chest, inner, item)

@@ -1,0 +1,70 @@
+// What all of a chest's rolls together give of an item.
+import big
+import json { Json }
+import ./fraction { Fraction, Ratio }
+import ./loot { Loot }
+import ./tables { Roll, count_in, kinds_in }
+
+// The chance of at least one per chest, or the average count per chest.
+pub type Measure = chance | average
+pub Measure is Json
+
+pub fn Measure.of(self, version: Loot, chest: Str, item: Str) -> Fraction {
+  claim @is_of(version, chest, item, result)
+
+  var total = fraction.zero
+  rolls = version.kinds_of_roll(chest)
+  for at, roll in rolls {
+    invariant @total(version, rolls[..at], item).is_value_of(total)
+
+    total = @with_rolls(total, version.chance_through(roll.source(), item), version.count(roll))
+  }
+
+  total
+}
+
+// What some rolls give, along with so many more that each have this chance.
+pub fn Measure.with_rolls(self, so_far: Fraction, chance: Fraction, count: Size) -> Fraction {
+  claim @join(so_far.ratio(), @part(chance.ratio(), count)).is_value_of(result)
+
+  match self {
+    :chance => so_far.or_at_least_once(chance, count)
+    :average => {
+      more = chance.times(Fraction.of(count, 1))
+      if so_far.is_zero() { more } else if more.is_zero() { so_far } else { so_far.plus(more) }
+    }
+  }
+}
+
+// Says that `value` is the item's chance or average, over every kind of roll in the chest.
+pub spec fn Measure.is_of(self, version: Loot, chest: Str, item: Str, value: Fraction) -> Bool {
+  opaque
+
+  @total(version, kinds_in(version.tables, chest), item).is_value_of(value)
+}
+
+spec fn Measure.total(self, version: Loot, rolls: [Roll], item: Str) -> Ratio {
+  last = rolls.last() else return Ratio { top: 0, bottom: 1 }
+  @join(@total(version, rolls[..rolls.size - 1], item), @part_of(version, last, item))
+}
+
+spec fn Measure.part_of(self, version: Loot, roll: Roll, item: Str) -> Ratio {
+  chance = Ratio { top: version.held(roll.source(), item), bottom: version.tickets(roll.source()) }
+  @part(chance, count_in(version.tables, roll))
+}
+
+// For n rolls with a chance of p each, the chance is 1 - (1 - p)^n, and the average is n × p.
+pub spec fn Measure.part(self, chance: Ratio, count: Int) -> Ratio {
+  if self == :average {
+    return Ratio { top: count * chance.top, bottom: chance.bottom }
+  }
+
+  outcomes = big.power(chance.bottom, count)
+  Ratio { top: outcomes - big.power(chance.bottom - chance.top, count), bottom: outcomes }
+}
+
+// Averages add up, and independent chances give a + b - a × b.
+pub spec fn Measure.join(self, a: Ratio, b: Ratio) -> Ratio {
+  both = if self == :chance { a.top * b.top } else { 0 }
+  Ratio { top: a.top * b.bottom + b.top * a.bottom - both, bottom: a.bottom * b.bottom }
+}
