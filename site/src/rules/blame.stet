@@ -8,6 +8,10 @@
 // where the reach, which is the chance of getting to the table, and the total weight are those
 // after the edits, and the item's two chances are those before them. These shares add up to the
 // whole shift exactly, and don't depend on any order of the edits.
+//
+// Times the number of rolls, that's what the edit adds to the item's average count. A recount adds
+// the change in count times the chance per roll. The chance per chest then moves in the stages
+// below, and each stage's shift is split in proportion to what its edits add to the average.
 import ./diff { Diff }
 import ./fraction { Fraction }
 import ./loot { Loot }
@@ -16,57 +20,125 @@ import ./tables { Roll, Target }
 // `position` is the edit's place in the list of edits.
 pub data Share { position: Size, amount: Fraction }
 
+// Rolls are taken away, then the entries are edited for the kinds whose chance per roll stays,
+// falls and rises, and then rolls are added. So the kinds in one stage never pull against each
+// other.
+type Stage = fewer | steady | rarer | likelier | more
+
 // An edit of an entry, and the first two factors of its shares.
 type Lever { position: Size, table: Text, target: Target, strength: Fraction }
 
+// One kind of roll, with its two counts and the position of the edit that changes them.
+type Kind { source: Target, before: Size, after: Size, recount: Size?, levers: List<Lever> }
+
+// So many rolls, each with this chance of the item.
+type Draw { count: Size, chance: Fraction }
+
+// An amount for each edit, by its position.
+type Amounts = Map<Size, Fraction>
+
 pub type Blame {
-  chest: Text,
-  rolls_before: Size,
   // This also has the tables that the edits add, so that an entry for one has chances to give.
   before: Loot,
   after: Loot,
-  levers: List<Lever>,
-  // The position of the edit that adds or removes the chest, or changes its rolls.
-  rolls_edit: Size?,
+  kinds: List<Kind>,
 }
 
 pub fn Blame.new(diff: Diff, chest: Str) -> Blame {
+  kinds = loot.kinds_in_either(diff.before, diff.after, chest).map(roll => Kind(diff, roll))
+  Blame { before: diff.full_before, after: diff.after, kinds }
+}
+
+fn Kind.new(diff: Diff, roll: Roll) -> Kind {
   after = diff.after
-  reach = after.reach(Roll { chest })
-  var levers = List<Lever>(), rolls_edit: Size? = none
+  reach = after.reach(roll)
+  var levers = List<Lever>(), recount: Size? = none
   for position, one in diff.edits {
     if one.change is :entry(target, from, to) {
       reached = reach.get(one.table) else continue
       growth = Fraction.of(Int(to else 0) - (from else 0), after.tables[one.table].total_weight())
       if growth.is_zero() { continue }
       levers.push(Lever { position, table: one.table, target, strength: reached.times(growth) })
-    } else if one.table == chest and one.change is not :always(_, _, _) {
-      rolls_edit = position
+    } else if one.recounts(roll) {
+      recount = position
     }
   }
 
-  rolls_before = diff.before.rolls(chest)
-  Blame { chest, rolls_before, before: diff.full_before, after, levers, rolls_edit }
+  Kind {
+    source: roll.source(),
+    before: diff.before.count(roll),
+    after: after.count(roll),
+    recount,
+    levers,
+  }
 }
 
 // Each edit's share of the shift in the item's chance per chest, leaving out those of zero.
 pub fn Blame.shares(self, item: Str) -> List<Share> {
-  (was, now) = @chances_per_roll(item)
-  scale = per_chest_scale(was, now, @shared_rolls())
-  var found = @levers_on(item)
-    .map(lever => Share { position: lever.position, amount: @pull(lever, item).times(scale) })
-  if @rolls_edit is some(position) {
-    (from, to) = @chances_by_rolls(item)
-    if from != to { found.push(Share { position, amount: to.minus(from) }) }
+  var draws = @kinds.map(kind => Draw {
+    count: kind.before,
+    chance: @before.chance_through(kind.source, item),
+  })
+
+  goals =
+    @kinds.map(kind => Draw { count: kind.after, chance: @after.chance_through(kind.source, item) })
+  var found = Amounts()
+  for stage in Stage.all {
+    var next = copy draws, gains = Amounts()
+    for at, kind in @kinds {
+      next[at] = stage.moved(draws[at], goals[at]) else continue
+      own = @gains(kind, draws[at], next[at], item)
+      if stage != :steady {
+        add(edit gains, own, fraction.one)
+      } else if not own.is_empty() {
+        add(edit found, own, slope(draws, at))
+      }
+    }
+
+    if not gains.is_empty() { add(edit found, gains, rate(draws, next)) }
+    draws = next
   }
 
-  found.sorted_by(share => share.position)
+  found
+    .map((position, amount) => Share { position, amount })
+    .filter(share => not share.amount.is_zero())
+    .sorted_by(share => share.position)
 }
 
-fn Blame.levers_on(self, item: Str) -> List<Lever> {
-  is_certain = @chances_per_roll(item) == (fraction.one, fraction.one)
-  if @shared_rolls() == 0 or is_certain { return [] }
-  @levers.filter(lever => not @before.is_average(lever.table, lever.target, item))
+// Where the stage leaves a kind of roll, or none if it isn't about that kind.
+fn Stage.moved(self, draw: Draw, goal: Draw) -> Draw? {
+  direction = goal.chance.compare(draw.chance)
+  is_moved = match self {
+    :fewer => goal.count < draw.count
+    :rarer => direction < 0
+    :steady => direction == 0 and draw.chance != fraction.one
+    :likelier => direction > 0
+    :more => goal.count > draw.count
+  }
+
+  if not is_moved { return none }
+  if self is :fewer | :more {
+    Draw { ..draw, count: goal.count }
+  } else {
+    Draw { ..draw, chance: goal.chance }
+  }
+}
+
+// What each edit adds to the item's average count, as one kind of roll changes its count or else
+// its chance.
+fn Blame.gains(self, kind: Kind, from: Draw, to: Draw, item: Str) -> Amounts {
+  var found = Amounts()
+  if from.count != to.count {
+    position = kind.recount else panic("only an edit changes a count")
+    found[position] = from.chance.times(Fraction.of(Int(to.count) - from.count, 1))
+  } else if from.count > 0 {
+    for lever in kind.levers {
+      if @before.is_average(lever.table, lever.target, item) { continue }
+      found[lever.position] = @pull(lever, item).times(Fraction.of(from.count, 1))
+    }
+  }
+
+  found
 }
 
 // A share of the shift in one roll, by the formula at the top of this file.
@@ -75,25 +147,32 @@ fn Blame.pull(self, lever: Lever, item: Str) -> Fraction {
   lever.strength.times(through.minus(@before.chance_per_roll(lever.table, item)))
 }
 
-fn Blame.chances_per_roll(self, item: Str) -> (Fraction, Fraction) {
-  (@before.chance_per_roll(@chest, item), @after.chance_per_roll(@chest, item))
+fn add(edit total: Amounts, more: Amounts, scale: Fraction) {
+  for position, amount in more {
+    scaled = amount.times(scale)
+    total[position] = if total.get(position) is some(so_far) { so_far.plus(scaled) } else { scaled }
+  }
 }
 
-// The entries answer for the rolls that both versions have, and `rolls_edit` for the others.
-fn Blame.shared_rolls(self) -> Size { min(@rolls_before, @after.rolls(@chest)) }
-
-// The chance per chest with the old and the new rolls, in the tables of the version that has more.
-fn Blame.chances_by_rolls(self, item: Str) -> (Fraction, Fraction) {
-  (was, now) = @chances_per_roll(item)
-  rolls_after = @after.rolls(@chest)
-  chance = if rolls_after > @rolls_before { now } else { was }
-  (chance.at_least_once(@rolls_before), chance.at_least_once(rolls_after))
+// How far the chance per chest moves for each unit that the average does.
+fn rate(from: [Draw], to: [Draw]) -> Fraction {
+  per_unit = fraction.one.over(average_of(to).minus(average_of(from))) else return fraction.zero
+  chance_of(to).minus(chance_of(from)).times(per_unit)
 }
 
-// How far the chance per chest moves for each unit that the chance per roll does. If edits cancel
-// out, so that neither moves, it's the slope at that point.
-fn per_chest_scale(was: Fraction, now: Fraction, rolls: Size) -> Fraction {
-  if rolls == 0 { return fraction.zero }
-  now.at_least_once(rolls).minus(was.at_least_once(rolls)).over(now.minus(was))
-    else Fraction.of(rolls, 1).times(fraction.one.minus(was.at_least_once(rolls - 1)))
+// The rate for a kind whose edits cancel out, which is the chance that all the other rolls miss.
+fn slope(draws: List<Draw>, at: Int) -> Fraction {
+  var others = copy draws
+  others[at].count -= 1
+  chance_of(others).complement()
+}
+
+fn chance_of(draws: [Draw]) -> Fraction {
+  var total = fraction.zero
+  for draw in draws { total = total.or_at_least_once(draw.chance, draw.count) }
+  total
+}
+
+fn average_of(draws: [Draw]) -> Fraction {
+  fraction.sum(draws.map(draw => draw.chance.times(Fraction.of(draw.count, 1))))
 }

@@ -1,6 +1,7 @@
 import ./causes { Causes }
 import ./edits { Edit }
 import ./helpers { Stroke, loot_of, sketch, sketched_items, sketched_tables, table_of, tables_of }
+import ./tables { Table, Tables }
 
 fn shares_of(before: Loot, after: Loot, item: Str, chest: Str = "Box") -> List<Text> {
   found = Blame(Diff(before, after), chest).shares(item)
@@ -59,9 +60,73 @@ test "the shares add up to the whole shift" (a: List<Stroke>, b: List<Stroke>, i
       shift = after.chance_per_chest(chest, item).minus(before.chance_per_chest(chest, item))
       expect fraction.sum(traced.shares(item).map(share => share.amount)) == shift
       expect traced.shares(item).all(share => not share.amount.is_zero())
-      named = Causes(compared, chest).behind(item)
+      named = Causes(compared, chest).behind(item, :chance)
       expect traced.shares(item).all(share => named.has(share.position))
     }
+  }
+}
+
+test "an edit to a table that two kinds of roll reach has one share" {
+  pack = "Box: always 1 @Rare, 9 Coin, 1 @Rare; Rare: 9 Hat, 1 Egg"
+  (before, after) = (loot_of(pack, rolls: 3), loot_of("{pack}, 10 Sword", rolls: 3))
+
+  // That's from 1267309/10000000 to 10268619/160000000.
+  expect shares_of(before, after, "Egg") == ["0: -400333/6400000"]
+}
+
+test "an always line has a share of its own, which can cancel out the rolls'" {
+  before = loot_of("Box: 1 @Pool; Pool: 1 Egg, 3 Coin", rolls: 2)
+  after = loot_of("Box: always 1 @Pool, 1 @Pool; Pool: 1 Egg, 3 Coin")
+  expect shares_of(before, after, "Egg") == ["0: -3/16", "1: 3/16"]
+}
+
+test "always lines split a shift by what each adds to the average" {
+  pools = "A: 1 Egg, 1 Hat; B: 1 Egg, 3 Hat"
+  after = loot_of("Box: always 1 @A, always 1 @B, 1 Coin; {pools}")
+
+  // The chance goes from 0 to 5/8.
+  expect shares_of(loot_of("Box: 1 Coin; {pools}"), after, "Egg") == ["0: 5/12", "1: 5/24"]
+}
+
+test "kinds of roll that move opposite ways each have a share that goes their way" {
+  before = loot_of("Box: always 1 @A, 1 Egg, 1 Coin; A: 1 Egg, 1 Hat")
+  after = loot_of("Box: always 1 @A, 1 Egg, 3 Coin; A: 3 Egg, 1 Hat")
+
+  // The average stays at 1. The coins take the chance from 3/4 to 5/8, and A takes it to 13/16.
+  expect shares_of(before, after, "Egg") == ["0: -1/8", "1: 3/16"]
+}
+
+test "no edit has a share in an item that's guaranteed throughout" {
+  before = loot_of("Box: always 1 Key, 1 Key, 1 Coin")
+  expect shares_of(before, loot_of("Box: always 2 Key, 1 Key, 5 Coin", rolls: 2), "Key").is_empty()
+}
+
+fn backward(all: Tables) -> Tables {
+  Map.of(
+    all.keys().reversed(),
+    name => (
+      name,
+      Table {
+        rolls: all[name].rolls,
+        always: Map.of(all[name].always.keys().reversed(), it => (it, all[name].always[it])),
+        entries: Map.of(all[name].entries.keys().reversed(), it => (it, all[name].entries[it])),
+      },
+    ),
+  )
+}
+
+test "the shares don't depend on the order of the edits" (
+  a: List<Stroke>,
+  b: List<Stroke>,
+  is_related: Bool,
+) {
+  (before, after) = (sketch(a), sketch(if is_related { a + b } else { b }))
+  forward = Diff(Loot(before), Loot(after))
+  reversed = Diff(Loot(backward(before)), Loot(backward(after)))
+  for item in sketched_items {
+    shares = Blame(forward, "T0").shares(item).map(it => (forward.edits[it.position], it.amount))
+    others = Blame(reversed, "T0").shares(item).map(it => (reversed.edits[it.position], it.amount))
+    expect shares.size == others.size and shares.all(share => others.has(share))
   }
 }
 

@@ -1,8 +1,8 @@
-import ./helpers { Stroke, loot_of, sketch, sketched_items, sketched_tables }
+import ./helpers { Stroke, loot_of, sketch, sketched_items, sketched_tables, table_of, tables_of }
 
 fn named(before: Loot, after: Loot, item: Str, chest: Str = "Box") -> List<Size> {
   compared = Diff(before, after)
-  Causes(compared, chest).behind(item)
+  Causes(compared, chest).behind(item, :chance)
 }
 
 test "an edit that makes a new sword's table likelier is named for the sword" {
@@ -44,6 +44,14 @@ test "an edit that only matters if others are split up isn't named" {
   expect named(before, after, "Sword") == [1, 2]
 }
 
+test "an always line is named for what it gives, and only in its own chest" {
+  before = tables_of("Box: 1 Coin, 1 @Bag; Bag: 1 Hat; Rare: 1 Egg")
+  var after = tables_of("Box: always 1 @Rare, 1 Coin, 1 @Bag; Bag: 1 Hat; Rare: 1 Egg")
+  after["Bag"] = table_of("always 1 Egg, 1 Hat", rolls: 1)
+  expect named(Loot(before), Loot(after), "Egg") == [0]
+  expect named(Loot(before), Loot(after), "Coin").is_empty()
+}
+
 // Each stroke makes at most three edits, and every choice of those is tried.
 type FewStrokes = List<Stroke> where it.size <= 4
 
@@ -60,18 +68,24 @@ fn every_merge(compared: Diff) -> List<Loot?> {
   })
 }
 
-// The choices that lack the edit, and to which adding it would change the chance.
-fn moved_by(merges: [Loot?], position: Int, chest: Str, item: Str) -> List<Int> {
+// The choices that lack the edit, and to which adding it would change the chance or average.
+fn moved_by(merges: [Loot?], position: Int, chest: Str, item: Str, measure: Measure) -> List<Int> {
   var found = List<Int>()
   for choice in 0..merges.size {
     if merges[choice] is some(without) and merges[choice | (1 << position)] is some(having) {
-      if without.chance_per_chest(chest, item) != having.chance_per_chest(chest, item) {
-        found.push(choice)
-      }
+      if measure.of(without, chest, item) != measure.of(having, chest, item) { found.push(choice) }
     }
   }
 
   found
+}
+
+// Whether the chest has always lines, and is sure to hold the item in both versions.
+fn is_guaranteed(compared: Diff, chest: Str, item: Str) -> Bool {
+  loot.kinds_in_either(compared.before, compared.after, chest).size > 1
+    and [compared.before, compared.after].all(
+      it => it.chance_per_chest(chest, item) == fraction.one
+    )
 }
 
 test "the named edits agree with trying every merge" (
@@ -82,11 +96,14 @@ test "the named edits agree with trying every merge" (
   (plain, edited) = (Loot(sketch(start)), Loot(sketch(start + more)))
   compared = if is_undone { Diff(edited, plain) } else { Diff(plain, edited) }
   merges = every_merge(compared)
+  measure = each(Measure.chance, Measure.average)
   for chest in sketched_tables {
     for item in sketched_items {
-      found = Causes(compared, chest).behind(item)
+      // Edits are only named for a guaranteed item's average.
+      if measure == :chance and is_guaranteed(compared, chest, item) { continue }
+      found = Causes(compared, chest).behind(item, measure)
       for at in 0..compared.edits.size {
-        moved = moved_by(merges, at, chest, item)
+        moved = moved_by(merges, at, chest, item, measure)
         all_others = merges.size - 1 - (1 << at)
         if moved.has(0) or moved.has(all_others) { expect found.has(at) }
         if moved.is_empty() { expect not found.has(at) }

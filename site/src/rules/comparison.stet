@@ -4,7 +4,7 @@ import ./diff { Diff }
 import ./edits { Edit }
 import ./fraction { Fraction }
 import ./loot { Loot }
-import ./proofs/versions
+import ./measure { Measure }
 import ./tables { Roll, Target, Weight, always_in, entry_in, weight_in }
 
 part proofs/comparison
@@ -22,23 +22,41 @@ pub data Shift { item: Text, before: Fraction, after: Fraction, effect: Effect, 
 
 pub fn Shift.amount(self) -> Fraction { @after.minus(@before) }
 
-// The row has the right chances, it's called unchanged only if it is, and no cause is left out.
-spec fn Shift.is_true_of(self, diff: Diff, chest: Str) -> Bool {
-  diff.before.is_chance_per_chest(chest, @item, @before)
-    and diff.after.is_chance_per_chest(chest, @item, @after)
-    and (@effect == :unchanged) == (@before == @after)
-    and (@effect == :unchanged or not @causes.is_empty())
-    and causes.are_all_causes(@causes, diff, chest, @item)
+// Where the chance stays, the edits to name are those that can move the average.
+fn measure_traced(was: Fraction, now: Fraction) -> Measure {
+  if was == now { :average } else { :chance }
 }
 
-// A shift is never passed off as intended unless someone moved the item's own weight that way, and
-// is only said to have backfired if they moved it the other.
-spec fn Effect.is_fair(self, diff: Diff, item: Str, was: Fraction, now: Fraction) -> Bool {
+// The row has the right chances, it's called unchanged only if it is, and no cause is left out.
+spec fn Shift.is_true_of(self, diff: Diff, chest: Str) -> Bool {
+  Measure.chance.is_of(diff.before, chest, @item, @before)
+    and Measure.chance.is_of(diff.after, chest, @item, @after)
+    and (@effect == :unchanged) == (@before == @after)
+    and (@effect == :unchanged or not @causes.is_empty())
+    and causes.are_all_causes(@causes, diff, chest, @item, measure_traced(@before, @after))
+}
+
+// A shift is never passed off as intended unless someone moved the item's own weight or always
+// count that way, and is only said to have backfired if they moved it the other.
+spec fn Effect.is_fair(
+  self,
+  diff: Diff,
+  chest: Str,
+  item: Str,
+  was: Fraction,
+  now: Fraction,
+) -> Bool {
   opaque
 
   went = now.top() * was.bottom() - was.top() * now.bottom()
-  (if self == :edited { is_reweighed(diff, item, went) })
-    and if self == :backfired { is_reweighed(diff, item, -went) }
+  (if self == :edited { is_edited(diff, chest, item, went) })
+    and if self == :backfired { is_edited(diff, chest, item, -went) }
+}
+
+spec fn is_edited(diff: Diff, chest: Str, item: Str, direction: Int) -> Bool {
+  was = always_in(diff.before.tables, chest, :item(item))
+  now = always_in(diff.after.tables, chest, :item(item))
+  (if direction > 0 { now > was } else { now < was }) or is_reweighed(diff, item, direction)
 }
 
 spec fn is_reweighed(diff: Diff, item: Str, direction: Int) -> Bool {
@@ -80,7 +98,7 @@ spec fn has_line(version: Loot, chest: Str, name: Text, target: Target) -> Bool 
 pub fn compare(diff: Diff, chest: Str) -> List<Shift> {
   claim every shift in result { shift.is_true_of(diff, chest) }
   claim every shift in result {
-    shift.effect.is_fair(diff, shift.item, shift.before, shift.after)
+    shift.effect.is_fair(diff, chest, shift.item, shift.before, shift.after)
   }
 
   claim every item: Text {
@@ -92,23 +110,42 @@ pub fn compare(diff: Diff, chest: Str) -> List<Shift> {
   before = diff.before
   after = diff.after
   named = Causes(diff, chest)
-  reached = Set.of(before.reached_by([Roll { chest }]) + after.reached_by([Roll { chest }]))
+  rolls = loot.kinds_in_either(before, after, chest)
+  reached = Set.of(before.reached_by(rolls) + after.reached_by(rolls))
   nearby = diff.edits.filter(one => reached.has(one.table))
   listed_items(before, after, chest).map(item => {
     (was, now) = (before.chance_per_chest(chest, item), after.chance_per_chest(chest, item))
-    effect = effect_of(diff, nearby, item, was, now)
-    proof versions.same_odds_are_same_chances(before, after, chest, item)
-    Shift { item, before: was, after: now, effect, causes: named.behind(item) }
+    effect = effect_of(diff, nearby, chest, item, was, now)
+    proof measure.same_odds_are_same_value(:chance, before, after, chest, item)
+    Shift {
+      item,
+      before: was,
+      after: now,
+      effect,
+      causes: named.behind(item, measure_traced(was, now)),
+    }
   })
 }
 
-fn effect_of(diff: Diff, nearby: [Edit], item: Str, was: Fraction, now: Fraction) -> Effect {
+fn effect_of(
+  diff: Diff,
+  nearby: [Edit],
+  chest: Str,
+  item: Str,
+  was: Fraction,
+  now: Fraction,
+) -> Effect {
   proved require every one in nearby { one.is_between(diff.before.tables, diff.after.tables) }
   claim (result == :unchanged) == (was == now)
-  claim result.is_fair(diff, item, was, now)
+  claim result.is_fair(diff, chest, item, was, now)
 
   if was == now { return :unchanged }
   went = now.compare(was)
+
+  // An item with an always line is at 100%, so adding or removing its line can't backfire.
+  own_line = Roll { chest, always: :item(item) }
+  recount = Int(diff.after.count(own_line)) - diff.before.count(own_line)
+  if recount * went > 0 { return :edited }
   is_helped = is_pushed(diff, nearby, item, went)
   is_hindered = is_pushed(diff, nearby, item, -went)
   match (is_helped, is_hindered) {

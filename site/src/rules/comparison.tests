@@ -68,10 +68,33 @@ test "the neighbors of a new sword are side effects even if their table is renam
   expect found == "Egg side_effect, Hat side_effect, Sword edited"
 }
 
-// Whether the item's weight moves this way in a table that the chest reaches in either version.
+test "an item's own always line counts as one of its weights" {
+  compared = Diff(loot_of("Box: 1 Egg, 1 Coin", rolls: 2), loot_of("Box: always 1 Egg, 1 Coin"))
+  expect compare(compared, "Box")
+      .map(it => "{it.item} {it.before.text()} {it.after.text()} {it.effect.name}")
+    == ["Egg 3/4 1 edited", "Coin 3/4 1 side_effect"]
+  expect effects("Box: always 1 Egg, 1 Egg, 1 Coin", "Box: 3 Egg, 1 Coin")
+    == "Coin side_effect, Egg edited"
+}
+
+test "the tables that an always line rolls on are the chest's own" {
+  found = effects(
+    "Box: always 1 @Rare, 1 Coin; Rare: 1 Egg",
+    "Box: always 1 @Rare, 1 Coin; Rare: 2 Egg, 1 Hat",
+  )
+  expect found == "Coin unchanged, Egg backfired, Hat edited"
+}
+
+// Whether the item's always count moves this way, or its weight does in a table that the chest
+// reaches in either version.
 fn weight_moves(compared: Diff, item: Str, direction: Int) -> Bool {
-  own = Roll { chest: "T0" }
-  (compared.before.reach(own).keys() + compared.after.reach(own).keys()).any(name => {
+  [old_count, new_count] = [compared.before, compared.after].map(
+    version => version.tables["T0"].always.get(:item(item)) else 0
+  ) else panic("there are two")
+  reached = [compared.before, compared.after].flat_map(
+    version => version.kinds_of_roll("T0").flat_map(roll => version.reach(roll).keys())
+  )
+  (new_count - old_count) * direction > 0 or reached.any(name => {
     was = compared.before.tables.get(name)?.weight_of(:item(item)) else 0
     now = compared.after.tables.get(name)?.weight_of(:item(item)) else 0
     (Int(now) - was) * direction > 0

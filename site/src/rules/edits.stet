@@ -1,5 +1,5 @@
 // The differences between two versions, as edits that can be made one at a time.
-import ./tables { Aspect, Rolls, Table, Tables, Target, Weight, setting_in }
+import ./tables { Aspect, Roll, Rolls, Table, Tables, Target, Weight, setting_in }
 
 // A weight or a count of none means that there's no such line, and rolls of none that it isn't a
 // chest.
@@ -203,6 +203,17 @@ fn apply(edit edited: Tables, one: Edit) {
     :always(target, _, none) => edited[one.table].always.retain((other, _) => other != target)
     :add_table(table) => edited[one.table] = table
     :remove_table(_) => edited.retain((name, _) => name != one.table)
+  }
+}
+
+pub fn Edit.recounts(self, roll: Roll) -> Bool {
+  claim result == @covers(roll.chest, roll.aspect())
+
+  @table == roll.chest and match @change {
+    :entry(_, _, _) => false
+    :rolls(_, _) => roll.always is none
+    :always(target, _, _) => roll.always == target
+    :add_table(_) | :remove_table(_) => true
   }
 }
 

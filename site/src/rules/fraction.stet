@@ -207,7 +207,7 @@ pub fn Fraction.complement(self) -> Fraction {
   claim result.top() == @bottom() - @top() and result.bottom() == @bottom()
 
   proof complement_is_coprime(@top(), @bottom())
-  Fraction { numerator: @denominator.sub(@numerator), denominator: @denominator }
+  Fraction { numerator: @denominator.sub(@numerator), denominator: copy @denominator }
 }
 
 // Returns -1, 0 or 1, as this is less than, equal to or more than `other`.

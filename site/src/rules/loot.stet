@@ -1,8 +1,7 @@
 // Tables that have been checked, with the odds of each one.
-import big
 import ./fraction { Fraction }
+import ./measure { Measure }
 import ./odds { Choice, Odds, is_mix, mix }
-import ./proofs/versions
 import ./tables {
   Roll, Table, Tables, Target, always_in, count_in, kinds_in, max_rolls, rolls_in, total_in,
   total_rolls_in, weight_in,
@@ -127,10 +126,6 @@ pub spec fn Loot.can_give(self, roll: Roll, item: Str) -> Bool {
   count_in(@tables, roll) > 0 and @held(roll.source(), item) > 0
 }
 
-pub spec fn Loot.can_drop(self, chest: Str, item: Str) -> Bool {
-  rolls_in(@tables, chest) > 0 and @held(:table(chest), item) > 0
-}
-
 // How many of a table's tickets the item holds by way of one entry.
 pub spec fn Loot.held_through(self, name: Text, target: Target, item: Str) -> Int {
   @tickets(:table(name)) / max(total_in(@tables, name), 1) / @tickets(target)
@@ -158,33 +153,6 @@ pub proof fn chances_are_weighted_averages(loot: Loot, name: Text, item: Str) {
   } by {
     entry_gets_its_part(loot, name, target, item)
   }
-}
-
-// Says that `chance` is 1 - (1 - p)^n, for the chest's n rolls and the item's chance p in each.
-pub spec fn Loot.is_chance_per_chest(self, chest: Str, item: Str, chance: Fraction) -> Bool {
-  opaque
-
-  (tickets, rolls) = (@tickets(:table(chest)), rolls_in(@tables, chest))
-  outcomes = big.power(tickets, rolls)
-  chance.equals(outcomes - big.power(tickets - @held(:table(chest), item), rolls), outcomes)
-}
-
-pub proof fn chance_per_chest_is_unique(
-  loot: Loot,
-  chest: Str,
-  item: Str,
-  a: Fraction,
-  b: Fraction,
-) {
-  require loot.is_chance_per_chest(chest, item, a)
-
-  about loot.is_chance_per_chest(chest, item, a), loot.is_chance_per_chest(chest, item, b)
-  claim loot.is_chance_per_chest(chest, item, b) == (a == b)
-
-  (tickets, rolls) = (loot.tickets(:table(chest)), rolls_in(loot.tables, chest))
-  outcomes = big.power(tickets, rolls)
-  hits = outcomes - big.power(tickets - loot.held(:table(chest), item), rolls)
-  fraction.compares_as(a, hits, outcomes, b, b.top(), b.bottom())
 }
 
 pub spec fn Loot.height(self, name: Text) -> Int {
@@ -456,17 +424,9 @@ pub fn Loot.chance_per_roll(self, table: Str, item: Str) -> Fraction {
 
 // The chance that a chest holds at least one of the item.
 pub fn Loot.chance_per_chest(self, chest: Str, item: Str) -> Fraction {
-  claim @is_chance_per_chest(chest, item, result)
+  claim Measure.chance.is_of(self, chest, item, result)
 
-  per_roll = @chance_per_roll(chest, item)
-  proof versions.misses_are_alike(
-    per_roll.top(),
-    per_roll.bottom(),
-    @held(:table(chest), item),
-    @tickets(:table(chest)),
-    rolls_in(@tables, chest),
-  )
-  per_roll.at_least_once(@rolls(chest))
+  Measure.chance.of(self, chest, item)
 }
 
 // The chance of the item, once an entry with this target has been picked.

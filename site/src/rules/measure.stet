@@ -3,6 +3,7 @@ import big
 import json { Json }
 import ./fraction { Fraction, Ratio }
 import ./loot { Loot }
+import ./proofs/versions { have_same_odds }
 import ./tables { Roll, count_in, kinds_in }
 
 // The chance of at least one per chest, or the average count per chest.
@@ -41,6 +42,32 @@ pub spec fn Measure.is_of(self, version: Loot, chest: Str, item: Str, value: Fra
   opaque
 
   @total(version, kinds_in(version.tables, chest), item).is_value_of(value)
+}
+
+pub proof fn is_unique(
+  measure: Measure,
+  version: Loot,
+  chest: Str,
+  item: Str,
+  a: Fraction,
+  b: Fraction,
+) {
+  require measure.is_of(version, chest, item, a)
+
+  about measure.is_of(version, chest, item, a), measure.is_of(version, chest, item, b)
+  claim measure.is_of(version, chest, item, b) == (a == b)
+
+  total = measure.total(version, kinds_in(version.tables, chest), item)
+  fraction.compares_as(a, total.top, total.bottom, b, b.top(), b.bottom())
+}
+
+// If no kind of roll has changed for the item, then neither has the whole chest.
+pub proof fn same_odds_are_same_value(measure: Measure, a: Loot, b: Loot, chest: Str, item: Str) {
+  claim every value: Fraction {
+    if have_same_odds(measure, a, b, chest, item) and measure.is_of(a, chest, item, value) {
+      measure.is_of(b, chest, item, value)
+    }
+  }
 }
 
 spec fn Measure.total(self, version: Loot, rolls: [Roll], item: Str) -> Ratio {

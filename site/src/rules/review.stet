@@ -4,6 +4,7 @@ import ./changed_rolls { ChangedRoll }
 import ./edits { Edit }
 import ./fraction { Fraction }
 import ./loot { Fault, Loot }
+import ./measure { Measure }
 import ./tables { Aspect, Tables, setting_in, settings_are_everything }
 
 pub type Verdict = undecided | accepted | rejected
@@ -24,7 +25,7 @@ spec fn Breach.is_true_of(self, before: Loot, after: Loot) -> Bool {
   opaque
 
   not @lock.is_kept_in(after)
-    and after.is_chance_per_chest(@lock.chest, @lock.item, @chance)
+    and Measure.chance.is_of(after, @lock.chest, @lock.item, @chance)
     and not @rolls.is_empty()
     and changed_rolls.are_changed_rolls(@rolls, before, after, @lock.chest, @lock.item)
 }
@@ -107,7 +108,7 @@ pub proof fn each_edit_follows_its_verdict(
 }
 
 pub spec fn Lock.is_kept_in(self, version: Loot) -> Bool {
-  version.is_chance_per_chest(@chest, @item, @chance)
+  Measure.chance.is_of(version, @chest, @item, @chance)
 }
 
 pub fn Lock.holds_in(self, version: Loot) -> Bool {
@@ -218,6 +219,7 @@ fn breaches(locks: [Lock], before: Loot, after: Loot, edited: [Text]) -> List<Br
   var found = List<Breach>()
   for lock in locks {
     if lock.holds_in(after) { continue }
+    proof measure.same_odds_are_same_value(:chance, before, after, lock.chest, lock.item)
     found.push(Breach {
       lock,
       chance: after.chance_per_chest(lock.chest, lock.item),

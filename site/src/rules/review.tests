@@ -69,6 +69,16 @@ test "part of a proposal can't make a cycle that neither version has" {
   expect review.merged.tables == review.proposed.tables
 }
 
+test "a roll that becomes a guaranteed one passes a lock, but only as a pair of edits" {
+  var review = Review(
+    loot_of("Box: 1 @Pool; Pool: 1 Egg, 3 Coin", rolls: 2),
+    loot_of("Box: always 1 @Pool, 1 @Pool; Pool: 1 Egg, 3 Coin"),
+  )
+  review.lock("Box", "Egg")
+  expect review.decide([each(0, 1)], :accepted) fails Refusal.locked(_)
+  review.decide([0, 1], :accepted)
+}
+
 test "an always line is refused until the rolls leave room for it" {
   var review =
     Review(loot_of("Box: 1 Coin", rolls: 18), loot_of("Box: always 5 Key, 1 Coin", rolls: 2))

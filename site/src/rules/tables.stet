@@ -114,6 +114,11 @@ pub spec fn total_rolls_in(tables: Tables, name: Str) -> Int {
 // The things about a table that can differ between two versions.
 pub type Aspect = presence | rolls | always(Target) | entry(Target)
 
+// The line that says how many of these rolls there are.
+pub fn Roll.aspect(self) -> Aspect {
+  if @always is some(target) { :always(target) } else { :rolls }
+}
+
 // This is none if there's no such table or line, or for the rolls of a table that isn't a chest.
 pub spec fn setting_in(tables: Tables, name: Text, aspect: Aspect) -> Int? {
   if tables.get(name) is some(table) { table.setting(aspect) } else { none }

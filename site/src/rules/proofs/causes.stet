@@ -1,8 +1,14 @@
 // Why the edits that aren't named can't change an item's odds.
 part of causes
 
-spec fn is_opened(diff: Diff, chest: Str) -> Bool {
-  rolls_in(diff.before.tables, chest) > 0 or rolls_in(diff.after.tables, chest) > 0
+spec fn is_made_in(diff: Diff, roll: Roll) -> Bool {
+  count_in(diff.before.tables, roll) > 0 or count_in(diff.after.tables, roll) > 0
+}
+
+spec fn are_all_rolls(rolls: [Roll], diff: Diff, chest: Str) -> Bool {
+  (every roll in rolls { roll.chest == chest }) and every roll: Roll {
+    if roll.chest == chest and is_made_in(diff, roll) { rolls.has(roll) }
+  }
 }
 
 spec fn can_roll_on(diff: Diff, outer: Text, inner: Text) -> Bool {
@@ -11,33 +17,67 @@ spec fn can_roll_on(diff: Diff, outer: Text, inner: Text) -> Bool {
 }
 
 spec fn has_all_reached(reached: Set<Text>, diff: Diff, chest: Str) -> Bool {
-  (if is_opened(diff, chest) { reached.has(chest) }) and every outer in reached {
+  has_starts = every roll: Roll {
+    if roll.chest == chest and is_made_in(diff, roll) and roll.source() is :table(start) {
+      reached.has(start)
+    }
+  }
+
+  has_starts and every outer in reached {
     every inner: Text {
       if can_roll_on(diff, outer, inner) { reached.has(inner) }
     }
   }
 }
 
-spec fn Causes.can_move(self, version: Loot, one: Edit, item: Str) -> Bool {
+spec fn Causes.can_move(self, version: Loot, one: Edit, item: Str, measure: Measure) -> Bool {
   if one.change is :entry(target, from, to) {
     (from else 0) != (to else 0)
       and @reached.has(one.table)
       and not version.gives_the_average(one.table, target, item)
   } else {
-    one.table == @chest and one.change is not :always(_, _, _) and @can_rolls_matter(version, item)
+    any roll in @rolls {
+      one.covers(roll.chest, roll.aspect()) and @can_count_matter(version, roll, item, measure)
+    }
   }
 }
 
-spec fn Causes.can_rolls_matter(self, version: Loot, item: Str) -> Bool {
-  (was, now) = (rolls_in(@diff.before.tables, @chest), rolls_in(@diff.after.tables, @chest))
-  held = version.held(:table(@chest), item)
-  was != now and held != 0 and (held != version.tickets(:table(@chest)) or min(was, now) == 0)
+spec fn Causes.can_count_matter(
+  self,
+  version: Loot,
+  roll: Roll,
+  item: Str,
+  measure: Measure,
+) -> Bool {
+  (was, now) = (count_in(@diff.before.tables, roll), count_in(@diff.after.tables, roll))
+  not is_count_idle(version, roll, was, now, item, measure)
 }
 
-spec fn Causes.has_all_that_move(self, named: [Size], count: Int, item: Str) -> Bool {
+spec fn is_count_idle(
+  version: Loot,
+  roll: Roll,
+  a: Int,
+  b: Int,
+  item: Str,
+  measure: Measure,
+) -> Bool {
+  held = version.held(roll.source(), item)
+  a == b
+    or held == 0
+    or (measure == :chance and held == version.tickets(roll.source()) and min(a, b) > 0)
+}
+
+spec fn Causes.has_all_that_move(
+  self,
+  named: [Size],
+  count: Int,
+  item: Str,
+  measure: Measure,
+) -> Bool {
   every at, one in @diff.edits {
     if at < count and not named.has(at) {
-      not @can_move(@diff.full_before, one, item) and not @can_move(@diff.full_after, one, item)
+      not @can_move(@diff.full_before, one, item, measure)
+        and not @can_move(@diff.full_after, one, item, measure)
     }
   }
 }
@@ -54,9 +94,16 @@ spec fn Causes.side(self, is_old: Bool) -> Side {
 }
 
 // The merge takes this edit from the other side, and it's one that can't move the item.
-spec fn Causes.is_idle_swap(self, side: Side, merged: Loot, one: Edit, item: Str) -> Bool {
+spec fn Causes.is_idle_swap(
+  self,
+  side: Side,
+  merged: Loot,
+  one: Edit,
+  item: Str,
+  measure: Measure,
+) -> Bool {
   one.is_between(@diff.before.tables, @diff.after.tables)
-    and not @can_move(side.full, one, item)
+    and not @can_move(side.full, one, item, measure)
     and every aspect: Aspect {
       if one.change.covers(aspect) {
         setting_in(merged.tables, one.table, aspect)
@@ -65,40 +112,51 @@ spec fn Causes.is_idle_swap(self, side: Side, merged: Loot, one: Edit, item: Str
     }
 }
 
-spec fn Causes.has_only_idle_swaps(self, side: Side, merged: Loot, item: Str) -> Bool {
+spec fn Causes.has_only_idle_swaps(
+  self,
+  side: Side,
+  merged: Loot,
+  item: Str,
+  measure: Measure,
+) -> Bool {
   every name: Text {
     every aspect: Aspect {
       setting_in(merged.tables, name, aspect) == setting_in(side.start.tables, name, aspect)
         or any one in @diff.edits {
-          one.covers(name, aspect) and @is_idle_swap(side, merged, one, item)
+          one.covers(name, aspect) and @is_idle_swap(side, merged, one, item, measure)
         }
     }
   }
 }
 
-proof fn names_are_enough(causes: Causes, named: [Size], item: Str) {
-  require causes.has_all_that_move(named, causes.diff.edits.size, item)
+proof fn names_are_enough(causes: Causes, named: [Size], item: Str, measure: Measure) {
+  require causes.has_all_that_move(named, causes.diff.edits.size, item, measure)
 
   spec diff = causes.diff
-  claim are_all_causes(named, diff, causes.chest, item)
-  claim if named.is_empty() { have_same_odds(diff.before, diff.after, causes.chest, item) }
+  claim are_all_causes(named, diff, causes.chest, item, measure)
+  claim if named.is_empty() {
+    have_same_odds(measure, diff.before, diff.after, causes.chest, item)
+  }
 
-  if named.is_empty() { idle_swaps_keep_the_odds(causes, true, diff.after, item) }
+  if named.is_empty() {
+    idle_swaps_keep_the_odds(causes, true, diff.after, item, measure)
+  }
+
   prove every merged: Loot {
     every verdicts: List<Verdict> {
       if is_merge(merged.tables, diff.before.tables, diff.after.tables, diff.edits, verdicts) {
-        is_settled_by(named, verdicts, merged, diff, causes.chest, item)
+        is_settled_by(named, verdicts, merged, diff, causes.chest, item, measure)
       }
     }
   } by {
     if every at in named { verdicts.get(at) != :accepted } {
-      merge_has_idle_swaps(causes, true, named, verdicts, merged, item)
-      idle_swaps_keep_the_odds(causes, true, merged, item)
+      merge_has_idle_swaps(causes, true, named, verdicts, merged, item, measure)
+      idle_swaps_keep_the_odds(causes, true, merged, item, measure)
     }
 
     if every at in named { verdicts.get(at) == :accepted } {
-      merge_has_idle_swaps(causes, false, named, verdicts, merged, item)
-      idle_swaps_keep_the_odds(causes, false, merged, item)
+      merge_has_idle_swaps(causes, false, named, verdicts, merged, item, measure)
+      idle_swaps_keep_the_odds(causes, false, merged, item, measure)
     }
   }
 }
@@ -110,18 +168,19 @@ proof fn merge_has_idle_swaps(
   verdicts: [Verdict],
   merged: Loot,
   item: Str,
+  measure: Measure,
 ) {
   spec diff = causes.diff
 
-  require causes.has_all_that_move(named, diff.edits.size, item)
+  require causes.has_all_that_move(named, diff.edits.size, item, measure)
   require is_merge(merged.tables, diff.before.tables, diff.after.tables, diff.edits, verdicts)
   require every at in named { (verdicts.get(at) == :accepted) != is_old }
 
-  claim causes.has_only_idle_swaps(causes.side(is_old), merged, item)
+  claim causes.has_only_idle_swaps(causes.side(is_old), merged, item, measure)
 
   prove every at, one in diff.edits {
     if (verdicts.get(at) == :accepted) == is_old {
-      causes.is_idle_swap(causes.side(is_old), merged, one, item)
+      causes.is_idle_swap(causes.side(is_old), merged, one, item, measure)
     }
   } by {
     review.each_edit_follows_its_verdict(
@@ -130,60 +189,82 @@ proof fn merge_has_idle_swaps(
   }
 }
 
-proof fn idle_swaps_keep_the_odds(causes: Causes, is_old: Bool, merged: Loot, item: Str) {
+proof fn idle_swaps_keep_the_odds(
+  causes: Causes,
+  is_old: Bool,
+  merged: Loot,
+  item: Str,
+  measure: Measure,
+) {
   spec side = causes.side(is_old)
 
-  require causes.has_only_idle_swaps(side, merged, item)
+  require causes.has_only_idle_swaps(side, merged, item, measure)
 
-  claim have_same_odds(side.start, merged, causes.chest, item)
+  claim have_same_odds(measure, side.start, merged, causes.chest, item)
 
-  rolls_are_idle(causes, is_old, merged, item)
-  if is_opened(causes.diff, causes.chest) {
-    idle_swaps_keep_one_roll(causes, is_old, merged, item)
-    idle_swaps_keep_one_roll(causes, is_old, side.start, item)
+  prove every roll: Roll {
+    if roll.chest == causes.chest {
+      versions.roll_adds_alike(measure, side.start, merged, roll, item)
+    }
+  } by {
+    count_is_idle(causes, is_old, merged, roll, item, measure)
+    if is_made_in(causes.diff, roll) {
+      idle_swaps_keep_one_roll(causes, is_old, merged, roll, item, measure)
+      idle_swaps_keep_one_roll(causes, is_old, side.start, roll, item, measure)
+    }
   }
 }
 
-spec fn are_rolls_idle(full: Loot, a: Loot, b: Loot, chest: Str, item: Str) -> Bool {
-  (a_rolls, b_rolls) = (rolls_in(a.tables, chest), rolls_in(b.tables, chest))
-  held = full.held(:table(chest), item)
-  a_rolls == b_rolls
-    or held == 0
-    or (held == full.tickets(:table(chest)) and min(a_rolls, b_rolls) > 0)
-}
-
-proof fn rolls_are_idle(causes: Causes, is_old: Bool, merged: Loot, item: Str) {
+proof fn count_is_idle(
+  causes: Causes,
+  is_old: Bool,
+  merged: Loot,
+  roll: Roll,
+  item: Str,
+  measure: Measure,
+) {
   spec side = causes.side(is_old)
 
-  require causes.has_only_idle_swaps(side, merged, item)
+  require causes.has_only_idle_swaps(side, merged, item, measure) and roll.chest == causes.chest
 
-  claim are_rolls_idle(side.full, side.start, merged, causes.chest, item)
-  claim is_opened(causes.diff, causes.chest) or rolls_in(merged.tables, causes.chest) == 0
+  spec count = count_in(merged.tables, roll)
+  claim is_count_idle(side.full, roll, count_in(side.start.tables, roll), count, item, measure)
+  claim is_made_in(causes.diff, roll) or count == 0
 
-  rolls = setting_in(merged.tables, causes.chest, :rolls)
-  if rolls != setting_in(side.start.tables, causes.chest, :rolls) {
-    prove rolls == setting_in(side.other.tables, causes.chest, :rolls)
-    prove not causes.can_rolls_matter(side.full, item)
+  setting = setting_in(merged.tables, roll.chest, roll.aspect())
+  if setting != setting_in(side.start.tables, roll.chest, roll.aspect()) {
+    prove setting == setting_in(side.other.tables, roll.chest, roll.aspect())
+    prove not causes.can_count_matter(side.full, roll, item, measure)
   }
 }
 
-proof fn idle_swaps_keep_one_roll(causes: Causes, is_old: Bool, merged: Loot, item: Str) {
+proof fn idle_swaps_keep_one_roll(
+  causes: Causes,
+  is_old: Bool,
+  merged: Loot,
+  roll: Roll,
+  item: Str,
+  measure: Measure,
+) {
   spec side = causes.side(is_old)
 
-  require causes.has_only_idle_swaps(side, merged, item) and is_opened(causes.diff, causes.chest)
+  require causes.has_only_idle_swaps(side, merged, item, measure)
+  require roll.chest == causes.chest and is_made_in(causes.diff, roll)
 
-  claim if merged.tables.has(causes.chest) {
-    versions.gives_alike(side.full, merged, :table(causes.chest), item)
+  claim if count_in(merged.tables, roll) > 0 {
+    versions.gives_alike(side.full, merged, roll.source(), item)
   } by {
     prove every name in causes.reached {
       every target: Target {
         if merged.tables.has(name) { causes.is_entry_idle(side, merged, name, target, item) }
       }
     } by {
-      entry_is_idle(causes, is_old, merged, name, target, item)
+      entry_is_idle(causes, is_old, merged, name, target, item, measure)
     }
 
-    versions.averages_change_nothing(side.full, merged, causes.reached, causes.chest, item)
+    if roll.source() is :table(start) {
+      versions.averages_change_nothing(side.full, merged, causes.reached, start, item)
+    }
   }
 }
 
@@ -209,10 +290,11 @@ proof fn entry_is_idle(
   name: Text,
   target: Target,
   item: Str,
+  measure: Measure,
 ) {
   spec side = causes.side(is_old)
 
-  require causes.has_only_idle_swaps(side, merged, item)
+  require causes.has_only_idle_swaps(side, merged, item, measure)
   require causes.reached.has(name) and merged.tables.has(name)
 
   claim causes.is_entry_idle(side, merged, name, target, item)

@@ -1,8 +1,8 @@
 // Lemmas that compare an item's chances in two versions of the tables.
 import big
-import ../fraction { Fraction }
 import ../loot { Loot, chances_are_weighted_averages }
-import ../tables { Roll, Target, count_in, rolls_in, total_in, weight_in }
+import ../measure { Measure }
+import ../tables { Roll, Target, count_in, total_in, weight_in }
 
 // Picking the target gives the item with the same chance in both versions.
 pub spec fn gives_alike(a: Loot, b: Loot, target: Target, item: Str) -> Bool {
@@ -15,34 +15,19 @@ pub spec fn roll_alike(a: Loot, b: Loot, roll: Roll, item: Str) -> Bool {
     or not (a.can_give(roll, item) or b.can_give(roll, item))
 }
 
-// The next lemma shows that the item then has the same chance per chest.
-pub spec fn have_same_odds(a: Loot, b: Loot, chest: Str, item: Str) -> Bool {
-  (a_rolls, b_rolls) = (rolls_in(a.tables, chest), rolls_in(b.tables, chest))
-  is_certain = a.held(:table(chest), item) == a.tickets(:table(chest)) and min(a_rolls, b_rolls) > 0
-  (gives_alike(a, b, :table(chest), item) and (a_rolls == b_rolls or is_certain))
-    or not (a.can_drop(chest, item) or b.can_drop(chest, item))
+// The same, except that a roll that's sure to give the item adds nothing to its chance a second
+// time.
+pub spec fn roll_adds_alike(measure: Measure, a: Loot, b: Loot, roll: Roll, item: Str) -> Bool {
+  is_certain = a.held(roll.source(), item) == a.tickets(roll.source())
+    and min(count_in(a.tables, roll), count_in(b.tables, roll)) > 0
+  roll_alike(a, b, roll, item)
+    or (measure == :chance and is_certain and gives_alike(a, b, roll.source(), item))
 }
 
-pub proof fn same_odds_are_same_chances(a: Loot, b: Loot, chest: Str, item: Str) {
-  claim every chance: Fraction {
-    if have_same_odds(a, b, chest, item) and a.is_chance_per_chest(chest, item, chance) {
-      b.is_chance_per_chest(chest, item, chance)
-    }
-  } by {
-    (a_held, a_tickets) = (a.held(:table(chest), item), a.tickets(:table(chest)))
-    (b_held, b_tickets) = (b.held(:table(chest), item), b.tickets(:table(chest)))
-    rolls = rolls_in(a.tables, chest)
-    if not (a.can_drop(chest, item) or b.can_drop(chest, item)) {
-      prove chance.top() == 0
-    } else if rolls != rolls_in(b.tables, chest) {
-      prove b_held == b_tickets and chance.top() == chance.bottom()
-    } else {
-      misses_are_alike(a_held, a_tickets, b_held, b_tickets, rolls)
-      (a_all, b_all) = (big.power(a_tickets, rolls), big.power(b_tickets, rolls))
-      a_hits = a_all - big.power(a_tickets - a_held, rolls)
-      b_hits = b_all - big.power(b_tickets - b_held, rolls)
-      ratios_chain(chance.top(), chance.bottom(), a_hits, a_all, b_hits, b_all)
-    }
+// A lemma in measure.stet shows that the item then has the same chance, or average, per chest.
+pub spec fn have_same_odds(measure: Measure, a: Loot, b: Loot, chest: Str, item: Str) -> Bool {
+  every roll: Roll {
+    if roll.chest == chest { roll_adds_alike(measure, a, b, roll, item) }
   }
 }
 
