@@ -2,6 +2,7 @@
 import ./formats/figures { Style }
 import ./rules/comparison
 import ./rules/diff { Diff }
+import ./rules/measure { Measure }
 import ./session
 
 pub table Screen | label: Str {
@@ -15,6 +16,7 @@ var chosen_chest = ""
 var opened_item: Text? = none
 pub var pointed_edit: Size? = none
 pub var style = Style.percent
+pub live measure = if @style == :average { Measure.average } else { :chance }
 
 // These are separate from the review, so that a verdict doesn't have the chests compared again.
 live live_loot = session.current.live

@@ -12,19 +12,26 @@ pub table Style | label: Str {
   percent       | "Percent"
   one_in        | "1 in N"
   exact         | "Fraction"
+  average       | "Average"
 }
 
 pub fn Style.chance(self, chance: Fraction) -> Text {
   claim never uses Fraction.new
 
   match self {
-    :percent => percent(chance)
+    :percent | :average => percent(chance)
     :one_in => one_in(chance)
     :exact => chance.text()
   }
 }
 
 pub fn percent(chance: Fraction) -> Text { "{hundredths(chance.numerator, chance.denominator)}%" }
+
+// An average count, which only reads as a whole number if it is one.
+pub fn average(count: Fraction) -> Text {
+  if count.denominator == Integer.from_int(1) { return count.text() }
+  significant(count.numerator, count.denominator, 0)
+}
 
 // A difference of two chances, in percentage points.
 pub fn points(amount: Fraction) -> Text { "{movement(amount.numerator, amount.denominator)} pts" }
@@ -64,13 +71,19 @@ fn movement(top: Integer, bottom: Integer) -> Text {
   "{sign}{size}"
 }
 
-// `top / bottom` times 100, with two places, or as many more as three digits take.
+// `top / bottom` times 100.
 fn hundredths(top: Integer, bottom: Integer) -> Text {
   if top.is_zero() { return "0" }
   if top == bottom { return "100" }
+  text = significant(top, bottom, 2)
+  if text == "100.00" and top.compare(bottom) < 0 { ">99.99" } else { text }
+}
+
+// `top / bottom` times 10 to the power `scale`, with two places, or as many more as three digits
+// take.
+fn significant(top: Integer, bottom: Integer, scale: Size) -> Text {
   for places in 2..=max_places {
-    digits = rounded(top, bottom, places + 2)
-    if digits == "10000" and top.compare(bottom) < 0 { return ">99.99" }
+    digits = rounded(top, bottom, places + scale)
     if digits.size >= 3 { return with_point(digits, places) }
   }
 

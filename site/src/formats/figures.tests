@@ -9,7 +9,23 @@ test "a chance is written in each style" {
     (99_999, 100_000, ">99.99% | 1 in <1.01 | 99999/100000"),
   )
 
-  expect Style.all.map(style => style.chance(Fraction.of(top, bottom))).join(" | ") == expected
+  expect [Style.percent, :one_in, :exact]
+      .map(style => style.chance(Fraction.of(top, bottom)))
+      .join(" | ")
+    == expected
+}
+
+test "an average is rounded, but never to nothing" {
+  (top, bottom, expected) = each(
+    (0, 1, "0"),
+    (2, 1, "2"),
+    (27, 10, "2.70"),
+    (13, 200, "0.0650"),
+    (19_999, 1000, "20.00"),
+    (1, 4_000_000_000, "<0.000001"),
+  )
+
+  expect average(Fraction.of(top, bottom)) == expected
 }
 
 expect points(Fraction.of(-1, 40)) == "−2.50 pts"

@@ -5,8 +5,8 @@ h2 small { font-size: 1rem; font-weight: 400 }
 h3 { padding-top: 0.5rem }
 
 .versions { display: grid; grid-template-columns: repeat(auto-fit, minmax(9rem, 1fr)); gap: 0.75rem }
-.version { padding: 0.5rem 0.85rem 0.75rem; border: 1px solid var(--border); border-radius: var(--panel-radius) }
-.version p { margin: 0 }
+.version, .average { padding: 0.5rem 0.85rem 0.75rem; border: 1px solid var(--border); border-radius: var(--panel-radius) }
+:is(.version, .average) p { margin: 0 }
 .label { display: flex; align-items: center; justify-content: space-between; height: 1.9rem; color: var(--muted-foreground) }
 .headline { font-size: 1.6rem; font-weight: 700; line-height: 1.2 }
 .exact { font-size: 0.75rem; color: var(--muted-foreground) }

@@ -7,6 +7,7 @@ import ../rules/blame { Blame }
 import ../rules/comparison { Shift }
 import ../rules/fraction { Fraction }
 import ../rules/loot { Loot }
+import ../rules/measure { Measure }
 import ../rules/paths { max_paths }
 import ../session
 import ./locks { LockButton }
@@ -42,6 +43,12 @@ pub view ItemSheet(shift: Shift) {
       </VersionCard>
     </div>
     if not shift.causes.is_empty() { <Shares shift={shift}/> }
+    <h3>"Average count per chest"</h3>
+    <div class="versions">
+      <AverageCard label="Live" version={session.current.live} item={shift.item}/>
+      <AverageCard label="Proposed" version={session.current.proposed} item={shift.item}/>
+      <AverageCard label="Merged" version={session.current.merged} item={shift.item}/>
+    </div>
     <h3>"How it drops, from live to proposed"</h3>
     if @found.is_empty() {
       <p class="muted">"It can't drop from this chest in either version."</p>
@@ -55,15 +62,27 @@ pub view ItemSheet(shift: Shift) {
 
 view VersionCard(label: Str, version: Loot, item: Str, children: view()) {
   live chance = version.chance_per_chest(looking.chest, item)
+  live has_always = version.kinds_of_roll(looking.chest).size > 1
 
   <div class="version">
     <div class="label">{label} children()</div>
     <p class="headline">{figures.percent(@chance)}</p>
     <p>{Style.one_in.chance(@chance)}</p>
     <Exact text={@chance.text()} unit="chest"/>
-    if version.rolls(looking.chest) > 1 {
-      <Exact text={version.chance_per_roll(looking.chest, item).text()} unit="roll"/>
+    if version.rolls(looking.chest) > 1 or @has_always {
+      per_roll = version.chance_per_roll(looking.chest, item)
+      <Exact text={per_roll.text()} unit={if @has_always { "own roll" } else { "roll" }}/>
     }
+  </div>
+}
+
+view AverageCard(label: Str, version: Loot, item: Str, children: view()) {
+  live average = Measure.average.of(version, looking.chest, item)
+
+  <div class="average">
+    <div class="label">{label} children()</div>
+    <p class="headline">{figures.average(@average)}</p>
+    <Exact text={@average.text()} unit="chest"/>
   </div>
 }
 

@@ -1,10 +1,11 @@
-// Each item's chance in the chosen chest, in each version.
+// Each item's chance, or its average count, in the chosen chest, in each version.
 import fields
 import extra/data_table { FilterOption, column }
 import ../formats/figures { Style }
 import ../looking
 import ../rules/comparison { Effect, Shift }
 import ../rules/fraction { Fraction }
+import ../rules/loot { Loot }
 import ../session
 import ./locks { LockButton }
 import ./parts { EditNumber, EffectBadge, Gauge }
@@ -25,7 +26,7 @@ data Row {
 pub Row is fields.Fields
 
 fn row_for(position: Size, shift: Shift) -> Row {
-  (was, now) = (shift.before.to_float(), shift.after.to_float())
+  (was, now) = (live_figure(shift).to_float(), proposed_figure(shift).to_float())
   Row {
     position,
     item: shift.item,
@@ -33,7 +34,7 @@ fn row_for(position: Size, shift: Shift) -> Row {
     live: was,
     proposed: now,
     change: change_key(was, now),
-    merged: merged_chance(shift.item).to_float(),
+    merged: merged_figure(shift).to_float(),
   }
 }
 
@@ -43,8 +44,18 @@ fn change_key(was: F64, now: F64) -> F64 {
   if was == now { 0.0 } else { ((now - was) / (now + was) * 1e9).round() / 1e9 }
 }
 
-fn merged_chance(item: Str) -> Fraction {
-  session.current.merged.chance_per_chest(looking.chest, item)
+fn live_figure(shift: Shift) -> Fraction {
+  if looking.measure == :chance { shift.before } else { figure_in(looking.compared.before, shift) }
+}
+
+fn proposed_figure(shift: Shift) -> Fraction {
+  if looking.measure == :chance { shift.after } else { figure_in(looking.compared.after, shift) }
+}
+
+fn merged_figure(shift: Shift) -> Fraction { figure_in(session.current.merged, shift) }
+
+fn figure_in(version: Loot, shift: Shift) -> Fraction {
+  looking.measure.of(version, looking.chest, shift.item)
 }
 
 pub view OddsTable() {
@@ -63,15 +74,20 @@ pub view OddsTable() {
     column("lock", "Lock", has_data: false),
   ]
   live table = data_table.table(@rows, row => row.item, @columns, default_sort: "effect,change")
+  live is_average = looking.measure == :average
 
   <section class="panel">
     <div class="row">
-      <h3>"Chance of at least one per chest"</h3>
+      <h3>"{if @is_average { "Average count" } else { "Chance of at least one" }} per chest"</h3>
       <data_table.Search table={@table} label="Find an item"/>
       <data_table.Filter table={@table} field="effect"/>
       <StylePicker/>
     </div>
-    <data_table.Table table={@table} label="Chances per chest" class="pin-first">
+    <data_table.Table
+      table={@table}
+      label="{if @is_average { "Averages" } else { "Chances" }} per chest"
+      class="pin-first"
+    >
       view cell(row, field) { <Cell row={row} field={field}/> }
     </data_table.Table>
     <data_table.Footer table={@table}/>
@@ -96,9 +112,9 @@ view Cell(row: Row, field: Str) {
       {shift.item}
     </button>
     "effect" => <EffectBadge effect={shift.effect}/>
-    "live" => <Chance class="live" chance={shift.before}/>
-    "proposed" => <Chance class="proposed" chance={shift.after}/>
-    "merged" => <Chance class="merged" chance={merged_chance(shift.item)}/>
+    "live" => <Figure class="live" value={live_figure(shift)}/>
+    "proposed" => <Figure class="proposed" value={proposed_figure(shift)}/>
+    "merged" => <Figure class="merged" value={merged_figure(shift)}/>
     "lock" => <LockButton chest={looking.chest} item={shift.item}/>
     "causes" => <Causes shift={shift}/>
     else => <Change shift={shift} size={row.change}/>
@@ -106,9 +122,13 @@ view Cell(row: Row, field: Str) {
 }
 
 // A fraction is stacked, which halves its width.
-view Chance(chance: Fraction, ...span) {
-  <span class="chance" class.muted={chance.is_zero()} ...>
-    text = looking.style.chance(chance)
+view Figure(value: Fraction, ...span) {
+  <span class="chance" class.muted={value.is_zero()} ...>
+    text = if looking.style == :average {
+      figures.average(value)
+    } else {
+      looking.style.chance(value)
+    }
     if text.cut('/') is (top, some(bottom)) {
       <span class="part">{top}</span>
       <span class="sr-only">"/"</span>
@@ -133,8 +153,10 @@ view Causes(shift: Shift) {
 
 // The bar's length is a square root, so that a small change still shows.
 view Change(shift: Shift, size: F64) {
+  (was, now) = (live_figure(shift), proposed_figure(shift))
+
   <span class="change effect-{shift.effect.name}">
-    <span class="change-text">{figures.change(shift.before, shift.after)}</span>
-    <Gauge size={size.abs().sqrt() * F64(shift.after.compare(shift.before))}/>
+    <span class="change-text">{figures.change(was, now)}</span>
+    <Gauge size={size.abs().sqrt() * F64(now.compare(was))}/>
   </span>
 }
