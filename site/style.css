@@ -21,6 +21,7 @@ body { background: light-dark(#f5f3f9, #110f19) }
 .effect-backfired { --tone: #f7708f; --ink: light-dark(#b3163f, #ff9db3) }
 .effect-side_effect { --tone: var(--gold); --ink: var(--side-effect-ink) }
 .effect-edited { --tone: #a793fa; --ink: light-dark(#5436c4, #c2b4ff) }
+.effect-count_changed { --tone: #5fc6d8; --ink: light-dark(#0b6575, #8fe0ee) }
 .effect-unchanged { --tone: light-dark(#cbc8d6, #9793a8); --ink: var(--muted-foreground) }
 
 .top-bar {

@@ -34,3 +34,31 @@ test "a locked chance is still listed as a chance while averages are showing" {
   tab.click("Lock Dragon Egg")
   expect tab.texts(css(".locks span")) == ["Dragon Egg at 1.12% in Golden Chest"]
 }
+
+fn keys(count: Int) -> Text { "chest Box\nalways {count} Key\n1 Key\n1 Coin" }
+
+test "a guaranteed item whose average moves is called Count changed, and names the edit" {
+  set_time_limit(2m)
+  tab = open_tab("/")
+  compare(tab, keys(1), keys(2))
+  expect tab.is_visible("Only average counts changed")
+  expect rows(tab, ["effect-badge", "live", "proposed"])
+    == ["Key | Count changed | 100% | 100%", "Coin | Unchanged | 50.00% | 50.00%"]
+  expect tab.texts(css("tbody .causes"))[0] == "1"
+  tab.click("Key")
+  expect tab.texts(css(".average .exact")) == ["3/2 per chest", "5/2 per chest", "3/2 per chest"]
+  expect tab.texts(css(".count-causes .words")) == ["Box: Raise always Key from 1 to 2"]
+  expect tab.count(css(".shares, .other-causes")) == 0
+}
+
+test "a roll that becomes a guaranteed one leaves an item unchanged" {
+  set_time_limit(2m)
+  tab = open_tab("/")
+  pool = "1 @Pool\ntable Pool\n1 Egg\n3 Coin"
+  compare(tab, "chest Box\nrolls 2\n{pool}", "chest Box\nrolls 1\nalways 1 @Pool\n{pool}")
+  tab.click("Fraction")
+  expect rows(tab, ["effect-badge", "live", "proposed", "causes"])
+    .has("Egg | Unchanged | 7/16 | 7/16 | 1 2 cancel out")
+  tab.click("Egg")
+  expect tab.texts(css(".average .exact")) == List<Text>.filled(3, "1/2 per chest")
+}

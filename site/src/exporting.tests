@@ -31,6 +31,10 @@ test "the export has the accepted edits and no others, and the summary says what
     "- Egg: 25.00% → 20.00% (−20.00%, side effect)",
     "- Coin: 75.00% → 60.00% (−20.00%, side effect)",
     "- Sword: 0% → 20.00% (new, edited)",
+    "## Average counts per Box, from live to merged",
+    "- Egg: 0.250 → 0.200 (−20.00%)",
+    "- Coin: 0.750 → 0.600 (−20.00%)",
+    "- Sword: 0 → 0.200 (new)",
   ]
 }
 

@@ -1,8 +1,9 @@
 // A summary of a review in Markdown, to go with the merged tables.
-import ../rules/comparison
+import ../rules/comparison { Shift }
 import ../rules/diff { Diff }
+import ../rules/measure { Measure }
 import ../rules/review { Review, Verdict }
-import ./figures { change, percent }
+import ./figures { average, change, percent }
 import ./wording
 
 const marks = ascii_set("\\`*_[]<>~&")
@@ -19,9 +20,10 @@ pub fn write(current: Review) -> Text {
   text.add(section("Locked odds", locks))
   exported = Diff(current.live, current.merged)
   for chest in current.chests() {
-    text.add(
-      section("Chances per {escaped(chest)}, from live to merged", shift_lines(exported, chest))
-    )
+    shifts = comparison.compare(exported, chest).filter(shift => shift.effect != :unchanged)
+    ending = "per {escaped(chest)}, from live to merged"
+    text.add(section("Chances {ending}", chance_lines(shifts)))
+    text.add(section("Average counts {ending}", average_lines(shifts, exported, chest)))
   }
 
   text
@@ -31,12 +33,24 @@ fn edit_lines(current: Review, verdict: Verdict) -> List<Text> {
   current.positions_of(verdict).map(at => escaped(wording.edit_in_table(current.edits[at])))
 }
 
-fn shift_lines(exported: Diff, chest: Str) -> List<Text> {
-  shifts = comparison.compare(exported, chest)
-  shifts.filter(shift => shift.effect != :unchanged).map(shift => {
+fn chance_lines(shifts: [Shift]) -> List<Text> {
+  shifts.filter(shift => shift.before != shift.after).map(shift => {
     (was, now) = (shift.before, shift.after)
     "{escaped(shift.item)}: {percent(was)} → {percent(now)} ({change(was, now)}, {shift.effect.label.lower_ascii()})"
   })
+}
+
+fn average_lines(shifts: [Shift], exported: Diff, chest: Str) -> List<Text> {
+  var lines = List<Text>()
+  for shift in shifts {
+    was = Measure.average.of(exported.before, chest, shift.item)
+    now = Measure.average.of(exported.after, chest, shift.item)
+    if was == now { continue }
+    note = if shift.effect == :count_changed { ", {shift.effect.label.lower_ascii()}" } else { "" }
+    lines.push("{escaped(shift.item)}: {average(was)} → {average(now)} ({change(was, now)}{note})")
+  }
+
+  lines
 }
 
 fn section(title: Str, lines: [Text]) -> Text {

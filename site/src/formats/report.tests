@@ -6,6 +6,23 @@ test "a name in angle brackets isn't taken for a tag" {
   expect found.lines().last() == `- Box: Add \<Epic\> fire_axe at weight 1`
 }
 
+test "the summary has the chances that changed and the averages that did" {
+  var current = Review(
+    loot_of("Box: always 1 Key, 1 Egg, 1 Coin", rolls: 2),
+    loot_of("Box: always 2 Key, always 1 Egg, 1 Coin"),
+  )
+  current.decide(current.positions_of(:undecided), :accepted)
+  expect (write(current).cut_text("## Chances").1 else "").lines()
+      .filter(line => not line.is_empty())
+    == [
+      " per Box, from live to merged",
+      "- Egg: 75.00% → 100% (+33.33%, edited)",
+      "- Coin: 75.00% → 100% (+33.33%, side effect)",
+      "## Average counts per Box, from live to merged",
+      "- Key: 1 → 2 (+100%, count changed)",
+    ]
+}
+
 // What's left once Markdown has had every mark that isn't escaped.
 fn rendered(text: Str) -> Text {
   var shown = "", is_escaped = false

@@ -43,6 +43,9 @@ fn lines_of(table: Table) -> List<Text> {
 pub fn headline(shifts: [Shift]) -> Text {
   match shifts.count(shift => shift.effect == :side_effect) {
     0 if shifts.all(shift => shift.effect == :unchanged) => "No odds changed"
+    0 if shifts.all(shift => shift.before == shift.after) => "Only average counts changed"
+    0 if shifts.any(shift => shift.effect == :count_changed) =>
+      "Only edited items and average counts changed"
     0 => "Only edited items changed"
     count => "{count.with_noun("item", "items")} changed without being edited"
   }

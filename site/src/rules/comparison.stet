@@ -10,11 +10,12 @@ import ./tables { Roll, Target, Weight, always_in, entry_in, weight_in }
 part proofs/comparison
 
 // These are in the order in which they deserve a reviewer's attention.
-pub table Effect | label: Str    | meaning: Str {
-  backfired      | "Backfired"   | "It was edited to go one way, but other edits took it the other."
-  side_effect    | "Side effect" | "Nobody edited it in this chest, but its chance changed."
-  edited         | "Edited"      | "It was edited in one of this chest's tables."
-  unchanged      | "Unchanged"   | "Its chance is exactly the same in both versions."
+pub table Effect | label: Str      | meaning: Str {
+  backfired      | "Backfired"     | "It was edited to go one way, but other edits took it the other."
+  side_effect    | "Side effect"   | "Nobody edited it in this chest, but its chance changed."
+  edited         | "Edited"        | "It was edited in one of this chest's tables."
+  count_changed  | "Count changed" | "Its chance is the same, but players get more or fewer on average."
+  unchanged      | "Unchanged"     | "Its chance and its average are exactly the same in both versions."
 }
 
 // `before` and `after` are chances per chest, and `causes` are the positions of edits.
@@ -31,9 +32,18 @@ fn measure_traced(was: Fraction, now: Fraction) -> Measure {
 spec fn Shift.is_true_of(self, diff: Diff, chest: Str) -> Bool {
   Measure.chance.is_of(diff.before, chest, @item, @before)
     and Measure.chance.is_of(diff.after, chest, @item, @after)
-    and (@effect == :unchanged) == (@before == @after)
+    and (@effect is :unchanged | :count_changed) == (@before == @after)
+    and (@before != @after or (@effect == :unchanged) == keeps_average(diff, chest, @item))
     and (@effect == :unchanged or not @causes.is_empty())
     and causes.are_all_causes(@causes, diff, chest, @item, measure_traced(@before, @after))
+}
+
+spec fn keeps_average(diff: Diff, chest: Str, item: Str) -> Bool {
+  every value: Fraction {
+    if Measure.average.is_of(diff.before, chest, item, value) {
+      Measure.average.is_of(diff.after, chest, item, value)
+    }
+  }
 }
 
 // A shift is never passed off as intended unless someone moved the item's own weight or always
@@ -115,16 +125,24 @@ pub fn compare(diff: Diff, chest: Str) -> List<Shift> {
   nearby = diff.edits.filter(one => reached.has(one.table))
   listed_items(before, after, chest).map(item => {
     (was, now) = (before.chance_per_chest(chest, item), after.chance_per_chest(chest, item))
-    effect = effect_of(diff, nearby, chest, item, was, now)
-    proof measure.same_odds_are_same_value(:chance, before, after, chest, item)
-    Shift {
-      item,
-      before: was,
-      after: now,
-      effect,
-      causes: named.behind(item, measure_traced(was, now)),
+    behind = named.behind(item, measure_traced(was, now))
+    effect = if was != now {
+      effect_of(diff, nearby, chest, item, was, now)
+    } else if behind.is_empty() or has_same_average(diff, chest, item) {
+      Effect.unchanged
+    } else {
+      :count_changed
     }
+
+    proof measure.same_odds_are_same_value(measure_traced(was, now), before, after, chest, item)
+    Shift { item, before: was, after: now, effect, causes: behind }
   })
+}
+
+fn has_same_average(diff: Diff, chest: Str, item: Str) -> Bool {
+  claim result == keeps_average(diff, chest, item)
+
+  Measure.average.of(diff.before, chest, item) == Measure.average.of(diff.after, chest, item)
 }
 
 fn effect_of(
@@ -136,10 +154,10 @@ fn effect_of(
   now: Fraction,
 ) -> Effect {
   proved require every one in nearby { one.is_between(diff.before.tables, diff.after.tables) }
-  claim (result == :unchanged) == (was == now)
+  proved require was != now
+  claim result is :edited | :backfired | :side_effect
   claim result.is_fair(diff, chest, item, was, now)
 
-  if was == now { return :unchanged }
   went = now.compare(was)
 
   // An item with an always line is at 100%, so adding or removing its line can't backfire.

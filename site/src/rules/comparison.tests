@@ -77,6 +77,19 @@ test "an item's own always line counts as one of its weights" {
     == "Coin side_effect, Egg edited"
 }
 
+test "an item whose average alone moves names the edits behind that, and no others" {
+  before = loot_of("Box: always 1 Key, 1 Coin, 1 @Gear; Gear: 1 Key, 1 Hat; Far: 1 Key")
+  after = loot_of("Box: always 1 Key, 1 Coin, 1 @Gear; Gear: 1 Key, 3 Hat; Far: 1 Key, 1 Hat")
+  key = compare(Diff(before, after), "Box")[0]
+  expect key.item == "Key" and key.effect == :count_changed and key.causes == [0]
+}
+
+test "more rolls of a chest that only gives gold change its count" {
+  [gold] = compare(Diff(loot_of("Box: 1 Gold"), loot_of("Box: 1 Gold", rolls: 20)), "Box")
+    else panic("there's one item")
+  expect gold.effect == :count_changed and gold.causes == [0]
+}
+
 test "the tables that an always line rolls on are the chest's own" {
   found = effects(
     "Box: always 1 @Rare, 1 Coin; Rare: 1 Egg",
@@ -111,8 +124,12 @@ test "each label is true of the item's weights" (
     went = shift.amount().sign()
     is_helped = weight_moves(compared, shift.item, went)
     is_hindered = weight_moves(compared, shift.item, -went)
+    is_recounted = Measure.average.of(compared.before, "T0", shift.item)
+      != Measure.average.of(compared.after, "T0", shift.item)
     expect match (is_helped, is_hindered) {
-      (false, false) => shift.effect == if went == 0 { Effect.unchanged } else { :side_effect }
+      (false, false) if went == 0 => shift.effect
+        == if is_recounted { Effect.count_changed } else { :unchanged }
+      (false, false) => shift.effect == :side_effect
       (false, true) => shift.effect == :backfired
       (true, false) => shift.effect == :edited
       // Renaming its table looks like this too, and the next test covers that.

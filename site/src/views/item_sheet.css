@@ -12,6 +12,6 @@ h3 { padding-top: 0.5rem }
 .exact { font-size: 0.75rem; color: var(--muted-foreground) }
 details { margin: 0; padding: 0; border: 0; font-size: 0.75rem }
 
-.shares, .other-causes { display: grid; gap: 0.5rem; padding: 0; list-style: none }
+.shares, .other-causes, .count-causes { display: grid; gap: 0.5rem; padding: 0; list-style: none }
 .amount { display: inline-flex; align-items: center; gap: 0.5rem; margin-left: auto; font-variant-numeric: tabular-nums; --gauge-width: 7rem }
 .total { display: flex; margin: 0; padding-top: 0.5rem; font-weight: 700; border-top: 1px solid var(--border) }

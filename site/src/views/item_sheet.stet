@@ -49,6 +49,12 @@ pub view ItemSheet(shift: Shift) {
       <AverageCard label="Proposed" version={session.current.proposed} item={shift.item}/>
       <AverageCard label="Merged" version={session.current.merged} item={shift.item}/>
     </div>
+    if shift.effect == :count_changed {
+      <h3>"The edits behind its average"</h3>
+      <ul class="count-causes">
+        for position in shift.causes { <EditLine position={position}/> }
+      </ul>
+    }
     <h3>"How it drops, from live to proposed"</h3>
     if @found.is_empty() {
       <p class="muted">"It can't drop from this chest in either version."</p>
@@ -104,6 +110,10 @@ view Shares(shift: Shift) {
   live amounts = @shares.map(share => share.amount) + [shift.amount()]
   live largest = @amounts.map(amount => amount.to_float().abs()).max() else 0.0
 
+  is_count_changed = shift.effect == :count_changed
+  is_certain = shift.before == fraction.one and shift.after == fraction.one
+
+  if is_count_changed and @shares.is_empty() { return }
   <h3>"Each edit's share of the shift"</h3>
   <ul class="shares effect-{shift.effect.name}">
     for share in @shares key share.position {
@@ -115,8 +125,8 @@ view Shares(shift: Shift) {
       <span>"Together"</span><Amount amount={shift.amount()} largest={@largest}/>
     </li>
   </ul>
-  if not @others.is_empty() {
-    <h3>"Its chance also depends on"</h3>
+  if not @others.is_empty() and not is_count_changed {
+    <h3>"Its {if is_certain { "average" } else { "chance" }} also depends on"</h3>
     <p class="muted">
       "These have no share of their own. What they do depends on which other edits are accepted."
     </p>
