@@ -61,4 +61,35 @@ test "a roll that becomes a guaranteed one leaves an item unchanged" {
     .has("Egg | Unchanged | 7/16 | 7/16 | 1 2 cancel out")
   tab.click("Egg")
   expect tab.texts(css(".average .exact")) == List<Text>.filled(3, "1/2 per chest")
+  tab.click("Lock the average of Egg")
+  tab.press("escape")
+  tab.click("Accept edit 2")
+  tab.click("Accept edits 1 and 2 together")
+  expect tab.is_visible("2 accepted, 0 rejected, 0 undecided")
+}
+
+test "a locked average refuses a recount that a locked chance lets through, even after a reload" {
+  set_time_limit(2m)
+  tab = open_tab("/")
+  compare(tab, keys(1), keys(2))
+  tab.click("Lock Key")
+  tab.click("Accept edit 1")
+  expect tab.is_visible("1 accepted, 0 rejected, 0 undecided")
+  tab.click("Accept edit 1")
+  tab.click("Key")
+  tab.click("Lock the average of Key")
+  tab.reload()
+  expect tab.texts(css(".locks span")) == ["Key at 100% in Box", "Key at an average of 1.50 in Box"]
+  tab.click("Accept edit 1")
+  expect tab.texts(css(".breach p"))
+    == ["Key is locked at an average of 1.50 in Box, and would go to 2.50 (+66.67%)."]
+  expect tab.texts(css(".kind, .stop, .pick, .roll .words"))
+    == ["Guaranteed Key: 1 → 2", "Box", "always 1 → 2", "Key", "Box: Raise always Key from 1 to 2"]
+  tab.click("Close")
+  tab.click("Export")
+  tab.click("Download summary")
+  expect tab.downloads()[0].text().contains("- Key in Box: an average of 3/2 (1.50)")
+  tab.click("Review")
+  tab.click("Unlock the average of Key in Box")
+  expect tab.texts(css(".locks span")) == ["Key at 100% in Box"]
 }

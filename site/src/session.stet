@@ -5,6 +5,7 @@ import extra/undo { History }
 import ./formats/notation { Sources }
 import ./formats/saved { Saved }
 import ./rules/companions
+import ./rules/measure { Measure }
 import ./rules/review { Refusal, Review, Verdict }
 import ./sample
 
@@ -52,12 +53,12 @@ pub fn decide(positions: [Size], verdict: Verdict) {
 
 pub fn dismiss_refusal() { @refused = none }
 
-pub fn toggle_lock(chest: Str, item: Str) {
+pub fn toggle_lock(chest: Str, item: Str, measure: Measure) {
   before = copy @snapshot
-  if @current.is_locked(chest, item) {
-    @work.review.unlock(chest, item)
+  if @current.is_locked(chest, item, measure) {
+    @work.review.unlock(chest, item, measure: measure)
   } else {
-    @work.review.lock(chest, item)
+    @work.review.lock(chest, item, measure: measure)
   }
 
   record(before)

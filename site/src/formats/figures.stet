@@ -5,6 +5,7 @@
 // nothing here makes a new one.
 import big { Integer }
 import ../rules/fraction { Fraction }
+import ../rules/measure { Measure }
 
 const max_places = 8
 
@@ -25,12 +26,22 @@ pub fn Style.chance(self, chance: Fraction) -> Text {
   }
 }
 
+// What a lock holds, in words that tell an average from a chance.
+pub fn Style.locked(self, measure: Measure, value: Fraction) -> Text {
+  if measure == :chance { return @chance(value) }
+  "an average of {if self == :exact { value.text() } else { average(value) }}"
+}
+
 pub fn percent(chance: Fraction) -> Text { "{hundredths(chance.numerator, chance.denominator)}%" }
 
 // An average count, which only reads as a whole number if it is one.
 pub fn average(count: Fraction) -> Text {
   if count.denominator == Integer.from_int(1) { return count.text() }
   significant(count.numerator, count.denominator, 0)
+}
+
+pub fn rounded_as(measure: Measure, value: Fraction) -> Text {
+  if measure == :average { average(value) } else { percent(value) }
 }
 
 // A difference of two chances, in percentage points.

@@ -3,7 +3,7 @@ import ../rules/comparison { Shift }
 import ../rules/diff { Diff }
 import ../rules/measure { Measure }
 import ../rules/review { Review, Verdict }
-import ./figures { average, change, percent }
+import ./figures { Style, average, change, percent }
 import ./wording
 
 const marks = ascii_set("\\`*_[]<>~&")
@@ -15,7 +15,7 @@ pub fn write(current: Review) -> Text {
   text.add(section("Rejected", edit_lines(current, :rejected)))
   text.add(section("Undecided, and so left out", edit_lines(current, :undecided)))
   locks = current.locks.map(
-    lock => "{escaped(lock.item)} in {escaped(lock.chest)}: {lock.chance.text()} ({percent(lock.chance)})"
+    lock => "{escaped(lock.item)} in {escaped(lock.chest)}: {Style.exact.locked(lock.measure, lock.value)} ({figures.rounded_as(lock.measure, lock.value)})"
   )
   text.add(section("Locked odds", locks))
   exported = Diff(current.live, current.merged)

@@ -1,15 +1,25 @@
 // A review as it's kept in the browser and in the history: what was pasted, and what was decided.
 import json { Json }
+import ../rules/measure { Measure }
 import ../rules/review { Review, Verdict }
 import ./builder
 import ./notation { Sources }
 
-pub data SavedLock is Json { chest: Text, item: Text, chance: Text }
+pub data SavedLock { chest: Text, item: Text, measure: Measure = :chance, value: Text }
+
+// Only chances could be locked when the first reviews were saved.
+pub SavedLock is Json { value as "chance" }
+
 pub data Saved is Json { sources: Sources, verdicts: List<Verdict>, locks: List<SavedLock> }
 
 pub fn Saved.new(sources: Sources, current: Review) -> Saved {
-  locks =
-    current.locks.map(it => SavedLock { chest: it.chest, item: it.item, chance: it.chance.text() })
+  locks = current.locks.map(it => SavedLock {
+    chest: it.chest,
+    item: it.item,
+    measure: it.measure,
+    value: it.value.text(),
+  })
+
   Saved { sources, verdicts: current.verdicts, locks }
 }
 
@@ -31,7 +41,7 @@ pub fn Saved.restore(self) -> Review? {
   for lock in @locks {
     // A lock at zero outlasts its item, so reading the tables may not have checked this name.
     if builder.flaw_in(lock.item) is not none { return none }
-    restored.lock(lock.chest, lock.item)
+    restored.lock(lock.chest, lock.item, measure: lock.measure)
   }
 
   if Saved(@sources, restored) == self { restored } else { none }

@@ -1,7 +1,7 @@
 import ../rules/helpers { Few, Stroke, sketch }
 import ./notation { Notation }
 
-type Move = decide(List<Few>, Verdict) | lock(Few, Few) | unlock(Few, Few)
+type Move = decide(List<Few>, Verdict) | lock(Few, Few, Measure) | unlock(Few, Few, Measure)
 
 // Undo and reload make all the decisions at once, and then the locks, whatever order they came in.
 test "any review comes back from storage as it was" (
@@ -22,8 +22,8 @@ test "any review comes back from storage as it was" (
         positions.map(at => Size(at)),
         verdict,
       ) catch _ {}
-      :lock(chest, item) => current.lock("T{chest}", "I{item}")
-      :unlock(chest, item) => current.unlock("T{chest}", "I{item}")
+      :lock(chest, item, measure) => current.lock("T{chest}", "I{item}", measure: measure)
+      :unlock(chest, item, measure) => current.unlock("T{chest}", "I{item}", measure: measure)
     }
   }
 
@@ -40,4 +40,12 @@ test "a review is only read if its locks' names would be let in" {
   var current = begin(sources) else panic("these are valid")
   current.lock("Box", item)
   expect (from_text(json.encode(Saved(sources, current))) is not none) == is_read
+}
+
+test "a review that was saved before averages could be locked still opens" {
+  text =
+    `{"sources":{"live":"chest Box\nrolls 2\n1 Egg\n1 Coin","proposed":"chest Box\n1 Egg\n3 Coin"},`
+      + `"verdicts":["rejected","accepted"],"locks":[{"chest":"Box","item":"Egg","chance":"7/16"}]}`
+  restored = from_text(text)?.restore() else panic("it wasn't restored")
+  expect restored.verdicts == [:rejected, :accepted] and restored.is_locked("Box", "Egg", :chance)
 }

@@ -1,6 +1,7 @@
 // Sentences about edits and their effects.
 import ../rules/comparison { Shift }
 import ../rules/edits { Edit }
+import ../rules/measure { Measure }
 import ../rules/review { Verdict }
 import ../rules/revision { Revision }
 import ../rules/tables { Roll, Table }
@@ -81,6 +82,11 @@ pub fn rolled_once(chests: [Text]) -> Text {
   }
 }
 
+// What a lock is on.
+pub fn locked(item: Str, measure: Measure) -> Text {
+  if measure == :average { "the average of {item}" } else { item }
+}
+
 pub table verb(verdict: Verdict) -> Str {
   :accepted  => "Accept"
   :rejected  => "Reject"
@@ -97,7 +103,8 @@ pub fn tally(verdicts: [Verdict]) -> Text {
 pub fn losses(revised: Revision) -> Text? {
   claim (result is none) == (revised.lost_locks.is_empty() and revised.lost_verdicts <= 0)
 
-  var lost = revised.lost_locks.map(lock => "the lock on {lock.item} in {lock.chest}")
+  var lost =
+    revised.lost_locks.map(lock => "the lock on {locked(lock.item, lock.measure)} in {lock.chest}")
   if revised.lost_verdicts > 0 {
     lost.insert(0, revised.lost_verdicts.with_noun("verdict", "verdicts"))
   }

@@ -10,22 +10,22 @@ import ./tables { Aspect, Tables, setting_in, settings_are_everything }
 pub type Verdict = undecided | accepted | rejected
 pub Verdict is Json
 
-pub data Lock { chest: Text, item: Text, chance: Fraction }
+pub data Lock { chest: Text, item: Text, measure: Measure, value: Fraction }
 
-// A lock that a decision would break, with the chance that it would have left.
-pub data Breach { lock: Lock, chance: Fraction, rolls: List<ChangedRoll> }
+// A lock that a decision would break, with the chance or average that it would have left.
+pub data Breach { lock: Lock, value: Fraction, rolls: List<ChangedRoll> }
 
 pub fn Breach.tables_crossed(self) -> List<Text> {
   [@lock.chest] + @rolls.flat_map(roll => roll.tables_crossed())
 }
 
-// The lock is really broken, and the breach has the new chance and the rolls responsible, of which
+// The lock is really broken, and the breach has the new value and the rolls responsible, of which
 // there's at least one.
 spec fn Breach.is_true_of(self, before: Loot, after: Loot) -> Bool {
   opaque
 
   not @lock.is_kept_in(after)
-    and Measure.chance.is_of(after, @lock.chest, @lock.item, @chance)
+    and @lock.measure.is_of(after, @lock.chest, @lock.item, @value)
     and not @rolls.is_empty()
     and changed_rolls.are_changed_rolls(@rolls, before, after, @lock.chest, @lock.item)
 }
@@ -44,7 +44,7 @@ pub type Review {
   claim @verdicts.size == @edits.size
   // The merged tables are the live ones with just the accepted edits made.
   claim is_merge(@merged.tables, @live.tables, @proposed.tables, @edits, @verdicts)
-  // Every locked chance is exactly what it was when it was locked.
+  // Every locked chance and average is exactly what it was when it was locked.
   claim every lock in @locks { lock.holds_in(@merged) and lock.is_kept_in(@merged) }
   claim every method except [unlock] {
     every lock in old @locks { @locks.has(lock) }
@@ -108,16 +108,18 @@ pub proof fn each_edit_follows_its_verdict(
 }
 
 pub spec fn Lock.is_kept_in(self, version: Loot) -> Bool {
-  Measure.chance.is_of(version, @chest, @item, @chance)
+  @measure.is_of(version, @chest, @item, @value)
 }
 
 pub fn Lock.holds_in(self, version: Loot) -> Bool {
   claim result == @is_kept_in(version)
 
-  version.chance_per_chest(@chest, @item) == @chance
+  @measure.of(version, @chest, @item) == @value
 }
 
-fn Lock.is_on(self, chest: Str, item: Str) -> Bool { @chest == chest and @item == item }
+fn Lock.is_on(self, chest: Str, item: Str, measure: Measure) -> Bool {
+  @chest == chest and @item == item and @measure == measure
+}
 
 fn accepted(all: [Edit], verdicts: [Verdict]) -> List<Edit> {
   claim every at, one in all {
@@ -156,10 +158,10 @@ pub fn Review.decide(edit self, positions: [Size], verdict: Verdict) fails Refus
     }
   }
 
-  // Players never find that a locked item has become more or less likely.
+  // Players never find that a locked item has become more or less likely, or plentiful.
   claim every lock in old @locks {
-    @merged.chance_per_chest(lock.chest, lock.item)
-      == (old @merged).chance_per_chest(lock.chest, lock.item)
+    lock.measure.of(@merged, lock.chest, lock.item)
+      == lock.measure.of(old @merged, lock.chest, lock.item)
   }
 
   // Its tables are only called invalid if they're unsound, and then the fault is a real one.
@@ -219,10 +221,10 @@ fn breaches(locks: [Lock], before: Loot, after: Loot, edited: [Text]) -> List<Br
   var found = List<Breach>()
   for lock in locks {
     if lock.holds_in(after) { continue }
-    proof measure.same_odds_are_same_value(:chance, before, after, lock.chest, lock.item)
+    proof measure.same_odds_are_same_value(lock.measure, before, after, lock.chest, lock.item)
     found.push(Breach {
       lock,
-      chance: after.chance_per_chest(lock.chest, lock.item),
+      value: lock.measure.of(after, lock.chest, lock.item),
       rolls: changed_rolls.find(before, after, lock.chest, lock.item, edited),
     })
   }
@@ -230,28 +232,34 @@ fn breaches(locks: [Lock], before: Loot, after: Loot, edited: [Text]) -> List<Br
   found
 }
 
-pub fn Review.is_locked(self, chest: Str, item: Str) -> Bool {
-  claim result == any lock in @locks { lock.chest == chest and lock.item == item }
-
-  @locks.any(lock => lock.is_on(chest, item))
-}
-
-// Holds an item at the chance that it has in the merged tables now, even if that's zero.
-pub fn Review.lock(edit self, chest: Str, item: Str) {
-  claim @is_locked(chest, item) and identical(@merged, old @merged)
-  claim every lock in old @locks { @locks.has(lock) }
-  claim every lock in @locks {
-    (old @locks).has(lock) or (lock.chest == chest and lock.item == item)
+pub fn Review.is_locked(self, chest: Str, item: Str, measure: Measure) -> Bool {
+  claim result == any lock in @locks {
+    lock.chest == chest and lock.item == item and lock.measure == measure
   }
 
-  if @is_locked(chest, item) { return }
-  @locks.push(Lock { chest, item, chance: @merged.chance_per_chest(chest, item) })
+  @locks.any(lock => lock.is_on(chest, item, measure))
 }
 
-pub fn Review.unlock(edit self, chest: Str, item: Str) {
-  claim @locks == (old @locks).filter(lock => not (lock.chest == chest and lock.item == item))
+// Holds an item at the chance or the average that it has in the merged tables now, even if that's
+// zero.
+pub fn Review.lock(edit self, chest: Str, item: Str, measure: Measure = :chance) {
+  claim @is_locked(chest, item, measure) and identical(@merged, old @merged)
+  claim every lock in old @locks { @locks.has(lock) }
+  claim every lock in @locks {
+    (old @locks).has(lock)
+      or (lock.chest == chest and lock.item == item and lock.measure == measure)
+  }
 
-  @locks.retain(lock => not lock.is_on(chest, item))
+  if @is_locked(chest, item, measure) { return }
+  @locks.push(Lock { chest, item, measure, value: measure.of(@merged, chest, item) })
+}
+
+pub fn Review.unlock(edit self, chest: Str, item: Str, measure: Measure = :chance) {
+  claim @locks == (old @locks).filter(
+    lock => not (lock.chest == chest and lock.item == item and lock.measure == measure)
+  )
+
+  @locks.retain(lock => not lock.is_on(chest, item, measure))
 }
 
 // The positions of the edits that have this verdict.

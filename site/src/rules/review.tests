@@ -26,7 +26,7 @@ test "an edit that would dilute a locked item is refused with the path" {
     review_of("Box: 1 @Gear, 3 Coin; Gear: 1 Egg", "Box: 1 @Gear, 3 Coin; Gear: 1 Egg, 2 Sword")
   review.lock("Box", "Egg")
   some(:locked([breach])) = refusal_of(review, [0], :accepted) else panic("it wasn't refused")
-  expect (breach.lock.chance.text(), breach.chance.text()) == ("1/4", "1/12")
+  expect (breach.lock.value.text(), breach.value.text()) == ("1/4", "1/12")
   expect breach.paths().map(path => path.text()) == ["Box → Gear → Egg"]
   review.unlock("Box", "Egg")
   review.lock("Box", "Coin")
@@ -74,9 +74,21 @@ test "a roll that becomes a guaranteed one passes a lock, but only as a pair of 
     loot_of("Box: 1 @Pool; Pool: 1 Egg, 3 Coin", rolls: 2),
     loot_of("Box: always 1 @Pool, 1 @Pool; Pool: 1 Egg, 3 Coin"),
   )
-  review.lock("Box", "Egg")
+  review.lock("Box", "Egg", measure: each(Measure.chance, Measure.average))
   expect review.decide([each(0, 1)], :accepted) fails Refusal.locked(_)
   review.decide([0, 1], :accepted)
+}
+
+test "a locked average lets through what a locked chance doesn't" {
+  var review = Review(loot_of("Box: 1 Egg, 1 Coin", rolls: 2), loot_of("Box: always 1 Egg, 1 Coin"))
+  all = review.positions_of(:undecided)
+  review.lock("Box", "Egg", measure: :average)
+  review.lock("Box", "Egg")
+  some(:locked([breach])) = refusal_of(review, all, :accepted) else panic("it wasn't refused")
+  expect breach.lock.measure == :chance
+  review.unlock("Box", "Egg")
+  review.decide(all, :accepted)
+  expect review.locks.map(lock => "{lock.measure.name} {lock.value.text()}") == ["average 1"]
 }
 
 test "an always line is refused until the rolls leave room for it" {
@@ -96,13 +108,13 @@ test "a merge can't leave an always line outside a chest, or without its table" 
   review.decide([0, 1, 3], :accepted)
 }
 
-type Move = decide(List<Few>, Verdict) | lock(Few, Few)
+type Move = decide(List<Few>, Verdict) | lock(Few, Few, Measure)
 
 test "every breach names a path to its item" (a: List<Stroke>, b: List<Stroke>, moves: List<Move>) {
   var review = Review(Loot(sketch(a)), Loot(sketch(b, is_reversed: true)))
   for move in moves {
     match move {
-      :lock(chest, item) => review.lock("T{chest}", "I{item}")
+      :lock(chest, item, measure) => review.lock("T{chest}", "I{item}", measure: measure)
       :decide(positions, verdict) => review.decide(
         positions.map(at => Size(at)),
         verdict,

@@ -15,9 +15,9 @@ spec fn was_given(earlier: Review, one: Edit, verdict: Verdict) -> Bool {
   any was, other in earlier.edits { other == one and earlier.verdicts[was] == verdict }
 }
 
-// A verdict stays with an edit that's exactly the same, and a lock stays if its chance is.
+// A verdict stays with an edit that's exactly the same, and a lock stays if its value is.
 pub fn revise(earlier: Review, live: Loot, proposed: Loot) -> Revision {
-  // No lock is dropped, or moved to another chance, without being reported.
+  // No lock is dropped, or moved to another value, without being reported.
   claim every lock in earlier.locks { result.review.locks.has(lock) or result.lost_locks.has(lock) }
 
   // The new review is of what was pasted, and has no verdict that the reviewer didn't give.
@@ -33,7 +33,7 @@ pub fn revise(earlier: Review, live: Loot, proposed: Loot) -> Revision {
 
   for lock in earlier.locks {
     if next.chests().has(lock.chest) and lock.holds_in(next.merged) {
-      next.lock(lock.chest, lock.item)
+      next.lock(lock.chest, lock.item, measure: lock.measure)
     }
   }
 

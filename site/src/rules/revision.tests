@@ -1,3 +1,4 @@
+import ../formats/wording
 import ./helpers { loot_of }
 
 const live_tables = "Box: 1 Egg, 1 @Gear; Gear: 1 Hat, 1 Boot"
@@ -40,4 +41,16 @@ test "a lock at zero is reported as lost if its chest has gone" {
   earlier.lock("Box", "Sword")
   revised = revise(earlier, loot_of("Crate: 1 Coin"), loot_of("Crate: 1 Coin, 1 Sword"))
   expect revised.review.locks.is_empty() and revised.lost_locks == earlier.locks
+}
+
+test "a locked average is kept or lost by itself" {
+  var earlier = Review(loot_of("Box: always 1 Key, 1 Coin"), loot_of("Box: 1 Coin"))
+  for item in ["Key", "Coin"] {
+    earlier.lock("Box", item)
+    earlier.lock("Box", item, measure: :average)
+  }
+
+  revised = revise(earlier, loot_of("Box: always 2 Key, 1 Coin"), loot_of("Box: 1 Coin"))
+  expect revised.lost_locks == [earlier.locks[1]] and revised.review.locks.size == 3
+  expect wording.losses(revised) == "This would lose the lock on the average of Key in Box."
 }

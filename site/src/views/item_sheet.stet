@@ -39,7 +39,7 @@ pub view ItemSheet(shift: Shift) {
       <VersionCard label="Live" version={session.current.live} item={shift.item}/>
       <VersionCard label="Proposed" version={session.current.proposed} item={shift.item}/>
       <VersionCard label="Merged" version={session.current.merged} item={shift.item}>
-        <LockButton chest={looking.chest} item={shift.item}/>
+        <LockButton chest={looking.chest} item={shift.item} measure={:chance}/>
       </VersionCard>
     </div>
     if not shift.causes.is_empty() { <Shares shift={shift}/> }
@@ -47,7 +47,9 @@ pub view ItemSheet(shift: Shift) {
     <div class="versions">
       <AverageCard label="Live" version={session.current.live} item={shift.item}/>
       <AverageCard label="Proposed" version={session.current.proposed} item={shift.item}/>
-      <AverageCard label="Merged" version={session.current.merged} item={shift.item}/>
+      <AverageCard label="Merged" version={session.current.merged} item={shift.item}>
+        <LockButton chest={looking.chest} item={shift.item} measure={:average}/>
+      </AverageCard>
     </div>
     if shift.effect == :count_changed {
       <h3>"The edits behind its average"</h3>

@@ -1,5 +1,5 @@
-.lock { position: relative; z-index: 1; color: var(--muted-foreground) }
-.lock[aria-pressed="true"] { color: #ffd489; background: light-dark(var(--night), #4a3d82) }
+.lock, .average-lock { position: relative; z-index: 1; color: var(--muted-foreground) }
+:is(.lock, .average-lock)[aria-pressed="true"] { color: #ffd489; background: light-dark(var(--night), #4a3d82) }
 
 .locks {
   flex: none;

@@ -1,16 +1,18 @@
 import icons { Icon }
+import ../formats/wording
 import ../looking
+import ../rules/measure { Measure }
 import ../session
 
-pub view LockButton(chest: Str, item: Str) {
-  live is_locked = session.current.is_locked(chest, item)
+pub view LockButton(chest: Str, item: Str, measure: Measure) {
+  live is_locked = session.current.is_locked(chest, item, measure)
 
   <button
-    class="icon small ghost lock"
-    aria-label="Lock {item}"
+    class="icon small ghost {if measure == :chance { "lock" } else { "average-lock" }}"
+    aria-label="Lock {wording.locked(item, measure)}"
     aria-pressed={@is_locked}
-    data-tip={if @is_locked { "Unlock" } else { "Lock the merged chance" }}
-    on.click={session.toggle_lock(chest, item)}
+    data-tip={if @is_locked { "Unlock" } else { "Lock the merged {measure.name}" }}
+    on.click={session.toggle_lock(chest, item, measure)}
   >
     <Icon name={if @is_locked { icons.lock } else { icons.lock_open }}/>
   </button>
@@ -20,16 +22,17 @@ pub view LockButton(chest: Str, item: Str) {
 pub view LockList() {
   if session.current.locks.is_empty() { return }
   <ul class="locks" aria-label="Locked odds">
-    for lock in session.current.locks key (lock.chest, lock.item) {
+    for lock in session.current.locks key (lock.chest, lock.item, lock.measure) {
       <li>
         <Icon name={icons.lock}/>
         <span>
-          <strong>{lock.item}</strong>" at {looking.style.chance(lock.chance)} in {lock.chest}"
+          <strong>{lock.item}</strong>
+          " at {looking.style.locked(lock.measure, lock.value)} in {lock.chest}"
         </span>
         <button
           class="link"
-          aria-label="Unlock {lock.item} in {lock.chest}"
-          on.click={session.toggle_lock(lock.chest, lock.item)}
+          aria-label="Unlock {wording.locked(lock.item, lock.measure)} in {lock.chest}"
+          on.click={session.toggle_lock(lock.chest, lock.item, lock.measure)}
         >
           "Unlock"
         </button>

@@ -115,7 +115,7 @@ view Cell(row: Row, field: Str) {
     "live" => <Figure class="live" value={live_figure(shift)}/>
     "proposed" => <Figure class="proposed" value={proposed_figure(shift)}/>
     "merged" => <Figure class="merged" value={merged_figure(shift)}/>
-    "lock" => <LockButton chest={looking.chest} item={shift.item}/>
+    "lock" => <LockButton chest={looking.chest} item={shift.item} measure={:chance}/>
     "causes" => <Causes shift={shift}/>
     else => <Change shift={shift} size={row.change}/>
   }

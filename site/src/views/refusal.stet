@@ -1,7 +1,7 @@
 // Explains why a decision was refused.
 import icons { Icon }
 import widgets/dialog
-import ../formats/figures { change, percent, signed }
+import ../formats/figures { Style, change, rounded_as, signed }
 import ../formats/wording
 import ../rules/changed_rolls { ChangedRoll }
 import ../rules/paths { max_paths }
@@ -51,8 +51,8 @@ view BreachReport(breach: Breach, positions: List<Size>) {
   <div class="breach">
     <p>
       <strong>{lock.item}</strong>
-      " is locked at {percent(lock.chance)} in {lock.chest}, and would go to "
-      "{percent(breach.chance)} ({change(lock.chance, breach.chance)})."
+      " is locked at {Style.percent.locked(lock.measure, lock.value)} in {lock.chest}, and would go to "
+      "{rounded_as(lock.measure, breach.value)} ({change(lock.value, breach.value)})."
     </p>
     for at, changed in breach.rolls key at { <RollReport changed={changed} positions={positions}/> }
   </div>
