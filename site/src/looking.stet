@@ -2,6 +2,7 @@
 import ./formats/figures { Style }
 import ./rules/comparison
 import ./rules/diff { Diff }
+import ./rules/loot
 import ./rules/measure { Measure }
 import ./session
 
@@ -29,6 +30,7 @@ pub live chest = if @chests.has(@chosen_chest) { @chosen_chest } else { @chests[
 pub live shifts_by_chest = Map.of(@chests, name => (name, comparison.compare(@compared, name)))
 
 pub live shifts = @shifts_by_chest[@chest]
+pub live rolls = loot.kinds_in_either(@live_loot, @proposed_loot, @chest)
 
 pub live chests_rolled_once =
   Set.of(@live_loot.chests_rolled_once(@chest) + @proposed_loot.chests_rolled_once(@chest)).keys()

@@ -112,3 +112,23 @@ test "a sheet says which kind of roll each path belongs to" {
   expect tab.texts(css(".stop")) == ["Pack", "Rare", "Egg", "Pack", "Rare", "Egg", "Pack", "Egg"]
   expect tab.texts(css(".path-chance")) == ["1/100 per roll", "1/10 per roll", "0 → 1 per roll"]
 }
+
+test "the diagram draws each kind of roll" {
+  set_time_limit(2m)
+  tab = open_tab("/")
+  expect tab.count(css(".kinds")) == 0
+  compare(tab, pack, pack.replace("9 Coin", "9 Coin\nalways 2 Key") + "10 Sword")
+  tab.resize(1600, 900)
+  tab.set_reduced_motion(true)
+  expect tab.texts(css(".kinds button"))
+    == ["The chest's own rolls: 3", "Guaranteed rolls on Rare: 1", "Guaranteed Key: 0 → 2"]
+  expect bands_in(tab, ".strip:not(.lower)")
+    == ["Coin 0-90", "Rare 90-100", "Hat 90-99", "Egg 99-100"]
+  tab.click("Guaranteed rolls on Rare: 1")
+  expect bands_in(tab, ".strip:not(.lower)") == ["Rare 0-100", "Hat 0-90", "Egg 90-100"]
+  expect bands_in(tab, ".strip.lower") == ["Rare 0-100", "Hat 0-45", "Egg 45-50", "Sword 50-100"]
+  tab.click("Guaranteed Key: 0 → 2")
+  expect bands_in(tab, ".strip.lower") == ["Key 0-100"] and tab.count(css(".band")) == 1
+  tab.click("Draw merged")
+  expect tab.count(css(".band")) == 0
+}

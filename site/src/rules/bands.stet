@@ -25,15 +25,20 @@ pub fn Content.label(self) -> Text {
   }
 }
 
-pub fn lay_out(before: Loot, after: Loot, chest: Str) -> List<Band> {
+pub fn lay_out(before: Loot, after: Loot, roll: Roll) -> List<Band> {
+  if before.count(roll) == 0 and after.count(roll) == 0 { return [] }
+
+  // An always line's target gets a band, while the chest itself needs none.
+  depth = if roll.always is none { -1 } else { 0 }
   whole = Band {
-    content: :open_table(chest),
-    depth: -1,
-    before: Span { left: 0.0, chance: before.chance_made(Roll { chest }) },
-    after: Span { left: 0.0, chance: after.chance_made(Roll { chest }) },
+    content: content_of(roll.source(), depth),
+    depth,
+    before: Span { left: 0.0, chance: before.chance_made(roll) },
+    after: Span { left: 0.0, chance: after.chance_made(roll) },
   }
 
-  bands_inside(before, after, whole)
+  inside = bands_inside(before, after, whole)
+  if roll.always is none { inside } else { [whole] + inside }
 }
 
 fn bands_inside(before: Loot, after: Loot, outer: Band) -> List<Band> {

@@ -1,6 +1,9 @@
 figure { display: block; margin: 0 }
 figcaption { margin-top: 0.5rem; color: inherit }
 .side-label { margin-bottom: 0.3rem; font-size: 0.85rem; font-weight: 600 }
+.kinds { display: flex; flex-wrap: wrap; gap: 0.35rem; margin-bottom: 0.75rem }
+.kinds button { height: auto; min-height: 1.9rem; white-space: normal; overflow-wrap: anywhere }
+.kinds [aria-pressed="true"] { color: var(--primary-text); border-color: var(--primary); box-shadow: 0 0 0 1px var(--primary) }
 .legend { display: flex; flex-wrap: wrap; gap: 0.35rem }
 
 .strip { position: relative; overflow: hidden; border-radius: 0.5rem 0.5rem 0 0; background: var(--muted) }

@@ -1,6 +1,7 @@
 // One roll of the chosen chest, with the live tables above and the other version mirrored below.
 import icons { Icon }
 import ../formats/figures { percent }
+import ../formats/wording
 import ../looking
 import ../rules/bands { Band, Span }
 import ../rules/comparison { Effect }
@@ -13,9 +14,11 @@ const item_row_pixels = 46
 
 pub view RollDiagram() {
   var shows_merged = false
+  var chosen_roll = looking.rolls[0]
   var pointed: Size? = none
   live lower = if @shows_merged { session.current.merged } else { session.current.proposed }
-  live all = bands.lay_out(session.current.live, @lower, looking.chest)
+  live roll = if looking.rolls.has(@chosen_roll) { @chosen_roll } else { looking.rolls[0] }
+  live all = bands.lay_out(session.current.live, @lower, @roll)
   live shifts = if @shows_merged {
     comparison.compare(Diff(session.current.live, @lower), looking.chest)
   } else {
@@ -28,6 +31,16 @@ pub view RollDiagram() {
   fn point_at_previous() { @pointed = ((@pointed else 0) + @all.size - 1) % @all.size }
 
   <figure on.pointerleave={@pointed = none}>
+    if looking.rolls.size > 1 {
+      <div class="kinds" role="group" aria-label="Kind of roll">
+        for at, kind in looking.rolls key at {
+          count = wording.count_change(session.current.live.count(kind), @lower.count(kind))
+          <button class="small" aria-pressed={kind == @roll} on.click={(@chosen_roll, @pointed) = (kind, none)}>
+            "{wording.roll_name(kind)}: {count}"
+          </button>
+        }
+      </div>
+    }
     <div class="side-label">"Live"</div>
     <Strip all={@all} effects={@effects} is_lower={false} pointed={edit @pointed}/>
     <svg viewBox="0 0 1000 100" preserveAspectRatio="none" aria-hidden="true">
