@@ -2,7 +2,7 @@
 import ./formats/figures { Style }
 import ./rules/comparison
 import ./rules/diff { Diff }
-import ./rules/loot
+import ./rules/loot { Loot }
 import ./rules/measure { Measure }
 import ./session
 
@@ -32,8 +32,9 @@ pub live shifts_by_chest = Map.of(@chests, name => (name, comparison.compare(@co
 pub live shifts = @shifts_by_chest[@chest]
 pub live rolls = loot.kinds_in_either(@live_loot, @proposed_loot, @chest)
 
+// Each inner chest to point out, and whether that's for its always lines.
 pub live chests_rolled_once =
-  Set.of(@live_loot.chests_rolled_once(@chest) + @proposed_loot.chests_rolled_once(@chest)).keys()
+  inner_chests([@live_loot, @proposed_loot, session.current.merged], @chest)
 
 pub live opened = @shifts.first_where(shift => shift.item == @opened_item)
 pub live victims = comparison.victims(@shifts_by_chest.values().flat_map(it => it))
@@ -45,6 +46,17 @@ task close_missing_item {
   run while @opened is none
 
   @opened_item = none
+}
+
+fn inner_chests(versions: [Loot], outer: Str) -> Map<Text, Bool> {
+  var found = Map<Text, Bool>()
+  for version in versions {
+    for name in version.chests_rolled_once(outer) {
+      found[name] = version.has_always_lines(name) or (found.get(name) else false)
+    }
+  }
+
+  found
 }
 
 pub fn go_to(next: Screen) { (@screen, @pointed_edit) = (next, none) }

@@ -47,3 +47,37 @@ test "the page names just the chests of several rolls that either version can re
       == versions.any(all => can_reach(all, "T0", name) and (all[name].rolls else 0) > 1)
   }
 }
+
+fn with_keys(count: Int) -> Text {
+  "chest Outer\n1 Coin\n1 @Inner\nchest Inner\nalways {count} Key\n1 Egg"
+}
+
+test "a chest inside a chest is rolled without its always lines, and the page says so" {
+  set_time_limit(2m)
+  tab = open_tab("/")
+  compare(tab, with_keys(1), with_keys(2))
+  tab.click("Fraction")
+  expect rows(tab, ["live", "proposed"]) == ["Coin | 1/2 | 1/2", "Egg | 1/2 | 1/2"]
+  expect tab.is_visible("No odds changed")
+  expect tab.texts(css(".summary .alert"))
+    == ["Inner is rolled once here, without its always lines."]
+  tab.click(css(".chest strong", text: "Inner"))
+  tab.click("Average")
+  expect rows(tab, ["live", "proposed"]) == ["Key | 1 | 2", "Egg | 1 | 1"]
+}
+
+test "the page names a chest that only the merged tables reach with several rolls" {
+  set_time_limit(2m)
+  tab = open_tab("/")
+  compare(
+    tab,
+    "chest Outer\n1 Coin\nchest Inner\nrolls 3\n1 Egg",
+    "chest Outer\nalways 1 @Inner\n1 Coin\nchest Inner\n1 Egg",
+  )
+  expect tab.count(css(".summary .alert")) == 0
+  tab.click("Accept edit 1")
+  expect tab.has_text(
+    css(".summary .alert"),
+    "Inner is rolled once here, though it has several rolls",
+  )
+}

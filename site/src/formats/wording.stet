@@ -74,7 +74,25 @@ pub fn count_change(before: Size, after: Size) -> Text {
   if before == after { "{before}" } else { "{before} → {after}" }
 }
 
-pub fn rolled_once(chests: [Text]) -> Text {
+// `chests` says whether each has always lines. The others have several rolls.
+pub fn inner_chests(chests: Map<Text, Bool>) -> Text {
+  plain = chests.keys().filter(name => not chests[name])
+  promising = chests.keys().filter(name => chests[name])
+  var sentences = List<Text>()
+  if not plain.is_empty() { sentences.push(rolled_once(plain)) }
+  if not promising.is_empty() { sentences.push(without_always(promising)) }
+  sentences.join(" ")
+}
+
+fn without_always(chests: [Text]) -> Text {
+  if chests.size == 1 {
+    "{chests[0]} is rolled once here, without its always lines."
+  } else {
+    "{listed(chests)} are each rolled once here, without their always lines."
+  }
+}
+
+fn rolled_once(chests: [Text]) -> Text {
   if chests.size == 1 {
     "{chests[0]} is rolled once here, though it has several rolls when it's opened by itself."
   } else {

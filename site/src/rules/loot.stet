@@ -499,7 +499,11 @@ pub fn Loot.reached_by(self, rolls: [Roll]) -> List<Text> {
   reached.keys()
 }
 
-// The other chests that a roll of this one can reach, and that have several rolls of their own.
+// The other chests that this one's rolls can reach, and that give more than one roll when they're
+// opened by themselves.
 pub fn Loot.chests_rolled_once(self, chest: Str) -> List<Text> {
-  @reached_by([Roll { chest }]).filter(name => name != chest and @rolls(name) > 1)
+  @reached_by(@kinds_of_roll(chest))
+    .filter(name => name != chest and @tables[name].total_rolls() > 1)
 }
+
+pub fn Loot.has_always_lines(self, chest: Str) -> Bool { @kinds_of_roll(chest).size > 1 }

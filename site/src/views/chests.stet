@@ -29,7 +29,7 @@ pub view ChestSummary() {
       </p>
     </hgroup>
     if not looking.chests_rolled_once.is_empty() {
-      <p class="alert warning">{wording.rolled_once(looking.chests_rolled_once)}</p>
+      <p class="alert warning">{wording.inner_chests(looking.chests_rolled_once)}</p>
     }
     <RollDiagram key={looking.chest}/>
   </section>

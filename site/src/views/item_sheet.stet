@@ -70,7 +70,7 @@ pub view ItemSheet(shift: Shift) {
 
 view VersionCard(label: Str, version: Loot, item: Str, children: view()) {
   live chance = version.chance_per_chest(looking.chest, item)
-  live has_always = version.kinds_of_roll(looking.chest).size > 1
+  live has_always = version.has_always_lines(looking.chest)
 
   <div class="version">
     <div class="label">{label} children()</div>

@@ -35,7 +35,11 @@ pub view RollDiagram() {
       <div class="kinds" role="group" aria-label="Kind of roll">
         for at, kind in looking.rolls key at {
           count = wording.count_change(session.current.live.count(kind), @lower.count(kind))
-          <button class="small" aria-pressed={kind == @roll} on.click={(@chosen_roll, @pointed) = (kind, none)}>
+          <button
+            class="small"
+            aria-pressed={kind == @roll}
+            on.click={(@chosen_roll, @pointed) = (kind, none)}
+          >
             "{wording.roll_name(kind)}: {count}"
           </button>
         }
