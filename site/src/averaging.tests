@@ -31,6 +31,7 @@ test "a guaranteed roll counts in each item's chance and average" {
 test "a locked chance is still listed as a chance while averages are showing" {
   tab = open_tab("/")
   tab.click("Average")
+  expect tab.is_visible("Lock chance")
   tab.click("Lock Dragon Egg")
   expect tab.texts(css(".locks span")) == ["Dragon Egg at 1.12% in Golden Chest"]
 }

@@ -14,11 +14,11 @@ pub const text_example = """
 
 pub const json_example = """
   \{"tables": [
-    \{"name": "Golden Chest", "rolls": 3, "always": [
-      \{"table": "Armory", "count": 1},
-      \{"item": "Key", "count": 2}], "entries": [
-      \{"item": "Gold Pouch", "weight": 9},
-      \{"table": "Armory", "weight": 1}]},
+    \{"name": "Golden Chest", "rolls": 3,
+      "always": [\{"table": "Armory", "count": 1},
+                 \{"item": "Key", "count": 2}],
+      "entries": [\{"item": "Gold Pouch", "weight": 9},
+                  \{"table": "Armory", "weight": 1}]},
     \{"name": "Armory", "entries": [
       \{"item": "Frost Axe", "weight": 1}]}
   ]}

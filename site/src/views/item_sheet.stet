@@ -35,6 +35,7 @@ pub view ItemSheet(shift: Shift) {
       </button>
     </header>
     <p><EffectBadge effect={shift.effect}/>" {shift.effect.meaning}"</p>
+    <h3>"Chance of at least one per chest"</h3>
     <div class="versions">
       <VersionCard label="Live" version={session.current.live} item={shift.item}/>
       <VersionCard label="Proposed" version={session.current.proposed} item={shift.item}/>

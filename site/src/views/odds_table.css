@@ -55,12 +55,12 @@ section :global(tr:has(.pointed)) { --row-background: color-mix(in srgb, var(--g
 
   section :global(td[data-label]) { display: flex; flex-wrap: wrap; align-items: center; gap: 0 0.3rem; width: auto; min-width: 0; margin: 0; padding: 0 }
   section :global(td[data-label]::before) { flex: none; width: auto; margin: 0; font-size: 0.75rem }
-  section :global(td:is([data-label="Effect"], [data-label="Change"], [data-label="Lock"])::before) { content: none }
+  section :global(td:is([data-label="Effect"], [data-label="Change"], [data-label^="Lock"])::before) { content: none }
   section :global(td[data-label="Caused by"]:not(:has(.edit-number))::before) { content: none }
 
   section :global(td[data-label="Item"]) { grid-area: item }
   section :global(td[data-label="Effect"]) { grid-area: effect; justify-content: end }
-  section :global(td[data-label="Lock"]) { grid-area: lock; justify-content: end }
+  section :global(td[data-label^="Lock"]) { grid-area: lock; justify-content: end }
   section :global(td[data-label="Live"]) { grid-area: live }
   section :global(td[data-label="Proposed"]) { grid-area: proposed }
   section :global(td[data-label="Merged"]) { grid-area: merged; justify-content: end }

@@ -60,6 +60,7 @@ fn figure_in(version: Loot, shift: Shift) -> Fraction {
 
 pub view OddsTable() {
   live rows = List.filled_by(looking.shifts.size, at => row_for(at, looking.shifts[at]))
+  live is_average = looking.measure == :average
   live columns = [
     column("item", "Item"),
     column("effect", "Effect", options: Effect.all.map(it => FilterOption {
@@ -71,10 +72,9 @@ pub view OddsTable() {
     column("change", "Change", searchable: false),
     column("causes", "Caused by", has_data: false),
     column("merged", "Merged", searchable: false),
-    column("lock", "Lock", has_data: false),
+    column("lock", if @is_average { "Lock chance" } else { "Lock" }, has_data: false),
   ]
   live table = data_table.table(@rows, row => row.item, @columns, default_sort: "effect,change")
-  live is_average = looking.measure == :average
 
   <section class="panel">
     <div class="row">

@@ -1,3 +1,4 @@
+.group { display: grid; gap: 0.35rem }
 .kind { font-size: 0.9rem; overflow-wrap: anywhere }
 .paths { display: grid; gap: 0.5rem; margin: 0; padding: 0; list-style: none }
 li { margin: 0; padding: 0.6rem 0.75rem; border-radius: 0.5rem; background: var(--muted); overflow-wrap: anywhere }

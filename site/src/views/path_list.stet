@@ -7,34 +7,36 @@ pub view PathList(found: RollPaths) {
   live count = wording.count_change(found.before, found.after)
   live is_recounted = found.before != found.after
 
-  <div class="kind">
-    <strong>{wording.roll_name(found.roll)}</strong>
-    ": {@count}{if @is_recounted { "" } else { ", before and after" }}"
+  <div class="group">
+    <div class="kind">
+      <strong>{wording.roll_name(found.roll)}</strong>
+      ": {@count}{if @is_recounted { "" } else { ", before and after" }}"
+    </div>
+    <ul class="paths">
+      for at, path in found.paths key at {
+        <li>
+          <div class="path">
+            <span class="stop">{found.roll.chest}</span>
+            if found.roll.always is some(target) {
+              <Hop label="always {@count}" is_changed={@is_recounted} target={target}/>
+            }
+            for depth, step in path.steps key depth {
+              <Hop
+                label={step_text(step)}
+                is_changed={step.before != step.after}
+                target={step.target}
+              />
+            }
+          </div>
+          <small class="path-chance muted">
+            {path.before.text()}
+            if path.after != path.before { " → {path.after.text()}" }
+            " per roll"
+          </small>
+        </li>
+      }
+    </ul>
   </div>
-  <ul class="paths">
-    for at, path in found.paths key at {
-      <li>
-        <div class="path">
-          <span class="stop">{found.roll.chest}</span>
-          if found.roll.always is some(target) {
-            <Hop label="always {@count}" is_changed={@is_recounted} target={target}/>
-          }
-          for depth, step in path.steps key depth {
-            <Hop
-              label={step_text(step)}
-              is_changed={step.before != step.after}
-              target={step.target}
-            />
-          }
-        </div>
-        <small class="path-chance muted">
-          {path.before.text()}
-          if path.after != path.before { " → {path.after.text()}" }
-          " per roll"
-        </small>
-      </li>
-    }
-  </ul>
 }
 
 view Hop(label: Str, is_changed: Bool, target: Target) {
