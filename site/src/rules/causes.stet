@@ -122,7 +122,11 @@ fn reached_from(diff: Diff, chest: Str, rolls: [Roll]) -> Set<Text> {
   claim has_all_reached(result, diff, chest)
 
   var reached = Set<Text>(), waiting = List<Text>()
-  for roll in rolls {
+  for at, roll in rolls {
+    invariant every done in rolls[..at] {
+      if is_made_in(diff, done) and done.source() is :table(start) { waiting.has(start) }
+    }
+
     is_made = diff.before.count(roll) > 0 or diff.after.count(roll) > 0
     if is_made and roll.source() is :table(name) { waiting.push(name) }
   }

@@ -31,6 +31,8 @@ pub fn ChangedRoll.blames(self, one: Edit) -> Bool {
 // It has the right counts and a real path or more, which add up with its rest to the change per
 // roll.
 spec fn ChangedRoll.is_true_of(self, before: Loot, after: Loot, item: Str) -> Bool {
+  opaque
+
   roll = @listed.roll
   (@listed.before == count_in(before.tables, roll)
       and @listed.after == count_in(after.tables, roll))
@@ -62,20 +64,25 @@ pub fn find(before: Loot, after: Loot, chest: Str, item: Str, edited: [Text]) ->
   all_shifted = edited.filter(
     table => before.chance_per_roll(table, item) != after.chance_per_roll(table, item)
   )
-  rolls.map(roll => {
+  found = rolls.map(roll => {
     shifted = without_others(all_shifted, before, after, roll, rolls)
-    found = paths.responsible(before, after, roll, item, through: shifted)
-    ChangedRoll {
-      listed: RollPaths {
-        roll,
-        before: before.count(roll),
-        after: after.count(roll),
-        paths: found,
-      },
-      shifted,
-      rest: paths.rest(before, after, roll, item, found),
-    }
+    traced(before, after, roll, item, shifted)
   })
+
+  prove found.map(one => one.listed.roll) == rolls
+  found
+}
+
+fn traced(before: Loot, after: Loot, roll: Roll, item: Str, shifted: [Text]) -> ChangedRoll {
+  proved require not roll_alike(before, after, roll, item)
+  claim result.listed.roll == roll and result.is_true_of(before, after, item)
+
+  found = paths.responsible(before, after, roll, item, through: shifted)
+  ChangedRoll {
+    listed: RollPaths { roll, before: before.count(roll), after: after.count(roll), paths: found },
+    shifted,
+    rest: paths.rest(before, after, roll, item, found),
+  }
 }
 
 fn has_changed(before: Loot, after: Loot, roll: Roll, item: Str) -> Bool {

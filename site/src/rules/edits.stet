@@ -136,11 +136,24 @@ fn changes(before: Table, after: Table) -> List<Change> {
 
   var found = List<Change>()
   if before.rolls != after.rolls { found.push(:rolls(before.rolls, after.rolls)) }
-  for target in differing(before.always, after.always) {
+  recounted = differing(before.always, after.always)
+  for at, target in recounted {
+    invariant found.all_distinct(change => change.subject())
+    invariant lists(found, :rolls) == (before.rolls != after.rolls)
+    invariant every done: Target {
+      lists(found, :always(done)) == recounted[..at].has(done) and not lists(found, :entry(done))
+    }
+
     found.push(:always(target, before.always.get(target), after.always.get(target)))
   }
 
-  for target in differing(before.entries, after.entries) {
+  reweighed = differing(before.entries, after.entries)
+  for at, target in reweighed {
+    invariant found.all_distinct(change => change.subject())
+    invariant lists(found, :rolls) == (before.rolls != after.rolls)
+    invariant every done: Target { lists(found, :always(done)) == recounted.has(done) }
+    invariant every done: Target { lists(found, :entry(done)) == reweighed[..at].has(done) }
+
     found.push(:entry(target, before.entries.get(target), after.entries.get(target)))
   }
 

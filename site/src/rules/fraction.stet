@@ -69,6 +69,12 @@ pub spec fn Ratio.is_value_of(self, exact: Fraction) -> Bool {
   @bottom > 0 and exact.equals(@top, @bottom)
 }
 
+pub spec fn Ratio.equals(self, other: Ratio) -> Bool {
+  opaque
+
+  @bottom > 0 and other.bottom > 0 and @top * other.bottom == other.top * @bottom
+}
+
 pub spec fn Ratio.plus(self, other: Ratio) -> Ratio {
   Ratio { top: @top * other.bottom + other.top * @bottom, bottom: @bottom * other.bottom }
 }

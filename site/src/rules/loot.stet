@@ -324,6 +324,12 @@ fn height_by_always_lines(table: Table, solved: Map<Text, Solved>) -> Int? {
 
   var height = 1
   for target, _ in table.always {
+    invariant every name: Text {
+      if table.always.has(:table(name)) and not _rest.has(:table(name)) {
+        solved.get(name) is some(inner) and inner.height < height
+      }
+    }
+
     if target is :table(name) { height = max(height, (try solved.get(name)).height + 1) }
   }
 
@@ -406,6 +412,7 @@ pub fn Loot.chance_made(self, roll: Roll) -> Fraction {
 
 // The items that a roll on the table can give.
 pub fn Loot.items(self, table: Str) -> List<Text> {
+  claim result.all_distinct(item => item)
   claim every item: Text { result.has(item) or @held(:table(table), item) == 0 }
 
   // Their chances add up to one.

@@ -4,7 +4,9 @@ import json { Json }
 import ./fraction { Fraction, Ratio }
 import ./loot { Loot }
 import ./proofs/versions { have_same_odds }
-import ./tables { Roll, count_in, kinds_in }
+import ./tables { Roll, count_in, kinds_in, total_rolls_in }
+
+part proofs/measure
 
 // The chance of at least one per chest, or the average count per chest.
 pub type Measure = chance | average
@@ -18,7 +20,10 @@ pub fn Measure.of(self, version: Loot, chest: Str, item: Str) -> Fraction {
   for at, roll in rolls {
     invariant @total(version, rolls[..at], item).is_value_of(total)
 
-    total = @with_rolls(total, version.chance_through(roll.source(), item), version.count(roll))
+    chance = version.chance_through(roll.source(), item)
+    next = @with_rolls(total, chance, version.count(roll))
+    proof total_goes_on(self, version, rolls[..at + 1], item, total, chance, next)
+    total = next
   }
 
   total
@@ -32,7 +37,18 @@ pub fn Measure.with_rolls(self, so_far: Fraction, chance: Fraction, count: Size)
     :chance => so_far.or_at_least_once(chance, count)
     :average => {
       more = chance.times(Fraction.of(count, 1))
-      if so_far.is_zero() { more } else if more.is_zero() { so_far } else { so_far.plus(more) }
+      total = if so_far.is_zero() {
+        more
+      } else if more.is_zero() {
+        so_far
+      } else {
+        so_far.plus(more)
+      }
+
+      prove @part(chance.ratio(), count).is_value_of(more)
+      prove so_far.ratio().plus(more.ratio()).is_value_of(total)
+      proof fraction.sums_agree(so_far, so_far.ratio(), more, @part(chance.ratio(), count), total)
+      total
     }
   }
 }
@@ -67,17 +83,61 @@ pub proof fn same_odds_are_same_value(measure: Measure, a: Loot, b: Loot, chest:
     if have_same_odds(measure, a, b, chest, item) and measure.is_of(a, chest, item, value) {
       measure.is_of(b, chest, item, value)
     }
+  } by {
+    (a_rolls, b_rolls) = (kinds_in(a.tables, chest), kinds_in(b.tables, chest))
+    kinds_are_complete(a, chest)
+    kinds_are_complete(b, chest)
+    prove every roll: Roll {
+      if roll.chest == chest { measure.has_same_part(a, b, roll, item) }
+    } by {
+      parts_agree(measure, a, b, roll, item)
+    }
+
+    totals_agree(measure, a, b, a_rolls, b_rolls, item)
+    equal_values(measure.total(a, a_rolls, item), measure.total(b, b_rolls, item), value)
   }
 }
 
+// The averages of all the items that a chest can give add up to its rolls plus its always counts.
+// They all have the same bottom, so their tops can be added.
+pub proof fn averages_add_up(version: Loot, chest: Text, items: [Text]) {
+  require items.all_distinct(item => item)
+  require every roll: Roll {
+    every item: Text {
+      if roll.chest == chest and version.can_give(roll, item) { items.has(item) }
+    }
+  }
+
+  spec rolls = kinds_in(version.tables, chest)
+  claim every item in items {
+    Measure.average.total(version, rolls, item).bottom == all_tickets(version, rolls)
+  }
+
+  claim items.sum(item => Measure.average.total(version, rolls, item).top)
+    == total_rolls_in(version.tables, chest) * all_tickets(version, rolls)
+
+  kinds_are_complete(version, chest)
+  counts_add_up(version, chest)
+  tops_add_up(version, rolls, items)
+}
+
 spec fn Measure.total(self, version: Loot, rolls: [Roll], item: Str) -> Ratio {
+  claim result.bottom > 0
+
   last = rolls.last() else return Ratio { top: 0, bottom: 1 }
   @join(@total(version, rolls[..rolls.size - 1], item), @part_of(version, last, item))
 }
 
 spec fn Measure.part_of(self, version: Loot, roll: Roll, item: Str) -> Ratio {
-  chance = Ratio { top: version.held(roll.source(), item), bottom: version.tickets(roll.source()) }
-  @part(chance, count_in(version.tables, roll))
+  opaque
+
+  claim result.bottom > 0
+
+  @part(per_roll(version, roll, item), count_in(version.tables, roll))
+}
+
+spec fn per_roll(version: Loot, roll: Roll, item: Str) -> Ratio {
+  Ratio { top: version.held(roll.source(), item), bottom: version.tickets(roll.source()) }
 }
 
 // For n rolls with a chance of p each, the chance is 1 - (1 - p)^n, and the average is n × p.

@@ -74,12 +74,12 @@ spec fn targets_in(version: Loot, name: Text) -> [Target] {
   if version.tables.get(name) is some(table) { table.entries.keys() } else { [] }
 }
 
-// The two lists may differ in their order, and by targets that add nothing.
-proof fn scaled_sums_agree(
-  xs: [Target],
-  ys: [Target],
-  f: fn(Target) -> Int,
-  g: fn(Target) -> Int,
+// The two lists may differ in their order, and by members that add nothing.
+pub proof fn scaled_sums_agree<T: Exact>(
+  xs: [T],
+  ys: [T],
+  f: fn(T) -> Int,
+  g: fn(T) -> Int,
   f_scale: Int,
   g_scale: Int,
 ) {
@@ -222,11 +222,11 @@ proof fn pulls_add_up(version: Loot, base: Loot, name: Text, item: Str) {
   )
 }
 
-proof fn sum_is_linear(
-  xs: [Target],
-  whole: fn(Target) -> Int,
-  f: fn(Target) -> Int,
-  g: fn(Target) -> Int,
+pub proof fn sum_is_linear<T: Exact>(
+  xs: [T],
+  whole: fn(T) -> Int,
+  f: fn(T) -> Int,
+  g: fn(T) -> Int,
   f_scale: Int,
   g_scale: Int,
 ) {
