@@ -139,7 +139,6 @@ fn changes(before: Table, after: Table) -> List<Change> {
   recounted = differing(before.always, after.always)
   for at, target in recounted {
     invariant found.all_distinct(change => change.subject())
-    invariant lists(found, :rolls) == (before.rolls != after.rolls)
     invariant every done: Target {
       lists(found, :always(done)) == recounted[..at].has(done) and not lists(found, :entry(done))
     }
@@ -149,7 +148,6 @@ fn changes(before: Table, after: Table) -> List<Change> {
 
   reweighed = differing(before.entries, after.entries)
   for at, target in reweighed {
-    invariant found.all_distinct(change => change.subject())
     invariant lists(found, :rolls) == (before.rolls != after.rolls)
     invariant every done: Target { lists(found, :always(done)) == recounted.has(done) }
     invariant every done: Target { lists(found, :entry(done)) == reweighed[..at].has(done) }

@@ -18,6 +18,7 @@ pub fn Measure.of(self, version: Loot, chest: Str, item: Str) -> Fraction {
   var total = fraction.zero
   rolls = version.kinds_of_roll(chest)
   for at, roll in rolls {
+    // The total is that of the kinds so far.
     invariant @total(version, rolls[..at], item).is_value_of(total)
 
     chance = version.chance_through(roll.source(), item)
@@ -116,7 +117,6 @@ pub proof fn averages_add_up(version: Loot, chest: Text, items: [Text]) {
   claim items.sum(item => Measure.average.total(version, rolls, item).top)
     == total_rolls_in(version.tables, chest) * all_tickets(version, rolls)
 
-  kinds_are_complete(version, chest)
   counts_add_up(version, chest)
   tops_add_up(version, rolls, items)
 }

@@ -34,10 +34,6 @@ proof fn explored_has_every_drop(seen: Set<Target>, before: Loot, after: Loot, c
         }
       }
     } by {
-      if roll.always is some(target) and mixed.can_give(roll, item) {
-        prove is_in_either(before, after, chest, chest, target)
-      }
-
       if roll.source() is :table(name) and mixed.can_give(roll, item) {
         unseen_never_drops(seen, mixed, chest, name, item)
       }

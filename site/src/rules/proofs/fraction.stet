@@ -94,8 +94,12 @@ proof fn cancelled_product_is_coprime(a: Fraction, b: Fraction, left: Ratio, rig
   right_factor = gcd(max(b.top(), -b.top()), a.bottom())
   factors_are_coprime(left.top, left_factor, right.bottom, right_factor)
   factors_are_coprime(right.top, right_factor, left.bottom, left_factor)
+
+  // So the product of the tops has no factor of either bottom.
   product_is_coprime(left.top, right.top, right.bottom)
   product_is_coprime(left.top, right.top, left.bottom)
+
+  // Nor of their product.
   product_is_coprime(right.bottom, left.bottom, left.top * right.top)
 }
 

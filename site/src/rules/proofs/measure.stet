@@ -14,8 +14,6 @@ proof fn equal_values(a: Ratio, b: Ratio, value: Fraction) {
   require a.equals(b) and a.is_value_of(value)
 
   claim b.is_value_of(value)
-
-  versions.ratios_chain(value.top(), value.bottom(), a.top, a.bottom, b.top, b.bottom)
 }
 
 proof fn equal_parts(measure: Measure, a: Ratio, b: Ratio, count: Int) {
@@ -61,7 +59,6 @@ proof fn total_goes_on(
     measure.part(chance.ratio(), count),
     measure.part_of(version, roll, item),
   )
-  equal_values(joined, measure.total(version, rolls, item), next)
 }
 
 proof fn idle_part(measure: Measure, version: Loot, roll: Roll, item: Str) {
@@ -85,18 +82,11 @@ proof fn parts_agree(measure: Measure, a: Loot, b: Loot, roll: Roll, item: Str) 
 
   if not (a.can_give(roll, item) or b.can_give(roll, item)) {
     idle_part(measure, a, roll, item)
-    idle_part(measure, b, roll, item)
   } else if count_in(a.tables, roll) == count_in(b.tables, roll) {
     equal_parts(measure, per_roll(a, roll, item), per_roll(b, roll, item), count_in(a.tables, roll))
   } else {
     prove b.held(roll.source(), item) == b.tickets(roll.source())
-    prove measure.part_of(a, roll, item).top == measure.part_of(a, roll, item).bottom
-    prove measure.part_of(b, roll, item).top == measure.part_of(b, roll, item).bottom
   }
-}
-
-proof fn joins_swap(measure: Measure, a: Ratio, b: Ratio, c: Ratio) {
-  claim measure.join(measure.join(a, b), c) == measure.join(measure.join(a, c), b)
 }
 
 // Any roll can be taken last.
@@ -113,21 +103,7 @@ proof fn total_without(measure: Measure, version: Loot, rolls: [Roll], at: Int, 
   if at < earlier.size {
     total_without(measure, version, earlier, at, item)
     prove rolls.without(at)[..earlier.size - 1] == earlier.without(at)
-    joins_swap(
-      measure,
-      measure.total(version, earlier.without(at), item),
-      measure.part_of(version, rolls[at], item),
-      measure.part_of(version, last, item),
-    )
-  } else {
-    prove rolls.without(at) == earlier
   }
-}
-
-proof fn nothing_joined(measure: Measure, a: Ratio, b: Ratio, nothing: Ratio) {
-  require a.equals(b) and nothing.top == 0 and nothing.bottom > 0
-
-  claim measure.join(a, nothing).equals(b) and a.equals(measure.join(b, nothing))
 }
 
 // The two lists may differ in their order, and by rolls that give nothing.
@@ -161,17 +137,10 @@ proof fn totals_agree(measure: Measure, a: Loot, b: Loot, xs: [Roll], ys: [Roll]
       )
     } else {
       totals_agree(measure, a, b, earlier, ys, item)
-      nothing_joined(measure, so_far, measure.total(b, ys, item), part)
     }
   } else if ys.last() is some(last) {
     earlier = ys[..ys.size - 1]
     totals_agree(measure, a, b, xs, earlier, item)
-    nothing_joined(
-      measure,
-      measure.total(a, xs, item),
-      measure.total(b, earlier, item),
-      measure.part_of(b, last, item),
-    )
   }
 }
 
@@ -188,7 +157,6 @@ proof fn counts_add_up(version: Loot, chest: Text) {
     lines = table.always.keys().map(target => Roll { chest, always: target })
     prove lines.map(roll => count_in(version.tables, roll))
       == table.always.values().map(count => Int(count))
-    sum_join([Roll { chest }], lines, roll => count_in(version.tables, roll))
   }
 }
 
