@@ -197,6 +197,42 @@ test "a refusal adds up, and has a changed path through each edited table that m
   }
 }
 
+fn with_guarantees(version: Loot) -> Loot {
+  var made = copy version.tables
+  for name in ["T1", "T3"] { made["T0"].always[:table(name)] = 1 }
+  Loot(made)
+}
+
+test "each kind of roll in a refusal adds up, and has a changed path through each such table" (
+  seed: u32,
+  revision: u32,
+) {
+  (before, after) =
+    (with_guarantees(thicket(seed)), with_guarantees(thicket(seed, revision: revision)))
+  var review = Review(before, after)
+  review.lock("T0", "Egg", measure: :average)
+  some(:locked([breach])) =
+    refusal_of(review, review.positions_of(:undecided), :accepted) else return
+  moving = review.edits.filter(
+    one => before.chance_per_roll(one.table, "Egg") != after.chance_per_roll(one.table, "Egg")
+  )
+  expect moving.all(one => breach.rolls.any(kind => kind.blames(one)))
+  for kind in breach.rolls {
+    start = kind.listed.roll.source().name()
+    (was, now) = (every_path(before, start), every_path(after, start))
+    changed = (was.keys() + now.keys()).filter(
+      names => (was.get(names) else fraction.zero) != (now.get(names) else fraction.zero)
+    )
+    listed = kind.listed.paths.map(path => path.steps.map(step => step.table))
+    expect fraction.sum(kind.listed.paths.map(path => path.after.minus(path.before)) + [kind.rest])
+      == fraction.sum(now.values()).minus(fraction.sum(was.values()))
+    for one in moving {
+      through = changed.filter(names => names.has(one.table))
+      expect through.is_empty() or (kind.blames(one) and listed.any(names => through.has(names)))
+    }
+  }
+}
+
 // Gear is picked half as often and gives eggs twice as often, so its paths cancel out.
 test "an edited table whose paths cancel out gets one that has changed, if any has" {
   (gear, expected) =
