@@ -52,16 +52,16 @@ Any other export is written afresh, with new entries, always lines and tables la
 
 - **The chance per chest** is that of getting at least one, from all of the chest's independent rolls together. An item's own always line counts as one of its weights, in that chest alone.
 - **A chest inside a chest** is rolled once, like any other table, and without its always lines, so a change to those or to its rolls passes the outer chest's locks. When the chest on show can reach another that has several rolls or an always line, in the live, the proposed or the merged tables, the page names it and says so. An entry that's switched off reaches nothing.
-- **A lock** holds one item in one chest at its *merged* chance, or its merged average, when it was locked, even if that's zero. So it also refuses taking back an accepted edit. The two are set and removed separately, and an average from the item's sheet. A lock on the chance doesn't hold how many players get, so a chest that only gives gold can go from 1 roll to 20 unless its gold's average is locked.
+- **A lock** holds one item in one chest at its *merged* chance, or its merged average, when it was locked, even if that's zero. So it also refuses taking back an accepted edit. The two are set and removed separately, and an average is only locked from the item's sheet. The table's lock is on the chance, even while it shows averages. A lock on the chance doesn't hold how many players get, so a chest that only gives gold can go from 1 roll to 20 unless its gold's average is locked.
 - **A refusal** goes through each kind of roll that can give the locked item, before or after, and whose count or chance per roll would change. For each it gives both counts, up to 8 paths, and the refused edits to the tables on them. Also, if a table has a refused edit, and one roll on it would give the item a different chance, it lists a changed path through that table if there is one, and the table's refused edits either way. The list may pass 8 for this. Whenever the listed paths don't add up to the whole change per roll, a last line gives the rest as an exact fraction. An always line's edit is only listed under that line. The edits to a table that some of the listed kinds reach are only listed under those.
 - **Edits can be decided together,** all or nothing, since two that cancel out would each be refused alone. A refusal offers such a group if a short search finds one.
 - **An edit is also refused** if the merged tables would have a loop, a missing table, a table with no weight, no chest, an always line outside a chest, or more than 20 rolls and counts in one.
-- **The edits named for an item** need only settle its chance: with none of them accepted it keeps its live chance, and with all of them it has its proposed one, whatever else is accepted. So an edit is named if accepting it alone, or leaving out it alone, would change that chance. One that only matters when just some of the named ones are accepted may not be named itself. For a new or removed table inside the chest, the entry that rolls on it is named. So in the sample, the edit that adds Winter Festival marks no row. If an item's chance is the same in both versions, the named edits settle its average too. Locks don't rely on these names.
-- **Edits that interact** share a shift by the formula in [blame.stet](site/src/rules/blame.stet), which doesn't depend on their order. So a share isn't always what that edit would do alone, and a named edit may have none. If one edit adds a sword to a table and another makes that table likelier, the first has the whole share, and the second is listed under *Its chance also depends on*.
+- **The edits named for an item** need only settle its chance: with none of them accepted it keeps its live chance, and with all of them it has its proposed one, whatever else is accepted. So an edit is named if accepting it alone, or leaving out it alone, would change that chance and leave valid tables. One that only matters when just some of the named ones are accepted may not be named itself. For a new or removed table inside the chest, the entry that rolls on it is named. So in the sample, the edit that adds Winter Festival marks no row. If an item's chance is the same in both versions, the named edits settle its average too. Locks don't rely on these names.
+- **Edits that interact** share a shift by the formula in [blame.stet](site/src/rules/blame.stet), which doesn't depend on their order. With several kinds of roll, it takes rolls away first, then edits the entries, and then adds rolls, and edits in the same stage split it by what each adds to the average. Shares are of the chance alone. So a share isn't always what that edit would do alone, and a named edit may have none. If one edit adds a sword to a table and another makes that table likelier, the first has the whole share, and the second is listed under *Its chance also depends on*.
 - **Pasting again** keeps the verdicts on edits that are the same, and the locks whose chances or averages are. If the accepted edits no longer make valid tables, they all become undecided. It asks before it loses anything.
-- **Figures.** A change that's too small for a figure, or just short of 100%, is put in words. An item's sheet has each fraction whole, and folds away one of 500 digits or more until it's clicked. The table ends a long one with an ellipsis.
+- **Figures.** A change that's too small for a figure, or just short of 100%, is put in words. An average has two places or three digits, unless it's exactly a whole number. An item's sheet has each fraction whole, and folds away one of 500 digits or more until it's clicked. The table ends a long one with an ellipsis.
 - **Tabs share one review.** Comparing in a second tab replaces the first tab's tables, unasked if no verdict or lock is lost, and only the second can undo it.
-- **Limits:** weights are whole numbers up to 4,000,000,000, where 0 switches an entry off. Tables nest up to 50 deep. An item's sheet lists at most 8 paths, or one for each kind of roll that gives the item if that's more. With 20 rolls through 50 tables of the largest weights, a refusal freezes the page for about 15 seconds, and the deepest item's sheet for 45.
+- **Limits:** weights are whole numbers up to 4,000,000,000, where 0 switches an entry off. Tables nest up to 50 deep. An item's sheet lists at most 8 paths, or one for each kind of roll that gives the item if that's more. With 20 rolls through 50 edited tables of the largest weights, a refusal freezes the page for about 6 seconds, and the deepest item's sheet for 4. If 19 of the rolls are always lines on different tables, those take 40 and 9.
 - Names are compared exactly, so a renamed table is one removed and one added. An item that only goes from removed tables to new ones, at the same weights, doesn't count as edited.
 
 ## The rules, and how they're kept
@@ -70,13 +70,13 @@ The rules and their claims are in site/src/rules, with the longer proofs in its 
 
 | Rule | Proved | Only tested |
 |-|-|-|
-| Chances are exact | Adding, subtracting, multiplying, dividing and comparing fractions is exact. They stay in lowest terms, so two are equal exactly when they're the same number. Each table's odds are the weighted average of what its entries give, and the chance per chest is 1 − (1 − p)ⁿ, for that chest's own odds and rolls. | Rounding for display. |
-| One roll's chances add up to one | They do for every table, and none is negative. A chest's comparison has a row for every item that either version, or any merge, can drop. | That the page draws every row, and that the diagram fills its width. |
-| No table rolls on itself | Tables, whether pasted or merged, are let in exactly when they have a chest, and no loop, missing table, table without weight, or nesting past the limit. The fault that's reported is real, so a reported loop is a chain of rolls that comes back to its start. The check always ends. | That the limit is 50, and a fault's wording and line number. |
-| Locked odds don't change | No verdict changes a locked chance, and a refusal changes nothing. A verdict goes through exactly when it leaves valid tables and keeps every lock. Locking adds just the lock that was asked for. Within a review, only unlocking removes a lock. Pasting again keeps each lock or lists it as lost, and only loses one after a yes in a dialog. | What that dialog says, and that it asks again if another tab has changed the review meanwhile. Undo, reload and other tabs. |
-| A refusal gives the path responsible | It lists just the locks that would break, each with the chance that it would have and at least one path. Each path goes from the chest to the item, can be taken before or after the verdict, and has the right weights and chances. The search for them only returns paths whose chance changes, unless the chest's rolls do. The paths and the rest that's given for the last line add up exactly to the change per roll. | That each edited table that moves the item gets a changed path if it has one, against a list of every path. That no path is listed twice. Which other paths are listed, and their order. The edits that a refusal lists or offers. |
+| Chances and averages are exact | Adding, subtracting, multiplying, dividing and comparing fractions is exact. They stay in lowest terms, so two are equal exactly when they're the same number. Each table's odds are the weighted average of what its entries give, and n rolls with a chance of p each give a chance of 1 − (1 − p)ⁿ and an average of n × p. A chest's chance joins those of its own rolls and its always lines as independent events, and its average is their sum. | Rounding for display. |
+| One roll's chances add up to one | They do for every table and always line, and none is negative. The averages of a chest's items add up to its rolls plus its always counts. A chest's comparison has a row for every item that either version, or any merge, can drop. | That the page draws every row, and that the diagram fills its width. |
+| No table rolls on itself | Tables, whether pasted or merged, are let in exactly when they have a chest, and no loop, missing table, table without weight, nesting past the limit, always line outside a chest, or chest of over 20 rolls and counts. Always lines count as rolls on their tables. The fault that's reported is real, so a reported loop is a chain of rolls that comes back to its start. The check always ends. | That the limit is 50, and a fault's wording and line number. That a count of 0, or a second always line for one target, is refused as it's read. |
+| Locked odds don't change | No verdict changes a locked chance or a locked average, and a refusal changes nothing. A verdict goes through exactly when it leaves valid tables and keeps every lock. Locking adds just the lock that was asked for. Within a review, only unlocking removes a lock. Pasting again keeps each lock or lists it as lost, and only loses one after a yes in a dialog. | What that dialog says, and that it asks again if another tab has changed the review meanwhile. Undo, reload and other tabs. |
+| A refusal gives the path responsible | It lists just the locks that would break, each with the chance or average that it would have. For each it lists just the kinds of roll that can give the item and whose count or chance per roll would change, of which there's at least one. Each kind has its true counts and at least one path. Each path goes from that roll to the item, can be taken before or after the verdict, and has the right weights and chances. The search for them only returns paths whose chance changes, unless that kind's count does. A kind's paths and the rest that's given for its last line add up exactly to its change per roll. | That each edited table that moves the item gets a changed path if it has one, against a list of every path. That no path is listed twice. Which other paths are listed, and their order. The edits that a refusal lists or offers. |
 | Only accepted edits are exported | The edits are exactly the differences between the versions, each listed once with its old and new values. An edit changes only what it names. In the merged tables, what an accepted edit names is as proposed, and all the rest is as it's live, so accepting them all gives the proposal, apart from order. Pasting again never gives an edit a verdict that it didn't have. | Reading and writing the formats, and the summary. That an export reads back as the merged tables, and that a text export changes just the lines that it should, against a model. That pasting again keeps verdicts, and counts and asks about those that it loses. |
-| Every shift is traced | Each row has the item's true chances, and is called unchanged exactly when they're equal. Every shift names at least one edit, and the named edits settle the chance, as described above. A shift is only called edited if one of the item's own weights moved that way, or backfired if one moved the other. | That no edit is named needlessly, against every merge of generated tables. That the shares add up exactly, and belong to the right edits. That those weights are in the chest's own tables, and that no edited item is called a side effect. |
+| Every shift is traced | Each row has the item's true chances. If they're equal, it's called unchanged when its averages are too, and otherwise count changed, and no other row is called either. Every row that isn't unchanged names at least one edit, and the named edits settle the chance or the average, as described above. A shift is only called edited if one of the item's own weights, or its always count, moved that way, or backfired if one moved the other. | That no edit is named needlessly, against every merge of generated tables. That the shares add up exactly, don't depend on the edits' order, and belong to the right edits. That those weights are in the chest's own tables, and that no edited item is called a side effect. |
 
 Where the proofs stop:
 - A proof covers the calls that return. It isn't proved that the page never panics, or that anything but the check of tables ends.
@@ -84,7 +84,7 @@ Where the proofs stop:
 - The proofs start from the tables that were read, and end at the values that the views are given. Page tests check that the page passes those along and shows them, by reading back its figures and its diagram.
 - The claim about the dialog relies on Stet's experimental model of a page. It doesn't say that the review that's revised is the current one, or that the yes was the latest answer.
 
-A made-up game of 10 chests, 650 items and 40 edits took about 1.5 seconds to compare, 0.2 for a verdict and 1 to export. The page doesn't respond while it works.
+A made-up game of 10 chests, 650 items and 40 edits took about half a second to compare, 0.1 for a verdict and half a second to export. The page doesn't respond while it works.
 
 ## Stet's parts
 
