@@ -56,7 +56,7 @@ Any other export is written afresh, with new entries, always lines and tables la
 - **A refusal** goes through each kind of roll that can give the locked item, before or after, and whose count or chance per roll would change. For each it gives both counts, up to 8 paths, and the refused edits to the tables on them. Also, if a table has a refused edit, and one roll on it would give the item a different chance, it lists a changed path through that table if there is one, and the table's refused edits either way. The list may pass 8 for this. Whenever the listed paths don't add up to the whole change per roll, a last line gives the rest as an exact fraction. An always line's edit is only listed under that line. The edits to a table that some of the listed kinds reach are only listed under those.
 - **Edits can be decided together,** all or nothing, since two that cancel out would each be refused alone. A refusal offers such a group if a short search finds one.
 - **An edit is also refused** if the merged tables would have a loop, a missing table, a table with no weight, no chest, an always line outside a chest, or more than 20 rolls and counts in one.
-- **The edits named for an item** need only settle its chance: with none of them accepted it keeps its live chance, and with all of them it has its proposed one, whatever else is accepted. So an edit is named if accepting it alone, or leaving out it alone, would change that chance and leave valid tables. One that only matters when just some of the named ones are accepted may not be named itself. For a new or removed table inside the chest, the entry that rolls on it is named. So in the sample, the edit that adds Winter Festival marks no row. If an item's chance is the same in both versions, the named edits settle its average too. Locks don't rely on these names.
+- **The edits named for an item** need only settle its chance: with none of them accepted it keeps its live chance, and with all of them it has its proposed one, whatever else is accepted. So an edit is named if accepting it alone, or leaving out it alone, would change that chance and leave valid tables. One that only matters when just some of the named ones are accepted may not be named itself. For a new or removed table inside the chest, the entry that rolls on it is named. So in the sample, the edit that adds Winter Festival marks no row. If an item's chance is the same in both versions, the named edits settle its average too. In a chest with always lines, an item that's at 100% in either version may also name an edit that only moves its average. Locks don't rely on these names.
 - **Edits that interact** share a shift by the formula in [blame.stet](site/src/rules/blame.stet), which doesn't depend on their order. With several kinds of roll, it takes rolls away first, then edits the entries, and then adds rolls, and edits in the same stage split it by what each adds to the average. Shares are of the chance alone. So a share isn't always what that edit would do alone, and a named edit may have none. If one edit adds a sword to a table and another makes that table likelier, the first has the whole share, and the second is listed under *Its chance also depends on*.
 - **Pasting again** keeps the verdicts on edits that are the same, and the locks whose chances or averages are. If the accepted edits no longer make valid tables, they all become undecided. It asks before it loses anything.
 - **Figures.** A change that's too small for a figure, or just short of 100%, is put in words. An average has two places or three digits, unless it's exactly a whole number. An item's sheet has each fraction whole, and folds away one of 500 digits or more until it's clicked. The table ends a long one with an ellipsis.

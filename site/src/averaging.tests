@@ -94,3 +94,14 @@ test "a locked average refuses a recount that a locked chance lets through, even
   tab.click("Unlock the average of Key in Box")
   expect tab.texts(css(".locks span")) == ["Key at 100% in Box"]
 }
+
+test "a sheet doesn't say that a guaranteed item's chance depends on what only moves its average" {
+  set_time_limit(2m)
+  tab = open_tab("/")
+  box = "chest Box\n1 Key\n"
+  compare(tab, "{box}1 Coin", "{box}3 Coin\nchest New\nalways 1 Key\n1 @Box")
+  tab.click(css(".chest strong", text: "New"))
+  tab.click("Key")
+  expect tab.is_visible("Its chance or its average also depends on")
+  expect tab.texts(css(".other-causes .words")) == ["Box: Raise Coin from 1 to 3"]
+}

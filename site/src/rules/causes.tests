@@ -52,6 +52,12 @@ test "an always line is named for what it gives, and only in its own chest" {
   expect named(Loot(before), Loot(after), "Coin").is_empty()
 }
 
+test "an edit that only moves a guaranteed item's average is named too" {
+  before = loot_of("Box: 1 Coin; Bag: 1 Key")
+  after = loot_of("Bag: always 1 @New, 1 Key; Box: 1 Coin; New: 1 Key")
+  expect named(before, after, "Key", chest: "Bag") == [0, 1]
+}
+
 // Each stroke makes at most three edits, and every choice of those is tried.
 type FewStrokes = List<Stroke> where it.size <= 4
 
@@ -80,10 +86,10 @@ fn moved_by(merges: [Loot?], position: Int, chest: Str, item: Str, measure: Meas
   found
 }
 
-// Whether the chest has always lines, and is sure to hold the item in both versions.
+// Whether the chest has always lines, and is sure to hold the item in either version.
 fn is_guaranteed(compared: Diff, chest: Str, item: Str) -> Bool {
   loot.kinds_in_either(compared.before, compared.after, chest).size > 1
-    and [compared.before, compared.after].all(
+    and [compared.before, compared.after].any(
       it => it.chance_per_chest(chest, item) == fraction.one
     )
 }
@@ -99,14 +105,16 @@ test "the named edits agree with trying every merge" (
   measure = each(Measure.chance, Measure.average)
   for chest in sketched_tables {
     for item in sketched_items {
-      // Edits are only named for a guaranteed item's average.
-      if measure == :chance and is_guaranteed(compared, chest, item) { continue }
       found = Causes(compared, chest).behind(item, measure)
       for at in 0..compared.edits.size {
         moved = moved_by(merges, at, chest, item, measure)
         all_others = merges.size - 1 - (1 << at)
         if moved.has(0) or moved.has(all_others) { expect found.has(at) }
-        if moved.is_empty() { expect not found.has(at) }
+        if moved.is_empty() and found.has(at) {
+          // Only a guaranteed item can have an edit named for its average's sake.
+          expect is_guaranteed(compared, chest, item)
+          expect not moved_by(merges, at, chest, item, :average).is_empty()
+        }
       }
     }
   }

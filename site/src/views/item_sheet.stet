@@ -114,7 +114,7 @@ view Shares(shift: Shift) {
   live largest = @amounts.map(amount => amount.to_float().abs()).max() else 0.0
 
   is_count_changed = shift.effect == :count_changed
-  is_certain = shift.before == fraction.one and shift.after == fraction.one
+  is_guaranteed = looking.rolls.size > 1 and [shift.before, shift.after].has(fraction.one)
 
   if is_count_changed and @shares.is_empty() { return }
   <h3>"Each edit's share of the shift"</h3>
@@ -129,7 +129,7 @@ view Shares(shift: Shift) {
     </li>
   </ul>
   if not @others.is_empty() and not is_count_changed {
-    <h3>"Its {if is_certain { "average" } else { "chance" }} also depends on"</h3>
+    <h3>"Its chance{if is_guaranteed { " or its average" } else { "" }} also depends on"</h3>
     <p class="muted">
       "These have no share of their own. What they do depends on which other edits are accepted."
     </p>
