@@ -14,7 +14,7 @@ It's written in Stet, whose pages are experimental, and has only been tried in C
 It opens on a sample.
 
 1. **Paste** the live and the proposed tables, as text or JSON, and press Compare.
-2. **Review** each chest. A *side effect* is an item whose chance changed though its own weights in that chest's tables didn't, and an item has *backfired* if it was only edited one way and went the other. It's *count changed* if its chance stays while its average count per chest moves. Click an item for its exact fractions, its paths and each edit's share of its shift. Lock the chances and averages that matter, and accept or reject each edit.
+2. **Review** each chest. A *side effect* is an item whose chance changed though its own weights in that chest's tables didn't, and an item has *backfired* if it was only edited one way and went the other. It's *count changed* if its chance stays while its average count per chest moves, and its row then gives the average's change. Click an item for its exact fractions, its paths and each edit's share of its shift. Lock the chances and averages that matter, and accept or reject each edit, or change its number.
 3. **Export** the live tables with the accepted edits, and a summary of the review.
 
 ```
@@ -35,7 +35,16 @@ A comment runs to the end of its line. It begins at a # that starts the line, or
 
 In both formats, a name is refused if it has two spaces in a row, any space but the plain one (no-break and zero-width too), or a word that begins with # and no digit, as in `1 Sword #new`. In text, the spaces around a name aren't part of it, and a tab counts as a plain space. Other look-alikes remain different names, and so get past a lock: a different case, a letter from another alphabet, or the invisible joiners that emoji and Persian need.
 
-The review is saved in the browser, and verdicts, locks and comparisons can be undone. Text that hasn't been compared is kept for its own tab alone. The page asks before a button or a file replaces it, and the browser asks before leaving it, or a review that couldn't be saved. A saved review that can't be read, such as one with a refused name, gives way to the sample, and stays in the browser's storage as review.unread.
+The review is saved in the browser, and verdicts, locks, changed numbers and comparisons can be undone. Text that hasn't been compared is kept for its own tab alone. The page asks before a button or a file replaces it, and the browser asks before leaving it, or a review that couldn't be saved. A saved review that can't be read, such as one with a refused name, gives way to the sample, and stays in the browser's storage as review.unread.
+
+## Changing an edit's number
+
+An edit that adds or changes a weighted entry or an always line has a field for its number. Enter applies what's typed, and Escape or leaving the field drops it.
+
+- The number replaces the proposal's own. The edit keeps its place and its verdict, and if it's accepted, the merged tables and the export follow. Other verdicts, the locks and the ticks stay.
+- A number is refused if the proposal would be refused with it when pasted, or if it's the live number. An accepted edit's is also refused as a verdict would be: if the merged tables wouldn't work, or if locked odds would change. The page gives the reason, and the field goes back to the edit's number.
+- Each change is one step of undo. The same number again does nothing, even if it's written as 010 or +10.
+- In a text proposal only that number changes, and a JSON one is written afresh. If either field under Paste has text that hasn't been compared, both are left alone, so comparing them then brings back the number that they have.
 
 ## What an export changes
 
@@ -59,7 +68,7 @@ Any other export is written afresh, with new entries, always lines and tables la
 - **The edits named for an item** need only settle its chance: with none of them accepted it keeps its live chance, and with all of them it has its proposed one, whatever else is accepted. So an edit is named if accepting it alone, or leaving out it alone, would change that chance and leave valid tables. One that only matters when just some of the named ones are accepted may not be named itself. For a new or removed table inside the chest, the entry that rolls on it is named. So in the sample, the edit that adds Winter Festival marks no row. If an item's chance is the same in both versions, the named edits settle its average too. In a chest with always lines, an item that's at 100% in either version may also name an edit that only moves its average. Locks don't rely on these names.
 - **Edits that interact** share a shift by the formula in [blame.stet](site/src/rules/blame.stet), which doesn't depend on their order. With several kinds of roll, it takes rolls away first, then edits the entries, and then adds rolls, and edits in the same stage split it by what each adds to the average. Shares are of the chance alone. So a share isn't always what that edit would do alone, and a named edit may have none. If one edit adds a sword to a table and another makes that table likelier, the first has the whole share, and the second is listed under *Its chance also depends on*.
 - **Pasting again** keeps the verdicts on edits that are the same, and the locks whose chances or averages are. If the accepted edits no longer make valid tables, they all become undecided. It asks before it loses anything.
-- **Figures.** A change that's too small for a figure, or just short of 100%, is put in words. An average has two places or three digits, unless it's exactly a whole number. An item's sheet has each fraction whole, and folds away one of 500 digits or more until it's clicked. The table ends a long one with an ellipsis.
+- **Figures.** A change that's too small for a figure, or just short of 100%, is put in words. An average has two places or three digits, unless it's exactly a whole number. An item's sheet has each fraction whole, and folds away one of 500 digits or more until it's clicked. The table ends a long one with an ellipsis. In a Count changed row, the Change column's bar and order follow the average too.
 - **Tabs share one review.** Comparing in a second tab replaces the first tab's tables, unasked if no verdict or lock is lost, and only the second can undo it.
 - **Limits:** weights are whole numbers up to 4,000,000,000, where 0 switches an entry off. Tables nest up to 50 deep. An item's sheet lists at most 8 paths, or one for each kind of roll that gives the item if that's more. With 20 rolls through 50 edited tables of the largest weights, a refusal freezes the page for about 6 seconds, and the deepest item's sheet for 4. If 19 of the rolls are always lines on different tables, those take 40 and 9.
 - Names are compared exactly, so a renamed table is one removed and one added. An item that only goes from removed tables to new ones, at the same weights, doesn't count as edited.
