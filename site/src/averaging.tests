@@ -52,6 +52,21 @@ test "a guaranteed item whose average moves is called Count changed, and names t
   expect tab.count(css(".shares, .other-causes")) == 0
 }
 
+test "among the chances, a Count changed row gives its average's change, and is sorted by it" {
+  set_time_limit(2m)
+  tab = open_tab("/")
+  compare(
+    tab,
+    "chest Box\nalways 2 Key\nalways 4 Gem\n1 Coin",
+    "chest Box\nalways 3 Key\nalways 1 Gem\n1 Coin",
+  )
+  expect rows(tab, ["change-text"])
+    == ["Gem | average −75.00%", "Key | average +50.00%", "Coin | same"]
+  expect tab.texts(css("tr:has(.falls) .item-name")) == ["Gem"]
+  tab.click("Average")
+  expect rows(tab, ["change-text"]) == ["Gem | −75.00%", "Key | +50.00%", "Coin | same"]
+}
+
 test "a roll that becomes a guaranteed one leaves an item unchanged" {
   set_time_limit(2m)
   tab = open_tab("/")

@@ -6,6 +6,7 @@ import ../looking
 import ../rules/comparison { Effect, Shift }
 import ../rules/fraction { Fraction }
 import ../rules/loot { Loot }
+import ../rules/measure { Measure }
 import ../session
 import ./locks { LockButton }
 import ./parts { EditNumber, EffectBadge, Gauge }
@@ -26,14 +27,14 @@ data Row {
 pub Row is fields.Fields
 
 fn row_for(position: Size, shift: Shift) -> Row {
-  (was, now) = (live_figure(shift).to_float(), proposed_figure(shift).to_float())
+  (was, now) = changing_figures(shift)
   Row {
     position,
     item: shift.item,
     effect: shift.effect,
-    live: was,
-    proposed: now,
-    change: change_key(was, now),
+    live: live_figure(shift).to_float(),
+    proposed: proposed_figure(shift).to_float(),
+    change: change_key(was.to_float(), now.to_float()),
     merged: merged_figure(shift).to_float(),
   }
 }
@@ -56,6 +57,20 @@ fn merged_figure(shift: Shift) -> Fraction { figure_in(session.current.merged, s
 
 fn figure_in(version: Loot, shift: Shift) -> Fraction {
   looking.measure.of(version, looking.chest, shift.item)
+}
+
+// Among the chances, a row whose chance stays has only its average's change to give.
+fn gives_average_instead(shift: Shift) -> Bool {
+  looking.measure == :chance and shift.effect == :count_changed
+}
+
+// What the Change column goes from and to.
+fn changing_figures(shift: Shift) -> (Fraction, Fraction) {
+  if not gives_average_instead(shift) { return (live_figure(shift), proposed_figure(shift)) }
+  (
+    Measure.average.of(looking.compared.before, looking.chest, shift.item),
+    Measure.average.of(looking.compared.after, looking.chest, shift.item),
+  )
 }
 
 pub view OddsTable() {
@@ -153,10 +168,12 @@ view Causes(shift: Shift) {
 
 // The bar's length is a square root, so that a small change still shows.
 view Change(shift: Shift, size: F64) {
-  (was, now) = (live_figure(shift), proposed_figure(shift))
+  (was, now) = changing_figures(shift)
 
   <span class="change effect-{shift.effect.name}">
-    <span class="change-text">{figures.change(was, now)}</span>
+    <span class="change-text">
+      "{if gives_average_instead(shift) { "average " } else { "" }}{figures.change(was, now)}"
+    </span>
     <Gauge size={size.abs().sqrt() * F64(now.compare(was))}/>
   </span>
 }
