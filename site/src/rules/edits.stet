@@ -237,3 +237,49 @@ pub fn Edit.weights_of(self, target: Target) -> (Weight, Weight) {
     :remove_table(table) => (table.weight_of(target), 0)
   }
 }
+
+// The weight or the count that the edit gives, if it adds or changes an entry or an always line.
+pub fn Edit.number(self) -> Int? {
+  claim result == if @change is :entry(_, _, _) | :always(_, _, _) {
+    @change.settings(@change.subject()).1
+  } else {
+    none
+  }
+
+  match @change {
+    :entry(_, _, to) => Int(try to)
+    :always(_, _, to) => Int(try to)
+    else => none
+  }
+}
+
+// The number that the edit replaces, if it changes an entry or an always line.
+pub fn Edit.live_number(self) -> Int? {
+  match @change {
+    :entry(_, from, _) => Int(try from)
+    :always(_, from, _) => Int(try from)
+    else => none
+  }
+}
+
+// Returns none if the edit has no number, or if no such line can have this one.
+pub fn Edit.with_number(self, number: Int) -> Edit? {
+  claim (result is not none) == match @change {
+    :entry(_, _, some(_)) => 0 <= number <= 4_000_000_000
+    :always(_, _, some(_)) => 1 <= number <= 20
+    else => false
+  }
+
+  claim if result is some(other) {
+    other.table == @table and other.change.subject() == @change.subject()
+      and other.number() == number and other.live_number() == @live_number()
+  }
+
+  change: Change = match @change {
+    :entry(target, from, some(_)) => :entry(target, from, try Weight.of(number))
+    :always(target, from, some(_)) => :always(target, from, try Rolls.of(number))
+    else => return none
+  }
+
+  Edit { table: @table, change }
+}

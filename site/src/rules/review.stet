@@ -32,6 +32,9 @@ spec fn Breach.is_true_of(self, before: Loot, after: Loot) -> Bool {
 
 pub type Refusal = invalid(Fault) | locked(List<Breach>)
 
+// Why an edit can't have another number. An accepted edit's can also be refused as a verdict is.
+pub type Objection = out_of_range | live_number | invalid_proposal(Fault) | refused(Refusal)
+
 pub type Review {
   pub readonly live: Loot,
   pub readonly proposed: Loot,
@@ -50,8 +53,9 @@ pub type Review {
     every lock in old @locks { @locks.has(lock) }
   }
   claim every method except [decide] { @verdicts == old @verdicts }
-  claim every method {
-    identical((@live, @proposed, @edits), (old @live, old @proposed, old @edits))
+  claim every method { identical(@live, old @live) }
+  claim every method except [renumber] {
+    identical((@proposed, @edits), (old @proposed, old @edits))
   }
 
 // Whatever an accepted edit covers is as it's proposed, and all the rest is as it's live.
@@ -186,6 +190,60 @@ pub fn Review.decide(edit self, positions: [Size], verdict: Verdict) fails Refus
   broken = breaches(@locks, @merged, merged, Set.of(edited).keys())
   if not broken.is_empty() { fail Refusal.locked(broken) }
   (@verdicts, @merged) = (verdicts, merged)
+}
+
+// Puts another number in the proposal, in place of the one that the edit at this position gives.
+pub fn Review.renumber(edit self, position: Size, number: Int) fails Objection {
+  require position < @edits.size
+
+  claim if fails { identical(self, old self) }
+  claim @verdicts == old @verdicts and @locks == old @locks
+
+  // The edit keeps its place, and the proposal differs by just that number.
+  claim if succeeds {
+    @edits.size == old @edits.size and every at, was in old @edits {
+      some(@edits[at]) == if at == position { was.with_number(number) } else { some(was) }
+    }
+  }
+
+  claim if succeeds {
+    every name: Text {
+      every aspect: Aspect {
+        setting_in(@proposed.tables, name, aspect)
+          == if (old @edits)[position].covers(name, aspect) {
+            some(number)
+          } else {
+            setting_in(old @proposed.tables, name, aspect)
+          }
+      }
+    }
+  }
+
+  // Players never get a number that wasn't accepted, and a lock can't be got past by accepting a
+  // harmless number and then changing it.
+  claim @verdicts[position] == :accepted or identical(@merged, old @merged)
+  claim every lock in old @locks {
+    lock.measure.of(@merged, lock.chest, lock.item)
+      == lock.measure.of(old @merged, lock.chest, lock.item)
+  }
+
+  changed = @edits[position].with_number(number) else fail Objection.out_of_range
+  if changed.live_number() == number { fail Objection.live_number }
+  proposed = Loot(edits.applied(@proposed.tables, [changed])) catch fault {
+    fail Objection.invalid_proposal(fault)
+  }
+
+  if @verdicts[position] == :accepted {
+    merged = Loot(edits.applied(@merged.tables, [changed])) catch fault {
+      fail Objection.refused(:invalid(fault))
+    }
+
+    broken = breaches(@locks, @merged, merged, [changed.table])
+    if not broken.is_empty() { fail Objection.refused(:locked(broken)) }
+    @merged = merged
+  }
+
+  (@proposed, @edits[position]) = (proposed, changed)
 }
 
 fn Review.verdicts_after(self, positions: [Size], verdict: Verdict) -> List<Verdict> {

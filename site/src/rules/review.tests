@@ -256,3 +256,65 @@ test "a chest that's no longer opened loses all of its chance per roll" {
   expect breach.paths().map(path => path.after) == [fraction.zero]
     and breach.rolls[0].rest.is_zero()
 }
+
+test "another number replaces the proposal's, and is only merged if its edit is accepted" {
+  (verdict, merged) = each(
+    (Verdict.accepted, "Box: 9 Egg, 1 Coin"),
+    (Verdict.rejected, "Box: 1 Egg, 1 Coin"),
+    (Verdict.undecided, "Box: 1 Egg, 1 Coin"),
+  )
+
+  var review = review_of("Box: 1 Egg, 1 Coin", "Box: 2 Egg, 6 Coin")
+  review.decide([0], verdict)
+  review.renumber(0, 9)
+  expect review.proposed.tables == tables_of("Box: 9 Egg, 6 Coin")
+  expect review.merged.tables == tables_of(merged) and review.verdicts == [verdict, :undecided]
+}
+
+test "a number is refused if it's out of range, is the live one or spoils the proposal" {
+  var review = review_of("Box: always 2 Key, 1 Coin", "Box: always 5 Key, 2 Coin")
+  for (position, number) in [(0, 0), (0, 21), (1, -1), (1, 4_000_000_001)] {
+    expect review.renumber(position, number) fails Objection.out_of_range
+  }
+
+  expect review.renumber(0, 2) fails Objection.live_number
+  expect review.renumber(1, 1) fails Objection.live_number
+  expect review.renumber(0, 20) fails Objection.invalid_proposal(:too_many_rolls("Box", 21))
+  expect review.renumber(1, 0) fails Objection.invalid_proposal(:no_weight("Box"))
+  review.renumber(0, 19)
+  review.renumber(1, 4_000_000_000)
+  expect review.proposed.tables == tables_of("Box: always 19 Key, 4000000000 Coin")
+}
+
+test "a new entry can be switched off, and is still an edit" {
+  var review = review_of("Box: 1 Coin", "Box: 1 Coin, 3 Sword")
+  review.renumber(0, 0)
+  expect review.edits == [Edit { table: "Box", change: :entry(:item("Sword"), none, 0) }]
+}
+
+test "an accepted edit's number is refused if it only works with edits that aren't accepted" {
+  var review =
+    Review(loot_of("Box: 1 Coin", rolls: 18), loot_of("Box: always 1 Key, 2 Coin, 1 Hat", rolls: 2))
+  review.decide([1, 2], :accepted)
+  expect review.renumber(1, 5) fails Objection.refused(:invalid(:too_many_rolls("Box", 23)))
+  expect review.renumber(2, 0) fails Objection.refused(:invalid(:no_weight("Box")))
+  review.decide([0, 3], :accepted)
+  review.renumber(1, 5)
+  review.renumber(2, 0)
+}
+
+test "a lock lets a number through if its edit isn't accepted, or doesn't move the item" {
+  var review = review_of("Box: 1 Egg, 1 @Gear; Gear: 1 Hat", "Box: 2 Egg, 1 @Gear; Gear: 2 Hat")
+  review.decide([1], :accepted)
+  review.lock("Box", "Egg", measure: each(Measure.chance, Measure.average))
+  review.renumber(0, 3)
+  review.renumber(1, 3)
+  expect review.merged.tables == tables_of("Box: 1 Egg, 1 @Gear; Gear: 3 Hat")
+}
+
+test "an accepted edit's number is refused if it would move a locked chance or average" {
+  var review = review_of("Box: 1 Egg", "Box: 1 Egg, 1 Sword")
+  review.decide([0], :accepted)
+  review.lock("Box", "Egg", measure: each(Measure.chance, Measure.average))
+  expect review.renumber(0, 2) fails Objection.refused(:locked([_]))
+}
