@@ -1,8 +1,8 @@
 import random
-import ../rules/helpers { Stroke, sketch, tables_of }
+import ../rules/helpers { Few, Stroke, sketch, tables_of }
 import ../rules/tables { Aspect, Table, Tables }
 import ./plain
-import ./saved
+import ./saved { Saved }
 
 // How someone typed a line. One without an aspect is blank, or is only a comment.
 data Typed { table: Text, aspect: Aspect?, indent: Text, gap: Text, tail: Text }
@@ -143,10 +143,51 @@ test "any export reads back as the merged tables, in their order" (
   sources = Sources { live, proposed }
   current = reviewed(sources, spared)
   for chosen in Notation.all {
-    :valid(found) =
-      notation.read(Exported(sources, current, chosen).text) else panic("it's invalid")
-    expect plain.write(found.tables) == plain.write(current.merged.tables)
+    expect tables_in(Exported(sources, current, chosen).text) == plain.write(current.merged.tables)
   }
+}
+
+// Undo and reload start again from the text, so it has to give the very same review.
+test "a changed number is all that changes in the proposal, which reads back and exports" (
+  a: List<Stroke>,
+  b: List<Stroke>,
+  seed: u32,
+  spared: List<u8>,
+  numbers: List<(u8, Few)>,
+) {
+  (before, after) = (sketch(a), sketch(b, is_reversed: true))
+  lines = typed(after, seed)
+  (is_json, mark, ending) = each((false, "", "\n"), (false, "\u{feff}", "\r\n"), (true, "", ""))
+  var sources = Sources {
+    live: plain.write(before),
+    proposed: if is_json {
+      Notation.json.write(after)
+    } else {
+      mark + texts(lines, after).join(ending)
+    },
+  }
+
+  var current = reviewed(sources, spared)
+  if current.edits.is_empty() { return }
+  for (pick, number) in numbers {
+    was = copy current.proposed.tables
+    current.renumber(Size(pick) % current.edits.size, number) catch _ { continue }
+    sources.proposed = patch.renumbered(sources.proposed, was, current.proposed.tables)
+  }
+
+  expect is_json == (Notation.used_in(sources.proposed) == :json)
+  expect is_json or sources.proposed == mark + texts(lines, current.proposed.tables).join(ending)
+  expect Saved(sources, current).restore()?.edits == current.edits
+  expect tables_in(sources.proposed) == plain.write(current.proposed.tables)
+  for chosen in Notation.all {
+    expect tables_in(Exported(sources, current, chosen).text) == plain.write(current.merged.tables)
+  }
+}
+
+// They're written out so that their order counts.
+fn tables_in(text: Str) -> Text {
+  :valid(found) = notation.read(text) else panic("it's invalid")
+  plain.write(found.tables)
 }
 
 fn with_all_accepted(live: Str, proposed: Str) -> Text {

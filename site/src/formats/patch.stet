@@ -1,9 +1,9 @@
 // Makes edits in tables that were written as text, and leaves every other line as it was typed.
 import unicode
 import ../rules/edits { Edit }
-import ../rules/tables { Aspect, Table }
+import ../rules/tables { Aspect, Table, Tables }
 import ./builder { Places }
-import ./notation { byte_order_mark }
+import ./notation { Notation, byte_order_mark }
 import ./plain
 
 // A live line, with its line end, and the new lines that follow it. A removed line is empty.
@@ -55,6 +55,15 @@ pub fn write(live: Str, proposed: Str, accepted: [Edit]) -> Text {
 
   mark = if live.starts_with(byte_order_mark) { byte_order_mark } else { "" }
   mark + joined(lines, new_tables, ending_in(live))
+}
+
+// `pasted` reads as `before`, from which `after` differs only by a weight or an always count. JSON
+// has no lines to keep, so it's written afresh.
+pub fn renumbered(pasted: Str, before: Tables, after: Tables) -> Text {
+  match Notation.used_in(pasted) {
+    :text => write(pasted, pasted, edits.between(before, after))
+    :json => Notation.json.write(after)
+  }
 }
 
 // The text with an end to its last line.
