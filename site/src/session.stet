@@ -3,10 +3,11 @@
 import storage
 import extra/undo { History }
 import ./formats/notation { Sources }
+import ./formats/patch
 import ./formats/saved { Saved }
 import ./rules/companions
 import ./rules/measure { Measure }
-import ./rules/review { Refusal, Review, Verdict }
+import ./rules/review { Objection, Refusal, Review, Verdict }
 import ./sample
 
 // A decision that didn't go through, and any other edits with which it would.
@@ -48,6 +49,14 @@ pub fn decide(positions: [Size], verdict: Verdict) {
     return
   }
 
+  record(before)
+}
+
+pub fn renumber(position: Size, number: Int) fails Objection {
+  if @current.edits[position].number() == number { return }
+  (before, was) = (copy @snapshot, copy @current.proposed.tables)
+  @work.review.renumber(position, number)
+  @work.sources.proposed = patch.renumbered(@sources.proposed, was, @current.proposed.tables)
   record(before)
 }
 

@@ -52,9 +52,7 @@ pub fn Builder.set_rolls(edit self, count: Int?) fails Problem {
 pub fn Builder.add_entry(edit self, target: Target, amount: Int?) fails Problem {
   name = @current_table()
   @check_name(target.name())
-  weight = Weight.of(amount else -1) else fail @problem(
-    "The weight of {target.name()} has to be a whole number from 0 to {max_weight.with_commas()}."
-  )
+  weight = Weight.of(amount else -1) else fail @problem(weight_rule(target))
   if @tables[name].entries.has(target) {
     fail @problem(
       "{name} lists {target.label()} twice. Give it one entry, with the weights added up."
@@ -68,9 +66,7 @@ pub fn Builder.add_entry(edit self, target: Target, amount: Int?) fails Problem 
 // `amount` is none if what was written isn't a whole number.
 pub fn Builder.add_always(edit self, target: Target, amount: Int?) fails Problem {
   name = @current_table()
-  count = Rolls.of(amount else 0) else fail @problem(
-    "An always line needs a whole count of at least 1, and a chest's rolls and counts come to {max_rolls} at most."
-  )
+  count = Rolls.of(amount else 0) else fail @problem(count_rule())
   @check_name(target.name())
   if @tables[name].always.has(target) {
     fail @problem(
@@ -80,6 +76,14 @@ pub fn Builder.add_always(edit self, target: Target, amount: Int?) fails Problem
 
   @tables[name].always[target] = count
   @note_place(name, :always(target))
+}
+
+pub fn weight_rule(target: Target) -> Text {
+  "The weight of {target.name()} has to be a whole number from 0 to {max_weight.with_commas()}."
+}
+
+pub fn count_rule() -> Text {
+  "An always line needs a whole count of at least 1, and a chest's rolls and counts come to {max_rolls} at most."
 }
 
 pub fn Builder.finish(self) -> Loot fails Problem {

@@ -2,9 +2,10 @@
 import ../rules/comparison { Shift }
 import ../rules/edits { Edit }
 import ../rules/measure { Measure }
-import ../rules/review { Verdict }
+import ../rules/review { Objection, Verdict }
 import ../rules/revision { Revision }
 import ../rules/tables { Roll, Table }
+import ./builder
 
 // People count edits from 1.
 pub fn edit_numbers(positions: [Size]) -> Text {
@@ -109,6 +110,23 @@ pub table verb(verdict: Verdict) -> Str {
   :accepted  => "Accept"
   :rejected  => "Reject"
   :undecided => "Take back"
+}
+
+// Why the edit can't have the number that was typed.
+pub fn objection(one: Edit, typed: Str, objected: Objection) -> Text {
+  reason = match objected {
+    :out_of_range => if one.change is :entry(target, _, _) {
+      builder.weight_rule(target)
+    } else {
+      builder.count_rule()
+    }
+    :live_number => "That's the live number. To keep it, reject the edit."
+    :invalid_proposal(fault) => fault.text()
+    :refused(:invalid(fault)) => "The merged tables wouldn't work. {fault.text()}"
+    :refused(:locked(_)) => "The edit is accepted, so that would change locked odds."
+  }
+
+  "{if typed.is_empty() { "An empty field" } else { "“{typed}”" }} is refused. {reason}"
 }
 
 pub fn tally(verdicts: [Verdict]) -> Text {

@@ -240,11 +240,12 @@ pub fn Edit.weights_of(self, target: Target) -> (Weight, Weight) {
 
 // The weight or the count that the edit gives, if it adds or changes an entry or an always line.
 pub fn Edit.number(self) -> Int? {
-  claim result == if @change is :entry(_, _, _) | :always(_, _, _) {
-    @change.settings(@change.subject()).1
-  } else {
-    none
-  }
+  claim result
+    == if @change is :entry(_, _, _) | :always(_, _, _) {
+      @change.settings(@change.subject()).1
+    } else {
+      none
+    }
 
   match @change {
     :entry(_, _, to) => Int(try to)
@@ -271,8 +272,10 @@ pub fn Edit.with_number(self, number: Int) -> Edit? {
   }
 
   claim if result is some(other) {
-    other.table == @table and other.change.subject() == @change.subject()
-      and other.number() == number and other.live_number() == @live_number()
+    other.table == @table
+      and other.change.subject() == @change.subject()
+      and other.number() == number
+      and other.live_number() == @live_number()
   }
 
   change: Change = match @change {

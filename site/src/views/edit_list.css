@@ -7,7 +7,7 @@ ol { margin: 0; padding: 0; list-style: none; overflow-y: auto }
 .edit {
   display: grid;
   grid-template-columns: auto 1fr auto;
-  gap: 0.7rem;
+  gap: 0.3rem 0.7rem;
   align-items: center;
   margin: 0;
   padding: 0.55rem 1rem;

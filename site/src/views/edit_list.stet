@@ -6,6 +6,7 @@ import ../rules/edits { Edit }
 import ../rules/review { Verdict }
 import ../session
 import ./locks { LockList }
+import ./number_field { NumberField }
 import ./parts { EditNumber }
 
 pub view EditList() {
@@ -88,6 +89,9 @@ view EditCard(position: Size, one: Edit, children: view()) {
       <VerdictButton position={position} gives={:rejected} has={@verdict}/>
       children()
     </div>
+    if one.number() is some(number) {
+      <NumberField position={position} one={one} number={number}/>
+    }
   </li>
 }
 

@@ -1,0 +1,159 @@
+import test_tabs { BrowserTab, css, open_tab }
+import ./formats/notation { Notation }
+import ./rules/helpers { tables_of }
+import ./steps { compare, rows }
+
+with test_tabs
+
+const box = "chest Box\n9 Coin\n1 Egg\n"
+
+fn reviewing(live_text: Str, proposed_text: Str) -> BrowserTab {
+  tab = open_tab("/")
+  compare(tab, live_text, proposed_text)
+  tab.click("Fraction")
+  tab
+}
+
+fn enter(tab: BrowserTab, field: Str, text: Str) {
+  tab.type(field, text)
+  tab.press_in(field, "enter")
+}
+
+fn proposal_in(tab: BrowserTab) -> Text {
+  tab.click("Paste")
+  tab.value("Proposed tables")
+}
+
+fn export_of(tab: BrowserTab) -> Text {
+  tab.click("Export")
+  tab.click("Download tables")
+  tab.downloads()[0].text()
+}
+
+test "an undecided edit's card, odds, shares and diagram follow its number" {
+  set_time_limit(2m)
+  tab = reviewing(box, "{box}10 Sword")
+  enter(tab, "Weight of edit 1", "5")
+  expect tab.texts(css(".undecided .edit-title")) == ["Add Sword at weight 5"]
+  expect rows(tab, ["proposed", "merged"]).sorted()
+    == ["Coin | 3/5 | 9/10", "Egg | 1/15 | 1/10", "Sword | 1/3 | 0"]
+  tab.click("Previous entry")
+  expect tab.texts(css(".readout")) == ["Sword by this path: 0% → 33.33% per roll"]
+  tab.click("Egg")
+  expect tab.attribute(css(".shares .edit-line .amount"), "data-tip") == "Exactly -1/30"
+}
+
+test "Escape drops what was typed, and so does leaving the field" {
+  set_time_limit(2m)
+  tab = reviewing(box, "{box}10 Sword")
+  enter(tab, "Weight of edit 1", "5")
+  for key in ["escape", "tab"] {
+    tab.type("Weight of edit 1", "7")
+    tab.press(key)
+    expect tab.value("Weight of edit 1") == "5"
+    tab.press_in("Weight of edit 1", "enter")
+    expect tab.texts(css(".edit-title")) == ["Add Sword at weight 5"]
+  }
+}
+
+test "an accepted edit's number is merged and exported, is one step of undo, and is saved" {
+  set_time_limit(2m)
+  tab = reviewing(box, "{box}10 Sword")
+  tab.click("Accept edit 1")
+  enter(tab, "Weight of edit 1", "2")
+  expect tab.texts(css(".accepted .edit-title")) == ["Add Sword at weight 2"]
+  expect rows(tab, ["merged"]).sorted() == ["Coin | 3/4", "Egg | 1/12", "Sword | 1/6"]
+  expect export_of(tab) == "{box}2 Sword\n"
+  tab.click("Review")
+  tab.click("Undo")
+  expect tab.texts(css(".accepted .edit-title")) == ["Add Sword at weight 10"]
+  expect tab.value("Weight of edit 1") == "10" and rows(tab, ["merged"]).has("Egg | 1/20")
+  tab.click("Redo")
+  tab.reload()
+  expect tab.texts(css(".accepted .edit-title")) == ["Add Sword at weight 2"]
+}
+
+test "the labels follow a number, and the other verdicts stay" {
+  set_time_limit(2m)
+  tab = reviewing("chest Box\n1 Egg\n1 Coin", "chest Box\n2 Egg\n6 Coin")
+  expect rows(tab, ["effect-badge", "proposed"]).has("Egg | Backfired | 1/4")
+  tab.click("Reject edit 2")
+  enter(tab, "Weight of edit 1", "9")
+  expect rows(tab, ["effect-badge", "proposed"]) == ["Coin | Backfired | 2/5", "Egg | Edited | 3/5"]
+  expect tab.texts(css(".edit.rejected .edit-number")) == ["2"]
+}
+
+test "an always count can be changed, and one that can't be used is refused with the reason" {
+  set_time_limit(2m)
+  tab = reviewing("chest Box\nalways 2 Key\n1 Coin", "chest Box\nalways 5 Key\n1 Coin")
+  enter(tab, "Count of edit 1", "3")
+  expect rows(tab, ["change-text"])[0] == "Key | average +50.00%"
+  tab.click("Average")
+  rule = "An always line needs a whole count of at least 1, and a chest's rolls and counts come to 20 at most."
+  saved = tab.stored(:unsent, "review")
+  for (text, reason) in [
+    ("0", "“0” is refused. {rule}"),
+    ("2.5", "“2.5” is refused. {rule}"),
+    ("", "An empty field is refused. {rule}"),
+    ("4 Gold", "“4 Gold” is refused. {rule}"),
+    ("2", "“2” is refused. That's the live number. To keep it, reject the edit."),
+    ("20", "“20” is refused. The rolls and always counts of Box come to 21, and the most is 20."),
+  ] {
+    enter(tab, "Count of edit 1", text)
+    expect tab.texts(css(".objection")) == [reason] and tab.value("Count of edit 1") == "3"
+    expect rows(tab, ["proposed"])[0] == "Key | 3" and tab.stored(:unsent, "review") == saved
+  }
+
+  tab.click("Undo")
+  expect tab.value("Count of edit 1") == "5" and tab.count(css(".objection")) == 0
+}
+
+test "only that number changes in a text proposal, and the export has the same line" {
+  set_time_limit(2m)
+  (start, end) = ("chest Box\n  9 Coin\n", "table Spare\n  10 Potion 10")
+  tab = reviewing(start + end, "{start}  10 Potion 10  # 10 for June\n{end}")
+  enter(tab, "Weight of edit 1", " 7 ")
+  expected = "{start}  7 Potion 10  # 10 for June\n{end}"
+  expect proposal_in(tab) == expected and tab.is_disabled("Revert")
+  tab.click("Review")
+  tab.click("Accept edit 1")
+  expect export_of(tab) == expected
+}
+
+const json_box = `{"tables":[{"name":"Box","rolls":1,"entries":[{"item":"Coin","weight":3},{"item":"Egg","weight":2}]}]}`
+
+test "a JSON proposal stays JSON" {
+  set_time_limit(2m)
+  tab = reviewing("chest Box\n3 Coin\n1 Egg", json_box)
+  enter(tab, "Weight of edit 1", "4000000001")
+  expect tab.texts(css(".objection")) == [
+    "“4000000001” is refused. The weight of Egg has to be a whole number from 0 to 4,000,000,000.",
+  ]
+
+  enter(tab, "Weight of edit 1", "0")
+  expect tab.texts(css(".edit-title, .objection")) == ["Lower Egg from 1 to 0"]
+  expect rows(tab, ["proposed"]).has("Egg | 0")
+  expect proposal_in(tab) == Notation.json.write(tables_of("Box: 3 Coin, 0 Egg"))
+}
+
+test "the same number again doesn't rewrite the proposal, or take the place of a redo" {
+  set_time_limit(2m)
+  tab = reviewing("chest Box\n3 Coin\n1 Egg", json_box)
+  tab.click("Accept edit 1")
+  tab.click("Undo")
+  for text in ["2", "+02"] { enter(tab, "Weight of edit 1", text) }
+  expect tab.value("Weight of edit 1") == "2" and tab.count(css(".objection")) == 0
+  expect not tab.is_disabled("Redo") and proposal_in(tab) == json_box
+}
+
+test "removals, rolls and whole tables have no number to change" {
+  set_time_limit(2m)
+  tab = reviewing(
+    "chest Box\nrolls 2\n1 Coin\n1 Egg",
+    "chest Box\nrolls 3\n1 Coin\n1 @Rare\ntable Rare\n1 Hat",
+  )
+  expect tab.is_visible("4 edits")
+  expect tab.texts(css(".edit:has(form) .edit-title")) == ["Add @Rare at weight 1"]
+  compare(tab, "chest Box\nalways 1 Key\n1 Coin\ntable Old\n1 Hat", "chest Box\n1 Coin")
+  expect tab.is_visible("2 edits") and tab.count(css(".edit form")) == 0
+}

@@ -1,0 +1,62 @@
+// The field on an edit's card, for giving the edit another number.
+import unicode
+import ../formats/wording
+import ../rules/edits { Edit }
+import ../rules/review { Objection }
+import ../session
+
+// The last number to be refused, by its edit's position, with the reason.
+var objection: (Size, Text)? = none
+
+task forget_objection {
+  restart on session.snapshot
+
+  @objection = none
+}
+
+pub view NumberField(position: Size, one: Edit, number: Int) {
+  // This is none while the field shows the edit's own number.
+  var typed: Text? = none
+  live label = if one.change is :entry(_, _, _) { "Weight" } else { "Count" }
+  live reason = if @objection is some((at, text)) and at == position { some(text) } else { none }
+
+  // Another tab may put a different edit here while someone is typing.
+  task drop_typing {
+    restart on one
+
+    @typed = none
+  }
+
+  fn apply() {
+    text = unicode.trim(@typed else return)
+    (@typed, @objection) = (none, none)
+    wanted = text.to_int() else return refuse(text, :out_of_range)
+    session.renumber(position, wanted) catch objected { refuse(text, objected) }
+  }
+
+  fn refuse(text: Str, objected: Objection) {
+    @objection = (position, wording.objection(one, text, objected))
+  }
+
+  <form on.submit={apply()}>
+    <label>
+      {@label}
+      // It has no inputmode, since some phones' keypads for numbers have no Enter.
+      <input
+        aria-label="{@label} of edit {position + 1}"
+        autocomplete="off"
+        enterkeyhint="done"
+        value={@typed else "{number}"}
+        on.input={@typed = value}
+        on.keydown.escape={(@typed, @objection) = (none, none)}
+        on.blur={@typed = none}
+      />
+    </label>
+    if @typed is not none {
+      <small class="muted">"Enter to apply"</small>
+    }
+    if @reason is some(reason) {
+      <small class="objection danger" role="alert">{reason}</small>
+    }
+  </form>
+}
