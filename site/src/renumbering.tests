@@ -157,3 +157,48 @@ test "removals, rolls and whole tables have no number to change" {
   compare(tab, "chest Box\nalways 1 Key\n1 Coin\ntable Old\n1 Hat", "chest Box\n1 Coin")
   expect tab.is_visible("2 edits") and tab.count(css(".edit form")) == 0
 }
+
+test "an accepted edit's number that would move a lock is refused with the path" {
+  set_time_limit(2m)
+  tab = reviewing(box, "{box}10 Sword")
+  tab.click("Accept edit 1")
+  tab.click("Lock Egg")
+  saved = tab.stored(:unsent, "review")
+  enter(tab, "Weight of edit 1", "5")
+  expect tab.is_visible("You can't change edit 1 to 5")
+  expect tab.texts(css(".breach p, .stop, .pick, .roll .words")) == [
+    "Egg is locked at 5.00% in Box, and would go to 6.67% (+33.33%).",
+    "Box",
+    "1/20 → 1/15",
+    "Egg",
+    "Box: Add Sword at weight 5",
+  ]
+
+  tab.click("Close")
+  expect tab.value("Weight of edit 1") == "10" and tab.stored(:unsent, "review") == saved
+  tab.click("Unlock Egg in Box")
+  enter(tab, "Weight of edit 1", "5")
+  expect rows(tab, ["merged"]).has("Egg | 1/15")
+}
+
+test "a lock doesn't stop an undecided edit's number, but still stops the edit" {
+  set_time_limit(2m)
+  tab = reviewing(box, "{box}10 Sword")
+  tab.click("Lock Egg")
+  enter(tab, "Weight of edit 1", "5")
+  tab.click("Accept edit 1")
+  expect tab.is_visible("You can't accept edit 1")
+  expect tab.texts(css(".roll .words")) == ["Box: Add Sword at weight 5"]
+}
+
+test "an accepted edit's number is refused if the merged tables wouldn't work" {
+  set_time_limit(2m)
+  tab = reviewing("chest Box\n1 Coin", "chest Box\n2 Coin\n1 Hat")
+  tab.click("Accept edit 1")
+  enter(tab, "Weight of edit 1", "0")
+  expect tab.texts(css(".edit-title, .objection")) == [
+    "Raise Coin from 1 to 2",
+    "“0” is refused. The merged tables wouldn't work. Box has no entry with any weight.",
+    "Add Hat at weight 1",
+  ]
+}

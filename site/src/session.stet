@@ -6,6 +6,7 @@ import ./formats/notation { Sources }
 import ./formats/patch
 import ./formats/saved { Saved }
 import ./rules/companions
+import ./rules/edits { Edit }
 import ./rules/measure { Measure }
 import ./rules/review { Objection, Refusal, Review, Verdict }
 import ./sample
@@ -16,6 +17,8 @@ pub data Refused {
   verdict: Verdict,
   refusal: Refusal,
   companions: List<Size>?,
+  // If what was refused is another number for an accepted edit, this is the edit with that number.
+  renumbered: Edit? = none,
 }
 
 data Work { sources: Sources, review: Review }
@@ -55,7 +58,21 @@ pub fn decide(positions: [Size], verdict: Verdict) {
 pub fn renumber(position: Size, number: Int) fails Objection {
   if @current.edits[position].number() == number { return }
   (before, was) = (copy @snapshot, copy @current.proposed.tables)
-  @work.review.renumber(position, number)
+  @work.review.renumber(position, number) catch objected {
+    if objected is :refused(refusal) and refusal is :locked(_) {
+      renumbered = @current.edits[position].with_number(number)
+      @refused = Refused {
+        positions: [position],
+        verdict: :accepted,
+        refusal,
+        companions: none,
+        renumbered,
+      }
+    }
+
+    fail objected
+  }
+
   @work.sources.proposed = patch.renumbered(@sources.proposed, was, @current.proposed.tables)
   record(before)
 }

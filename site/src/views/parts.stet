@@ -1,6 +1,7 @@
 // Small views that several others use.
 import ../formats/wording
 import ../rules/comparison { Effect }
+import ../rules/edits { Edit }
 import ../session
 
 pub view EffectBadge(effect: Effect) {
@@ -17,9 +18,9 @@ pub view EditNumber(position: Size) {
   </span>
 }
 
-// An edit as one item of a list.
-pub view EditLine(position: Size, children: view()) {
-  one = session.current.edits.get(position) else return
+// An edit as one item of a list. `renumbered` is shown in its place, if there is one.
+pub view EditLine(position: Size, renumbered: Edit? = none, children: view()) {
+  one = renumbered else session.current.edits.get(position) else return
 
   <li class="edit-line">
     <EditNumber position={position}/>

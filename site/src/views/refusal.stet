@@ -15,12 +15,16 @@ pub view RefusalDialog(refused: Refused) {
     // A dialog opens scrolled to whatever has the focus.
     <h2 tabindex="-1" autofocus>
       <Icon name={icons.shield_alert}/>
-      "You can't {wording.verb(refused.verdict).lower_ascii()} {wording.edit_numbers(refused.positions)}"
+      if refused.renumbered?.number() is some(number) {
+        "You can't change {wording.edit_numbers(refused.positions)} to {number}"
+      } else {
+        "You can't {wording.verb(refused.verdict).lower_ascii()} {wording.edit_numbers(refused.positions)}"
+      }
     </h2>
     match refused.refusal {
       :invalid(fault) => <p>"The merged tables wouldn't work. " <strong>{fault.text()}</strong></p>
       :locked(breaches) => for at, breach in breaches key at {
-        <BreachReport breach={breach} positions={refused.positions}/>
+        <BreachReport breach={breach} refused={refused}/>
       }
     }
     if refused.companions is some(others) { <WayOut others={others}/> }
@@ -45,7 +49,7 @@ view WayOut(others: List<Size>) {
   </div>
 }
 
-view BreachReport(breach: Breach, positions: List<Size>) {
+view BreachReport(breach: Breach, refused: Refused) {
   lock = breach.lock
 
   <div class="breach">
@@ -54,11 +58,11 @@ view BreachReport(breach: Breach, positions: List<Size>) {
       " is locked at {Style.percent.locked(lock.measure, lock.value)} in {lock.chest}, and would go to "
       "{rounded_as(lock.measure, breach.value)} ({change(lock.value, breach.value)})."
     </p>
-    for at, changed in breach.rolls key at { <RollReport changed={changed} positions={positions}/> }
+    for at, changed in breach.rolls key at { <RollReport changed={changed} refused={refused}/> }
   </div>
 }
 
-view RollReport(changed: ChangedRoll, positions: List<Size>) {
+view RollReport(changed: ChangedRoll, refused: Refused) {
   listed = changed.listed
 
   <section class="roll">
@@ -74,9 +78,9 @@ view RollReport(changed: ChangedRoll, positions: List<Size>) {
       </p>
     }
     <ul aria-label="Refused edits behind these rolls">
-      for position in positions {
+      for position in refused.positions {
         if session.current.edits.get(position) is some(one) and changed.blames(one) {
-          <EditLine position={position}/>
+          <EditLine position={position} renumbered={refused.renumbered}/>
         }
       }
     </ul>
