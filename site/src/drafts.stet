@@ -5,6 +5,7 @@ import widgets/dialog
 import ./formats/notation { Sources }
 import ./formats/wording
 import ./looking
+import ./rules/review { Objection }
 import ./rules/revision
 import ./sample
 import ./session
@@ -25,6 +26,13 @@ pub live can_compare = @live_reading is :valid(_) and @proposed_reading is :vali
 
 pub fn set(sources: Sources) {
   @draft.set(if sources == session.sources { Draft {} } else { Draft { sources } })
+}
+
+// The fields follow the new number, unless they have text that hasn't been compared.
+pub fn renumber(position: Size, number: Int) fails Objection {
+  was_changed = copy @is_changed
+  session.renumber(position, number)
+  if not was_changed { set(session.sources) }
 }
 
 // Whether the text would be gone for good if its field lost it.

@@ -1,7 +1,7 @@
 import test_tabs { BrowserTab, css, open_tab }
 import ./formats/notation { Notation }
 import ./rules/helpers { tables_of }
-import ./steps { compare, rows }
+import ./steps { compare, paste_over, rows }
 
 with test_tabs
 
@@ -201,4 +201,53 @@ test "an accepted edit's number is refused if the merged tables wouldn't work" {
     "“0” is refused. The merged tables wouldn't work. Box has no entry with any weight.",
     "Add Hat at weight 1",
   ]
+}
+
+test "the ticks, the chosen chest and the search stay through a change of number" {
+  set_time_limit(2m)
+  tab = open_tab("/")
+  tab.click(css(".chest strong", text: "Wooden Chest"))
+  tab.click("Fraction")
+  tab.type("Find an item", "Axe")
+  for number in [3, 8] { tab.click("Tick edit {number}") }
+  enter(tab, "Weight of edit 3", "20")
+  expect rows(tab, ["live", "proposed"]) == ["Frost Axe | 3/100 | 3/220"]
+  expect tab.is_checked("Tick edit 3") and tab.is_visible("Accept 2 ticked")
+}
+
+test "text that hasn't been compared is left alone, and so is the field beside it" {
+  set_time_limit(2m)
+  tab = reviewing(box, "{box}10 Sword")
+  tab.click("Paste")
+  tab.type(each("Live tables", "Proposed tables"), "chest Half")
+  typed = (tab.value("Live tables"), tab.value("Proposed tables"))
+  tab.click("Review")
+  enter(tab, "Weight of edit 1", "5")
+  expect tab.texts(css(".edit-title")) == ["Add Sword at weight 5"]
+    and tab.is_visible(css(".stale"))
+  tab.click("Paste")
+  expect (tab.value("Live tables"), tab.value("Proposed tables")) == typed
+}
+
+test "typed text follows the review again once the review has caught up with it" {
+  set_time_limit(2m)
+  tab = reviewing(box, "{box}10 Sword")
+  tab.click("Paste")
+  paste_over(tab, "Proposed tables", "{box}5 Sword")
+  tab.click("Review")
+  for text in ["5", "7"] { enter(tab, "Weight of edit 1", text) }
+  expect not tab.is_visible(css(".stale")) and proposal_in(tab) == "{box}7 Sword"
+}
+
+test "another tab gets a changed number, and what it was typing for that edit is dropped" {
+  set_time_limit(2m)
+  (first, second) = (open_tab("/"), open_tab("/"))
+  second.type("Weight of edit 3", "8")
+  enter(first, "Weight of edit 3", "2")
+  expect second.value("Weight of edit 3") == "2"
+  second.type("Weight of edit 4", "20")
+  first.click("Accept edit 4")
+  first.click("Lock Dragon Egg")
+  second.press_in("Weight of edit 4", "enter")
+  expect second.is_visible("You can't change edit 4 to 20")
 }

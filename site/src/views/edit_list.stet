@@ -14,10 +14,11 @@ pub view EditList() {
   live all = session.current.edits
   live verdicts = session.current.verdicts
   live undecided = session.current.positions_of(:undecided)
+  live numbers_aside = @all.map(one => one.with_number(1) else one)
 
-  // Ticks are for one decision, and last through its refusal.
+  // Ticks are for one decision, and last through its refusal or a change of number.
   task clear_ticks {
-    restart on @verdicts, @all
+    restart on @verdicts, @numbers_aside
 
     @ticked.clear()
   }

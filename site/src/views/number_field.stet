@@ -1,5 +1,6 @@
 // The field on an edit's card, for giving the edit another number.
 import unicode
+import ../drafts
 import ../formats/wording
 import ../rules/edits { Edit }
 import ../rules/review { Objection }
@@ -31,7 +32,7 @@ pub view NumberField(position: Size, one: Edit, number: Int) {
     text = unicode.trim(@typed else return)
     (@typed, @objection) = (none, none)
     wanted = text.to_int() else return refuse(text, :out_of_range)
-    session.renumber(position, wanted) catch objected { refuse(text, objected) }
+    drafts.renumber(position, wanted) catch objected { refuse(text, objected) }
   }
 
   fn refuse(text: Str, objected: Objection) {
