@@ -1,7 +1,6 @@
 import icons { Icon }
 import router
 import widgets/dialog
-import widgets/shortcuts { Command }
 import widgets/tabs
 import widgets/toasts
 import widgets/tooltips
@@ -9,6 +8,7 @@ import ./drafts
 import ./looking { Screen }
 import ./rules/revision
 import ./session
+import ./undoing
 import ./views/export_screen { ExportScreen }
 import ./views/paste_screen { PasteScreen }
 import ./views/review_screen { ReviewScreen }
@@ -26,34 +26,8 @@ task guard_unsaved_work {
   await router.ask_before_leaving("Leave, and lose the work that only this tab has?")
 }
 
-type Shortcut = undo | redo
-
-const commands = [
-  Command { id: Shortcut.undo, label: "Undo", keys: "mod+z" },
-  Command { id: Shortcut.redo, label: "Redo", keys: "mod+shift+z" },
-]
-
-fn step(shortcut: Shortcut) {
-  (was, typed) = (copy session.snapshot, copy drafts.typed)
-  match shortcut {
-    :undo => session.step_back()
-    :redo => session.step_forward()
-  }
-
-  // The Paste screen has no verdicts or locks, so one could go there without anyone seeing.
-  if looking.screen == :paste and drafts.typed == typed and session.snapshot != was {
-    looking.go_to(:review)
-  }
-}
-
 view Page() {
-  var listener = shortcuts.Listener()
-
-  fn press(key: KeyEvent) {
-    if @listener.press(key, commands) is some(shortcut) { step(shortcut) }
-  }
-
-  <div on.keydown={press(event)}>
+  <div on.keydown={undoing.press(event)}>
     <header class="top-bar dark">
       <h1><Icon name={icons.dices}/>"Loot Table Odds Review"</h1>
       <tabs.Tabs
@@ -71,7 +45,7 @@ view Page() {
           aria-label="Undo"
           data-tip="Undo"
           disabled={not session.can_undo}
-          on.click={step(:undo)}
+          on.click={undoing.step(:undo)}
         >
           <Icon name={icons.undo_2}/>
         </button>
@@ -80,7 +54,7 @@ view Page() {
           aria-label="Redo"
           data-tip="Redo"
           disabled={not session.can_redo}
-          on.click={step(:redo)}
+          on.click={undoing.step(:redo)}
         >
           <Icon name={icons.redo_2}/>
         </button>

@@ -59,3 +59,18 @@ test "the keys give every reading of the diagram that the pointer does, in both 
     }
   }
 }
+
+test "the keys undo and redo a number from its field, but not while another is being typed" {
+  tab = open_tab("/")
+  tab.type("Weight of edit 3", "2")
+  tab.press("enter")
+  for (keys, number) in [("control+z", "5"), ("control+shift+z", "2")] {
+    tab.press(keys)
+    expect tab.is_visible("Add Flame Sword at weight {number}")
+    expect tab.is_focused("Weight of edit 3") and tab.value("Weight of edit 3") == number
+  }
+
+  tab.type("Weight of edit 3", "8")
+  tab.press("control+z")
+  expect tab.is_visible("Add Flame Sword at weight 2")
+}

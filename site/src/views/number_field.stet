@@ -5,6 +5,7 @@ import ../formats/wording
 import ../rules/edits { Edit }
 import ../rules/review { Objection }
 import ../session
+import ../undoing
 
 // The last number to be refused, by its edit's position, with the reason.
 var objection: (Size, Text)? = none
@@ -39,7 +40,12 @@ pub view NumberField(position: Size, one: Edit, number: Int) {
     @objection = (position, wording.objection(one, text, objected))
   }
 
-  <form on.submit={apply()}>
+  // The focus stays here after Enter, when there's no typing for the keys to undo.
+  fn press(key: KeyEvent) {
+    if @typed is none { undoing.press(KeyEvent { ..key, in_text_field: false }) }
+  }
+
+  <form on.submit={apply()} on.keydown={press(event)}>
     <label>
       {@label}
       // It has no inputmode, since some phones' keypads for numbers have no Enter.
