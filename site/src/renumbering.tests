@@ -251,3 +251,18 @@ test "another tab gets a changed number, and what it was typing for that edit is
   second.press_in("Weight of edit 4", "enter")
   expect second.is_visible("You can't change edit 4 to 20")
 }
+
+test "a reason is in sight even if its field was at the edge of the list" {
+  set_time_limit(2m)
+  tab = open_tab("/")
+  tab.resize(1440, 900)
+  field = tab.bounding_box(css(".edit:nth-child(6) form"))
+  list = tab.bounding_box(css(".edits ol"))
+  tab.resize(
+    1440,
+    900 - ((list.y + list.height - field.y - field.height).to_int() else panic("it's small")),
+  )
+  enter(tab, "Weight of edit 6", "x")
+  (reason, shown) = (tab.bounding_box(css(".objection")), tab.bounding_box(css(".edits ol")))
+  expect reason.y + reason.height <= shown.y + shown.height + 1.0
+}

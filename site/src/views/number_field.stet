@@ -16,6 +16,15 @@ task forget_objection {
   @objection = none
 }
 
+// The list of edits scrolls, and the field may be at its edge.
+task show_objection {
+  run while @objection is not none
+  restart on @objection
+
+  await next_draw()
+  Window.scroll_into_view("objection")
+}
+
 pub view NumberField(position: Size, one: Edit, number: Int) {
   // This is none while the field shows the edit's own number.
   var typed: Text? = none
@@ -63,7 +72,7 @@ pub view NumberField(position: Size, one: Edit, number: Int) {
       <small class="muted">"Enter to apply"</small>
     }
     if @reason is some(reason) {
-      <small class="objection danger" role="alert">{reason}</small>
+      <small id="objection" class="objection danger" role="alert">{reason}</small>
     }
   </form>
 }
