@@ -37,6 +37,9 @@ test "a game of 650 items can be reviewed and exported" with test_tabs {
   expect tab.is_visible("40 edits")
   tab.click("Accept edit 2")
   expect tab.is_visible("1 accepted, 0 rejected, 39 undecided")
+  tab.type("Weight of edit 2", "4000000000")
+  tab.press("enter")
+  expect tab.texts(css(".accepted .edit-title")) == ["Raise Prize 1 from 100 to 4000000000"]
   tab.type("Find an item", "Prize 0")
   tab.click("Lock Prize 0")
   expect tab.count(css(".locks li")) == 1
