@@ -153,9 +153,9 @@ test "removals, rolls and whole tables have no number to change" {
     "chest Box\nrolls 3\n1 Coin\n1 @Rare\ntable Rare\n1 Hat",
   )
   expect tab.is_visible("4 edits")
-  expect tab.texts(css(".edit:has(form) .edit-title")) == ["Add @Rare at weight 1"]
+  expect tab.texts(css(".edit:has(.number-field) .edit-title")) == ["Add @Rare at weight 1"]
   compare(tab, "chest Box\nalways 1 Key\n1 Coin\ntable Old\n1 Hat", "chest Box\n1 Coin")
-  expect tab.is_visible("2 edits") and tab.count(css(".edit form")) == 0
+  expect tab.is_visible("2 edits") and tab.count(css(".number-field")) == 0
 }
 
 test "an accepted edit's number that would move a lock is refused with the path" {
@@ -256,7 +256,7 @@ test "a reason is in sight even if its field was at the edge of the list" {
   set_time_limit(2m)
   tab = open_tab("/")
   tab.resize(1440, 900)
-  field = tab.bounding_box(css(".edit:nth-child(6) form"))
+  field = tab.bounding_box(css(".edit:nth-child(6) .number-field"))
   list = tab.bounding_box(css(".edits ol"))
   tab.resize(
     1440,

@@ -1,4 +1,4 @@
-form { grid-column: 2 / -1; display: flex; flex-flow: row wrap; align-items: center; gap: 0.25rem 0.6rem; margin: 0 }
+.number-field { grid-column: 2 / -1; display: flex; flex-flow: row wrap; align-items: center; gap: 0.25rem 0.6rem }
 label { display: flex; align-items: center; gap: 0.4rem; margin: 0; font-size: 0.78rem; font-weight: 400; color: var(--muted-foreground) }
 input { width: calc(10ch + 1.25rem); height: 1.6rem; min-height: 0; padding: 0 0.4rem; color: var(--foreground); font-variant-numeric: tabular-nums }
 small { margin: 0; font-size: 0.78rem }

@@ -54,7 +54,7 @@ pub view NumberField(position: Size, one: Edit, number: Int) {
     if @typed is none { undoing.press(KeyEvent { ..key, in_text_field: false }) }
   }
 
-  <form on.submit={apply()} on.keydown={press(event)}>
+  <div class="number-field" on.keydown={press(event)}>
     <label>
       {@label}
       // It has no inputmode, since some phones' keypads for numbers have no Enter.
@@ -64,6 +64,7 @@ pub view NumberField(position: Size, one: Edit, number: Int) {
         enterkeyhint="done"
         value={@typed else "{number}"}
         on.input={@typed = value}
+        on.keydown.enter={apply()}
         on.keydown.escape={(@typed, @objection) = (none, none)}
         on.blur={@typed = none}
       />
@@ -74,5 +75,5 @@ pub view NumberField(position: Size, one: Edit, number: Int) {
     if @reason is some(reason) {
       <small id="objection" class="objection danger" role="alert">{reason}</small>
     }
-  </form>
+  </div>
 }
