@@ -286,3 +286,43 @@ pub fn Edit.with_number(self, number: Int) -> Edit? {
 
   Edit { table: @table, change }
 }
+
+// Once an edit's new number is in the proposal, the edits are still exactly the differences.
+pub proof fn renumbered_are_between(
+  all: [Edit],
+  next: [Edit],
+  position: Size,
+  number: Int,
+  before: Tables,
+  after: Tables,
+  renumbered: Tables,
+) {
+  require are_between(all, before, after) and position < all.size and next.size == all.size
+  require every at, one in all { at == position or next[at] == one }
+  require all[position].with_number(number) == next[position]
+  require next[position].live_number() != number
+  require are_applied(renumbered, after, [next[position]])
+
+  claim are_between(next, before, renumbered)
+
+  spec one = next[position]
+  prove all[position].is_between(before, after)
+  prove every name: Text {
+    every aspect: Aspect {
+      one.covers(name, aspect) == all[position].covers(name, aspect)
+        and setting_in(renumbered, name, aspect)
+          == if one.covers(name, aspect) { some(number) } else { setting_in(after, name, aspect) }
+    }
+  }
+
+  prove every name: Text { renumbered.has(name) == after.has(name) } by {
+    prove setting_in(renumbered, name, :presence) == setting_in(after, name, :presence)
+  }
+
+  prove one.is_between(before, renumbered)
+  prove every at, other in next { other.is_between(before, renumbered) } by {
+    prove all[at].is_between(before, after)
+  }
+
+  prove are_distinct(next)
+}

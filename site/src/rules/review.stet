@@ -227,6 +227,35 @@ pub fn Review.renumber(edit self, position: Size, number: Int) fails Objection {
       == lock.measure.of(old @merged, lock.chest, lock.item)
   }
 
+  // It goes through exactly when it's in range and isn't the live number, the proposal is still
+  // sound, and any merge of it is sound and keeps every lock. The reason that's given is true.
+  spec asked = (old @edits)[position].with_number(number)
+  claim (fails :out_of_range) == (asked is none)
+  claim if asked is some(one) {
+    (fails :live_number) == (setting_in(@live.tables, one.table, one.change.subject()) == number)
+  }
+
+  claim if asked is some(one) and not (fails :live_number) {
+    if edits.applied(old @proposed.tables, [one]) returns wanted {
+      (fails :invalid_proposal(_)) == (not loot.is_sound(wanted, loot.max_nesting))
+        and if fails :invalid_proposal(fault) { fault.is_true_of(wanted, loot.max_nesting) }
+    }
+  }
+
+  claim if fails :refused(_) { @verdicts[position] == :accepted }
+  claim if asked is some(one)
+      and @verdicts[position] == :accepted
+      and (succeeds or fails :refused(_)) {
+    if edits.applied(old @merged.tables, [one]) returns tables {
+      (fails :refused(:invalid(_))) == (not loot.is_sound(tables, loot.max_nesting))
+        and (if fails :refused(:invalid(fault)) { fault.is_true_of(tables, loot.max_nesting) })
+        and if Loot(tables) returns wanted {
+          succeeds == (every lock in @locks { lock.is_kept_in(wanted) })
+            and if fails :refused(:locked(broken)) { are_breaches(broken, @locks, @merged, wanted) }
+        }
+    }
+  }
+
   changed = @edits[position].with_number(number) else fail Objection.out_of_range
   if changed.live_number() == number { fail Objection.live_number }
   proposed = Loot(edits.applied(@proposed.tables, [changed])) catch fault {
@@ -244,6 +273,15 @@ pub fn Review.renumber(edit self, position: Size, number: Int) fails Objection {
   }
 
   (@proposed, @edits[position]) = (proposed, changed)
+  proof edits.renumbered_are_between(
+    old @edits,
+    @edits,
+    position,
+    number,
+    @live.tables,
+    old @proposed.tables,
+    @proposed.tables,
+  )
 }
 
 fn Review.verdicts_after(self, positions: [Size], verdict: Verdict) -> List<Verdict> {
