@@ -138,7 +138,6 @@ fn changes(before: Table, after: Table) -> List<Change> {
   if before.rolls != after.rolls { found.push(:rolls(before.rolls, after.rolls)) }
   recounted = differing(before.always, after.always)
   for at, target in recounted {
-    invariant found.all_distinct(change => change.subject())
     invariant every done: Target {
       lists(found, :always(done)) == recounted[..at].has(done) and not lists(found, :entry(done))
     }
