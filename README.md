@@ -42,8 +42,8 @@ The review is saved in the browser, and verdicts, locks, changed numbers and com
 An edit that adds or changes a weighted entry or an always line has a field for its number. Enter applies what's typed, and Escape or leaving the field drops it.
 
 - The number replaces the proposal's own. The edit keeps its place and its verdict, and if it's accepted, the merged tables and the export follow. Other verdicts, the locks and the ticks stay.
-- A number is refused if the proposal would be refused with it when pasted, or if it's the live number. An accepted edit's is also refused as a verdict would be: if the merged tables wouldn't work, or if locked odds would change. The page gives the reason, and the field goes back to the edit's number.
-- Each change is one step of undo. The same number again does nothing, even if it's written as 010 or +10.
+- A number is refused if the proposal would be refused with it when pasted, or if it's the live number. An accepted edit's is also refused as a verdict would be: if the merged tables wouldn't work, or if locked odds would change. The card gives the reason, and the field goes back to the edit's number. A lock's refusal also shows the paths.
+- Each change is one step of undo, whose keys work in the field too unless something's being typed. The same number again does nothing, even if it's written as 010 or +10.
 - In a text proposal only that number changes, and a JSON one is written afresh. If either field under Paste has text that hasn't been compared, both are left alone, so comparing them then brings back the number that they have.
 
 ## What an export changes
@@ -82,9 +82,10 @@ The rules and their claims are in site/src/rules, with the longer proofs in its 
 | Chances and averages are exact | Adding, subtracting, multiplying, dividing and comparing fractions is exact. They stay in lowest terms, so two are equal exactly when they're the same number. Each table's odds are the weighted average of what its entries give, and n rolls with a chance of p each give a chance of 1 − (1 − p)ⁿ and an average of n × p. A chest's chance joins those of its own rolls and its always lines as independent events, and its average is their sum. | Rounding for display. |
 | One roll's chances add up to one | They do for every table and always line, and none is negative. The averages of a chest's items add up to its rolls plus its always counts. A chest's comparison has a row for every item that either version, or any merge, can drop. | That the page draws every row, and that the diagram fills its width. |
 | No table rolls on itself | Tables, whether pasted or merged, are let in exactly when they have a chest, and no loop, missing table, table without weight, nesting past the limit, always line outside a chest, or chest of over 20 rolls and counts. Always lines count as rolls on their tables. The fault that's reported is real, so a reported loop is a chain of rolls that comes back to its start. The check always ends. | That the limit is 50, and a fault's wording and line number. That a count of 0, or a second always line for one target, is refused as it's read. |
-| Locked odds don't change | No verdict changes a locked chance or a locked average, and a refusal changes nothing. A verdict goes through exactly when it leaves valid tables and keeps every lock. Locking adds just the lock that was asked for. Within a review, only unlocking removes a lock. Pasting again keeps each lock or lists it as lost, and only loses one after a yes in a dialog. | What that dialog says, and that it asks again if another tab has changed the review meanwhile. Undo, reload and other tabs. |
+| Locked odds don't change | No verdict or changed number changes a locked chance or a locked average, and a refusal changes nothing. A verdict goes through exactly when it leaves valid tables and keeps every lock. Locking adds just the lock that was asked for. Within a review, only unlocking removes a lock. Pasting again keeps each lock or lists it as lost, and only loses one after a yes in a dialog. | What that dialog says, and that it asks again if another tab has changed the review meanwhile. Undo, reload and other tabs. |
 | A refusal gives the path responsible | It lists just the locks that would break, each with the chance or average that it would have. For each it lists just the kinds of roll that can give the item and whose count or chance per roll would change, of which there's at least one. Each kind has its true counts and at least one path. Each path goes from that roll to the item, can be taken before or after the verdict, and has the right weights and chances. The search for them only returns paths whose chance changes, unless that kind's count does. A kind's paths and the rest that's given for its last line add up exactly to its change per roll. | That each edited table that moves the item gets a changed path if it has one, against a list of every path. That no path is listed twice. Which other paths are listed, and their order. The edits that a refusal lists or offers. |
 | Only accepted edits are exported | The edits are exactly the differences between the versions, each listed once with its old and new values. An edit changes only what it names. In the merged tables, what an accepted edit names is as proposed, and all the rest is as it's live, so accepting them all gives the proposal, apart from order. Pasting again never gives an edit a verdict that it didn't have. | Reading and writing the formats, and the summary. That an export reads back as the merged tables, and that a text export changes just the lines that it should, against a model. That pasting again keeps verdicts, and counts and asks about those that it loses. |
+| A changed number is all that changes | The proposed tables differ by just that number, and the edits keep their places and verdicts. The merged tables follow if the edit is accepted, and otherwise stay. A refused number leaves the review as it was. A number goes through exactly when it's in range and isn't the live one, the proposal stays valid, and for an accepted edit the merged tables stay valid and keep every lock. The kind of reason that's given is true, and a lock's refusal has its paths, as above. | Reading what's typed, and the reason's wording. That the proposal's text changes by just that number, or stays JSON, and reads back as the same edits in the same order. The Paste screen, the ticks, undo, reload and other tabs. |
 | Every shift is traced | Each row has the item's true chances. If they're equal, it's called unchanged when its averages are too, and otherwise count changed, and no other row is called either. Every row that isn't unchanged names at least one edit, and the named edits settle the chance or the average, as described above. A shift is only called edited if one of the item's own weights, or its always count, moved that way, or backfired if one moved the other. | That no edit is named needlessly, against every merge of generated tables. That the shares add up exactly, don't depend on the edits' order, and belong to the right edits. That those weights are in the chest's own tables, and that no edited item is called a side effect. |
 
 Where the proofs stop:
@@ -93,7 +94,7 @@ Where the proofs stop:
 - The proofs start from the tables that were read, and end at the values that the views are given. Page tests check that the page passes those along and shows them, by reading back its figures and its diagram.
 - The claim about the dialog relies on Stet's experimental model of a page. It doesn't say that the review that's revised is the current one, or that the yes was the latest answer.
 
-A made-up game of 10 chests, 650 items and 40 edits took about half a second to compare, 0.1 for a verdict and half a second to export. The page doesn't respond while it works.
+A made-up game of 10 chests, 650 items and 40 edits took about half a second to compare, 0.1 for a verdict and half a second to export. A changed number compares the chests again, and took under a second. The page doesn't respond while it works.
 
 ## Stet's parts
 
