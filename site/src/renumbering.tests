@@ -165,7 +165,7 @@ test "an accepted edit's number that would move a lock is refused with the path"
   tab.click("Lock Egg")
   saved = tab.stored(:unsent, "review")
   enter(tab, "Weight of edit 1", "5")
-  expect tab.is_visible("You can't change edit 1 to 5")
+  expect tab.is_visible("You can't change the number in edit 1 to 5")
   expect tab.texts(css(".breach p, .stop, .pick, .roll .words")) == [
     "Egg is locked at 5.00% in Box, and would go to 6.67% (+33.33%).",
     "Box",
@@ -249,7 +249,7 @@ test "another tab gets a changed number, and what it was typing for that edit is
   first.click("Accept edit 4")
   first.click("Lock Dragon Egg")
   second.press_in("Weight of edit 4", "enter")
-  expect second.is_visible("You can't change edit 4 to 20")
+  expect second.is_visible("You can't change the number in edit 4 to 20")
 }
 
 test "a reason is in sight even if its field was at the edge of the list" {

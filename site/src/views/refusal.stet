@@ -16,7 +16,7 @@ pub view RefusalDialog(refused: Refused) {
     <h2 tabindex="-1" autofocus>
       <Icon name={icons.shield_alert}/>
       if refused.renumbered?.number() is some(number) {
-        "You can't change {wording.edit_numbers(refused.positions)} to {number}"
+        "You can't change the number in {wording.edit_numbers(refused.positions)} to {number}"
       } else {
         "You can't {wording.verb(refused.verdict).lower_ascii()} {wording.edit_numbers(refused.positions)}"
       }
