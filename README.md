@@ -67,7 +67,7 @@ Any other export is written afresh, with new entries, always lines and tables la
 - **An edit is also refused** if the merged tables would have a loop, a missing table, a table with no weight, no chest, an always line outside a chest, or more than 20 rolls and counts in one.
 - **The edits named for an item** need only settle its chance: with none of them accepted it keeps its live chance, and with all of them it has its proposed one, whatever else is accepted. So an edit is named if accepting it alone, or leaving out it alone, would change that chance and leave valid tables. One that only matters when just some of the named ones are accepted may not be named itself. For a new or removed table inside the chest, the entry that rolls on it is named. So in the sample, the edit that adds Winter Festival marks no row. If an item's chance is the same in both versions, the named edits settle its average too. In a chest with always lines, an item that's at 100% in either version may also name an edit that only moves its average. Locks don't rely on these names.
 - **Edits that interact** share a shift by the formula in [blame.stet](site/src/rules/blame.stet), which doesn't depend on their order. With several kinds of roll, it takes rolls away first, then edits the entries, and then adds rolls, and edits in the same stage split it by what each adds to the average. Shares are of the chance alone. So a share isn't always what that edit would do alone, and a named edit may have none. If one edit adds a sword to a table and another makes that table likelier, the first has the whole share, and the second is listed under *Its chance also depends on*.
-- **Pasting again** keeps the verdicts on edits that are the same, and the locks whose chances or averages are. If the accepted edits no longer make valid tables, they all become undecided. It asks before it loses anything.
+- **Pasting again** keeps the verdicts on edits that are the same, and the locks whose chances or averages are. If the accepted edits no longer make valid tables, they all become undecided. It asks before it loses a verdict or a lock, but not a changed number.
 - **Figures.** A change that's too small for a figure, or just short of 100%, is put in words. An average has two places or three digits, unless it's exactly a whole number. An item's sheet has each fraction whole, and folds away one of 500 digits or more until it's clicked. The table ends a long one with an ellipsis. In a Count changed row, the Change column's bar and order follow the average too.
 - **Tabs share one review.** Comparing in a second tab replaces the first tab's tables, unasked if no verdict or lock is lost, and only the second can undo it.
 - **Limits:** weights are whole numbers up to 4,000,000,000, where 0 switches an entry off. Tables nest up to 50 deep. An item's sheet lists at most 8 paths, or one for each kind of roll that gives the item if that's more. With 20 rolls through 50 edited tables of the largest weights, a refusal freezes the page for about 6 seconds, and the deepest item's sheet for 4. If 19 of the rolls are always lines on different tables, those take 40 and 9.
@@ -77,22 +77,44 @@ Any other export is written afresh, with new entries, always lines and tables la
 
 The rules and their claims are in site/src/rules, with the longer proofs in its folder proofs. Reading and writing are in site/src/formats, and the views in site/src/views.
 
-| Rule | Proved | Only tested |
-|-|-|-|
-| Chances and averages are exact | Adding, subtracting, multiplying, dividing and comparing fractions is exact. They stay in lowest terms, so two are equal exactly when they're the same number. Each table's odds are the weighted average of what its entries give, and n rolls with a chance of p each give a chance of 1 − (1 − p)ⁿ and an average of n × p. A chest's chance joins those of its own rolls and its always lines as independent events, and its average is their sum. | Rounding for display. |
-| One roll's chances add up to one | They do for every table and always line, and none is negative. The averages of a chest's items add up to its rolls plus its always counts. A chest's comparison has a row for every item that either version, or any merge, can drop. | That the page draws every row, and that the diagram fills its width. |
-| No table rolls on itself | Tables, whether pasted or merged, are let in exactly when they have a chest, and no loop, missing table, table without weight, nesting past the limit, always line outside a chest, or chest of over 20 rolls and counts. Always lines count as rolls on their tables. The fault that's reported is real, so a reported loop is a chain of rolls that comes back to its start. The check always ends. | That the limit is 50, and a fault's wording and line number. That a count of 0, or a second always line for one target, is refused as it's read. |
-| Locked odds don't change | No verdict or changed number changes a locked chance or a locked average, and a refusal changes nothing. A verdict goes through exactly when it leaves valid tables and keeps every lock. Locking adds just the lock that was asked for. Within a review, only unlocking removes a lock. Pasting again keeps each lock or lists it as lost, and only loses one after a yes in a dialog. | What that dialog says, and that it asks again if another tab has changed the review meanwhile. Undo, reload and other tabs. |
-| A refusal gives the path responsible | It lists just the locks that would break, each with the chance or average that it would have. For each it lists just the kinds of roll that can give the item and whose count or chance per roll would change, of which there's at least one. Each kind has its true counts and at least one path. Each path goes from that roll to the item, can be taken before or after the verdict, and has the right weights and chances. The search for them only returns paths whose chance changes, unless that kind's count does. A kind's paths and the rest that's given for its last line add up exactly to its change per roll. | That each edited table that moves the item gets a changed path if it has one, against a list of every path. That no path is listed twice. Which other paths are listed, and their order. The edits that a refusal lists or offers. |
-| Only accepted edits are exported | The edits are exactly the differences between the versions, each listed once with its old and new values. An edit changes only what it names. In the merged tables, what an accepted edit names is as proposed, and all the rest is as it's live, so accepting them all gives the proposal, apart from order. Pasting again never gives an edit a verdict that it didn't have. | Reading and writing the formats, and the summary. That an export reads back as the merged tables, and that a text export changes just the lines that it should, against a model. That pasting again keeps verdicts, and counts and asks about those that it loses. |
-| A changed number is all that changes | The proposed tables differ by just that number, and the edits keep their places and verdicts. The merged tables follow if the edit is accepted, and otherwise stay. A refused number leaves the review as it was. A number goes through exactly when it's in range and isn't the live one, the proposal stays valid, and for an accepted edit the merged tables stay valid and keep every lock. The kind of reason that's given is true, and a lock's refusal has its paths, as above. | Reading what's typed, and the reason's wording. That the proposal's text changes by just that number, or stays JSON, and reads back as the same edits in the same order. The Paste screen, the ticks, undo, reload and other tabs. |
-| Every shift is traced | Each row has the item's true chances. If they're equal, it's called unchanged when its averages are too, and otherwise count changed, and no other row is called either. Every row that isn't unchanged names at least one edit, and the named edits settle the chance or the average, as described above. A shift is only called edited if one of the item's own weights, or its always count, moved that way, or backfired if one moved the other. | That no edit is named needlessly, against every merge of generated tables. That the shares add up exactly, don't depend on the edits' order, and belong to the right edits. That those weights are in the chest's own tables, and that no edited item is called a side effect. |
+**Chances and averages are exact.**
+- Proved: each chance and average follows exactly from the weights, rolls and always lines. Sums on fractions lose nothing, and two fractions only count as equal if they're the same number.
+- Only tested: the rounded figures that are made from them, such as the percentages, "1 in N" and the Change column.
 
-Where the proofs stop:
-- A proof covers the calls that return. It isn't proved that the page never panics, or that anything but the check of tables ends.
-- Each division by a common factor, and each that shares out a table's odds, is checked on every call to leave nothing over. So is the validity of the tables that tracing builds from the two versions.
-- The proofs start from the tables that were read, and end at the values that the views are given. Page tests check that the page passes those along and shows them, by reading back its figures and its diagram.
-- The claim about the dialog relies on Stet's experimental model of a page. It doesn't say that the review that's revised is the current one, or that the yes was the latest answer.
+**One roll's chances add up to one.**
+- Proved: they do for every table and always line, and none is negative. A chest's averages add up to its rolls plus its always counts. Its comparison has every item that either version, or any merge, can drop.
+- Only tested: that every chest is listed, and the diagram's widths and figures.
+
+**No table rolls on itself.**
+- Proved: pasted or merged tables pass the check exactly when they have a chest and none of these faults: a loop, a missing table, a table with no weight, nesting past the limit, an always line outside a chest, or a chest of over 20 rolls and counts. Always lines count as rolls on their tables. The fault that's reported is real, and the check always ends.
+- Only tested: that the limit is 50, and a fault's line number.
+
+**Locked odds don't change.**
+- Proved: no verdict or changed number moves a locked chance or average, and a refusal changes nothing. A verdict goes through exactly when it leaves valid tables and keeps every lock. Locking adds just the lock that was asked for, and no verdict, number or other lock removes it. Pasting again only loses a lock after a yes in a dialog.
+- Only tested: that pasting again keeps the locks whose odds are the same. That the dialog is about the review as it now stands, and is asked again if another tab changes it.
+
+**A refusal gives the path responsible.**
+- Proved: it lists just the locks that would break, each with the chance or average that it would have. Under each are just the kinds of roll that change for that item, with their true counts. There's at least one kind, and each has at least one path. A player could take each path, before or after the verdict, and its weights and chances are right. The paths and the last line add up exactly to the change per roll. The search for paths only finds ones whose chance changes, unless the count of rolls does.
+- Only tested: that they're the paths to blame, with a changed path through each edited table that moves the item and has one. Their order, and that none is listed twice. The edits that a refusal lists or offers.
+
+**Only accepted edits are exported.**
+- Proved: the edits are exactly the differences between the versions, each listed once with its old and new values. The merged tables are the live ones with just the accepted edits made, so accepting them all gives the proposal, apart from order. Pasting again never gives an edit a verdict that it didn't have.
+- Only tested: that the exported file holds those merged tables, and changes just the lines that it should. The summary. That pasting again keeps verdicts, and asks before it loses one.
+
+**A changed number is all that changes.**
+- Proved: the proposed tables differ by just that number, and the edits keep their places and verdicts. The merged tables follow only if the edit is accepted. A refused number changes nothing in the review. A number goes through exactly when it's in range, isn't the live one and leaves the proposal valid. An accepted edit's also has to leave the merged tables valid and keep every lock. The reason for a refusal is true, and a lock's refusal has its paths.
+- Only tested: that the same number, and nothing else, is written into the proposal's text or JSON. The Paste screen, undo, a reload and the export's new lines all rely on that text. That the ticks stay.
+
+**Every shift is traced.**
+- Proved: an item is called unchanged exactly when its chance and average both stay, and count changed exactly when its average alone moves. Every item that changed names at least one edit. With none of the named edits accepted it keeps its live chance, and with all of them it has its proposed one. If its chance stays, that holds for its average. It's only called edited if one of its own weights, or its always count, moved the same way as its chance, and backfired if one moved the other way.
+- Only tested: that those weights are in this chest's tables, and that no edited item is called a side effect. That no edit is named needlessly. That the shares add up, belong to the right edits and don't depend on their order. The paths on an item's sheet, and a card's "Also moves".
+
+Where the proofs stop, for all of these rules:
+- **Reading and writing are only tested.** The proofs start from the tables as they were read, and say nothing of the pasted text, a typed number or a downloaded file. That includes refusing a bad name, a count of 0 or a repeated line.
+- **What the page shows is only tested,** by reading back its figures, wording and diagram.
+- **Undo, reloading and other tabs are only tested.** Each replaces the whole review, so an undo or another tab can remove a lock without asking.
+- **It isn't proved that the page never stops with an error, or that it answers in good time.** Two things are checked on every call, and not proved: that dividing out a common factor or sharing out a table's odds leaves nothing over, and that the tables built for tracing are valid.
+- The proof about the dialog relies on Stet's experimental model of a page.
 
 A made-up game of 10 chests, 650 items and 40 edits took about half a second to compare, 0.1 for a verdict and half a second to export. A changed number compares the chests again, and took under a second. The page doesn't respond while it works.
 
