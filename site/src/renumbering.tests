@@ -56,6 +56,20 @@ test "Escape drops what was typed, and so does leaving the field" {
   }
 }
 
+test "Accept takes the number that's typed, as a second step of undo" {
+  set_time_limit(2m)
+  tab = reviewing(box, "{box}10 Sword")
+  tab.type("Weight of edit 1", "5")
+  tab.click("Accept edit 1")
+  expect tab.texts(css(".accepted .edit-title")) == ["Add Sword at weight 5"]
+  expect rows(tab, ["merged"]).has("Egg | 1/15") and export_of(tab) == "{box}5 Sword\n"
+  tab.click("Review")
+  for number in [5, 10] {
+    tab.click("Undo")
+    expect tab.texts(css(".undecided .edit-title")) == ["Add Sword at weight {number}"]
+  }
+}
+
 test "an accepted edit's number is merged and exported, is one step of undo, and is saved" {
   set_time_limit(2m)
   tab = reviewing(box, "{box}10 Sword")
