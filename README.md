@@ -39,8 +39,9 @@ The review is saved in the browser, and verdicts, locks, changed numbers and com
 
 ## Changing an edit's number
 
-An edit that adds or changes a weighted entry or an always line has a field for its number. Enter applies what's typed, and Escape or leaving the field drops it.
+An edit that adds or changes a weighted entry or an always line has a field for its number. Enter applies what's typed, and so does moving to anything else on the page. Escape drops it, and going to another window leaves it typed.
 
+- A button that's clicked from the field does its usual work on the new number, as a second step of undo. If the number is refused, that click gives no verdict. Other buttons still work, and if one leads to another screen, the reason is shown there too.
 - The number replaces the proposal's own. The edit keeps its place and its verdict, and if it's accepted, the merged tables and the export follow. Other verdicts, the locks and the ticks stay.
 - A number is refused if the proposal would be refused with it when pasted, or if it's the live number. An accepted edit's is also refused as a verdict would be: if the merged tables wouldn't work, or if locked odds would change. The card gives the reason, and the field goes back to the edit's number. A lock's refusal also shows the paths.
 - Each change is one step of undo, whose keys work in the field too unless something's being typed. The same number again does nothing, even if it's written as 010 or +10.
@@ -103,7 +104,8 @@ The rules and their claims are in site/src/rules, with the longer proofs in its 
 
 **A changed number is all that changes.**
 - Proved: the proposed tables differ by just that number, and the edits keep their places and verdicts. The merged tables follow only if the edit is accepted. A refused number changes nothing in the review. A number goes through exactly when it's in range, isn't the live one and leaves the proposal valid. An accepted edit's also has to leave the merged tables valid and keep every lock. The reason for a refusal is true, and a lock's refusal has its paths.
-- Only tested: that the same number, and nothing else, is written into the proposal's text or JSON. The Paste screen, undo, a reload and the export's new lines all rely on that text. That the ticks stay.
+- Proved of the page: no verdict is given until any number that's typed in that tab has gone through.
+- Only tested: that leaving a field applies its number. That the same number, and nothing else, is written into the proposal's text or JSON. The Paste screen, undo, a reload and the export's new lines all rely on that text. That the ticks stay.
 
 **Every shift is traced.**
 - Proved: an item is called unchanged exactly when its chance and average both stay, and count changed exactly when its average alone moves. Every item that changed names at least one edit. With none of the named edits accepted it keeps its live chance, and with all of them it has its proposed one. If its chance stays, that holds for its average. It's only called edited if one of its own weights, or its always count, moved the same way as its chance, and backfired if one moved the other way.
@@ -114,7 +116,7 @@ Where the proofs stop, for all of these rules:
 - **What the page shows is only tested,** by reading back its figures, wording and diagram.
 - **Undo, reloading and other tabs are only tested.** Each replaces the whole review, so an undo or another tab can remove a lock without asking.
 - **It isn't proved that the page never stops with an error, or that it answers in good time.** Two things are checked on every call, and not proved: that dividing out a common factor or sharing out a table's odds leaves nothing over, and that the tables built for tracing are valid.
-- The proof about the dialog relies on Stet's experimental model of a page.
+- The proofs about the dialog and a typed number rely on Stet's experimental model of a page.
 
 A made-up game of 10 chests, 650 items and 40 edits took about half a second to compare, 0.1 for a verdict and half a second to export. A changed number compares the chests again, and took under a second. The page doesn't respond while it works.
 

@@ -8,6 +8,7 @@ import ./drafts
 import ./looking { Screen }
 import ./rules/revision
 import ./session
+import ./typing
 import ./undoing
 import ./views/export_screen { ExportScreen }
 import ./views/paste_screen { PasteScreen }
@@ -19,6 +20,9 @@ claim before session.replace(_, next) {
     identical(made.review, next) and (made.lost_locks.is_empty() or dialog.confirm returned true)
   }
 }
+
+// Every verdict waits for the number that's being typed.
+claim never uses session.decide except [typing.decide]
 
 task guard_unsaved_work {
   run while drafts.has_only_copy or session.has_save_failed

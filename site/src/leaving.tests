@@ -26,9 +26,10 @@ fn use(tab: BrowserTab, control: Str, way: Way) {
 
 // A session that uses each sort of control.
 const controls: List<Text> = [
-  "Accept edit 1", "Accept edit 2", "Reject edit 1", "Lock Egg", "Unlock Egg in Box", "Undo",
-  "Unlock Egg in Box", "Reject edit 1", "Accept the rest", "Tick edit 1", "Reject 1 ticked",
-  "Tick edit 1", "Accept 1 ticked", "Fraction", "Export", "Paste", "Egg",
+  "Accept edit 1", "Accept edit 2", "Reject edit 1", "Lock Egg", "Unlock Egg in Box",
+  "Reject edit 1", "Accept the rest", "Tick edit 1", "Reject 1 ticked",
+  "Tick edit 1", "Accept 1 ticked", "Reject edit 1", "Lock Egg", "Undo", "Fraction", "Export",
+  "Paste", "Egg",
 ]
 
 test "every control does what it would have done after Enter" {
@@ -68,4 +69,59 @@ test "no click that leaves a refused number gives a verdict, and each leaves the
       expect tab.texts(css(".tally")) != verdicts
     }
   }
+}
+
+test "Tab applies the number, and Accept the rest accepts it" {
+  set_time_limit(2m)
+  tab = reviewing()
+  tab.type("Weight of edit 1", "5")
+  tab.press("tab")
+  expect tab.texts(css(".undecided .edit-title"))[0] == "Add Sword at weight 5"
+  tab.type("Weight of edit 1", "6")
+  tab.type("Weight of edit 2", "7")
+  tab.click("Accept the rest")
+  expect tab.texts(css(".accepted .edit-title")) == ["Add Sword at weight 6", "Add Hat at weight 7"]
+}
+
+test "a lock refuses the edit at the number that was typed" {
+  set_time_limit(2m)
+  tab = reviewing()
+  tab.click("Lock Egg")
+  tab.type("Weight of edit 1", "5")
+  tab.click("Accept edit 1")
+  expect tab.is_visible("Egg is locked at 10.00% in Box, and would go to 6.67% (−33.33%).")
+  expect tab.texts(css(".undecided .edit-title"))[0] == "Add Sword at weight 5"
+}
+
+test "a number that would move a lock shows its path, and stops the click's verdict" {
+  set_time_limit(2m)
+  tab = reviewing()
+  for step in ["Accept edit 1", "Lock Egg"] { tab.click(step) }
+  tab.type("Weight of edit 1", "5")
+  tab.click("Reject edit 2")
+  expect tab.is_visible("You can't change the number in edit 1 to 5")
+  expect tab.is_visible("1 accepted, 0 rejected, 1 undecided")
+}
+
+test "a slow click lands, though the number moves its button" {
+  set_time_limit(2m)
+  tab = reviewing()
+  tab.type("Weight of edit 1", "2.5")
+  tab.press("enter")
+  tab.type("Weight of edit 1", "5")
+  was = tab.bounding_box("Accept edit 2")
+  tab.hover("Accept edit 2")
+  tab.pointer_down()
+  wait(1s)
+  tab.pointer_up()
+  expect tab.texts(css(".undecided .edit-title")) == ["Add Sword at weight 5"]
+  expect not tab.bounding_box("Accept edit 2").overlaps(was)
+}
+
+test "a refused number's reason follows the reviewer to another screen" {
+  set_time_limit(2m)
+  tab = reviewing()
+  tab.type("Weight of edit 1", "2.5")
+  tab.click("Export")
+  expect tab.has_text(css("[data-kind=error]"), "“2.5” is refused.")
 }

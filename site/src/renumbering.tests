@@ -43,17 +43,15 @@ test "an undecided edit's card, odds, shares and diagram follow its number" {
   expect tab.attribute(css(".shares .edit-line .amount"), "data-tip") == "Exactly -1/30"
 }
 
-test "Escape drops what was typed, and so does leaving the field" {
+test "Escape drops what was typed" {
   set_time_limit(2m)
   tab = reviewing(box, "{box}10 Sword")
-  enter(tab, "Weight of edit 1", "5")
-  for key in ["escape", "tab"] {
-    tab.type("Weight of edit 1", "7")
-    tab.press(key)
-    expect tab.value("Weight of edit 1") == "5"
-    tab.press_in("Weight of edit 1", "enter")
-    expect tab.texts(css(".edit-title")) == ["Add Sword at weight 5"]
-  }
+  tab.type("Weight of edit 1", "5")
+  tab.press("escape")
+  expect tab.value("Weight of edit 1") == "10"
+  tab.press("enter")
+  tab.click("Accept edit 1")
+  expect tab.texts(css(".accepted .edit-title")) == ["Add Sword at weight 10"]
 }
 
 test "Accept takes the number that's typed, as a second step of undo" {

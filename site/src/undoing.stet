@@ -3,6 +3,7 @@ import widgets/shortcuts { Command }
 import ./drafts
 import ./looking
 import ./session
+import ./typing
 
 pub type Shortcut = undo | redo
 
@@ -20,10 +21,10 @@ pub fn press(key: KeyEvent) {
 
 pub fn step(shortcut: Shortcut) {
   (was, typed) = (copy session.snapshot, copy drafts.typed)
-  match shortcut {
+  typing.apply_and_then(() => match shortcut {
     :undo => session.step_back()
     :redo => session.step_forward()
-  }
+  })
 
   // The Paste screen has no verdicts or locks, so one could go there without anyone seeing.
   if looking.screen == :paste and drafts.typed == typed and session.snapshot != was {

@@ -5,6 +5,7 @@ import ../looking
 import ../rules/edits { Edit }
 import ../rules/review { Verdict }
 import ../session
+import ../typing
 import ./locks { LockList }
 import ./number_field { NumberField }
 import ./parts { EditNumber }
@@ -23,7 +24,7 @@ pub view EditList() {
     @ticked.clear()
   }
 
-  fn decide_ticked(verdict: Verdict) { session.decide(@ticked.keys().sorted(), verdict) }
+  fn decide_ticked(verdict: Verdict) { typing.decide(@ticked.keys().sorted(), verdict) }
 
   <aside class="panel edits" aria-label="Edits">
     <header>
@@ -51,7 +52,7 @@ pub view EditList() {
         <button
           class="primary"
           disabled={@undecided.is_empty()}
-          on.click={session.decide(@undecided, :accepted)}
+          on.click={typing.decide(@undecided, :accepted)}
         >
           "Accept the rest"
         </button>
@@ -105,7 +106,7 @@ view VerdictButton(position: Size, gives: Verdict, has: Verdict) {
     aria-label="{wording.verb(gives)} edit {position + 1}"
     data-tip={wording.verb(@next)}
     aria-pressed={has == gives}
-    on.click={session.decide([position], @next)}
+    on.click={typing.decide([position], @next)}
   >
     <Icon name={if gives == :accepted { icons.check } else { icons.x }}/>
   </button>

@@ -3,6 +3,11 @@ import ../formats/wording
 import ../looking
 import ../rules/measure { Measure }
 import ../session
+import ../typing
+
+fn toggle_lock(chest: Str, item: Str, measure: Measure) {
+  typing.apply_and_then(() => session.toggle_lock(chest, item, measure))
+}
 
 pub view LockButton(chest: Str, item: Str, measure: Measure) {
   live is_locked = session.current.is_locked(chest, item, measure)
@@ -12,7 +17,7 @@ pub view LockButton(chest: Str, item: Str, measure: Measure) {
     aria-label="Lock {wording.locked(item, measure)}"
     aria-pressed={@is_locked}
     data-tip={if @is_locked { "Unlock" } else { "Lock the merged {measure.name}" }}
-    on.click={session.toggle_lock(chest, item, measure)}
+    on.click={toggle_lock(chest, item, measure)}
   >
     <Icon name={if @is_locked { icons.lock } else { icons.lock_open }}/>
   </button>
@@ -32,7 +37,7 @@ pub view LockList() {
         <button
           class="link"
           aria-label="Unlock {wording.locked(lock.item, lock.measure)} in {lock.chest}"
-          on.click={session.toggle_lock(lock.chest, lock.item, lock.measure)}
+          on.click={toggle_lock(lock.chest, lock.item, lock.measure)}
         >
           "Unlock"
         </button>
