@@ -1,4 +1,5 @@
 import test_tabs { css, open_tab, wait }
+import ./sample
 import ./steps { compare, rows }
 import ./views/format_guide
 
@@ -115,4 +116,44 @@ test "no button or file replaces uncompared text without a yes" {
     tab.click(answer)
     expect tab.value(field) == left
   }
+}
+
+test "a lock wins over the verdicts that would move it" {
+  set_time_limit(2m)
+  tab = open_tab("/")
+  for step in [
+    "Lock Dragon Egg", "Accept edit 3", "Tick edit 6", "Tick edit 7", "Accept 2 ticked",
+  ] {
+    tab.click(step)
+  }
+
+  compare(tab, sample.sources.live, sample.sources.proposed.replace("4 Ember Fox", "5 Ember Fox"))
+  expect tab.has_text(css("dialog"), "This would lose 2 verdicts.")
+  tab.click("Replace")
+  expect tab.texts(css(".edit.accepted .edit-number")) == ["3"]
+  expect tab.is_visible("1 accepted, 0 rejected, 7 undecided")
+  expect tab.texts(css(".locks span")) == ["Dragon Egg at 1.12% in Golden Chest"]
+  expect rows(tab, ["merged"]).has("Dragon Egg | 1.12%")
+  tab.click("Undo")
+  expect tab.texts(css(".edit.accepted .edit-number")) == ["3", "6", "7"]
+  expect tab.is_visible("Add Ember Fox at weight 4")
+}
+
+test "a lock that can't be kept is asked about, with its odds before and after" {
+  set_time_limit(2m)
+  (proposed, repasted) = ("chest Box\n2 Egg\n2 Coin", "chest Box\n1 Egg\n3 Coin")
+  tab = open_tab("/")
+  compare(tab, "chest Box\n1 Egg\n1 Coin", proposed)
+  for step in ["Lock Egg", "Accept the rest"] { tab.click(step) }
+  saved = tab.stored(:unsent, "review")
+  compare(tab, repasted, proposed)
+  expect tab.has_text(
+    css("dialog"),
+    "This would lose 1 verdict and the lock on Egg in Box. In Box, Egg would go from 50.00% to 40.00% (−20.00%).",
+  )
+  tab.click("Cancel")
+  expect tab.stored(:unsent, "review") == saved
+  for step in ["Compare", "Replace"] { tab.click(step) }
+  expect tab.texts(css(".accepted .edit-title")) == ["Raise Egg from 1 to 2"]
+  expect rows(tab, ["merged"]).has("Egg | 40.00%") and tab.count(css(".locks")) == 0
 }
