@@ -68,7 +68,7 @@ Any other export is written afresh, with new entries, always lines and tables la
 - **An edit is also refused** if the merged tables would have a loop, a missing table, a table with no weight, no chest, an always line outside a chest, or more than 20 rolls and counts in one.
 - **The edits named for an item** need only settle its chance: with none of them accepted it keeps its live chance, and with all of them it has its proposed one, whatever else is accepted. So an edit is named if accepting it alone, or leaving out it alone, would change that chance and leave valid tables. One that only matters when just some of the named ones are accepted may not be named itself. For a new or removed table inside the chest, the entry that rolls on it is named. So in the sample, the edit that adds Winter Festival marks no row. If an item's chance is the same in both versions, the named edits settle its average too. In a chest with always lines, an item that's at 100% in either version may also name an edit that only moves its average. Locks don't rely on these names.
 - **Edits that interact** share a shift by the formula in [blame.stet](site/src/rules/blame.stet), which doesn't depend on their order. With several kinds of roll, it takes rolls away first, then edits the entries, and then adds rolls, and edits in the same stage split it by what each adds to the average. Shares are of the chance alone. So a share isn't always what that edit would do alone, and a named edit may have none. If one edit adds a sword to a table and another makes that table likelier, the first has the whole share, and the second is listed under *Its chance also depends on*.
-- **Pasting again** keeps the verdicts on edits that are the same, and the locks whose chances or averages are. If the accepted edits no longer make valid tables, they all become undecided. It asks before it loses a verdict or a lock, but not a changed number.
+- **Pasting again** keeps the verdicts on edits that are the same, and the locks whose chances or averages are. If the accepted edits no longer make valid tables, they all become undecided. If the kept verdicts would move a lock, the accepted edits become undecided in its chest, and in each table on a path that a player could take from there to its item, in the new live or the new proposed tables. That's only done if it leaves valid tables and keeps every lock. It asks before it loses a verdict or a lock, but not a changed number, and gives each lost lock's merged chance or average before and after.
 - **Figures.** A change that's too small for a figure, or just short of 100%, is put in words. An average has two places or three digits, unless it's exactly a whole number. An item's sheet has each fraction whole, and folds away one of 500 digits or more until it's clicked. The table ends a long one with an ellipsis. In a Count changed row, the Change column's bar and order follow the average too.
 - **Tabs share one review.** Comparing in a second tab replaces the first tab's tables, unasked if no verdict or lock is lost, and only the second can undo it.
 - **Limits:** weights are whole numbers up to 4,000,000,000, where 0 switches an entry off. Tables nest up to 50 deep. An item's sheet lists at most 8 paths, or one for each kind of roll that gives the item if that's more. With 20 rolls through 50 edited tables of the largest weights, a refusal freezes the page for about 6 seconds, and the deepest item's sheet for 4. If 19 of the rolls are always lines on different tables, those take 40 and 9.
@@ -92,7 +92,7 @@ The rules and their claims are in site/src/rules, with the longer proofs in its 
 
 **Locked odds don't change.**
 - Proved: no verdict or changed number moves a locked chance or average, and a refusal changes nothing. A verdict goes through exactly when it leaves valid tables and keeps every lock. Locking adds just the lock that was asked for, and no verdict, number or other lock removes it. Pasting again only loses a lock after a yes in a dialog.
-- Only tested: that pasting again keeps the locks whose odds are the same. That the dialog is about the review as it now stands, and is asked again if another tab changes it.
+- Only tested: that pasting again keeps the locks whose odds are the same, and which verdicts it takes back to keep them. That the dialog has each lost lock's figures, is about the review as it now stands, and is asked again if another tab changes it.
 
 **A refusal gives the path responsible.**
 - Proved: it lists just the locks that would break, each with the chance or average that it would have. Under each are just the kinds of roll that change for that item, with their true counts. There's at least one kind, and each has at least one path. A player could take each path, before or after the verdict, and its weights and chances are right. The paths and the last line add up exactly to the change per roll. The search for paths only finds ones whose chance changes, unless the count of rolls does.

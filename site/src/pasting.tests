@@ -49,7 +49,7 @@ test "a revised proposal keeps the decisions, and asks before it loses any" {
   compare(tab, box, "{box}1 Hat\n1 Sword")
   expect tab.texts(css(".accepted .edit-title")) == ["Add Sword at weight 1"]
   compare(tab, box, "{box}2 Sword")
-  expect tab.is_visible("This would lose 1 verdict and the lock on Egg in Box.")
+  expect tab.is_visible("This would lose 1 verdict and the lock on Egg in Box. In Box, Egg would go from 20.00% to 25.00% (+25.00%).")
   tab.click("Cancel")
   tab.click("Review")
   expect tab.texts(css(".locks span")) == ["Egg at 20.00% in Box"]

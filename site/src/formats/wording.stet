@@ -1,11 +1,13 @@
 // Sentences about edits and their effects.
 import ../rules/comparison { Shift }
 import ../rules/edits { Edit }
+import ../rules/loot { Loot }
 import ../rules/measure { Measure }
-import ../rules/review { Objection, Verdict }
+import ../rules/review { Lock, Objection, Verdict }
 import ../rules/revision { Revision }
 import ../rules/tables { Roll, Table }
 import ./builder
+import ./figures { change, rounded_as }
 
 // People count edits from 1.
 pub fn edit_numbers(positions: [Size]) -> Text {
@@ -145,7 +147,16 @@ pub fn losses(revised: Revision) -> Text? {
     lost.insert(0, revised.lost_verdicts.with_noun("verdict", "verdicts"))
   }
 
-  if lost.is_empty() { none } else { "This would lose {listed(lost)}." }
+  if lost.is_empty() { return none }
+  moves = revised.lost_locks.map(lock => move_of(lock, revised.review.merged))
+  (["This would lose {listed(lost)}."] + moves).join(" ")
+}
+
+// The two figures may round alike, so the change is given too.
+fn move_of(lock: Lock, merged: Loot) -> Text {
+  value = lock.measure.of(merged, lock.chest, lock.item)
+  (from, to) = (rounded_as(lock.measure, lock.value), rounded_as(lock.measure, value))
+  "In {lock.chest}, {locked(lock.item, lock.measure)} would go from {from} to {to} ({change(lock.value, value)})."
 }
 
 // Such as "a, b and 7 more".

@@ -506,6 +506,11 @@ pub fn Loot.reached_by(self, rolls: [Roll]) -> List<Text> {
   reached.keys()
 }
 
+// The tables on the paths that a player can take from the chest to the item.
+pub fn Loot.tables_toward(self, chest: Str, item: Str) -> List<Text> {
+  @reached_by(@kinds_of_roll(chest)).filter(name => @solved[name].odds.gives(item))
+}
+
 // The other chests that this one's rolls can reach, and that give more than one roll when they're
 // opened by themselves.
 pub fn Loot.chests_rolled_once(self, chest: Str) -> List<Text> {

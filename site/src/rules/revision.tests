@@ -55,7 +55,35 @@ test "a locked average is kept or lost by itself" {
 
   revised = revise(earlier, loot_of("Box: always 2 Key, 1 Coin"), loot_of("Box: 1 Coin"))
   expect revised.lost_locks == [earlier.locks[1]] and revised.review.locks.size == 3
-  expect wording.losses(revised) == "This would lose the lock on the average of Key in Box."
+  expect wording.losses(revised)
+    == "This would lose the lock on the average of Key in Box. "
+      + "In Box, the average of Key would go from 1 to 2 (+100%)."
+}
+
+// Accepts every edit and locks the egg, and then pastes another proposal.
+fn after_pasting(live: Str, first: Str, second: Str) -> Revision {
+  var earlier = Review(loot_of(live), loot_of(first))
+  earlier.decide(earlier.positions_of(:undecided), :accepted)
+  earlier.lock("Box", "Egg")
+  revise(earlier, loot_of(live), loot_of(second))
+}
+
+test "an always line leads to the item, and an entry that's switched off doesn't" {
+  box = "Box: always 1 @A, 1 Coin, 0 @B"
+  revised = after_pasting(
+    "{box}; A: 1 Egg, 1 Hat; B: 1 Egg",
+    "{box}; A: 2 Egg, 2 Hat; B: 2 Egg",
+    "{box}; A: 2 Egg, 3 Hat; B: 2 Egg",
+  )
+  expect revised.review.verdicts == [:undecided, :undecided, :accepted]
+  expect revised.lost_verdicts == 2 and revised.lost_locks.is_empty()
+}
+
+test "the verdicts stay if taking them back would leave a missing table" {
+  revised =
+    after_pasting("Box: 1 Egg, 1 @Old; Old: 1 Hat", "Box: 2 Egg, 2 Coin", "Box: 3 Egg, 2 Coin")
+  expect revised.review.verdicts == [:undecided, :accepted, :accepted, :accepted]
+  expect revised.lost_verdicts == 1 and revised.lost_locks.size == 1
 }
 
 // The tables on each path that a player can take from the target to the item, if there's any.
