@@ -49,7 +49,9 @@ test "a revised proposal keeps the decisions, and asks before it loses any" {
   compare(tab, box, "{box}1 Hat\n1 Sword")
   expect tab.texts(css(".accepted .edit-title")) == ["Add Sword at weight 1"]
   compare(tab, box, "{box}2 Sword")
-  expect tab.is_visible("This would lose 1 verdict and the lock on Egg in Box. In Box, Egg would go from 20.00% to 25.00% (+25.00%).")
+  expect tab.is_visible(
+    "This would lose 1 verdict and the lock on Egg in Box. In Box, Egg would go from 20.00% to 25.00% (+25.00%)."
+  )
   tab.click("Cancel")
   tab.click("Review")
   expect tab.texts(css(".locks span")) == ["Egg at 20.00% in Box"]
@@ -156,4 +158,26 @@ test "a lock that can't be kept is asked about, with its odds before and after" 
   for step in ["Compare", "Replace"] { tab.click(step) }
   expect tab.texts(css(".accepted .edit-title")) == ["Raise Egg from 1 to 2"]
   expect rows(tab, ["merged"]).has("Egg | 40.00%") and tab.count(css(".locks")) == 0
+}
+
+test "a file with a lone carriage return is refused, and one with a Windows line end is read" {
+  set_time_limit(2m)
+  (start, field) = ("chest Box\n9 Coin\n1 Egg\n", each("Live tables", "Proposed tables"))
+  tab = open_tab("/")
+  compare(tab, start, start)
+  tab.click("Paste")
+  for at, line_end in ["\r", "\u{2028}", "\r\n"] {
+    tab.add_file("{at}.txt", "text/plain", "{start}1 Hat # new{line_end}90 Sword".bytes)
+    tab.drop_files(field, ["{at}.txt"])
+    wait(100ms)
+    if at > 0 { tab.click("Discard") }
+    is_refused = line_end != "\r\n"
+    expect tab.count(css(".reading.invalid"), showing: "Line 4: ") == if is_refused { 1 } else { 0 }
+    expect tab.is_disabled("Compare") == is_refused
+  }
+
+  tab.click("Compare")
+  tab.click("Fraction")
+  expect tab.is_visible("2 edits")
+  expect rows(tab, [if field == "Live tables" { "live" } else { "proposed" }]).has("Egg | 1/101")
 }
