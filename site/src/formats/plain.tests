@@ -82,3 +82,39 @@ expect write(tables_of("A: 10 Hat, 1 @B; B: 1 Egg", rolls: 2))
 test "what's written reads back" (strokes: List<Stroke>) {
   expect read(write(sketch(strokes))).tables == sketch(strokes)
 }
+
+// Unicode's mandatory breaks. An editor or a game may begin a new line at any of them.
+table Break       | text: Str  | is_line_end: Bool {
+  line_feed       | "\n"       | true
+  windows         | "\r\n"     | true
+  carriage_return | "\r"       | false
+  doubled_return  | "\r\r\n"   | false
+  vertical_tab    | "\u{b}"    | false
+  form_feed       | "\u{c}"    | false
+  next_line       | "\u{85}"   | false
+  line_separator  | "\u{2028}" | false
+  paragraph       | "\u{2029}" | false
+}
+
+type Written = entry | commented_entry | comment
+
+test "every line that looks like an entry is read as one, or else its break is refused" (
+  lines: List<(Written, Break)>,
+) {
+  var text = "chest Box\n1 Egg\n", entries = "Box: 1 Egg"
+  for at, (written, end) in lines {
+    text.add(match written {
+      :entry => "1 Hat {at}{end.text}"
+      :commented_entry => "1 Hat {at} # new{end.text}"
+      :comment => "# note{end.text}"
+    })
+
+    if written != :comment { entries.add(", 1 Hat {at}") }
+  }
+
+  if lines.find_where(line => not line.1.is_line_end) is some(at) {
+    expect problem_in(text).starts_with("Line {at + 3}: There's a ")
+  } else {
+    expect read(text).tables == tables_of(entries)
+  }
+}
