@@ -33,6 +33,8 @@ Only a chest has always lines, anywhere among its lines, and it still needs weig
 
 A comment runs to the end of its line. It begins at a # that starts the line, or at one that has a space before and after it. So `1 Sword # new` gives Sword, and Potion #9 and C# Manual are names.
 
+A line of text ends with a line feed, alone or after a carriage return. Text is refused if it has any other character that can break a line, even in a comment: a lone carriage return, U+000B, U+000C, U+0085, U+2028 or U+2029. A review that was saved with one still opens, with a space in its place, which is how it was read.
+
 In both formats, a name is refused if it has two spaces in a row, any space but the plain one (no-break and zero-width too), or a word that begins with # and no digit, as in `1 Sword #new`. In text, the spaces around a name aren't part of it, and a tab counts as a plain space. Other look-alikes remain different names, and so get past a lock: a different case, a letter from another alphabet, or the invisible joiners that emoji and Persian need.
 
 The review is saved in the browser, and verdicts, locks, changed numbers and comparisons can be undone. Text that hasn't been compared is kept for its own tab alone. The page asks before a button or a file replaces it, and the browser asks before leaving it, or a review that couldn't be saved. A saved review that can't be read, such as one with a refused name, gives way to the sample, and stays in the browser's storage as review.unread.
@@ -112,7 +114,7 @@ The rules and their claims are in site/src/rules, with the longer proofs in its 
 - Only tested: that those weights are in this chest's tables, and that no edited item is called a side effect. That no edit is named needlessly. That the shares add up, belong to the right edits and don't depend on their order. The paths on an item's sheet, and a card's "Also moves".
 
 Where the proofs stop, for all of these rules:
-- **Reading and writing are only tested.** The proofs start from the tables as they were read, and say nothing of the pasted text, a typed number or a downloaded file. That includes refusing a bad name, a count of 0 or a repeated line.
+- **Reading and writing are only tested.** The proofs start from the tables as they were read, and say nothing of the pasted text, a typed number or a downloaded file. That includes refusing a stray line break, a bad name, a count of 0 or a repeated line.
 - **What the page shows is only tested,** by reading back its figures, wording and diagram.
 - **Undo, reloading and other tabs are only tested.** Each replaces the whole review, so an undo or another tab can remove a lock without asking.
 - **It isn't proved that the page never stops with an error, or that it answers in good time.** Two things are checked on every call, and not proved: that dividing out a common factor or sharing out a table's odds leaves nothing over, and that the tables built for tracing are valid.

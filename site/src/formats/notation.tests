@@ -135,3 +135,10 @@ test "a name is refused exactly when it has a misleading space or #" (gaps: List
 }
 
 expect not answers_to("#new").has(true) and not answers_to("#1 Fan").has(false)
+
+test "a lone carriage return is refused in text, and is only a space in JSON" {
+  expect problem_in("chest Box\n1 Hat # new\r90 Sword")
+    == "Line 2: There's a carriage return with no line feed after it (U+000D), which can pass for a line's end. Use a plain line break."
+  expect tables_in(chest_with(`{"item": "Hat", "weight": 2}`).replace("\n", "\r"))
+    == tables_of("Box: 2 Hat")
+}

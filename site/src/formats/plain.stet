@@ -20,10 +20,40 @@ fn read_lines(text: Str) -> Builder fails Problem {
   var built = Builder()
   for index, line in text.lines() {
     built.line = index + 1
+    if line.chars.list().filter_map(stray_break).first() is some(what) {
+      fail built.problem("There's {what}, which can pass for a line's end. Use a plain line break.")
+    }
+
     read_line(edit built, cut_comment(line).0)
   }
 
   built
+}
+
+// An editor or a game may begin a new line at any of these, and so find an entry inside a comment.
+// A Windows line end is never part of a line.
+table stray_break(char: Char) -> Str? {
+  '\r'       => "a carriage return with no line feed after it (U+000D)"
+  '\u{b}'    => "a vertical tab (U+000B)"
+  '\u{c}'    => "a form feed (U+000C)"
+  '\u{85}'   => "a next-line character (U+0085)"
+  '\u{2028}' => "a line separator (U+2028)"
+  '\u{2029}' => "a paragraph separator (U+2029)"
+  else       => none
+}
+
+// The text with a space for each stray break.
+pub fn without_stray_breaks(text: Str) -> Text {
+  text.split_text("\r\n").list().map(spaced).join("\r\n")
+}
+
+fn spaced(text: Str) -> Text {
+  var mended = ""
+  for char in text.chars {
+    mended.push_char(if stray_break(char) is none { char } else { ' ' })
+  }
+
+  mended
 }
 
 pub fn has_comments(text: Str) -> Bool { text.lines().any(line => cut_comment(line).1) }

@@ -3,7 +3,8 @@ import json { Json }
 import ../rules/measure { Measure }
 import ../rules/review { Review, Verdict }
 import ./builder
-import ./notation { Sources }
+import ./notation { Notation, Sources }
+import ./plain
 
 pub data SavedLock { chest: Text, item: Text, measure: Measure = :chance, value: Text }
 
@@ -49,6 +50,16 @@ pub fn Saved.restore(self) -> Review? {
 
 // A review that can't be restored counts as unreadable, so that storage keeps a copy of it.
 pub fn from_text(text: Str) -> Saved? {
-  found = try json.try_decode<Saved>(text)
+  var found = try json.try_decode<Saved>(text)
+  found.sources = Sources {
+    live: mended(found.sources.live),
+    proposed: mended(found.sources.proposed),
+  }
+
   if found.restore() is none { none } else { found }
+}
+
+// Older reviews may have stray line breaks, which were read as spaces.
+fn mended(pasted: Str) -> Text {
+  if Notation.used_in(pasted) == :text { plain.without_stray_breaks(pasted) } else { pasted }
 }

@@ -49,3 +49,13 @@ test "a review that was saved before averages could be locked still opens" {
   restored = from_text(text)?.restore() else panic("it wasn't restored")
   expect restored.verdicts == [:rejected, :accepted] and restored.is_locked("Box", "Egg", :chance)
 }
+
+test "a review that was saved with stray line breaks opens as it was read, with no hidden line" {
+  text = `{"sources":{"live":"chest Box\r\r\n9 Coin\f\r\n1 Egg\r",`
+    + `"proposed":"chest Box\n9 Coin\n1 Egg\n1 Hat # new\r90 Sword"},`
+    + `"verdicts":["accepted"],"locks":[{"chest":"Box","item":"Egg","chance":"1/11"}]}`
+  found = from_text(text) else panic("it wasn't restored")
+  expect found.sources.live == "chest Box \r\n9 Coin \r\n1 Egg "
+  expect found.sources.proposed == "chest Box\n9 Coin\n1 Egg\n1 Hat # new 90 Sword"
+  expect found.verdicts == [:accepted] and found.locks.size == 1
+}
