@@ -1,12 +1,12 @@
 import icons { Icon }
 import router
+import site
 import widgets/dialog
 import widgets/tabs
 import widgets/toasts
 import widgets/tooltips
 import ./drafts
 import ./looking { Screen }
-import ./rules/revision
 import ./session
 import ./typing
 import ./undoing
@@ -14,12 +14,7 @@ import ./views/export_screen { ExportScreen }
 import ./views/paste_screen { PasteScreen }
 import ./views/review_screen { ReviewScreen }
 
-// The review is only replaced by a revision, and one that loses a lock needs the reviewer's yes.
-claim before session.replace(_, next) {
-  any revision.revise(_, _, _) returned made {
-    identical(made.review, next) and (made.lost_locks.is_empty() or dialog.confirm returned true)
-  }
-}
+const config = site.Config { wasm: ["site/src/rules/integers"] }
 
 // Every verdict waits for the number that's being typed.
 claim never uses session.decide except [typing.decide]

@@ -2,11 +2,10 @@
 import json { Json }
 import storage
 import widgets/dialog
+import ./consent
 import ./formats/notation { Sources }
-import ./formats/wording
 import ./looking
 import ./rules/review { Objection }
-import ./rules/revision
 import ./sample
 import ./session
 
@@ -58,24 +57,14 @@ pub action compare() {
   sources = copy @typed
   loop {
     seen = copy session.snapshot
-    revised = revision.revise(session.current, before, after)
-    if wording.losses(revised) is some(losses) and not await agrees_to(losses) { return }
+    agreed = await consent.ask(copy session.current, before, after) else return
 
     // Another tab may have decided more while the question was open.
     if session.snapshot != seen { continue }
-    session.replace(sources, revised.review)
+    session.replace(sources, agreed)
     break
   }
 
   set(sources)
   looking.go_to(:review)
-}
-
-fn agrees_to(losses: Str) -> Bool {
-  await dialog.confirm(
-    "Replace the tables under review?",
-    detail: losses,
-    accept: "Replace",
-    is_destructive: true,
-  )
 }

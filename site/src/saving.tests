@@ -59,7 +59,9 @@ test "replacing the tables asks again if another tab has locked something meanwh
   second.click("Lock Dragon Egg")
   first.click("Replace")
   wait(1s)
-  expect first.is_visible("This would lose 1 verdict and the lock on Dragon Egg in Golden Chest. In Golden Chest, Dragon Egg would go from 1.12% to 0% (gone).")
+  expect first.is_visible(
+    "This would lose 1 verdict and the lock on Dragon Egg in Golden Chest. In Golden Chest, Dragon Egg would go from 1.12% to 0% (gone)."
+  )
 }
 
 test "saved verdicts that break a saved lock aren't believed" {

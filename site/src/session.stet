@@ -2,6 +2,7 @@
 // undone.
 import storage
 import extra/undo { History }
+import ./consent { Agreed }
 import ./formats/notation { Sources }
 import ./formats/patch
 import ./formats/saved { Saved }
@@ -90,9 +91,9 @@ pub fn toggle_lock(chest: Str, item: Str, measure: Measure) {
   record(before)
 }
 
-pub fn replace(pasted: Sources, revised: Review) {
+pub fn replace(pasted: Sources, agreed: Agreed) {
   before = copy @snapshot
-  @work = Work { sources: pasted, review: revised }
+  @work = Work { sources: pasted, review: agreed.review }
   record(before)
 }
 

@@ -1,5 +1,6 @@
 // Exact fractions of any size. Nothing is rounded until it's shown.
 import big { Integer }
+import ./integers { common_factor, digits, divide_exactly, gcd, product }
 
 part proofs/fraction
 
@@ -135,15 +136,15 @@ pub fn Fraction.of(top: Int, bottom: Int) -> Fraction {
 pub fn Fraction.plus(self, other: Fraction) -> Fraction {
   claim result.equals(@top() * other.bottom() + other.top() * @bottom(), @bottom() * other.bottom())
 
-  top = @numerator.mul(other.denominator).add(other.numerator.mul(@denominator))
-  Fraction(top, @denominator.mul(other.denominator))
+  top = product(@numerator, other.denominator).add(product(other.numerator, @denominator))
+  Fraction(top, product(@denominator, other.denominator))
 }
 
 pub fn Fraction.minus(self, other: Fraction) -> Fraction {
   claim result.equals(@top() * other.bottom() - other.top() * @bottom(), @bottom() * other.bottom())
 
-  top = @numerator.mul(other.denominator).sub(other.numerator.mul(@denominator))
-  Fraction(top, @denominator.mul(other.denominator))
+  top = product(@numerator, other.denominator).sub(product(other.numerator, @denominator))
+  Fraction(top, product(@denominator, other.denominator))
 }
 
 // Cancelling before multiplying is quick if either fraction is short, however long the other is.
@@ -158,7 +159,7 @@ pub fn Fraction.times(self, other: Fraction) -> Fraction {
     Ratio { top: top.value(), bottom: other_bottom.value() },
     Ratio { top: other_top.value(), bottom: bottom.value() },
   )
-  Fraction { numerator: top.mul(other_top), denominator: bottom.mul(other_bottom) }
+  Fraction { numerator: product(top, other_top), denominator: product(bottom, other_bottom) }
 }
 
 // Returns none if `other` is zero.
@@ -169,7 +170,7 @@ pub fn Fraction.over(self, other: Fraction) -> Fraction? {
   }
 
   if other.is_zero() { return none }
-  (top, bottom) = (@numerator.mul(other.denominator), @denominator.mul(other.numerator))
+  (top, bottom) = (product(@numerator, other.denominator), product(@denominator, other.numerator))
   if bottom.negative { Fraction(top.neg(), bottom.neg()) } else { Fraction(top, bottom) }
 }
 
@@ -220,7 +221,7 @@ pub fn Fraction.complement(self) -> Fraction {
 pub fn Fraction.compare(self, other: Fraction) -> Int {
   claim result == (@top() * other.bottom() - other.top() * @bottom()).clamp(-1, 1)
 
-  @numerator.mul(other.denominator).compare(other.numerator.mul(@denominator))
+  product(@numerator, other.denominator).compare(product(other.numerator, @denominator))
 }
 
 pub fn Fraction.is_zero(self) -> Bool { @numerator.is_zero() }
@@ -233,43 +234,11 @@ pub fn Fraction.to_float(self) -> F64 {
 
 pub fn Fraction.text(self) -> Text {
   if @denominator == Integer.from_int(1) { return @numerator.decimal() }
-  "{@numerator.decimal()}/{@denominator.decimal()}"
+  "{digits(@numerator)}/{digits(@denominator)}"
 }
 
 pub fn sum(parts: [Fraction]) -> Fraction {
   var total = zero
   for part in parts { total = total.plus(part) }
   total
-}
-
-pub fn least_common_multiple(a: Integer, b: Integer) -> Integer {
-  proved require a.value() > 0 and b.value() > 0
-  claim result.value() > 0
-
-  a.mul(divide_exactly(b, common_factor(a, b)))
-}
-
-// It's checked on every call that nothing is left.
-pub fn divide_exactly(whole: Integer, divisor: Integer) -> Integer {
-  claim result.value() * divisor.value() == whole.value()
-
-  division = whole.div_rem_floor(divisor) else panic("a divisor is never zero")
-  if not division.remainder.is_zero() { panic("a factor leaves no remainder") }
-  division.quotient
-}
-
-// This is Euclid's algorithm. The library has a gcd too, but that one isn't proved.
-fn common_factor(a: Integer, b: Integer) -> Integer {
-  claim result.value() == gcd(a.magnitude.value(), b.magnitude.value())
-
-  var larger = copy a.magnitude, smaller = copy b.magnitude
-  while larger.div_rem(smaller) is some(division) {
-    // Each pair has the same common factors as the one before it.
-    invariant gcd(larger.value(), smaller.value()) == gcd(a.magnitude.value(), b.magnitude.value())
-    decreases smaller.value()
-
-    (larger, smaller) = (smaller, division.remainder)
-  }
-
-  larger.to_integer()
 }

@@ -1,6 +1,7 @@
 // What one roll can give, as a raffle: each item holds some of the tickets, and one is drawn.
 import big { Integer }
-import ./fraction { Fraction, divide_exactly, least_common_multiple }
+import ./fraction { Fraction }
+import ./integers { divide_exactly, least_common_multiple }
 
 pub type Odds { tickets: Map<Text, Integer>, total: Integer }
   // The chances of a single roll add up to exactly one, and none is negative.

@@ -364,6 +364,8 @@ pub fn Review.positions_of(self, verdict: Verdict) -> List<Size> {
 }
 
 pub fn positions_in(verdicts: [Verdict], verdict: Verdict) -> List<Size> {
+  claim every at in result { verdicts.get(at) == verdict }
+
   var found = List<Size>()
   for at, given in verdicts {
     if given == verdict { found.push(at) }

@@ -1,13 +1,6 @@
 // Why fractions stay in lowest terms, and why a number has only one such form.
 part of fraction
 
-spec fn gcd(a: Int, b: Int) -> Int {
-  claim a < 0 or result >= 0
-  decreases max(b, 0)
-
-  if b <= 0 or a < 0 { a } else { gcd(b, a % b) }
-}
-
 // Bézout's identity, by the extended form of Euclid's algorithm.
 spec fn multiples_for_gcd(a: Int, b: Int) -> Multiples {
   claim result.sum_of(a, b) == gcd(a, b)
