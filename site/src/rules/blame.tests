@@ -96,6 +96,16 @@ test "kinds of roll that move opposite ways each have a share that goes their wa
   expect shares_of(before, after, "Egg") == ["0: -1/8", "1: 3/16"]
 }
 
+test "an edit's share adds up over kinds of roll that move opposite ways" {
+  box = "Box: always 1 @Bonus, 3 @A, 1 @B; Bonus: 1 @A, 3 @B"
+  before = loot_of("{box}; A: 1 Egg, 1 Hat; B: 1 Egg, 1 Hat")
+  after = loot_of("{box}; A: 3 Egg, 1 Hat; B: 1 Egg, 3 Hat")
+
+  // The bonus falls, at a rate of 1/2, and then the own roll rises, at 5/8. A adds 1/16 and 3/16 to
+  // them, and B takes 3/16 and 1/16.
+  expect shares_of(before, after, "Egg") == ["0: 19/128", "1: -17/128"]
+}
+
 test "no edit has a share in an item that's guaranteed throughout" {
   before = loot_of("Box: always 1 Key, 1 Key, 1 Coin")
   expect shares_of(before, loot_of("Box: always 2 Key, 1 Key, 5 Coin", rolls: 2), "Key").is_empty()

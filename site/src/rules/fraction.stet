@@ -1,6 +1,6 @@
 // Exact fractions of any size. Nothing is rounded until it's shown.
 import big { Integer }
-import ./integers { common_factor, digits, divide_exactly, gcd, product }
+import ./integers { common_factor, digits, divide, divide_exactly, gcd, product }
 
 part proofs/fraction
 
@@ -241,4 +241,45 @@ pub fn sum(parts: [Fraction]) -> Fraction {
   var total = zero
   for part in parts { total = total.plus(part) }
   total
+}
+
+// Divides each fraction by one long number. What any top shares with that number also divides the
+// product of them all, so this only looks for a factor of two long numbers once.
+pub fn each_over(all: [Fraction], divisor: Integer) -> List<Fraction> {
+  require divisor.sign() > 0
+  claim result.size == all.size and every at, part in all {
+    result[at].equals(part.top(), part.bottom() * divisor.value())
+  }
+
+  var left = Integer.from_int(1)
+  for at, part in all {
+    invariant every done in all[..at] { is_combination(left.value(), done.top(), divisor.value()) }
+
+    division = divide(product(left, part.numerator), divisor)
+    proof product_is_combination(
+      all[..at + 1],
+      divisor.value(),
+      left.value(),
+      division.quotient.value(),
+    )
+    left = division.remainder
+  }
+
+  shared = common_factor(divisor, left)
+  all.map(part => {
+    proof gcd_is_combination(part.top(), divisor.value(), divisor.value(), left.value())
+    part.over_sharing(divisor, shared)
+  })
+}
+
+// `shared` has every factor that the top and the divisor have in common, and divides the divisor.
+fn Fraction.over_sharing(self, divisor: Integer, shared: Integer) -> Fraction {
+  proved require divisor.value() > 0 and is_combination(shared.value(), @top(), divisor.value())
+  claim result.equals(@top(), @bottom() * divisor.value())
+
+  factor = common_factor(@numerator, shared)
+  (top, rest) = (divide_exactly(@numerator, factor), divide_exactly(divisor, factor))
+  proof gcd_is_combination(@top(), divisor.value(), @top(), shared.value())
+  proof quotient_is_coprime(self, divisor.value(), factor.value(), top.value(), rest.value())
+  Fraction { numerator: top, denominator: product(@denominator, rest) }
 }

@@ -29,3 +29,10 @@ test "at least once is the opposite of missing every time" (hits: u8, misses: u8
   for _ in 0..tries { all_missed = all_missed.times(one.minus(chance)) }
   expect chance.at_least_once(tries) == one.minus(all_missed)
 }
+
+test "dividing several at once gives what dividing each does" (parts: List<(i16, u8)>, by: u16) {
+  all = parts.map(((top, bottom)) => Fraction.of(top, Int(bottom) + 1))
+  divisor = (Int(by) + 1) * each(1, 720)
+  expect each_over(all, Integer.from_int(divisor))
+    == all.map(part => part.times(Fraction.of(1, divisor)))
+}

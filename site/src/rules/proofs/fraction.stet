@@ -146,3 +146,83 @@ proof fn multiple_is_no_less(n: Int, factor: Int, multiple: Int) {
 
   claim n <= multiple
 }
+
+// Whatever divides both `a` and `b` also divides a number that's a sum of their multiples.
+spec fn is_combination(number: Int, a: Int, b: Int) -> Bool {
+  any times: Multiples { times.sum_of(a, b) == number }
+}
+
+proof fn combination_by(a: Int, b: Int, first: Int, second: Int) {
+  claim is_combination(first * a + second * b, a, b)
+
+  prove Multiples { first, second }.sum_of(a, b) == first * a + second * b
+}
+
+proof fn combines(a: Int, b: Int, number: Int, scale: Int, first: Int, second: Int) {
+  require is_combination(number, a, b)
+
+  claim is_combination(scale * number + first * a + second * b, a, b)
+
+  prove every times: Multiples {
+    if times.sum_of(a, b) == number {
+      is_combination(scale * number + first * a + second * b, a, b)
+    }
+  } by {
+    combination_by(a, b, scale * times.first + first, scale * times.second + second)
+  }
+}
+
+// `left` comes from the tops before the last one.
+proof fn product_is_combination(all: [Fraction], divisor: Int, left: Int, quotient: Int) {
+  require all.size > 0
+  require every part in all[..all.size - 1] { is_combination(left, part.top(), divisor) }
+
+  spec last = all[all.size - 1].top()
+  claim every part in all {
+    is_combination(left * last - quotient * divisor, part.top(), divisor)
+  }
+
+  combination_by(last, divisor, left, -quotient)
+  prove every part in all[..all.size - 1] {
+    is_combination(left * last - quotient * divisor, part.top(), divisor)
+  } by {
+    combines(part.top(), divisor, left, last, 0, -quotient)
+  }
+}
+
+proof fn gcd_is_combination(a: Int, b: Int, either: Int, number: Int) {
+  require (either == a or either == b) and is_combination(number, a, b)
+
+  claim is_combination(gcd(max(either, -either), max(number, -number)), a, b)
+
+  times = multiples_for_gcd(max(either, -either), max(number, -number))
+  first = if either < 0 { -times.first } else { times.first }
+  scale = if number < 0 { -times.second } else { times.second }
+  if either == a {
+    combines(a, b, number, scale, first, 0)
+  } else {
+    combines(a, b, number, scale, 0, first)
+  }
+}
+
+proof fn quotient_is_coprime(part: Fraction, divisor: Int, factor: Int, top: Int, rest: Int) {
+  require divisor > 0 and factor >= 0 and is_combination(factor, part.top(), divisor)
+  require top * factor == part.top() and rest * factor == divisor
+
+  claim rest > 0 and are_coprime(top, part.bottom() * rest)
+
+  prove every times: Multiples {
+    if times.sum_of(part.top(), divisor) == factor { are_coprime(rest, top) }
+  } by {
+    coprime_by(top, rest, times.first, times.second)
+  }
+
+  factors_are_coprime(top, factor, part.bottom(), 1)
+  prove every times: Multiples {
+    if times.sum_of(top, part.bottom()) == 1 { are_coprime(part.bottom(), top) }
+  } by {
+    coprime_by(top, part.bottom(), times.first, times.second)
+  }
+
+  product_is_coprime(part.bottom(), rest, top)
+}
