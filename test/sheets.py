@@ -26,4 +26,8 @@ for what, tables, item, shares in [
 ]:
     with Page() as page:
         assert open_sheet(page, what, tables, item) == shares
-        assert ("Work out the shares" in page.texts("button")) == (shares == 0)
+        offers = [it for it in page.texts("button") if it.startswith("Work out the shares (a wait of")]
+        assert len(offers) == (shares == 0)
+        if "weights" in what:
+            page.click(offers[0])
+            assert len(page.texts(".shares .edit-line")) == 120

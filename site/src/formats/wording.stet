@@ -159,6 +159,15 @@ fn move_of(lock: Lock, merged: Loot) -> Text {
   "In {lock.chest}, {locked(lock.item, lock.measure)} would go from {from} to {to} ({change(lock.value, value)})."
 }
 
+// A rough time, rounded up.
+pub fn wait(seconds: F64) -> Text {
+  if seconds <= 90.0 {
+    return "about {((seconds / 10.0).ceil() * 10.0).to_fixed(0)} seconds"
+  }
+
+  "about {(seconds / 60.0).ceil().to_fixed(0)} minutes"
+}
+
 // Such as "a, b and 7 more".
 pub fn some_of(names: [Text]) -> Text {
   if names.size <= 3 { listed(names) } else { "{names[..2].join(", ")} and {names.size - 2} more" }

@@ -38,3 +38,5 @@ test "an always line's edits have titles, and a new chest's title has its always
 }
 
 expect rolled_once(["A", "B", "C", "D"]).starts_with("A, B, C and D are each rolled once here, ")
+
+expect [8.5, 90.0, 91.0].map(wait) == ["about 10 seconds", "about 90 seconds", "about 2 minutes"]

@@ -15,7 +15,7 @@
 import big { Integer }
 import ./diff { Diff }
 import ./fraction { Fraction }
-import ./integers
+import ./integers { least_common_multiple, seconds_to_reduce }
 import ./loot { Loot }
 import ./tables { Roll, Target }
 
@@ -107,6 +107,34 @@ pub fn Blame.shares(self, item: Str) -> List<Share> {
   summed(terms).filter(share => not share.amount.is_zero()).sorted_by(share => share.position)
 }
 
+// A guess at how long it takes to find the item's shares and write them out, given the edits that
+// are named for it. The factors were fitted to the shapes in test/sheets.py.
+pub fn Blame.seconds_for(self, item: Str, named: Set<Size>) -> F64 {
+  var for_gains = 0.0
+  for kind in @kinds {
+    for lever in kind.levers {
+      if not named.has(lever.position) { continue }
+      for_gains += seconds_to_reduce(lever.strength.bits() + @before.bits_in(lever.table))
+    }
+  }
+
+  1.5 * for_gains + (4.0 + F64(named.size) / 16.0) * seconds_to_reduce(@bits_in_share(item))
+}
+
+// A share is about as long as the chances of all the rolls together, unless the item is guaranteed.
+fn Blame.bits_in_share(self, item: Str) -> Int {
+  var bits = 0
+  for kind in @kinds {
+    (was, now) =
+      (@before.chance_through(kind.source, item), @after.chance_through(kind.source, item))
+    if min(kind.before, kind.after) > 0 and was == fraction.one and now == was { return 0 }
+    per_roll = was.bits() + now.bits()
+    bits += max(kind.before, kind.after) * per_roll
+  }
+
+  bits
+}
+
 // The edits that are in just the same terms are worked out together.
 fn summed(terms: [Term]) -> List<Share> {
   var groups = Map<List<Int>, List<Size>>()
@@ -131,7 +159,7 @@ fn sums(terms: [Term], positions: [Size]) -> List<Fraction> {
   if terms is [only] { return positions.map(at => only.gains[at].times(only.rate)) }
   var bottom = Integer.from_int(1)
   for term in terms {
-    bottom = integers.least_common_multiple(bottom, term.rate.denominator)
+    bottom = least_common_multiple(bottom, term.rate.denominator)
   }
 
   scale = Fraction(bottom, Integer.from_int(1))

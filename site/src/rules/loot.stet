@@ -410,6 +410,9 @@ pub fn Loot.chance_made(self, roll: Roll) -> Fraction {
   if @count(roll) > 0 { fraction.one } else { fraction.zero }
 }
 
+// How long the table's exact chances can be.
+pub fn Loot.bits_in(self, table: Str) -> Int { @solved.get(table)?.odds.bits() else 0 }
+
 // The items that a roll on the table can give.
 pub fn Loot.items(self, table: Str) -> List<Text> {
   claim result.all_distinct(item => item)

@@ -53,6 +53,8 @@ pub fn Odds.gives_as_often(self, other: Odds, item: Str) -> Bool {
   held.mul(other.total).compare(other_held.mul(@total)) == 0
 }
 
+pub fn Odds.bits(self) -> Int { @total.magnitude.bit_length() }
+
 pub fn Odds.items(self) -> List<Text> {
   claim result.sum(item => @held_by(item)) == @ticket_count()
 

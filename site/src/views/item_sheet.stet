@@ -2,6 +2,7 @@
 import icons { Icon }
 import widgets/dialog
 import ../formats/figures { Style }
+import ../formats/wording
 import ../looking
 import ../rules/blame { Blame }
 import ../rules/comparison { Shift }
@@ -16,6 +17,9 @@ import ./path_list { PathList }
 
 // A longer fraction is folded away until it's asked for, since it would bury the rest of the sheet.
 const max_open_fraction = 500
+
+// A sheet has to open within 15 seconds, and the guess at its shares' time can be out by half.
+const max_unasked_seconds = 8.0
 
 pub view ItemSheet(shift: Shift) {
   live found =
@@ -43,7 +47,7 @@ pub view ItemSheet(shift: Shift) {
         <LockButton chest={looking.chest} item={shift.item} measure={:chance}/>
       </VersionCard>
     </div>
-    if not shift.causes.is_empty() { <Shares shift={shift}/> }
+    if not shift.causes.is_empty() { <SharesOrOffer shift={shift}/> }
     <h3>"Average count per chest"</h3>
     <div class="versions">
       <AverageCard label="Live" version={session.current.live} item={shift.item}/>
@@ -106,9 +110,28 @@ view Exact(text: Str, unit: Str) {
   }
 }
 
-view Shares(shift: Shift) {
+view SharesOrOffer(shift: Shift) {
+  var is_asked = false
   live traced = Blame(looking.compared, looking.chest)
-  live shares = @traced.shares(shift.item)
+  live seconds = @traced.seconds_for(shift.item, Set.of(shift.causes))
+
+  if @is_asked or @seconds <= max_unasked_seconds {
+    <Shares shift={shift} traced={@traced}/>
+  } else {
+    <h3>"Each edit's share of the shift"</h3>
+    <p class="muted">
+      "These fractions are very long, and the page won't respond while it works on them."
+    </p>
+    <p>
+      <button on.click={@is_asked = true}>
+        "Work out the shares (a wait of {wording.wait(@seconds)})"
+      </button>
+    </p>
+  }
+}
+
+view Shares(shift: Shift, traced: Blame) {
+  live shares = traced.shares(shift.item)
   live others = shift.causes.filter(at => not @shares.any(share => share.position == at))
   live amounts = @shares.map(share => share.amount) + [shift.amount()]
   live largest = @amounts.map(amount => amount.to_float().abs()).max() else 0.0
