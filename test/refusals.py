@@ -18,3 +18,10 @@ def refuse(what, tables, items):
 
 prizes = [f"Prize {k}" for k in range(10)]
 refuse("30 tiers", games.tiers(30), prizes)
+
+# The search for a group is slow if it has few edits to try, since it then traces every attempt, or
+# if the tables take long to solve.
+refuse("30 tiers with 4 edits", games.tiers(30, edited=4), prizes)
+refuse("20 tiers of 10 tables", games.tiers(20, width=10), prizes[:1])
+refuse("50 deep, by 20 kinds of roll", games.chain(always=19), prizes[:1])
+refuse("300 sets", games.sets(300), ["Gem"])

@@ -1,4 +1,5 @@
-import ./helpers { loot_of }
+import ./helpers { Few, Stroke, loot_of, sketch }
+import ./loot { Loot }
 
 test "an entry for a new table brings the tables that it needs, and no other edit" {
   var current = Review(loot_of("Box: 1 Coin"), loot_of("Box: 2 Coin, 1 @A; A: 1 @B; B: 1 Egg"))
@@ -23,4 +24,38 @@ test "a table whose weights are all scaled is accepted whole" {
   )
   current.lock("Box", "A")
   expect find(current, [0], :accepted) == some([1, 2, 3, 4, 5, 6])
+}
+
+// The search with no shortcuts, which traces the refusal at every attempt.
+fn found_slowly(current: Review, positions: [Size], verdict: Verdict) -> List<Size>? {
+  var groups: List<List<Size>> = [[]], trial = copy current
+  for attempt in 0..24 {
+    group = copy try groups.get(attempt)
+    trial.decide(positions + group, verdict) catch refusal {
+      extras = suspects(current, refusal, verdict).filter(at => not (positions + group).has(at))
+      for larger in extras.map(at => group + [at]) + [group + extras] {
+        if not groups.has(larger.sorted()) { groups.push(larger.sorted()) }
+      }
+
+      continue
+    }
+
+    return group
+  }
+
+  none
+}
+
+test "small tables get the group that the slow search finds" (
+  start: List<Stroke>,
+  more: List<Stroke>,
+  locked: Few,
+  verdict: Verdict,
+) {
+  var current = Review(Loot(sketch(start)), Loot(sketch(start + more)))
+  if verdict != :accepted { current.decide(current.positions_of(:undecided), :accepted) }
+  current.lock("T0", "I{locked}")
+  for at in 0..current.edits.size {
+    expect find(current, [at], verdict) == found_slowly(current, [at], verdict)
+  }
 }
