@@ -22,6 +22,9 @@ pub data Refused {
   renumbered: Edit? = none,
 }
 
+// A refusal has to show within 20 seconds, and the search's last attempt may run on past this.
+const max_search = 6s
+
 data Work { sources: Sources, review: Review }
 
 live slot = storage.slot(
@@ -46,9 +49,9 @@ pub live has_save_failed = @slot.has_failed
 pub live is_save_damaged = @slot.is_unreadable
 
 pub fn decide(positions: [Size], verdict: Verdict) {
-  before = copy @snapshot
+  (before, start) = (copy @snapshot, Clock.monotonic())
   @work.review.decide(positions, verdict) catch refusal {
-    found = companions.find(@current, positions, verdict)
+    found = companions.find(@current, positions, verdict, refusal, () => Clock.monotonic() - start < max_search)
     @refused = Refused { positions, verdict, refusal, companions: found }
     return
   }

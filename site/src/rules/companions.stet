@@ -5,17 +5,29 @@ import ./review { Refusal, Review, Verdict }
 const max_attempts = 24
 
 // Smaller groups are tried first. It may miss a group that would work, but what it returns does.
-pub fn find(current: Review, positions: [Size], verdict: Verdict) -> List<Size>? {
+// `refusal` is the one that the decision got by itself.
+pub fn find(
+  current: Review,
+  positions: [Size],
+  verdict: Verdict,
+  refusal: Refusal,
+  has_time: fn() -> Bool,
+) -> List<Size>? {
   var groups: List<List<Size>> = [[]], trial = copy current
-  for attempt in 0..max_attempts {
+  add_larger(edit groups, [], suspects(current, refusal, verdict, positions))
+  for attempt in 1..max_attempts {
     group = copy try groups.get(attempt)
     tried = positions + group
-    trial.decide(tried, verdict) catch refusal {
-      extras = suspects(current, refusal, verdict).filter(at => not tried.has(at))
-      for larger in extras.map(at => group + [at]) + [group + extras] {
-        if not groups.has(larger.sorted()) { groups.push(larger.sorted()) }
-      }
+    if not has_time() { return none }
 
+    // Tracing a refusal is the slow part, and only serves to suggest more groups.
+    if groups.size >= max_attempts {
+      if current.allows(tried, verdict) { return group }
+      continue
+    }
+
+    trial.decide(tried, verdict) catch again {
+      add_larger(edit groups, group, suspects(current, again, verdict, tried))
       continue
     }
 
@@ -25,11 +37,20 @@ pub fn find(current: Review, positions: [Size], verdict: Verdict) -> List<Size>?
   none
 }
 
-// The edits to the tables that a refusal names. One that's been rejected is never brought back.
-fn suspects(current: Review, refusal: Refusal, verdict: Verdict) -> List<Size> {
+fn add_larger(edit groups: List<List<Size>>, group: List<Size>, extras: List<Size>) {
+  for larger in extras.map(at => group + [at]) + [group + extras] {
+    if groups.size < max_attempts and not groups.has(larger.sorted()) {
+      groups.push(larger.sorted())
+    }
+  }
+}
+
+// The other edits to the tables that a refusal names. One that's been rejected is never brought
+// back.
+fn suspects(current: Review, refusal: Refusal, verdict: Verdict, tried: [Size]) -> List<Size> {
   involved = tables_in(refusal)
   movable = current.positions_of(if verdict == :accepted { :undecided } else { :accepted })
-  movable.filter(at => involved.has(current.edits[at].table))
+  movable.filter(at => involved.has(current.edits[at].table) and not tried.has(at))
 }
 
 fn tables_in(refusal: Refusal) -> List<Text> {

@@ -192,6 +192,12 @@ pub fn Review.decide(edit self, positions: [Size], verdict: Verdict) fails Refus
   (@verdicts, @merged) = (verdicts, merged)
 }
 
+// Whether `decide` would go through. This is far quicker than a refusal, since it traces nothing.
+pub fn Review.allows(self, positions: [Size], verdict: Verdict) -> Bool {
+  merged = @merge(@verdicts_after(positions, verdict)) catch _ { return false }
+  @locks.all(lock => lock.holds_in(merged))
+}
+
 // Puts another number in the proposal, in place of the one that the edit at this position gives.
 pub fn Review.renumber(edit self, position: Size, number: Int) fails Objection {
   require position < @edits.size
