@@ -43,7 +43,7 @@ The review is saved in the browser, and verdicts, locks, changed numbers and com
 
 An edit that adds or changes a weighted entry or an always line has a field for its number. Enter applies what's typed, and so does moving to anything else on the page. Escape drops it, and going to another window leaves it typed.
 
-- A button that's clicked from the field does its usual work on the new number, as a second step of undo. If the number is refused, that click gives no verdict. Other buttons still work, and if one leads to another screen, the reason is shown there too.
+- A button that's clicked from the field does its usual work on the new number, as a second step of undo. If the number is refused, that click gives no verdict, and doesn't undo or redo. Other buttons still work, and if one leads to another screen, the reason is shown there too.
 - The number replaces the proposal's own. The edit keeps its place and its verdict, and if it's accepted, the merged tables and the export follow. Other verdicts, the locks and the ticks stay.
 - A number is refused if the proposal would be refused with it when pasted, or if it's the live number. An accepted edit's is also refused as a verdict would be: if the merged tables wouldn't work, or if locked odds would change. The card gives the reason, and the field goes back to the edit's number. A lock's refusal also shows the paths.
 - Each change is one step of undo, whose keys work in the field too unless something's being typed. The same number again does nothing, even if it's written as 010 or +10.

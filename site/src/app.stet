@@ -16,8 +16,9 @@ import ./views/review_screen { ReviewScreen }
 
 const config = site.Config { wasm: ["site/src/rules/integers"] }
 
-// Every verdict waits for the number that's being typed.
+// Every verdict and lock waits for the number that's being typed.
 claim never uses session.decide except [typing.decide]
+claim never uses session.toggle_lock except [typing.toggle_lock]
 
 task guard_unsaved_work {
   run while drafts.has_only_copy or session.has_save_failed

@@ -125,3 +125,12 @@ test "a refused number's reason follows the reviewer to another screen" {
   tab.click("Export")
   expect tab.has_text(css("[data-kind=error]"), "“2.5” is refused.")
 }
+
+test "Redo doesn't bring a verdict back past a refused number" {
+  set_time_limit(2m)
+  tab = reviewing()
+  for step in ["Accept edit 1", "Undo"] { tab.click(step) }
+  tab.type("Weight of edit 1", "2.5")
+  tab.click("Redo")
+  expect tab.is_visible("0 accepted, 0 rejected, 2 undecided") and tab.is_visible(css(".objection"))
+}

@@ -8,6 +8,7 @@ import ./formats/saved { Saved }
 import ./formats/wording
 import ./looking
 import ./rules/edits { Edit }
+import ./rules/measure { Measure }
 import ./rules/review { Objection, Verdict }
 import ./session
 
@@ -66,7 +67,7 @@ task apply_once_left {
 
   await sleep(0s)
   if not apply() and looking.screen != :review and @objection is some(reason) {
-    toasts.show(reason.text, kind: :error, duration: 0s)
+    toasts.show(reason.text, kind: :error, duration: 10s)
   }
 }
 
@@ -109,9 +110,9 @@ pub fn decide(positions: [Size], verdict: Verdict) {
   if apply() { session.decide(positions, verdict) }
 }
 
-// Any other change goes ahead after a refused number, and leaves the reason on the card.
-pub fn apply_and_then(change: fn()) {
+// A lock goes ahead after a refused number, and leaves the reason on the card.
+pub fn toggle_lock(chest: Str, item: Str, measure: Measure) {
   is_refused = not apply()
-  change()
+  session.toggle_lock(chest, item, measure)
   if is_refused { @objected_at = session.snapshot }
 }

@@ -20,11 +20,13 @@ pub fn press(key: KeyEvent) {
 }
 
 pub fn step(shortcut: Shortcut) {
+  // A step can bring a verdict back, so a refused number stops it too.
+  if not typing.apply() { return }
   (was, typed) = (copy session.snapshot, copy drafts.typed)
-  typing.apply_and_then(() => match shortcut {
+  match shortcut {
     :undo => session.step_back()
     :redo => session.step_forward()
-  })
+  }
 
   // The Paste screen has no verdicts or locks, so one could go there without anyone seeing.
   if looking.screen == :paste and drafts.typed == typed and session.snapshot != was {

@@ -5,10 +5,6 @@ import ../rules/measure { Measure }
 import ../session
 import ../typing
 
-fn toggle_lock(chest: Str, item: Str, measure: Measure) {
-  typing.apply_and_then(() => session.toggle_lock(chest, item, measure))
-}
-
 pub view LockButton(chest: Str, item: Str, measure: Measure) {
   live is_locked = session.current.is_locked(chest, item, measure)
 
@@ -17,7 +13,7 @@ pub view LockButton(chest: Str, item: Str, measure: Measure) {
     aria-label="Lock {wording.locked(item, measure)}"
     aria-pressed={@is_locked}
     data-tip={if @is_locked { "Unlock" } else { "Lock the merged {measure.name}" }}
-    on.click={toggle_lock(chest, item, measure)}
+    on.click={typing.toggle_lock(chest, item, measure)}
   >
     <Icon name={if @is_locked { icons.lock } else { icons.lock_open }}/>
   </button>
@@ -37,7 +33,7 @@ pub view LockList() {
         <button
           class="link"
           aria-label="Unlock {wording.locked(lock.item, lock.measure)} in {lock.chest}"
-          on.click={toggle_lock(lock.chest, lock.item, lock.measure)}
+          on.click={typing.toggle_lock(lock.chest, lock.item, lock.measure)}
         >
           "Unlock"
         </button>
