@@ -6,7 +6,7 @@ It's written in Stet, whose pages are experimental, and has only been tried in C
 
     stet run --watch    # serves it at http://127.0.0.1:8080
     stet prove          # proves the claims
-    stet test           # runs the tests
+    stet test           # runs the tests, and with --scripts times the built page
     stet release        # writes the site to site/dist
 
 ## Using it
@@ -73,7 +73,7 @@ Any other export is written afresh, with new entries, always lines and tables la
 - **Pasting again** keeps the verdicts on edits that are the same, and the locks whose chances or averages are. If the accepted edits no longer make valid tables, they all become undecided. If the kept verdicts would move a lock, the accepted edits become undecided in its chest, and in each table on a path that a player could take from there to its item, in the new live or the new proposed tables. That's only done if it leaves valid tables and keeps every lock. It asks before it loses a verdict or a lock, but not a changed number, and gives each lost lock's merged chance or average before and after.
 - **Figures.** A change that's too small for a figure, or just short of 100%, is put in words. An average has two places or three digits, unless it's exactly a whole number. An item's sheet has each fraction whole, and folds away one of 500 digits or more until it's clicked. The table ends a long one with an ellipsis. In a Count changed row, the Change column's bar and order follow the average too.
 - **Tabs share one review.** Comparing in a second tab replaces the first tab's tables, unasked if no verdict or lock is lost, and only the second can undo it.
-- **Limits:** weights are whole numbers up to 4,000,000,000, where 0 switches an entry off. Tables nest up to 50 deep. An item's sheet lists at most 8 paths, or one for each kind of roll that gives the item if that's more. With 20 rolls through 50 edited tables of the largest weights, a refusal freezes the page for about 6 seconds, and the deepest item's sheet for 4. If 19 of the rolls are always lines on different tables, those take 40 and 9.
+- **Limits:** weights are whole numbers up to 4,000,000,000, where 0 switches an entry off. Tables nest up to 50 deep. An item's sheet lists at most 8 paths, or one for each kind of roll that gives the item if that's more.
 - Names are compared exactly, so a renamed table is one removed and one added. An item that only goes from removed tables to new ones, at the same weights, doesn't count as edited.
 
 ## The rules, and how they're kept
@@ -106,8 +106,8 @@ The rules and their claims are in site/src/rules, with the longer proofs in its 
 
 **A changed number is all that changes.**
 - Proved: the proposed tables differ by just that number, and the edits keep their places and verdicts. The merged tables follow only if the edit is accepted. A refused number changes nothing in the review. A number goes through exactly when it's in range, isn't the live one and leaves the proposal valid. An accepted edit's also has to leave the merged tables valid and keep every lock. The reason for a refusal is true, and a lock's refusal has its paths.
-- Proved of the page: no verdict is given until any number that's typed in that tab has gone through.
-- Only tested: that leaving a field applies its number. That the same number, and nothing else, is written into the proposal's text or JSON. The Paste screen, undo, a reload and the export's new lines all rely on that text. That the ticks stay.
+- Proved of the page: every button that gives a verdict first calls on the step that applies a typed number, and stops if that reports a refusal.
+- Only tested: that step itself, that Undo and Redo wait for it, and that leaving a field applies its number. That the same number, and nothing else, is written into the proposal's text or JSON. The Paste screen, undo, a reload and the export's new lines all rely on that text. That the ticks stay.
 
 **Every shift is traced.**
 - Proved: an item is called unchanged exactly when its chance and average both stay, and count changed exactly when its average alone moves. Every item that changed names at least one edit. With none of the named edits accepted it keeps its live chance, and with all of them it has its proposed one. If its chance stays, that holds for its average. It's only called edited if one of its own weights, or its always count, moved the same way as its chance, and backfired if one moved the other way.
@@ -120,7 +120,27 @@ Where the proofs stop, for all of these rules:
 - **It isn't proved that the page never stops with an error, or that it answers in good time.** Two things are checked on every call, and not proved: that dividing out a common factor or sharing out a table's odds leaves nothing over, and that the tables built for tracing are valid.
 - The proofs about the dialog and a typed number rely on Stet's experimental model of a page.
 
-A made-up game of 10 chests, 650 items and 40 edits took about half a second to compare, 0.1 for a verdict and half a second to export. A changed number compares the chests again, and took under a second. The page doesn't respond while it works.
+## The longest waits
+
+The page doesn't respond while it works. A made-up game of 10 chests, 650 items and 40 edits takes under a second to compare. The long waits come from long fractions, which grow with the number of tables under a chest that have different totals, with the size of their weights, and with its rolls. These are seconds on the built page, in Chromium, with nearly every table edited:
+
+| Tables | Compare | An item's sheet | Its shares, by the button | Refusing one edit |
+|-|-:|-:|-:|-:|
+| 300 sets, reached by 17 rolls and 3 always rolls | 2 | 3 | | 1, with one lock |
+| The same with 1,000 sets | 4 | 1 | 40 | 1, with one lock |
+| One chest of 3,000 items, all edited | 10 | 4 | | 2, with one lock |
+| A chain of 50 tables of the largest weights, with 19 always lines | 2 | 2 | | 1, with one lock |
+| 30 tiers of 3 tables, each rolling on all of the next tier | 2 | 1 | | 4 to 7, with ten locks |
+| 20 tiers of 10 tables | 7 | 3 | | 9, with ten locks |
+| 49 tiers of 3, with the largest weights and 20 rolls | 14 | 4 | 14 | 29, with ten locks |
+| The same, with 19 of the rolls as always lines | 20 to 27 | 11 to 16 | 23 | 44, with ten locks |
+
+Nothing limits how many tables or locks there are, so larger ones take longer. A changed number and a reload both compare again.
+
+- **A sheet** leaves out the shares, and the edits that have none, if it guesses that they'd take over 8 seconds. A button then offers them, and says how long the wait may be. The rest of the sheet is never put off.
+- **A refusal** always traces every broken lock, so its time grows with the locks and the kinds of roll. Its search for a group tries 24 at most, and starts none later than 6 seconds after the click. So on large tables, what's offered can depend on the machine.
+
+Arithmetic on long numbers runs as WebAssembly. The scripts in test/ time the built page on several of these shapes, and hold a sheet to 15 seconds and a refusal to 20.
 
 ## Stet's parts
 
