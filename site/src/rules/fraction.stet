@@ -256,6 +256,7 @@ pub fn each_over(all: [Fraction], divisor: Integer) -> List<Fraction> {
 
   var left = Integer.from_int(1)
   for at, part in all {
+    // The product is only kept as a remainder, which has those factors too.
     invariant every done in all[..at] { is_combination(left.value(), done.top(), divisor.value()) }
 
     division = divide(product(left, part.numerator), divisor)
