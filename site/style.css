@@ -68,3 +68,7 @@ main { max-width: 100rem; margin: 0 auto; padding: var(--gutter) }
 .screen-header h2 { font-size: 1.5rem }
 .pair { display: grid; grid-template-columns: repeat(auto-fit, minmax(min(26rem, 100%), 1fr)); gap: 1rem; align-items: start }
 main > .alert { margin-bottom: 1rem }
+
+/* A question opens with the focus on Cancel, which would scroll a long one's start out of sight. */
+dialog.confirm[open] { display: flex; flex-direction: column }
+dialog.confirm > p { overflow-y: auto }
