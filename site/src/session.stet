@@ -51,7 +51,13 @@ pub live is_save_damaged = @slot.is_unreadable
 pub fn decide(positions: [Size], verdict: Verdict) {
   (before, start) = (copy @snapshot, Clock.monotonic())
   @work.review.decide(positions, verdict) catch refusal {
-    found = companions.find(@current, positions, verdict, refusal, () => Clock.monotonic() - start < max_search)
+    found = companions.find(
+      @current,
+      positions,
+      verdict,
+      refusal,
+      () => Clock.monotonic() - start < max_search,
+    )
     @refused = Refused { positions, verdict, refusal, companions: found }
     return
   }
