@@ -140,7 +140,7 @@ Nothing limits how many tables or locks there are, so larger ones take longer. A
 - **A sheet** leaves out the shares, and the edits that have none, if it guesses that they'd take over 8 seconds. A button then offers them, and says how long the wait may be. The rest of the sheet is never put off.
 - **A refusal** always traces every broken lock, so its time grows with the locks and the kinds of roll. Its search for a group tries 24 at most, and starts none later than 6 seconds after the click. So on large tables, what's offered can depend on the machine.
 
-Arithmetic on long numbers runs as WebAssembly. The scripts in test/ time the built page on several of these shapes, and hold a sheet to 15 seconds and a refusal to 20.
+Arithmetic on long numbers runs as WebAssembly. The scripts in test/ and slow/ time the built page on several of these shapes, and hold a sheet to 15 seconds and a refusal to 20.
 
 ## Stet's parts
 

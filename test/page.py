@@ -95,8 +95,3 @@ class Page:
         self.type("Live tables", live)
         self.type("Proposed tables", proposed)
         return self.click("Compare")
-
-
-def expect_within(limit, what, seconds):
-    print(f"{what}: {seconds:.1f} s", flush=True)
-    assert seconds <= limit, f"{what} took over {limit} s"

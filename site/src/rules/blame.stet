@@ -108,7 +108,7 @@ pub fn Blame.shares(self, item: Str) -> List<Share> {
 }
 
 // A guess at how long it takes to find the item's shares and write them out, given the edits that
-// are named for it. The factors were fitted to the shapes in test/sheets.py.
+// are named for it. The factors were fitted to the shapes in test/games.py.
 pub fn Blame.seconds_for(self, item: Str, named: Set<Size>) -> F64 {
   var for_gains = 0.0
   for kind in @kinds {
