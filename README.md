@@ -76,6 +76,16 @@ Any other export is written afresh, with new entries, always lines and tables la
 - **Limits:** weights are whole numbers up to 4,000,000,000, where 0 switches an entry off. Tables nest up to 50 deep. An item's sheet lists at most 8 paths, or one for each kind of roll that gives the item if that's more.
 - Names are compared exactly, so a renamed table is one removed and one added. An item that only goes from removed tables to new ones, at the same weights, doesn't count as edited.
 
+## Known limits
+
+- An offered group may hold an edit that it doesn't need.
+- The summary gives a changed number as if it had been proposed.
+- Renaming a table can turn Backfired into Edited, and a new chest's items can count as side effects.
+- `1 000 Gold` is weight 1 of "000 Gold", and `1 Rare` is an item even beside a table Rare.
+- A name with combining accents gets past a lock on its look-alike.
+- Typing in a field turns a file's Windows line ends into plain ones.
+- The table of chances keeps its page when the chest changes, and its search also matches effects.
+
 ## The rules, and how they're kept
 
 The rules and their claims are in site/src/rules, with the longer proofs in its folder proofs. Reading and writing are in site/src/formats, and the views in site/src/views.
