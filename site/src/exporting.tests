@@ -1,5 +1,5 @@
-import test_tabs { BrowserTab, css, open_tab, wait }
-import ./steps { compare, paste_over }
+import test_tabs { css, open_tab }
+import ./steps { compare, drop_file, export_of, paste_over }
 
 with test_tabs
 
@@ -53,25 +53,19 @@ test "JSON with every edit accepted reads back as the proposal" {
   expect tab.is_visible("The two versions have the same tables.")
 }
 
-fn download(tab: BrowserTab) -> Text {
-  tab.click("Export")
-  tab.click("Download tables")
-  (tab.downloads().last() else panic("nothing was downloaded")).text()
-}
-
 const season = "# Season 4\nchest Box\n    1 Egg   # published odds\n    3 Coin  # filler"
 
 test "an export keeps the live text, and changes just the accepted number" {
   set_time_limit(2m)
   tab = open_tab("/")
   compare(tab, season, "chest Box\n1 Egg\n10 Coin # more")
-  expect download(tab) == season
+  expect export_of(tab) == season
   tab.click("Review")
   tab.click("Reject edit 1")
-  expect download(tab) == season
+  expect export_of(tab) == season
   tab.click("Review")
   tab.click("Accept edit 1")
-  expect download(tab)
+  expect export_of(tab)
     == "# Season 4\nchest Box\n    1 Egg   # published odds\n    10 Coin  # filler"
   expect tab.is_visible("+1") and tab.is_visible("−1")
   expect tab.has_text(css(".panel"), "3 Coin  # filler")
@@ -84,12 +78,10 @@ test "a file keeps its byte order mark and its Windows line ends" {
   set_time_limit(2m)
   tab = open_tab("/")
   tab.click("Paste")
-  tab.add_file("live.txt", "text/plain", "\u{feff}chest Box # shop\r\n1 Egg\r\n".bytes)
-  tab.drop_files("Live tables", ["live.txt"])
-  wait(100ms)
+  drop_file(tab, "Live tables", "live.txt", "\u{feff}chest Box # shop\r\n1 Egg\r\n".bytes)
   paste_over(tab, "Proposed tables", "chest Box\n1 Egg\n2 Hat # new")
   tab.click("Compare")
   tab.click("Accept edit 1")
-  expect download(tab) == "\u{feff}chest Box # shop\r\n1 Egg\r\n2 Hat # new\r\n"
+  expect export_of(tab) == "\u{feff}chest Box # shop\r\n1 Egg\r\n2 Hat # new\r\n"
   expect tab.is_visible("+1") and tab.is_visible("−0")
 }

@@ -1,15 +1,35 @@
-// Leaving an edit's field for something else, with a number typed in it and no Enter.
-import test_tabs { BrowserTab, css, open_tab, wait }
-import ./steps { compare }
+// What becomes of a number that's typed in an edit's field, if there's no Enter.
+import test_tabs { BrowserTab, css, wait }
+import ./steps { box, export_of, reviewing, rows }
 
 with test_tabs
 
-const box = "chest Box\n9 Coin\n1 Egg\n"
+const proposal = "{box}10 Sword\n3 Hat"
 
-fn reviewing(browser: Str = "tab") -> BrowserTab {
-  tab = open_tab("/", browser: browser)
-  compare(tab, box, "{box}10 Sword\n3 Hat")
-  tab
+test "Escape drops what was typed" {
+  set_time_limit(2m)
+  tab = reviewing(box, "{box}10 Sword")
+  tab.type("Weight of edit 1", "5")
+  tab.press("escape")
+  expect tab.value("Weight of edit 1") == "10"
+  tab.press("enter")
+  tab.click("Accept edit 1")
+  expect tab.texts(css(".accepted .edit-title")) == ["Add Sword at weight 10"]
+}
+
+test "Accept takes the number that's typed, as a second step of undo" {
+  set_time_limit(2m)
+  tab = reviewing(box, "{box}10 Sword")
+  tab.click("Fraction")
+  tab.type("Weight of edit 1", "5")
+  tab.click("Accept edit 1")
+  expect tab.texts(css(".accepted .edit-title")) == ["Add Sword at weight 5"]
+  expect rows(tab, ["merged"]).has("Egg | 1/15") and export_of(tab) == "{box}5 Sword\n"
+  tab.click("Review")
+  for number in [5, 10] {
+    tab.click("Undo")
+    expect tab.texts(css(".undecided .edit-title")) == ["Add Sword at weight {number}"]
+  }
 }
 
 type Way = mouse | finger | keys
@@ -35,7 +55,7 @@ const controls: List<Text> = [
 test "every control does what it would have done after Enter" {
   set_time_limit(5m)
   way = each(Way.all)
-  (entering, leaving) = (reviewing(), reviewing(browser: "other"))
+  (entering, leaving) = (reviewing(box, proposal), reviewing(box, proposal, browser: "other"))
   for at, control in controls {
     for tab in [entering, leaving] {
       tab.click("Review")
@@ -52,7 +72,7 @@ test "every control does what it would have done after Enter" {
 test "no click that leaves a refused number gives a verdict, and each leaves the reason" {
   set_time_limit(5m)
   way = each(Way.mouse, :finger)
-  tab = reviewing()
+  tab = reviewing(box, proposal)
   for control in controls {
     is_verdict = control.starts_with("Accept") or control.starts_with("Reject")
     tab.click("Review")
@@ -73,7 +93,7 @@ test "no click that leaves a refused number gives a verdict, and each leaves the
 
 test "Tab applies the number, and Accept the rest accepts it" {
   set_time_limit(2m)
-  tab = reviewing()
+  tab = reviewing(box, proposal)
   tab.type("Weight of edit 1", "5")
   tab.press("tab")
   expect tab.texts(css(".undecided .edit-title"))[0] == "Add Sword at weight 5"
@@ -85,7 +105,7 @@ test "Tab applies the number, and Accept the rest accepts it" {
 
 test "a lock refuses the edit at the number that was typed" {
   set_time_limit(2m)
-  tab = reviewing()
+  tab = reviewing(box, proposal)
   tab.click("Lock Egg")
   tab.type("Weight of edit 1", "5")
   tab.click("Accept edit 1")
@@ -95,7 +115,7 @@ test "a lock refuses the edit at the number that was typed" {
 
 test "a number that would move a lock shows its path, and stops the click's verdict" {
   set_time_limit(2m)
-  tab = reviewing()
+  tab = reviewing(box, proposal)
   for step in ["Accept edit 1", "Lock Egg"] { tab.click(step) }
   tab.type("Weight of edit 1", "5")
   tab.click("Reject edit 2")
@@ -105,7 +125,7 @@ test "a number that would move a lock shows its path, and stops the click's verd
 
 test "a slow click lands, though the number moves its button" {
   set_time_limit(2m)
-  tab = reviewing()
+  tab = reviewing(box, proposal)
   tab.type("Weight of edit 1", "2.5")
   tab.press("enter")
   tab.type("Weight of edit 1", "5")
@@ -120,7 +140,7 @@ test "a slow click lands, though the number moves its button" {
 
 test "a refused number's reason follows the reviewer to another screen" {
   set_time_limit(2m)
-  tab = reviewing()
+  tab = reviewing(box, proposal)
   tab.type("Weight of edit 1", "2.5")
   tab.click("Export")
   expect tab.has_text(css("[data-kind=error]"), "“2.5” is refused.")
@@ -128,7 +148,7 @@ test "a refused number's reason follows the reviewer to another screen" {
 
 test "Redo doesn't bring a verdict back past a refused number" {
   set_time_limit(2m)
-  tab = reviewing()
+  tab = reviewing(box, proposal)
   for step in ["Accept edit 1", "Undo"] { tab.click(step) }
   tab.type("Weight of edit 1", "2.5")
   tab.click("Redo")

@@ -1,6 +1,6 @@
-import test_tabs { css, open_tab, wait }
+import test_tabs { css, open_tab }
 import ./sample
-import ./steps { compare, rows }
+import ./steps { compare, drop_file, rows }
 import ./views/format_guide
 
 with test_tabs
@@ -63,13 +63,8 @@ test "a revised proposal keeps the decisions, and asks before it loses any" {
 test "a dropped file fills its side, unless it isn't text" {
   tab = open_tab("/")
   tab.click("Paste")
-  tab.add_file("live.txt", "text/plain", box.bytes)
-  tab.add_file("chest.png", "image/png", [0x89, 0xff])
-  for name in ["live.txt", "chest.png"] {
-    tab.drop_files("Live tables", [name])
-    wait(100ms)
-  }
-
+  drop_file(tab, "Live tables", "live.txt", box.bytes)
+  drop_file(tab, "Live tables", "chest.png", [0x89, 0xff], kind: "image/png")
   expect tab.value("Live tables") == box
   expect tab.is_visible("That file couldn't be read as UTF-8 text.")
 }
@@ -111,10 +106,8 @@ test "no button or file replaces uncompared text without a yes" {
     tab.click("Cancel")
   }
 
-  tab.add_file("box.txt", "text/plain", box.bytes)
   for (answer, left) in [("Cancel", "chest Half"), ("Discard", box)] {
-    tab.drop_files(field, ["box.txt"])
-    wait(100ms)
+    drop_file(tab, field, "box.txt", box.bytes)
     tab.click(answer)
     expect tab.value(field) == left
   }
@@ -167,9 +160,7 @@ test "a file with a lone carriage return is refused, and one with a Windows line
   compare(tab, start, start)
   tab.click("Paste")
   for at, line_end in ["\r", "\u{2028}", "\r\n"] {
-    tab.add_file("{at}.txt", "text/plain", "{start}1 Hat # new{line_end}90 Sword".bytes)
-    tab.drop_files(field, ["{at}.txt"])
-    wait(100ms)
+    drop_file(tab, field, "{at}.txt", "{start}1 Hat # new{line_end}90 Sword".bytes)
     if at > 0 { tab.click("Discard") }
     is_refused = line_end != "\r\n"
     expect tab.count(css(".reading.invalid"), showing: "Line 4: ") == if is_refused { 1 } else { 0 }

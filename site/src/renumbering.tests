@@ -1,38 +1,20 @@
+// Entering another number for an edit. leaving.tests has the other ways out of its field.
 import test_tabs { BrowserTab, css, open_tab }
 import ./formats/notation { Notation }
 import ./rules/helpers { tables_of }
-import ./steps { compare, paste_over, rows }
+import ./steps { box, compare, enter, export_of, paste_over, reviewing, rows }
 
 with test_tabs
-
-const box = "chest Box\n9 Coin\n1 Egg\n"
-
-fn reviewing(live_text: Str, proposed_text: Str) -> BrowserTab {
-  tab = open_tab("/")
-  compare(tab, live_text, proposed_text)
-  tab.click("Fraction")
-  tab
-}
-
-fn enter(tab: BrowserTab, field: Str, text: Str) {
-  tab.type(field, text)
-  tab.press_in(field, "enter")
-}
 
 fn proposal_in(tab: BrowserTab) -> Text {
   tab.click("Paste")
   tab.value("Proposed tables")
 }
 
-fn export_of(tab: BrowserTab) -> Text {
-  tab.click("Export")
-  tab.click("Download tables")
-  tab.downloads()[0].text()
-}
-
 test "an undecided edit's card, odds, shares and diagram follow its number" {
   set_time_limit(2m)
   tab = reviewing(box, "{box}10 Sword")
+  tab.click("Fraction")
   enter(tab, "Weight of edit 1", "5")
   expect tab.texts(css(".undecided .edit-title")) == ["Add Sword at weight 5"]
   expect rows(tab, ["proposed", "merged"]).sorted()
@@ -43,34 +25,10 @@ test "an undecided edit's card, odds, shares and diagram follow its number" {
   expect tab.attribute(css(".shares .edit-line .amount"), "data-tip") == "Exactly -1/30"
 }
 
-test "Escape drops what was typed" {
-  set_time_limit(2m)
-  tab = reviewing(box, "{box}10 Sword")
-  tab.type("Weight of edit 1", "5")
-  tab.press("escape")
-  expect tab.value("Weight of edit 1") == "10"
-  tab.press("enter")
-  tab.click("Accept edit 1")
-  expect tab.texts(css(".accepted .edit-title")) == ["Add Sword at weight 10"]
-}
-
-test "Accept takes the number that's typed, as a second step of undo" {
-  set_time_limit(2m)
-  tab = reviewing(box, "{box}10 Sword")
-  tab.type("Weight of edit 1", "5")
-  tab.click("Accept edit 1")
-  expect tab.texts(css(".accepted .edit-title")) == ["Add Sword at weight 5"]
-  expect rows(tab, ["merged"]).has("Egg | 1/15") and export_of(tab) == "{box}5 Sword\n"
-  tab.click("Review")
-  for number in [5, 10] {
-    tab.click("Undo")
-    expect tab.texts(css(".undecided .edit-title")) == ["Add Sword at weight {number}"]
-  }
-}
-
 test "an accepted edit's number is merged and exported, is one step of undo, and is saved" {
   set_time_limit(2m)
   tab = reviewing(box, "{box}10 Sword")
+  tab.click("Fraction")
   tab.click("Accept edit 1")
   enter(tab, "Weight of edit 1", "2")
   expect tab.texts(css(".accepted .edit-title")) == ["Add Sword at weight 2"]
@@ -88,6 +46,7 @@ test "an accepted edit's number is merged and exported, is one step of undo, and
 test "the labels follow a number, and the other verdicts stay" {
   set_time_limit(2m)
   tab = reviewing("chest Box\n1 Egg\n1 Coin", "chest Box\n2 Egg\n6 Coin")
+  tab.click("Fraction")
   expect rows(tab, ["effect-badge", "proposed"]).has("Egg | Backfired | 1/4")
   tab.click("Reject edit 2")
   enter(tab, "Weight of edit 1", "9")
@@ -137,6 +96,7 @@ const json_box = `{"tables":[{"name":"Box","rolls":1,"entries":[{"item":"Coin","
 test "a JSON proposal stays JSON" {
   set_time_limit(2m)
   tab = reviewing("chest Box\n3 Coin\n1 Egg", json_box)
+  tab.click("Fraction")
   enter(tab, "Weight of edit 1", "4000000001")
   expect tab.texts(css(".objection")) == [
     "“4000000001” is refused. The weight of Egg has to be a whole number from 0 to 4,000,000,000.",
@@ -173,6 +133,7 @@ test "removals, rolls and whole tables have no number to change" {
 test "an accepted edit's number that would move a lock is refused with the path" {
   set_time_limit(2m)
   tab = reviewing(box, "{box}10 Sword")
+  tab.click("Fraction")
   tab.click("Accept edit 1")
   tab.click("Lock Egg")
   saved = tab.stored(:unsent, "review")
