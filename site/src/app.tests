@@ -43,6 +43,23 @@ test "every screen fits a phone" {
   }
 }
 
+test "on a phone, each item takes about three lines" {
+  tab = open_tab("/")
+  tab.resize(390, 800)
+  heights = tab.bounding_boxes(css("tbody tr")).map(box => box.height)
+  expect heights.size == 12 and heights.all(height => height < 105.0)
+  expect rows(tab, ["effect-badge", "live", "proposed", "change-text", "causes", "merged"])[0]
+    == "Phoenix Feather | Backfired | 17.60% | 16.33% | −7.24% | 4 5 | 17.60%"
+  var edge = tab.bounding_box(css("tbody tr:first-child")).x
+  for chance in tab.bounding_boxes(css("tbody tr:first-child .chance")) {
+    expect chance.x > edge
+    edge = chance.x + chance.width
+  }
+
+  tab.click("Lock Phoenix Feather")
+  expect tab.count(css(".locks li")) == 1
+}
+
 test "random use doesn't break the page" {
   set_time_limit(5m)
   open_tab("/").run_random_steps(80)

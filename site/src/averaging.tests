@@ -1,5 +1,5 @@
 import test_tabs { css, open_tab }
-import ./steps { compare, pack, rows }
+import ./steps { compare, keys, pack, rows }
 
 with test_tabs
 
@@ -27,16 +27,6 @@ test "a guaranteed roll counts in each item's chance and average" {
     == ["13/100 per chest", "13/200 per chest", "13/200 per chest"]
   expect tab.texts(css(".amount")) == ["−6.26 pts", "−6.26 pts"]
 }
-
-test "a locked chance is still listed as a chance while averages are showing" {
-  tab = open_tab("/")
-  tab.click("Average")
-  expect tab.is_visible("Lock chance")
-  tab.click("Lock Dragon Egg")
-  expect tab.texts(css(".locks span")) == ["Dragon Egg at 1.12% in Golden Chest"]
-}
-
-fn keys(count: Int) -> Text { "chest Box\nalways {count} Key\n1 Key\n1 Coin" }
 
 test "a guaranteed item whose average moves is called Count changed, and names the edit" {
   set_time_limit(2m)
@@ -77,37 +67,6 @@ test "a roll that becomes a guaranteed one leaves an item unchanged" {
     .has("Egg | Unchanged | 7/16 | 7/16 | 1 2 cancel out")
   tab.click("Egg")
   expect tab.texts(css(".average .exact")) == List<Text>.filled(3, "1/2 per chest")
-  tab.click("Lock the average of Egg")
-  tab.press("escape")
-  tab.click("Accept edit 2")
-  tab.click("Accept edits 1 and 2 together")
-  expect tab.is_visible("2 accepted, 0 rejected, 0 undecided")
-}
-
-test "a locked average refuses a recount that a locked chance lets through, even after a reload" {
-  set_time_limit(2m)
-  tab = open_tab("/")
-  compare(tab, keys(1), keys(2))
-  tab.click("Lock Key")
-  tab.click("Accept edit 1")
-  expect tab.is_visible("1 accepted, 0 rejected, 0 undecided")
-  tab.click("Accept edit 1")
-  tab.click("Key")
-  tab.click("Lock the average of Key")
-  tab.reload()
-  expect tab.texts(css(".locks span")) == ["Key at 100% in Box", "Key at an average of 1.50 in Box"]
-  tab.click("Accept edit 1")
-  expect tab.texts(css(".breach p"))
-    == ["Key is locked at an average of 1.50 in Box, and would go to 2.50 (+66.67%)."]
-  expect tab.texts(css(".kind, .stop, .pick, .roll .words"))
-    == ["Guaranteed Key: 1 → 2", "Box", "always 1 → 2", "Key", "Box: Raise always Key from 1 to 2"]
-  tab.click("Close")
-  tab.click("Export")
-  tab.click("Download summary")
-  expect tab.downloads()[0].text().contains("- Key in Box: an average of 3/2 (1.50)")
-  tab.click("Review")
-  tab.click("Unlock the average of Key in Box")
-  expect tab.texts(css(".locks span")) == ["Key at 100% in Box"]
 }
 
 test "a sheet doesn't say that a guaranteed item's chance depends on what only moves its average" {

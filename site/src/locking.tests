@@ -1,5 +1,5 @@
 import test_tabs { css, open_tab }
-import ./steps { compare, pack, rows }
+import ./steps { compare, keys, pack, reviewing, rows }
 
 with test_tabs
 
@@ -119,4 +119,50 @@ test "a refusal goes through each kind of roll that would change, and no other" 
   tab.click("Accept edit 1")
   expect tab.texts(css(".kind")) == [own]
   expect tab.texts(css(".path-chance")) == ["1/100 → 1/200 per roll"]
+}
+
+test "a locked chance is still listed as a chance while averages are showing" {
+  tab = open_tab("/")
+  tab.click("Average")
+  expect tab.is_visible("Lock chance")
+  tab.click("Lock Dragon Egg")
+  expect tab.texts(css(".locks span")) == ["Dragon Egg at 1.12% in Golden Chest"]
+}
+
+test "a locked average refuses a recount that a locked chance lets through, even after a reload" {
+  set_time_limit(2m)
+  tab = open_tab("/")
+  compare(tab, keys(1), keys(2))
+  tab.click("Lock Key")
+  tab.click("Accept edit 1")
+  expect tab.is_visible("1 accepted, 0 rejected, 0 undecided")
+  tab.click("Accept edit 1")
+  tab.click("Key")
+  tab.click("Lock the average of Key")
+  tab.reload()
+  expect tab.texts(css(".locks span")) == ["Key at 100% in Box", "Key at an average of 1.50 in Box"]
+  tab.click("Accept edit 1")
+  expect tab.texts(css(".breach p"))
+    == ["Key is locked at an average of 1.50 in Box, and would go to 2.50 (+66.67%)."]
+  expect tab.texts(css(".kind, .stop, .pick, .roll .words"))
+    == ["Guaranteed Key: 1 → 2", "Box", "always 1 → 2", "Key", "Box: Raise always Key from 1 to 2"]
+  tab.click("Close")
+  tab.click("Export")
+  tab.click("Download summary")
+  expect tab.downloads()[0].text().contains("- Key in Box: an average of 3/2 (1.50)")
+  tab.click("Review")
+  tab.click("Unlock the average of Key in Box")
+  expect tab.texts(css(".locks span")) == ["Key at 100% in Box"]
+}
+
+test "a locked average lets a roll become a guaranteed one, by both edits together" {
+  set_time_limit(2m)
+  pool = "1 @Pool\ntable Pool\n1 Egg\n3 Coin"
+  tab = reviewing("chest Box\nrolls 2\n{pool}", "chest Box\nrolls 1\nalways 1 @Pool\n{pool}")
+  tab.click("Egg")
+  tab.click("Lock the average of Egg")
+  tab.press("escape")
+  tab.click("Accept edit 2")
+  tab.click("Accept edits 1 and 2 together")
+  expect tab.is_visible("2 accepted, 0 rejected, 0 undecided")
 }

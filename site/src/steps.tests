@@ -17,6 +17,9 @@ pub const box = "chest Box\n9 Coin\n1 Egg\n"
 // Three rolls of its own, and one that's guaranteed to be rare.
 pub const pack = "chest Pack\nrolls 3\nalways 1 @Rare\n9 Coin\n1 @Rare\ntable Rare\n9 Hat\n1 Egg\n"
 
+// A chest that guarantees so many keys, and may roll another.
+pub fn keys(count: Int) -> Text { "chest Box\nalways {count} Key\n1 Key\n1 Coin" }
+
 pub fn paste_over(tab: BrowserTab, field: Str, text: Str) {
   tab.type(field, "")
   tab.paste(field, text)

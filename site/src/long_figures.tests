@@ -1,3 +1,4 @@
+// How the page shows a figure that's very long, or very small.
 import test_tabs { BrowserTab, css, open_tab }
 import ./rules/fraction { Fraction }
 import ./steps { compare, rows }
@@ -44,23 +45,6 @@ test "a sheet shows the whole of a long fraction" {
     tab.resize(width, 800)
     expect has_room_for_every_digit(tab)
   }
-}
-
-test "on a phone, each item takes about three lines" {
-  tab = open_tab("/")
-  tab.resize(390, 800)
-  heights = tab.bounding_boxes(css("tbody tr")).map(box => box.height)
-  expect heights.size == 12 and heights.all(height => height < 105.0)
-  expect rows(tab, ["effect-badge", "live", "proposed", "change-text", "causes", "merged"])[0]
-    == "Phoenix Feather | Backfired | 17.60% | 16.33% | −7.24% | 4 5 | 17.60%"
-  var edge = tab.bounding_box(css("tbody tr:first-child")).x
-  for chance in tab.bounding_boxes(css("tbody tr:first-child .chance")) {
-    expect chance.x > edge
-    edge = chance.x + chance.width
-  }
-
-  tab.click("Lock Phoenix Feather")
-  expect tab.count(css(".locks li")) == 1
 }
 
 test "a fraction that would fill the sheet says how long it is, and opens in full" {
