@@ -1,5 +1,5 @@
 import test_tabs { css, open_tab }
-import ./steps { compare, keys, pack, rows }
+import ./steps { compare, keys, pack, reviewing, rows }
 
 with test_tabs
 
@@ -40,6 +40,15 @@ test "a guaranteed item whose average moves is called Count changed, and names t
   expect tab.texts(css(".average .exact")) == ["3/2 per chest", "5/2 per chest", "3/2 per chest"]
   expect tab.texts(css(".count-causes .words")) == ["Box: Raise always Key from 1 to 2"]
   expect tab.count(css(".shares, .other-causes")) == 0
+}
+
+test "with no side effects, the headline says whether average counts changed too" {
+  set_time_limit(2m)
+  (live, proposed) = ("chest Box\n1 Egg\n3 Coin\n", "chest Box\n2 Egg\n2 Coin\n")
+  tab = reviewing(live, proposed)
+  expect tab.texts(css(".summary h2")) == ["Only edited items changed"]
+  compare(tab, "{live}always 1 Key", "{proposed}always 2 Key")
+  expect tab.texts(css(".summary h2")) == ["Only edited items and average counts changed"]
 }
 
 test "among the chances, a Count changed row gives its average's change, and is sorted by it" {

@@ -103,6 +103,22 @@ test "Tab applies the number, and Accept the rest accepts it" {
   expect tab.texts(css(".accepted .edit-title")) == ["Add Sword at weight 6", "Add Hat at weight 7"]
 }
 
+test "a click on nothing or Shift+Tab applies the number, and an undo clears a reason" {
+  set_time_limit(2m)
+  tab = reviewing(box, "{box}10 Sword")
+  tab.type("Weight of edit 1", "7")
+  tab.click(css("h1"))
+  wait(10ms)
+  expect tab.texts(css(".undecided .edit-title")) == ["Add Sword at weight 7"]
+  tab.type("Weight of edit 1", "x")
+  tab.press("shift+tab")
+  wait(10ms)
+  expect tab.has_text(css(".objection"), "“x” is refused.")
+  expect tab.texts(css(".undecided .edit-title")) == ["Add Sword at weight 7"]
+  tab.click("Undo")
+  expect tab.texts(css(".undecided .edit-title, .objection")) == ["Add Sword at weight 10"]
+}
+
 test "a lock refuses the edit at the number that was typed" {
   set_time_limit(2m)
   tab = reviewing(box, proposal)
@@ -153,4 +169,15 @@ test "Redo doesn't bring a verdict back past a refused number" {
   tab.type("Weight of edit 1", "2.5")
   tab.click("Redo")
   expect tab.is_visible("0 accepted, 0 rejected, 2 undecided") and tab.is_visible(css(".objection"))
+}
+
+test "a lock goes ahead past a refused number, whose reason lasts until the next change" {
+  set_time_limit(2m)
+  tab = reviewing(box, proposal)
+  tab.type("Weight of edit 1", "2.5")
+  tab.click("Lock Egg")
+  wait(10ms)
+  expect tab.count(css(".locks li")) == 1 and tab.is_visible(css(".objection"))
+  tab.click("Lock Coin")
+  expect tab.count(css(".locks li")) == 2 and tab.count(css(".objection")) == 0
 }

@@ -60,6 +60,20 @@ test "a refusal offers the edit that makes up for it" {
   expect tab.is_visible("You can't accept edit 4") and tab.count(css(".way-out")) == 0
 }
 
+test "a refused rejection offers to reject both edits" {
+  set_time_limit(2m)
+  tab = reviewing("chest Box\n1 Egg\n9 Coin", "chest Box\n1 Egg\n7 Coin\n2 Sword")
+  for step in ["Accept the rest", "Lock Egg", "Reject edit 1"] { tab.click(step) }
+  expect tab.texts(css(".refusal h2, .breach p")) == [
+    "You can't reject edit 1",
+    "Egg is locked at 10.00% in Box, and would go to 8.33% (−16.67%).",
+  ]
+
+  tab.click("Reject edits 1 and 2 together")
+  expect tab.is_visible("0 accepted, 2 rejected, 0 undecided")
+  expect tab.texts(css(".locks span")) == ["Egg at 10.00% in Box"]
+}
+
 test "a long refusal opens at its heading" {
   tab = open_tab("/")
   for item in ["Dragon Egg", "Snow Owl", "Frost Axe", "Elven Bow"] { tab.click("Lock {item}") }
@@ -127,6 +141,23 @@ test "a locked chance is still listed as a chance while averages are showing" {
   expect tab.is_visible("Lock chance")
   tab.click("Lock Dragon Egg")
   expect tab.texts(css(".locks span")) == ["Dragon Egg at 1.12% in Golden Chest"]
+}
+
+test "the list of locks writes a chance and an average in each style" {
+  set_time_limit(2m)
+  tables = "chest Box\nrolls 2\n9 Coin\n1 Egg"
+  tab = reviewing(tables, tables)
+  for step in ["Lock Egg", "Egg", "Lock the average of Egg", "Close"] { tab.click(step) }
+  for (button, chance, average) in [
+    ("Percent", "19.00%", "0.200"),
+    ("Average", "19.00%", "0.200"),
+    ("1 in N", "1 in 5.26", "0.200"),
+    ("Fraction", "19/100", "1/5"),
+  ] {
+    tab.click(button)
+    expect tab.texts(css(".locks span"))
+      == ["Egg at {chance} in Box", "Egg at an average of {average} in Box"]
+  }
 }
 
 test "a locked average refuses a recount that a locked chance lets through, even after a reload" {

@@ -2,7 +2,7 @@ import test_tabs { css, open_tab }
 import ./formats/plain
 import ./rules/helpers { Stroke, sketch }
 import ./rules/tables { Tables }
-import ./steps { compare, rows }
+import ./steps { compare, reviewing, rows }
 
 with test_tabs
 
@@ -80,4 +80,18 @@ test "the page names a chest that only the merged tables reach with several roll
     css(".summary .alert"),
     "Inner is rolled once here, though it has several rolls",
   )
+}
+
+test "several inner chests are named together, by what each is rolled without" {
+  set_time_limit(2m)
+  tables = "chest Box\n1 @A\n1 @B\n1 @C\n1 @D\n"
+    + "chest A\nrolls 2\n1 Egg\nchest B\nrolls 3\n1 Egg\n"
+    + "chest C\nalways 1 Key\n1 Hat\nchest D\nrolls 2\nalways 1 Key\n1 Hat"
+  tab = reviewing(tables, tables)
+  expect tab.texts(css(".summary .alert")) == [
+    "A and B are each rolled once here, though they have several rolls when they're opened by themselves. "
+      + "C and D are each rolled once here, without their always lines.",
+  ]
+
+  expect rows(tab, ["live"]).sorted() == ["Egg | 50.00%", "Hat | 50.00%"]
 }

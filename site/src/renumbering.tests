@@ -154,6 +154,22 @@ test "an accepted edit's number that would move a lock is refused with the path"
   expect rows(tab, ["merged"]).has("Egg | 1/15")
 }
 
+test "an accepted count that would move a locked average is refused, with no way out" {
+  set_time_limit(2m)
+  tab = reviewing("chest Box\nalways 2 Key\n1 Coin", "chest Box\nalways 3 Key\n1 Coin")
+  for step in ["Accept edit 1", "Key", "Lock the average of Key", "Close"] { tab.click(step) }
+  enter(tab, "Count of edit 1", "4")
+  expect tab.texts(css(".refusal :is(h2, .breach p, .words, button)")) == [
+    "You can't change the number in edit 1 to 4",
+    "Key is locked at an average of 3 in Box, and would go to 4 (+33.33%).",
+    "Box: Raise always Key from 2 to 4",
+    "Close",
+  ]
+
+  tab.click("Close")
+  expect tab.texts(css(".accepted .edit-title")) == ["Raise always Key from 2 to 3"]
+}
+
 test "a lock doesn't stop an undecided edit's number, but still stops the edit" {
   set_time_limit(2m)
   tab = reviewing(box, "{box}10 Sword")

@@ -1,5 +1,5 @@
 import test_tabs { BrowserTab, css, open_tab }
-import ./steps { compare, pack, rows }
+import ./steps { compare, pack, reviewing, rows }
 
 with test_tabs
 
@@ -111,6 +111,25 @@ test "a sheet says which kind of roll each path belongs to" {
   expect tab.texts(css(".pick")) == ["1/10", "1/10", "always 1", "1/10", "always 0 → 2"]
   expect tab.texts(css(".stop")) == ["Pack", "Rare", "Egg", "Pack", "Rare", "Egg", "Pack", "Egg"]
   expect tab.texts(css(".path-chance")) == ["1/100 per roll", "1/10 per roll", "0 → 1 per roll"]
+}
+
+test "in a chest with always lines, a sheet gives the chance per own roll, but no such average" {
+  set_time_limit(2m)
+  tab = reviewing(pack, "{pack}10 Sword")
+  tab.click("Egg")
+  expect tab.texts(css(".version .headline")) == ["12.67%", "6.42%", "12.67%"]
+  expect tab.texts(css(".version .exact")).filter(text => not text.ends_with("per chest"))
+    == ["1/100 per own roll", "1/200 per own roll", "1/100 per own roll"]
+  expect tab.texts(css(".average p"))
+    == ["0.130", "13/100 per chest", "0.0650", "13/200 per chest", "0.130", "13/100 per chest"]
+}
+
+test "an item that's switched off in both versions is unchanged, and its sheet says why" {
+  set_time_limit(2m)
+  tab = reviewing("chest Box\n1 Coin\n0 Egg", "chest Box\n2 Coin\n0 Egg")
+  expect rows(tab, ["effect-badge", "live", "proposed"]).has("Egg | Unchanged | 0% | 0%")
+  tab.click("Egg")
+  expect tab.is_visible("It can't drop from this chest in either version.")
 }
 
 test "the diagram draws each kind of roll" {
