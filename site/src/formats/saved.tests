@@ -1,7 +1,5 @@
-import ../rules/helpers { Few, Stroke, sketch }
+import ../rules/helpers { Move, Stroke, play, sketch }
 import ./notation { Notation }
-
-type Move = decide(List<Few>, Verdict) | lock(Few, Few, Measure) | unlock(Few, Few, Measure)
 
 // Undo and reload make all the decisions at once, and then the locks, whatever order they came in.
 test "any review comes back from storage as it was" (
@@ -16,17 +14,7 @@ test "any review comes back from storage as it was" (
   }
 
   var current = begin(sources) else panic("sketches are valid")
-  for move in moves {
-    match move {
-      :decide(positions, verdict) => current.decide(
-        positions.map(at => Size(at)),
-        verdict,
-      ) catch _ {}
-      :lock(chest, item, measure) => current.lock("T{chest}", "I{item}", measure: measure)
-      :unlock(chest, item, measure) => current.unlock("T{chest}", "I{item}", measure: measure)
-    }
-  }
-
+  _ = play(edit current, moves)
   restored = json.decode<Saved>(json.encode(Saved(sources, current))).restore()
     else panic("it wasn't restored")
   expect (restored.verdicts, restored.locks) == (current.verdicts, current.locks)

@@ -1,4 +1,7 @@
 import ./loot { Loot }
+import ./measure { Measure }
+import ./paths { DropPath }
+import ./review { Refusal, Review, Verdict }
 import ./tables { Rolls, Table, Tables, Target, Weight }
 
 // Builds a table from lines such as "always 2 Key, 3 Coin, 1 @Gear".
@@ -79,3 +82,30 @@ fn in_order(a: Few, b: Few, is_reversed: Bool) -> (Few, Few) {
 
 pub const sketched_items: List<Text> = ["Dust", "I0", "I1", "I2", "I3"]
 pub const sketched_tables: List<Text> = ["T0", "T1", "T2", "T3"]
+
+// One thing that a reviewer does to a review of sketches.
+pub type Move = decide(List<Few>, Verdict) | lock(Few, Few, Measure) | unlock(Few, Few, Measure)
+
+// Returns the refusals that the moves met.
+pub fn play(edit current: Review, moves: [Move]) -> List<Refusal> {
+  var refusals = List<Refusal>()
+  for move in moves {
+    match move {
+      :decide(chosen, verdict) => {
+        positions = chosen.map(at => Size(at))
+        current.decide(positions, verdict) catch refusal { refusals.push(refusal) }
+      }
+      :lock(chest, item, measure) => current.lock("T{chest}", "I{item}", measure: measure)
+      :unlock(chest, item, measure) => current.unlock("T{chest}", "I{item}", measure: measure)
+    }
+  }
+
+  refusals
+}
+
+// Such as "Golden Chest → Rare Gear → Flame Sword".
+pub fn route(path: DropPath) -> Text {
+  start: List<Target> = if path.roll.always is some(target) { [target] } else { [] }
+  stops = start + path.steps.map(step => step.target)
+  ([path.roll.chest] + stops.map(stop => stop.name())).join(" → ")
+}

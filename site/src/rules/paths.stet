@@ -424,10 +424,3 @@ fn chance_of(picked: Pick?) -> Fraction {
 
   picked.map(it => Fraction.of(it.weight, it.total)) else fraction.zero
 }
-
-// Such as "Golden Chest → Rare Gear → Flame Sword".
-pub fn DropPath.text(self) -> Text {
-  stops =
-    (if @roll.always is some(target) { [target] } else { [] }) + @steps.map(step => step.target)
-  ([@roll.chest] + stops.map(stop => stop.name())).join(" → ")
-}

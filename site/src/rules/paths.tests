@@ -1,9 +1,9 @@
-import ./helpers { Stroke, loot_of, sketch, sketched_items, table_of, tables_of }
+import ./helpers { Stroke, loot_of, route, sketch, sketched_items, table_of, tables_of }
 
 const box = Roll { chest: "Box" }
 
 fn described(found: [DropPath]) -> List<Text> {
-  found.map(path => "{path.text()}: {path.before.text()} to {path.after.text()}")
+  found.map(path => "{route(path)}: {path.before.text()} to {path.after.text()}")
 }
 
 test "only the path through the edited table is responsible" {

@@ -1,5 +1,5 @@
 import random
-import ./helpers { Few, Stroke, loot_of, sketch, table_of, tables_of }
+import ./helpers { Move, Stroke, loot_of, play, route, sketch, table_of, tables_of }
 import ./paths { DropPath }
 import ./tables { Target }
 
@@ -27,7 +27,7 @@ test "an edit that would dilute a locked item is refused with the path" {
   review.lock("Box", "Egg")
   some(:locked([breach])) = refusal_of(review, [0], :accepted) else panic("it wasn't refused")
   expect (breach.lock.value.text(), breach.value.text()) == ("1/4", "1/12")
-  expect breach.paths().map(path => path.text()) == ["Box → Gear → Egg"]
+  expect breach.paths().map(route) == ["Box → Gear → Egg"]
   review.unlock("Box", "Egg")
   review.lock("Box", "Coin")
   review.decide([0], :accepted)
@@ -108,24 +108,14 @@ test "a merge can't leave an always line outside a chest, or without its table" 
   review.decide([0, 1, 3], :accepted)
 }
 
-type Move = decide(List<Few>, Verdict) | lock(Few, Few, Measure)
-
 test "every breach names a path to its item" (a: List<Stroke>, b: List<Stroke>, moves: List<Move>) {
   var review = Review(Loot(sketch(a)), Loot(sketch(b, is_reversed: true)))
-  for move in moves {
-    match move {
-      :lock(chest, item, measure) => review.lock("T{chest}", "I{item}", measure: measure)
-      :decide(positions, verdict) => review.decide(
-        positions.map(at => Size(at)),
-        verdict,
-      ) catch refusal {
-        :locked(broken) = refusal else continue
-        for breach in broken {
-          expect not breach.paths().is_empty()
-          expect breach.paths().all(path => path.text().starts_with(breach.lock.chest))
-          expect breach.paths().all(path => path.text().ends_with(breach.lock.item))
-        }
-      }
+  for refusal in play(edit review, moves) {
+    :locked(broken) = refusal else continue
+    for breach in broken {
+      routes = breach.paths().map(route)
+      expect not routes.is_empty()
+      expect routes.all(it => it.starts_with(breach.lock.chest) and it.ends_with(breach.lock.item))
     }
   }
 }
@@ -168,51 +158,20 @@ fn every_path(version: Loot, name: Str) -> Map<List<Text>, Fraction> {
   found
 }
 
-test "a refusal adds up, and has a changed path through each edited table that moves the item" (
-  seed: u32,
-  revision: u32,
-) {
-  (before, after) = (thicket(seed), thicket(seed, revision: revision))
-  var review = Review(before, after)
-  review.lock("T0", "Egg")
-  some(:locked([breach])) =
-    refusal_of(review, review.positions_of(:undecided), :accepted) else return
-  [own] = breach.rolls else panic("there's one kind of roll")
-  (was, now) = (every_path(before, "T0"), every_path(after, "T0"))
-  changed = (was.keys() + now.keys()).filter(
-    names => (was.get(names) else fraction.zero) != (now.get(names) else fraction.zero)
-  )
-  listed = breach.paths().map(path => path.steps.map(step => step.table))
-  expect Set.of(listed).size == listed.size
-  expect fraction.sum(breach.paths().map(path => path.after.minus(path.before)) + [own.rest])
-    == fraction.sum(now.values()).minus(fraction.sum(was.values()))
-  for one in review.edits {
-    if before.chance_per_roll(one.table, "Egg") == after.chance_per_roll(one.table, "Egg") {
-      continue
-    }
-
-    expect own.blames(one)
-    through = changed.filter(names => names.has(one.table))
-    expect through.is_empty() or listed.any(names => through.has(names))
-  }
-}
-
 fn with_guarantees(version: Loot) -> Loot {
   var made = copy version.tables
   for name in ["T1", "T3"] { made["T0"].always[:table(name)] = 1 }
   Loot(made)
 }
 
-test "each kind of roll in a refusal adds up, and has a changed path through each such table" (
-  seed: u32,
-  revision: u32,
-) {
-  (before, after) =
-    (with_guarantees(thicket(seed)), with_guarantees(thicket(seed, revision: revision)))
+// Locks the egg and accepts every edit. If that's refused, each kind of roll in the refusal adds
+// up, and has a changed path through each edited table that moves the egg.
+fn check_refusal(before: Loot, after: Loot, measure: Measure) {
   var review = Review(before, after)
-  review.lock("T0", "Egg", measure: :average)
+  review.lock("T0", "Egg", measure: measure)
   some(:locked([breach])) =
     refusal_of(review, review.positions_of(:undecided), :accepted) else return
+  expect before.has_always_lines("T0") or breach.rolls.size == 1
   moving = review.edits.filter(
     one => before.chance_per_roll(one.table, "Egg") != after.chance_per_roll(one.table, "Egg")
   )
@@ -224,6 +183,7 @@ test "each kind of roll in a refusal adds up, and has a changed path through eac
       names => (was.get(names) else fraction.zero) != (now.get(names) else fraction.zero)
     )
     listed = kind.listed.paths.map(path => path.steps.map(step => step.table))
+    expect Set.of(listed).size == listed.size
     expect fraction.sum(kind.listed.paths.map(path => path.after.minus(path.before)) + [kind.rest])
       == fraction.sum(now.values()).minus(fraction.sum(was.values()))
     for one in moving {
@@ -231,6 +191,15 @@ test "each kind of roll in a refusal adds up, and has a changed path through eac
       expect through.is_empty() or (kind.blames(one) and listed.any(names => through.has(names)))
     }
   }
+}
+
+test "a refusal adds up, and has the paths to blame, with always lines and without" (
+  seed: u32,
+  revision: u32,
+) {
+  (before, after) = (thicket(seed), thicket(seed, revision: revision))
+  check_refusal(before, after, :chance)
+  check_refusal(with_guarantees(before), with_guarantees(after), :average)
 }
 
 // Gear is picked half as often and gives eggs twice as often, so its paths cancel out.
@@ -245,7 +214,7 @@ test "an edited table whose paths cancel out gets one that has changed, if any h
   review.lock("Box", "Egg")
   some(:locked([breach])) =
     refusal_of(review, review.positions_of(:undecided), :accepted) else panic("it wasn't refused")
-  expect breach.paths().map(path => path.text()).join("; ") == expected
+  expect breach.paths().map(route).join("; ") == expected
   expect review.edits.all(one => one.table != "Gear" or breach.rolls[0].blames(one))
 }
 
