@@ -5,11 +5,11 @@ import widgets/dialog
 import widgets/tabs
 import widgets/toasts
 import widgets/tooltips
+import ./actions
 import ./drafts
 import ./looking { Screen }
 import ./session
-import ./typing
-import ./undoing
+import ./undo_keys
 import ./views/export_screen { ExportScreen }
 import ./views/paste_screen { PasteScreen }
 import ./views/review_screen { ReviewScreen }
@@ -17,8 +17,8 @@ import ./views/review_screen { ReviewScreen }
 const config = site.Config { wasm: ["site/src/rules/integers"] }
 
 // Every verdict and lock waits for the number that's being typed.
-claim never uses session.decide except [typing.decide]
-claim never uses session.toggle_lock except [typing.toggle_lock]
+claim never uses session.decide except [actions.perform]
+claim never uses session.toggle_lock except [actions.perform]
 
 task guard_unsaved_work {
   run while drafts.has_only_copy or session.has_save_failed
@@ -27,7 +27,7 @@ task guard_unsaved_work {
 }
 
 view Page() {
-  <div on.keydown={undoing.press(event)}>
+  <div on.keydown={undo_keys.press(event)}>
     <header class="top-bar dark">
       <h1><Icon name={icons.dices}/>"Loot Table Odds Review"</h1>
       <tabs.Tabs
@@ -45,7 +45,7 @@ view Page() {
           aria-label="Undo"
           data-tip="Undo"
           disabled={not session.can_undo}
-          on.click={undoing.step(:undo)}
+          on.click={actions.perform(:undo)}
         >
           <Icon name={icons.undo_2}/>
         </button>
@@ -54,7 +54,7 @@ view Page() {
           aria-label="Redo"
           data-tip="Redo"
           disabled={not session.can_redo}
-          on.click={undoing.step(:redo)}
+          on.click={actions.perform(:redo)}
         >
           <Icon name={icons.redo_2}/>
         </button>

@@ -1,11 +1,11 @@
 // The proposal's edits, each with its verdict.
 import icons { Icon }
+import ../actions
 import ../formats/wording
 import ../looking
 import ../rules/edits { Edit }
 import ../rules/review { Verdict }
 import ../session
-import ../typing
 import ./locks { LockList }
 import ./number_field { NumberField }
 import ./parts { EditNumber }
@@ -24,7 +24,7 @@ pub view EditList() {
     @ticked.clear()
   }
 
-  fn decide_ticked(verdict: Verdict) { typing.decide(@ticked.keys().sorted(), verdict) }
+  fn decide_ticked(verdict: Verdict) { actions.perform(:decide(@ticked.keys().sorted(), verdict)) }
 
   <aside class="panel edits" aria-label="Edits">
     <header>
@@ -52,7 +52,7 @@ pub view EditList() {
         <button
           class="primary"
           disabled={@undecided.is_empty()}
-          on.click={typing.decide(@undecided, :accepted)}
+          on.click={actions.perform(:decide(@undecided, :accepted))}
         >
           "Accept the rest"
         </button>
@@ -106,7 +106,7 @@ view VerdictButton(position: Size, gives: Verdict, has: Verdict) {
     aria-label="{wording.verb(gives)} edit {position + 1}"
     data-tip={wording.verb(@next)}
     aria-pressed={has == gives}
-    on.click={typing.decide([position], @next)}
+    on.click={actions.perform(:decide([position], @next))}
   >
     <Icon name={if gives == :accepted { icons.check } else { icons.x }}/>
   </button>

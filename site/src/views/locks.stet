@@ -1,9 +1,9 @@
 import icons { Icon }
+import ../actions
 import ../formats/wording
 import ../looking
 import ../rules/measure { Measure }
 import ../session
-import ../typing
 
 pub view LockButton(chest: Str, item: Str, measure: Measure) {
   live is_locked = session.current.is_locked(chest, item, measure)
@@ -13,7 +13,7 @@ pub view LockButton(chest: Str, item: Str, measure: Measure) {
     aria-label="Lock {wording.locked(item, measure)}"
     aria-pressed={@is_locked}
     data-tip={if @is_locked { "Unlock" } else { "Lock the merged {measure.name}" }}
-    on.click={typing.toggle_lock(chest, item, measure)}
+    on.click={actions.perform(:toggle_lock(chest, item, measure))}
   >
     <Icon name={if @is_locked { icons.lock } else { icons.lock_open }}/>
   </button>
@@ -33,7 +33,7 @@ pub view LockList() {
         <button
           class="link"
           aria-label="Unlock {wording.locked(lock.item, lock.measure)} in {lock.chest}"
-          on.click={typing.toggle_lock(lock.chest, lock.item, lock.measure)}
+          on.click={actions.perform(:toggle_lock(lock.chest, lock.item, lock.measure))}
         >
           "Unlock"
         </button>

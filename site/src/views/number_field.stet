@@ -1,17 +1,18 @@
 // The field on an edit's card, for giving the edit another number.
+import ../actions
 import ../rules/edits { Edit }
 import ../typing
-import ../undoing
+import ../undo_keys
 
 pub view NumberField(position: Size, one: Edit, number: Int) {
   // This is none while the field shows the edit's own number.
   live typed = typing.text_at(position)
   live label = if one.change is :entry(_, _, _) { "Weight" } else { "Count" }
-  live reason = typing.objection_at(position)
+  live reason = typing.reason_at(position)
 
   // The focus stays here after Enter, when there's no typing for the keys to undo.
   fn press(key: KeyEvent) {
-    if @typed is none { undoing.press(KeyEvent { ..key, in_text_field: false }) }
+    if @typed is none { undo_keys.press(KeyEvent { ..key, in_text_field: false }) }
   }
 
   <div class="number-field" on.keydown={press(event)}>
@@ -23,8 +24,8 @@ pub view NumberField(position: Size, one: Edit, number: Int) {
         autocomplete="off"
         enterkeyhint="done"
         value={@typed else "{number}"}
-        on.input={typing.set(position, value)}
-        on.keydown.enter={_ = typing.apply()}
+        on.input={actions.type_number(position, value)}
+        on.keydown.enter={actions.enter_number()}
         on.keydown.escape={typing.drop()}
         on.blur={typing.leave()}
       />

@@ -1,13 +1,13 @@
 // Explains why a decision was refused.
 import icons { Icon }
 import widgets/dialog
+import ../actions
 import ../formats/figures { Style, change, rounded_as, signed }
 import ../formats/wording
 import ../rules/changed_rolls { ChangedRoll }
 import ../rules/paths { max_paths }
 import ../rules/review { Breach }
 import ../session { Refused }
-import ../typing
 import ./parts { EditLine }
 import ./path_list { PathList }
 
@@ -33,7 +33,7 @@ pub view RefusalDialog(refused: Refused) {
       <button on.click={session.dismiss_refusal()}>"Close"</button>
       if refused.companions is some(others) {
         all = (copy refused.positions + copy others).sorted()
-        <button class="primary" on.click={typing.decide(all, refused.verdict)}>
+        <button class="primary" on.click={actions.perform(:decide(all, refused.verdict))}>
           "{wording.verb(refused.verdict)} {wording.edit_numbers(all)} together"
         </button>
       }
