@@ -9,18 +9,22 @@ import ./formats/saved { Saved }
 import ./rules/companions
 import ./rules/edits { Edit }
 import ./rules/measure { Measure }
-import ./rules/review { Objection, Refusal, Review, Verdict }
+import ./rules/review { Breach, Objection, Refusal, Review, Verdict }
 import ./sample
 
-// A decision that didn't go through, and any other edits with which it would.
-pub data Refused {
-  positions: List<Size>,
+// A verdict that didn't go through on these edits, which are listed by position, and any others with
+// which it would.
+pub data RefusedVerdict {
+  edits: Map<Size, Edit>,
   verdict: Verdict,
   refusal: Refusal,
   companions: List<Size>?,
-  // If what was refused is another number for an accepted edit, this is the edit with that number.
-  renumbered: Edit? = none,
 }
+
+// A number that would have moved locked odds. `wanted` is the edit with that number.
+pub data RefusedNumber { position: Size, number: Int, wanted: Edit, breaches: List<Breach> }
+
+pub type Refused = verdict(RefusedVerdict) | number(RefusedNumber)
 
 // A refusal has to show within 20 seconds, and the search's last attempt may run on past this.
 const max_search = 6s
@@ -58,7 +62,8 @@ pub fn decide(positions: [Size], verdict: Verdict) {
       refusal,
       () => Clock.monotonic() - start < max_search,
     )
-    @refused = Refused { positions, verdict, refusal, companions: found }
+    asked = Map.of(positions, at => (at, @current.edits[at]))
+    @refused = Refused.verdict(RefusedVerdict { edits: asked, verdict, refusal, companions: found })
     return
   }
 
@@ -69,15 +74,9 @@ pub fn renumber(position: Size, number: Int) fails Objection {
   if @current.edits[position].number() == number { return }
   (before, was) = (copy @snapshot, copy @current.proposed.tables)
   @work.review.renumber(position, number) catch objected {
-    if objected is :refused(refusal) and refusal is :locked(_) {
-      renumbered = @current.edits[position].with_number(number)
-      @refused = Refused {
-        positions: [position],
-        verdict: :accepted,
-        refusal,
-        companions: none,
-        renumbered,
-      }
+    if objected is :refused(:locked(breaches)) {
+      wanted = @current.edits[position].with_number(number) else panic("the number is in range")
+      @refused = Refused.number(RefusedNumber { position, number, wanted, breaches })
     }
 
     fail objected

@@ -9,6 +9,9 @@ import ../rules/tables { Roll, Table }
 import ./builder
 import ./figures { change, rounded_as }
 
+// The fault follows this.
+pub const broken_merge = "The merged tables wouldn't work."
+
 // People count edits from 1.
 pub fn edit_numbers(positions: [Size]) -> Text {
   numbers = listed(positions.map(at => "{at + 1}"))
@@ -124,7 +127,7 @@ pub fn objection(one: Edit, typed: Str, objected: Objection) -> Text {
     }
     :live_number => "That's the live number. To keep it, reject the edit."
     :invalid_proposal(fault) => fault.text()
-    :refused(:invalid(fault)) => "The merged tables wouldn't work. {fault.text()}"
+    :refused(:invalid(fault)) => "{broken_merge} {fault.text()}"
     :refused(:locked(_)) => "The edit is accepted, so that would change locked odds."
   }
 

@@ -18,10 +18,15 @@ pub view EditNumber(position: Size) {
   </span>
 }
 
-// An edit as one item of a list. `renumbered` is shown in its place, if there is one.
-pub view EditLine(position: Size, renumbered: Edit? = none, children: view()) {
-  one = renumbered else session.current.edits.get(position) else return
+// One of the review's edits, as an item of a list.
+pub view EditLine(position: Size, children: view()) {
+  one = session.current.edits.get(position) else return
 
+  <GivenEditLine position={position} one={one}>children()</GivenEditLine>
+}
+
+// The same, for an edit that needn't be as the review has it.
+pub view GivenEditLine(position: Size, one: Edit, children: view()) {
   <li class="edit-line">
     <EditNumber position={position}/>
     <span class="words">{wording.edit_in_table(one)}</span>

@@ -1,44 +1,66 @@
-// Explains why a decision was refused.
+// Explains why a verdict or a number was refused.
 import icons { Icon }
 import widgets/dialog
 import ../actions
 import ../formats/figures { Style, change, rounded_as, signed }
 import ../formats/wording
 import ../rules/changed_rolls { ChangedRoll }
+import ../rules/edits { Edit }
 import ../rules/paths { max_paths }
 import ../rules/review { Breach }
-import ../session { Refused }
-import ./parts { EditLine }
+import ../session { Refused, RefusedNumber, RefusedVerdict }
+import ./parts { EditLine, GivenEditLine }
 import ./path_list { PathList }
+
+// The edits that were asked for, by their positions.
+type Asked = Map<Size, Edit>
 
 pub view RefusalDialog(refused: Refused) {
   <dialog.Dialog class="refusal" aria-label="Refused" on.close={session.dismiss_refusal()}>
-    // A dialog opens scrolled to whatever has the focus.
-    <h2 tabindex="-1" autofocus>
-      <Icon name={icons.shield_alert}/>
-      if refused.renumbered?.number() is some(number) {
-        "You can't change the number in {wording.edit_numbers(refused.positions)} to {number}"
-      } else {
-        "You can't {wording.verb(refused.verdict).lower_ascii()} {wording.edit_numbers(refused.positions)}"
-      }
-    </h2>
-    match refused.refusal {
-      :invalid(fault) => <p>"The merged tables wouldn't work. " <strong>{fault.text()}</strong></p>
-      :locked(breaches) => for at, breach in breaches key at {
-        <BreachReport breach={breach} refused={refused}/>
-      }
+    match refused {
+      :verdict(it) => <VerdictRefusal refused={it}/>
+      :number(it) => <NumberRefusal refused={it}/>
     }
-    if refused.companions is some(others) { <WayOut others={others}/> }
-    <footer class="row">
-      <button on.click={session.dismiss_refusal()}>"Close"</button>
-      if refused.companions is some(others) {
-        all = (copy refused.positions + copy others).sorted()
-        <button class="primary" on.click={actions.perform(:decide(all, refused.verdict))}>
-          "{wording.verb(refused.verdict)} {wording.edit_numbers(all)} together"
-        </button>
-      }
-    </footer>
   </dialog.Dialog>
+}
+
+view VerdictRefusal(refused: RefusedVerdict) {
+  live verb = wording.verb(refused.verdict)
+
+  <Heading>"You can't {@verb.lower_ascii()} {wording.edit_numbers(refused.edits.keys())}"</Heading>
+  match refused.refusal {
+    :invalid(fault) => <p>"{wording.broken_merge} " <strong>{fault.text()}</strong></p>
+    :locked(breaches) => <Breaches all={breaches} asked={refused.edits}/>
+  }
+  if refused.companions is some(others) { <WayOut others={others}/> }
+  <Footer>
+    if refused.companions is some(others) {
+      all = (refused.edits.keys() + copy others).sorted()
+      <button class="primary" on.click={actions.perform(:decide(all, refused.verdict))}>
+        "{@verb} {wording.edit_numbers(all)} together"
+      </button>
+    }
+  </Footer>
+}
+
+view NumberRefusal(refused: RefusedNumber) {
+  <Heading>
+    "You can't change the number in {wording.edit_numbers([refused.position])} to {refused.number}"
+  </Heading>
+  <Breaches all={refused.breaches} asked={Map.of_pairs([(refused.position, refused.wanted)])}/>
+  <Footer/>
+}
+
+// A dialog opens scrolled to whatever has the focus.
+view Heading(children: view()) {
+  <h2 tabindex="-1" autofocus><Icon name={icons.shield_alert}/>children()</h2>
+}
+
+view Footer(children: view()) {
+  <footer class="row">
+    <button on.click={session.dismiss_refusal()}>"Close"</button>
+    children()
+  </footer>
 }
 
 view WayOut(others: List<Size>) {
@@ -50,7 +72,11 @@ view WayOut(others: List<Size>) {
   </div>
 }
 
-view BreachReport(breach: Breach, refused: Refused) {
+view Breaches(all: List<Breach>, asked: Asked) {
+  for at, breach in all key at { <BreachReport breach={breach} asked={asked}/> }
+}
+
+view BreachReport(breach: Breach, asked: Asked) {
   lock = breach.lock
 
   <div class="breach">
@@ -59,11 +85,11 @@ view BreachReport(breach: Breach, refused: Refused) {
       " is locked at {Style.percent.locked(lock.measure, lock.value)} in {lock.chest}, and would go to "
       "{rounded_as(lock.measure, breach.value)} ({change(lock.value, breach.value)})."
     </p>
-    for at, changed in breach.rolls key at { <RollReport changed={changed} refused={refused}/> }
+    for at, changed in breach.rolls key at { <RollReport changed={changed} asked={asked}/> }
   </div>
 }
 
-view RollReport(changed: ChangedRoll, refused: Refused) {
+view RollReport(changed: ChangedRoll, asked: Asked) {
   listed = changed.listed
 
   <section class="roll">
@@ -79,10 +105,8 @@ view RollReport(changed: ChangedRoll, refused: Refused) {
       </p>
     }
     <ul aria-label="Refused edits behind these rolls">
-      for position in refused.positions {
-        if session.current.edits.get(position) is some(one) and changed.blames(one) {
-          <EditLine position={position} renumbered={refused.renumbered}/>
-        }
+      for position, one in asked {
+        if changed.blames(one) { <GivenEditLine position={position} one={one}/> }
       }
     </ul>
   </section>
