@@ -12,12 +12,22 @@ pub table Screen | label: Str {
   merged         | "Export"
 }
 
+// The buttons above the table of odds. Each says what the table has, and how figures are written.
+pub table Display | label: Str | measure: Measure | style: Style {
+  percent  | "Percent"  | :chance  | :rounded
+  one_in   | "1 in N"   | :chance  | :one_in
+  fraction | "Fraction" | :chance  | :exact
+  average  | "Average"  | :average | :rounded
+}
+
 pub var screen = Screen.review
 var chosen_chest = ""
 var opened_item: Text? = none
 pub var pointed_edit: Size? = none
-pub var style = Style.percent
-pub live measure = if @style == :average { Measure.average } else { :chance }
+pub var display = Display.percent
+
+// The table's rows follow this, so that another style doesn't have them worked out again.
+pub live measure = @display.measure
 
 // These are separate from the review, so that a verdict doesn't have the chests compared again.
 live live_loot = session.current.live
@@ -63,4 +73,4 @@ pub fn go_to(next: Screen) { (@screen, @pointed_edit) = (next, none) }
 pub fn point_at_edit(position: Size?) { @pointed_edit = position }
 pub fn choose_chest(name: Str) { @chosen_chest = name }
 pub fn open_item(item: Text?) { @opened_item = item }
-pub fn choose_style(chosen: Style) { @style = chosen }
+pub fn choose_display(chosen: Display) { @display = chosen }

@@ -9,27 +9,18 @@ import ../rules/measure { Measure }
 
 const max_places = 8
 
-pub table Style | label: Str {
-  percent       | "Percent"
-  one_in        | "1 in N"
-  exact         | "Fraction"
-  average       | "Average"
-}
+pub type Style = rounded | one_in | exact
 
-pub fn Style.chance(self, chance: Fraction) -> Text {
+// Only a chance can be put as "1 in N", so in that style an average is rounded.
+pub fn Style.write(self, measure: Measure, value: Fraction) -> Text {
   claim never uses Fraction.new
 
-  match self {
-    :percent | :average => percent(chance)
-    :one_in => one_in(chance)
-    :exact => chance.text()
+  match (self, measure) {
+    (:exact, _) => value.text()
+    (:rounded, :chance) => percent(value)
+    (:one_in, :chance) => one_in(value)
+    (_, :average) => average(value)
   }
-}
-
-// What a lock holds, in words that tell an average from a chance.
-pub fn Style.locked(self, measure: Measure, value: Fraction) -> Text {
-  if measure == :chance { return @chance(value) }
-  "an average of {if self == :exact { value.text() } else { average(value) }}"
 }
 
 pub fn percent(chance: Fraction) -> Text { "{hundredths(chance.numerator, chance.denominator)}%" }
@@ -38,10 +29,6 @@ pub fn percent(chance: Fraction) -> Text { "{hundredths(chance.numerator, chance
 pub fn average(count: Fraction) -> Text {
   if count.denominator == Integer.from_int(1) { return count.text() }
   significant(count.numerator, count.denominator, 0)
-}
-
-pub fn rounded_as(measure: Measure, value: Fraction) -> Text {
-  if measure == :average { average(value) } else { percent(value) }
 }
 
 // A difference of two chances, in percentage points.

@@ -9,8 +9,8 @@ test "a chance is written in each style" {
     (99_999, 100_000, ">99.99% | 1 in <1.01 | 99999/100000"),
   )
 
-  expect [Style.percent, :one_in, :exact]
-      .map(style => style.chance(Fraction.of(top, bottom)))
+  expect [Style.rounded, :one_in, :exact]
+      .map(style => style.write(:chance, Fraction.of(top, bottom)))
       .join(" | ")
     == expected
 }

@@ -2,7 +2,7 @@
 import ../rules/comparison { Shift }
 import ../rules/diff { Diff }
 import ../rules/measure { Measure }
-import ../rules/review { Review, Verdict }
+import ../rules/review { Lock, Review, Verdict }
 import ./figures { Style, average, change, percent }
 import ./wording
 
@@ -14,10 +14,7 @@ pub fn write(current: Review) -> Text {
   text.add(section("Accepted", edit_lines(current, :accepted)))
   text.add(section("Rejected", edit_lines(current, :rejected)))
   text.add(section("Undecided, and so left out", edit_lines(current, :undecided)))
-  locks = current.locks.map(
-    lock => "{escaped(lock.item)} in {escaped(lock.chest)}: {Style.exact.locked(lock.measure, lock.value)} ({figures.rounded_as(lock.measure, lock.value)})"
-  )
-  text.add(section("Locked odds", locks))
+  text.add(section("Locked odds", current.locks.map(lock_line)))
   exported = Diff(current.live, current.merged)
   for chest in current.chests() {
     shifts = comparison.compare(exported, chest).filter(shift => shift.effect != :unchanged)
@@ -31,6 +28,11 @@ pub fn write(current: Review) -> Text {
 
 fn edit_lines(current: Review, verdict: Verdict) -> List<Text> {
   current.positions_of(verdict).map(at => escaped(wording.edit_in_table(current.edits[at])))
+}
+
+fn lock_line(lock: Lock) -> Text {
+  rounded = Style.rounded.write(lock.measure, lock.value)
+  "{escaped(lock.item)} in {escaped(lock.chest)}: {wording.locked_at(lock, :exact)} ({rounded})"
 }
 
 fn chance_lines(shifts: [Shift]) -> List<Text> {

@@ -7,7 +7,7 @@ import ../rules/review { Lock, Objection, Verdict }
 import ../rules/revision { Revision }
 import ../rules/tables { Roll, Table }
 import ./builder
-import ./figures { change, rounded_as }
+import ./figures { Style, change }
 
 // The fault follows this.
 pub const broken_merge = "The merged tables wouldn't work."
@@ -111,6 +111,17 @@ pub fn locked(item: Str, measure: Measure) -> Text {
   if measure == :average { "the average of {item}" } else { item }
 }
 
+// What a lock holds, in words that tell an average from a chance.
+pub fn locked_at(lock: Lock, style: Style) -> Text {
+  figure = style.write(lock.measure, lock.value)
+  if lock.measure == :average { "an average of {figure}" } else { figure }
+}
+
+pub table measure_title(measure: Measure) -> Str {
+  :chance  => "Chance of at least one per chest"
+  :average => "Average count per chest"
+}
+
 pub table verb(verdict: Verdict) -> Str {
   :accepted  => "Accept"
   :rejected  => "Reject"
@@ -158,7 +169,8 @@ pub fn losses(revised: Revision) -> Text? {
 // The two figures may round alike, so the change is given too.
 fn move_of(lock: Lock, merged: Loot) -> Text {
   value = lock.measure.of(merged, lock.chest, lock.item)
-  (from, to) = (rounded_as(lock.measure, lock.value), rounded_as(lock.measure, value))
+  from = Style.rounded.write(lock.measure, lock.value)
+  to = Style.rounded.write(lock.measure, value)
   "In {lock.chest}, {locked(lock.item, lock.measure)} would go from {from} to {to} ({change(lock.value, value)})."
 }
 

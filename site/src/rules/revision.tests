@@ -1,4 +1,4 @@
-import ../formats/figures
+import ../formats/figures { Style }
 import ../formats/wording
 import ./helpers { Few, Stroke, loot_of, sketch }
 import ./measure { Measure }
@@ -174,7 +174,7 @@ test "just the verdicts on a moved lock's paths give way, and only if that keeps
     expect next.locks.has(lock) == (now == lock.value and next.chests().has(lock.chest))
     if now == lock.value { continue }
     (from, to) =
-      (figures.rounded_as(lock.measure, lock.value), figures.rounded_as(lock.measure, now))
+      (Style.rounded.write(lock.measure, lock.value), Style.rounded.write(lock.measure, now))
     expect question.contains(
       "In {lock.chest}, {wording.locked(lock.item, lock.measure)} would go from {from} to {to}"
     )

@@ -39,23 +39,9 @@ pub view ItemSheet(shift: Shift) {
       </button>
     </header>
     <p><EffectBadge effect={shift.effect}/>" {shift.effect.meaning}"</p>
-    <h3>"Chance of at least one per chest"</h3>
-    <div class="versions">
-      <VersionCard label="Live" version={session.current.live} item={shift.item}/>
-      <VersionCard label="Proposed" version={session.current.proposed} item={shift.item}/>
-      <VersionCard label="Merged" version={session.current.merged} item={shift.item}>
-        <LockButton chest={looking.chest} item={shift.item} measure={:chance}/>
-      </VersionCard>
-    </div>
+    <Versions item={shift.item} measure={:chance}/>
     if not shift.causes.is_empty() { <SharesOrOffer shift={shift}/> }
-    <h3>"Average count per chest"</h3>
-    <div class="versions">
-      <AverageCard label="Live" version={session.current.live} item={shift.item}/>
-      <AverageCard label="Proposed" version={session.current.proposed} item={shift.item}/>
-      <AverageCard label="Merged" version={session.current.merged} item={shift.item}>
-        <LockButton chest={looking.chest} item={shift.item} measure={:average}/>
-      </AverageCard>
-    </div>
+    <Versions item={shift.item} measure={:average}/>
     if shift.effect == :count_changed {
       <h3>"The edits behind its average"</h3>
       <ul class="count-causes">
@@ -73,30 +59,37 @@ pub view ItemSheet(shift: Shift) {
   </dialog.Sheet>
 }
 
-view VersionCard(label: Str, version: Loot, item: Str, children: view()) {
-  live chance = version.chance_per_chest(looking.chest, item)
-  live has_always = version.has_always_lines(looking.chest)
-
-  <div class="version">
-    <div class="label">{label} children()</div>
-    <p class="headline">{figures.percent(@chance)}</p>
-    <p>{Style.one_in.chance(@chance)}</p>
-    <Exact text={@chance.text()} unit="chest"/>
-    if version.rolls(looking.chest) > 1 or @has_always {
-      per_roll = version.chance_per_roll(looking.chest, item)
-      <Exact text={per_roll.text()} unit={if @has_always { "own roll" } else { "roll" }}/>
-    }
+view Versions(item: Str, measure: Measure) {
+  <h3>{wording.measure_title(measure)}</h3>
+  <div class="versions">
+    <VersionCard label="Live" version={session.current.live} item={item} measure={measure}/>
+    <VersionCard label="Proposed" version={session.current.proposed} item={item} measure={measure}/>
+    <VersionCard label="Merged" version={session.current.merged} item={item} measure={measure}>
+      <LockButton chest={looking.chest} item={item} measure={measure}/>
+    </VersionCard>
   </div>
 }
 
-view AverageCard(label: Str, version: Loot, item: Str, children: view()) {
-  live average = Measure.average.of(version, looking.chest, item)
+view VersionCard(label: Str, version: Loot, item: Str, measure: Measure, children: view()) {
+  live value = measure.of(version, looking.chest, item)
 
-  <div class="average">
+  <div class={if measure == :chance { "version" } else { "average" }}>
     <div class="label">{label} children()</div>
-    <p class="headline">{figures.average(@average)}</p>
-    <Exact text={@average.text()} unit="chest"/>
+    <p class="headline">{Style.rounded.write(measure, @value)}</p>
+    if measure == :chance { <p>{Style.one_in.write(measure, @value)}</p> }
+    <Exact text={@value.text()} unit="chest"/>
+    if measure == :chance { <PerRoll version={version} item={item}/> }
   </div>
+}
+
+// With a single roll in all, this would only repeat the chance per chest.
+view PerRoll(version: Loot, item: Str) {
+  live has_always = version.has_always_lines(looking.chest)
+
+  if version.rolls(looking.chest) > 1 or @has_always {
+    per_roll = version.chance_per_roll(looking.chest, item)
+    <Exact text={per_roll.text()} unit={if @has_always { "own roll" } else { "roll" }}/>
+  }
 }
 
 view Exact(text: Str, unit: Str) {

@@ -28,7 +28,7 @@ pub view LockList() {
         <Icon name={icons.lock}/>
         <span>
           <strong>{lock.item}</strong>
-          " at {looking.style.locked(lock.measure, lock.value)} in {lock.chest}"
+          " at {wording.locked_at(lock, looking.display.style)} in {lock.chest}"
         </span>
         <button
           class="link"

@@ -1,8 +1,9 @@
 // Each item's chance, or its average count, in the chosen chest, in each version.
 import fields
 import extra/data_table { FilterOption, column }
-import ../formats/figures { Style }
-import ../looking
+import ../formats/figures
+import ../formats/wording
+import ../looking { Display }
 import ../rules/comparison { Effect, Shift }
 import ../rules/fraction { Fraction }
 import ../rules/loot { Loot }
@@ -93,10 +94,10 @@ pub view OddsTable() {
 
   <section class="panel">
     <div class="row">
-      <h3>"{if @is_average { "Average count" } else { "Chance of at least one" }} per chest"</h3>
+      <h3>{wording.measure_title(looking.measure)}</h3>
       <data_table.Search table={@table} label="Find an item"/>
       <data_table.Filter table={@table} field="effect"/>
-      <StylePicker/>
+      <DisplayPicker/>
     </div>
     <data_table.Table
       table={@table}
@@ -109,11 +110,11 @@ pub view OddsTable() {
   </section>
 }
 
-view StylePicker() {
+view DisplayPicker() {
   <div class="segmented" role="group" aria-label="Show chances as">
-    for style in Style.all {
-      <button aria-pressed={style == looking.style} on.click={looking.choose_style(style)}>
-        {style.label}
+    for display in Display.all {
+      <button aria-pressed={display == looking.display} on.click={looking.choose_display(display)}>
+        {display.label}
       </button>
     }
   </div>
@@ -139,11 +140,7 @@ view Cell(row: Row, field: Str) {
 // A fraction is stacked, which halves its width.
 view Figure(value: Fraction, ...span) {
   <span class="chance" class.muted={value.is_zero()} ...>
-    text = if looking.style == :average {
-      figures.average(value)
-    } else {
-      looking.style.chance(value)
-    }
+    text = looking.display.style.write(looking.measure, value)
     if text.cut('/') is (top, some(bottom)) {
       <span class="part">{top}</span>
       <span class="sr-only">"/"</span>

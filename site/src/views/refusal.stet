@@ -2,7 +2,7 @@
 import icons { Icon }
 import widgets/dialog
 import ../actions
-import ../formats/figures { Style, change, rounded_as, signed }
+import ../formats/figures { Style, change, signed }
 import ../formats/wording
 import ../rules/changed_rolls { ChangedRoll }
 import ../rules/edits { Edit }
@@ -82,8 +82,8 @@ view BreachReport(breach: Breach, asked: Asked) {
   <div class="breach">
     <p>
       <strong>{lock.item}</strong>
-      " is locked at {Style.percent.locked(lock.measure, lock.value)} in {lock.chest}, and would go to "
-      "{rounded_as(lock.measure, breach.value)} ({change(lock.value, breach.value)})."
+      " is locked at {wording.locked_at(lock, :rounded)} in {lock.chest}, and would go to "
+      "{Style.rounded.write(lock.measure, breach.value)} ({change(lock.value, breach.value)})."
     </p>
     for at, changed in breach.rolls key at { <RollReport changed={changed} asked={asked}/> }
   </div>
