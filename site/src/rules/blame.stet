@@ -196,7 +196,7 @@ fn Blame.gains(self, kind: Kind, from: Draw, to: Draw, item: Str) -> Amounts {
     found[position] = from.chance.times(Fraction.of(Int(to.count) - from.count, 1))
   } else if from.count > 0 {
     for lever in kind.levers {
-      if @before.is_average(lever.table, lever.target, item) { continue }
+      if @before.is_neutral(lever.table, lever.target, item) { continue }
       found[lever.position] = @pull(lever, item).times(Fraction.of(from.count, 1))
     }
   }

@@ -90,7 +90,7 @@ fn Causes.moves(self, version: Loot, one: Edit, item: Str, measure: Measure) -> 
   if one.change is :entry(target, from, to) {
     (from else 0) != (to else 0)
       and @reached.has(one.table)
-      and not version.is_average(one.table, target, item)
+      and not version.is_neutral(one.table, target, item)
   } else {
     @rolls.any(roll => one.recounts(roll) and @does_count_matter(version, roll, item, measure))
   }

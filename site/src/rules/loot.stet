@@ -460,8 +460,8 @@ pub fn Loot.gives(self, roll: Roll, item: Str) -> Bool {
 
 // Whether the target gives the item exactly as often as the whole table does. If so, no weight
 // for it there could change the item's chance.
-pub fn Loot.is_average(self, table: Str, target: Target, item: Str) -> Bool {
-  claim result == @gives_the_average(table, target, item)
+pub fn Loot.is_neutral(self, table: Str, target: Target, item: Str) -> Bool {
+  claim result == @gives_like_its_table(table, target, item)
 
   whole = @solved[table].odds
   match target {
@@ -470,7 +470,7 @@ pub fn Loot.is_average(self, table: Str, target: Target, item: Str) -> Bool {
   }
 }
 
-pub spec fn Loot.gives_the_average(self, table: Str, target: Target, item: Str) -> Bool {
+pub spec fn Loot.gives_like_its_table(self, table: Str, target: Target, item: Str) -> Bool {
   @held(target, item) * @tickets(:table(table)) == @held(:table(table), item) * @tickets(target)
 }
 

@@ -34,7 +34,7 @@ spec fn Causes.can_move(self, version: Loot, one: Edit, item: Str, measure: Meas
   if one.change is :entry(target, from, to) {
     (from else 0) != (to else 0)
       and @reached.has(one.table)
-      and not version.gives_the_average(one.table, target, item)
+      and not version.gives_like_its_table(one.table, target, item)
   } else {
     any roll in @rolls {
       one.covers(roll.chest, roll.aspect()) and @can_count_matter(version, roll, item, measure)
@@ -263,7 +263,7 @@ proof fn idle_swaps_keep_one_roll(
     }
 
     if roll.source() is :table(start) {
-      versions.averages_change_nothing(side.full, merged, causes.reached, start, item)
+      versions.neutral_weights_change_nothing(side.full, merged, causes.reached, start, item)
     }
   }
 }
@@ -279,7 +279,7 @@ spec fn Causes.is_entry_idle(
   weight = weight_in(merged.tables, name, target)
   side.full.tables.has(name)
     and (weight == weight_in(side.full.tables, name, target)
-      or side.full.gives_the_average(name, target, item))
+      or side.full.gives_like_its_table(name, target, item))
     and if target is :table(inner) and weight > 0 { can_roll_on(@diff, name, inner) }
 }
 

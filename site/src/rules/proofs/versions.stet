@@ -107,28 +107,28 @@ pub proof fn scaled_sums_agree<T: Exact>(
 
 // In the tables that `edited` can get to from these, it only reweighs entries that give the item as
 // often as their whole table does.
-pub spec fn only_averages_differ(base: Loot, edited: Loot, names: Set<Text>, item: Str) -> Bool {
+pub spec fn only_neutral_weights_differ(base: Loot, edited: Loot, names: Set<Text>, item: Str) -> Bool {
   every name in names {
     every target: Target {
       weight = weight_in(edited.tables, name, target)
       if edited.tables.has(name) {
         base.tables.has(name)
           and (weight == weight_in(base.tables, name, target)
-            or base.gives_the_average(name, target, item))
+            or base.gives_like_its_table(name, target, item))
           and if target is :table(inner) and weight > 0 { names.has(inner) }
       }
     }
   }
 }
 
-pub proof fn averages_change_nothing(
+pub proof fn neutral_weights_change_nothing(
   base: Loot,
   edited: Loot,
   names: Set<Text>,
   name: Text,
   item: Str,
 ) {
-  require only_averages_differ(base, edited, names, item)
+  require only_neutral_weights_differ(base, edited, names, item)
   require names.has(name) and edited.tables.has(name)
   decreases edited.height(name)
 
@@ -141,14 +141,14 @@ pub proof fn averages_change_nothing(
   } by {
     // This is why the induction ends.
     loot.inner_tables_are_lower(edited, name, inner)
-    averages_change_nothing(base, edited, names, inner, item)
+    neutral_weights_change_nothing(base, edited, names, inner, item)
   }
 
-  table_keeps_its_average(base, edited, name, item)
+  table_keeps_its_chance(base, edited, name, item)
 }
 
 // Each entry pulls as hard in one version as in the other, and in the base the pulls cancel out.
-proof fn table_keeps_its_average(base: Loot, edited: Loot, name: Text, item: Str) {
+proof fn table_keeps_its_chance(base: Loot, edited: Loot, name: Text, item: Str) {
   require base.tables.has(name) and edited.tables.has(name)
   require every target: Target { is_harmless(base, edited, name, target, item) }
 
@@ -177,7 +177,7 @@ proof fn table_keeps_its_average(base: Loot, edited: Loot, name: Text, item: Str
 
 spec fn is_harmless(base: Loot, edited: Loot, name: Text, target: Target, item: Str) -> Bool {
   weight = weight_in(edited.tables, name, target)
-  (weight == weight_in(base.tables, name, target) or base.gives_the_average(name, target, item))
+  (weight == weight_in(base.tables, name, target) or base.gives_like_its_table(name, target, item))
     and (weight == 0 or gives_alike(base, edited, target, item))
 }
 
