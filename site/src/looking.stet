@@ -14,10 +14,10 @@ pub table Screen | label: Str {
 
 // The buttons above the table of odds. Each says what the table has, and how figures are written.
 pub table Display | label: Str | measure: Measure | style: Style {
-  percent  | "Percent"  | :chance  | :rounded
-  one_in   | "1 in N"   | :chance  | :one_in
-  fraction | "Fraction" | :chance  | :exact
-  average  | "Average"  | :average | :rounded
+  percent         | "Percent"  | :chance          | :rounded
+  one_in          | "1 in N"   | :chance          | :one_in
+  fraction        | "Fraction" | :chance          | :exact
+  average         | "Average"  | :average         | :rounded
 }
 
 pub var screen = Screen.review

@@ -12,8 +12,8 @@ import ./rules/measure { Measure }
 import ./rules/review { Breach, Objection, Refusal, Review, Verdict }
 import ./sample
 
-// A verdict that didn't go through on these edits, which are listed by position, and any others with
-// which it would.
+// A verdict that didn't go through on these edits, which are listed by position, and any others
+// with which it would.
 pub data RefusedVerdict {
   edits: Map<Size, Edit>,
   verdict: Verdict,

@@ -1,6 +1,7 @@
 // Collects the tables that a format reads, and words what's wrong with them.
 import unicode
-import ../rules/loot { Fault, Loot }
+import ../rules/faults { Fault }
+import ../rules/loot { Loot }
 import ../rules/tables { Aspect, Rolls, Table, Tables, Target, Weight, max_rolls, max_weight }
 
 // Lines count from 1.

@@ -1,5 +1,6 @@
 // Two versions of the tables, and what tracing needs to know about them for every chest.
 import ./edits { Edit }
+import ./faults
 import ./loot { Loot }
 import ./tables { Tables }
 
@@ -46,7 +47,7 @@ fn filled_out(version: Loot, other: Loot) -> Loot {
     if not version.tables.has(name) { all[name] = table }
   }
 
-  Loot(all, nesting_limit: 2 * loot.max_nesting) catch _ {
+  Loot(all, nesting_limit: 2 * faults.max_nesting) catch _ {
     panic("none of this version's tables rolls on an added one, so these are valid")
   }
 }

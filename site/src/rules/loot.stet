@@ -1,73 +1,14 @@
 // Tables that have been checked, with the odds of each one.
+import ./checks
+import ./faults { Fault, is_chain, is_sound, max_nesting, nests_deeper, rolls_on }
 import ./fraction { Fraction }
 import ./measure { Measure }
 import ./odds { Choice, Odds, is_mix, mix }
 import ./tables {
-  Roll, Table, Tables, Target, always_in, count_in, kinds_in, max_rolls, rolls_in, total_in,
-  total_rolls_in, weight_in,
+  Roll, Table, Tables, Target, count_in, kinds_in, rolls_in, total_in, total_rolls_in, weight_in,
 }
 
-part proofs/loot
-
-// Paths are traced and drawn by recursion, so their length has to have a limit.
-pub const max_nesting = 50
-
-pub type Fault =
-  | no_chest
-  | no_weight(table: Text)
-  | missing_table(table: Text, missing: Text)
-  | cycle(path: List<Text>)
-  | too_deep(table: Text)
-  | stray_always(table: Text, target: Target)
-  | too_many_rolls(table: Text, total: Int)
-
-pub fn Fault.text(self) -> Text {
-  match self {
-    :no_chest => "There's no chest for players to open."
-    :no_weight(table) => "{table} has no entry with any weight."
-    :missing_table(table, missing) => "{table} rolls on {missing}, which doesn't exist."
-    :cycle(path) => "{path[0]} rolls on itself: {path.join(" → ")}."
-    :too_deep(table) => "{table} nests more than {max_nesting} tables deep."
-    :stray_always(table, _) => "Only a chest has always lines, and {table} is a table."
-    :too_many_rolls(table, total) =>
-      "The rolls and always counts of {table} come to {total}, and the most is {max_rolls}."
-  }
-}
-
-// What each fault says about the tables.
-pub spec fn Fault.is_true_of(self, tables: Tables, nesting_limit: Int) -> Bool {
-  match self {
-    :no_chest => every name, _ in tables { rolls_in(tables, name) == 0 }
-    :no_weight(table) => tables.has(table) and total_in(tables, table) == 0
-    :missing_table(table, missing) => rolls_on(tables, table, missing) and not tables.has(missing)
-    :cycle(path) => path.size >= 2 and path[0] == path[path.size - 1] and is_chain(tables, path)
-    :too_deep(table) => tables.has(table) and nests_deeper(tables, table, nesting_limit)
-    :stray_always(table, target) =>
-      rolls_in(tables, table) == 0 and always_in(tables, table, target) > 0
-    :too_many_rolls(table, total) => total == total_rolls_in(tables, table) and total > 20
-  }
-}
-
-pub spec fn is_sound(tables: Tables, nesting_limit: Int) -> Bool {
-  every fault: Fault { not fault.is_true_of(tables, nesting_limit) }
-}
-
-pub spec fn rolls_on(tables: Tables, outer: Text, inner: Text) -> Bool {
-  tables.get(outer) is some(table) and table.needs(inner)
-}
-
-spec fn is_chain(tables: Tables, path: [Text]) -> Bool {
-  every at in 1..path.size { rolls_on(tables, path[at - 1], path[at]) }
-}
-
-// Whether a chain that starts at this table can have more than `limit` tables in it.
-spec fn nests_deeper(tables: Tables, name: Text, limit: Int) -> Bool {
-  decreases max(limit, 0)
-
-  limit <= 0 or any inner: Text {
-    rolls_on(tables, name, inner) and nests_deeper(tables, inner, limit - 1)
-  }
-}
+part loot/solving, proofs/loot
 
 // `height` is the most tables in a chain of entries and always lines that starts at this one.
 type Solved { odds: Odds, height: Int, choices: ProofOnly<List<Choice>> }
@@ -175,194 +116,6 @@ pub proof fn no_table_rolls_on_itself(loot: Loot, path: [Text]) {
   claim path[0] != path[path.size - 1]
 
   paths_descend(loot, path, path.size - 1)
-}
-
-// Works from the innermost tables outward. Any that are never ready are waiting on a cycle.
-pub fn Loot.new(tables: Tables, nesting_limit: Int = max_nesting) -> Loot fails Fault {
-  claim if succeeds { identical(result.tables, tables) }
-
-  // Tables are let in exactly when they're sound, and the fault that's reported is a real one.
-  claim succeeds == is_sound(tables, nesting_limit)
-  claim if fails fault { fault.is_true_of(tables, nesting_limit) }
-  claim terminates
-
-  check_entries(tables)
-  check_always_lines(tables)
-  var solved = Map<Text, Solved>()
-  loop {
-    invariant are_solutions(solved, tables) and are_heights(solved, tables, nesting_limit)
-    decreases tables.keys().count(name => not solved.has(name))
-
-    before = solved.size
-    spec unsolved = tables.keys().count(name => not solved.has(name))
-    for name, table in tables {
-      invariant are_solutions(solved, tables) and are_heights(solved, tables, nesting_limit)
-      invariant solved.size >= before
-      invariant tables.keys().count(other => not solved.has(other)) + solved.size
-        <= unsolved + before
-      invariant if solved.size == before {
-        every done, other in tables {
-          _rest.has(done) or solved.has(done) or is_waiting(other, solved)
-        }
-      }
-
-      if solved.has(name) { continue }
-      own = solve(table, solved) else continue
-      prove nests_deeper(tables, name, own.height - 1)
-      if own.height > nesting_limit { fail Fault.too_deep(name) }
-      solved[name] = own
-    }
-
-    if solved.size == before { break }
-  }
-
-  if not tables.all((name, _) => solved.has(name)) { fail Fault.cycle(find_cycle(tables, solved)) }
-  if tables.all((_, table) => table.rolls is none) { fail Fault.no_chest }
-  checked = Loot { tables, solved }
-  proof solved_is_sound(checked, nesting_limit)
-  checked
-}
-
-spec fn are_solutions(solved: Map<Text, Solved>, tables: Tables) -> Bool {
-  every name, own in solved {
-    tables.get(name) is some(table) and is_solution(own, table, solved)
-  }
-}
-
-spec fn are_heights(solved: Map<Text, Solved>, tables: Tables, limit: Int) -> Bool {
-  every name, own in solved {
-    own.height <= limit and nests_deeper(tables, name, own.height - 1)
-  }
-}
-
-spec fn is_waiting(table: Table, solved: Map<Text, Solved>) -> Bool {
-  any inner: Text { table.needs(inner) and not solved.has(inner) }
-}
-
-spec fn has_every_inner(tables: Tables) -> Bool {
-  every _, table in tables {
-    every inner: Text {
-      if table.needs(inner) { tables.has(inner) }
-    }
-  }
-}
-
-fn check_entries(tables: Tables) fails Fault {
-  claim if fails fault {
-    fault is not :too_deep(_) and fault.is_true_of(tables, max_nesting)
-  }
-
-  claim if succeeds {
-    has_every_inner(tables) and every name, _ in tables { total_in(tables, name) > 0 }
-  }
-
-  for name, table in tables {
-    if table.total_weight() == 0 { fail Fault.no_weight(name) }
-    for inner in table.needed_tables() {
-      if not tables.has(inner) { fail Fault.missing_table(name, inner) }
-    }
-  }
-}
-
-fn check_always_lines(tables: Tables) fails Fault {
-  claim if fails fault {
-    fault is not :too_deep(_) and fault.is_true_of(tables, max_nesting)
-  }
-
-  claim if succeeds {
-    every name, table in tables {
-      (table.rolls is not none or table.always.is_empty()) and total_rolls_in(tables, name) <= 20
-    }
-  }
-
-  for name, table in tables {
-    if table.rolls is none and not table.always.is_empty() {
-      fail Fault.stray_always(name, table.always.key_at(0))
-    }
-
-    if table.total_rolls() > max_rolls { fail Fault.too_many_rolls(name, table.total_rolls()) }
-  }
-}
-
-// Returns none if the table rolls on one that isn't solved yet.
-fn solve(table: Table, solved: Map<Text, Solved>) -> Solved? {
-  proved require table.entries.values().sum(weight => Int(weight)) > 0
-  claim (result is none) == is_waiting(table, solved)
-  claim if result is some(own) {
-    is_solution(own, table, solved) and is_one_above(own.height, table, solved)
-  }
-
-  var choices = List<Choice>(), height = try height_by_always_lines(table, solved)
-  for at in 0..table.entries.size {
-    invariant height >= 1 and is_one_above(height, table, solved)
-
-    odds = match table.entries.key_at(at) {
-      :item(item) => Odds.certain(item)
-      :table(name) => {
-        inner = try solved.get(name)
-        height = max(height, inner.height + 1)
-        inner.odds
-      }
-    }
-
-    choices.push(Choice { weight: table.entries.value_at(at), odds })
-  }
-
-  Solved { odds: mix(choices), height, choices: proof_only(choices) }
-}
-
-fn height_by_always_lines(table: Table, solved: Map<Text, Solved>) -> Int? {
-  claim if result is some(height) {
-    height >= 1 and is_one_above(height, table, solved) and every name: Text {
-      if table.always.has(:table(name)) {
-        solved.get(name) is some(inner) and inner.height < height
-      }
-    }
-  } else {
-    is_waiting(table, solved)
-  }
-
-  var height = 1
-  for target, _ in table.always {
-    invariant every name: Text {
-      if table.always.has(:table(name)) and not _rest.has(:table(name)) {
-        solved.get(name) is some(inner) and inner.height < height
-      }
-    }
-
-    if target is :table(name) { height = max(height, (try solved.get(name)).height + 1) }
-  }
-
-  height
-}
-
-spec fn is_one_above(height: Int, table: Table, solved: Map<Text, Solved>) -> Bool {
-  height == 1 or any name, inner in solved { table.needs(name) and height == inner.height + 1 }
-}
-
-// Each unsolved table rolls on an unsolved one, so following them has to come round again.
-fn find_cycle(tables: Tables, solved: Map<Text, Solved>) -> List<Text> {
-  proved require has_every_inner(tables) and any name, _ in tables { not solved.has(name) }
-  proved require every name, table in tables { solved.has(name) or is_waiting(table, solved) }
-  claim result.size >= 2 and result[0] == result[result.size - 1] and is_chain(tables, result)
-  claim never panics
-
-  var path = List<Text>(), candidates = tables.keys()
-  loop {
-    invariant is_chain(tables, path)
-    invariant every next in candidates { tables.has(next) }
-    invariant any next in candidates { not solved.has(next) }
-    decreases tables.keys().count(other => not path.has(other))
-    invariant if path.last() is some(last) {
-      every next in candidates { rolls_on(tables, last, next) }
-    }
-
-    name = candidates.first_where(it => not solved.has(it)) else panic("this table could be solved")
-    start = path.find(name)
-    path.push(name)
-    if start is some(at) { return path[at..] }
-    candidates = tables[name].needed_tables()
-  }
 }
 
 pub fn Loot.chests(self) -> List<Text> { @tables.keys().filter(name => @rolls(name) > 0) }

@@ -2,8 +2,9 @@
 import json { Json }
 import ./changed_rolls { ChangedRoll }
 import ./edits { Edit }
+import ./faults { Fault }
 import ./fraction { Fraction }
-import ./loot { Fault, Loot }
+import ./loot { Loot }
 import ./measure { Measure }
 import ./tables { Aspect, Tables, setting_in, settings_are_everything }
 
@@ -170,8 +171,8 @@ pub fn Review.decide(edit self, positions: [Size], verdict: Verdict) fails Refus
 
   // Its tables are only called invalid if they're unsound, and then the fault is a real one.
   claim if (old self).tables_with((old self).verdicts_after(positions, verdict)) returns wanted {
-    (fails :invalid(_)) == (not loot.is_sound(wanted, loot.max_nesting))
-      and if fails :invalid(fault) { fault.is_true_of(wanted, loot.max_nesting) }
+    (fails :invalid(_)) == (not faults.is_sound(wanted, faults.max_nesting))
+      and if fails :invalid(fault) { fault.is_true_of(wanted, faults.max_nesting) }
   }
 
   // A decision goes through if it leaves valid tables that keep every lock.
@@ -243,8 +244,8 @@ pub fn Review.renumber(edit self, position: Size, number: Int) fails Objection {
 
   claim if asked is some(one) and not (fails :live_number) {
     if edits.applied(old @proposed.tables, [one]) returns wanted {
-      (fails :invalid_proposal(_)) == (not loot.is_sound(wanted, loot.max_nesting))
-        and if fails :invalid_proposal(fault) { fault.is_true_of(wanted, loot.max_nesting) }
+      (fails :invalid_proposal(_)) == (not faults.is_sound(wanted, faults.max_nesting))
+        and if fails :invalid_proposal(fault) { fault.is_true_of(wanted, faults.max_nesting) }
     }
   }
 
@@ -253,8 +254,8 @@ pub fn Review.renumber(edit self, position: Size, number: Int) fails Objection {
       and @verdicts[position] == :accepted
       and (succeeds or fails :refused(_)) {
     if edits.applied(old @merged.tables, [one]) returns tables {
-      (fails :refused(:invalid(_))) == (not loot.is_sound(tables, loot.max_nesting))
-        and (if fails :refused(:invalid(fault)) { fault.is_true_of(tables, loot.max_nesting) })
+      (fails :refused(:invalid(_))) == (not faults.is_sound(tables, faults.max_nesting))
+        and (if fails :refused(:invalid(fault)) { fault.is_true_of(tables, faults.max_nesting) })
         and if Loot(tables) returns wanted {
           succeeds == (every lock in @locks { lock.is_kept_in(wanted) })
             and if fails :refused(:locked(broken)) { are_breaches(broken, @locks, @merged, wanted) }

@@ -107,7 +107,12 @@ pub proof fn scaled_sums_agree<T: Exact>(
 
 // In the tables that `edited` can get to from these, it only reweighs entries that give the item as
 // often as their whole table does.
-pub spec fn only_neutral_weights_differ(base: Loot, edited: Loot, names: Set<Text>, item: Str) -> Bool {
+pub spec fn only_neutral_weights_differ(
+  base: Loot,
+  edited: Loot,
+  names: Set<Text>,
+  item: Str,
+) -> Bool {
   every name in names {
     every target: Target {
       weight = weight_in(edited.tables, name, target)
