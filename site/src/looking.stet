@@ -4,6 +4,7 @@ import ./rules/comparison
 import ./rules/diff { Diff }
 import ./rules/loot { Loot }
 import ./rules/measure { Measure }
+import ./rules/reach
 import ./session
 
 pub table Screen | label: Str {
@@ -61,7 +62,7 @@ task close_missing_item {
 fn inner_chests(versions: [Loot], outer: Str) -> Map<Text, Bool> {
   var found = Map<Text, Bool>()
   for version in versions {
-    for name in version.chests_rolled_once(outer) {
+    for name in reach.chests_rolled_once(version, outer) {
       found[name] = version.has_always_lines(name) or (found.get(name) else false)
     }
   }

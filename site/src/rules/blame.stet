@@ -17,6 +17,7 @@ import ./diff { Diff }
 import ./fraction { Fraction }
 import ./integers { least_common_multiple, seconds_to_reduce }
 import ./loot { Loot }
+import ./reach
 import ./tables { Roll, Target }
 
 // `position` is the edit's place in the list of edits.
@@ -56,11 +57,11 @@ pub fn Blame.new(diff: Diff, chest: Str) -> Blame {
 
 fn Kind.new(diff: Diff, roll: Roll) -> Kind {
   after = diff.after
-  reach = after.reach(roll)
+  chances = reach.chances(after, roll)
   var levers = List<Lever>(), recount: Size? = none
   for position, one in diff.edits {
     if one.change is :entry(target, from, to) {
-      reached = reach.get(one.table) else continue
+      reached = chances.get(one.table) else continue
       growth = Fraction.of(Int(to else 0) - (from else 0), after.tables[one.table].total_weight())
       if growth.is_zero() { continue }
       levers.push(Lever { position, table: one.table, target, strength: reached.times(growth) })

@@ -5,6 +5,7 @@ import ./fraction { Fraction }
 import ./loot { Loot }
 import ./paths { RollPaths }
 import ./proofs/versions { roll_alike }
+import ./reach
 import ./tables { Roll, count_in }
 
 pub data ChangedRoll {
@@ -111,7 +112,7 @@ fn without_others(
   all: [Roll],
 ) -> List<Text> {
   if all.size == 1 or tables.is_empty() { return tables }
-  own = before.reached_by([roll]) + after.reached_by([roll])
-  reached = before.reached_by(all) + after.reached_by(all)
+  own = reach.tables_crossed(before, [roll]) + reach.tables_crossed(after, [roll])
+  reached = reach.tables_crossed(before, all) + reach.tables_crossed(after, all)
   tables.filter(table => own.has(table) or not reached.has(table))
 }

@@ -5,6 +5,7 @@ import ./edits { Edit }
 import ./fraction { Fraction }
 import ./loot { Loot }
 import ./measure { Measure }
+import ./reach
 import ./tables { Roll, Target, Weight, always_in, entry_in, weight_in }
 
 part proofs/comparison
@@ -121,7 +122,7 @@ pub fn compare(diff: Diff, chest: Str) -> List<Shift> {
   after = diff.after
   named = Causes(diff, chest)
   rolls = loot.kinds_in_either(before, after, chest)
-  reached = Set.of(before.reached_by(rolls) + after.reached_by(rolls))
+  reached = Set.of(reach.tables_crossed(before, rolls) + reach.tables_crossed(after, rolls))
   nearby = diff.edits.filter(one => reached.has(one.table))
   listed_items(before, after, chest).map(item => {
     (was, now) = (before.chance_per_chest(chest, item), after.chance_per_chest(chest, item))

@@ -105,7 +105,7 @@ fn weight_moves(compared: Diff, item: Str, direction: Int) -> Bool {
     version => version.tables["T0"].always.get(:item(item)) else 0
   ) else panic("there are two")
   reached = [compared.before, compared.after].flat_map(
-    version => version.kinds_of_roll("T0").flat_map(roll => version.reach(roll).keys())
+    version => version.kinds_of_roll("T0").flat_map(roll => reach.chances(version, roll).keys())
   )
   (new_count - old_count) * direction > 0 or reached.any(name => {
     was = compared.before.tables.get(name)?.weight_of(:item(item)) else 0

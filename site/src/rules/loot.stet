@@ -163,6 +163,9 @@ pub fn Loot.chance_made(self, roll: Roll) -> Fraction {
   if @count(roll) > 0 { fraction.one } else { fraction.zero }
 }
 
+// What one roll on the table gives. The table has to exist.
+pub fn Loot.odds_of(self, table: Str) -> read Odds { @solved[table].odds }
+
 // How long the table's exact chances can be.
 pub fn Loot.bits_in(self, table: Str) -> Int { @solved.get(table)?.odds.bits() else 0 }
 
@@ -227,51 +230,9 @@ pub spec fn Loot.gives_like_its_table(self, table: Str, target: Target, item: St
   @held(target, item) * @tickets(:table(table)) == @held(:table(table), item) * @tickets(target)
 }
 
-// The tables that one such roll can pass through, each with the chance that it does.
-pub fn Loot.reach(self, roll: Roll) -> Map<Text, Fraction> {
-  var reach = Map<Text, Fraction>()
-  if @count(roll) > 0 and roll.source() is :table(name) { reach[name] = fraction.one }
-  for name in @tables.keys().sorted_by(it => -@solved[it].height) {
-    reached = copy reach.get(name) else continue
-    total = @tables[name].total_weight()
-    for target, weight in @tables[name].entries {
-      if target is :table(inner) and weight > 0 {
-        reach[inner] =
-          reached.times(Fraction.of(weight, total)).plus(reach.get(inner) else fraction.zero)
-      }
-    }
-  }
-
-  reach
-}
-
-// The tables that any of the rolls can pass through. This is far quicker than finding the chances.
-pub fn Loot.reached_by(self, rolls: [Roll]) -> List<Text> {
-  var reached = Set<Text>()
-  for roll in rolls {
-    if @count(roll) > 0 and roll.source() is :table(name) { reached.add(name) }
-  }
-
-  for name in @tables.keys().sorted_by(it => -@solved[it].height) {
-    if not reached.has(name) { continue }
-    for target, weight in @tables[name].entries {
-      if target is :table(inner) and weight > 0 { reached.add(inner) }
-    }
-  }
-
-  reached.keys()
-}
-
-// The tables on the paths that a player can take from the chest to the item.
-pub fn Loot.tables_toward(self, chest: Str, item: Str) -> List<Text> {
-  @reached_by(@kinds_of_roll(chest)).filter(name => @solved[name].odds.gives(item))
-}
-
-// The other chests that this one's rolls can reach, and that give more than one roll when they're
-// opened by themselves.
-pub fn Loot.chests_rolled_once(self, chest: Str) -> List<Text> {
-  @reached_by(@kinds_of_roll(chest))
-    .filter(name => name != chest and @tables[name].total_rolls() > 1)
-}
-
 pub fn Loot.has_always_lines(self, chest: Str) -> Bool { @kinds_of_roll(chest).size > 1 }
+
+// The names of the tables, with each before all of those that it rolls on.
+pub fn Loot.outermost_first(self) -> List<Text> {
+  @tables.keys().sorted_by(name => -@solved[name].height)
+}

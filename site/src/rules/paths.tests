@@ -1,4 +1,5 @@
 import ./helpers { Stroke, loot_of, route, sketch, sketched_items, table_of, tables_of }
+import ./reach
 
 const box = Roll { chest: "Box" }
 
@@ -108,7 +109,7 @@ test "each entry that moves the item gets a path, however many the others have" 
   found = responsible(before, after, box, "Egg")
   var changed_paths = 0
   for at, pool in pools {
-    has_moved = before.reach(box).get("P{at}") != after.reach(box).get("P{at}")
+    has_moved = reach.chances(before, box).get("P{at}") != reach.chances(after, box).get("P{at}")
     expect found.any(path => path.steps[1].table == "P{at}") == has_moved
     if has_moved { changed_paths += pool.paths }
   }

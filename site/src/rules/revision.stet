@@ -1,6 +1,7 @@
 // Carries a review's decisions over to tables that have been pasted again.
 import ./edits { Edit }
 import ./loot { Loot }
+import ./reach
 import ./review { Lock, Review, Verdict }
 
 pub data Revision { review: Review, lost_verdicts: Int, lost_locks: List<Lock> }
@@ -63,8 +64,8 @@ fn sparing(locks: [Lock], next: Review) -> Review? {
   crossed = Set.of(
     moved.flat_map(
       lock => [lock.chest]
-        + next.live.tables_toward(lock.chest, lock.item)
-        + next.proposed.tables_toward(lock.chest, lock.item)
+        + reach.tables_toward(next.live, lock.chest, lock.item)
+        + reach.tables_toward(next.proposed, lock.chest, lock.item)
     )
   )
   var spared = copy next
