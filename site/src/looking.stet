@@ -43,6 +43,9 @@ pub live shifts_by_chest = Map.of(@chests, name => (name, comparison.compare(@co
 pub live shifts = @shifts_by_chest[@chest]
 pub live rolls = loot.kinds_in_either(@live_loot, @proposed_loot, @chest)
 
+pub live has_always_lines =
+  @live_loot.has_always_lines(@chest) or @proposed_loot.has_always_lines(@chest)
+
 // Each inner chest to point out, and whether that's for its always lines.
 pub live chests_rolled_once =
   inner_chests([@live_loot, @proposed_loot, session.current.merged], @chest)

@@ -1,4 +1,5 @@
-// Tables that have been checked, with the odds of each one.
+// Tables that have been checked, and the chance that a roll on one gives an item. loot/solving.stet
+// works those chances out, and loot/rolls.stet counts a chest's rolls.
 import ./checks
 import ./faults { Fault, is_chain, is_sound, max_nesting, nests_deeper, rolls_on }
 import ./fraction { Fraction }
@@ -8,7 +9,7 @@ import ./tables {
   Roll, Table, Tables, Target, count_in, kinds_in, rolls_in, total_in, total_rolls_in, weight_in,
 }
 
-part loot/solving, proofs/loot
+part loot/rolls, loot/solving, proofs/loot
 
 // `height` is the most tables in a chain of entries and always lines that starts at this one.
 type Solved { odds: Odds, height: Int, choices: ProofOnly<List<Choice>> }
@@ -118,51 +119,6 @@ pub proof fn no_table_rolls_on_itself(loot: Loot, path: [Text]) {
   paths_descend(loot, path, path.size - 1)
 }
 
-pub fn Loot.chests(self) -> List<Text> { @tables.keys().filter(name => @rolls(name) > 0) }
-
-// A chest that isn't in these tables is never opened, so it has no rolls.
-pub fn Loot.rolls(self, chest: Str) -> Size {
-  claim result == rolls_in(@tables, chest)
-
-  @tables.get(chest)?.rolls else 0
-}
-
-// How many of these rolls a player gets.
-pub fn Loot.count(self, roll: Roll) -> Size {
-  claim result == count_in(@tables, roll)
-
-  target = roll.always else return @rolls(roll.chest)
-  @tables.get(roll.chest)?.always.get(target) else 0
-}
-
-// The chest's own rolls, even if it has none here, and then its always lines.
-pub fn Loot.kinds_of_roll(self, chest: Str) -> List<Roll> {
-  claim result == kinds_in(@tables, chest)
-  claim every roll in result { roll.chest == chest }
-  claim every roll: Roll {
-    if roll.chest == chest and count_in(@tables, roll) > 0 { result.has(roll) }
-  }
-
-  targets = @tables.get(chest)?.always.keys() else []
-  [Roll { chest }] + targets.map(target => Roll { chest, always: target })
-}
-
-pub fn kinds_in_either(a: Loot, b: Loot, chest: Str) -> List<Roll> {
-  claim every roll in result { roll.chest == chest }
-  claim every roll: Roll {
-    if roll.chest == chest and count_in(a.tables, roll) + count_in(b.tables, roll) > 0 {
-      result.has(roll)
-    }
-  }
-
-  Set.of(a.kinds_of_roll(chest) + b.kinds_of_roll(chest)).keys()
-}
-
-// Where every path's chance starts: at one, or at zero if there's no such roll to make.
-pub fn Loot.chance_made(self, roll: Roll) -> Fraction {
-  if @count(roll) > 0 { fraction.one } else { fraction.zero }
-}
-
 // What one roll on the table gives. The table has to exist.
 pub fn Loot.odds_of(self, table: Str) -> read Odds { @solved[table].odds }
 
@@ -229,8 +185,6 @@ pub fn Loot.is_neutral(self, table: Str, target: Target, item: Str) -> Bool {
 pub spec fn Loot.gives_like_its_table(self, table: Str, target: Target, item: Str) -> Bool {
   @held(target, item) * @tickets(:table(table)) == @held(:table(table), item) * @tickets(target)
 }
-
-pub fn Loot.has_always_lines(self, chest: Str) -> Bool { @kinds_of_roll(chest).size > 1 }
 
 // The names of the tables, with each before all of those that it rolls on.
 pub fn Loot.outermost_first(self) -> List<Text> {

@@ -24,7 +24,7 @@ pub view ChestSummary() {
       <h2>{wording.headline(looking.shifts)}</h2>
       <p>
         "{looking.chest} {wording.rolls(session.current.live.rolls(looking.chest), session.current.proposed.rolls(looking.chest))}."
-        if looking.rolls.size > 1 { " Each always line is another kind of roll." }
+        if looking.has_always_lines { " Each always line is another kind of roll." }
         " Below is a single roll, where each entry is as wide as its chance."
       </p>
     </hgroup>

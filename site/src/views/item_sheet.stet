@@ -130,7 +130,7 @@ view Shares(shift: Shift, traced: Blame) {
   live largest = @amounts.map(amount => amount.to_float().abs()).max() else 0.0
 
   is_count_changed = shift.effect == :count_changed
-  is_guaranteed = looking.rolls.size > 1 and [shift.before, shift.after].has(fraction.one)
+  is_guaranteed = looking.has_always_lines and [shift.before, shift.after].has(fraction.one)
 
   if is_count_changed and @shares.is_empty() { return }
   <h3>"Each edit's share of the shift"</h3>

@@ -31,7 +31,7 @@ pub view RollDiagram() {
   fn point_at_previous() { @pointed = ((@pointed else 0) + @all.size - 1) % @all.size }
 
   <figure on.pointerleave={@pointed = none}>
-    if looking.rolls.size > 1 {
+    if looking.has_always_lines {
       <div class="kinds" role="group" aria-label="Kind of roll">
         for at, kind in looking.rolls key at {
           count = wording.count_change(session.current.live.count(kind), @lower.count(kind))
