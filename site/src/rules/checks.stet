@@ -1,7 +1,7 @@
 // The checks that take one table at a time. A loop, or nesting that's too deep, only shows as the
 // tables are solved.
 import ./faults { Fault, max_nesting }
-import ./tables { Tables, max_rolls, total_in, total_rolls_in }
+import ./tables { Tables, max_rolls, promised_max_rolls, total_in, total_rolls_in }
 
 pub spec fn has_every_inner(tables: Tables) -> Bool {
   every _, table in tables {
@@ -35,7 +35,8 @@ pub fn check_always_lines(tables: Tables) fails Fault {
 
   claim if succeeds {
     every name, table in tables {
-      (table.rolls is not none or table.always.is_empty()) and total_rolls_in(tables, name) <= 20
+      (table.rolls is not none or table.always.is_empty())
+        and total_rolls_in(tables, name) <= promised_max_rolls
     }
   }
 

@@ -1,5 +1,7 @@
 // The differences between two versions, as edits that can be made one at a time.
-import ./tables { Aspect, Roll, Rolls, Table, Tables, Target, Weight, setting_in }
+import ./tables {
+  Aspect, Roll, Rolls, Table, Tables, Target, Weight, promised_max_rolls, setting_in,
+}
 
 // A weight or a count of none means that there's no such line, and rolls of none that it isn't a
 // chest.
@@ -266,7 +268,7 @@ pub fn Edit.live_number(self) -> Int? {
 pub fn Edit.with_number(self, number: Int) -> Edit? {
   claim (result is not none) == match @change {
     :entry(_, _, some(_)) => 0 <= number <= 4_000_000_000
-    :always(_, _, some(_)) => 1 <= number <= 20
+    :always(_, _, some(_)) => 1 <= number <= promised_max_rolls
     else => false
   }
 

@@ -1,5 +1,7 @@
 // What can be wrong with a set of tables. checks.stet and loot/solving.stet look for these faults.
-import ./tables { Tables, Target, always_in, max_rolls, rolls_in, total_in, total_rolls_in }
+import ./tables {
+  Tables, Target, always_in, max_rolls, promised_max_rolls, rolls_in, total_in, total_rolls_in,
+}
 
 // Paths are traced and drawn by recursion, so their length has to have a limit.
 pub const max_nesting = 50
@@ -36,7 +38,8 @@ pub spec fn Fault.is_true_of(self, tables: Tables, nesting_limit: Int) -> Bool {
     :too_deep(table) => tables.has(table) and nests_deeper(tables, table, nesting_limit)
     :stray_always(table, target) =>
       rolls_in(tables, table) == 0 and always_in(tables, table, target) > 0
-    :too_many_rolls(table, total) => total == total_rolls_in(tables, table) and total > 20
+    :too_many_rolls(table, total) =>
+      total == total_rolls_in(tables, table) and total > promised_max_rolls
   }
 }
 

@@ -6,7 +6,8 @@ import ./fraction { Fraction }
 import ./measure { Measure }
 import ./odds { Choice, Odds, is_mix, mix }
 import ./tables {
-  Roll, Table, Tables, Target, count_in, kinds_in, rolls_in, total_in, total_rolls_in, weight_in,
+  Roll, Table, Tables, Target, count_in, kinds_in, promised_max_rolls, rolls_in, total_in,
+  total_rolls_in, weight_in,
 }
 
 part loot/rolls, loot/solving, proofs/loot

@@ -48,7 +48,8 @@ pub type Review {
   claim @verdicts.size == @edits.size
   // The merged tables are the live ones with just the accepted edits made.
   claim is_merge(@merged.tables, @live.tables, @proposed.tables, @edits, @verdicts)
-  // Every locked chance and average is exactly what it was when it was locked.
+  // Players never find that a locked item has become more or less likely, or plentiful: each locked
+  // chance and average is exactly what it was when it was locked, and only `unlock` removes one.
   claim every lock in @locks { lock.holds_in(@merged) and lock.is_kept_in(@merged) }
   claim every method except [unlock] {
     every lock in old @locks { @locks.has(lock) }
@@ -155,18 +156,11 @@ pub fn Review.new(live: Loot, proposed: Loot) -> Review {
 // Gives one verdict to the edits at these positions, either to all of them or to none.
 pub fn Review.decide(edit self, positions: [Size], verdict: Verdict) fails Refusal {
   claim if fails { identical(self, old self) }
-  claim @locks == old @locks and identical(@edits, old @edits)
-  claim identical(@live, old @live) and identical(@proposed, old @proposed)
+  claim @locks == old @locks
   claim if succeeds {
     every at, was in old @verdicts {
       @verdicts[at] == if positions.has(at) { verdict } else { was }
     }
-  }
-
-  // Players never find that a locked item has become more or less likely, or plentiful.
-  claim every lock in old @locks {
-    lock.measure.of(@merged, lock.chest, lock.item)
-      == lock.measure.of(old @merged, lock.chest, lock.item)
   }
 
   // Its tables are only called invalid if they're unsound, and then the fault is a real one.
@@ -317,9 +311,11 @@ fn breaches(locks: [Lock], before: Loot, after: Loot, edited: [Text]) -> List<Br
   proved require every lock in locks { lock.is_kept_in(before) }
 
   // A lock only gets in the way of a decision that would really change its odds.
-  claim result.is_empty() == every lock in locks { lock.holds_in(after) }
-  claim result.is_empty() == every lock in locks { lock.is_kept_in(after) }
   claim are_breaches(result, locks, before, after)
+
+  // That isn't enough for the claims that call `holds_in` or `Measure.of`. Those are code, which
+  // could panic, and only this tells the prover that they return for the tables in `after`.
+  claim result.is_empty() == every lock in locks { lock.holds_in(after) }
 
   var found = List<Breach>()
   for lock in locks {
@@ -347,7 +343,6 @@ pub fn Review.is_locked(self, chest: Str, item: Str, measure: Measure) -> Bool {
 // zero.
 pub fn Review.lock(edit self, chest: Str, item: Str, measure: Measure = :chance) {
   claim @is_locked(chest, item, measure) and identical(@merged, old @merged)
-  claim every lock in old @locks { @locks.has(lock) }
   claim every lock in @locks {
     (old @locks).has(lock)
       or (lock.chest == chest and lock.item == item and lock.measure == measure)

@@ -67,6 +67,9 @@ pub fn Table.needed_tables(self) -> List<Text> {
 
 // Claims read the tables through the functions below, which the code doesn't share.
 
+// The limit as README.md gives it. If claims used max_rolls, a slip in that would change them too.
+pub const promised_max_rolls = 20
+
 pub spec fn Table.needs(self, name: Text) -> Bool {
   @entries.has(:table(name)) or @always.has(:table(name))
 }

@@ -87,7 +87,7 @@ proof fn height_is_enough(loot: Loot, name: Text, limit: Int) {
 proof fn solved_is_sound(loot: Loot, limit: Int) {
   require every _, own in loot.solved { own.height <= limit }
   require any _, table in loot.tables { table.rolls is not none }
-  require every name, _ in loot.tables { total_rolls_in(loot.tables, name) <= 20 }
+  require every name, _ in loot.tables { total_rolls_in(loot.tables, name) <= promised_max_rolls }
 
   claim is_sound(loot.tables, limit)
 
