@@ -12,13 +12,13 @@
 // Times the number of rolls, that's what the edit adds to the item's average count. A recount adds
 // the change in count times the chance per roll. The chance per chest then moves in the stages
 // below, and each stage's shift is split in proportion to what its edits add to the average.
-import big { Integer }
 import ./diff { Diff }
 import ./fraction { Fraction }
-import ./integers { least_common_multiple, seconds_to_reduce }
+import ./integers { seconds_to_reduce }
 import ./loot { Loot }
 import ./reach
 import ./tables { Roll, Target }
+import ./terms { Amounts, Term }
 
 // `position` is the edit's place in the list of edits.
 pub data Share { position: Size, amount: Fraction }
@@ -36,12 +36,6 @@ type Kind { source: Target, before: Size, after: Size, recount: Size?, levers: L
 
 // So many rolls, each with this chance of the item.
 type Draw { count: Size, chance: Fraction }
-
-// An amount for each edit, by its position.
-type Amounts = Map<Size, Fraction>
-
-// Some edits' shares from one stage: what each adds to the average, times a rate.
-type Term { gains: Amounts, rate: Fraction }
 
 pub type Blame {
   // This also has the tables that the edits add, so that an entry for one has chances to give.
@@ -88,7 +82,9 @@ pub fn Blame.shares(self, item: Str) -> List<Share> {
 
   goals =
     @kinds.map(kind => Draw { count: kind.after, chance: @after.chance_through(kind.source, item) })
-  var terms = List<Term>()
+
+  // Each term has what some edits add to the average in one stage, and that stage's rate.
+  var found = List<Term>()
   for stage in Stage.all {
     var next = copy draws, gains = Amounts()
     for at, kind in @kinds {
@@ -97,15 +93,18 @@ pub fn Blame.shares(self, item: Str) -> List<Share> {
       if stage != :steady {
         add(edit gains, own)
       } else if not own.is_empty() {
-        terms.push(Term { gains: own, rate: slope(draws, at) })
+        found.push(Term { gains: own, rate: slope(draws, at) })
       }
     }
 
-    if not gains.is_empty() { terms.push(Term { gains, rate: rate(draws, next) }) }
+    if not gains.is_empty() { found.push(Term { gains, rate: rate(draws, next) }) }
     draws = next
   }
 
-  summed(terms).filter(share => not share.amount.is_zero()).sorted_by(share => share.position)
+  terms.total(found)
+    .map((position, amount) => Share { position, amount })
+    .filter(share => not share.amount.is_zero())
+    .sorted_by(share => share.position)
 }
 
 // A guess at how long it takes to find the item's shares and write them out, given the edits that
@@ -134,39 +133,6 @@ fn Blame.bits_in_share(self, item: Str) -> Int {
   }
 
   bits
-}
-
-// The edits that are in just the same terms are worked out together.
-fn summed(terms: [Term]) -> List<Share> {
-  var groups = Map<List<Int>, List<Size>>()
-  for position in Set.of(terms.flat_map(term => term.gains.keys())) {
-    places = List.filled_by(terms.size, at => Int(at)).filter(at => terms[at].gains.has(position))
-    groups.get_or_insert(places, []).push(position)
-  }
-
-  var found = List<Share>()
-  for places, positions in groups {
-    for at, amount in sums(places.map(place => terms[place]), positions) {
-      found.push(Share { position: positions[at], amount })
-    }
-  }
-
-  found
-}
-
-// A rate is far longer than a gain, and reducing a sum of two long fractions can take a second. So
-// the rates are made whole, and their common denominator is divided out of all the sums at once.
-fn sums(terms: [Term], positions: [Size]) -> List<Fraction> {
-  if terms is [only] { return positions.map(at => only.gains[at].times(only.rate)) }
-  var bottom = Integer.from_int(1)
-  for term in terms {
-    bottom = least_common_multiple(bottom, term.rate.denominator)
-  }
-
-  scale = Fraction(bottom, Integer.from_int(1))
-  whole = terms.map(term => Term { ..term, rate: term.rate.times(scale) })
-  tops = positions.map(at => fraction.sum(whole.map(term => term.gains[at].times(term.rate))))
-  fraction.each_over(tops, bottom)
 }
 
 // Where the stage leaves a kind of roll, or none if it isn't about that kind.
