@@ -9,6 +9,10 @@ def expect_within(limit, what, seconds):
     assert seconds <= limit, f"{what} took over {limit} s"
 
 
+def offers_in(page):
+    return [it for it in page.texts("button") if it.startswith("Work out the shares (a wait of")]
+
+
 def sheet(what, tables, item, shares, is_offered=False, will_wait=False):
     """The sheet opens within 15 seconds, with its shares or else a button. Returns its chances."""
     with Page() as page:
@@ -16,7 +20,7 @@ def sheet(what, tables, item, shares, is_offered=False, will_wait=False):
         page.type("Find an item", item)
         expect_within(15, f"The sheet of {what}", page.click(item))
         assert page.texts(".paths li")
-        offers = [it for it in page.texts("button") if it.startswith("Work out the shares (a wait of")]
+        offers = offers_in(page)
         assert len(offers) == is_offered
         assert len(page.texts(".shares .edit-line")) == (0 if is_offered else shares)
         if will_wait:

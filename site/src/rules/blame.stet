@@ -14,7 +14,6 @@
 // below, and each stage's shift is split in proportion to what its edits add to the average.
 import ./diff { Diff }
 import ./fraction { Fraction }
-import ./integers { seconds_to_reduce }
 import ./loot { Loot }
 import ./reach
 import ./tables { Roll, Target }
@@ -29,19 +28,25 @@ pub data Share { position: Size, amount: Fraction }
 type Stage = fewer | steady | rarer | likelier | more
 
 // An edit of an entry, and the first two factors of its shares.
-type Lever { position: Size, table: Text, target: Target, strength: Fraction }
+internal data Lever { position: Size, table: Text, target: Target, strength: Fraction }
 
 // One kind of roll, with its two counts and the position of the edit that changes them.
-type Kind { source: Target, before: Size, after: Size, recount: Size?, levers: List<Lever> }
+internal data Kind {
+  source: Target,
+  before: Size,
+  after: Size,
+  recount: Size?,
+  levers: List<Lever>,
+}
 
 // So many rolls, each with this chance of the item.
 type Draw { count: Size, chance: Fraction }
 
 pub type Blame {
   // This also has the tables that the edits add, so that an entry for one has chances to give.
-  before: Loot,
-  after: Loot,
-  kinds: List<Kind>,
+  internal readonly before: Loot,
+  internal readonly after: Loot,
+  internal readonly kinds: List<Kind>,
 }
 
 pub fn Blame.new(diff: Diff, chest: Str) -> Blame {
@@ -105,34 +110,6 @@ pub fn Blame.shares(self, item: Str) -> List<Share> {
     .map((position, amount) => Share { position, amount })
     .filter(share => not share.amount.is_zero())
     .sorted_by(share => share.position)
-}
-
-// A guess at how long it takes to find the item's shares and write them out, given the edits that
-// are named for it. The factors were fitted to the shapes in test/games.py.
-pub fn Blame.seconds_for(self, item: Str, named: Set<Size>) -> F64 {
-  var for_gains = 0.0
-  for kind in @kinds {
-    for lever in kind.levers {
-      if not named.has(lever.position) { continue }
-      for_gains += seconds_to_reduce(lever.strength.bits() + @before.bits_in(lever.table))
-    }
-  }
-
-  1.5 * for_gains + (4.0 + F64(named.size) / 16.0) * seconds_to_reduce(@bits_in_share(item))
-}
-
-// A share is about as long as the chances of all the rolls together, unless the item is guaranteed.
-fn Blame.bits_in_share(self, item: Str) -> Int {
-  var bits = 0
-  for kind in @kinds {
-    (was, now) =
-      (@before.chance_through(kind.source, item), @after.chance_through(kind.source, item))
-    if min(kind.before, kind.after) > 0 and was == fraction.one and now == was { return 0 }
-    per_roll = was.bits() + now.bits()
-    bits += max(kind.before, kind.after) * per_roll
-  }
-
-  bits
 }
 
 // Where the stage leaves a kind of roll, or none if it isn't about that kind.

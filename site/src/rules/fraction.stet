@@ -224,9 +224,6 @@ pub fn Fraction.compare(self, other: Fraction) -> Int {
   product(@numerator, other.denominator).compare(product(other.numerator, @denominator))
 }
 
-// How long its denominator is.
-pub fn Fraction.bits(self) -> Int { @denominator.magnitude.bit_length() }
-
 pub fn Fraction.is_zero(self) -> Bool { @numerator.is_zero() }
 pub fn Fraction.sign(self) -> Int { @numerator.sign() }
 

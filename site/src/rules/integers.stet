@@ -7,12 +7,6 @@ fn are_short(a: Integer, b: Integer) -> Bool {
   a.magnitude.limbs.size + b.magnitude.limbs.size <= 4
 }
 
-// About how long it takes to reduce a fraction of this length, as timed in Chromium.
-pub fn seconds_to_reduce(bits: Int) -> F64 {
-  words = F64(bits) / 64.0
-  words * (words + 200.0) / 8_000_000.0
-}
-
 pub fn product(a: Integer, b: Integer) -> Integer {
   claim result.value() == a.value() * b.value()
 

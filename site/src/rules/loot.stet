@@ -123,9 +123,6 @@ pub proof fn no_table_rolls_on_itself(loot: Loot, path: [Text]) {
 // What one roll on the table gives. The table has to exist.
 pub fn Loot.odds_of(self, table: Str) -> read Odds { @solved[table].odds }
 
-// How long the table's exact chances can be.
-pub fn Loot.bits_in(self, table: Str) -> Int { @solved.get(table)?.odds.bits() else 0 }
-
 // The items that a roll on the table can give.
 pub fn Loot.items(self, table: Str) -> List<Text> {
   claim result.all_distinct(item => item)

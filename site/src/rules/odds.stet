@@ -3,7 +3,7 @@ import big { Integer }
 import ./fraction { Fraction }
 import ./integers { divide_exactly, least_common_multiple }
 
-pub type Odds { tickets: Map<Text, Integer>, total: Integer }
+pub type Odds { tickets: Map<Text, Integer>, pub readonly total: Integer }
   // The chances of a single roll add up to exactly one, and none is negative.
   claim @total.value() > 0
   claim @tickets.values().sum(held => held.value()) == @total.value()
@@ -52,8 +52,6 @@ pub fn Odds.gives_as_often(self, other: Odds, item: Str) -> Bool {
   other_held = other.tickets.get(item) else return held.is_zero()
   held.mul(other.total).compare(other_held.mul(@total)) == 0
 }
-
-pub fn Odds.bits(self) -> Int { @total.magnitude.bit_length() }
 
 pub fn Odds.items(self) -> List<Text> {
   claim result.sum(item => @held_by(item)) == @ticket_count()

@@ -10,6 +10,7 @@ import ../rules/fraction { Fraction }
 import ../rules/loot { Loot }
 import ../rules/measure { Measure }
 import ../rules/paths { max_paths }
+import ../rules/share_time { Workload }
 import ../session
 import ./locks { LockButton }
 import ./parts { EditLine, EffectBadge, Gauge }
@@ -106,7 +107,7 @@ view Exact(text: Str, unit: Str) {
 view SharesOrOffer(shift: Shift) {
   var is_asked = false
   live traced = Blame(looking.compared, looking.chest)
-  live seconds = @traced.seconds_for(shift.item, Set.of(shift.causes))
+  live seconds = Workload(@traced, shift.item, Set.of(shift.causes)).seconds()
 
   if @is_asked or @seconds <= max_unasked_seconds {
     <Shares shift={shift} traced={@traced}/>
