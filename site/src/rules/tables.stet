@@ -1,4 +1,4 @@
-// Reward tables as a team writes them. Nothing here says that they make sense: loot.stet does that.
+// Reward tables as a team writes them. Nothing here says that they make sense: faults.stet does.
 
 pub const max_weight = 4_000_000_000
 
